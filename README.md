@@ -1,0 +1,2 @@
+# Box Lacrosse Game Sheet
+A scorer's form for the terminal. SPEC.md says what it's for.

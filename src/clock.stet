@@ -1,0 +1,79 @@
+// Times on the scoreboard, and the seconds of play that they stand for.
+//
+// Penalties are timed in seconds of play since the opening face-off. That count doesn't restart
+// with each period, which is how unserved time carries over.
+import ./rules { Rules, Seconds }
+
+// The periods after the league's last one are overtime.
+pub type Period = Int where 1 <= it <= 99
+
+// A time as the scorer read it from the scoreboard.
+pub data ClockTime { period: Period, reading: Seconds }
+
+pub fn period_length(rules: Rules, period: Period) -> Seconds {
+  if period <= rules.periods { rules.period_seconds } else { rules.overtime_seconds }
+}
+
+// The seconds of play before this period.
+pub fn period_start(rules: Rules, period: Period) -> Int {
+  regular = min(period - 1, rules.periods)
+  regular * rules.period_seconds + (period - 1 - regular) * rules.overtime_seconds
+}
+
+pub fn period_end(rules: Rules, period: Period) -> Int {
+  period_start(rules, period) + period_length(rules, period)
+}
+
+// Whether the scoreboard can show this time under these rules.
+pub fn ClockTime.exists(self, rules: Rules) -> Bool {
+  length = period_length(rules, @period)
+  length > 0 and @reading <= length
+}
+
+// The seconds of play since the opening face-off.
+pub fn ClockTime.second(self, rules: Rules) -> Int {
+  match rules.clock {
+    :down => period_end(rules, @period) - @reading
+    :up => period_start(rules, @period) + @reading
+  }
+}
+
+// What the scoreboard shows after this many seconds of play, or none if that's after `last` ends.
+// The second that two periods share belongs to the earlier one.
+pub fn time_at(rules: Rules, second: Size, last: Period) -> ClockTime? {
+  claim (result is none) == (second > period_end(rules, last))
+  claim if result is some(time) { time.exists(rules) and time.second(rules) == second }
+
+  for period in 1..=last {
+    invariant period == 1 or second > period_start(rules, period)
+
+    if second <= period_end(rules, period) {
+      reading = match rules.clock {
+        :down => period_end(rules, period) - second
+        :up => second - period_start(rules, period)
+      }
+
+      return ClockTime { period, reading }
+    }
+  }
+
+  none
+}
+
+// No second is lost or gained at a break.
+pub proof fn periods_join(rules: Rules, period: Period) {
+  require period < 99
+
+  claim period_start(rules, period + 1) == period_end(rules, period)
+}
+
+pub fn minutes_text(seconds: Int) -> Text { "{seconds / 60}:{(seconds % 60).zero_pad(2)}" }
+
+pub fn period_name(rules: Rules, period: Period) -> Text {
+  overtime = period - rules.periods
+  if overtime <= 0 { "P{period}" } else if overtime == 1 { "OT" } else { "OT{overtime}" }
+}
+
+pub fn ClockTime.text(self, rules: Rules) -> Text {
+  "{period_name(rules, @period)} {minutes_text(@reading)}"
+}
