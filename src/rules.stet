@@ -28,3 +28,21 @@ pub data Rules {
   goals_to_end_major: GoalsToEnd = 2,
   matching_penalties_cancel: Bool = true,
 } where fewest_runners < runners, "the fewest runners must be below full strength"
+
+// Penalties that are called together are served in this order.
+pub table Kind    | title: Str        | shortens_team: Bool {
+  major           | "Major"           | true
+  minor           | "Minor"           | true
+  misconduct      | "Misconduct"      | false
+  game_misconduct | "Game misconduct" | false
+}
+
+// A game misconduct isn't timed, since the player is out for the rest of the game.
+pub fn Rules.length_of(self, kind: Kind) -> Seconds {
+  match kind {
+    :major => @major_seconds
+    :minor => @minor_seconds
+    :misconduct => @misconduct_seconds
+    :game_misconduct => 0
+  }
+}

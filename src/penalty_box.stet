@@ -1,0 +1,109 @@
+// Replays a game, to find when each penalty begins and ends. Times are in seconds of play.
+import ./game { Penalty, Side }
+import ./rules { Rules }
+
+type Status = waiting | running | over
+
+// A penalty and the time that's served for it. Until it begins, `start` and `end` are the earliest
+// that they could be.
+pub type Term {
+  pub readonly penalty: Penalty,
+  pub readonly called: Int,
+  pub readonly start: Int,
+  pub readonly end: Int,
+  status: Status,
+}
+
+// Whether the team plays a runner short while this penalty runs.
+pub fn Term.shortens_team(self) -> Bool { @penalty.kind.shortens_team }
+
+// `terms` has an item for each penalty, in the same order.
+pub data Timeline { terms: List<Term> }
+
+// The penalties have to be in the order that they're to be served.
+pub fn replay(rules: Rules, penalties: [Penalty]) -> Timeline {
+  terms = penalties.map(penalty => new_term(rules, penalty))
+  var box = PenaltyBox { rules, terms }
+  while box.terms.any(term => term.status is not :over) { box.step(none) }
+  Timeline { terms: box.terms }
+}
+
+fn new_term(rules: Rules, penalty: Penalty) -> Term {
+  called = penalty.at.second(rules)
+  length = rules.length_of(penalty.kind)
+  status: Status = if length == 0 { :over } else { :waiting }
+  Term { penalty, called, start: called, end: called + length, status }
+}
+
+// Both teams' penalties, at the second `now`.
+type PenaltyBox { rules: Rules, terms: List<Term>, now: Int = 0 }
+
+// How many runners the team is missing.
+fn runners_off(terms: [Term], side: Side) -> Size {
+  terms.count(
+    term => term.status is :running and term.shortens_team() and term.penalty.side == side
+  )
+}
+
+// Whether `term` is held up by another of the same player's penalties. A player serves one at a
+// time, beginning with those that leave the team short.
+fn waits_for(term: Term, other: Term, is_other_earlier: Bool) -> Bool {
+  if other.status is :over or other.penalty.side != term.penalty.side { return false }
+  has_same_server = other.penalty.served_by == term.penalty.served_by
+  if has_same_server and other.status is :running { return true }
+  if term.shortens_team() {
+    return has_same_server and other.shortens_team() and is_other_earlier
+  }
+
+  // A misconduct also waits for the offender's minor or major while a teammate serves that.
+  has_same_offender =
+    term.penalty.offender is not none and other.penalty.offender == term.penalty.offender
+
+  (has_same_server or has_same_offender) and (other.shortens_team() or is_other_earlier)
+}
+
+fn PenaltyBox.is_players_turn(self, index: Size) -> Bool {
+  require index < @terms.size
+
+  for at, other in @terms {
+    if at != index and other.called <= @now and waits_for(@terms[index], other, at < index) {
+      return false
+    }
+  }
+
+  true
+}
+
+fn PenaltyBox.start_if_ready(edit self, index: Size) {
+  require index < @terms.size
+
+  term = @terms[index]
+  if term.status is not :waiting or term.called > @now { return }
+  has_room = @rules.runners - runners_off(@terms, term.penalty.side) > @rules.fewest_runners
+  if (has_room or not term.shortens_team()) and @is_players_turn(index) {
+    end = @now + @rules.length_of(term.penalty.kind)
+    @terms[index] = Term { ..term, start: @now, end, status: :running }
+  }
+}
+
+// Starts the penalties that can begin now, and runs the clock until one is called or runs out, or
+// else to `limit`.
+fn PenaltyBox.step(edit self, limit: Int?) {
+  for index in 0..@terms.size { @start_if_ready(index) }
+  stop = @next_stop(limit)
+  for edit term in @terms {
+    if term.status is :running and term.end == stop { term.status = :over }
+  }
+
+  @now = stop
+}
+
+fn PenaltyBox.next_stop(self, limit: Int?) -> Int {
+  var stop = limit
+  for term in @terms {
+    if term.status is :running { stop = min(stop else term.end, term.end) }
+    if term.called > @now { stop = min(stop else term.called, term.called) }
+  }
+
+  stop else panic("a penalty only waits for one that's running")
+}

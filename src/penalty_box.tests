@@ -1,0 +1,67 @@
+import ./clock
+import ./samples { penalty }
+
+fn shown(rules: Rules, second: Int) -> Text {
+  time = clock.time_at(rules, second, 9) else panic("it's after the game")
+  time.text(rules)
+}
+
+// When each penalty begins and ends.
+fn spans(penalties: [Penalty], rules: Rules = Rules {}) -> List<Text> {
+  replay(rules, penalties).terms
+    .map(term => { "{shown(rules, term.start)} to {shown(rules, term.end)}" })
+}
+
+test "two penalties overlap, and a third waits for the first to end" {
+  penalties = [
+    penalty("1 15:00", :home, 1),
+    penalty("1 14:30", :home, 2),
+    penalty("1 14:00", :home, 3),
+    penalty("1 13:50", :visitors, 3),
+  ]
+
+  expect spans(penalties) == [
+    "P1 15:00 to P1 13:00",
+    "P1 14:30 to P1 12:30",
+    "P1 13:00 to P1 11:00",
+    "P1 13:50 to P1 11:50",
+  ]
+
+  expect spans(penalties, Rules { fewest_runners: 4 })[2] == "P1 11:00 to P1 9:00"
+  expect spans(penalties, Rules { fewest_runners: 2 })[2] == "P1 14:00 to P1 12:00"
+}
+
+test "unserved time carries into the next period, and into overtime" {
+  expect spans([penalty("1 0:47", :home, 1)]) == ["P1 0:47 to P2 18:47"]
+  expect spans([penalty("1 0:00", :home, 1)]) == ["P1 0:00 to P2 18:00"]
+  expect spans([penalty("1 2:00", :home, 1)]) == ["P1 2:00 to P1 0:00"]
+  expect spans([penalty("3 0:01", :home, 1, :major)]) == ["P3 0:01 to OT 5:01"]
+  expect spans([penalty("1 19:13", :home, 1)], Rules { clock: :up }) == ["P1 19:13 to P2 1:13"]
+}
+
+test "a penalty can run through a whole short period" {
+  expect spans([penalty("1 1:00", :home, 1, :misconduct)], Rules { period_seconds: 480 })
+    == ["P1 1:00 to P3 7:00"]
+}
+
+test "a player's two minors run one after the other, and don't hold up a teammate's" {
+  expect spans([
+    penalty("1 9:00", :home, 1),
+    penalty("1 9:00", :home, 1),
+    penalty("1 8:00", :home, 2),
+  ]) == ["P1 9:00 to P1 7:00", "P1 7:00 to P1 5:00", "P1 8:00 to P1 6:00"]
+}
+
+test "a misconduct needs no place in the queue" {
+  expect spans([
+    penalty("1 15:00", :home, 1),
+    penalty("1 15:00", :home, 2),
+    penalty("1 14:00", :home, 3, :misconduct),
+  ])[2] == "P1 14:00 to P1 4:00"
+}
+
+test "a misconduct begins after the offender's minor, whoever serves that" {
+  minor = Penalty { ..penalty("1 15:00", :home, 1), served_by: each(1, 2) }
+  expect spans([minor, penalty("1 15:00", :home, 1, :misconduct)])
+    == ["P1 15:00 to P1 13:00", "P1 13:00 to P1 3:00"]
+}
