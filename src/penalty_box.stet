@@ -9,30 +9,55 @@ type Status = waiting | running | over
 pub type Term {
   pub readonly penalty: Penalty,
   pub readonly called: Int,
+  pub readonly is_cancelled: Bool,
   pub readonly start: Int,
   pub readonly end: Int,
   status: Status,
 }
 
-// Whether the team plays a runner short while this penalty runs.
-pub fn Term.shortens_team(self) -> Bool { @penalty.kind.shortens_team }
+// Whether the team plays a runner short while this penalty runs. A cancelled one is still served.
+pub fn Term.shortens_team(self) -> Bool { @penalty.kind.shortens_team and not @is_cancelled }
 
 // `terms` has an item for each penalty, in the same order.
 pub data Timeline { terms: List<Term> }
 
 // The penalties have to be in the order that they're to be served.
 pub fn replay(rules: Rules, penalties: [Penalty]) -> Timeline {
-  terms = penalties.map(penalty => new_term(rules, penalty))
+  var terms = List<Term>()
+  for index, penalty in penalties {
+    terms.push(new_term(rules, penalty, has_match(rules, penalties, index)))
+  }
+
   var box = PenaltyBox { rules, terms }
   while box.terms.any(term => term.status is not :over) { box.step(none) }
   Timeline { terms: box.terms }
 }
 
-fn new_term(rules: Rules, penalty: Penalty) -> Term {
+// At each stoppage, a team's first minor is matched with the other team's first, its second with
+// their second, and so on. Majors are matched in the same way.
+fn has_match(rules: Rules, penalties: [Penalty], index: Size) -> Bool {
+  require index < penalties.size
+
+  penalty = penalties[index]
+  earlier = count_alike(rules, penalties[..index], penalty, penalty.side)
+  opposing = count_alike(rules, penalties, penalty, penalty.side.other())
+  rules.matching_penalties_cancel and penalty.kind.shortens_team and earlier < opposing
+}
+
+// How many of a team's penalties are of the same kind as this one, and at the same stoppage.
+fn count_alike(rules: Rules, penalties: [Penalty], penalty: Penalty, side: Side) -> Size {
+  penalties.count(
+    other => other.side == side
+      and other.kind == penalty.kind
+      and other.at.second(rules) == penalty.at.second(rules)
+  )
+}
+
+fn new_term(rules: Rules, penalty: Penalty, is_cancelled: Bool) -> Term {
   called = penalty.at.second(rules)
   length = rules.length_of(penalty.kind)
   status: Status = if length == 0 { :over } else { :waiting }
-  Term { penalty, called, start: called, end: called + length, status }
+  Term { penalty, called, is_cancelled, start: called, end: called + length, status }
 }
 
 // Both teams' penalties, at the second `now`.

@@ -65,3 +65,37 @@ test "a misconduct begins after the offender's minor, whoever serves that" {
   expect spans([minor, penalty("1 15:00", :home, 1, :misconduct)])
     == ["P1 15:00 to P1 13:00", "P1 13:00 to P1 3:00"]
 }
+
+fn cancelled(penalties: [Penalty], rules: Rules = Rules {}) -> List<Bool> {
+  replay(rules, penalties).terms.map(term => term.is_cancelled)
+}
+
+test "penalties of one kind at one stoppage cancel, one for one" {
+  home = penalty("1 9:00", :home, 1)
+  visitor = penalty("1 9:00", :visitors, 1)
+  expect cancelled([home, penalty("1 9:00", :home, 2), visitor]) == [true, false, true]
+  expect cancelled([home, visitor], Rules { matching_penalties_cancel: false }) == [false, false]
+  expect cancelled([home, penalty("1 8:59", :visitors, 1)]) == [false, false]
+  expect cancelled([penalty("1 9:00", :visitors, 1, :major), home]) == [false, false]
+}
+
+test "the break between two periods is one stoppage" {
+  expect cancelled([penalty("1 0:00", :home, 1), penalty("2 20:00", :visitors, 1)]) == [true, true]
+}
+
+test "a cancelled penalty is served in full, and needs no place in the queue" {
+  expect spans([
+    penalty("1 15:00", :home, 1),
+    penalty("1 15:00", :home, 2),
+    penalty("1 14:00", :home, 3),
+    penalty("1 14:00", :visitors, 3),
+  ])[2..] == ["P1 14:00 to P1 12:00", "P1 14:00 to P1 12:00"]
+}
+
+test "of a player's two minors, the one that isn't cancelled is served first" {
+  expect spans([
+    penalty("1 9:00", :home, 1),
+    penalty("1 9:00", :home, 1),
+    penalty("1 9:00", :visitors, 1),
+  ]) == ["P1 7:00 to P1 5:00", "P1 9:00 to P1 7:00", "P1 9:00 to P1 7:00"]
+}
