@@ -14,6 +14,16 @@ pub type Number = Int where 0 <= it <= 99
 pub type Line = Text
   where it.char_list().all(char => not char.is_unsafe_to_print()), "can't have control characters"
 
+pub type Assists = List<Number> where it.size <= 2
+
+pub data Goal {
+  at: ClockTime,
+  side: Side,
+  scorer: Number,
+  assists: Assists = [],
+  is_penalty_shot: Bool = false,
+}
+
 pub data Penalty {
   at: ClockTime,
   side: Side,

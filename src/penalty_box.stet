@@ -1,5 +1,6 @@
-// Replays a game, to find when each penalty begins and ends. Times are in seconds of play.
-import ./game { Penalty, Side }
+// Replays a game, to find when each penalty begins and ends, and who is on the floor for each
+// goal. Times are in seconds of play.
+import ./game { Goal, Penalty, Side }
 import ./rules { Rules }
 
 type Status = waiting | running | over
@@ -12,25 +13,42 @@ pub type Term {
   pub readonly is_cancelled: Bool,
   pub readonly start: Int,
   pub readonly end: Int,
+  pub readonly ended_by: Size? = none,  // The index of the goal that cut it short.
+  goals_against: Int = 0,
   status: Status,
 }
 
 // Whether the team plays a runner short while this penalty runs. A cancelled one is still served.
 pub fn Term.shortens_team(self) -> Bool { @penalty.kind.shortens_team and not @is_cancelled }
 
-// `terms` has an item for each penalty, in the same order.
-pub data Timeline { terms: List<Term> }
+// The floor as a goal went in: the runners of the team that scored, and of the other.
+pub data Situation {
+  second: Int,
+  attackers: Int,
+  defenders: Int,
+  counted_against: Size?,  // The index of the penalty that the goal ended, or helps to end.
+}
 
-// The penalties have to be in the order that they're to be served.
-pub fn replay(rules: Rules, penalties: [Penalty]) -> Timeline {
+// These have an item for each goal and each penalty, in the same order.
+pub data Timeline { situations: List<Situation>, terms: List<Term> }
+
+// The goals have to be in the order that they were scored, and the penalties in the order that
+// they're to be served.
+pub fn replay(rules: Rules, goals: [Goal], penalties: [Penalty]) -> Timeline {
   var terms = List<Term>()
   for index, penalty in penalties {
     terms.push(new_term(rules, penalty, has_match(rules, penalties, index)))
   }
 
-  var box = PenaltyBox { rules, terms }
+  var box = PenaltyBox { rules, terms }, situations = List<Situation>()
+  for index, goal in goals {
+    second = goal.at.second(rules)
+    while box.now < second { box.step(second) }
+    situations.push(box.score(goal, index))
+  }
+
   while box.terms.any(term => term.status is not :over) { box.step(none) }
-  Timeline { terms: box.terms }
+  Timeline { situations, terms: box.terms }
 }
 
 // At each stoppage, a team's first minor is matched with the other team's first, its second with
@@ -63,11 +81,12 @@ fn new_term(rules: Rules, penalty: Penalty, is_cancelled: Bool) -> Term {
 // Both teams' penalties, at the second `now`.
 type PenaltyBox { rules: Rules, terms: List<Term>, now: Int = 0 }
 
-// How many runners the team is missing.
+fn keeps_runner_off(term: Term, side: Side) -> Bool {
+  term.status is :running and term.shortens_team() and term.penalty.side == side
+}
+
 fn runners_off(terms: [Term], side: Side) -> Size {
-  terms.count(
-    term => term.status is :running and term.shortens_team() and term.penalty.side == side
-  )
+  terms.count(term => keeps_runner_off(term, side))
 }
 
 // Whether `term` is held up by another of the same player's penalties. A player serves one at a
@@ -87,11 +106,11 @@ fn waits_for(term: Term, other: Term, is_other_earlier: Bool) -> Bool {
   (has_same_server or has_same_offender) and (other.shortens_team() or is_other_earlier)
 }
 
-fn PenaltyBox.is_players_turn(self, index: Size) -> Bool {
+fn PenaltyBox.is_players_turn(self, index: Size, called_by: Int) -> Bool {
   require index < @terms.size
 
   for at, other in @terms {
-    if at != index and other.called <= @now and waits_for(@terms[index], other, at < index) {
+    if at != index and other.called <= called_by and waits_for(@terms[index], other, at < index) {
       return false
     }
   }
@@ -99,22 +118,27 @@ fn PenaltyBox.is_players_turn(self, index: Size) -> Bool {
   true
 }
 
-fn PenaltyBox.start_if_ready(edit self, index: Size) {
+fn PenaltyBox.start_if_ready(edit self, index: Size, called_by: Int) {
   require index < @terms.size
 
   term = @terms[index]
-  if term.status is not :waiting or term.called > @now { return }
+  if term.status is not :waiting or term.called > called_by { return }
   has_room = @rules.runners - runners_off(@terms, term.penalty.side) > @rules.fewest_runners
-  if (has_room or not term.shortens_team()) and @is_players_turn(index) {
+  if (has_room or not term.shortens_team()) and @is_players_turn(index, called_by) {
     end = @now + @rules.length_of(term.penalty.kind)
     @terms[index] = Term { ..term, start: @now, end, status: :running }
   }
 }
 
+// Starts the penalties that can begin now, of those that were called by that second.
+fn PenaltyBox.start_ready(edit self, called_by: Int) {
+  for index in 0..@terms.size { @start_if_ready(index, called_by) }
+}
+
 // Starts the penalties that can begin now, and runs the clock until one is called or runs out, or
 // else to `limit`.
 fn PenaltyBox.step(edit self, limit: Int?) {
-  for index in 0..@terms.size { @start_if_ready(index) }
+  @start_ready(@now)
   stop = @next_stop(limit)
   for edit term in @terms {
     if term.status is :running and term.end == stop { term.status = :over }
@@ -131,4 +155,42 @@ fn PenaltyBox.next_stop(self, limit: Int?) -> Int {
   }
 
   stop else panic("a penalty only waits for one that's running")
+}
+
+// Takes a goal that's scored now.
+fn PenaltyBox.score(edit self, goal: Goal, goal_index: Size) -> Situation {
+  // The goal stops the clock, so a penalty at the same second comes after it.
+  @start_ready(@now - 1)
+  attackers = @rules.runners - runners_off(@terms, goal.side)
+  defenders = @rules.runners - runners_off(@terms, goal.side.other())
+  is_power_play = attackers > defenders and not goal.is_penalty_shot
+  counted_against = if is_power_play { @first_to_free(goal.side.other()) } else { none }
+  if counted_against is some(index) {
+    edit term = @terms[index]
+    term.goals_against += 1
+    if term.goals_against == @rules.goals_to_end(term.penalty.kind) {
+      term = Term { ..term, end: @now, ended_by: goal_index, status: :over }
+    }
+  }
+
+  Situation { second: @now, attackers, defenders, counted_against }
+}
+
+// The penalty that a power-play goal against this team counts toward: a minor before a major, and
+// then the one that began first.
+fn PenaltyBox.first_to_free(self, side: Side) -> Size? {
+  var first: Size? = none
+  for index, term in @terms {
+    can_end = keeps_runner_off(term, side) and @rules.goals_to_end(term.penalty.kind) > 0
+    if can_end and (first is not some(best) or is_freed_before(term, @terms[best])) {
+      first = index
+    }
+  }
+
+  first
+}
+
+fn is_freed_before(term: Term, other: Term) -> Bool {
+  if term.penalty.kind == other.penalty.kind { return term.start < other.start }
+  term.penalty.kind is :minor
 }

@@ -1,5 +1,5 @@
 import ./clock
-import ./samples { penalty }
+import ./samples { goal, penalty }
 
 fn shown(rules: Rules, second: Int) -> Text {
   time = clock.time_at(rules, second, 9) else panic("it's after the game")
@@ -8,7 +8,7 @@ fn shown(rules: Rules, second: Int) -> Text {
 
 // When each penalty begins and ends.
 fn spans(penalties: [Penalty], rules: Rules = Rules {}) -> List<Text> {
-  replay(rules, penalties).terms
+  replay(rules, [], penalties).terms
     .map(term => { "{shown(rules, term.start)} to {shown(rules, term.end)}" })
 }
 
@@ -67,7 +67,7 @@ test "a misconduct begins after the offender's minor, whoever serves that" {
 }
 
 fn cancelled(penalties: [Penalty], rules: Rules = Rules {}) -> List<Bool> {
-  replay(rules, penalties).terms.map(term => term.is_cancelled)
+  replay(rules, [], penalties).terms.map(term => term.is_cancelled)
 }
 
 test "penalties of one kind at one stoppage cancel, one for one" {
@@ -98,4 +98,62 @@ test "of a player's two minors, the one that isn't cancelled is served first" {
     penalty("1 9:00", :home, 1),
     penalty("1 9:00", :visitors, 1),
   ]) == ["P1 7:00 to P1 5:00", "P1 9:00 to P1 7:00", "P1 9:00 to P1 7:00"]
+}
+
+// The floor for each goal, and then each penalty's release time.
+fn outcome(goals: [Goal], penalties: [Penalty], rules: Rules = Rules {}) -> Text {
+  timeline = replay(rules, goals, penalties)
+  floors = timeline.situations.map(floor => "{floor.attackers}v{floor.defenders}")
+  (floors + timeline.terms.map(term => shown(rules, term.end))).join(", ")
+}
+
+test "a power-play goal ends a minor, and no other goal does" {
+  minor = penalty("1 15:00", :home, 1)
+  scored = goal("1 14:00", :visitors)
+  expect outcome([scored], [minor]) == "5v4, P1 14:00"
+  expect outcome([goal("1 14:00", :home)], [minor]) == "4v5, P1 13:00"
+  expect outcome([scored], [minor, penalty("1 14:30", :visitors, 1)]) == "4v4, P1 13:00, P1 12:30"
+  expect outcome([scored], [minor, penalty("1 15:00", :visitors, 1)]) == "5v5, P1 13:00, P1 13:00"
+  expect outcome([Goal { ..scored, is_penalty_shot: true }], [minor]) == "5v4, P1 13:00"
+  expect outcome([scored], [minor], Rules { goals_to_end_minor: 0 }) == "5v4, P1 13:00"
+  expect outcome([scored], [penalty("1 15:00", :home, 1, :misconduct)]) == "5v5, P1 5:00"
+}
+
+test "a goal frees only one of two players who went off together" {
+  penalties = [penalty("1 15:00", :home, 1), penalty("1 15:00", :home, 2)]
+  expect outcome([goal("1 14:00", :visitors)], penalties) == "5v3, P1 14:00, P1 13:00"
+}
+
+test "a goal lets the waiting penalty begin" {
+  penalties = [
+    penalty("1 15:00", :home, 1),
+    penalty("1 14:50", :home, 2),
+    penalty("1 14:40", :home, 3),
+  ]
+  expect outcome([goal("1 14:00", :visitors), goal("1 13:50", :visitors)], penalties)
+    == "5v3, 5v3, P1 14:00, P1 13:50, P1 12:00"
+}
+
+test "a goal ends only the first half of a double minor" {
+  minor = penalty("1 15:00", :home, 1)
+  expect outcome([goal("1 14:00", :visitors)], [minor, minor]) == "5v4, P1 14:00, P1 12:00"
+}
+
+test "a major takes two goals, not counting one that ends a minor" {
+  major = penalty("1 15:00", :home, 1, :major)
+  goals = [goal("1 14:00", :visitors), goal("1 13:00", :visitors)]
+  expect outcome(goals, [major]) == "5v4, 5v4, P1 13:00"
+  expect outcome(goals, [major, penalty("1 14:30", :home, 2)]) == "5v3, 5v4, P1 10:00, P1 14:00"
+}
+
+test "a goal comes after a penalty that runs out at that second, and before one that's called" {
+  minor = penalty("1 15:00", :home, 1)
+  expect outcome([goal("1 15:00", :visitors)], [minor]) == "5v5, P1 13:00"
+  expect outcome([goal("1 14:59", :visitors)], [minor]) == "5v4, P1 14:59"
+  expect outcome([goal("1 13:01", :visitors)], [minor]) == "5v4, P1 13:01"
+  expect outcome([goal("1 13:00", :visitors)], [minor]) == "5v5, P1 13:00"
+}
+
+test "a goal ends a penalty that was carried over" {
+  expect outcome([goal("2 19:00", :visitors)], [penalty("1 0:30", :home, 1)]) == "5v4, P2 19:00"
 }

@@ -46,3 +46,11 @@ pub fn Rules.length_of(self, kind: Kind) -> Seconds {
     :game_misconduct => 0
   }
 }
+
+pub fn Rules.goals_to_end(self, kind: Kind) -> GoalsToEnd {
+  match kind {
+    :major => @goals_to_end_major
+    :minor => @goals_to_end_minor
+    :misconduct | :game_misconduct => 0
+  }
+}

@@ -1,6 +1,6 @@
 // Short ways to write events in a test.
 import ./clock { ClockTime }
-import ./game { Number, Penalty, Side }
+import ./game { Goal, Number, Penalty, Side }
 import ./rules { Kind }
 
 // Reads a time such as "2 14:05".
@@ -11,4 +11,8 @@ pub fn at(text: Str) -> ClockTime {
 
 pub fn penalty(time: Str, side: Side, number: Number, kind: Kind = :minor) -> Penalty {
   Penalty { at: at(time), side, offender: number, served_by: number, kind }
+}
+
+pub fn goal(time: Str, side: Side, scorer: Number = 9) -> Goal {
+  Goal { at: at(time), side, scorer }
 }
