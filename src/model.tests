@@ -1,0 +1,233 @@
+// Compares the replay with a timekeeper who has a stopwatch for each penalty, and who looks at
+// them all once a second. The timekeeper calls none of the program's code.
+import random
+import ./clock { ClockTime }
+import ./game { Goal, Penalty, Side }
+import ./penalty_box
+import ./rules { Kind, Rules }
+
+type Stopwatch {
+  penalty: Penalty,
+  left: Int,
+  goals_left: Int,
+  is_called: Bool = false,
+  is_cancelled: Bool = false,
+  start: Int? = none,
+  end: Int? = none,
+  ended_by: Size? = none,
+}
+
+fn Stopwatch.is_running(self) -> Bool { @start is not none and @end is none }
+fn Stopwatch.costs_runner(self) -> Bool { @penalty.kind is :minor | :major and not @is_cancelled }
+
+type Timekeeper {
+  rules: Rules,
+  watches: List<Stopwatch>,
+  floors: List<(Int, Int)> = [],
+  now: Int = 0,
+}
+
+fn Timekeeper.runners(self, side: Side) -> Int {
+  @rules.runners
+    - @watches.count(w => w.penalty.side == side and w.is_running() and w.costs_runner())
+}
+
+fn Timekeeper.may_start(self, index: Size) -> Bool {
+  watch = @watches[index]
+  mine = watch.penalty
+  if not watch.is_called or watch.start is not none { return false }
+  if watch.costs_runner() and @runners(mine.side) == @rules.fewest_runners { return false }
+  for at, other in @watches {
+    if at == index or not other.is_called or other.end is not none { continue }
+    if other.penalty.side != mine.side { continue }
+    goes_first = if other.costs_runner() == watch.costs_runner() {
+      at < index
+    } else {
+      other.costs_runner()
+    }
+
+    if other.penalty.served_by == mine.served_by {
+      if other.is_running() or goes_first { return false }
+    } else if mine.offender is not none and other.penalty.offender == mine.offender {
+      if goes_first and not watch.costs_runner() { return false }
+    }
+  }
+
+  true
+}
+
+fn Timekeeper.start_watches(edit self) {
+  for index in 0..@watches.size {
+    if @may_start(index) { @watches[index].start = @now }
+  }
+}
+
+fn Timekeeper.call(edit self, indexes: [Size]) {
+  for index in indexes {
+    edit watch = @watches[index]
+    watch.is_called = true
+    if watch.left == 0 { (watch.start, watch.end) = (@now, @now) }
+  }
+
+  if not @rules.matching_penalties_cancel { return }
+  for home in indexes {
+    for visitor in indexes {
+      a = @watches[home]
+      b = @watches[visitor]
+      if a.penalty.side is :home
+          and b.penalty.side is :visitors
+          and a.penalty.kind == b.penalty.kind
+          and a.costs_runner()
+          and b.costs_runner() {
+        @watches[home].is_cancelled = true
+        @watches[visitor].is_cancelled = true
+      }
+    }
+  }
+}
+
+fn Timekeeper.score(edit self, goal: Goal) {
+  @start_watches()
+  conceding: Side = if goal.side is :home { :visitors } else { :home }
+  floor = (@runners(goal.side), @runners(conceding))
+  @floors.push(floor)
+  if goal.is_penalty_shot or floor.0 <= floor.1 { return }
+
+  var choices = List<(Bool, Int, Size)>()
+  for index, w in @watches {
+    if w.penalty.side == conceding and w.is_running() and w.costs_runner() and w.goals_left > 0 {
+      choices.push((w.penalty.kind is :major, w.start else panic("it's running"), index))
+    }
+  }
+
+  (_, _, chosen) = choices.min() else return
+  edit watch = @watches[chosen]
+  watch.goals_left -= 1
+  if watch.goals_left == 0 { (watch.end, watch.ended_by) = (@now, @floors.size - 1) }
+}
+
+fn Timekeeper.tick(edit self) {
+  @start_watches()
+  @now += 1
+  for edit watch in @watches {
+    if watch.is_running() {
+      watch.left -= 1
+      if watch.left == 0 { watch.end = @now }
+    }
+  }
+}
+
+// What the scoreboard shows at each second. It shows two times at the break between periods.
+fn scoreboard(rules: Rules) -> List<List<ClockTime>> {
+  var seconds: List<List<ClockTime>> = [[]]
+  for period in 1..=rules.periods + 1 {
+    length = if period > rules.periods { rules.overtime_seconds } else { rules.period_seconds }
+    for played in 0..=length {
+      if played > 0 { seconds.push([]) }
+      reading = if rules.clock is :up { played } else { length - played }
+      seconds[seconds.size - 1].push(ClockTime { period, reading })
+    }
+  }
+
+  seconds
+}
+
+fn keep_time(rules: Rules, goals: [Goal], penalties: [Penalty]) -> Timekeeper {
+  watches = penalties.map(penalty => match penalty.kind {
+    :minor => Stopwatch { penalty, left: rules.minor_seconds, goals_left: rules.goals_to_end_minor }
+    :major => Stopwatch { penalty, left: rules.major_seconds, goals_left: rules.goals_to_end_major }
+    :misconduct => Stopwatch { penalty, left: rules.misconduct_seconds, goals_left: 0 }
+    :game_misconduct => Stopwatch { penalty, left: 0, goals_left: 0 }
+  })
+
+  var keeper = Timekeeper { rules, watches }
+  for shown in scoreboard(rules) {
+    for goal in goals {
+      if shown.has(goal.at) { keeper.score(goal) }
+    }
+
+    var called = List<Size>()
+    for index, penalty in penalties {
+      if shown.has(penalty.at) { called.push(index) }
+    }
+
+    keeper.call(called)
+    keeper.tick()
+  }
+
+  while keeper.watches.any(watch => watch.end is none) { keeper.tick() }
+  keeper
+}
+
+// Short periods and few players, so that events often overlap and tie.
+fn random_rules(edit rng: random.Rng) -> Rules {
+  Rules {
+    period_seconds: 4 + rng.below(10),
+    overtime_seconds: 1 + rng.below(6),
+    clock: if rng.below(2) == 0 { :down } else { :up },
+    fewest_runners: 2 + rng.below(3),
+    minor_seconds: 1 + rng.below(6),
+    major_seconds: 1 + rng.below(12),
+    misconduct_seconds: 1 + rng.below(12),
+    goals_to_end_minor: rng.below(3),
+    goals_to_end_major: rng.below(3),
+    matching_penalties_cancel: rng.below(4) > 0,
+  }
+}
+
+fn random_side(edit rng: random.Rng) -> Side { Side.all[rng.below(2)] }
+
+fn random_penalty(edit rng: random.Rng, at: ClockTime) -> Penalty {
+  kinds: List<Kind> = [:minor, :minor, :minor, :major, :major, :misconduct, :game_misconduct]
+  served_by = rng.below(5)
+  offender: game.Number? = match rng.below(6) {
+    0 => none
+    1 => rng.below(5)
+    else => served_by
+  }
+
+  Penalty {
+    at,
+    side: random_side(edit rng),
+    offender,
+    served_by,
+    kind: kinds[rng.below(kinds.size)],
+  }
+}
+
+test "the replay agrees with a timekeeper" {
+  var freed = 0, queued = 0, cancelled = 0
+  for seed in 0..1500 {
+    var rng = random.new(u64(seed)), goals = List<Goal>(), penalties = List<Penalty>()
+    league = random_rules(edit rng)
+    rarity = 2 + rng.below(8)
+    for shown in scoreboard(league) {
+      for at in shown {
+        while rng.below(5) == 0 {
+          goals.push(Goal {
+            at,
+            side: random_side(edit rng),
+            scorer: 9,
+            is_penalty_shot: rng.below(9) == 0,
+          })
+        }
+
+        while rng.below(rarity) == 0 { penalties.push(random_penalty(edit rng, at)) }
+      }
+    }
+
+    timeline = penalty_box.replay(league, goals, penalties)
+    keeper = keep_time(league, goals, penalties)
+    expect timeline.situations.map(floor => (floor.attackers, floor.defenders)) == keeper.floors
+    expect timeline.terms.map(
+      term => (some(term.start), some(term.end), term.is_cancelled, term.ended_by)
+    ) == keeper.watches.map(watch => (watch.start, watch.end, watch.is_cancelled, watch.ended_by))
+
+    freed += timeline.terms.count(term => term.ended_by is not none)
+    queued += timeline.terms.count(term => term.start > term.called)
+    cancelled += timeline.terms.count(term => term.is_cancelled)
+  }
+
+  // The games were busy enough to mean something.
+  expect freed > 500 and queued > 500 and cancelled > 500
+}
