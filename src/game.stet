@@ -1,6 +1,6 @@
 // What the scorer enters. Nothing here is worked out, or checked against the rest.
 import ./clock { ClockTime }
-import ./rules { Kind }
+import ./rules { Kind, Rules }
 
 pub type Side = home | visitors
 
@@ -14,6 +14,13 @@ pub type Number = Int where 0 <= it <= 99
 pub type Line = Text
   where it.char_list().all(char => not char.is_unsafe_to_print()), "can't have control characters"
 
+pub data Player { number: Number, name: Line }
+pub data Team { name: Line, players: List<Player> = [] }
+
+pub fn Team.player(self, number: Number) -> read Player? {
+  @players.first_where(player => player.number == number)
+}
+
 pub type Assists = List<Number> where it.size <= 2
 
 pub data Goal {
@@ -24,6 +31,13 @@ pub data Goal {
   is_penalty_shot: Bool = false,
 }
 
+// The scorer, and then those who assisted.
+pub fn Goal.credited(self) -> List<Number> {
+  var numbers: List<Number> = [@scorer]
+  numbers.extend(@assists)
+  numbers
+}
+
 pub data Penalty {
   at: ClockTime,
   side: Side,
@@ -32,3 +46,22 @@ pub data Penalty {
   kind: Kind,
   offence: Line = "",
 }
+
+pub data Game {
+  occasion: Line = "",  // Such as the date and the arena.
+  rules: Rules = Rules {},
+  home: Team = Team { name: "Home" },
+  visitors: Team = Team { name: "Visitors" },
+  goals: List<Goal> = [],
+  penalties: List<Penalty> = [],
+}
+
+pub fn Game.team(self, side: Side) -> edit Team {
+  if side is :home { @home } else { @visitors }
+}
+
+// The score is never stored, so it can't differ from the goals.
+pub fn Game.score(self, side: Side) -> Size { @goals.count(goal => goal.side == side) }
+
+// Why an entry or a change isn't accepted, in words for the scorer.
+pub data Refusal { message: Text }

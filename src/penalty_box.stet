@@ -21,6 +21,12 @@ pub type Term {
 // Whether the team plays a runner short while this penalty runs. A cancelled one is still served.
 pub fn Term.shortens_team(self) -> Bool { @penalty.kind.shortens_team and not @is_cancelled }
 
+// Whether the player is off the floor for a goal at this second. Waiting for the penalty to begin
+// counts too.
+pub fn Term.keeps_out(self, second: Int) -> Bool {
+  @called < second and (second < @end or @penalty.kind is :game_misconduct)
+}
+
 // The floor as a goal went in: the runners of the team that scored, and of the other.
 pub data Situation {
   second: Int,

@@ -1,6 +1,6 @@
 // Short ways to write events in a test.
 import ./clock { ClockTime }
-import ./game { Goal, Number, Penalty, Side }
+import ./game { Game, Goal, Number, Penalty, Player, Side, Team }
 import ./rules { Kind }
 
 // Reads a time such as "2 14:05".
@@ -15,4 +15,16 @@ pub fn penalty(time: Str, side: Side, number: Number, kind: Kind = :minor) -> Pe
 
 pub fn goal(time: Str, side: Side, scorer: Number = 9) -> Goal {
   Goal { at: at(time), side, scorer }
+}
+
+// Each team has the numbers 1 to 9.
+pub fn game_with(goals: [Goal] = [], penalties: [Penalty] = []) -> Game {
+  names = "Ava Ben Cody Dean Eli Finn Gus Hank Ike".words().list()
+  players = List.filled_by(names.size, index => Player { number: index + 1, name: names[index] })
+  Game {
+    home: Team { name: "Hawks", players },
+    visitors: Team { name: "Wolves", players },
+    goals: copy goals,
+    penalties: copy penalties,
+  }
 }

@@ -1,0 +1,140 @@
+// A game whose entries agree with each other, and all that's worked out from them.
+//
+// A Sheet never changes. To correct one, edit a copy of its game and make another, which replays
+// the game from the opening face-off.
+import ./clock { ClockTime }
+import ./game { Game, Goal, Number, Penalty, Refusal, Team }
+import ./penalty_box { Term, Timeline, replay }
+import ./rules { Rules }
+
+pub type Sheet { pub readonly game: Game, pub readonly timeline: Timeline }
+
+// Puts the entries in order, and fails with a Refusal if they can't all be true.
+pub fn Sheet.new(take entered: Game) -> Sheet {
+  game = in_order(entered)
+  check_entries(game)
+  timeline = replay(game.rules, game.goals, game.penalties)
+  for goal in game.goals { check_credit(game, goal, timeline.terms) }
+  for term in timeline.terms { check_server(game, term, timeline.terms) }
+  Sheet { game, timeline }
+}
+
+// Penalties of one kind at one stoppage stay in the order that they were entered.
+fn in_order(take game: Game) -> Game {
+  rules = game.rules
+  game.home.players.sort_by(player => player.number)
+  game.visitors.players.sort_by(player => player.number)
+  game.goals.sort_by(goal => goal.at.second(rules))
+  game.penalties.sort_by(penalty => (penalty.at.second(rules), Int(penalty.kind)))
+  game
+}
+
+fn goal_name(game: Game, goal: Goal) -> Text { "the goal at {goal.at.text(game.rules)}" }
+
+fn penalty_name(game: Game, penalty: Penalty) -> Text {
+  "the {penalty.kind.title.lower_ascii()} at {penalty.at.text(game.rules)}"
+}
+
+// The checks that need no replay.
+fn check_entries(game: Game) {
+  check_roster(game.home)
+  check_roster(game.visitors)
+  for index, goal in game.goals {
+    check_goal(game, goal)
+    if index > 0 and game.goals[index - 1].at == goal.at {
+      fail Refusal { message: "There's already a goal at {goal.at.text(game.rules)}." }
+    }
+  }
+
+  for penalty in game.penalties { check_penalty(game, penalty) }
+}
+
+fn check_roster(team: Team) {
+  var numbers = Set<Number>()
+  for player in team.players {
+    if not numbers.add(player.number) {
+      fail Refusal { message: "{team.name} can't have two players who wear #{player.number}." }
+    }
+  }
+}
+
+fn check_goal(game: Game, goal: Goal) {
+  name = goal_name(game, goal)
+  check_time(game.rules, goal.at, name)
+  if goal.at.second(game.rules) == clock.period_start(game.rules, goal.at.period) {
+    fail Refusal { message: "The clock hadn't started for {name}." }
+  }
+
+  credited = goal.credited()
+  for index, number in credited {
+    check_number(game.team(goal.side), number, name)
+    if credited[..index].has(number) {
+      fail Refusal { message: "#{number} can't be credited twice for {name}." }
+    }
+  }
+}
+
+fn check_penalty(game: Game, penalty: Penalty) {
+  name = penalty_name(game, penalty)
+  check_time(game.rules, penalty.at, name)
+  if penalty.offender is some(number) { check_number(game.team(penalty.side), number, name) }
+  check_number(game.team(penalty.side), penalty.served_by, name)
+  if penalty.kind is :game_misconduct and penalty.offender != some(penalty.served_by) {
+    fail Refusal { message: "Nobody can serve a game misconduct for someone else." }
+  }
+}
+
+fn check_time(rules: Rules, time: ClockTime, event: Str) {
+  if time.exists(rules) { return }
+  length = clock.period_length(rules, time.period)
+  if length == 0 {
+    fail Refusal { message: "The rules have no overtime for {event}." }
+  }
+
+  fail Refusal { message: "A period of {clock.minutes_text(length)} has no room for {event}." }
+}
+
+fn check_number(team: Team, number: Number, event: Str) {
+  if team.player(number) is none {
+    fail Refusal { message: "#{number} has to be on the {team.name} roster for {event}." }
+  }
+}
+
+fn check_credit(game: Game, goal: Goal, terms: [Term]) {
+  for term in terms {
+    number = term.penalty.served_by
+    is_credited = goal.scorer == number or goal.assists.has(number)
+    if term.penalty.side == goal.side
+        and is_credited
+        and term.keeps_out(goal.at.second(game.rules)) {
+      fail Refusal {
+        message: "{game.team(goal.side).name} #{number} can't be credited with {goal_name(game, goal)} while serving {penalty_name(game, term.penalty)}.",
+      }
+    }
+  }
+}
+
+fn check_server(game: Game, term: Term, terms: [Term]) {
+  penalty = term.penalty
+  for other in terms {
+    is_same_player =
+      other.penalty.side == penalty.side and other.penalty.served_by == penalty.served_by
+    if is_same_player and needs_another_server(term, other) {
+      fail Refusal {
+        message: "{game.team(penalty.side).name} #{penalty.served_by} is off for {penalty_name(game, other.penalty)}, so a teammate has to serve {penalty_name(game, penalty)}.",
+      }
+    }
+  }
+}
+
+// Whether a player who has `other` to serve can't take `term` as well. Most such penalties simply
+// run one after the other, but in these cases that would spare the team a runner that it owes.
+fn needs_another_server(term: Term, other: Term) -> Bool {
+  if term.penalty.kind is :game_misconduct { return false }
+  if other.penalty.kind is :game_misconduct { return other.called < term.called }
+  if not term.shortens_team() or not (other.called <= term.called < other.end) { return false }
+
+  is_sitting_out = not other.shortens_team() and other.start <= term.called
+  is_standing_in = term.penalty.offender != some(term.penalty.served_by)
+  is_sitting_out or (is_standing_in and other.penalty.offender != term.penalty.offender)
+}
