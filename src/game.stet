@@ -60,6 +60,24 @@ pub fn Game.team(self, side: Side) -> edit Team {
   if side is :home { @home } else { @visitors }
 }
 
+// A player who gets a new number keeps their goals, assists and penalties.
+pub fn Game.replace_player(edit self, side: Side, index: Size, take player: Player) {
+  was = @team(side).players[index].number
+  now = player.number
+  @team(side).players[index] = player
+  for edit goal in @goals {
+    if goal.side != side { continue }
+    if goal.scorer == was { goal.scorer = now }
+    goal.assists = goal.assists.map(number => if number == was { now } else { number })
+  }
+
+  for edit penalty in @penalties {
+    if penalty.side != side { continue }
+    if penalty.offender == some(was) { penalty.offender = now }
+    if penalty.served_by == was { penalty.served_by = now }
+  }
+}
+
 // The score is never stored, so it can't differ from the goals.
 pub fn Game.score(self, side: Side) -> Size { @goals.count(goal => goal.side == side) }
 

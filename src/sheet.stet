@@ -19,6 +19,10 @@ pub fn Sheet.new(take entered: Game) -> Sheet {
   Sheet { game, timeline }
 }
 
+pub fn Sheet.blank(rules: Rules) -> Sheet {
+  Sheet.new(Game { rules }) catch _ { panic("a game with no entries has nothing to refuse") }
+}
+
 // Penalties of one kind at one stoppage stay in the order that they were entered.
 fn in_order(take game: Game) -> Game {
   rules = game.rules

@@ -1,6 +1,13 @@
 // The words that the screen and the saved sheet share.
 import ./clock { minutes_text }
+import ./game { Game, Side }
 import ./rules { GoalsToEnd, Rules }
+
+pub fn score_line(game: Game) -> Text {
+  "{game.home.name} {game.score(:home)}, {game.visitors.name} {game.score(:visitors)}"
+}
+
+pub fn team_title(game: Game, side: Side) -> Text { "{game.team(side).name} ({side.name})" }
 
 // Each rule's name and its setting.
 pub fn rule_lines(rules: Rules) -> List<(Text, Text)> {
