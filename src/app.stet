@@ -6,6 +6,7 @@ import ./sheet { Sheet }
 
 pub table Page | key: Char | title: Str {
   rosters      | '1'       | "Rosters"
+  game         | '2'       | "Game"
   rules        | '3'       | "Rules"
 }
 
@@ -25,9 +26,14 @@ pub type App {
   pub notice: Notice? = none,
   // The selected row of each side's roster. The row below the last player adds one.
   pub roster_rows: [Size; 2] = [0, 0],
+  pub event_row: Size = 0,
 }
 
-pub fn App.new(take sheet: Sheet) -> App { App { sheet } }
+// A game that's under way opens at its latest event.
+pub fn App.new(take sheet: Sheet) -> App {
+  last_row = Size.of(sheet.events().size - 1) else return App { sheet }
+  App { sheet, page: :game, event_row: last_row }
+}
 
 // Every change to the game comes through here. It fails with a Refusal, and changes nothing, if the
 // game can't have gone that way.

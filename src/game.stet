@@ -1,5 +1,5 @@
 // What the scorer enters. Nothing here is worked out, or checked against the rest.
-import ./clock { ClockTime }
+import ./clock { ClockTime, Period }
 import ./rules { Kind, Rules }
 
 pub type Side = home | visitors
@@ -80,6 +80,12 @@ pub fn Game.replace_player(edit self, side: Side, index: Size, take player: Play
 
 // The score is never stored, so it can't differ from the goals.
 pub fn Game.score(self, side: Side) -> Size { @goals.count(goal => goal.side == side) }
+
+// The latest period that has an event, or the first if there are none.
+pub fn Game.latest_period(self) -> Period {
+  periods = @goals.map(goal => goal.at.period) + @penalties.map(penalty => penalty.at.period)
+  periods.max() else 1
+}
 
 // Why an entry or a change isn't accepted, in words for the scorer.
 pub data Refusal { message: Text }

@@ -27,6 +27,11 @@ pub fn Term.keeps_out(self, second: Int) -> Bool {
   @called < second and (second < @end or @penalty.kind is :game_misconduct)
 }
 
+// The time that's still to be served at this second, unless a later goal cuts it short.
+pub fn Term.time_left(self, rules: Rules, second: Int) -> Int {
+  rules.length_of(@penalty.kind) - max(second - @start, 0)
+}
+
 // The floor as a goal went in: the runners of the team that scored, and of the other.
 pub data Situation {
   second: Int,

@@ -3,7 +3,7 @@
 // A Sheet never changes. To correct one, edit a copy of its game and make another, which replays
 // the game from the opening face-off.
 import ./clock { ClockTime }
-import ./game { Game, Goal, Number, Penalty, Refusal, Team }
+import ./game { Game, Goal, Number, Penalty, Refusal, Side, Team }
 import ./penalty_box { Term, Timeline, replay }
 import ./rules { Rules }
 
@@ -21,6 +21,41 @@ pub fn Sheet.new(take entered: Game) -> Sheet {
 
 pub fn Sheet.blank(rules: Rules) -> Sheet {
   Sheet.new(Game { rules }) catch _ { panic("a game with no entries has nothing to refuse") }
+}
+
+// A goal or a penalty, by its index.
+pub type Event = goal(Size) | penalty(Size)
+
+pub fn Sheet.second_of(self, event: Event) -> Int {
+  match event {
+    :goal(index) => @timeline.situations[index].second
+    :penalty(index) => @timeline.terms[index].called
+  }
+}
+
+pub fn Sheet.time_of(self, event: Event) -> ClockTime {
+  match event {
+    :goal(index) => @game.goals[index].at
+    :penalty(index) => @game.penalties[index].at
+  }
+}
+
+// Every event, in the order that it happened. A goal comes before a penalty at the same second.
+pub fn Sheet.events(self) -> List<Event> {
+  goals = List.filled_by(@game.goals.size, index => Event.goal(index))
+  penalties = List.filled_by(@game.penalties.size, index => Event.penalty(index))
+  (goals + penalties).sorted_by(event => @second_of(event))
+}
+
+// The team's penalties that have time left as the clock starts again at this second.
+pub fn Sheet.unserved_at(self, side: Side, second: Int) -> List<Term> {
+  @timeline.terms.filter(term => term.penalty.side == side and term.called <= second < term.end)
+}
+
+// The team's runners as the clock starts again at this second.
+pub fn Sheet.runners_at(self, side: Side, second: Int) -> Int {
+  @game.rules.runners
+    - @unserved_at(side, second).count(term => term.shortens_team() and term.start <= second)
 }
 
 // Penalties of one kind at one stoppage stay in the order that they were entered.

@@ -4,6 +4,7 @@ import extra/tui { Run, Style }
 import ./app { App, Page }
 import ./form_view
 import ./game { Side }
+import ./game_view
 import ./wording
 
 const muted = Style { dim: true }
@@ -18,6 +19,7 @@ pub fn show(edit state: App) {
   header(edit state)
   match state.page {
     :rosters => rosters_page(edit state)
+    :game => game_view.show(edit state)
     :rules => rules_page(edit state)
   }
 

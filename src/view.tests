@@ -72,3 +72,49 @@ test "a player can be removed unless an event names them, and undo brings them b
     and scorer.game().home.players.size == 8
   expect scorer.press("uu").contains("There's nothing to undo.") and scorer.game() == entered
 }
+
+// The screen's words, without the spaces that line them up.
+fn words_of(screen: Str) -> Text { screen.words().list().join(" ") }
+
+test "each goal has its score, its runners and its label" {
+  var scorer = Scorer(
+    game_with(
+      [
+        goal("1 14:30", :home),
+        Goal { ..goal("1 14:10", :visitors), is_penalty_shot: true },
+        Goal { ..goal("1 14:00", :visitors), assists: [3, 2] },
+        goal("1 13:30", :home),
+      ],
+      [penalty("1 15:00", :home, 4)],
+    )
+  )
+
+  screen = words_of(scorer.press("\x1b[A"))
+  expect screen.contains("Hawks 2, Wolves 2")
+  expect screen.contains("P1 15:00 Hawks Minor #4 P1 15:00 → P1 14:00 goal")
+  expect screen.contains("P1 14:30 Hawks GOAL #9 1-0 4 on 5 short-handed")
+  expect screen.contains("P1 14:10 Wolves GOAL #9 1-1 5 on 4 penalty shot")
+  expect screen.contains("P1 14:00 Wolves GOAL #9 (#3, #2) 1-2 5 on 4 power play")
+  expect screen.contains("P1 13:30 Hawks GOAL #9 2-2 5 on 5 even")
+  expect screen.contains("Ends the minor served by #4 Dean")
+}
+
+test "the box shows who is serving and who is waiting" {
+  var scorer = Scorer(
+    game_with(
+      [],
+      [penalty("1 1:00", :home, 1), penalty("1 0:50", :home, 2), penalty("1 0:20", :home, 3)],
+    )
+  )
+  screen = words_of(scorer.press(""))
+  expect screen.contains("Hawks: 3 runners") and screen.contains("Wolves: 5 runners")
+  expect screen.contains("#1 Minor 1:20 out P2 19:00")
+    and screen.contains("#3 Minor waits out P2 17:00")
+}
+
+test "a release after the last period is in overtime only while the game is tied" {
+  late = penalty("3 0:30", :home, 1)
+  var tied = Scorer(game_with([], [late])), won = Scorer(game_with([goal("1 5:00", :home)], [late]))
+  expect tied.press("").contains("P3 0:30 → OT 8:30")
+  expect won.press("").contains("P3 0:30 → end +1:30")
+}

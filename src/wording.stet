@@ -1,13 +1,80 @@
 // The words that the screen and the saved sheet share.
 import ./clock { minutes_text }
-import ./game { Game, Side }
+import ./game { Game, Number, Penalty, Side }
+import ./penalty_box { Term }
 import ./rules { GoalsToEnd, Rules }
+import ./sheet { Sheet }
 
 pub fn score_line(game: Game) -> Text {
   "{game.home.name} {game.score(:home)}, {game.visitors.name} {game.score(:visitors)}"
 }
 
 pub fn team_title(game: Game, side: Side) -> Text { "{game.team(side).name} ({side.name})" }
+
+pub fn player_name(game: Game, side: Side, number: Number) -> Text {
+  player = game.team(side).player(number) else panic("a sheet only names players on its rosters")
+  "#{number} {player.name}"
+}
+
+pub fn offender_name(game: Game, penalty: Penalty) -> Text {
+  if penalty.offender is some(number) { player_name(game, penalty.side, number) } else { "Bench" }
+}
+
+// The scoreboard at this second of play. A time that the game won't reach is given as "end +1:30".
+pub fn time_text(game: Game, second: Int) -> Text {
+  var last: clock.Period = max(game.rules.periods, game.latest_period())
+  if game.score(:home) == game.score(:visitors) and last < 99 { last += 1 }
+  if clock.time_at(game.rules, second, last) is some(time) { return time.text(game.rules) }
+  "end +{minutes_text(second - clock.period_end(game.rules, last))}"
+}
+
+pub fn start_text(game: Game, term: Term) -> Text {
+  if term.start == term.called {
+    term.penalty.at.text(game.rules)
+  } else {
+    time_text(game, term.start)
+  }
+}
+
+pub fn release_text(game: Game, term: Term) -> Text {
+  if term.penalty.kind is :game_misconduct { "ejected" } else { time_text(game, term.end) }
+}
+
+// Why a penalty didn't simply run from its call for its full time.
+pub fn term_remarks(term: Term) -> List<Str> {
+  var remarks = List<Str>()
+  if term.is_cancelled { remarks.push("cancelled") }
+  if term.start > term.called { remarks.push("queued") }
+  if term.ended_by is not none { remarks.push("goal") }
+  remarks
+}
+
+// The score after this goal, with the home team's first.
+pub fn score_after(game: Game, index: Size) -> Text {
+  so_far = game.goals[..index + 1]
+  "{so_far.count(goal => goal.side is :home)}-{so_far.count(goal => goal.side is :visitors)}"
+}
+
+// The runners for a goal, with the scoring team's first, and the goal's label.
+pub fn strength_text(sheet: Sheet, index: Size) -> Text {
+  floor = sheet.timeline.situations[index]
+  label = match (floor.attackers - floor.defenders).sign() {
+    _ if sheet.game.goals[index].is_penalty_shot => "penalty shot"
+    1 => "power play"
+    -1 => "short-handed"
+    else => "even"
+  }
+
+  "{floor.attackers} on {floor.defenders} {label}"
+}
+
+// What a goal did to a penalty, if anything.
+pub fn goal_effect(sheet: Sheet, index: Size) -> Text? {
+  term = sheet.timeline.terms[try sheet.timeline.situations[index].counted_against]
+  verb = if term.ended_by == some(index) { "Ends" } else { "Counts toward ending" }
+  server = player_name(sheet.game, term.penalty.side, term.penalty.served_by)
+  "{verb} the {term.penalty.kind.title.lower_ascii()} served by {server}"
+}
 
 // Each rule's name and its setting.
 pub fn rule_lines(rules: Rules) -> List<(Text, Text)> {

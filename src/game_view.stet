@@ -1,0 +1,138 @@
+// The page that lists the game's events, and shows the box as it stood after the selected one.
+import extra/term_ui as ui
+import extra/tui { Style }
+import ./app { App }
+import ./clock { minutes_text }
+import ./game { Game, Side }
+import ./penalty_box { Term }
+import ./sheet { Event, Sheet }
+import ./wording
+
+const columns = [
+  ui.TableColumn { title: "Time", width: :fixed(8) },
+  ui.TableColumn { title: "Team", width: :weighted(2) },
+  ui.TableColumn { title: "Event", width: :weighted(4) },
+  ui.TableColumn { title: "Score and floor, or time served", width: :fixed(36) },
+]
+
+pub fn show(edit state: App) {
+  events = state.sheet.events()
+  ui.panel("Goals and penalties", height: :fill, () => {
+    if events.is_empty() {
+      return ui.text("Nothing yet. Press g for a goal, or p for a penalty.")
+    }
+
+    state.event_row = ui.table_list(
+      "events",
+      columns,
+      events.size,
+      state.event_row,
+      (row, column) => {
+        event = events[row]
+        ui.label(cell_text(state.sheet, event, column), style: row_style(state.sheet, event))
+      },
+    )
+  })
+
+  if events.get(state.event_row) is some(event) {
+    ui.text(details(state.sheet, event))
+    ui.row(() => for side in Side.all { box_panel(state.sheet, side, event) })
+  }
+}
+
+fn row_style(sheet: Sheet, event: Event) -> Style {
+  :goal(index) = event else return Style {}
+  floor = sheet.timeline.situations[index]
+  Style { bold: true, color: if floor.attackers == floor.defenders { :green } else { :yellow } }
+}
+
+fn cell_text(sheet: Sheet, event: Event, column: Size) -> Text {
+  cells = match event {
+    :goal(index) => goal_cells(sheet, index)
+    :penalty(index) => penalty_cells(sheet.game, sheet.timeline.terms[index])
+  }
+
+  cells[column]
+}
+
+fn goal_cells(sheet: Sheet, index: Size) -> List<Text> {
+  game = sheet.game
+  goal = game.goals[index]
+  assists = goal.assists.map(number => "#{number}").join(", ")
+  [
+    goal.at.text(game.rules),
+    game.team(goal.side).name,
+    if assists.is_empty() { "GOAL #{goal.scorer}" } else { "GOAL #{goal.scorer} ({assists})" },
+    "{wording.score_after(game, index)}  {wording.strength_text(sheet, index)}",
+  ]
+}
+
+fn penalty_cells(game: Game, term: Term) -> List<Text> {
+  penalty = term.penalty
+  offender: Text = if penalty.offender is some(number) { "#{number}" } else { "bench" }
+  release = wording.release_text(game, term)
+  served = if penalty.kind is :game_misconduct {
+    release
+  } else {
+    "{wording.start_text(game, term)} → {release}"
+  }
+
+  [
+    penalty.at.text(game.rules),
+    game.team(penalty.side).name,
+    "{penalty.kind.title} {offender}",
+    "{served}  {wording.term_remarks(term).join(", ")}",
+  ]
+}
+
+// The names, and whatever else the event's row has no room for.
+fn details(sheet: Sheet, event: Event) -> Text {
+  game = sheet.game
+  var text = Text()
+  match event {
+    :goal(index) => {
+      goal = game.goals[index]
+      assists = goal.assists.map(number => wording.player_name(game, goal.side, number))
+      text.add(" {wording.player_name(game, goal.side, goal.scorer)}")
+      text.add(if assists.is_empty() { ", unassisted." } else { " from {assists.join(" and ")}." })
+      if wording.goal_effect(sheet, index) is some(effect) { text.add(" {effect}.") }
+    }
+    :penalty(index) => {
+      penalty = game.penalties[index]
+      text.add(" {wording.offender_name(game, penalty)}")
+      if not penalty.offence.is_empty() { text.add(", {penalty.offence}") }
+      if penalty.offender != some(penalty.served_by) {
+        text.add(", served by {wording.player_name(game, penalty.side, penalty.served_by)}")
+      }
+
+      text.add(".")
+    }
+  }
+
+  text
+}
+
+fn box_panel(sheet: Sheet, side: Side, event: Event) {
+  game = sheet.game
+  second = sheet.second_of(event)
+  runners = sheet.runners_at(side, second).with_noun("runner", "runners")
+  title = "{game.team(side).name}: {runners} from {sheet.time_of(event).text(game.rules)}"
+  terms = sheet.unserved_at(side, second)
+  ui.panel(title, width: :fill, () => {
+    for term in terms { box_row(game, term, second) }
+
+    // The usual few rows are always there, so that the list above keeps its height.
+    for _ in terms.size..3 { ui.label("") }
+  })
+}
+
+fn box_row(game: Game, term: Term, second: Int) {
+  is_waiting = second < term.start
+  left: Text = if is_waiting { "waits" } else { minutes_text(term.time_left(game.rules, second)) }
+  who = "#{term.penalty.served_by} {term.penalty.kind.title}"
+  style = Style { color: if term.shortens_team() and not is_waiting { :red } else { :usual } }
+  ui.label(
+    "{who.pad_end(15)}{left.pad_start(5)}  out {wording.release_text(game, term)}",
+    style: style,
+  )
+}
