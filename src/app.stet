@@ -1,8 +1,11 @@
 // The state of the interface, and what the scorer can do to it. It knows nothing about the screen.
+import ./clock { ClockTime }
+import ./event_forms
 import ./form { Form, Mistake, Question }
 import ./game { Game, Refusal, Side }
 import ./roster_forms
-import ./sheet { Sheet }
+import ./wording
+import ./sheet { Event, Sheet }
 
 pub table Page | key: Char | title: Str {
   rosters      | '1'       | "Rosters"
@@ -11,7 +14,11 @@ pub table Page | key: Char | title: Str {
 }
 
 // What a form is for. An index is none for something new.
-pub type Purpose = names | player(side: Side, index: Size?)
+pub type Purpose =
+  | names
+  | player(side: Side, index: Size?)
+  | goal(index: Size?)
+  | penalty(index: Size?)
 
 pub data Dialog { purpose: Purpose, form: Form, problem: Text = "" }
 
@@ -55,9 +62,17 @@ pub fn App.open(edit self, purpose: Purpose) {
   form = match purpose {
     :names => roster_forms.names_form(@sheet.game)
     :player(side, index) => roster_forms.player_form(@sheet.game, side, index)
+    :goal(index) => event_forms.goal_form(@sheet.game, index)
+    :penalty(index) => event_forms.penalty_form(@sheet.game, index)
   }
 
   @dialog = Dialog { purpose, form }
+}
+
+// Opens a form for one more penalty at the stoppage of this event.
+pub fn App.open_penalty_with(edit self, event: Event) {
+  form = event_forms.penalty_form(@sheet.game, none, @sheet.time_of(event))
+  @dialog = Dialog { purpose: :penalty(none), form }
 }
 
 // Enters the open form. If a form is open afterward, returns the field to go to.
@@ -93,7 +108,52 @@ fn App.enter(edit self, purpose: Purpose, form: Form) {
       // A roster is entered in one go.
       if index is none { @open(purpose) }
     }
+    :goal(index) => {
+      goal = event_forms.read_goal(form, changed)
+      if index is some(at) { changed.goals[at] = goal } else { changed.goals.push(goal) }
+      @change_to(changed)
+      @show_entered(:goal(@sheet.game.goals.find(goal) else panic("the goal was just entered")))
+    }
+    :penalty(index) => {
+      penalty = event_forms.read_penalty(form, changed)
+      if index is some(at) {
+        changed.penalties[at] = penalty
+      } else {
+        changed.penalties.push(penalty)
+      }
+
+      @change_to(changed)
+      found = @sheet.game.penalties.find_last_where(each_one => each_one == penalty)
+      @show_entered(:penalty(found else panic("the penalty was just entered")))
+    }
   }
+}
+
+// Selects the event. If it isn't the latest, says so, since that may mean a wrong period.
+fn App.show_entered(edit self, event: Event) {
+  events = @sheet.events()
+  @event_row = events.find(event) else panic("the event is on the sheet")
+  later = events.count(other => @sheet.second_of(other) > @sheet.second_of(event))
+  if later > 0 {
+    @report(
+      "That comes before {later.with_noun("other event", "other events")}, so the sheet was worked out again."
+    )
+  }
+}
+
+pub fn App.remove_event(edit self, event: Event) {
+  var changed = copy @sheet.game
+  time = @sheet.time_of(event).text(changed.rules)
+  match event {
+    :goal(index) => _ = changed.goals.remove(index)
+    :penalty(index) => _ = changed.penalties.remove(index)
+  }
+
+  @change_to(changed) catch refusal {
+    return @refuse("Not deleted, because then: {refusal.message}")
+  }
+
+  @report("Deleted the event at {time}. Press u to undo.")
 }
 
 pub fn App.remove_player(edit self, side: Side, index: Size) {

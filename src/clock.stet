@@ -69,6 +69,28 @@ pub proof fn periods_join(rules: Rules, period: Period) {
 
 pub fn minutes_text(seconds: Int) -> Text { "{seconds / 60}:{(seconds % 60).zero_pad(2)}" }
 
+// Reads "12:34", or the same digits with no colon, as in "1234", "734" or "45".
+pub fn parse_reading(text: Str) -> Seconds? {
+  (before, after) = text.cut(':')
+  if after is some(seconds) and seconds.size != 2 { return none }
+  digits = try "{before}{after else ""}".parse_digits(10)
+  if digits > 9959 or digits % 100 >= 60 { return none }
+  Int(digits / 100 * 60 + digits % 100)
+}
+
+// Reads a period's number, or a name that `period_name` gives.
+pub fn parse_period(rules: Rules, text: Str) -> Period? {
+  name = text.upper_ascii()
+  if name.strip_prefix("OT") is some(count) {
+    overtime = if count.is_empty() { 1 } else { try Period.of(try count.parse_digits(10)) }
+    return Period.of(rules.periods + overtime)
+  }
+
+  // Overtime has to be asked for by name, so that a slip of the finger doesn't begin one.
+  period = try Period.of(try name.trim_prefix("P").parse_digits(10))
+  if period <= rules.periods { period } else { none }
+}
+
 pub fn period_name(rules: Rules, period: Period) -> Text {
   overtime = period - rules.periods
   if overtime <= 0 { "P{period}" } else if overtime == 1 { "OT" } else { "OT{overtime}" }

@@ -22,3 +22,20 @@ test "a second of play is shown as the scoreboard would show it" {
   expect shown(Rules {}, 4801) == "over"
   expect shown(Rules { overtime_seconds: 0 }, 3601) == "over"
 }
+
+test "a reading can be typed with or without its colon" {
+  expect parse_reading(each("12:34", "1234")) == 754
+    and parse_reading(each("0:45", ":45", "45")) == 45
+  expect parse_reading(each("", ":", "1:5", "1:60", "75", "-1:00", "100:00", "1:2:3", "45.3"))
+    is none
+}
+
+test "a period that's out of range isn't read" {
+  expect parse_period(Rules {}, "2") == 2 and parse_period(Rules {}, "ot") == 4
+  expect parse_period(Rules {}, each("", "0", "4", "OT0", "OT97", "second")) is none
+}
+
+test "a time reads back as it's shown" (rules: Rules, time: ClockTime) {
+  expect parse_reading(minutes_text(time.reading)) == time.reading
+  expect parse_period(rules, period_name(rules, time.period)) == time.period
+}

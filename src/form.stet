@@ -8,10 +8,36 @@ pub table Question | label: Str {
   occasion         | "Date and arena"
   number           | "Number"
   name             | "Name"
+  period           | "Period"
+  reading          | "Clock"
+  team             | "Team"
+  scorer           | "Scorer"
+  first_assist     | "Assist"
+  second_assist    | "Second assist"
+  penalty_shot     | "Penalty shot"
+  offender         | "Player"
+  kind             | "Penalty"
+  offence          | "Offence"
+  served_by        | "Served by"
 }
 
-// `hint` is shown while the field is empty.
-pub data Field { question: Question, text: Text = "", hint: Text = "" }
+// An answer that's chosen by one key.
+pub data Choice { key: Char, title: Text }
+
+// A field with choices is answered by choosing one, and any other by typing. `hint` is shown while
+// the text is empty.
+pub data Field {
+  question: Question,
+  text: Text = "",
+  hint: Text = "",
+  choices: List<Choice> = [],
+  chosen: Size? = none,
+}
+
+pub fn yes_or_no(question: Question, is_yes: Bool) -> Field {
+  choices: List<Choice> = [Choice { key: 'n', title: "No" }, Choice { key: 'y', title: "Yes" }]
+  Field { question, choices, chosen: if is_yes { 1 } else { 0 } }
+}
 
 pub data Form { title: Text, fields: List<Field> }
 
@@ -45,3 +71,16 @@ pub fn Form.whole_number(self, question: Question, low: Int, high: Int) -> Int {
 }
 
 pub fn Form.sweater(self, question: Question) -> Number { @whole_number(question, 0, 99) }
+
+pub fn Form.optional_sweater(self, question: Question) -> Number? {
+  if @text(question).is_empty() { none } else { @sweater(question) }
+}
+
+// The position of the chosen answer.
+pub fn Form.choice(self, question: Question) -> Size {
+  field = @field(question)
+  keys = field.choices.map(choice => "{choice.key}")
+  field.chosen else fail mistake(question, "press {keys.join(" or ")}")
+}
+
+pub fn Form.is_yes(self, question: Question) -> Bool { @choice(question) == 1 }

@@ -1,19 +1,22 @@
 // The dialog in which a form is filled in.
 import extra/term_ui as ui
-import extra/tui { Style }
+import extra/tui { Run, Style }
 import ./app { App }
+import ./event_forms
 import ./form { Field }
 
-const label_width = 22
+const label_width = 18
 
 pub fn show(edit state: App) {
   title = copy state.dialog?.form.title else return
-  ui.dialog("form", title, width: :fixed(76), () => {
+  ui.dialog("form", title, width: :fixed(78), () => {
     edit dialog = state.dialog else return
     count = dialog.form.fields.size
     var is_done = false
     for index in 0..count {
-      if not show_field(edit dialog.form.fields[index]) { continue }
+      note =
+        event_forms.player_named(dialog.form, dialog.form.fields[index].question, state.sheet.game)
+      if not show_field(edit dialog.form.fields[index], note else "") { continue }
       if index + 1 == count {
         is_done = true
       } else {
@@ -30,13 +33,55 @@ pub fn show(edit state: App) {
 }
 
 // Returns true when Enter is pressed in the field.
-fn show_field(edit field: Field) -> Bool {
+fn show_field(edit field: Field, note: Str) -> Bool {
   name = field.question.name
   var is_entered = false
   ui.row(() => {
     (mark, style) = if ui.has_focus(name) { ("›", ui.theme().focus) } else { (" ", Style {}) }
     ui.label("{mark} {field.question.label}", style: style, width: :fixed(label_width))
-    is_entered = ui.text_input(name, edit field.text, placeholder: field.hint)
+    is_entered = if field.choices.is_empty() {
+      ui.text_input(name, edit field.text, placeholder: field.hint)
+    } else {
+      show_choices(edit field)
+    }
+
+    if not note.is_empty() {
+      ui.label(note, style: Style { color: :green }, width: :fixed(40))
+    }
+  })
+
+  is_entered
+}
+
+// Returns true when Enter is pressed.
+fn show_choices(edit field: Field) -> Bool {
+  var is_entered = false
+  ui.control(field.question.name, width: :fill, _ => {
+    count = field.choices.size
+    var runs = List<Run>()
+    for index, choice in field.choices {
+      runs.push(Run {
+        text: "[{choice.key}] {choice.title}",
+        style: Style { reverse: field.chosen == some(index) },
+      })
+
+      runs.push(Run { text: " " })
+    }
+
+    ui.styled_text(runs)
+    for index in 0..count {
+      key = field.choices[index].key
+      if ui.is_pressed(:char(key)) or ui.is_pressed(:char(key.upper_ascii())) {
+        field.chosen = index
+      }
+    }
+
+    if ui.is_pressed(:right) {
+      field.chosen = field.chosen.map(at => (at + 1) % count) else 0
+    }
+
+    if ui.is_pressed(:left) { field.chosen = ((field.chosen else 0) + count - 1) % count }
+    is_entered = ui.is_pressed(:enter)
   })
 
   is_entered

@@ -3,6 +3,7 @@ import extra/term_ui as ui
 import extra/tui { Style }
 import ./app { App }
 import ./clock { minutes_text }
+import ./form { Question }
 import ./game { Game, Side }
 import ./penalty_box { Term }
 import ./sheet { Event, Sheet }
@@ -34,10 +35,29 @@ pub fn show(edit state: App) {
     )
   })
 
+  if ui.is_pressed(:char('g'), help: "goal") { state.open(:goal(none)) }
+  if ui.is_pressed(:char('p'), help: "penalty") { state.open(:penalty(none)) }
   if events.get(state.event_row) is some(event) {
     ui.text(details(state.sheet, event))
     ui.row(() => for side in Side.all { box_panel(state.sheet, side, event) })
+    event_keys(edit state, event)
   }
+}
+
+fn event_keys(edit state: App, event: Event) {
+  if ui.is_pressed(:char('a'), help: "same-time penalty") {
+    state.open_penalty_with(event)
+    ui.focus(Question.team.name)
+  }
+
+  if ui.is_pressed(:enter, help: "edit") {
+    state.open(match event {
+      :goal(index) => :goal(index)
+      :penalty(index) => :penalty(index)
+    })
+  }
+
+  if ui.is_pressed(:char('d'), help: "delete") { state.remove_event(event) }
 }
 
 fn row_style(sheet: Sheet, event: Event) -> Style {
@@ -118,7 +138,7 @@ fn box_panel(sheet: Sheet, side: Side, event: Event) {
   runners = sheet.runners_at(side, second).with_noun("runner", "runners")
   title = "{game.team(side).name}: {runners} from {sheet.time_of(event).text(game.rules)}"
   terms = sheet.unserved_at(side, second)
-  ui.panel(title, width: :fill, () => {
+  ui.panel(title, width: :fill, height: :at_most(9), () => {
     for term in terms { box_row(game, term, second) }
 
     // The usual few rows are always there, so that the list above keeps its height.

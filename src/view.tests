@@ -1,5 +1,5 @@
 // A Session runs the view with no terminal.
-import ./game { Game, Goal, Player }
+import ./game { Game, Goal, Penalty, Player }
 import ./samples { game_with, goal, penalty }
 import ./sheet { Sheet }
 
@@ -117,4 +117,75 @@ test "a release after the last period is in overtime only while the game is tied
   var tied = Scorer(game_with([], [late])), won = Scorer(game_with([goal("1 5:00", :home)], [late]))
   expect tied.press("").contains("P3 0:30 → OT 8:30")
   expect won.press("").contains("P3 0:30 → end +1:30")
+}
+
+test "goals and penalties are typed in, and the period carries on from the latest event" {
+  var scorer = Scorer(game_with())
+  _ = scorer.press("2p2\r1500\rh\r4\rm\rSlashing\r\r")
+  _ = scorer.press("g\r14:00\rv\r9\r3\r\r\r")
+  expect scorer.game() == game_with(
+    [Goal { ..goal("2 14:00", :visitors), assists: [3] }],
+    [Penalty { ..penalty("2 15:00", :home, 4), offence: "Slashing" }],
+  )
+}
+
+test "a number is shown with its player's name as it's typed" {
+  var scorer = Scorer(game_with())
+  screen = words_of(scorer.press("2g\r100\rh\r4\r44"))
+  expect screen.contains("Scorer 4 Dean") and screen.contains("Assist 44 not on the roster")
+}
+
+test "the team has to be chosen, and a bench penalty needs a player to serve it" {
+  var scorer = Scorer(game_with())
+  expect scorer.press("2p\r500\r\rb{done}").contains("Team: press h or v.")
+  expect scorer.press("v{done}").contains("Served by: type a number")
+  _ = scorer.press("2\r")
+  expect scorer.game().penalties == [Penalty { ..penalty("1 5:00", :visitors, 2), offender: none }]
+}
+
+test "another penalty at the same stoppage needs no time" {
+  var scorer = Scorer(game_with([], [penalty("2 9:00", :home, 1)]))
+  screen = words_of(scorer.press("av\r2{done}"))
+  expect screen.contains("P2 9:00 Wolves Minor #2 P2 9:00 → P2 7:00 cancelled")
+}
+
+test "a forgotten penalty relabels a later goal" {
+  var scorer = Scorer(game_with([goal("2 19:30", :visitors)]))
+  screen = words_of(scorer.press("p1\r30\rh\r4{done}"))
+  expect screen.contains("5 on 4 power play") and screen.contains("P1 0:30 → P2 19:30 goal")
+  expect screen.contains("That comes before 1 other event")
+  expect scorer.press("d").contains("5 on 5 even")
+}
+
+test "a change that would put a scorer in the box is refused" {
+  entered = game_with(
+    [goal("1 14:00", :visitors), goal("1 13:30", :home, 4)],
+    [penalty("1 15:00", :home, 4)],
+  )
+  var scorer = Scorer(entered)
+  expect scorer.press("\x1b[Ad").contains("Hawks #4 can't be credited with the goal at P1 13:30")
+  expect scorer.press("p\r1430\rv\r9{done}").contains("Wolves #9 can't be credited")
+  expect scorer.game() == entered
+}
+
+test "an event that's opened and entered again is unchanged" {
+  entered = game_with(
+    [Goal { ..goal("4 1:00", :visitors), assists: [3, 2], is_penalty_shot: true }],
+    [
+      Penalty { ..penalty("1 15:00", :home, 4, :major), served_by: 5, offence: "Fighting" },
+      Penalty { ..penalty("2 0:00", :visitors, 4), offender: none },
+    ],
+  )
+
+  var scorer = Scorer(entered)
+  for _ in 0..3 {
+    _ = scorer.press("\r{done}\x1b[A")
+    expect scorer.state.dialog is none and scorer.game() == entered
+  }
+}
+
+test "when a penalty is moved to another player, so is its time in the box" {
+  var scorer = Scorer(game_with([], [penalty("1 15:00", :home, 4)]))
+  _ = scorer.press("\r\r\r\r{clear}5{done}")
+  expect scorer.game().penalties == [penalty("1 15:00", :home, 5)]
 }
