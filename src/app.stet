@@ -4,6 +4,7 @@ import ./event_forms
 import ./form { Form, Mistake, Question }
 import ./game { Game, Refusal, Side }
 import ./roster_forms
+import ./rules_form
 import ./wording
 import ./sheet { Event, Sheet }
 
@@ -16,6 +17,7 @@ pub table Page | key: Char | title: Str {
 // What a form is for. An index is none for something new.
 pub type Purpose =
   | names
+  | rules
   | player(side: Side, index: Size?)
   | goal(index: Size?)
   | penalty(index: Size?)
@@ -60,6 +62,7 @@ fn App.refuse(edit self, message: Str) { @notice = :refused(message) }
 
 pub fn App.open(edit self, purpose: Purpose) {
   form = match purpose {
+    :rules => rules_form.rules_form(@sheet.game.rules)
     :names => roster_forms.names_form(@sheet.game)
     :player(side, index) => roster_forms.player_form(@sheet.game, side, index)
     :goal(index) => event_forms.goal_form(@sheet.game, index)
@@ -94,6 +97,10 @@ pub fn App.submit(edit self) -> Question? {
 fn App.enter(edit self, purpose: Purpose, form: Form) {
   var changed = copy @sheet.game
   match purpose {
+    :rules => {
+      changed.rules = rules_form.read_rules(form)
+      @change_to(changed)
+    }
     :names => {
       roster_forms.enter_names(form, edit changed)
       @change_to(changed)

@@ -2,23 +2,35 @@
 import unicode
 import ./game { Line, Number }
 
-pub table Question | label: Str {
-  home_name        | "Home team"
-  visitors_name    | "Visiting team"
-  occasion         | "Date and arena"
-  number           | "Number"
-  name             | "Name"
-  period           | "Period"
-  reading          | "Clock"
-  team             | "Team"
-  scorer           | "Scorer"
-  first_assist     | "Assist"
-  second_assist    | "Second assist"
-  penalty_shot     | "Penalty shot"
-  offender         | "Player"
-  kind             | "Penalty"
-  offence          | "Offence"
-  served_by        | "Served by"
+pub table Question  | label: Str {
+  home_name         | "Home team"
+  visitors_name     | "Visiting team"
+  occasion          | "Date and arena"
+  number            | "Number"
+  name              | "Name"
+  period            | "Period"
+  reading           | "Clock"
+  team              | "Team"
+  scorer            | "Scorer"
+  first_assist      | "Assist"
+  second_assist     | "Second assist"
+  penalty_shot      | "Penalty shot"
+  offender          | "Player"
+  kind              | "Penalty"
+  offence           | "Offence"
+  served_by         | "Served by"
+  periods           | "Periods"
+  period_length     | "Period length"
+  overtime_length   | "Overtime (0 for none)"
+  direction         | "Clock"
+  runners           | "Runners at full strength"
+  fewest_runners    | "Fewest runners"
+  minor_length      | "Minor"
+  minor_goals       | "Goals to end a minor (0 for never)"
+  major_length      | "Major"
+  major_goals       | "Goals to end a major (0 for never)"
+  misconduct_length | "Misconduct"
+  matching_cancel   | "Matching penalties cancel"
 }
 
 // An answer that's chosen by one key.

@@ -5,18 +5,17 @@ import ./app { App }
 import ./event_forms
 import ./form { Field }
 
-const label_width = 18
-
 pub fn show(edit state: App) {
   title = copy state.dialog?.form.title else return
   ui.dialog("form", title, width: :fixed(78), () => {
     edit dialog = state.dialog else return
     count = dialog.form.fields.size
+    label_width = 4 + (dialog.form.fields.map(field => field.question.label.size).max() else 0)
     var is_done = false
     for index in 0..count {
       note =
         event_forms.player_named(dialog.form, dialog.form.fields[index].question, state.sheet.game)
-      if not show_field(edit dialog.form.fields[index], note else "") { continue }
+      if not show_field(edit dialog.form.fields[index], label_width, note else "") { continue }
       if index + 1 == count {
         is_done = true
       } else {
@@ -33,7 +32,7 @@ pub fn show(edit state: App) {
 }
 
 // Returns true when Enter is pressed in the field.
-fn show_field(edit field: Field, note: Str) -> Bool {
+fn show_field(edit field: Field, label_width: Size, note: Str) -> Bool {
   name = field.question.name
   var is_entered = false
   ui.row(() => {

@@ -83,4 +83,6 @@ fn rules_page(edit state: App) {
       ui.label("{name.pad_end(20)}{setting}")
     }
   })
+
+  if ui.is_pressed(:enter, help: "edit") { state.open(:rules) }
 }

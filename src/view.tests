@@ -189,3 +189,21 @@ test "when a penalty is moved to another player, so is its time in the box" {
   _ = scorer.press("\r\r\r\r{clear}5{done}")
   expect scorer.game().penalties == [penalty("1 15:00", :home, 5)]
 }
+
+test "a change to the rules works the game out again" {
+  var scorer = Scorer(game_with([goal("1 12:30", :visitors)], [penalty("1 15:00", :home, 4)]))
+  expect scorer.press("").contains("5 on 5 even")
+  expect scorer.press("3\r{down.repeat(6)}{clear}3{done}").contains("Minor               3:00")
+  expect scorer.press("2").contains("5 on 4 power play")
+}
+
+test "rules that make no sense, or that leave no room for an event, are refused" {
+  entered = game_with([goal("1 17:00", :visitors)])
+  var scorer = Scorer(entered)
+  expect scorer.press("3\r\r{clear}15{done}")
+    .contains("A period of 15:00 has no room for the goal at P1 17:00.")
+  expect scorer.press("{escape}\r\r{clear}0{done}").contains("Period length: this can't be 0.")
+  expect scorer.press("{escape}\r{down.repeat(5)}{clear}5{done}")
+    .contains("Fewest runners: type a number from 1 to 4.")
+  expect scorer.game() == entered
+}
