@@ -30,7 +30,10 @@ pub fn show(edit state: App) {
       state.event_row,
       (row, column) => {
         event = events[row]
-        ui.label(cell_text(state.sheet, event, column), style: row_style(state.sheet, event))
+        ui.label(
+          wording.event_cells(state.sheet, event)[column],
+          style: row_style(state.sheet, event),
+        )
       },
     )
   })
@@ -38,7 +41,7 @@ pub fn show(edit state: App) {
   if ui.is_pressed(:char('g'), help: "goal") { state.open(:goal(none)) }
   if ui.is_pressed(:char('p'), help: "penalty") { state.open(:penalty(none)) }
   if events.get(state.event_row) is some(event) {
-    ui.text(details(state.sheet, event))
+    ui.text(" {wording.event_details(state.sheet, event)}")
     ui.row(() => for side in Side.all { box_panel(state.sheet, side, event) })
     event_keys(edit state, event)
   }
@@ -64,72 +67,6 @@ fn row_style(sheet: Sheet, event: Event) -> Style {
   :goal(index) = event else return Style {}
   floor = sheet.timeline.situations[index]
   Style { bold: true, color: if floor.attackers == floor.defenders { :green } else { :yellow } }
-}
-
-fn cell_text(sheet: Sheet, event: Event, column: Size) -> Text {
-  cells = match event {
-    :goal(index) => goal_cells(sheet, index)
-    :penalty(index) => penalty_cells(sheet.game, sheet.timeline.terms[index])
-  }
-
-  cells[column]
-}
-
-fn goal_cells(sheet: Sheet, index: Size) -> List<Text> {
-  game = sheet.game
-  goal = game.goals[index]
-  assists = goal.assists.map(number => "#{number}").join(", ")
-  [
-    goal.at.text(game.rules),
-    game.team(goal.side).name,
-    if assists.is_empty() { "GOAL #{goal.scorer}" } else { "GOAL #{goal.scorer} ({assists})" },
-    "{wording.score_after(game, index)}  {wording.strength_text(sheet, index)}",
-  ]
-}
-
-fn penalty_cells(game: Game, term: Term) -> List<Text> {
-  penalty = term.penalty
-  offender: Text = if penalty.offender is some(number) { "#{number}" } else { "bench" }
-  release = wording.release_text(game, term)
-  served = if penalty.kind is :game_misconduct {
-    release
-  } else {
-    "{wording.start_text(game, term)} → {release}"
-  }
-
-  [
-    penalty.at.text(game.rules),
-    game.team(penalty.side).name,
-    "{penalty.kind.title} {offender}",
-    "{served}  {wording.term_remarks(term).join(", ")}",
-  ]
-}
-
-// The names, and whatever else the event's row has no room for.
-fn details(sheet: Sheet, event: Event) -> Text {
-  game = sheet.game
-  var text = Text()
-  match event {
-    :goal(index) => {
-      goal = game.goals[index]
-      assists = goal.assists.map(number => wording.player_name(game, goal.side, number))
-      text.add(" {wording.player_name(game, goal.side, goal.scorer)}")
-      text.add(if assists.is_empty() { ", unassisted." } else { " from {assists.join(" and ")}." })
-      if wording.goal_effect(sheet, index) is some(effect) { text.add(" {effect}.") }
-    }
-    :penalty(index) => {
-      penalty = game.penalties[index]
-      text.add(" {wording.offender_name(game, penalty)}")
-      if not penalty.offence.is_empty() { text.add(", {penalty.offence}") }
-      if penalty.offender != some(penalty.served_by) {
-        text.add(", served by {wording.player_name(game, penalty.side, penalty.served_by)}")
-      }
-
-      text.add(".")
-    }
-  }
-
-  text
 }
 
 fn box_panel(sheet: Sheet, side: Side, event: Event) {

@@ -3,7 +3,7 @@ import ./clock { minutes_text }
 import ./game { Game, Number, Penalty, Side }
 import ./penalty_box { Term }
 import ./rules { GoalsToEnd, Rules }
-import ./sheet { Sheet }
+import ./sheet { Event, Sheet }
 
 pub fn score_line(game: Game) -> Text {
   "{game.home.name} {game.score(:home)}, {game.visitors.name} {game.score(:visitors)}"
@@ -16,7 +16,7 @@ pub fn player_name(game: Game, side: Side, number: Number) -> Text {
   "#{number} {player.name}"
 }
 
-pub fn offender_name(game: Game, penalty: Penalty) -> Text {
+fn offender_name(game: Game, penalty: Penalty) -> Text {
   if penalty.offender is some(number) { player_name(game, penalty.side, number) } else { "Bench" }
 }
 
@@ -28,7 +28,7 @@ pub fn time_text(game: Game, second: Int) -> Text {
   "end +{minutes_text(second - clock.period_end(game.rules, last))}"
 }
 
-pub fn start_text(game: Game, term: Term) -> Text {
+fn start_text(game: Game, term: Term) -> Text {
   if term.start == term.called {
     term.penalty.at.text(game.rules)
   } else {
@@ -41,7 +41,7 @@ pub fn release_text(game: Game, term: Term) -> Text {
 }
 
 // Why a penalty didn't simply run from its call for its full time.
-pub fn term_remarks(term: Term) -> List<Str> {
+fn term_remarks(term: Term) -> List<Str> {
   var remarks = List<Str>()
   if term.is_cancelled { remarks.push("cancelled") }
   if term.start > term.called { remarks.push("queued") }
@@ -50,13 +50,13 @@ pub fn term_remarks(term: Term) -> List<Str> {
 }
 
 // The score after this goal, with the home team's first.
-pub fn score_after(game: Game, index: Size) -> Text {
+fn score_after(game: Game, index: Size) -> Text {
   so_far = game.goals[..index + 1]
   "{so_far.count(goal => goal.side is :home)}-{so_far.count(goal => goal.side is :visitors)}"
 }
 
 // The runners for a goal, with the scoring team's first, and the goal's label.
-pub fn strength_text(sheet: Sheet, index: Size) -> Text {
+fn strength_text(sheet: Sheet, index: Size) -> Text {
   floor = sheet.timeline.situations[index]
   label = match (floor.attackers - floor.defenders).sign() {
     _ if sheet.game.goals[index].is_penalty_shot => "penalty shot"
@@ -69,11 +69,76 @@ pub fn strength_text(sheet: Sheet, index: Size) -> Text {
 }
 
 // What a goal did to a penalty, if anything.
-pub fn goal_effect(sheet: Sheet, index: Size) -> Text? {
+fn goal_effect(sheet: Sheet, index: Size) -> Text? {
   term = sheet.timeline.terms[try sheet.timeline.situations[index].counted_against]
   verb = if term.ended_by == some(index) { "Ends" } else { "Counts toward ending" }
   server = player_name(sheet.game, term.penalty.side, term.penalty.served_by)
   "{verb} the {term.penalty.kind.title.lower_ascii()} served by {server}"
+}
+
+// An event's time, its team, what it was, and what was worked out for it.
+pub fn event_cells(sheet: Sheet, event: Event) -> List<Text> {
+  match event {
+    :goal(index) => goal_cells(sheet, index)
+    :penalty(index) => penalty_cells(sheet.game, sheet.timeline.terms[index])
+  }
+}
+
+fn goal_cells(sheet: Sheet, index: Size) -> List<Text> {
+  game = sheet.game
+  goal = game.goals[index]
+  assists = goal.assists.map(number => "#{number}").join(", ")
+  [
+    goal.at.text(game.rules),
+    game.team(goal.side).name,
+    if assists.is_empty() { "GOAL #{goal.scorer}" } else { "GOAL #{goal.scorer} ({assists})" },
+    "{score_after(game, index)}  {strength_text(sheet, index)}",
+  ]
+}
+
+fn penalty_cells(game: Game, term: Term) -> List<Text> {
+  penalty = term.penalty
+  offender: Text = if penalty.offender is some(number) { "#{number}" } else { "bench" }
+  release = release_text(game, term)
+  served = if penalty.kind is :game_misconduct {
+    release
+  } else {
+    "{start_text(game, term)} → {release}"
+  }
+
+  [
+    penalty.at.text(game.rules),
+    game.team(penalty.side).name,
+    "{penalty.kind.title} {offender}",
+    "{served}  {term_remarks(term).join(", ")}",
+  ]
+}
+
+// The names, and whatever else the event's cells have no room for.
+pub fn event_details(sheet: Sheet, event: Event) -> Text {
+  match event {
+    :goal(index) => goal_details(sheet, index)
+    :penalty(index) => penalty_details(sheet.game, sheet.game.penalties[index])
+  }
+}
+
+fn goal_details(sheet: Sheet, index: Size) -> Text {
+  goal = sheet.game.goals[index]
+  assists = goal.assists.map(number => player_name(sheet.game, goal.side, number))
+  var text = player_name(sheet.game, goal.side, goal.scorer)
+  text.add(if assists.is_empty() { ", unassisted." } else { " from {assists.join(" and ")}." })
+  if goal_effect(sheet, index) is some(effect) { text.add(" {effect}.") }
+  text
+}
+
+fn penalty_details(game: Game, penalty: Penalty) -> Text {
+  var text = offender_name(game, penalty)
+  if not penalty.offence.is_empty() { text.add(", {penalty.offence}") }
+  if penalty.offender != some(penalty.served_by) {
+    text.add(", served by {player_name(game, penalty.side, penalty.served_by)}")
+  }
+
+  text + "."
 }
 
 // Each rule's name and its setting.
