@@ -4,6 +4,7 @@ import ./event_forms
 import ./form { Form, Mistake, Question }
 import ./game { Game, Refusal, Side }
 import ./roster_forms
+import ./rules { Rules }
 import ./rules_form
 import ./wording
 import ./sheet { Event, Sheet }
@@ -30,6 +31,8 @@ pub type Notice = done(Text) | refused(Text)
 pub type App {
   pub readonly sheet: Sheet,
   earlier: List<Frozen<Sheet>> = [],  // For undo.
+  pub league_rules: Rules,            // What a new game starts with.
+  pub disk_problem: Text? = none,
   pub page: Page = :rosters,
   pub dialog: Dialog? = none,
   pub notice: Notice? = none,
@@ -39,9 +42,9 @@ pub type App {
 }
 
 // A game that's under way opens at its latest event.
-pub fn App.new(take sheet: Sheet) -> App {
-  last_row = Size.of(sheet.events().size - 1) else return App { sheet }
-  App { sheet, page: :game, event_row: last_row }
+pub fn App.new(take sheet: Sheet, league_rules: Rules) -> App {
+  last_row = Size.of(sheet.events().size - 1) else return App { sheet, league_rules }
+  App { sheet, league_rules, page: :game, event_row: last_row }
 }
 
 // Every change to the game comes through here. It fails with a Refusal, and changes nothing, if the

@@ -1,4 +1,5 @@
 // What the scorer enters. Nothing here is worked out, or checked against the rest.
+import json { Json }
 import ./clock { ClockTime, Period }
 import ./rules { Kind, Rules }
 
@@ -55,6 +56,8 @@ pub data Game {
   goals: List<Goal> = [],
   penalties: List<Penalty> = [],
 }
+
+pub Game is Json { is_saved = true }
 
 pub fn Game.team(self, side: Side) -> edit Team {
   if side is :home { @home } else { @visitors }

@@ -1,45 +1,92 @@
-// gamesheet
+// gamesheet FOLDER [--rules FILE]
 //
 // A scorer's form for a game of box lacrosse.
 import cli
 import io
 import screen_io { ScreenIo }
+import system
 import terminal
 import extra/term_ui as ui
 import ./app { App }
-import ./rules { Rules }
-import ./sheet { Sheet }
+import ./storage { Failure, Storage }
 import ./view
 
-// Keeps the sheet for a game of box lacrosse.
-data Options is cli.Cli {}
+// Keeps the sheet for one game of box lacrosse in FOLDER, or carries on with the game that's there.
+data Options {
+  folder: cli.File,
+  rules: cli.File?,  // the league's rules, in place of league-rules.json
+}
+
+Options is cli.Cli { folder as "FOLDER", rules as "--rules FILE" }
 
 // How long the program has to finish after a signal such as SIGTERM.
 const time_to_stop = 5s
+const save_interval = 200ms
+
+type State { app: App, files: Storage }
+
+fn State.has_changes(self) -> Bool {
+  @app.sheet.game != @files.draft.game or @app.league_rules != @files.league_rules
+}
+
+fn State.write_changes(edit self) {
+  @files.keep_draft(@app.sheet)
+  @files.keep_league_rules(@app.league_rules)
+}
+
+// The game won't wait for a full disk, so scoring goes on after a failure, and the write is tried
+// again.
+fn autosave(edit state: State) {
+  is_pending = state.has_changes() or state.app.disk_problem is not none
+  if is_pending and ui.every("save", save_interval) {
+    state.app.disk_problem = none
+    state.write_changes() catch e { state.app.disk_problem = "Not written to disk: {e}" }
+  }
+}
 
 // Takes over the terminal, runs the view until it ends, and then puts the terminal back.
-fn run_on_screen(edit app: App) -> ui.Ending {
+fn run_on_screen(edit state: State) -> ui.Ending {
+  // A quick scorer's Esc and next key aren't Alt with that key.
+  options = ui.Options { uses_alt: false }
   (ending, received) = terminal.full_screen(time_to_stop, screen => with ScreenIo = screen.io() {
-    ui.run(
-      edit app,
-      ui.Options { uses_alt: false },
-      (edit draft, edit provider) => with ui.View = edit provider { view.show(edit draft) },
-    )
-  })
+    ui.run(edit state, options, (edit draft, edit provider) => with ui.View = edit provider {
+      view.show(edit draft.app)
+      autosave(edit draft)
+    })
+  }) catch e {
+    fail Failure { message: "can't use the terminal: {e}" }
+  }
 
   // If a signal stopped the program, it exits by that signal once main has returned.
   if received is some(signal) { Signals.exit_with_signal(signal) }
   ending
 }
 
-fn main() -> u8 {
-  _ = cli.read<Options>("gamesheet") catch e { return cli.report(e) }
-  var app = App.new(Sheet.blank(Rules {}))
-  ending = run_on_screen(edit app) catch e {
-    return io.report(1, "gamesheet: can't use the terminal: {e}")
+fn run(options: Options) -> ui.Ending {
+  folder = options.folder.path()
+  _lock = storage.lock(folder)
+  rules_file: Path = options.rules?.path() else "league-rules.json"
+  files = Storage.open(folder, rules_file, needs_rules_file: options.rules is not none)
+  var state = State { app: App.new(files.draft, files.league_rules), files }
+  ending = run_on_screen(edit state)
+  state.write_changes() catch e {
+    if state.app.sheet.game == state.files.draft.game {
+      fail Failure { message: "can't write {e}" }
+    }
+
+    Console.print(storage.draft_text(state.app.sheet.game))
+    fail Failure { message: "can't write the draft, so it's printed above: {e}" }
   }
 
-  // Save the user's work however it ended, but act on what they chose only after a quit.
+  ending
+}
+
+fn main() -> u8 {
+  options = cli.read<Options>("gamesheet") catch e { return cli.report(e) }
+  ending = run(options) catch failure {
+    return io.report(1, "gamesheet: {system.unquoted_line(failure.message)}")
+  }
+
   match ending {
     :quit => 0
     :interrupted => 130  // as a shell reports Ctrl-C

@@ -1,37 +1,143 @@
-// These tests run the real main on a fake terminal. Time is simulated, so waiting takes no time.
-import sockets { FakeSignals }
-import system { FakeEnv, FakeLog, FakeStdin, FakeStdout }
-import unix { FakeTerminal }
-
-with Env = FakeEnv.new(),
-  Log = FakeLog.new(),
-  Signals = FakeSignals.new(),
-  Stdin = FakeStdin { input: [], stays_open: true },
-  Stdout, Console = FakeStdout.new(),
-  Terminal = FakeTerminal.new()
-
-test "q quits, and the terminal is put back" {
-  // If the q were lost, the program would rightly keep running.
-  run_as_written()
-  Stdin.after(2s, "q")
-  expect main() == 0 and Terminal.mode is :normal
-  expect Stdout.out.contains("Rosters")
+// These tests run the real main on a simulated machine, where waiting takes no time.
+import extra/tui
+import server/scenarios {
+  HostProcess, becomes_true, main_host, power_loss, read_file, run_command, set_disk_fault,
+  start_command, wait, write_file,
 }
 
-test "Ctrl-C isn't a success" {
-  run_as_written()
-  Stdin.after(1s, "\x03")
-  expect main() == 130
+const escape = "\x1b"
+const done = "\x13"  // Ctrl-S
+const add_players = "a4\rDean\r{escape}\ta9\rIke\r{escape}"
+const add_goal = "2g\r1400\rv\r9{done}"
+
+fn screen(program: HostProcess) -> Text {
+  var pane = tui.Pane.new(80, 24, 0)
+  _ = pane.push(program.terminal_output().bytes)
+  pane.frame(0).text()
 }
 
-test "the terminal is put back after SIGTERM" {
-  run_as_written()  // If the signal were lost, the program would rightly keep running.
-  Signals.after(1s, :term)
-  _ = main()
-  expect Terminal.mode is :normal and Signals.exit_signal == :term
+// Types the keys, and waits for the screen to show the text.
+fn press(program: HostProcess, keys: Str, expected: Str) {
+  program.type_text(keys)
+  expect becomes_true(2s, () => screen(program).contains(expected))
 }
 
-test "it says so if there's no terminal" {
-  Terminal.attached = false
-  expect main() == 1 and Log.lines.any(line => line.contains("can't use the terminal"))
+fn open(arguments: Str) -> HostProcess {
+  program = start_command(arguments, has_terminal: true)
+  expect becomes_true(2s, () => screen(program).contains("Rosters"))
+  program
+}
+
+fn quit(program: HostProcess) {
+  program.type_text("q")
+  expect program.wait_for_exit(2s) == 0
+}
+
+fn on_machine(story: fn()) { scenarios.run(main, autostart: false, story) }
+
+test "a game carries on after the program ends, however it ends" with scenarios {
+  on_machine(() => {
+    first = open("game")
+    press(first, "{add_players}{add_goal}", "Home 0, Visitors 1")
+    match each("quit", "Ctrl-C", "SIGTERM", "power") {
+      "quit" => quit(first)
+      "Ctrl-C" => {
+        first.type_text("\x03")
+        expect first.wait_for_exit(2s) == 130
+      }
+      "SIGTERM" => {
+        first.signal(:term)
+        expect first.wait_for_exit(2s) is not none
+      }
+      else => {
+        wait(1s)
+        power_loss()
+      }
+    }
+
+    second = open("game")
+    expect screen(second).contains("#9 Ike, unassisted")
+    quit(second)
+  })
+}
+
+test "the league's rules go to new games, and leave older ones alone" with scenarios {
+  on_machine(() => {
+    older = open("older")
+    press(older, add_players, "Ike")
+    quit(older)
+
+    editing = open("editing")
+    press(editing, "3\r\r\x1515{done}", "differ from the league's")
+    press(editing, "l", "are the league's")
+    quit(editing)
+
+    for (folder, periods) in [("newer", "3 of 15:00"), ("older", "3 of 20:00")] {
+      program = open(folder)
+      press(program, "3", periods)
+      quit(program)
+    }
+  })
+}
+
+test "only one of two scorers who open a game at once gets it" with scenarios {
+  on_machine(() => {
+    both = [start_command("game", has_terminal: true), start_command("game", has_terminal: true)]
+    wait(1s)
+    winners = both.filter(program => screen(program).contains("Rosters"))
+    expect winners.size == 1
+    expect both.count(program => program.wait_for_exit(1s) == 1) == 1
+    quit(winners[0])
+  })
+}
+
+test "scoring goes on while the disk is full, and is written when there's room" with scenarios {
+  on_machine(() => {
+    program = open("game")
+    set_disk_fault(:full)
+    press(program, add_players, "Not written to disk")
+    press(program, add_goal, "Home 0, Visitors 1")
+    set_disk_fault(:ok)
+    expect becomes_true(1s, () => not screen(program).contains("Not written"))
+    expect read_file("game/draft.json") is some(draft) and draft.contains(`"scorer": 9`)
+    quit(program)
+  })
+}
+
+test "a draft that can't be written is printed at the end" with scenarios {
+  on_machine(() => {
+    program = open("game")
+    set_disk_fault(:full)
+    program.type_text("{add_players}q")
+    expect program.wait_for_exit(2s) == 1 and program.terminal_output().contains(`"name": "Ike"`)
+    set_disk_fault(:ok)
+  })
+}
+
+test "a file that can't be used is left alone" with scenarios {
+  on_machine(() => {
+    (path, contents, message) = each(
+      ("game/draft.json", "shopping list", "draft.json isn't a valid game"),
+      (
+        "game/draft.json",
+        `{"goals":[{"at":{"period":1,"reading":5},"side":"home","scorer":9}]}`,
+        "#9 has to be on the Home roster",
+      ),
+      ("league-rules.json", `{"runners":3}`, "the fewest runners must be below full strength"),
+      ("league-rules.json", `{"minor_secnods":60}`, "minor_secnods"),
+    )
+
+    write_file(path, contents)
+    result = run_command("game")
+    expect result.exit_code == 1 and result.stderr.contains(message) and read_file(path) == contents
+  })
+}
+
+test "it says so if there's no terminal, or no file where --rules says" with scenarios {
+  on_machine(() => {
+    (arguments, message) =
+      each(("game", "can't use the terminal"), ("game --rules typo.json", "no such file of rules"))
+    result = run_command(arguments)
+    expect result.exit_code == 1 and result.stderr.contains(message)
+  })
 }

@@ -1,4 +1,5 @@
 // The league's rules. The defaults are the usual ones for senior box lacrosse.
+import json { Json }
 
 // A time that a scoreboard can show, up to 99:59.
 pub type Seconds = Int where 0 <= it <= 5999
@@ -28,6 +29,8 @@ pub data Rules {
   goals_to_end_major: GoalsToEnd = 2,
   matching_penalties_cancel: Bool = true,
 } where fewest_runners < runners, "the fewest runners must be below full strength"
+
+pub Rules is Json { is_saved = true }
 
 // Penalties that are called together are served in this order.
 pub table Kind    | title: Str        | shortens_team: Bool {

@@ -5,7 +5,7 @@ import ./rules { Direction, Length, Rules, Seconds }
 
 pub fn rules_form(rules: Rules) -> Form {
   Form {
-    title: "League rules",
+    title: "Rules for this game",
     fields: [
       Field { question: :periods, text: "{rules.periods}" },
       length_field(:period_length, rules.period_seconds),

@@ -8,6 +8,7 @@ import ./game_view
 import ./wording
 
 const muted = Style { dim: true }
+const alarm = Style { color: :red, bold: true }
 
 pub fn show(edit state: App) {
   // A notice stays until the next key.
@@ -17,6 +18,7 @@ pub fn show(edit state: App) {
   })
 
   header(edit state)
+  if state.disk_problem is some(problem) { ui.text(problem, style: alarm) }
   match state.page {
     :rosters => rosters_page(edit state)
     :game => game_view.show(edit state)
@@ -27,7 +29,7 @@ pub fn show(edit state: App) {
   if ui.is_pressed(:char('q'), help: "quit") { ui.quit() }
   match state.notice {
     some(:done(message)) => ui.text(message, style: Style { color: :green })
-    some(:refused(message)) => ui.text(message, style: Style { color: :red, bold: true })
+    some(:refused(message)) => ui.text(message, style: alarm)
     none => {}
   }
 
@@ -78,11 +80,21 @@ fn roster_panel(edit state: App, side: Side) {
 }
 
 fn rules_page(edit state: App) {
-  ui.panel("League rules", height: :fill, () => {
-    for (name, setting) in wording.rule_lines(state.sheet.game.rules) {
-      ui.label("{name.pad_end(20)}{setting}")
+  rules = state.sheet.game.rules
+  ui.panel("Rules for this game", height: :fill, () => {
+    for (name, setting) in wording.rule_lines(rules) { ui.label("{name.pad_end(20)}{setting}") }
+
+    ui.label("")
+    if rules == state.league_rules {
+      ui.text("These are the league's rules, which each new game starts with.", style: muted)
+    } else {
+      ui.text(
+        "These differ from the league's rules. Press l to start new games with them.",
+        style: Style { color: :yellow },
+      )
     }
   })
 
   if ui.is_pressed(:enter, help: "edit") { state.open(:rules) }
+  if ui.is_pressed(:char('l'), help: "keep for the league") { state.league_rules = rules }
 }

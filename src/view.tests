@@ -1,5 +1,6 @@
 // A Session runs the view with no terminal.
 import ./game { Game, Goal, Penalty, Player }
+import ./rules
 import ./samples { game_with, goal, penalty }
 import ./sheet { Sheet }
 
@@ -11,7 +12,7 @@ const done = "\x13"   // Ctrl-S
 type Scorer { state: App, session: ui.Session }
 
 fn Scorer.new(take entered: Game) -> Scorer {
-  Scorer { state: App.new(Sheet(entered)), session: ui.Session.new((80, 24)) }
+  Scorer { state: App.new(Sheet(entered), rules.Rules {}), session: ui.Session.new((80, 24)) }
 }
 
 // Types the keys, and returns the screen.

@@ -1,0 +1,88 @@
+// The files: a folder for each game, and one file of rules that the league's games share.
+import io
+import json
+import ./game { Game, Refusal }
+import ./rules { Rules }
+import ./sheet { Sheet }
+
+pub data Failure { message: Text }
+
+// `draft` and `league_rules` are what the files hold, or would if they weren't missing.
+pub type Storage {
+  folder: Path,
+  rules_file: Path,
+  pub readonly draft: Sheet,
+  pub readonly league_rules: Rules,
+}
+
+// Keeps other runs out of the game's folder, where they'd overwrite each other's entries.
+pub fn lock(folder: Path) -> io.Lock {
+  {
+    io.make_folders(folder)
+    io.lock("{folder}/", 0s)
+  } catch e {
+    if e.reason is :busy {
+      fail Failure { message: "that game is already open in another window" }
+    }
+
+    fail Failure { message: "can't use the game's folder: {e}" }
+  }
+}
+
+// A new game starts with the league's rules. After that it keeps its own copy of them.
+pub fn Storage.open(folder: Path, rules_file: Path, needs_rules_file: Bool) -> Storage {
+  league_rules = match read_if_there(rules_file) {
+    some(bytes) => json.decode_saved<Rules>(bytes) catch e {
+      fail Failure { message: "the league's rules can't be read: {json_problem(e)}" }
+    }
+    none if needs_rules_file => fail Failure { message: "there's no such file of rules" }
+    none => Rules {}
+  }
+
+  draft = match read_if_there(draft_file(folder)) {
+    some(bytes) => read_draft(bytes)
+    none => Sheet.blank(league_rules)
+  }
+
+  Storage { folder, rules_file, draft, league_rules }
+}
+
+fn draft_file(folder: Path) -> Path { "{folder}/draft.json" }
+
+// An Error's own text hides a misspelled name, which is just what the reader needs to see.
+fn json_problem(error: json.Error) -> Text {
+  if error.path.is_empty() { "{error}" } else { "{error.path}: {error.reason}" }
+}
+
+fn read_if_there(path: Path) -> List<u8>? {
+  io.read(path) catch e {
+    if e.reason is :missing { return none }
+    fail Failure { message: "can't read {e}" }
+  }
+}
+
+// A draft may have been edited by hand, so it's checked like anything that the scorer enters.
+fn read_draft(bytes: [u8]) -> Sheet {
+  Sheet.new(json.decode_saved<Game>(bytes)) catch e {
+    reason: Text = match e {
+      json.Error(error) => json_problem(error)
+      Refusal(refusal) => refusal.message
+    }
+
+    fail Failure { message: "draft.json isn't a valid game: {reason}" }
+  }
+}
+
+pub fn draft_text(game: Game) -> Text { json.pretty(json.encode(game)) + "\n" }
+
+pub fn Storage.keep_draft(edit self, sheet: Sheet) {
+  if sheet.game == @draft.game { return }
+  io.save(draft_file(@folder), draft_text(sheet.game))
+  @draft = sheet
+}
+
+pub fn Storage.keep_league_rules(edit self, rules: Rules) {
+  if rules == @league_rules { return }
+  io.save(@rules_file, json.pretty(json.encode(rules)) + "\n")
+  @league_rules = rules
+}
