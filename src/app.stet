@@ -1,8 +1,9 @@
 // The state of the interface, and what the scorer can do to it. It knows nothing about the screen.
 import ./clock { ClockTime }
 import ./event_forms
-import ./form { Form, Mistake, Question }
+import ./form { Field, Form, Mistake, Question }
 import ./game { Game, Refusal, Side }
+import ./review { Review, SignedSheet, is_signed_copy }
 import ./roster_forms
 import ./rules { Rules }
 import ./rules_form
@@ -13,6 +14,7 @@ pub table Page | key: Char | title: Str {
   rosters      | '1'       | "Rosters"
   game         | '2'       | "Game"
   rules        | '3'       | "Rules"
+  review       | '4'       | "Review"
 }
 
 // What a form is for. An index is none for something new.
@@ -22,6 +24,7 @@ pub type Purpose =
   | player(side: Side, index: Size?)
   | goal(index: Size?)
   | penalty(index: Size?)
+  | signature(side: Side)
 
 pub data Dialog { purpose: Purpose, form: Form, problem: Text = "" }
 
@@ -31,7 +34,9 @@ pub type Notice = done(Text) | refused(Text)
 pub type App {
   pub readonly sheet: Sheet,
   earlier: List<Frozen<Sheet>> = [],  // For undo.
-  pub league_rules: Rules,            // What a new game starts with.
+  pub readonly review: Review = Review.new(),
+  pub saved_sheet: Text? = none,  // The signed sheet that's on disk.
+  pub league_rules: Rules,        // What a new game starts with.
   pub disk_problem: Text? = none,
   pub page: Page = :rosters,
   pub dialog: Dialog? = none,
@@ -45,6 +50,18 @@ pub type App {
 pub fn App.new(take sheet: Sheet, league_rules: Rules) -> App {
   last_row = Size.of(sheet.events().size - 1) else return App { sheet, league_rules }
   App { sheet, league_rules, page: :game, event_row: last_row }
+}
+
+// The signed sheet that's on disk, unless the game has changed since.
+pub fn App.saved_copy(self) -> Text? {
+  text = try @saved_sheet
+  if is_signed_copy(text, @sheet) { text } else { none }
+}
+
+// The sheet, if both coaches have signed it and it isn't on disk yet.
+pub fn App.sheet_to_save(self) -> SignedSheet? {
+  signed = try @review.signed(@sheet)
+  if @saved_sheet == some(signed.text()) { none } else { signed }
 }
 
 // Every change to the game comes through here. It fails with a Refusal, and changes nothing, if the
@@ -70,6 +87,10 @@ pub fn App.open(edit self, purpose: Purpose) {
     :player(side, index) => roster_forms.player_form(@sheet.game, side, index)
     :goal(index) => event_forms.goal_form(@sheet.game, index)
     :penalty(index) => event_forms.penalty_form(@sheet.game, index)
+    :signature(side) => Form {
+      title: "Sign for {@sheet.game.team(side).name}",
+      fields: [Field { question: :coach, hint: "type it to agree that the sheet is right" }],
+    }
   }
 
   @dialog = Dialog { purpose, form }
@@ -100,6 +121,7 @@ pub fn App.submit(edit self) -> Question? {
 fn App.enter(edit self, purpose: Purpose, form: Form) {
   var changed = copy @sheet.game
   match purpose {
+    :signature(side) => @review.sign(side, form.name(:coach), @sheet)
     :rules => {
       changed.rules = rules_form.read_rules(form)
       @change_to(changed)

@@ -31,6 +31,7 @@ pub table Question  | label: Str {
   major_goals       | "Goals to end a major (0 for never)"
   misconduct_length | "Misconduct"
   matching_cancel   | "Matching penalties cancel"
+  coach             | "Coach's name"
 }
 
 // An answer that's chosen by one key.

@@ -26,11 +26,14 @@ const save_interval = 200ms
 type State { app: App, files: Storage }
 
 fn State.has_changes(self) -> Bool {
-  @app.sheet.game != @files.draft.game or @app.league_rules != @files.league_rules
+  @app.sheet.game != @files.draft.game
+    or @app.league_rules != @files.league_rules
+    or @app.sheet_to_save() is not none
 }
 
 fn State.write_changes(edit self) {
   @files.keep_draft(@app.sheet)
+  if @app.sheet_to_save() is some(signed) { @app.saved_sheet = @files.save_sheet(signed) }
   @files.keep_league_rules(@app.league_rules)
 }
 
@@ -68,6 +71,7 @@ fn run(options: Options) -> ui.Ending {
   rules_file: Path = options.rules?.path() else "league-rules.json"
   files = Storage.open(folder, rules_file, needs_rules_file: options.rules is not none)
   var state = State { app: App.new(files.draft, files.league_rules), files }
+  state.app.saved_sheet = state.files.read_saved_sheet()
   ending = run_on_screen(edit state)
   state.write_changes() catch e {
     if state.app.sheet.game == state.files.draft.game {
@@ -76,6 +80,14 @@ fn run(options: Options) -> ui.Ending {
 
     Console.print(storage.draft_text(state.app.sheet.game))
     fail Failure { message: "can't write the draft, so it's printed above: {e}" }
+  }
+
+  if state.app.saved_copy() is none {
+    Console.print(
+      "This sheet isn't saved until both coaches sign it. Its draft is in {folder.display()}."
+    )
+  } else {
+    Console.print("The signed sheet is in {state.files.sheet_file().display()}.")
   }
 
   ending

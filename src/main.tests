@@ -141,3 +141,62 @@ test "it says so if there's no terminal, or no file where --rules says" with sce
     expect result.exit_code == 1 and result.stderr.contains(message)
   })
 }
+
+test "the sheet is saved only when both coaches have signed it as it stands" with scenarios {
+  on_machine(() => {
+    program = open("game")
+    press(program, "{add_players}4hA. Hill\r", "Home: signed by A. Hill")
+    press(program, "{add_goal}4vB. Jacobs\r", "Home: not signed")
+    wait(1s)
+    expect read_file("game/sheet.txt") is none
+
+    press(program, "hA. Hill\r", "saved as sheet.txt")
+    saved = read_file("game/sheet.txt") else panic("it wasn't saved")
+    expect saved.contains("Home 0, Visitors 1")
+    expect saved.ends_with("SIGNED\nA. Hill, for Home\nB. Jacobs, for Visitors\n")
+    quit(program)
+    expect program.terminal_output().contains("The signed sheet is in game/sheet.txt.")
+
+    reopened = open("game")
+    press(reopened, "4", "saved as sheet.txt")
+    press(reopened, "2d4hA. Hill\r", "This has changed since it was saved.")
+    quit(reopened)
+    expect read_file("game/sheet.txt") == saved
+    expect reopened.terminal_output().contains("isn't saved until both coaches sign it")
+  })
+}
+
+test "it doesn't say that a sheet is saved until it is" with scenarios {
+  on_machine(() => {
+    program = open("game")
+    set_disk_fault(:full)
+    press(program, "4hA. Hill\rvB. Jacobs\r", "Not written to disk")
+    expect not screen(program).contains("saved as")
+    set_disk_fault(:ok)
+    press(program, "", "saved as sheet.txt")
+    quit(program)
+  })
+}
+
+test "whatever fails, the game opens again, and a saved sheet is whole and agrees with it"
+    with scenarios {
+  on_machine(() => {
+    simulate(() => {
+      program = start_command("game", has_terminal: true)
+      for keys in [add_players, add_goal, "4hA. Hill\rvB. Jacobs\r", "q"] {
+        wait(1s)
+        program.type_text(keys)
+      }
+
+      _ = program.wait_for_exit(1m)
+    })
+
+    reopened = open("game")
+    if read_file("game/sheet.txt") is some(saved) {
+      expect saved.contains("Home 0, Visitors 1") and saved.ends_with("B. Jacobs, for Visitors\n")
+      press(reopened, "4", "saved as sheet.txt")
+    }
+
+    quit(reopened)
+  })
+}

@@ -2,6 +2,7 @@
 import io
 import json
 import ./game { Game, Refusal }
+import ./review { SignedSheet }
 import ./rules { Rules }
 import ./sheet { Sheet }
 
@@ -85,4 +86,17 @@ pub fn Storage.keep_league_rules(edit self, rules: Rules) {
   if rules == @league_rules { return }
   io.save(@rules_file, json.pretty(json.encode(rules)) + "\n")
   @league_rules = rules
+}
+
+pub fn Storage.sheet_file(self) -> Path { "{@folder}/sheet.txt" }
+
+pub fn Storage.read_saved_sheet(self) -> Text? {
+  read_if_there(@sheet_file()).map(bytes => bytes.utf8_lossy())
+}
+
+// Returns the text that was saved.
+pub fn Storage.save_sheet(self, signed: SignedSheet) -> Text {
+  text = signed.text()
+  io.save(@sheet_file(), text)
+  text
 }

@@ -5,6 +5,7 @@ import ./app { App, Page }
 import ./form_view
 import ./game { Side }
 import ./game_view
+import ./review_view
 import ./wording
 
 const muted = Style { dim: true }
@@ -23,6 +24,7 @@ pub fn show(edit state: App) {
     :rosters => rosters_page(edit state)
     :game => game_view.show(edit state)
     :rules => rules_page(edit state)
+    :review => review_view.show(edit state)
   }
 
   if ui.is_pressed(:char('u'), help: "undo") { state.undo() }

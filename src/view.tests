@@ -208,3 +208,79 @@ test "rules that make no sense, or that leave no room for an event, are refused"
     .contains("Fewest runners: type a number from 1 to 4.")
   expect scorer.game() == entered
 }
+
+test "a coach signs by name, and any change takes both signatures off" {
+  var scorer = Scorer(game_with([goal("1 9:00", :home)]))
+  expect scorer.press("4h \r").contains("Coach's name: this can't be blank.")
+  expect scorer.press("A. Hill\r").contains("Hawks: signed by A. Hill")
+    and scorer.state.sheet_to_save() is none
+  _ = scorer.press("vB. Jacobs\r")
+  expect scorer.state.sheet_to_save() is not none
+
+  screen = scorer.press(each("2d4", "1nx{done}4", "1\r\rx\r4", "3\r{clear}4{done}4"))
+  expect screen.count(": not signed") == 2 and scorer.state.sheet_to_save() is none
+}
+
+test "the coaches can scroll to the end of the sheet" {
+  var scorer = Scorer(game_with())
+  expect scorer.press("4").contains("BOX LACROSSE GAME SHEET")
+  expect scorer.press("\x1b[F").contains("Matching penalties  Cancel")
+}
+
+fn busy_game() -> Game {
+  game_with(
+    [goal("1 14:00", :visitors), goal("2 19:30", :home, 4)],
+    [
+      penalty("1 15:00", :home, 4),
+      penalty("1 14:30", :home, 5, :major),
+      penalty("1 0:30", :visitors, 1),
+    ],
+  )
+}
+
+// Whole entries are among these, since single random keys would seldom get through a form.
+const strokes: [Str; 24] = [
+  "1",
+  "2",
+  "3",
+  "4",
+  "a",
+  "d",
+  "g",
+  "p",
+  "h",
+  "v",
+  "u",
+  "n",
+  "\r",
+  "\t",
+  escape,
+  down,
+  "\x1b[A",
+  clear,
+  done,
+  "\x7f",
+  "\x1b2g1\r1430\rh\r1\x13",
+  "\x1b2p1\r1500\rv\r2\x13",
+  "\x1b2p3\r1\rh\r2\rc\x13",
+  "\x1b4hX\rvY\r",
+]
+
+test "no keys cause a panic, and the screen's score is the recorded goals" (choices: List<u8>) {
+  var scorer = Scorer(busy_game())
+  for choice in choices.first_items(60) { _ = scorer.press(strokes[choice % strokes.size]) }
+  goals = scorer.game().goals
+  home = goals.count(scored => scored.side is :home)
+  top = scorer.press("{escape}2").lines()[0]
+  if scorer.game().home.name == "Hawks" and scorer.game().visitors.name == "Wolves" {
+    expect top.ends_with("Hawks {home}, Wolves {goals.size - home}")
+  }
+}
+
+test "every page and form can be drawn at any size" (columns: u8, rows: u8) {
+  var scorer = Scorer(busy_game())
+  scorer.session.resize((Int(columns), Int(rows)))
+  for keys in ["1", "\r", "{escape}2", "p", "{escape}3", "\r", "{escape}4", "h"] {
+    _ = scorer.press(keys)
+  }
+}

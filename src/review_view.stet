@@ -1,0 +1,44 @@
+// The page on which the coaches read the sheet and sign it.
+import extra/term_ui as ui
+import extra/tui { Style }
+import ./app { App }
+import ./game { Side }
+import ./report { report }
+
+pub fn show(edit state: App) {
+  saved = state.saved_copy()
+  text = saved else report(state.sheet)
+  lines = text.lines()
+  ui.panel("For both coaches to review", height: :fill, () => {
+    ui.scroll_list("report", lines.size, index => ui.text(lines[index]))
+  })
+
+  if saved is not none {
+    ui.text("Signed by both coaches, and saved as sheet.txt.", style: Style {
+      color: :green,
+      bold: true,
+    })
+  } else {
+    ui.row(() => for side in Side.all { signature(state, side) })
+    if state.saved_sheet is none {
+      ui.text("↑ ↓ to read it all. It's saved once both have signed.")
+    } else {
+      ui.text(
+        "This has changed since it was saved. Both have to sign again to replace sheet.txt.",
+        style: Style { color: :yellow },
+      )
+    }
+  }
+
+  if ui.is_pressed(:char('h'), help: "home coach signs") { state.open(:signature(:home)) }
+  if ui.is_pressed(:char('v'), help: "visiting coach signs") { state.open(:signature(:visitors)) }
+}
+
+fn signature(state: App, side: Side) {
+  team = state.sheet.game.team(side).name
+  match state.review.signer(side, state.sheet) {
+    some(coach) =>
+      ui.label("{team}: signed by {coach}", style: Style { color: :green }, width: :fill)
+    none => ui.label("{team}: not signed", style: Style { color: :yellow }, width: :fill)
+  }
+}
