@@ -60,11 +60,24 @@ pub fn time_at(rules: Rules, second: Size, last: Period) -> ClockTime? {
   none
 }
 
-// No second is lost or gained at a break.
-pub proof fn periods_join(rules: Rules, period: Period) {
-  require period < 99
+// No second is lost or gained at a break: the buzzer and the next face-off are the same second.
+pub proof fn periods_join(rules: Rules, buzzer: ClockTime, face_off: ClockTime) {
+  require face_off.period == buzzer.period + 1
+  require match rules.clock {
+    :down => buzzer.reading == 0 and face_off.reading == period_length(rules, face_off.period)
+    :up => buzzer.reading == period_length(rules, buzzer.period) and face_off.reading == 0
+  }
 
-  claim period_start(rules, period + 1) == period_end(rules, period)
+  claim face_off.second(rules) == buzzer.second(rules)
+  claim period_start(rules, face_off.period) == period_end(rules, buzzer.period)
+}
+
+// Within a period, each tick of the scoreboard is one second of play.
+pub proof fn ticks_are_seconds(rules: Rules, earlier: ClockTime, later: ClockTime) {
+  require later.period == earlier.period
+  require later.reading == earlier.reading + if rules.clock is :up { 1 } else { -1 }
+
+  claim later.second(rules) == earlier.second(rules) + 1
 }
 
 pub fn minutes_text(seconds: Int) -> Text { "{seconds / 60}:{(seconds % 60).zero_pad(2)}" }

@@ -34,6 +34,7 @@ pub fn Term.time_left(self, rules: Rules, second: Int) -> Int {
 
 // The floor as a goal went in: the runners of the team that scored, and of the other.
 pub data Situation {
+  goal: Goal,
   second: Int,
   attackers: Int,
   defenders: Int,
@@ -43,23 +44,88 @@ pub data Situation {
 // These have an item for each goal and each penalty, in the same order.
 pub data Timeline { situations: List<Situation>, terms: List<Term> }
 
+spec fn is_timed_right(rules: Rules, term: Term) -> Bool {
+  full_time = term.start + rules.length_of(term.penalty.kind)
+  term.penalty.at.second(rules) == term.called
+    and term.called <= term.start
+    and if term.ended_by is none {
+      term.end == full_time
+    } else {
+      term.start <= term.end < full_time
+    }
+}
+
+spec fn is_ended_fairly(term: Term, index: Int, situations: [Situation]) -> Bool {
+  by = term.ended_by else return true
+  floor = situations.get(by) else return false
+  floor.counted_against is some(counted)
+    and counted == index
+    and term.end == floor.second
+    and term.penalty.side != floor.goal.side
+    and term.penalty.kind is :minor | :major
+    and not term.is_cancelled
+    and floor.attackers > floor.defenders
+    and not floor.goal.is_penalty_shot
+}
+
+spec fn has_legal_strength(rules: Rules, floor: Situation) -> Bool {
+  rules.fewest_runners <= floor.attackers <= rules.runners
+    and rules.fewest_runners <= floor.defenders <= rules.runners
+}
+
+spec fn holds_same_penalties(terms: [Term], before: [Term]) -> Bool {
+  terms.size == before.size and every i, term in terms { term.penalty == before[i].penalty }
+}
+
 // The goals have to be in the order that they were scored, and the penalties in the order that
 // they're to be served.
 pub fn replay(rules: Rules, goals: [Goal], penalties: [Penalty]) -> Timeline {
+  require goals.all(goal => goal.at.exists(rules))
+  require every i in 1..goals.size { goals[i - 1].at.second(rules) <= goals[i].at.second(rules) }
+
+  // No event is lost, or moved to another time.
+  claim result.terms.size == penalties.size and result.situations.size == goals.size
+  claim every i, term in result.terms { term.penalty == penalties[i] }
+  claim every i, floor in result.situations {
+    floor.goal == goals[i] and floor.second == goals[i].at.second(rules)
+  }
+
+  // **Full time.** Unless a goal ends it, a penalty lasts exactly as long as the rules say.
+  claim every term in result.terms { term.status is :over and is_timed_right(rules, term) }
+
+  // **One goal, one penalty.** It's the other team's, and the goal was on a power play.
+  claim every i, a in result.terms {
+    every j, b in result.terms {
+      if a.ended_by is not none and a.ended_by == b.ended_by { i == j }
+    }
+  }
+
+  claim every i, term in result.terms { is_ended_fairly(term, i, result.situations) }
+
+  // **Enough runners.**
+  claim every floor in result.situations { has_legal_strength(rules, floor) }
+
   var terms = List<Term>()
   for index, penalty in penalties {
     terms.push(new_term(rules, penalty, has_match(rules, penalties, index)))
   }
 
-  var box = PenaltyBox { rules, terms }, situations = List<Situation>()
+  var box = PenaltyBox { rules, terms }
   for index, goal in goals {
+    invariant box.situations.size == index
+    invariant every i, floor in box.situations {
+      floor.goal == goals[i] and floor.second == goals[i].at.second(rules)
+    }
+
+    invariant box.now == if index == 0 { 0 } else { goals[index - 1].at.second(rules) }
+
     second = goal.at.second(rules)
     while box.now < second { box.step(second) }
-    situations.push(box.score(goal, index))
+    box.score(goal)
   }
 
   while box.terms.any(term => term.status is not :over) { box.step(none) }
-  Timeline { situations, terms: box.terms }
+  Timeline { situations: box.situations, terms: box.terms }
 }
 
 // At each stoppage, a team's first minor is matched with the other team's first, its second with
@@ -90,7 +156,21 @@ fn new_term(rules: Rules, penalty: Penalty, is_cancelled: Bool) -> Term {
 }
 
 // Both teams' penalties, at the second `now`.
-type PenaltyBox { rules: Rules, terms: List<Term>, now: Int = 0 }
+type PenaltyBox { rules: Rules, terms: List<Term>, situations: List<Situation> = [], now: Int = 0 }
+  claim every term in @terms { is_timed_right(@rules, term) }
+  claim every term in @terms { term.status is :over or term.ended_by is none }
+  claim every term in @terms {
+    if term.status is :running { term.start <= @now < term.end }
+  }
+  claim every term in @terms {
+    if term.status is :waiting { term.start < term.end }
+  }
+  claim every i, term in @terms { is_ended_fairly(term, i, @situations) }
+  claim every floor in @situations { has_legal_strength(@rules, floor) }
+
+  // Neither team is ever below the fewest runners, between goals too.
+  claim @rules.runners - runners_off(@terms, :home) >= @rules.fewest_runners
+  claim @rules.runners - runners_off(@terms, :visitors) >= @rules.fewest_runners
 
 fn keeps_runner_off(term: Term, side: Side) -> Bool {
   term.status is :running and term.shortens_team() and term.penalty.side == side
@@ -130,7 +210,9 @@ fn PenaltyBox.is_players_turn(self, index: Size, called_by: Int) -> Bool {
 }
 
 fn PenaltyBox.start_if_ready(edit self, index: Size, called_by: Int) {
-  require index < @terms.size
+  require index < @terms.size, called_by <= @now
+
+  claim holds_same_penalties(@terms, old @terms)
 
   term = @terms[index]
   if term.status is not :waiting or term.called > called_by { return }
@@ -143,12 +225,21 @@ fn PenaltyBox.start_if_ready(edit self, index: Size, called_by: Int) {
 
 // Starts the penalties that can begin now, of those that were called by that second.
 fn PenaltyBox.start_ready(edit self, called_by: Int) {
+  require called_by <= @now
+
+  claim holds_same_penalties(@terms, old @terms)
+
   for index in 0..@terms.size { @start_if_ready(index, called_by) }
 }
 
 // Starts the penalties that can begin now, and runs the clock until one is called or runs out, or
 // else to `limit`.
 fn PenaltyBox.step(edit self, limit: Int?) {
+  require limit is not some(second) or second > @now
+
+  claim holds_same_penalties(@terms, old @terms)
+  claim if limit is some(second) { @now <= second }
+
   @start_ready(@now)
   stop = @next_stop(limit)
   for edit term in @terms {
@@ -159,8 +250,18 @@ fn PenaltyBox.step(edit self, limit: Int?) {
 }
 
 fn PenaltyBox.next_stop(self, limit: Int?) -> Int {
+  claim if limit is some(second) { result <= second }
+  claim if limit is not some(second) or second > @now { result > @now }
+  claim every term in @terms {
+    if term.status is :running { result <= term.end }
+  }
+
   var stop = limit
-  for term in @terms {
+  for index, term in @terms {
+    invariant every seen in @terms[..index] {
+      if seen.status is :running { stop is some(soonest) and soonest <= seen.end }
+    }
+
     if term.status is :running { stop = min(stop else term.end, term.end) }
     if term.called > @now { stop = min(stop else term.called, term.called) }
   }
@@ -169,7 +270,12 @@ fn PenaltyBox.next_stop(self, limit: Int?) -> Int {
 }
 
 // Takes a goal that's scored now.
-fn PenaltyBox.score(edit self, goal: Goal, goal_index: Size) -> Situation {
+fn PenaltyBox.score(edit self, goal: Goal) {
+  claim @situations.size == old @situations.size + 1
+  claim @situations[..old @situations.size] == old @situations
+  claim @situations.last() is some(added) and added.goal == goal and added.second == @now
+  claim holds_same_penalties(@terms, old @terms)
+
   // The goal stops the clock, so a penalty at the same second comes after it.
   @start_ready(@now - 1)
   attackers = @rules.runners - runners_off(@terms, goal.side)
@@ -180,16 +286,20 @@ fn PenaltyBox.score(edit self, goal: Goal, goal_index: Size) -> Situation {
     edit term = @terms[index]
     term.goals_against += 1
     if term.goals_against == @rules.goals_to_end(term.penalty.kind) {
-      term = Term { ..term, end: @now, ended_by: goal_index, status: :over }
+      term = Term { ..term, end: @now, ended_by: @situations.size, status: :over }
     }
   }
 
-  Situation { second: @now, attackers, defenders, counted_against }
+  @situations.push(Situation { goal, second: @now, attackers, defenders, counted_against })
 }
 
 // The penalty that a power-play goal against this team counts toward: a minor before a major, and
 // then the one that began first.
 fn PenaltyBox.first_to_free(self, side: Side) -> Size? {
+  claim if result is some(index) {
+    index < @terms.size and keeps_runner_off(@terms[index], side)
+  }
+
   var first: Size? = none
   for index, term in @terms {
     can_end = keeps_runner_off(term, side) and @rules.goals_to_end(term.penalty.kind) > 0

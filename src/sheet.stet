@@ -8,9 +8,33 @@ import ./penalty_box { Term, Timeline, replay }
 import ./rules { Rules }
 
 pub type Sheet { pub readonly game: Game, pub readonly timeline: Timeline }
+  // **Never stale.** What's shown is the replay of the entries as they now stand.
+  claim @timeline == replay(@game.rules, @game.goals, @game.penalties)
+
+  // **No credit in the box.**
+  claim every goal in @game.goals {
+    every term in @timeline.terms { not credits_player_in_box(@game.rules, goal, term) }
+  }
+
+spec fn credits_player_in_box(rules: Rules, goal: Goal, term: Term) -> Bool {
+  player = term.penalty.served_by
+  second = goal.at.second(rules)
+  is_released = term.end <= second and term.penalty.kind is not :game_misconduct
+  goal.side == term.penalty.side
+    and (goal.scorer == player or goal.assists.has(player))
+    and term.called < second
+    and not is_released
+}
 
 // Puts the entries in order, and fails with a Refusal if they can't all be true.
 pub fn Sheet.new(take entered: Game) -> Sheet {
+  // **The score.** Each team has a point for each goal that was entered for it, and no others.
+  claim if succeeds {
+    every side: Side {
+      result.game.score(side) == entered.goals.count(goal => goal.side == side)
+    }
+  }
+
   game = in_order(entered)
   check_entries(game)
   timeline = replay(game.rules, game.goals, game.penalties)
@@ -140,6 +164,9 @@ fn check_number(team: Team, number: Number, event: Str) {
 }
 
 fn check_credit(game: Game, goal: Goal, terms: [Term]) {
+  // Nobody else is refused.
+  claim fails == any term in terms { credits_player_in_box(game.rules, goal, term) }
+
   for term in terms {
     number = term.penalty.served_by
     is_credited = goal.scorer == number or goal.assists.has(number)
