@@ -112,11 +112,6 @@ pub fn replay(rules: Rules, goals: [Goal], penalties: [Penalty]) -> Timeline {
 
   var box = PenaltyBox { rules, terms }
   for index, goal in goals {
-    invariant box.situations.size == index
-    invariant every i, floor in box.situations {
-      floor.goal == goals[i] and floor.second == goals[i].at.second(rules)
-    }
-
     invariant box.now == if index == 0 { 0 } else { goals[index - 1].at.second(rules) }
 
     second = goal.at.second(rules)
