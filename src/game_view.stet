@@ -30,10 +30,7 @@ pub fn show(edit state: App) {
       state.event_row,
       (row, column) => {
         event = events[row]
-        ui.label(
-          wording.event_cells(state.sheet, event)[column],
-          style: row_style(state.sheet, event),
-        )
+        ui.label(cell_text(state.sheet, event, column), style: row_style(state.sheet, event))
       },
     )
   })
@@ -41,8 +38,8 @@ pub fn show(edit state: App) {
   if ui.is_pressed(:char('g'), help: "goal") { state.open(:goal(none)) }
   if ui.is_pressed(:char('p'), help: "penalty") { state.open(:penalty(none)) }
   if events.get(state.event_row) is some(event) {
-    ui.text(" {wording.event_details(state.sheet, event)}")
-    ui.row(() => for side in Side.all { box_panel(state.sheet, side, event) })
+    ui.column(padding: (1, 0), () => ui.text(wording.event_details(state.sheet, event)))
+    boxes(state.sheet, event)
     event_keys(edit state, event)
   }
 }
@@ -63,24 +60,47 @@ fn event_keys(edit state: App, event: Event) {
   if ui.is_pressed(:char('d'), help: "delete") { state.remove_event(event) }
 }
 
+fn cell_text(sheet: Sheet, event: Event, column: Size) -> Text {
+  text = wording.event_cells(sheet, event)[column]
+  if column + 1 < columns.size { return text }
+  :penalty(index) = event else return text
+  "{text}  {remark(sheet.timeline.terms[index])}"
+}
+
+// Why a penalty didn't simply run from its call for its full time.
+fn remark(term: Term) -> Str {
+  if term.is_cancelled { return "cancelled" }
+  if term.ended_by is not none { return "goal" }
+  if term.start > term.called { "queued" } else { "" }
+}
+
 fn row_style(sheet: Sheet, event: Event) -> Style {
   :goal(index) = event else return Style {}
   floor = sheet.timeline.situations[index]
   Style { bold: true, color: if floor.attackers == floor.defenders { :green } else { :yellow } }
 }
 
-fn box_panel(sheet: Sheet, side: Side, event: Event) {
+// Both teams' boxes as the clock starts again after this event.
+fn boxes(sheet: Sheet, event: Event) {
   game = sheet.game
   second = sheet.second_of(event)
-  runners = sheet.runners_at(side, second).with_noun("runner", "runners")
-  title = "{game.team(side).name}: {runners} from {sheet.time_of(event).text(game.rules)}"
-  terms = sheet.unserved_at(side, second)
-  ui.panel(title, width: :fill, height: :at_most(9), () => {
-    for term in terms { box_row(game, term, second) }
+  unserved = Side.all.map(side => sheet.unserved_at(side, second).sorted_by(term => term.start))
 
-    // The usual few rows are always there, so that the list above keeps its height.
-    for _ in terms.size..3 { ui.label("") }
-  })
+  // The usual three rows are always there, so that the list above seldom changes its height.
+  rows = max(unserved[0].size, unserved[1].size).clamp(3, 7)
+  ui.row(
+    () => for side in Side.all {
+      runners = sheet.runners_at(side, second).with_noun("runner", "runners")
+      ui.panel(
+        "Then {runners}: {game.team(side).name}",
+        width: :fill,
+        height: :fixed(rows + 2),
+        () => {
+          for term in unserved[Int(side)] { box_row(game, term, second) }
+        },
+      )
+    }
+  )
 }
 
 fn box_row(game: Game, term: Term, second: Int) {

@@ -11,8 +11,18 @@ pub fn report(sheet: Sheet) -> Text {
   var text = "BOX LACROSSE GAME SHEET\n"
   if not game.occasion.is_empty() { text.add("{game.occasion}\n") }
   text.add(section(wording.score_line(game), score_by_period(game)))
-  text.add(section("GOALS", event_table(sheet, events.filter(event => event is :goal(_)))))
-  text.add(section("PENALTIES", event_table(sheet, events.filter(event => event is :penalty(_)))))
+  text.add(
+    section(
+      "GOALS, with the score and the runners on the floor",
+      event_table(sheet, events.filter(event => event is :goal(_))),
+    )
+  )
+  text.add(
+    section(
+      "PENALTIES, with the start and the release",
+      event_table(sheet, events.filter(event => event is :penalty(_))),
+    )
+  )
   text.add(section("TIME CARRIED OVER", carried_over(sheet)))
   for side in Side.all {
     text.add(section(wording.team_title(game, side), roster(game, side)))
@@ -52,7 +62,7 @@ fn event_table(sheet: Sheet, events: [Event]) -> Text {
   aligned = unicode.format_table(events.map(event => wording.event_cells(sheet, event)), [])
   var text = Text()
   for index, line in aligned.lines() {
-    text.add("{line.trim_end()}\n    {wording.event_details(sheet, events[index])}\n")
+    text.add("{line}\n    {wording.event_details(sheet, events[index])}\n")
   }
 
   text

@@ -27,7 +27,7 @@ test "the report of a game that went to overtime" {
     Hawks   0   0   1   1   2
     Wolves  0   1   0   0   1
 
-    GOALS
+    GOALS, with the score and the runners on the floor
     P2 19:30  Wolves  GOAL #1 (#2)  0-1  5 on 4 power play
         #1 Ava from #2 Ben. Ends the minor served by #1 Ava.
     P3 5:00   Hawks   GOAL #2       1-1  5 on 5 even
@@ -35,9 +35,9 @@ test "the report of a game that went to overtime" {
     OT 9:00   Hawks   GOAL #2       2-1  5 on 4 power play
         #2 Ben, unassisted. Counts toward ending the major served by #2 Ben.
 
-    PENALTIES
-    P1 0:47  Hawks   Minor #1            P1 0:47 → P2 19:30  goal
-        #1 Ava, Slashing.
+    PENALTIES, with the start and the release
+    P1 0:47  Hawks   Minor #1            P1 0:47 → P2 19:30
+        #1 Ava, Slashing. Ended by the goal at P2 19:30.
     P3 1:10  Wolves  Major #1            P3 1:10 → OT 6:10
         #1 Ava, served by #2 Ben.
     P3 1:10  Wolves  Game misconduct #1  ejected
@@ -70,4 +70,4 @@ test "the report of a game that went to overtime" {
     """
 }
 
-expect report(Sheet(Game {})).contains("GOALS\nNone\n\nPENALTIES\nNone\n")
+expect report(Sheet(Game {})).count("\nNone\n") == 3

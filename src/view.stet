@@ -40,20 +40,13 @@ pub fn show(edit state: App) {
 }
 
 fn header(edit state: App) {
-  ui.row(() => {
-    for page in Page.all {
-      style = Style { reverse: page == state.page }
-      ui.label(" {page.key} {page.title} ", style: style)
+  ui.label(wording.score_line(state.sheet.game), style: Style { bold: true }, align: :center)
+  ui.row(
+    () => for page in Page.all {
+      ui.label(" {page.key} {page.title} ", style: Style { reverse: page == state.page })
       if ui.is_pressed(:char(page.key)) { state.page = page }
     }
-
-    ui.label(
-      wording.score_line(state.sheet.game),
-      style: Style { bold: true },
-      align: :right,
-      width: :fill,
-    )
-  })
+  )
 }
 
 fn rosters_page(edit state: App) {

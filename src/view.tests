@@ -108,7 +108,7 @@ test "the box shows who is serving and who is waiting" {
     )
   )
   screen = words_of(scorer.press(""))
-  expect screen.contains("Hawks: 3 runners") and screen.contains("Wolves: 5 runners")
+  expect screen.contains("Then 3 runners: Hawks") and screen.contains("Then 5 runners: Wolves")
   expect screen.contains("#1 Minor 1:20 out P2 19:00")
     and screen.contains("#3 Minor waits out P2 17:00")
 }
@@ -273,7 +273,7 @@ test "no keys cause a panic, and the screen's score is the recorded goals" (choi
   home = goals.count(scored => scored.side is :home)
   top = scorer.press("{escape}2").lines()[0]
   if scorer.game().home.name == "Hawks" and scorer.game().visitors.name == "Wolves" {
-    expect top.ends_with("Hawks {home}, Wolves {goals.size - home}")
+    expect top.trim() == "Hawks {home}, Wolves {goals.size - home}"
   }
 }
 
@@ -283,4 +283,12 @@ test "every page and form can be drawn at any size" (columns: u8, rows: u8) {
   for keys in ["1", "\r", "{escape}2", "p", "{escape}3", "\r", "{escape}4", "h"] {
     _ = scorer.press(keys)
   }
+}
+
+test "long team names don't push the score off the screen" {
+  var entered = game_with([goal("1 9:00", :visitors)])
+  entered.home.name = "Six Nations Rivermen"
+  entered.visitors.name = "Akwesasne Thunder"
+  var scorer = Scorer(entered)
+  expect scorer.press("").contains("Six Nations Rivermen 0, Akwesasne Thunder 1")
 }

@@ -40,15 +40,6 @@ pub fn release_text(game: Game, term: Term) -> Text {
   if term.penalty.kind is :game_misconduct { "ejected" } else { time_text(game, term.end) }
 }
 
-// Why a penalty didn't simply run from its call for its full time.
-fn term_remarks(term: Term) -> List<Str> {
-  var remarks = List<Str>()
-  if term.is_cancelled { remarks.push("cancelled") }
-  if term.start > term.called { remarks.push("queued") }
-  if term.ended_by is not none { remarks.push("goal") }
-  remarks
-}
-
 // The score after this goal, with the home team's first.
 fn score_after(game: Game, index: Size) -> Text {
   so_far = game.goals[..index + 1]
@@ -110,7 +101,7 @@ fn penalty_cells(game: Game, term: Term) -> List<Text> {
     penalty.at.text(game.rules),
     game.team(penalty.side).name,
     "{penalty.kind.title} {offender}",
-    "{served}  {term_remarks(term).join(", ")}",
+    served,
   ]
 }
 
@@ -118,7 +109,7 @@ fn penalty_cells(game: Game, term: Term) -> List<Text> {
 pub fn event_details(sheet: Sheet, event: Event) -> Text {
   match event {
     :goal(index) => goal_details(sheet, index)
-    :penalty(index) => penalty_details(sheet.game, sheet.game.penalties[index])
+    :penalty(index) => penalty_details(sheet.game, sheet.timeline.terms[index])
   }
 }
 
@@ -131,14 +122,22 @@ fn goal_details(sheet: Sheet, index: Size) -> Text {
   text
 }
 
-fn penalty_details(game: Game, penalty: Penalty) -> Text {
+fn penalty_details(game: Game, term: Term) -> Text {
+  penalty = term.penalty
   var text = offender_name(game, penalty)
   if not penalty.offence.is_empty() { text.add(", {penalty.offence}") }
   if penalty.offender != some(penalty.served_by) {
     text.add(", served by {player_name(game, penalty.side, penalty.served_by)}")
   }
 
-  text + "."
+  text.add(".")
+  if term.is_cancelled { text.add(" Cancelled by a matching penalty.") }
+  if term.start > term.called { text.add(" Queued behind another penalty.") }
+  if term.ended_by is some(goal) {
+    text.add(" Ended by the goal at {game.goals[goal].at.text(game.rules)}.")
+  }
+
+  text
 }
 
 // Each rule's name and its setting.

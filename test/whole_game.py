@@ -65,7 +65,7 @@ home = sum(goal["side"] == "home" for goal in goals)
 for expected in [
     f"Hawks {home}, Wolves {len(goals) - home + 1}",
     "P2 19:30 Wolves GOAL #9 0-1 5 on 4 power play",
-    "P1 0:47 Hawks Minor #4 P1 0:47 → P2 19:30 goal",
+    "P1 0:47 Hawks Minor #4 P1 0:47 → P2 19:30 #4 Player 4. Ended by the goal at P2 19:30.",
     "Into P2 Hawks #4 Player 4 Minor 1:13",
     "A. Hill, for Hawks B. Jacobs, for Wolves",
 ]:
