@@ -6,6 +6,7 @@ SPEC.md doesn't give the league's rule book, so these are decisions for the owne
 - **What if a forgotten event makes a later goal impossible,** as when it puts that goal's scorer in the box? The change is refused, and the message names the goal to correct first.
 - **Which penalty does a goal count against?** A minor before a major, and of two alike, the one that began first. It counts against no other, so a goal that ends a minor isn't one of the two that end a major.
 - **Which penalties cancel, if one team has more?** Those entered first. Only a minor cancels a minor, and only a major a major.
+- **Does a player wait for a whistle?** Some leagues hold a player in the box until the next stoppage, after a cancelled penalty or while another is queued. Stoppages aren't recorded, so the release time is when the penalty runs out.
 
 ## Rules that must always hold
 1. A player who is serving a penalty is never credited with a goal or an assist.
@@ -15,3 +16,20 @@ SPEC.md doesn't give the league's rule book, so these are decisions for the owne
 5. A team never has fewer players on the floor than the league allows. Further penalties wait their turn.
 6. A forgotten event that's inserted later gives the same sheet as if it had been entered on time.
 7. A sheet is never saved unless both coaches have signed it as it stands.
+
+## Other rules
+- Players on the floor are counted as runners, without the goalie. A pulled goalie isn't recorded.
+- A goal is on a power play when its team has more runners. A penalty shot is labeled as such, and frees nobody.
+- At one second, a penalty that runs out comes first, then a goal, and then a penalty that's called. The break between periods is one stoppage.
+- A cancelled penalty or a misconduct is served in full, costs no runner and needs no place in the queue. A game misconduct puts the player out for the rest of the game.
+- Queued penalties begin in the order that they were called, with majors first at one stoppage.
+- A player serves one penalty at a time, beginning with those that cost a runner. A misconduct also waits for the offender's minor or major that a teammate serves.
+- A player whose penalty is still queued counts as serving it. An offender whose penalty a teammate serves may be credited, and the teammate may not.
+- A teammate has to serve a later penalty for a player who was ejected, and a minor or major for one who is sitting out a misconduct or a cancelled penalty. A player who's already in the box can't stand in for another offender's minor or major.
+- A goal has at most two assists, and credits nobody twice. Two goals can't share a second, and none can come before the period's clock has started.
+- Sweater numbers run from 0 to 99, and 00 is 0. A player who gets a new number keeps their events, and one who is named in an event can't be deleted.
+- A blank period means the latest one that has an event. Overtime isn't ended by a goal, since the scorer just stops.
+- A release after the last period is shown in overtime while the game is tied, and otherwise as "end +1:30".
+- A change to the rules keeps each event's period number and clock reading as typed, and is refused if one no longer fits. A game keeps its own copy of the rules.
+- Any change takes both signatures off, and so does quitting before the second. A saved sheet.txt stays as it is until both coaches sign again.
+- Undo goes back to when the program was started. Only one window can have a game open.
