@@ -14,7 +14,7 @@ SPEC.md doesn't give the league's rule book, so these are decisions for the owne
 3. Unless a goal ends it, a penalty lasts its full time. What's unserved carries into the next period, to the second.
 4. The score always equals the recorded goals.
 5. A team never has fewer players on the floor than the league allows. Further penalties wait their turn.
-6. A forgotten event that's inserted later gives the same sheet as if it had been entered on time.
+6. A forgotten event that's inserted later gives the same sheet as if it had been entered on time. Only a team's penalties of one kind at one stoppage go by the order of entry.
 7. A sheet is never saved unless both coaches have signed it as it stands.
 
 ## Other rules

@@ -32,7 +32,7 @@ For any rules and any events:
 - A sheet counts as signed exactly when both coaches have signed the very game that it holds.
 
 ## What's only tested
-Which penalties cancel, when a queued one begins, the exact runners for a goal, and whether and which penalty a goal ends. These are compared with a separate second-by-second timekeeper on 1,500 random games. Also only tested are that the order of entry makes no difference, the forms, the screens, the text of the saved sheet, and the files, including with a full disk and power cuts.
+Which length applies to a penalty, which penalties cancel, when a queued one begins, the exact runners for a goal, and whether and which penalty a goal ends. These are compared with a separate second-by-second timekeeper on 1,500 random games. Also only tested are inserting a forgotten event, the forms, the screens, the text of the saved sheet, and the files, including with a full disk and power cuts.
 
 ## The code
 | In src/ | What it has |

@@ -8,7 +8,13 @@ type Signature { coach: Line, game: Game }
 
 pub type Review { home: Signature? = none, visitors: Signature? = none }
 
-pub fn Review.new() -> Review { Review {} }
+pub fn Review.new() -> Review {
+  claim every side: Side {
+    every sheet: Sheet { result.signer(side, sheet) is none }
+  }
+
+  Review {}
+}
 
 pub fn Review.sign(edit self, side: Side, take coach: Line, sheet: Sheet) {
   claim @signer(side, sheet) == some(coach)
