@@ -166,6 +166,22 @@ test "the sheet is saved only when both coaches have signed it as it stands" wit
   })
 }
 
+test "a sheet that was signed is saved once a change to it is undone" with scenarios {
+  on_machine(() => {
+    program = open("game")
+    set_disk_fault(:full)
+    press(program, "{add_players}4hA. Hill\rvB. Jacobs\r", "Not written to disk")
+    press(program, "{add_goal}4", "Home: not signed")
+    set_disk_fault(:ok)
+    wait(1s)
+    expect read_file("game/sheet.txt") is none
+
+    press(program, "u", "saved as sheet.txt")
+    expect read_file("game/sheet.txt") is some(saved) and saved.contains("Home 0, Visitors 0")
+    quit(program)
+  })
+}
+
 test "it doesn't say that a sheet is saved until it is" with scenarios {
   on_machine(() => {
     program = open("game")

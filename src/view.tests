@@ -221,6 +221,33 @@ test "a coach signs by name, and any change takes both signatures off" {
   expect screen.count(": not signed") == 2 and scorer.state.sheet_to_save() is none
 }
 
+test "the signatures come back when the game is again the one that was signed" {
+  entered = game_with([goal("1 9:00", :home)])
+  var scorer = Scorer(entered)
+  _ = scorer.press("4hA. Hill\rvB. Jacobs\r")
+  signed = scorer.state.sheet_to_save()?.text() else panic("both have signed")
+  expect scorer.press("2d4").count(": not signed") == 2
+
+  // The goal is put back by undo, or typed in again.
+  screen = scorer.press(each("u", "2g\r900\rh\r9{done}4"))
+  expect screen.contains("Hawks: signed by A. Hill")
+    and screen.contains("Wolves: signed by B. Jacobs")
+  expect scorer.game() == entered and scorer.state.sheet_to_save()?.text() == signed
+}
+
+test "undo doesn't bring back a signature whose coach has since signed another version" {
+  var scorer = Scorer(game_with([goal("1 9:00", :home)]))
+  screen = scorer.press("4hA. Hill\rvB. Jacobs\r2d4hA. Hill\ru")
+  expect screen.contains("Hawks: not signed") and screen.contains("Wolves: signed by B. Jacobs")
+  expect scorer.state.sheet_to_save() is none
+}
+
+test "undo takes the signatures off if it goes back past the game that was signed" {
+  var scorer = Scorer(game_with([goal("1 9:00", :home)]))
+  expect scorer.press("2d4hA. Hill\rvB. Jacobs\ru").count(": not signed") == 2
+  expect scorer.state.sheet_to_save() is none
+}
+
 test "the coaches can scroll to the end of the sheet" {
   var scorer = Scorer(game_with())
   expect scorer.press("4").contains("BOX LACROSSE GAME SHEET")
