@@ -25,7 +25,7 @@ SPEC.md doesn't give the league's rule book, so these are decisions for the owne
 - Queued penalties begin in the order that they were called, with majors first at one stoppage.
 - A player serves one penalty at a time, beginning with those that cost a runner. A misconduct also waits for the offender's minor or major that a teammate serves.
 - A player whose penalty is still queued counts as serving it. An offender whose penalty a teammate serves may be credited, and the teammate may not.
-- A teammate has to serve a later penalty for a player who was ejected, and a minor or major for one who is sitting out a misconduct or a cancelled penalty. A player who's already in the box can't stand in for another offender's minor or major.
+- A teammate has to serve a later penalty for a player who was ejected, and a minor or major for one who is sitting out a misconduct or a cancelled penalty. A player who's already in the box can't stand in for another offender's minor or major. Those two don't apply to a minor or major that's itself cancelled, since it costs no runner.
 - A goal has at most two assists, and credits nobody twice. Two goals can't share a second, and none can come before the period's clock has started.
 - Sweater numbers run from 0 to 99, and 00 is 0. A player who gets a new number keeps their events, and one who is named in an event can't be deleted.
 - A blank period means the latest one that has an event. Overtime isn't ended by a goal, since the scorer just stops.

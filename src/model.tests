@@ -6,7 +6,7 @@ import ./game { Goal, Penalty, Side }
 import ./penalty_box
 import ./rules { Kind, Rules }
 
-type Stopwatch {
+pub data Stopwatch {
   penalty: Penalty,
   left: Int,
   goals_left: Int,
@@ -20,10 +20,14 @@ type Stopwatch {
 fn Stopwatch.is_running(self) -> Bool { @start is not none and @end is none }
 fn Stopwatch.costs_runner(self) -> Bool { @penalty.kind is :minor | :major and not @is_cancelled }
 
-type Timekeeper {
+// Why the timekeeper says that a game can't have gone that way.
+pub type Objection = credit_in_box | server_ejected | server_sitting_out | server_standing_in
+
+pub data Timekeeper {
   rules: Rules,
   watches: List<Stopwatch>,
   floors: List<(Int, Int)> = [],
+  objections: List<Objection> = [],
   now: Int = 0,
 }
 
@@ -86,8 +90,39 @@ fn Timekeeper.call(edit self, indexes: [Size]) {
   }
 }
 
+// Looks at who is to serve a penalty that has just been called.
+fn Timekeeper.check_server(edit self, index: Size) {
+  watch = @watches[index]
+  mine = watch.penalty
+  if mine.kind is :game_misconduct { return }
+  for at, other in copy @watches {
+    theirs = other.penalty
+    if at == index or not other.is_called { continue }
+    if theirs.side != mine.side or theirs.served_by != mine.served_by { continue }
+    if theirs.kind is :game_misconduct and other.end != @now { @objections.push(:server_ejected) }
+    if not watch.costs_runner() or other.end is not none { continue }
+    if other.is_running() and not other.costs_runner() { @objections.push(:server_sitting_out) }
+    if mine.offender != some(mine.served_by) and mine.offender != theirs.offender {
+      @objections.push(:server_standing_in)
+    }
+  }
+}
+
+fn Timekeeper.is_off(self, side: Side, number: Int) -> Bool {
+  @watches.any(
+    w => w.penalty.side == side
+      and w.penalty.served_by == number
+      and w.is_called
+      and (w.end is none or w.penalty.kind is :game_misconduct)
+  )
+}
+
 fn Timekeeper.score(edit self, goal: Goal) {
   @start_watches()
+  if @is_off(goal.side, goal.scorer) or goal.assists.any(number => @is_off(goal.side, number)) {
+    @objections.push(:credit_in_box)
+  }
+
   conceding: Side = if goal.side is :home { :visitors } else { :home }
   floor = (@runners(goal.side), @runners(conceding))
   @floors.push(floor)
@@ -118,7 +153,7 @@ fn Timekeeper.tick(edit self) {
 }
 
 // What the scoreboard shows at each second. It shows two times at the break between periods.
-fn scoreboard(rules: Rules) -> List<List<ClockTime>> {
+pub fn scoreboard(rules: Rules) -> List<List<ClockTime>> {
   var seconds: List<List<ClockTime>> = [[]]
   for period in 1..=rules.periods + 1 {
     length = if period > rules.periods { rules.overtime_seconds } else { rules.period_seconds }
@@ -132,7 +167,7 @@ fn scoreboard(rules: Rules) -> List<List<ClockTime>> {
   seconds
 }
 
-fn keep_time(rules: Rules, goals: [Goal], penalties: [Penalty]) -> Timekeeper {
+pub fn keep_time(rules: Rules, goals: [Goal], penalties: [Penalty]) -> Timekeeper {
   watches = penalties.map(penalty => match penalty.kind {
     :minor => Stopwatch { penalty, left: rules.minor_seconds, goals_left: rules.goals_to_end_minor }
     :major => Stopwatch { penalty, left: rules.major_seconds, goals_left: rules.goals_to_end_major }
@@ -152,6 +187,8 @@ fn keep_time(rules: Rules, goals: [Goal], penalties: [Penalty]) -> Timekeeper {
     }
 
     keeper.call(called)
+    keeper.start_watches()
+    for index in called { keeper.check_server(index) }
     keeper.tick()
   }
 
@@ -160,7 +197,7 @@ fn keep_time(rules: Rules, goals: [Goal], penalties: [Penalty]) -> Timekeeper {
 }
 
 // Short periods and few players, so that events often overlap and tie.
-fn random_rules(edit rng: random.Rng) -> Rules {
+pub fn random_rules(edit rng: random.Rng) -> Rules {
   Rules {
     period_seconds: 4 + rng.below(10),
     overtime_seconds: 1 + rng.below(6),
@@ -175,9 +212,9 @@ fn random_rules(edit rng: random.Rng) -> Rules {
   }
 }
 
-fn random_side(edit rng: random.Rng) -> Side { Side.all[rng.below(2)] }
+pub fn random_side(edit rng: random.Rng) -> Side { Side.all[rng.below(2)] }
 
-fn random_penalty(edit rng: random.Rng, at: ClockTime) -> Penalty {
+pub fn random_penalty(edit rng: random.Rng, at: ClockTime) -> Penalty {
   kinds: List<Kind> = [:minor, :minor, :minor, :major, :major, :misconduct, :game_misconduct]
   served_by = rng.below(5)
   offender: game.Number? = match rng.below(6) {
