@@ -77,7 +77,9 @@ fn on_time(entered: Game) -> Game {
     ordered.goals.append(entered.goals.filter(goal => shown.has(goal.at)))
     called = entered.penalties.filter(penalty => shown.has(penalty.at))
     for kind in [Kind.major, :minor, :misconduct, :game_misconduct] {
-      ordered.penalties.append(called.filter(penalty => penalty.kind == kind))
+      for side in [Side.home, :visitors] {
+        ordered.penalties.append(called.filter(given => given.kind == kind and given.side == side))
+      }
     }
   }
 
@@ -129,4 +131,69 @@ test "a game is accepted unless the timekeeper objects, and then has the timekee
   // Each reason for a refusal was often the only one.
   expect sheets > 2000 and malformed > 500
   expect Objection.all.all(kind => sole_objections.count(objection => objection == kind) > 20)
+}
+
+// A game that the timekeeper has no objection to, with its events in the order that they were
+// drawn.
+fn random_game(edit rng: random.Rng) -> Game {
+  var entered = empty_game(random_rules(edit rng))
+  for _ in 0..10 + rng.below(40) {
+    changed = with_random_event(edit rng, entered)
+    if is_well_formed(changed) and timekeeper_of(changed).objections.is_empty() {
+      entered = changed
+    }
+  }
+
+  entered
+}
+
+// Rule 6 lets the order of entry matter between these, and no others.
+fn go_by_entry(rules: Rules, a: Penalty, b: Penalty) -> Bool {
+  a.side == b.side
+    and a.kind == b.kind
+    and scoreboard(rules).any(shown => shown.has(a.at) and shown.has(b.at))
+}
+
+test "any event that's forgotten and entered last gives the same sheet" {
+  var cancelled = 0, queued = 0, freeing = 0
+  for seed in 0..150 {
+    var rng = random.new(u64(seed))
+    whole = Sheet(random_game(edit rng))
+    for index, goal in whole.game.goals {
+      var late = copy whole.game
+      _ = late.goals.remove(index)
+      late.goals.push(goal)
+      expect Sheet(late) == whole
+      if whole.timeline.situations[index].counted_against is not none { freeing += 1 }
+    }
+
+    for index, term in whole.timeline.terms {
+      var late = copy whole.game
+      penalty = late.penalties.remove(index)
+      if late.penalties[index..].any(other => go_by_entry(late.rules, penalty, other)) { continue }
+      late.penalties.push(penalty)
+      expect Sheet(late) == whole
+      if term.is_cancelled { cancelled += 1 }
+      if term.start > term.called { queued += 1 }
+    }
+  }
+
+  expect cancelled > 50 and queued > 50 and freeing > 50
+}
+
+test "a whole game can be entered in any order" (seed: u64) {
+  var rng = random.new(seed)
+  entered = random_game(edit rng)
+  var shuffled = copy entered
+  rng.shuffle(edit shuffled.goals)
+  rng.shuffle(edit shuffled.penalties)
+
+  // Those that go by the order of entry keep it, in the places that the shuffle gave them.
+  var left = copy entered.penalties
+  for edit penalty in shuffled.penalties {
+    first = left.find_where(other => go_by_entry(entered.rules, penalty, other))
+    penalty = left.remove(first else panic("each has a place"))
+  }
+
+  expect Sheet(shuffled) == Sheet(entered)
 }

@@ -82,13 +82,15 @@ pub fn Sheet.runners_at(self, side: Side, second: Int) -> Int {
     - @unserved_at(side, second).count(term => term.shortens_team() and term.start <= second)
 }
 
-// Penalties of one kind at one stoppage stay in the order that they were entered.
+// Only a team's penalties of one kind at one stoppage stay in the order that they were entered.
 fn in_order(take game: Game) -> Game {
   rules = game.rules
   game.home.players.sort_by(player => player.number)
   game.visitors.players.sort_by(player => player.number)
   game.goals.sort_by(goal => goal.at.second(rules))
-  game.penalties.sort_by(penalty => (penalty.at.second(rules), Int(penalty.kind)))
+  game.penalties.sort_by(
+    penalty => (penalty.at.second(rules), Int(penalty.kind), Int(penalty.side))
+  )
   game
 }
 

@@ -109,3 +109,9 @@ test "the order in which events are entered makes no difference" (seed: u64) {
   rng.shuffle(edit late.penalties)
   expect Sheet(late) == Sheet(on_time) and Sheet(late).game == on_time
 }
+
+test "matching penalties give the same sheet, whichever team's was forgotten" {
+  home = penalty("1 9:00", :home, 1)
+  visitor = penalty("1 9:00", :visitors, 2)
+  expect Sheet(game_with([], [visitor, home])) == Sheet(game_with([], [home, visitor]))
+}
