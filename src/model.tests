@@ -18,16 +18,25 @@ pub data Stopwatch {
 }
 
 fn Stopwatch.is_running(self) -> Bool { @start is not none and @end is none }
+
+pub fn Stopwatch.is_owed_by(self, side: Side) -> Bool {
+  @penalty.side == side and @is_called and @end is none
+}
+
 fn Stopwatch.costs_runner(self) -> Bool { @penalty.kind is :minor | :major and not @is_cancelled }
 
 // Why the timekeeper says that a game can't have gone that way.
 pub type Objection = credit_in_box | server_ejected | server_sitting_out | server_standing_in
+
+// The floor and the stopwatches as the clock starts again.
+pub data Restart { runners: List<Int>, watches: List<Stopwatch> }
 
 pub data Timekeeper {
   rules: Rules,
   watches: List<Stopwatch>,
   floors: List<(Int, Int)> = [],
   objections: List<Objection> = [],
+  restarts: List<Restart> = [],  // One for each second.
   now: Int = 0,
 }
 
@@ -143,6 +152,8 @@ fn Timekeeper.score(edit self, goal: Goal) {
 
 fn Timekeeper.tick(edit self) {
   @start_watches()
+  @restarts.push(Restart { runners: [@runners(:home), @runners(:visitors)], watches: @watches })
+
   @now += 1
   for edit watch in @watches {
     if watch.is_running() {

@@ -5,6 +5,7 @@ import ./clock { ClockTime }
 import ./game { Game, Goal, Penalty, Side }
 import ./model { Objection, Timekeeper, keep_time, random_penalty, random_rules, random_side }
 import ./model { scoreboard }
+import ./report { report }
 import ./rules { Kind, Rules }
 import ./samples
 import ./sheet { Sheet }
@@ -86,7 +87,7 @@ fn on_time(entered: Game) -> Game {
   ordered
 }
 
-fn timekeeper_of(entered: Game) -> Timekeeper {
+pub fn timekeeper_of(entered: Game) -> Timekeeper {
   ordered = on_time(entered)
   keep_time(ordered.rules, ordered.goals, ordered.penalties)
 }
@@ -135,7 +136,7 @@ test "a game is accepted unless the timekeeper objects, and then has the timekee
 
 // A game that the timekeeper has no objection to, with its events in the order that they were
 // drawn.
-fn random_game(edit rng: random.Rng) -> Game {
+pub fn random_game(edit rng: random.Rng) -> Game {
   var entered = empty_game(random_rules(edit rng))
   for _ in 0..10 + rng.below(40) {
     changed = with_random_event(edit rng, entered)
@@ -196,4 +197,130 @@ test "a whole game can be entered in any order" (seed: u64) {
   }
 
   expect Sheet(shuffled) == Sheet(entered)
+}
+
+test "at every second, the runners and the time left are the timekeeper's" {
+  var fewest = 0
+  for seed in 0..300 {
+    var rng = random.new(u64(seed))
+    entered = random_game(edit rng)
+    made = Sheet(entered)
+    for second, restart in timekeeper_of(entered).restarts {
+      for side in Side.all {
+        runners = made.runners_at(side, second)
+        expect runners == restart.runners[Int(side)]
+        expect entered.rules.fewest_runners <= runners <= entered.rules.runners
+        if runners == entered.rules.fewest_runners { fewest += 1 }
+
+        unserved = made.unserved_at(side, second)
+        watches = restart.watches.filter(watch => watch.is_owed_by(side))
+        expect unserved.map(term => (term.penalty, term.time_left(entered.rules, second)))
+          == watches.map(watch => (watch.penalty, watch.left))
+
+        // The harm that the queue mustn't do: a full floor for a team that owes a runner.
+        if unserved.any(term => term.shortens_team()) { expect runners < entered.rules.runners }
+      }
+    }
+  }
+
+  expect fewest > 500
+}
+
+// The lines under a heading of the sheet, without the spaces that line them up.
+fn section_of(text: Str, heading: Str) -> List<Text> {
+  (_, some(rest)) = text.cut_text("\n{heading}\n") else panic("there's no {heading}")
+  rest.cut_text("\n\n").0.lines().map(line => line.words().list().join(" "))
+}
+
+// The random games have three periods, and one of overtime.
+const period_names: [Str; 4] = ["P1", "P2", "P3", "OT"]
+
+pub fn as_minutes(seconds: Int) -> Text { "{seconds / 60}:{seconds % 60 / 10}{seconds % 10}" }
+
+fn periods_of(entered: Game) -> Size {
+  has_overtime = entered.goals.any(goal => goal.at.period == 4)
+    or entered.penalties.any(penalty => penalty.at.period == 4)
+  if has_overtime { 4 } else { 3 }
+}
+
+test "the time carried over that the coaches sign is what the stopwatches show" {
+  var running = 0, waiting = 0
+  for seed in 0..300 {
+    var rng = random.new(u64(seed)), rows = List<Text>()
+    entered = random_game(edit rng)
+    keeper = timekeeper_of(entered)
+    for played in 1..periods_of(entered) {
+      restart = keeper.restarts[played * entered.rules.period_seconds]
+      for watch in Side.all.flat_map(side => restart.watches.filter(w => w.is_owed_by(side))) {
+        team = entered.team(watch.penalty.side).name
+        number = watch.penalty.served_by
+        what = "{watch.penalty.kind.title} {as_minutes(watch.left)}"
+        rows.push("Into {period_names[played]} {team} #{number} Player{number} {what}")
+        if watch.start is none { waiting += 1 } else { running += 1 }
+      }
+    }
+
+    if rows.is_empty() { rows.push("None") }
+    expect section_of(report(Sheet(entered)), "TIME CARRIED OVER") == rows
+  }
+
+  expect running > 300 and waiting > 100
+}
+
+test "the scores that the coaches sign are those of a tally" (seed: u64) {
+  var rng = random.new(seed)
+  entered = random_game(edit rng)
+  text = report(Sheet(entered))
+  rows = section_of(text, "GOALS, with the score and the runners on the floor")
+  floors = timekeeper_of(entered).floors
+  var score = [0, 0], by_period = [[0; 4]; 2]
+  for index, goal in on_time(entered).goals {
+    score[Int(goal.side)] += 1
+    by_period[Int(goal.side)][goal.at.period - 1] += 1
+    (ours, theirs) = floors[index]
+    label = match (goal.is_penalty_shot, ours > theirs, ours < theirs) {
+      (true, _, _) => "penalty shot"
+      (_, true, _) => "power play"
+      (_, _, true) => "short-handed"
+      else => "even"
+    }
+
+    expect rows[2 * index].ends_with(" {score[0]}-{score[1]} {ours} on {theirs} {label}")
+  }
+
+  periods = periods_of(entered)
+  counts = by_period.map(goals => goals[..periods].map(count => "{count}").join(" "))
+  expect section_of(text, "Hawks {score[0]}, Wolves {score[1]}") == [
+    "{period_names[..periods].join(" ")} Total",
+    "Hawks {counts[0]} {score[0]}",
+    "Wolves {counts[1]} {score[1]}",
+  ]
+}
+
+test "each player's totals are those of a tally" (seed: u64) {
+  var rng = random.new(seed)
+  entered = random_game(edit rng)
+  (side, heading) = each((Side.home, "Hawks (home)"), (Side.visitors, "Wolves (visitors)"))
+  var goals = [0; squad], assists = [0; squad], seconds = [0; squad], is_ejected = [false; squad]
+  for goal in entered.goals.filter(goal => goal.side == side) {
+    goals[goal.scorer] += 1
+    for number in goal.assists { assists[number] += 1 }
+  }
+
+  for penalty in entered.penalties.filter(penalty => penalty.side == side) {
+    number = penalty.offender else continue
+    match penalty.kind {
+      :minor => seconds[number] += entered.rules.minor_seconds
+      :major => seconds[number] += entered.rules.major_seconds
+      :misconduct => seconds[number] += entered.rules.misconduct_seconds
+      :game_misconduct => is_ejected[number] = true
+    }
+  }
+
+  rows = List.filled_by(squad, number => {
+    time = as_minutes(seconds[number]) + if is_ejected[number] { " + game" } else { "" }
+    "{number} Player{number} {goals[number]} {assists[number]} {time}"
+  })
+
+  expect section_of(report(Sheet(entered)), heading)[1..] == rows
 }

@@ -1,7 +1,9 @@
 // A Session runs the view with no terminal.
+import random
 import ./game { Game, Goal, Penalty, Player }
 import ./rules
 import ./samples { game_with, goal, penalty }
+import ./scoring { as_minutes, random_game, timekeeper_of }
 import ./sheet { Sheet }
 
 const escape = "\x1b"
@@ -111,6 +113,35 @@ test "the box shows who is serving and who is waiting" {
   expect screen.contains("Then 3 runners: Hawks") and screen.contains("Then 5 runners: Wolves")
   expect screen.contains("#1 Minor 1:20 out P2 19:00")
     and screen.contains("#3 Minor waits out P2 17:00")
+}
+
+test "after each event of a random game, the boxes on the screen are the timekeeper's" {
+  for seed in 0..20 {
+    var rng = random.new(u64(seed))
+    entered = random_game(edit rng)
+    keeper = timekeeper_of(entered)
+    var scorer = Scorer(entered)
+    for event in reverse scorer.state.sheet.events() {
+      restart = keeper.restarts[scorer.state.sheet.second_of(event)]
+      screen = words_of(scorer.press(""))
+      expect screen.contains("Then {restart.runners[0]} runners: Hawks")
+      expect screen.contains("Then {restart.runners[1]} runners: Wolves")
+      for side in game.Side.all {
+        indexes = List.filled_by(keeper.watches.size, index => index)
+        owed = indexes.filter(index => restart.watches[index].is_owed_by(side))
+
+        // A box has room for the seven that begin first, and shows that there are more.
+        if owed.size > 7 { expect screen.contains("…╯") }
+        for index in owed.sorted_by(at => keeper.watches[at].start else 0).first_items(7) {
+          watch = restart.watches[index]
+          left: Text = if watch.start is none { "waits" } else { as_minutes(watch.left) }
+          expect screen.contains("#{watch.penalty.served_by} {watch.penalty.kind.title} {left} out")
+        }
+      }
+
+      _ = scorer.press("\x1b[A")
+    }
+  }
 }
 
 test "a release after the last period is in overtime only while the game is tied" {
