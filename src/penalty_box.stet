@@ -1,5 +1,7 @@
 // Replays a game, to find when each penalty begins and ends, and who is on the floor for each
 // goal. Times are in seconds of play.
+part fair_play, proofs/cancelling
+
 import ./game { Goal, Penalty, Side }
 import ./rules { Rules }
 
@@ -44,37 +46,10 @@ pub data Situation {
 // These have an item for each goal and each penalty, in the same order.
 pub data Timeline { situations: List<Situation>, terms: List<Term> }
 
-spec fn is_timed_right(rules: Rules, term: Term) -> Bool {
-  full_time = term.start + rules.length_of(term.penalty.kind)
-  term.penalty.at.second(rules) == term.called
-    and term.called <= term.start
-    and if term.ended_by is none {
-      term.end == full_time
-    } else {
-      term.start <= term.end < full_time
-    }
-}
-
-spec fn is_ended_fairly(term: Term, index: Int, situations: [Situation]) -> Bool {
-  by = term.ended_by else return true
-  floor = situations.get(by) else return false
-  floor.counted_against is some(counted)
-    and counted == index
-    and term.end == floor.second
-    and term.penalty.side != floor.goal.side
-    and term.penalty.kind is :minor | :major
-    and not term.is_cancelled
-    and floor.attackers > floor.defenders
-    and not floor.goal.is_penalty_shot
-}
-
-spec fn has_legal_strength(rules: Rules, floor: Situation) -> Bool {
-  rules.fewest_runners <= floor.attackers <= rules.runners
-    and rules.fewest_runners <= floor.defenders <= rules.runners
-}
-
 spec fn holds_same_penalties(terms: [Term], before: [Term]) -> Bool {
-  terms.size == before.size and every i, term in terms { term.penalty == before[i].penalty }
+  terms.size == before.size and every i, term in terms {
+    term.penalty == before[i].penalty and term.is_cancelled == before[i].is_cancelled
+  }
 }
 
 // The goals have to be in the order that they were scored, and the penalties in the order that
@@ -105,10 +80,47 @@ pub fn replay(rules: Rules, goals: [Goal], penalties: [Penalty]) -> Timeline {
   // **Enough runners.**
   claim every floor in result.situations { has_legal_strength(rules, floor) }
 
+  // **Matching penalties** cancel one for one, and so no team is let off alone.
+  claim every term in result.terms { cancels_in_pairs(rules, result.terms, term) }
+  claim every term in result.terms {
+    if term.is_cancelled { has_cancelled_match(result.terms, term) }
+  }
+
+  timeline = play(rules, goals, new_terms(rules, penalties))
+  proof matches_cancel(rules, penalties, timeline.terms)
+  timeline
+}
+
+fn new_terms(rules: Rules, penalties: [Penalty]) -> List<Term> {
+  claim result.size == penalties.size
+  claim every i, term in result {
+    term == new_term(rules, penalties[i], is_matched(rules, penalties, i))
+  }
+
   var terms = List<Term>()
   for index, penalty in penalties {
     terms.push(new_term(rules, penalty, has_match(rules, penalties, index)))
   }
+
+  terms
+}
+
+fn play(rules: Rules, goals: [Goal], take terms: List<Term>) -> Timeline {
+  proved require goals.all(goal => goal.at.exists(rules))
+  proved require every i in 1..goals.size {
+    goals[i - 1].at.second(rules) <= goals[i].at.second(rules)
+  }
+
+  proved require every term in terms { term == new_term(rules, term.penalty, term.is_cancelled) }
+
+  claim holds_same_penalties(result.terms, old terms) and result.situations.size == goals.size
+  claim every i, floor in result.situations {
+    floor.goal == goals[i] and floor.second == goals[i].at.second(rules)
+  }
+
+  claim every term in result.terms { term.status is :over and is_timed_right(rules, term) }
+  claim every i, term in result.terms { is_ended_fairly(term, i, result.situations) }
+  claim every floor in result.situations { has_legal_strength(rules, floor) }
 
   var box = PenaltyBox { rules, terms }
   for index, goal in goals {
@@ -127,6 +139,8 @@ pub fn replay(rules: Rules, goals: [Goal], penalties: [Penalty]) -> Timeline {
 // their second, and so on. Majors are matched in the same way.
 fn has_match(rules: Rules, penalties: [Penalty], index: Size) -> Bool {
   require index < penalties.size
+
+  claim result == is_matched(rules, penalties, index)
 
   penalty = penalties[index]
   earlier = count_alike(rules, penalties[..index], penalty, penalty.side)
