@@ -59,3 +59,52 @@ spec fn has_cancelled_match(terms: [Term], term: Term) -> Bool {
     other.penalty.side != term.penalty.side and are_alike(other, term) and other.is_cancelled
   }
 }
+
+// A point in the game. It's either the second of play that begins at `second`, or the moment at
+// which the goal with that index went in, before the penalties that were called at the same time.
+pub spec data Instant { second: Int, goal: Int? }
+
+pub spec fn during(second: Int) -> Instant { Instant { second, goal: none } }
+spec fn at_goal(index: Int, second: Int) -> Instant { Instant { second, goal: index } }
+
+// Whether the penalty had been called, and its player hadn't been released.
+pub spec fn is_owed_at(term: Term, at: Instant) -> Bool {
+  is_called = if at.goal is none { term.called <= at.second } else { term.called < at.second }
+  awaits_goal = at.goal is some(index) and term.ended_by is some(by) and index <= by
+  is_released = term.end < at.second or (term.end == at.second and not awaits_goal)
+  is_called and (term.status is :waiting or not is_released)
+}
+
+pub spec fn is_running_at(term: Term, at: Instant) -> Bool {
+  follows_goal = at.goal is some(index) and index < term.goals_before
+  has_begun = term.start < at.second or (term.start == at.second and not follows_goal)
+  is_owed_at(term, at) and term.status is not :waiting and has_begun
+}
+
+spec fn costs_runner(term: Term) -> Bool {
+  term.penalty.kind is :minor | :major and not term.is_cancelled
+}
+
+spec fn is_runner_off(term: Term, side: Side, at: Instant) -> Bool {
+  term.penalty.side == side and costs_runner(term) and is_running_at(term, at)
+}
+
+pub spec fn runners_on(rules: Rules, terms: [Term], side: Side, at: Instant) -> Int {
+  rules.runners - terms.count(term => is_runner_off(term, side, at))
+}
+
+// The rules that hold at every instant.
+pub spec fn is_fair_at(rules: Rules, terms: [Term], at: Instant) -> Bool {
+  opaque
+  runners_on(rules, terms, :home, at) >= rules.fewest_runners
+    and runners_on(rules, terms, :visitors, at) >= rules.fewest_runners
+}
+
+spec fn is_fair_goal(rules: Rules, terms: [Term], index: Int, floor: Situation) -> Bool {
+  opaque
+  at = at_goal(index, floor.second)
+  conceding: Side = if floor.goal.side is :home { :visitors } else { :home }
+  is_fair_at(rules, terms, at)
+    and floor.attackers == runners_on(rules, terms, floor.goal.side, at)
+    and floor.defenders == runners_on(rules, terms, conceding, at)
+}

@@ -1,6 +1,6 @@
 // Replays a game, to find when each penalty begins and ends, and who is on the floor for each
 // goal. Times are in seconds of play.
-part fair_play, proofs/cancelling
+part fair_play, proofs/cancelling, proofs/history
 
 import ./game { Goal, Penalty, Side }
 import ./rules { Rules }
@@ -16,6 +16,8 @@ pub type Term {
   pub readonly start: Int,
   pub readonly end: Int,
   pub readonly ended_by: Size? = none,  // The index of the goal that cut it short.
+  // Scored before it began. This places it among the events of that second.
+  goals_before: Size = 0,
   goals_against: Int = 0,
   status: Status,
 }
@@ -77,8 +79,12 @@ pub fn replay(rules: Rules, goals: [Goal], penalties: [Penalty]) -> Timeline {
 
   claim every i, term in result.terms { is_ended_fairly(term, i, result.situations) }
 
-  // **Enough runners.**
+  // **Enough runners,** for each goal and in each second of play.
   claim every floor in result.situations { has_legal_strength(rules, floor) }
+  claim every second: Size { is_fair_at(rules, result.terms, during(second)) }
+
+  // **The runners for a goal** are those that the starts and releases leave on the floor.
+  claim every i, floor in result.situations { is_fair_goal(rules, result.terms, i, floor) }
 
   // **Matching penalties** cancel one for one, and so no team is let off alone.
   claim every term in result.terms { cancels_in_pairs(rules, result.terms, term) }
@@ -121,17 +127,26 @@ fn play(rules: Rules, goals: [Goal], take terms: List<Term>) -> Timeline {
   claim every term in result.terms { term.status is :over and is_timed_right(rules, term) }
   claim every i, term in result.terms { is_ended_fairly(term, i, result.situations) }
   claim every floor in result.situations { has_legal_strength(rules, floor) }
+  claim every second: Size { is_fair_at(rules, result.terms, during(second)) }
+  claim every i, floor in result.situations { is_fair_goal(rules, result.terms, i, floor) }
 
   var box = PenaltyBox { rules, terms }
   for index, goal in goals {
     invariant box.now == if index == 0 { 0 } else { goals[index - 1].at.second(rules) }
+    invariant were_called_before(box.terms, box.now)
 
     second = goal.at.second(rules)
-    while box.now < second { box.step(second) }
+    while box.now < second {
+      invariant were_called_before(box.terms, box.now)
+
+      box.step(second)
+    }
+
     box.score(goal)
   }
 
   while box.terms.any(term => term.status is not :over) { box.step(none) }
+  proof fair_to_the_end(box)
   Timeline { situations: box.situations, terms: box.terms }
 }
 
@@ -176,6 +191,13 @@ type PenaltyBox { rules: Rules, terms: List<Term>, situations: List<Situation> =
   }
   claim every i, term in @terms { is_ended_fairly(term, i, @situations) }
   claim every floor in @situations { has_legal_strength(@rules, floor) }
+
+  claim @now >= 0
+  claim every term in @terms {
+    if term.status is :over { term.end <= @now or term.end == term.called }
+  }
+  claim every term in @terms { term.goals_before <= @situations.size }
+  claim is_fair_until(@rules, @terms, @situations, @now)
 
   // Neither team is ever below the fewest runners, between goals too.
   claim @rules.runners - runners_off(@terms, :home) >= @rules.fewest_runners
@@ -222,13 +244,24 @@ fn PenaltyBox.start_if_ready(edit self, index: Size, called_by: Int) {
   require index < @terms.size, called_by <= @now
 
   claim holds_same_penalties(@terms, old @terms)
+  claim if were_called_before(old @terms, called_by + 1) {
+    were_called_before(@terms, called_by + 1)
+  }
 
   term = @terms[index]
   if term.status is not :waiting or term.called > called_by { return }
   has_room = @rules.runners - runners_off(@terms, term.penalty.side) > @rules.fewest_runners
   if (has_room or not term.shortens_team()) and @is_players_turn(index, called_by) {
     end = @now + @rules.length_of(term.penalty.kind)
-    @terms[index] = Term { ..term, start: @now, end, status: :running }
+    @terms[index] = Term {
+      ..term,
+      start: @now,
+      end,
+      goals_before: @situations.size,
+      status: :running,
+    }
+
+    proof past_stands(old self, @terms)
   }
 }
 
@@ -237,6 +270,9 @@ fn PenaltyBox.start_ready(edit self, called_by: Int) {
   require called_by <= @now
 
   claim holds_same_penalties(@terms, old @terms)
+  claim if were_called_before(old @terms, called_by + 1) {
+    were_called_before(@terms, called_by + 1)
+  }
 
   for index in 0..@terms.size { @start_if_ready(index, called_by) }
 }
@@ -248,13 +284,16 @@ fn PenaltyBox.step(edit self, limit: Int?) {
 
   claim holds_same_penalties(@terms, old @terms)
   claim if limit is some(second) { @now <= second }
+  claim were_called_before(@terms, @now)
 
   @start_ready(@now)
   stop = @next_stop(limit)
+  spec before = self
   for edit term in @terms {
     if term.status is :running and term.end == stop { term.status = :over }
   }
 
+  proof clock_runs_fairly(before, @terms, stop)
   @now = stop
 }
 
@@ -265,10 +304,18 @@ fn PenaltyBox.next_stop(self, limit: Int?) -> Int {
     if term.status is :running { result <= term.end }
   }
 
+  claim every term in @terms {
+    if term.called > @now { result <= term.called }
+  }
+
   var stop = limit
   for index, term in @terms {
     invariant every seen in @terms[..index] {
       if seen.status is :running { stop is some(soonest) and soonest <= seen.end }
+    }
+
+    invariant every seen in @terms[..index] {
+      if seen.called > @now { stop is some(soonest) and soonest <= seen.called }
     }
 
     if term.status is :running { stop = min(stop else term.end, term.end) }
@@ -280,6 +327,9 @@ fn PenaltyBox.next_stop(self, limit: Int?) -> Int {
 
 // Takes a goal that's scored now.
 fn PenaltyBox.score(edit self, goal: Goal) {
+  proved require were_called_before(@terms, @now)
+
+  claim were_called_before(@terms, @now)
   claim @situations.size == old @situations.size + 1
   claim @situations[..old @situations.size] == old @situations
   claim @situations.last() is some(added) and added.goal == goal and added.second == @now
@@ -287,6 +337,7 @@ fn PenaltyBox.score(edit self, goal: Goal) {
 
   // The goal stops the clock, so a penalty at the same second comes after it.
   @start_ready(@now - 1)
+  spec before = self
   attackers = @rules.runners - runners_off(@terms, goal.side)
   defenders = @rules.runners - runners_off(@terms, goal.side.other())
   is_power_play = attackers > defenders and not goal.is_penalty_shot
@@ -299,7 +350,9 @@ fn PenaltyBox.score(edit self, goal: Goal) {
     }
   }
 
-  @situations.push(Situation { goal, second: @now, attackers, defenders, counted_against })
+  floor = Situation { goal, second: @now, attackers, defenders, counted_against }
+  proof goal_is_fair(before, @terms, floor)
+  @situations.push(floor)
 }
 
 // The penalty that a power-play goal against this team counts toward: a minor before a major, and

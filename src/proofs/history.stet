@@ -1,0 +1,160 @@
+// Why the starts and releases that the replay ends with are true to every instant that it passed.
+//
+// Each instant is fair while it's the present, when the terms' statuses describe it. After that a
+// term only changes from `now` on, so the picture of an earlier instant stays as it was.
+part of penalty_box
+
+spec fn is_fair_until(rules: Rules, terms: [Term], situations: [Situation], now: Int) -> Bool {
+  opaque
+  (every second in 0..now { is_fair_at(rules, terms, during(second)) })
+    and every i, floor in situations {
+      floor.second <= now and is_fair_goal(rules, terms, i, floor)
+    }
+}
+
+spec fn were_called_before(terms: [Term], second: Int) -> Bool {
+  every term in terms {
+    if term.status is :running { term.called < second }
+  }
+}
+
+// Whether two lists of terms say the same about this instant.
+spec fn agree_at(a: [Term], b: [Term], at: Instant) -> Bool {
+  holds_same_penalties(a, b) and every i in 0..a.size {
+    is_owed_at(a[i], at) == is_owed_at(b[i], at)
+      and is_running_at(a[i], at) == is_running_at(b[i], at)
+      and (not is_running_at(a[i], at) or a[i].start == b[i].start)
+  }
+}
+
+// Whether the statuses describe this instant, by which those penalties had been called.
+spec fn is_present(terms: [Term], at: Instant, called_by: Int) -> Bool {
+  every term in terms {
+    is_running_at(term, at) == (term.status is :running)
+      and is_owed_at(term, at) == (term.status is not :over and term.called <= called_by)
+  }
+}
+
+// Whether a term has only changed from `now` on, after that many goals.
+spec fn continues(was: Term, term: Term, now: Int, goals: Int) -> Bool {
+  begins_fairly = if was.status is :waiting {
+    term.start == now and term.goals_before == goals
+  } else {
+    term.start == was.start and term.goals_before == was.goals_before
+  }
+
+  term == was
+    or (was.status is not :over
+      and term.status is not :waiting
+      and term.penalty == was.penalty
+      and term.called == was.called
+      and term.is_cancelled == was.is_cancelled
+      and begins_fairly
+      and (term.end > now or (term.end == now and term.ended_by is some(by) and by == goals)))
+}
+
+spec fn all_continue(box: PenaltyBox, terms: [Term]) -> Bool {
+  terms.size == box.terms.size
+    and every i, term in terms { continues(box.terms[i], term, box.now, box.situations.size) }
+}
+
+proof fn same_runners(rules: Rules, a: [Term], b: [Term], side: Side, at: Instant) {
+  require agree_at(a, b, at)
+
+  claim runners_on(rules, a, side, at) == runners_on(rules, b, side, at)
+
+  prove every i in 0..a.size {
+    is_runner_off(a[i], side, at) == is_runner_off(b[i], side, at)
+  }
+}
+
+proof fn instant_stands(rules: Rules, was: [Term], terms: [Term], at: Instant) {
+  require agree_at(was, terms, at), is_fair_at(rules, was, at)
+
+  claim is_fair_at(rules, terms, at)
+
+  same_runners(rules, was, terms, :home, at)
+  same_runners(rules, was, terms, :visitors, at)
+}
+
+proof fn goal_stands(rules: Rules, was: [Term], terms: [Term], index: Int, floor: Situation) {
+  require agree_at(was, terms, at_goal(index, floor.second)), is_fair_goal(rules, was, index, floor)
+
+  claim is_fair_goal(rules, terms, index, floor)
+
+  at = at_goal(index, floor.second)
+  instant_stands(rules, was, terms, at)
+  same_runners(rules, was, terms, :home, at)
+  same_runners(rules, was, terms, :visitors, at)
+}
+
+proof fn past_stands(box: PenaltyBox, terms: [Term]) {
+  require all_continue(box, terms)
+
+  claim is_fair_until(box.rules, terms, box.situations, box.now)
+
+  prove every second in 0..box.now { is_fair_at(box.rules, terms, during(second)) } by {
+    instant_stands(box.rules, box.terms, terms, during(second))
+  }
+
+  prove every i, floor in box.situations { is_fair_goal(box.rules, terms, i, floor) } by {
+    prove floor.second <= box.now
+    goal_stands(box.rules, box.terms, terms, i, floor)
+  }
+}
+
+proof fn present_is_fair(box: PenaltyBox, at: Instant, called_by: Int) {
+  require is_present(box.terms, at, called_by)
+
+  claim is_fair_at(box.rules, box.terms, at)
+  claim runners_on(box.rules, box.terms, :home, at)
+    == box.rules.runners - runners_off(box.terms, :home)
+  claim runners_on(box.rules, box.terms, :visitors, at)
+    == box.rules.runners - runners_off(box.terms, :visitors)
+}
+
+// Nothing happens between `now` and `stop`, at which some terms run out.
+proof fn clock_runs_fairly(box: PenaltyBox, terms: [Term], stop: Int) {
+  require stop > box.now, terms.size == box.terms.size
+  require every term in box.terms {
+    (term.status is not :running or stop <= term.end)
+      and (term.called <= box.now or stop <= term.called)
+  }
+
+  require every i, was in box.terms {
+    terms[i] == was or (was.status is :running and terms[i] == Term { ..was, status: :over })
+  }
+
+  claim is_fair_until(box.rules, terms, box.situations, stop)
+
+  past_stands(box, terms)
+  prove every second in box.now..stop { is_fair_at(box.rules, terms, during(second)) } by {
+    present_is_fair(box, during(second), box.now)
+    instant_stands(box.rules, box.terms, terms, during(second))
+  }
+}
+
+proof fn goal_is_fair(box: PenaltyBox, terms: [Term], floor: Situation) {
+  require were_called_before(box.terms, box.now), floor.second == box.now
+  require floor.attackers == box.rules.runners - runners_off(box.terms, floor.goal.side)
+  require floor.defenders == box.rules.runners - runners_off(box.terms, floor.goal.side.other())
+  require all_continue(box, terms)
+  require every i, was in box.terms { was.status is :running or terms[i] == was }
+
+  claim is_fair_until(box.rules, terms, box.situations + [floor], box.now)
+
+  index = box.situations.size
+  past_stands(box, terms)
+  present_is_fair(box, at_goal(index, box.now), box.now - 1)
+  goal_stands(box.rules, box.terms, terms, index, floor)
+}
+
+proof fn fair_to_the_end(box: PenaltyBox) {
+  require every term in box.terms { term.status is :over }
+
+  claim every second: Size { is_fair_at(box.rules, box.terms, during(second)) } by {
+    if second >= box.now { present_is_fair(box, during(second), second) }
+  }
+
+  claim every i, floor in box.situations { is_fair_goal(box.rules, box.terms, i, floor) }
+}
