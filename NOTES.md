@@ -23,7 +23,7 @@ SPEC.md doesn't give the league's rule book, so these are decisions for the owne
 - At one second, a penalty that runs out comes first, then a goal, and then a penalty that's called. The break between periods is one stoppage.
 - A cancelled penalty or a misconduct is served in full, costs no runner and needs no place in the queue. A game misconduct puts the player out for the rest of the game.
 - Queued penalties begin in the order that they were called, with majors first at one stoppage. Of two teams' penalties of one kind at one stoppage, the home team's are listed first.
-- A player serves one penalty at a time, beginning with those that cost a runner. A misconduct also waits for the offender's minor or major that a teammate serves.
+- A player serves one penalty at a time, beginning with those that cost a runner. A misconduct or a cancelled penalty also waits while a teammate serves one of the offender's that costs a runner or comes earlier.
 - A player whose penalty is still queued counts as serving it. An offender whose penalty a teammate serves may be credited, and the teammate may not.
 - A teammate has to serve a later penalty for a player who was ejected, and a minor or major for one who is sitting out a misconduct or a cancelled penalty. A player who's already in the box can't stand in for another offender's minor or major. Those two don't apply to a minor or major that's itself cancelled, since it costs no runner.
 - A goal has at most two assists, and credits nobody twice. Two goals can't share a second, and none can come before the period's clock has started.

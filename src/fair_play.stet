@@ -93,11 +93,59 @@ pub spec fn runners_on(rules: Rules, terms: [Term], side: Side, at: Instant) -> 
   rules.runners - terms.count(term => is_runner_off(term, side, at))
 }
 
+// Whether the term at `index` is held up by the one at `ahead`. That's one that the same player is
+// serving or has to serve first. For a term that costs no runner, it may also be an earlier one of
+// the same offender's.
+spec fn is_held_up_by(terms: [Term], index: Int, ahead: Int, at: Instant) -> Bool {
+  term = terms.get(index) else return false
+  other = terms.get(ahead) else return false
+  if ahead == index or other.penalty.side != term.penalty.side { return false }
+  goes_first = if costs_runner(other) == costs_runner(term) {
+    ahead < index
+  } else {
+    costs_runner(other)
+  }
+
+  is_owed_at(other, at)
+    and if other.penalty.served_by == term.penalty.served_by {
+      is_running_at(other, at) or goes_first
+    } else {
+      term.penalty.offender is not none
+        and other.penalty.offender == term.penalty.offender
+        and not costs_runner(term)
+        and goes_first
+    }
+}
+
+spec fn waits_only_if_it_must(rules: Rules, terms: [Term], index: Int, at: Instant) -> Bool {
+  opaque
+  term = terms.get(index) else return true
+  if not is_owed_at(term, at) or is_running_at(term, at) { return true }
+  is_box_full = runners_on(rules, terms, term.penalty.side, at) == rules.fewest_runners
+  (costs_runner(term) and is_box_full)
+    or any ahead in 0..terms.size { is_held_up_by(terms, index, ahead, at) }
+}
+
+spec fn have_same_server(a: Term, b: Term) -> Bool {
+  a.penalty.side == b.penalty.side and a.penalty.served_by == b.penalty.served_by
+}
+
+spec fn serves_one_at_a_time(terms: [Term], at: Instant) -> Bool {
+  opaque
+  every i, a in terms {
+    every j, b in terms {
+      if have_same_server(a, b) and is_running_at(a, at) and is_running_at(b, at) { i == j }
+    }
+  }
+}
+
 // The rules that hold at every instant.
 pub spec fn is_fair_at(rules: Rules, terms: [Term], at: Instant) -> Bool {
   opaque
   runners_on(rules, terms, :home, at) >= rules.fewest_runners
     and runners_on(rules, terms, :visitors, at) >= rules.fewest_runners
+    and serves_one_at_a_time(terms, at)
+    and every index in 0..terms.size { waits_only_if_it_must(rules, terms, index, at) }
 }
 
 spec fn is_fair_goal(rules: Rules, terms: [Term], index: Int, floor: Situation) -> Bool {

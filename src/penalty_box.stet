@@ -79,11 +79,15 @@ pub fn replay(rules: Rules, goals: [Goal], penalties: [Penalty]) -> Timeline {
 
   claim every i, term in result.terms { is_ended_fairly(term, i, result.situations) }
 
-  // **Enough runners,** for each goal and in each second of play.
+  // **Enough runners.**
   claim every floor in result.situations { has_legal_strength(rules, floor) }
+
+  // **The queue.** In each second of play there are enough runners, nobody serves two penalties at
+  // once, and a penalty waits only while it has to.
   claim every second: Size { is_fair_at(rules, result.terms, during(second)) }
 
-  // **The runners for a goal** are those that the starts and releases leave on the floor.
+  // **The runners for a goal** are those that the starts and releases leave on the floor, and the
+  // queue's rules hold at that moment too.
   claim every i, floor in result.situations { is_fair_goal(rules, result.terms, i, floor) }
 
   // **Matching penalties** cancel one for one, and so no team is let off alone.
@@ -197,6 +201,11 @@ type PenaltyBox { rules: Rules, terms: List<Term>, situations: List<Situation> =
     if term.status is :over { term.end <= @now or term.end == term.called }
   }
   claim every term in @terms { term.goals_before <= @situations.size }
+  claim every i, a in @terms {
+    every j, b in @terms {
+      if have_same_server(a, b) and a.status is :running and b.status is :running { i == j }
+    }
+  }
   claim is_fair_until(@rules, @terms, @situations, @now)
 
   // Neither team is ever below the fewest runners, between goals too.
@@ -231,6 +240,8 @@ fn waits_for(term: Term, other: Term, is_other_earlier: Bool) -> Bool {
 fn PenaltyBox.is_players_turn(self, index: Size, called_by: Int) -> Bool {
   require index < @terms.size
 
+  claim result == not is_behind_another(@terms, index, called_by)
+
   for at, other in @terms {
     if at != index and other.called <= called_by and waits_for(@terms[index], other, at < index) {
       return false
@@ -242,10 +253,14 @@ fn PenaltyBox.is_players_turn(self, index: Size, called_by: Int) -> Bool {
 
 fn PenaltyBox.start_if_ready(edit self, index: Size, called_by: Int) {
   require index < @terms.size, called_by <= @now
+  proved require were_called_before(@terms, called_by + 1)
 
   claim holds_same_penalties(@terms, old @terms)
-  claim if were_called_before(old @terms, called_by + 1) {
-    were_called_before(@terms, called_by + 1)
+  claim were_called_before(@terms, called_by + 1)
+
+  claim cannot_start(self, index, called_by)
+  claim every other in 0..@terms.size {
+    if cannot_start(old self, other, called_by) { cannot_start(self, other, called_by) }
   }
 
   term = @terms[index]
@@ -268,13 +283,18 @@ fn PenaltyBox.start_if_ready(edit self, index: Size, called_by: Int) {
 // Starts the penalties that can begin now, of those that were called by that second.
 fn PenaltyBox.start_ready(edit self, called_by: Int) {
   require called_by <= @now
+  proved require were_called_before(@terms, called_by + 1)
 
   claim holds_same_penalties(@terms, old @terms)
-  claim if were_called_before(old @terms, called_by + 1) {
-    were_called_before(@terms, called_by + 1)
-  }
+  claim were_called_before(@terms, called_by + 1)
 
-  for index in 0..@terms.size { @start_if_ready(index, called_by) }
+  claim is_settled(self, called_by)
+
+  for index in 0..@terms.size {
+    invariant every done in 0..index { cannot_start(self, done, called_by) }
+
+    @start_if_ready(index, called_by)
+  }
 }
 
 // Starts the penalties that can begin now, and runs the clock until one is called or runs out, or

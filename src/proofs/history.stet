@@ -18,6 +18,27 @@ spec fn were_called_before(terms: [Term], second: Int) -> Bool {
   }
 }
 
+spec fn is_behind_another(terms: [Term], index: Int, called_by: Int) -> Bool {
+  term = terms.get(index) else return false
+  any at, other in terms {
+    at != index and other.called <= called_by and waits_for(term, other, at < index)
+  }
+}
+
+spec fn cannot_start(box: PenaltyBox, index: Int, called_by: Int) -> Bool {
+  term = box.terms.get(index) else return true
+  is_full =
+    box.rules.runners - runners_off(box.terms, term.penalty.side) <= box.rules.fewest_runners
+  term.status is not :waiting
+    or term.called > called_by
+    or (term.shortens_team() and is_full)
+    or is_behind_another(box.terms, index, called_by)
+}
+
+spec fn is_settled(box: PenaltyBox, called_by: Int) -> Bool {
+  every index in 0..box.terms.size { cannot_start(box, index, called_by) }
+}
+
 // Whether two lists of terms say the same about this instant.
 spec fn agree_at(a: [Term], b: [Term], at: Instant) -> Bool {
   holds_same_penalties(a, b) and every i in 0..a.size {
@@ -75,6 +96,13 @@ proof fn instant_stands(rules: Rules, was: [Term], terms: [Term], at: Instant) {
 
   same_runners(rules, was, terms, :home, at)
   same_runners(rules, was, terms, :visitors, at)
+  prove serves_one_at_a_time(terms, at)
+  prove every index in 0..terms.size { waits_only_if_it_must(rules, terms, index, at) } by {
+    prove waits_only_if_it_must(rules, was, index, at)
+    prove every ahead in 0..terms.size {
+      is_held_up_by(terms, index, ahead, at) == is_held_up_by(was, index, ahead, at)
+    }
+  }
 }
 
 proof fn goal_stands(rules: Rules, was: [Term], terms: [Term], index: Int, floor: Situation) {
@@ -104,18 +132,34 @@ proof fn past_stands(box: PenaltyBox, terms: [Term]) {
 }
 
 proof fn present_is_fair(box: PenaltyBox, at: Instant, called_by: Int) {
-  require is_present(box.terms, at, called_by)
+  require is_present(box.terms, at, called_by), is_settled(box, called_by)
 
   claim is_fair_at(box.rules, box.terms, at)
   claim runners_on(box.rules, box.terms, :home, at)
     == box.rules.runners - runners_off(box.terms, :home)
   claim runners_on(box.rules, box.terms, :visitors, at)
     == box.rules.runners - runners_off(box.terms, :visitors)
+
+  prove every side: Side {
+    runners_on(box.rules, box.terms, side, at) == box.rules.runners - runners_off(box.terms, side)
+  }
+
+  prove serves_one_at_a_time(box.terms, at)
+  prove every index, term in box.terms {
+    waits_only_if_it_must(box.rules, box.terms, index, at)
+  } by {
+    prove cannot_start(box, index, called_by)
+    prove every ahead, other in box.terms {
+      if ahead != index and other.called <= called_by and waits_for(term, other, ahead < index) {
+        is_held_up_by(box.terms, index, ahead, at)
+      }
+    }
+  }
 }
 
 // Nothing happens between `now` and `stop`, at which some terms run out.
 proof fn clock_runs_fairly(box: PenaltyBox, terms: [Term], stop: Int) {
-  require stop > box.now, terms.size == box.terms.size
+  require is_settled(box, box.now), stop > box.now, terms.size == box.terms.size
   require every term in box.terms {
     (term.status is not :running or stop <= term.end)
       and (term.called <= box.now or stop <= term.called)
@@ -138,7 +182,7 @@ proof fn goal_is_fair(box: PenaltyBox, terms: [Term], floor: Situation) {
   require were_called_before(box.terms, box.now), floor.second == box.now
   require floor.attackers == box.rules.runners - runners_off(box.terms, floor.goal.side)
   require floor.defenders == box.rules.runners - runners_off(box.terms, floor.goal.side.other())
-  require all_continue(box, terms)
+  require is_settled(box, box.now - 1), all_continue(box, terms)
   require every i, was in box.terms { was.status is :running or terms[i] == was }
 
   claim is_fair_until(box.rules, terms, box.situations + [floor], box.now)
