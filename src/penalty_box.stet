@@ -1,6 +1,6 @@
 // Replays a game, to find when each penalty begins and ends, and who is on the floor for each
 // goal. Times are in seconds of play.
-part fair_play, proofs/cancelling, proofs/history
+part fair_play, proofs/cancelling, proofs/history, proofs/progress
 
 import ./game { Goal, Penalty, Side }
 import ./rules { Rules }
@@ -59,6 +59,8 @@ spec fn holds_same_penalties(terms: [Term], before: [Term]) -> Bool {
 pub fn replay(rules: Rules, goals: [Goal], penalties: [Penalty]) -> Timeline {
   require goals.all(goal => goal.at.exists(rules))
   require every i in 1..goals.size { goals[i - 1].at.second(rules) <= goals[i].at.second(rules) }
+
+  claim terminates
 
   // No event is lost, or moved to another time.
   claim result.terms.size == penalties.size and result.situations.size == goals.size
@@ -149,7 +151,12 @@ fn play(rules: Rules, goals: [Goal], take terms: List<Term>) -> Timeline {
     box.score(goal)
   }
 
-  while box.terms.any(term => term.status is not :over) { box.step(none) }
+  while box.terms.any(term => term.status is not :over) {
+    decreases stops_left(box.terms, box.now)
+
+    box.step(none)
+  }
+
   proof fair_to_the_end(box)
   Timeline { situations: box.situations, terms: box.terms }
 }
@@ -257,6 +264,7 @@ fn PenaltyBox.start_if_ready(edit self, index: Size, called_by: Int) {
 
   claim holds_same_penalties(@terms, old @terms)
   claim were_called_before(@terms, called_by + 1)
+  claim have_same_left(@terms, old @terms)
 
   claim cannot_start(self, index, called_by)
   claim every other in 0..@terms.size {
@@ -287,6 +295,7 @@ fn PenaltyBox.start_ready(edit self, called_by: Int) {
 
   claim holds_same_penalties(@terms, old @terms)
   claim were_called_before(@terms, called_by + 1)
+  claim have_same_left(@terms, old @terms)
 
   claim is_settled(self, called_by)
 
@@ -301,12 +310,16 @@ fn PenaltyBox.start_ready(edit self, called_by: Int) {
 // else to `limit`.
 fn PenaltyBox.step(edit self, limit: Int?) {
   require limit is not some(second) or second > @now
+  proved require limit is not none or @terms.any(term => term.status is not :over)
 
+  claim if limit is none { stops_left(@terms, @now) < stops_left(old @terms, old @now) }
+  claim @now > old @now
   claim holds_same_penalties(@terms, old @terms)
   claim if limit is some(second) { @now <= second }
   claim were_called_before(@terms, @now)
 
   @start_ready(@now)
+  proof queue_moves(self)
   stop = @next_stop(limit)
   spec before = self
   for edit term in @terms {
@@ -314,10 +327,18 @@ fn PenaltyBox.step(edit self, limit: Int?) {
   }
 
   proof clock_runs_fairly(before, @terms, stop)
+  prove if limit is none { stops_left(@terms, stop) < stops_left(old @terms, @now) } by {
+    stop_is_passed(old @terms, @terms, @now, stop)
+  }
+
   @now = stop
 }
 
 fn PenaltyBox.next_stop(self, limit: Int?) -> Int {
+  proved require limit is not none or has_next_stop(@terms, @now)
+
+  claim never panics
+  claim limit is not none or any term in @terms { is_stop(term, @now, result) }
   claim if limit is some(second) { result <= second }
   claim if limit is not some(second) or second > @now { result > @now }
   claim every term in @terms {
@@ -330,6 +351,10 @@ fn PenaltyBox.next_stop(self, limit: Int?) -> Int {
 
   var stop = limit
   for index, term in @terms {
+    invariant if limit is none and stop is some(soonest) {
+      any term_seen in @terms { is_stop(term_seen, @now, soonest) }
+    }
+
     invariant every seen in @terms[..index] {
       if seen.status is :running { stop is some(soonest) and soonest <= seen.end }
     }
