@@ -1,8 +1,26 @@
 // The terms that `replay`'s claims are written in. They read only what it returns.
 part of penalty_box
 
+// These two say again what Rules does, so that a slip there can't change the claims as well.
+pub spec fn full_length(rules: Rules, term: Term) -> Int {
+  match term.penalty.kind {
+    :minor => rules.minor_seconds
+    :major => rules.major_seconds
+    :misconduct => rules.misconduct_seconds
+    :game_misconduct => 0
+  }
+}
+
+spec fn goals_needed(rules: Rules, term: Term) -> Int {
+  match term.penalty.kind {
+    :minor => rules.goals_to_end_minor
+    :major => rules.goals_to_end_major
+    :misconduct | :game_misconduct => 0
+  }
+}
+
 spec fn is_timed_right(rules: Rules, term: Term) -> Bool {
-  full_time = term.start + rules.length_of(term.penalty.kind)
+  full_time = term.start + full_length(rules, term)
   term.penalty.at.second(rules) == term.called
     and term.called <= term.start
     and if term.ended_by is none {
@@ -151,8 +169,70 @@ pub spec fn is_fair_at(rules: Rules, terms: [Term], at: Instant) -> Bool {
 spec fn is_fair_goal(rules: Rules, terms: [Term], index: Int, floor: Situation) -> Bool {
   opaque
   at = at_goal(index, floor.second)
-  conceding: Side = if floor.goal.side is :home { :visitors } else { :home }
   is_fair_at(rules, terms, at)
     and floor.attackers == runners_on(rules, terms, floor.goal.side, at)
-    and floor.defenders == runners_on(rules, terms, conceding, at)
+    and floor.defenders == runners_on(rules, terms, conceding(floor), at)
+    and counts_against_first(rules, terms, floor, at)
+}
+
+spec fn conceding(floor: Situation) -> Side {
+  if floor.goal.side is :home { :visitors } else { :home }
+}
+
+spec fn is_power_play_goal(floor: Situation) -> Bool {
+  floor.attackers > floor.defenders and not floor.goal.is_penalty_shot
+}
+
+spec fn could_be_freed(rules: Rules, term: Term, floor: Situation, at: Instant) -> Bool {
+  is_power_play_goal(floor)
+    and is_runner_off(term, conceding(floor), at)
+    and goals_needed(rules, term) > 0
+}
+
+// A minor goes before a major, then the one that began first, and then the one that's listed first.
+spec fn is_freed_first(term: Term, index: Int, other: Term, other_index: Int) -> Bool {
+  if term.penalty.kind != other.penalty.kind { return term.penalty.kind is :minor }
+  term.start < other.start or (term.start == other.start and index <= other_index)
+}
+
+// A goal counts against the first of the penalties that it could, and against none only if there
+// are none.
+spec fn counts_against_first(rules: Rules, terms: [Term], floor: Situation, at: Instant) -> Bool {
+  opaque
+  index = floor.counted_against
+    else return every term in terms { not could_be_freed(rules, term, floor, at) }
+  chosen = terms.get(index) else return false
+  could_be_freed(rules, chosen, floor, at) and every i, other in terms {
+    if could_be_freed(rules, other, floor, at) { is_freed_first(chosen, index, other, i) }
+  }
+}
+
+spec fn goals_counted(situations: [Situation], index: Int) -> Int {
+  situations.count(floor => floor.counted_against is some(counted) and counted == index)
+}
+
+// A penalty is cut short exactly when as many goals have counted against it as the rules ask.
+spec fn ends_on_last_goal(rules: Rules, term: Term, goals: Int) -> Bool {
+  needed = goals_needed(rules, term)
+  if term.ended_by is none { goals == 0 or goals < needed } else { goals == needed }
+}
+
+spec fn frees_a_minor(rules: Rules, terms: [Term], index: Int, floor: Situation) -> Bool {
+  opaque
+  is_short_for_minor = any term in terms {
+    term.penalty.kind is :minor
+      and is_runner_off(term, conceding(floor), at_goal(index, floor.second))
+  }
+
+  if rules.goals_to_end_minor != 1 or not is_power_play_goal(floor) or not is_short_for_minor {
+    return true
+  }
+
+  any freed in terms {
+    freed.penalty.kind is :minor
+      and freed.penalty.side == conceding(floor)
+      and freed.end == floor.second
+      and freed.ended_by is some(by)
+      and by == index
+  }
 }

@@ -89,8 +89,14 @@ pub fn replay(rules: Rules, goals: [Goal], penalties: [Penalty]) -> Timeline {
   claim every second: Size { is_fair_at(rules, result.terms, during(second)) }
 
   // **The runners for a goal** are those that the starts and releases leave on the floor, and the
-  // queue's rules hold at that moment too.
+  // queue's rules hold at that moment too. If it's on a power play, it counts against the first
+  // penalty that a goal can end.
   claim every i, floor in result.situations { is_fair_goal(rules, result.terms, i, floor) }
+
+  // **Early release** comes with just as many of those goals as the rules ask.
+  claim every i, term in result.terms {
+    ends_on_last_goal(rules, term, goals_counted(result.situations, i))
+  }
 
   // **Matching penalties** cancel one for one, and so no team is let off alone.
   claim every term in result.terms { cancels_in_pairs(rules, result.terms, term) }
@@ -98,8 +104,18 @@ pub fn replay(rules: Rules, goals: [Goal], penalties: [Penalty]) -> Timeline {
     if term.is_cancelled { has_cancelled_match(result.terms, term) }
   }
 
+  // Where one goal ends a minor, a power-play goal against a team that's short for one frees a
+  // player there and then.
+  claim every i, floor in result.situations { frees_a_minor(rules, result.terms, i, floor) }
+
   timeline = play(rules, goals, new_terms(rules, penalties))
   proof matches_cancel(rules, penalties, timeline.terms)
+  prove every i, floor in timeline.situations {
+    frees_a_minor(rules, timeline.terms, i, floor)
+  } by {
+    minor_is_freed(rules, timeline, i)
+  }
+
   timeline
 }
 
@@ -135,6 +151,9 @@ fn play(rules: Rules, goals: [Goal], take terms: List<Term>) -> Timeline {
   claim every floor in result.situations { has_legal_strength(rules, floor) }
   claim every second: Size { is_fair_at(rules, result.terms, during(second)) }
   claim every i, floor in result.situations { is_fair_goal(rules, result.terms, i, floor) }
+  claim every i, term in result.terms {
+    ends_on_last_goal(rules, term, goals_counted(result.situations, i))
+  }
 
   var box = PenaltyBox { rules, terms }
   for index, goal in goals {
@@ -213,6 +232,8 @@ type PenaltyBox { rules: Rules, terms: List<Term>, situations: List<Situation> =
       if have_same_server(a, b) and a.status is :running and b.status is :running { i == j }
     }
   }
+  claim every i, term in @terms { term.goals_against == goals_counted(@situations, i) }
+  claim every term in @terms { ends_on_last_goal(@rules, term, term.goals_against) }
   claim is_fair_until(@rules, @terms, @situations, @now)
 
   // Neither team is ever below the fewest runners, between goals too.
@@ -403,12 +424,12 @@ fn PenaltyBox.score(edit self, goal: Goal) {
 // The penalty that a power-play goal against this team counts toward: a minor before a major, and
 // then the one that began first.
 fn PenaltyBox.first_to_free(self, side: Side) -> Size? {
-  claim if result is some(index) {
-    index < @terms.size and keeps_runner_off(@terms[index], side)
-  }
+  claim is_first_to_free(@rules, @terms, side, result, @terms.size)
 
   var first: Size? = none
   for index, term in @terms {
+    invariant is_first_to_free(@rules, @terms, side, first, index)
+
     can_end = keeps_runner_off(term, side) and @rules.goals_to_end(term.penalty.kind) > 0
     if can_end and (first is not some(best) or is_freed_before(term, @terms[best])) {
       first = index

@@ -39,6 +39,20 @@ spec fn is_settled(box: PenaltyBox, called_by: Int) -> Bool {
   every index in 0..box.terms.size { cannot_start(box, index, called_by) }
 }
 
+spec fn can_end_now(rules: Rules, term: Term, side: Side) -> Bool {
+  keeps_runner_off(term, side) and goals_needed(rules, term) > 0
+}
+
+// Whether `first` is what a goal against this team counts toward, of the terms before `done`.
+spec fn is_first_to_free(rules: Rules, terms: [Term], side: Side, first: Size?, done: Int) -> Bool {
+  index = first
+    else return every i, term in terms { i >= done or not can_end_now(rules, term, side) }
+  chosen = terms.get(index) else return false
+  index < done and can_end_now(rules, chosen, side) and every i, other in terms {
+    if i < done and can_end_now(rules, other, side) { is_freed_first(chosen, index, other, i) }
+  }
+}
+
 // Whether two lists of terms say the same about this instant.
 spec fn agree_at(a: [Term], b: [Term], at: Instant) -> Bool {
   holds_same_penalties(a, b) and every i in 0..a.size {
@@ -112,6 +126,12 @@ proof fn goal_stands(rules: Rules, was: [Term], terms: [Term], index: Int, floor
 
   at = at_goal(index, floor.second)
   instant_stands(rules, was, terms, at)
+  prove counts_against_first(rules, was, floor, at)
+  prove every i in 0..terms.size {
+    could_be_freed(rules, terms[i], floor, at) == could_be_freed(rules, was[i], floor, at)
+  }
+
+  prove counts_against_first(rules, terms, floor, at)
   same_runners(rules, was, terms, :home, at)
   same_runners(rules, was, terms, :visitors, at)
 }
@@ -182,6 +202,12 @@ proof fn goal_is_fair(box: PenaltyBox, terms: [Term], floor: Situation) {
   require were_called_before(box.terms, box.now), floor.second == box.now
   require floor.attackers == box.rules.runners - runners_off(box.terms, floor.goal.side)
   require floor.defenders == box.rules.runners - runners_off(box.terms, floor.goal.side.other())
+  require if is_power_play_goal(floor) {
+    is_first_to_free(box.rules, box.terms, conceding(floor), floor.counted_against, box.terms.size)
+  } else {
+    floor.counted_against is none
+  }
+
   require is_settled(box, box.now - 1), all_continue(box, terms)
   require every i, was in box.terms { was.status is :running or terms[i] == was }
 
@@ -190,6 +216,7 @@ proof fn goal_is_fair(box: PenaltyBox, terms: [Term], floor: Situation) {
   index = box.situations.size
   past_stands(box, terms)
   present_is_fair(box, at_goal(index, box.now), box.now - 1)
+  prove counts_against_first(box.rules, box.terms, floor, at_goal(index, box.now))
   goal_stands(box.rules, box.terms, terms, index, floor)
 }
 
@@ -201,4 +228,24 @@ proof fn fair_to_the_end(box: PenaltyBox) {
   }
 
   claim every i, floor in box.situations { is_fair_goal(box.rules, box.terms, i, floor) }
+}
+
+proof fn minor_is_freed(rules: Rules, timeline: Timeline, index: Int) {
+  require 0 <= index < timeline.situations.size
+  require is_fair_goal(rules, timeline.terms, index, timeline.situations[index])
+  require every i, term in timeline.terms {
+    is_ended_fairly(term, i, timeline.situations)
+      and ends_on_last_goal(rules, term, goals_counted(timeline.situations, i))
+  }
+
+  claim frees_a_minor(rules, timeline.terms, index, timeline.situations[index])
+
+  floor = timeline.situations[index]
+  prove counts_against_first(rules, timeline.terms, floor, at_goal(index, floor.second))
+  if floor.counted_against is some(counted) {
+    prove goals_counted(timeline.situations, counted) >= 1
+    if timeline.terms[counted].ended_by is some(by) and by != index {
+      prove goals_counted(timeline.situations, counted) >= 2
+    }
+  }
 }
