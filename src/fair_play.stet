@@ -23,6 +23,7 @@ spec fn is_timed_right(rules: Rules, term: Term) -> Bool {
   full_time = term.start + full_length(rules, term)
   term.penalty.at.second(rules) == term.called
     and term.called <= term.start
+    and (term.penalty.kind is not :game_misconduct or term.start == term.called)
     and if term.ended_by is none {
       term.end == full_time
     } else {
@@ -47,6 +48,9 @@ spec fn has_legal_strength(rules: Rules, floor: Situation) -> Bool {
   rules.fewest_runners <= floor.attackers <= rules.runners
     and rules.fewest_runners <= floor.defenders <= rules.runners
 }
+
+// Whether the term has been worked out to its end, as all are that `replay` returns.
+pub spec fn is_final(term: Term) -> Bool { term.status is :over }
 
 // Whether two penalties are of one kind, and were called at one stoppage.
 spec fn are_alike(a: Term, b: Term) -> Bool {
@@ -99,7 +103,7 @@ pub spec fn is_running_at(term: Term, at: Instant) -> Bool {
   is_owed_at(term, at) and term.status is not :waiting and has_begun
 }
 
-spec fn costs_runner(term: Term) -> Bool {
+pub spec fn costs_runner(term: Term) -> Bool {
   term.penalty.kind is :minor | :major and not term.is_cancelled
 }
 
@@ -144,7 +148,7 @@ spec fn waits_only_if_it_must(rules: Rules, terms: [Term], index: Int, at: Insta
     or any ahead in 0..terms.size { is_held_up_by(terms, index, ahead, at) }
 }
 
-spec fn have_same_server(a: Term, b: Term) -> Bool {
+pub spec fn have_same_server(a: Term, b: Term) -> Bool {
   a.penalty.side == b.penalty.side and a.penalty.served_by == b.penalty.served_by
 }
 

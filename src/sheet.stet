@@ -2,9 +2,14 @@
 //
 // A Sheet never changes. To correct one, edit a copy of its game and make another, which replays
 // the game from the opening face-off.
+part valid_game
+
 import ./clock { ClockTime }
 import ./game { Game, Goal, Number, Penalty, Refusal, Side, Team }
-import ./penalty_box { Term, Timeline, replay }
+import ./penalty_box {
+  Term, Timeline, costs_runner, during, have_same_server, is_final, is_owed_at, is_running_at,
+  replay,
+}
 import ./rules { Rules }
 
 pub type Sheet { pub readonly game: Game, pub readonly timeline: Timeline }
@@ -16,15 +21,12 @@ pub type Sheet { pub readonly game: Game, pub readonly timeline: Timeline }
     every term in @timeline.terms { not credits_player_in_box(@game.rules, goal, term) }
   }
 
-spec fn credits_player_in_box(rules: Rules, goal: Goal, term: Term) -> Bool {
-  player = term.penalty.served_by
-  second = goal.at.second(rules)
-  is_released = term.end <= second and term.penalty.kind is not :game_misconduct
-  goal.side == term.penalty.side
-    and (goal.scorer == player or goal.assists.has(player))
-    and term.called < second
-    and not is_released
-}
+  // **Who may serve.**
+  claim every term in @timeline.terms {
+    every other in @timeline.terms { not has_wrong_server(term, other) }
+  }
+
+  claim has_possible_entries(@game)
 
 // Puts the entries in order, and fails with a Refusal if they can't all be true.
 pub fn Sheet.new(take entered: Game) -> Sheet {
@@ -33,6 +35,15 @@ pub fn Sheet.new(take entered: Game) -> Sheet {
     every side: Side {
       result.game.score(side) == entered.goals.count(goal => goal.side == side)
     }
+  }
+
+  // **A valid game is accepted,** as it was entered, and no other is.
+  spec ordered = in_order(old entered)
+  claim succeeds
+    == (has_possible_entries(ordered)
+      and respects_the_box(ordered, replay(ordered.rules, ordered.goals, ordered.penalties).terms))
+  claim if succeeds {
+    result.game == ordered and has_same_entries(result.game, old entered)
   }
 
   game = in_order(entered)
@@ -102,6 +113,8 @@ fn penalty_name(game: Game, penalty: Penalty) -> Text {
 
 // The checks that need no replay.
 fn check_entries(game: Game) {
+  claim succeeds == has_possible_entries(game)
+
   check_roster(game.home)
   check_roster(game.visitors)
   for index, goal in game.goals {
@@ -115,6 +128,8 @@ fn check_entries(game: Game) {
 }
 
 fn check_roster(team: Team) {
+  claim succeeds == has_unique_numbers(team)
+
   var numbers = Set<Number>()
   for player in team.players {
     if not numbers.add(player.number) {
@@ -124,6 +139,8 @@ fn check_roster(team: Team) {
 }
 
 fn check_goal(game: Game, goal: Goal) {
+  claim succeeds == is_possible_goal(game, goal)
+
   name = goal_name(game, goal)
   check_time(game.rules, goal.at, name)
   if goal.at.second(game.rules) == clock.period_start(game.rules, goal.at.period) {
@@ -140,6 +157,8 @@ fn check_goal(game: Game, goal: Goal) {
 }
 
 fn check_penalty(game: Game, penalty: Penalty) {
+  claim succeeds == is_possible_penalty(game, penalty)
+
   name = penalty_name(game, penalty)
   check_time(game.rules, penalty.at, name)
   if penalty.offender is some(number) { check_number(game.team(penalty.side), number, name) }
@@ -183,6 +202,12 @@ fn check_credit(game: Game, goal: Goal, terms: [Term]) {
 }
 
 fn check_server(game: Game, term: Term, terms: [Term]) {
+  proved require every other in terms {
+    is_final(other) and (other.penalty.kind is not :game_misconduct or other.end == other.called)
+  }
+
+  claim fails == any other in terms { has_wrong_server(term, other) }
+
   penalty = term.penalty
   for other in terms {
     is_same_player =

@@ -1,0 +1,84 @@
+// What it takes for a game to be accepted, as a Sheet's claims say it.
+part of sheet
+
+spec fn has_unique_numbers(team: Team) -> Bool {
+  every j, player in team.players {
+    every i in 0..j { team.players[i].number != player.number }
+  }
+}
+
+pub spec fn is_on_roster(team: Team, number: Number) -> Bool {
+  any player in team.players { player.number == number }
+}
+
+spec fn is_possible_goal(game: Game, goal: Goal) -> Bool {
+  team = if goal.side is :home { game.home } else { game.visitors }
+  goal.at.exists(game.rules)
+    and goal.at.second(game.rules) > clock.period_start(game.rules, goal.at.period)
+    and is_on_roster(team, goal.scorer)
+    and (every number in goal.assists { is_on_roster(team, number) and number != goal.scorer })
+    and (goal.assists.size < 2 or goal.assists[0] != goal.assists[1])
+}
+
+spec fn is_possible_penalty(game: Game, penalty: Penalty) -> Bool {
+  team = if penalty.side is :home { game.home } else { game.visitors }
+  penalty.at.exists(game.rules)
+    and is_on_roster(team, penalty.served_by)
+    and (penalty.offender is not some(number) or is_on_roster(team, number))
+    and (penalty.kind is not :game_misconduct or penalty.offender == some(penalty.served_by))
+}
+
+// The goals have to be in order.
+spec fn has_possible_entries(game: Game) -> Bool {
+  has_unique_numbers(game.home)
+    and has_unique_numbers(game.visitors)
+    and (every goal in game.goals { is_possible_goal(game, goal) })
+    and (every i in 1..game.goals.size { game.goals[i - 1].at != game.goals[i].at })
+    and every penalty in game.penalties { is_possible_penalty(game, penalty) }
+}
+
+spec fn credits_player_in_box(rules: Rules, goal: Goal, term: Term) -> Bool {
+  player = term.penalty.served_by
+  second = goal.at.second(rules)
+  is_released = term.end <= second and term.penalty.kind is not :game_misconduct
+  goal.side == term.penalty.side
+    and (goal.scorer == player or goal.assists.has(player))
+    and term.called < second
+    and not is_released
+}
+
+// Whether `term` is given to a player who can't take it, because of `other`.
+spec fn has_wrong_server(term: Term, other: Term) -> Bool {
+  call = during(term.called)
+  was_ejected = other.penalty.kind is :game_misconduct
+    and other.called < term.called
+    and term.penalty.kind is not :game_misconduct
+  is_sitting_out = is_running_at(other, call) and not costs_runner(other)
+  stands_in_from_box = is_owed_at(other, call)
+    and term.penalty.offender != some(term.penalty.served_by)
+    and term.penalty.offender != other.penalty.offender
+
+  have_same_server(term, other)
+    and (was_ejected or (costs_runner(term) and (is_sitting_out or stands_in_from_box)))
+}
+
+spec fn respects_the_box(game: Game, terms: [Term]) -> Bool {
+  (every goal in game.goals {
+    every term in terms { not credits_player_in_box(game.rules, goal, term) }
+  })
+    and every term in terms {
+      every other in terms { not has_wrong_server(term, other) }
+    }
+}
+
+// Whether `ordered` has just the entries of `entered`.
+spec fn has_same_entries(ordered: Game, entered: Game) -> Bool {
+  ordered.occasion == entered.occasion
+    and ordered.rules == entered.rules
+    and ordered.home.name == entered.home.name
+    and ordered.visitors.name == entered.visitors.name
+    and is_permutation(ordered.home.players, entered.home.players)
+    and is_permutation(ordered.visitors.players, entered.visitors.players)
+    and is_permutation(ordered.goals, entered.goals)
+    and is_permutation(ordered.penalties, entered.penalties)
+}
