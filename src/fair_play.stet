@@ -19,7 +19,7 @@ spec fn goals_needed(rules: Rules, term: Term) -> Int {
   }
 }
 
-spec fn is_timed_right(rules: Rules, term: Term) -> Bool {
+pub spec fn is_timed_right(rules: Rules, term: Term) -> Bool {
   full_time = term.start + full_length(rules, term)
   term.penalty.at.second(rules) == term.called
     and term.called <= term.start
@@ -118,7 +118,7 @@ pub spec fn runners_on(rules: Rules, terms: [Term], side: Side, at: Instant) -> 
 // Whether the term at `index` is held up by the one at `ahead`. That's one that the same player is
 // serving or has to serve first. For a term that costs no runner, it may also be an earlier one of
 // the same offender's.
-spec fn is_held_up_by(terms: [Term], index: Int, ahead: Int, at: Instant) -> Bool {
+pub spec fn is_held_up_by(terms: [Term], index: Int, ahead: Int, at: Instant) -> Bool {
   term = terms.get(index) else return false
   other = terms.get(ahead) else return false
   if ahead == index or other.penalty.side != term.penalty.side { return false }
@@ -139,7 +139,7 @@ spec fn is_held_up_by(terms: [Term], index: Int, ahead: Int, at: Instant) -> Boo
     }
 }
 
-spec fn waits_only_if_it_must(rules: Rules, terms: [Term], index: Int, at: Instant) -> Bool {
+pub spec fn waits_only_if_it_must(rules: Rules, terms: [Term], index: Int, at: Instant) -> Bool {
   opaque
   term = terms.get(index) else return true
   if not is_owed_at(term, at) or is_running_at(term, at) { return true }
@@ -238,5 +238,23 @@ spec fn frees_a_minor(rules: Rules, terms: [Term], index: Int, floor: Situation)
       and freed.end == floor.second
       and freed.ended_by is some(by)
       and by == index
+  }
+}
+
+// A player doesn't begin a misconduct or a cancelled penalty while they owe one that costs a
+// runner.
+pub spec fn serves_costly_first(terms: [Term]) -> Bool {
+  opaque
+  every costly in terms {
+    every other in terms {
+      if have_same_server(costly, other)
+          and costs_runner(costly)
+          and not costs_runner(other)
+          and other.penalty.kind is not :game_misconduct
+          and other.status is not :waiting
+          and costly.called < other.start {
+        costly.status is :over and costly.end <= other.start
+      }
+    }
   }
 }

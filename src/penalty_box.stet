@@ -86,7 +86,11 @@ pub fn replay(rules: Rules, goals: [Goal], penalties: [Penalty]) -> Timeline {
 
   // **The queue.** In each second of play there are enough runners, nobody serves two penalties at
   // once, and a penalty waits only while it has to.
-  claim every second: Size { is_fair_at(rules, result.terms, during(second)) }
+  claim every second: Int {
+    second < 0 or is_fair_at(rules, result.terms, during(second))
+  }
+
+  claim serves_costly_first(result.terms)
 
   // **The runners for a goal** are those that the starts and releases leave on the floor, and the
   // queue's rules hold at that moment too. If it's on a power play, it counts against the first
@@ -149,11 +153,16 @@ fn play(rules: Rules, goals: [Goal], take terms: List<Term>) -> Timeline {
   claim every term in result.terms { term.status is :over and is_timed_right(rules, term) }
   claim every i, term in result.terms { is_ended_fairly(term, i, result.situations) }
   claim every floor in result.situations { has_legal_strength(rules, floor) }
-  claim every second: Size { is_fair_at(rules, result.terms, during(second)) }
+  claim every second: Int {
+    second < 0 or is_fair_at(rules, result.terms, during(second))
+  }
+
   claim every i, floor in result.situations { is_fair_goal(rules, result.terms, i, floor) }
   claim every i, term in result.terms {
     ends_on_last_goal(rules, term, goals_counted(result.situations, i))
   }
+
+  claim serves_costly_first(result.terms)
 
   var box = PenaltyBox { rules, terms }
   for index, goal in goals {
@@ -234,6 +243,7 @@ type PenaltyBox { rules: Rules, terms: List<Term>, situations: List<Situation> =
   }
   claim every i, term in @terms { term.goals_against == goals_counted(@situations, i) }
   claim every term in @terms { ends_on_last_goal(@rules, term, term.goals_against) }
+  claim serves_costly_first(@terms)
   claim is_fair_until(@rules, @terms, @situations, @now)
 
   // Neither team is ever below the fewest runners, between goals too.
@@ -281,7 +291,7 @@ fn PenaltyBox.is_players_turn(self, index: Size, called_by: Int) -> Bool {
 
 fn PenaltyBox.start_if_ready(edit self, index: Size, called_by: Int) {
   require index < @terms.size, called_by <= @now
-  proved require were_called_before(@terms, called_by + 1)
+  proved require called_by >= @now - 1, were_called_before(@terms, called_by + 1)
 
   claim holds_same_penalties(@terms, old @terms)
   claim were_called_before(@terms, called_by + 1)
@@ -312,7 +322,7 @@ fn PenaltyBox.start_if_ready(edit self, index: Size, called_by: Int) {
 // Starts the penalties that can begin now, of those that were called by that second.
 fn PenaltyBox.start_ready(edit self, called_by: Int) {
   require called_by <= @now
-  proved require were_called_before(@terms, called_by + 1)
+  proved require called_by >= @now - 1, were_called_before(@terms, called_by + 1)
 
   claim holds_same_penalties(@terms, old @terms)
   claim were_called_before(@terms, called_by + 1)

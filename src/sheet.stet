@@ -2,13 +2,13 @@
 //
 // A Sheet never changes. To correct one, edit a copy of its game and make another, which replays
 // the game from the opening face-off.
-part valid_game
+part valid_game, proofs/short_handed
 
 import ./clock { ClockTime }
 import ./game { Game, Goal, Number, Penalty, Refusal, Side, Team }
 import ./penalty_box {
   Term, Timeline, costs_runner, during, have_same_server, is_final, is_owed_at, is_running_at,
-  replay,
+  is_fair_at, is_timed_right, replay, runners_on, serves_costly_first,
 }
 import ./rules { Rules }
 
@@ -27,6 +27,16 @@ pub type Sheet { pub readonly game: Game, pub readonly timeline: Timeline }
   }
 
   claim has_possible_entries(@game)
+
+  // What the replay promises of its terms, for the claims about the figures that are read off them.
+  claim every term in @timeline.terms { is_final(term) and is_timed_right(@game.rules, term) }
+  claim every term in @timeline.terms {
+    term.penalty.kind is not :game_misconduct or term.end == term.called
+  }
+  claim every second: Int {
+    second < 0 or is_fair_at(@game.rules, @timeline.terms, during(second))
+  }
+  claim serves_costly_first(@timeline.terms)
 
 // Puts the entries in order, and fails with a Refusal if they can't all be true.
 pub fn Sheet.new(take entered: Game) -> Sheet {
@@ -84,11 +94,31 @@ pub fn Sheet.events(self) -> List<Event> {
 
 // The team's penalties that have time left as the clock starts again at this second.
 pub fn Sheet.unserved_at(self, side: Side, second: Int) -> List<Term> {
+  claim result == @timeline.terms.filter(
+    term => term.penalty.side == side and is_owed_at(term, during(second))
+  )
+
   @timeline.terms.filter(term => term.penalty.side == side and term.called <= second < term.end)
 }
 
 // The team's runners as the clock starts again at this second.
 pub fn Sheet.runners_at(self, side: Side, second: Int) -> Int {
+  // It's the same count as that for a goal, and keeps to the league's limits.
+  claim result == runners_on(@game.rules, @timeline.terms, side, during(second))
+  claim if second >= 0 { @game.rules.fewest_runners <= result <= @game.rules.runners }
+
+  // A team is at full strength exactly when it owes no runner, so the queue never lets one off.
+  claim if second >= 0 {
+    (result < @game.rules.runners) == owes_runner(@timeline.terms, side, second)
+  }
+
+  prove if second >= 0 {
+    (runners_on(@game.rules, @timeline.terms, side, during(second)) < @game.rules.runners)
+      == owes_runner(@timeline.terms, side, second)
+  } by {
+    short_while_it_owes(@game.rules, @timeline.terms, side, second)
+  }
+
   @game.rules.runners
     - @unserved_at(side, second).count(term => term.shortens_team() and term.start <= second)
 }

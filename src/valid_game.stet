@@ -82,3 +82,10 @@ spec fn has_same_entries(ordered: Game, entered: Game) -> Bool {
     and is_permutation(ordered.goals, entered.goals)
     and is_permutation(ordered.penalties, entered.penalties)
 }
+
+// Whether the team has a minor or major to serve that wasn't cancelled, even one that's waiting.
+spec fn owes_runner(terms: [Term], side: Side, second: Int) -> Bool {
+  any term in terms {
+    term.penalty.side == side and costs_runner(term) and is_owed_at(term, during(second))
+  }
+}

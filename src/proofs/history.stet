@@ -223,7 +223,9 @@ proof fn goal_is_fair(box: PenaltyBox, terms: [Term], floor: Situation) {
 proof fn fair_to_the_end(box: PenaltyBox) {
   require every term in box.terms { term.status is :over }
 
-  claim every second: Size { is_fair_at(box.rules, box.terms, during(second)) } by {
+  claim every second: Int {
+    second < 0 or is_fair_at(box.rules, box.terms, during(second))
+  } by {
     if second >= box.now { present_is_fair(box, during(second), second) }
   }
 
