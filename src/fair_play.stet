@@ -2,8 +2,8 @@
 part of penalty_box
 
 // These two say again what Rules does, so that a slip there can't change the claims as well.
-pub spec fn full_length(rules: Rules, term: Term) -> Int {
-  match term.penalty.kind {
+pub spec fn full_length(rules: Rules, kind: Kind) -> Int {
+  match kind {
     :minor => rules.minor_seconds
     :major => rules.major_seconds
     :misconduct => rules.misconduct_seconds
@@ -20,7 +20,7 @@ spec fn goals_needed(rules: Rules, term: Term) -> Int {
 }
 
 pub spec fn is_timed_right(rules: Rules, term: Term) -> Bool {
-  full_time = term.start + full_length(rules, term)
+  full_time = term.start + full_length(rules, term.penalty.kind)
   term.penalty.at.second(rules) == term.called
     and term.called <= term.start
     and (term.penalty.kind is not :game_misconduct or term.start == term.called)

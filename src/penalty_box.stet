@@ -3,7 +3,7 @@
 part fair_play, proofs/cancelling, proofs/history, proofs/progress
 
 import ./game { Goal, Penalty, Side }
-import ./rules { Rules }
+import ./rules { Kind, Rules }
 
 type Status = waiting | running | over
 

@@ -1,8 +1,9 @@
 // The whole sheet as plain text. The coaches review exactly the text that's then saved.
 import unicode
-import ./clock { Period, minutes_text }
+import ./clock { minutes_text }
 import ./game { Game, Side }
 import ./sheet { Event, Sheet }
+import ./totals
 import ./wording
 
 pub fn report(sheet: Sheet) -> Text {
@@ -25,7 +26,7 @@ pub fn report(sheet: Sheet) -> Text {
   )
   text.add(section("TIME CARRIED OVER", carried_over(sheet)))
   for side in Side.all {
-    text.add(section(wording.team_title(game, side), roster(game, side)))
+    text.add(section(wording.team_title(game, side), roster(sheet, side)))
   }
 
   rules = wording.rule_lines(game.rules).map(((name, setting)) => row([name, setting]))
@@ -38,19 +39,13 @@ fn section(title: Str, body: Str) -> Text {
 
 fn row(cells: [Text]) -> List<Text> { copy cells }
 
-fn periods_played(game: Game) -> List<Period> {
-  List.filled_by(max(game.rules.periods, game.latest_period()), index => Period(index + 1))
-}
-
 fn score_by_period(game: Game) -> Text {
-  periods = periods_played(game)
+  periods = totals.periods_played(game)
   var rows: List<List<Text>> = [
     row([""]) + periods.map(period => clock.period_name(game.rules, period)) + row(["Total"]),
   ]
   for side in Side.all {
-    counts = periods.map(
-      period => "{game.goals.count(goal => goal.side == side and goal.at.period == period)}"
-    )
+    counts = totals.score_by_period(game, side).map(goals => "{goals}")
     rows.push(row([game.team(side).name]) + counts + row(["{game.score(side)}"]))
   }
 
@@ -71,16 +66,15 @@ fn event_table(sheet: Sheet, events: [Event]) -> Text {
 fn carried_over(sheet: Sheet) -> Text {
   game = sheet.game
   var rows = List<List<Text>>()
-  for period in periods_played(game)[1..] {
-    second = clock.period_start(game.rules, period)
+  for period in totals.periods_played(game)[1..] {
     for side in Side.all {
-      for term in sheet.unserved_at(side, second) {
+      for carried in totals.carried_into(sheet, period, side) {
         rows.push([
           "Into {clock.period_name(game.rules, period)}",
           game.team(side).name,
-          wording.player_name(game, side, term.penalty.served_by),
-          term.penalty.kind.title,
-          minutes_text(term.time_left(game.rules, second)),
+          wording.player_name(game, side, carried.term.penalty.served_by),
+          carried.term.penalty.kind.title,
+          minutes_text(carried.seconds),
         ])
       }
     }
@@ -89,22 +83,12 @@ fn carried_over(sheet: Sheet) -> Text {
   unicode.format_table(rows, [:left, :left, :left, :left, :right])
 }
 
-// A player's penalty time is what was given, whoever served it and however it ended.
-fn roster(game: Game, side: Side) -> Text {
-  goals = game.goals.filter(goal => goal.side == side)
-  penalties = game.penalties.filter(penalty => penalty.side == side)
+fn roster(sheet: Sheet, side: Side) -> Text {
   var rows: List<List<Text>> = [["#", "Name", "Goals", "Assists", "Penalties"]]
-  for player in game.team(side).players {
-    own = penalties.filter(penalty => penalty.offender == some(player.number))
-    var time = minutes_text(own.sum(penalty => Int(game.rules.length_of(penalty.kind))))
-    if own.any(penalty => penalty.kind is :game_misconduct) { time.add(" + game") }
-    rows.push([
-      "{player.number}",
-      player.name,
-      "{goals.count(goal => goal.scorer == player.number)}",
-      "{goals.count(goal => goal.assists.has(player.number))}",
-      time,
-    ])
+  for own in totals.player_totals(sheet, side) {
+    var time = minutes_text(own.penalty_seconds)
+    if own.is_ejected { time.add(" + game") }
+    rows.push(["{own.player.number}", own.player.name, "{own.goals}", "{own.assists}", time])
   }
 
   unicode.format_table(rows, [:right, :left, :right, :right, :right])

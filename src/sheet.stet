@@ -29,7 +29,9 @@ pub type Sheet { pub readonly game: Game, pub readonly timeline: Timeline }
   claim has_possible_entries(@game)
 
   // What the replay promises of its terms, for the claims about the figures that are read off them.
-  claim every term in @timeline.terms { is_final(term) and is_timed_right(@game.rules, term) }
+  claim every term in @timeline.terms {
+    is_final(term) and term.called >= 0 and is_timed_right(@game.rules, term)
+  }
   claim every term in @timeline.terms {
     term.penalty.kind is not :game_misconduct or term.end == term.called
   }

@@ -29,7 +29,7 @@ spec fn is_possible_penalty(game: Game, penalty: Penalty) -> Bool {
 }
 
 // The goals have to be in order.
-spec fn has_possible_entries(game: Game) -> Bool {
+pub spec fn has_possible_entries(game: Game) -> Bool {
   has_unique_numbers(game.home)
     and has_unique_numbers(game.visitors)
     and (every goal in game.goals { is_possible_goal(game, goal) })

@@ -4,6 +4,7 @@ import ./game { Game, Number, Penalty, Side }
 import ./penalty_box { Term }
 import ./rules { GoalsToEnd, Rules }
 import ./sheet { Event, Sheet }
+import ./totals { running_score }
 
 pub fn score_line(game: Game) -> Text {
   "{game.home.name} {game.score(:home)}, {game.visitors.name} {game.score(:visitors)}"
@@ -42,8 +43,7 @@ pub fn release_text(game: Game, term: Term) -> Text {
 
 // The score after this goal, with the home team's first.
 fn score_after(game: Game, index: Size) -> Text {
-  so_far = game.goals[..index + 1]
-  "{so_far.count(goal => goal.side is :home)}-{so_far.count(goal => goal.side is :visitors)}"
+  "{running_score(game, :home, index + 1)}-{running_score(game, :visitors, index + 1)}"
 }
 
 // The runners for a goal, with the scoring team's first, and the goal's label.

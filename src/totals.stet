@@ -1,0 +1,151 @@
+// The figures that are added up from a sheet. `wording` and `report` only put them into words.
+part proofs/adding_up
+
+import ./clock { Period }
+import ./game { Game, Goal, Number, Player, Side }
+import ./penalty_box { Term, during, full_length, is_final, is_owed_at, is_running_at }
+import ./sheet { Sheet }
+
+// The league's periods, and any overtime up to the last that has an event.
+pub fn periods_played(game: Game) -> List<Period> {
+  claim every i, period in result { period == i + 1 }
+  claim result.size >= game.rules.periods
+  claim every goal in game.goals { goal.at.period <= result.size }
+  claim every penalty in game.penalties { penalty.at.period <= result.size }
+
+  List.filled_by(max(game.rules.periods, game.latest_period()), index => Period(index + 1))
+}
+
+// The team's goals in each of the periods played.
+pub fn score_by_period(game: Game, side: Side) -> List<Size> {
+  claim result.size == periods_played(game).size
+  claim every i, goals in result {
+    goals == game.goals.count(goal => goal.side == side and goal.at.period == i + 1)
+  }
+
+  // No goal is left out, or counted twice.
+  claim result.sum() == game.score(side)
+
+  by_period: List<Size> = periods_played(game)
+    .map(period => game.goals.count(goal => goal.side == side and goal.at.period == period))
+  proof periods_add_up(game.goals, side, by_period)
+  by_period
+}
+
+// The team's score once that many of the game's goals have been scored.
+pub fn running_score(game: Game, side: Side, goals: Size) -> Size {
+  require goals <= game.goals.size
+
+  game.goals[..goals].count(goal => goal.side == side)
+}
+
+// The running score starts at 0, goes up by one for just the team that scored, and ends at the
+// score.
+pub proof fn score_runs_true(game: Game, side: Side) {
+  claim running_score(game, side, 0) == 0
+  claim every i, goal in game.goals {
+    running_score(game, side, i + 1) == running_score(game, side, i) + Int(goal.side == side)
+  }
+
+  claim running_score(game, side, game.goals.size) == game.score(side)
+}
+
+// A penalty that has time left as a period begins.
+pub data Carried { term: Term, seconds: Int }
+
+spec fn seconds_run(term: Term, from: Int, to: Int) -> Int {
+  range_list(from, to).count(second => is_running_at(term, during(second)))
+}
+
+pub fn carried_into(sheet: Sheet, period: Period, side: Side) -> List<Carried> {
+  spec face_off = clock.period_start(sheet.game.rules, period)
+
+  // Each of the team's penalties that's still owed is listed once, and no other is.
+  claim result.map(carried => carried.term) == sheet.timeline.terms.filter(
+    term => term.penalty.side == side and is_owed_at(term, during(face_off))
+  )
+
+  // **To the second.** What was served and what's carried over add up to the penalty's length.
+  claim every carried in result {
+    seconds_run(carried.term, 0, face_off) + carried.seconds
+      == full_length(sheet.game.rules, carried.term.penalty.kind)
+  }
+
+  // And that's just what the player goes on to serve, unless a goal frees them.
+  claim every carried in result {
+    served = seconds_run(carried.term, face_off, carried.term.end)
+    if carried.term.ended_by is none { served == carried.seconds } else { served < carried.seconds }
+  }
+
+  rules = sheet.game.rules
+  second = clock.period_start(rules, period)
+  prove every term in sheet.timeline.terms {
+    seconds_run(term, 0, second) == max(min(second, term.end) - term.start, 0)
+      and seconds_run(term, second, term.end) == max(term.end - max(second, term.start), 0)
+  } by {
+    seconds_run_between(term, 0, second)
+    seconds_run_between(term, second, term.end)
+  }
+
+  sheet.unserved_at(side, second)
+    .map(term => Carried { term, seconds: term.time_left(rules, second) })
+}
+
+// A player's penalty time is what was given, whoever served it and however it ended.
+pub data PlayerTotals {
+  player: Player,
+  goals: Size,
+  assists: Size,
+  penalty_seconds: Int,
+  is_ejected: Bool,
+}
+
+pub fn player_totals(sheet: Sheet, side: Side) -> List<PlayerTotals> {
+  spec game = sheet.game
+  claim result.map(totals => totals.player) == game.team(side).players
+  claim every totals in result { are_own_totals(game, side, totals) }
+
+  // The columns add up to the team's own figures, so nothing is left out or counted twice.
+  claim result.sum(totals => totals.goals) == game.score(side)
+  claim result.sum(totals => totals.assists) == assists_of(game, side)
+
+  rows = sheet.game.team(side).players.map(player => totals_of(sheet.game, side, player))
+  proof players_add_up(game, side, rows)
+  rows
+}
+
+spec fn assists_of(game: Game, side: Side) -> Int {
+  game.goals.sum(goal => if goal.side == side { goal.assists.size } else { 0 })
+}
+
+spec fn are_own_totals(game: Game, side: Side, totals: PlayerTotals) -> Bool {
+  number = totals.player.number
+  totals.goals == game.goals.count(goal => goal.side == side and goal.scorer == number)
+    and totals.assists == game.goals.count(goal => goal.side == side and goal.assists.has(number))
+    and totals.penalty_seconds
+      == game.penalties.sum(
+        penalty => if penalty.side == side and penalty.offender == some(number) {
+          full_length(game.rules, penalty.kind)
+        } else {
+          0
+        }
+      )
+    and totals.is_ejected == any penalty in game.penalties {
+      penalty.side == side and penalty.offender == some(number) and penalty.kind is :game_misconduct
+    }
+}
+
+fn totals_of(game: Game, side: Side, player: Player) -> PlayerTotals {
+  claim result.player == player and are_own_totals(game, side, result)
+
+  own = game.penalties.filter(
+    penalty => penalty.side == side and penalty.offender == some(player.number)
+  )
+  PlayerTotals {
+    player,
+    goals: game.goals.count(goal => goal.side == side and goal.scorer == player.number),
+    assists: game.goals.count(goal => goal.side == side and goal.assists.has(player.number)),
+    penalty_seconds: own.sum(penalty => Int(game.rules.length_of(penalty.kind))),
+    is_ejected: own.any(penalty => penalty.kind is :game_misconduct),
+  }
+}
