@@ -2,7 +2,7 @@
 //
 // A Sheet never changes. To correct one, edit a copy of its game and make another, which replays
 // the game from the opening face-off.
-part valid_game, proofs/short_handed
+part valid_game, proofs/ordering, proofs/short_handed
 
 import ./clock { ClockTime }
 import ./game { Game, Goal, Number, Penalty, Refusal, Side, Team }
@@ -26,7 +26,7 @@ pub type Sheet { pub readonly game: Game, pub readonly timeline: Timeline }
     every other in @timeline.terms { not has_wrong_server(term, other) }
   }
 
-  claim has_possible_entries(@game)
+  claim has_possible_entries(@game) and is_in_order(@game)
 
   // What the replay promises of its terms, for the claims about the figures that are read off them.
   claim every term in @timeline.terms {
@@ -64,6 +64,23 @@ pub fn Sheet.new(take entered: Game) -> Sheet {
   for goal in game.goals { check_credit(game, goal, timeline.terms) }
   for term in timeline.terms { check_server(game, term, timeline.terms) }
   Sheet { game, timeline }
+}
+
+// **Forgotten events.** A sheet's events give that same sheet again, in whatever order they're
+// entered, so long as a team's penalties of one kind at one stoppage keep theirs.
+pub proof fn order_of_entry_is_ignored(sheet: Sheet, entered: Game) {
+  require entered == Game { ..sheet.game, goals: entered.goals, penalties: entered.penalties }
+  require is_permutation(entered.goals, sheet.game.goals)
+  require keeps_ties(
+    sheet.game.penalties,
+    entered.penalties,
+    (a, b) => is_listed_before(entered.rules, a, b),
+  )
+
+  claim in_order(entered) == sheet.game
+  claim Sheet.new(entered) == sheet
+
+  has_one_order(sheet.game, in_order(entered), entered)
 }
 
 pub fn Sheet.blank(rules: Rules) -> Sheet {
@@ -127,6 +144,13 @@ pub fn Sheet.runners_at(self, side: Side, second: Int) -> Int {
 
 // Only a team's penalties of one kind at one stoppage stay in the order that they were entered.
 fn in_order(take game: Game) -> Game {
+  claim has_same_entries(result, old game) and is_in_order(result)
+  claim keeps_ties(
+    result.penalties,
+    (old game).penalties,
+    (a, b) => is_listed_before(result.rules, a, b),
+  )
+
   rules = game.rules
   game.home.players.sort_by(player => player.number)
   game.visitors.players.sort_by(player => player.number)

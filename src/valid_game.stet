@@ -89,3 +89,17 @@ spec fn owes_runner(terms: [Term], side: Side, second: Int) -> Bool {
     term.penalty.side == side and costs_runner(term) and is_owed_at(term, during(second))
   }
 }
+
+// Penalties go by their time, then with majors first, and then with the home team's first.
+spec fn is_listed_before(rules: Rules, a: Penalty, b: Penalty) -> Bool {
+  if a.at.second(rules) != b.at.second(rules) { return a.at.second(rules) < b.at.second(rules) }
+  if a.kind != b.kind { return Int(a.kind) < Int(b.kind) }
+  a.side is :home and b.side is :visitors
+}
+
+spec fn is_in_order(game: Game) -> Bool {
+  game.home.players.sorted((a, b) => a.number < b.number)
+    and game.visitors.players.sorted((a, b) => a.number < b.number)
+    and game.goals.sorted((a, b) => a.at.second(game.rules) < b.at.second(game.rules))
+    and game.penalties.sorted((a, b) => is_listed_before(game.rules, a, b))
+}

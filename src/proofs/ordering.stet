@@ -1,0 +1,39 @@
+// Why a game's entries have only one order.
+part of sheet
+
+proof fn has_one_order(game: Game, ordered: Game, entered: Game) {
+  spec rules = game.rules
+
+  require has_possible_entries(game), is_in_order(game), is_in_order(ordered)
+  require has_same_entries(ordered, entered)
+  require entered == Game { ..game, goals: entered.goals, penalties: entered.penalties }
+  require is_permutation(entered.goals, game.goals)
+  require keeps_ties(game.penalties, entered.penalties, (a, b) => is_listed_before(rules, a, b))
+  require keeps_ties(ordered.penalties, entered.penalties, (a, b) => is_listed_before(rules, a, b))
+
+  claim ordered == game
+
+  prove every i in 1..game.goals.size {
+    game.goals[i - 1].at.second(rules) < game.goals[i].at.second(rules)
+  } by {
+    one_time_per_second(rules, game.goals[i - 1].at, game.goals[i].at)
+  }
+
+  permutation_sorted(ordered.goals, game.goals, (a, b) => a.at.second(rules) < b.at.second(rules))
+  permutation_sorted(ordered.home.players, game.home.players, (a, b) => a.number < b.number)
+  permutation_sorted(ordered.visitors.players, game.visitors.players, (a, b) => a.number < b.number)
+  stable_sorts_agree(
+    ordered.penalties,
+    game.penalties,
+    entered.penalties,
+    (a, b) => is_listed_before(rules, a, b),
+  )
+}
+
+// Once its period's clock has started, a second has just one time on the scoreboard.
+proof fn one_time_per_second(rules: Rules, a: ClockTime, b: ClockTime) {
+  require a.exists(rules), a.second(rules) > clock.period_start(rules, a.period)
+  require b.exists(rules), b.second(rules) > clock.period_start(rules, b.period)
+
+  claim if a.second(rules) == b.second(rules) { a == b }
+}
