@@ -8,6 +8,7 @@ import system
 import terminal
 import extra/term_ui as ui
 import ./app { App }
+import ./game { Side }
 import ./storage { Failure, Storage }
 import ./view
 
@@ -18,6 +19,17 @@ data Options {
 }
 
 Options is cli.Cli { folder as "FOLDER", rules as "--rules FILE" }
+
+// Only these write files, and the signed sheet is written only by `write_changes`.
+claim never uses files except [
+  files.read,
+  storage.lock,
+  Storage.keep_draft,
+  Storage.keep_league_rules,
+  Storage.save_sheet,
+]
+
+claim never uses Storage.save_sheet except [State.write_changes]
 
 // How long the program has to finish after a signal such as SIGTERM.
 const time_to_stop = 5s
@@ -32,6 +44,14 @@ fn State.has_changes(self) -> Bool {
 }
 
 fn State.write_changes(edit self) {
+  // **Signed as it stands.** What's saved is the sheet on the screen, and both coaches have signed
+  // it.
+  spec shown = old @app
+  claim before Storage.save_sheet(_, signed) {
+    signed.sheet == shown.sheet
+      and every side: Side { shown.review.signer(side, shown.sheet) is not none }
+  }
+
   @files.keep_draft(@app.sheet)
   if @app.sheet_to_save() is some(signed) { @app.saved_sheet = @files.save_sheet(signed) }
   @files.keep_league_rules(@app.league_rules)

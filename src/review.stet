@@ -36,7 +36,7 @@ pub fn Review.signer(self, side: Side, sheet: Sheet) -> Line? {
   if signature.game == sheet.game { signature.coach } else { none }
 }
 
-pub type SignedSheet { sheet: Sheet, home: Signature, visitors: Signature }
+pub type SignedSheet { pub readonly sheet: Sheet, home: Signature, visitors: Signature }
   // Both coaches signed exactly this game.
   claim @home.game == @sheet.game and @visitors.game == @sheet.game
 

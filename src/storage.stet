@@ -96,6 +96,8 @@ pub fn Storage.read_saved_sheet(self) -> Text? {
 
 // Returns the text that was saved.
 pub fn Storage.save_sheet(self, signed: SignedSheet) -> Text {
+  claim before io.save(_, bytes, _) { bytes == signed.text().bytes }
+
   text = signed.text()
   io.save(@sheet_file(), text)
   text
