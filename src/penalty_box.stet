@@ -90,6 +90,7 @@ pub fn replay(rules: Rules, goals: [Goal], penalties: [Penalty]) -> Timeline {
     second < 0 or is_fair_at(rules, result.terms, during(second))
   }
 
+  // A player serves first the penalties that cost a runner.
   claim serves_costly_first(result.terms)
 
   // **The runners for a goal** are those that the starts and releases leave on the floor, and the
@@ -137,6 +138,7 @@ fn new_terms(rules: Rules, penalties: [Penalty]) -> List<Term> {
   terms
 }
 
+// Runs the clock from the opening face-off until the last penalty is over.
 fn play(rules: Rules, goals: [Goal], take terms: List<Term>) -> Timeline {
   proved require goals.all(goal => goal.at.exists(rules))
   proved require every i in 1..goals.size {
@@ -170,12 +172,7 @@ fn play(rules: Rules, goals: [Goal], take terms: List<Term>) -> Timeline {
     invariant were_called_before(box.terms, box.now)
 
     second = goal.at.second(rules)
-    while box.now < second {
-      invariant were_called_before(box.terms, box.now)
-
-      box.step(second)
-    }
-
+    while box.now < second { box.step(second) }
     box.score(goal)
   }
 
@@ -218,7 +215,8 @@ fn new_term(rules: Rules, penalty: Penalty, is_cancelled: Bool) -> Term {
   Term { penalty, called, is_cancelled, start: called, end: called + length, status }
 }
 
-// Both teams' penalties, at the second `now`.
+// Both teams' penalties, at the second `now`. proofs/history.stet says how its claims give
+// `replay`'s.
 type PenaltyBox { rules: Rules, terms: List<Term>, situations: List<Situation> = [], now: Int = 0 }
   claim every term in @terms { is_timed_right(@rules, term) }
   claim every term in @terms { term.status is :over or term.ended_by is none }
@@ -331,6 +329,7 @@ fn PenaltyBox.start_ready(edit self, called_by: Int) {
   claim is_settled(self, called_by)
 
   for index in 0..@terms.size {
+    // One pass is enough, since starting a penalty never lets another begin.
     invariant every done in 0..index { cannot_start(self, done, called_by) }
 
     @start_if_ready(index, called_by)
@@ -382,10 +381,6 @@ fn PenaltyBox.next_stop(self, limit: Int?) -> Int {
 
   var stop = limit
   for index, term in @terms {
-    invariant if limit is none and stop is some(soonest) {
-      any term_seen in @terms { is_stop(term_seen, @now, soonest) }
-    }
-
     invariant every seen in @terms[..index] {
       if seen.status is :running { stop is some(soonest) and soonest <= seen.end }
     }
@@ -438,8 +433,6 @@ fn PenaltyBox.first_to_free(self, side: Side) -> Size? {
 
   var first: Size? = none
   for index, term in @terms {
-    invariant is_first_to_free(@rules, @terms, side, first, index)
-
     can_end = keeps_runner_off(term, side) and @rules.goals_to_end(term.penalty.kind) > 0
     if can_end and (first is not some(best) or is_freed_before(term, @terms[best])) {
       first = index

@@ -39,18 +39,7 @@ proof fn matches_cancel(rules: Rules, penalties: [Penalty], terms: [Term]) {
 
   claim every term in terms {
     if term.is_cancelled { has_cancelled_match(terms, term) }
-  } by {
-    pair_has_match(rules, terms, term)
   }
-}
-
-proof fn pair_has_match(rules: Rules, terms: [Term], term: Term) {
-  require cancels_in_pairs(rules, terms, term), terms.has(term), term.is_cancelled
-
-  claim has_cancelled_match(terms, term)
-
-  prove cancelled_like(terms, term, term.penalty.side) > 0
-  prove cancelled_like(terms, term, term.penalty.side.other()) > 0
 }
 
 // Among the first `done`, a team's penalties are cancelled until the other team's run out.

@@ -97,10 +97,6 @@ proof fn same_runners(rules: Rules, a: [Term], b: [Term], side: Side, at: Instan
   require agree_at(a, b, at)
 
   claim runners_on(rules, a, side, at) == runners_on(rules, b, side, at)
-
-  prove every i in 0..a.size {
-    is_runner_off(a[i], side, at) == is_runner_off(b[i], side, at)
-  }
 }
 
 proof fn instant_stands(rules: Rules, was: [Term], terms: [Term], at: Instant) {
@@ -108,15 +104,12 @@ proof fn instant_stands(rules: Rules, was: [Term], terms: [Term], at: Instant) {
 
   claim is_fair_at(rules, terms, at)
 
+  // The home team's count doesn't change.
   same_runners(rules, was, terms, :home, at)
+
+  // Nor does the visitors', so a box that was full still is.
   same_runners(rules, was, terms, :visitors, at)
-  prove serves_one_at_a_time(terms, at)
-  prove every index in 0..terms.size { waits_only_if_it_must(rules, terms, index, at) } by {
-    prove waits_only_if_it_must(rules, was, index, at)
-    prove every ahead in 0..terms.size {
-      is_held_up_by(terms, index, ahead, at) == is_held_up_by(was, index, ahead, at)
-    }
-  }
+  prove every index in 0..terms.size { waits_only_if_it_must(rules, terms, index, at) }
 }
 
 proof fn goal_stands(rules: Rules, was: [Term], terms: [Term], index: Int, floor: Situation) {
@@ -132,8 +125,6 @@ proof fn goal_stands(rules: Rules, was: [Term], terms: [Term], index: Int, floor
   }
 
   prove counts_against_first(rules, terms, floor, at)
-  same_runners(rules, was, terms, :home, at)
-  same_runners(rules, was, terms, :visitors, at)
 }
 
 proof fn past_stands(box: PenaltyBox, terms: [Term]) {
@@ -146,7 +137,6 @@ proof fn past_stands(box: PenaltyBox, terms: [Term]) {
   }
 
   prove every i, floor in box.situations { is_fair_goal(box.rules, terms, i, floor) } by {
-    prove floor.second <= box.now
     goal_stands(box.rules, box.terms, terms, i, floor)
   }
 }
@@ -164,11 +154,9 @@ proof fn present_is_fair(box: PenaltyBox, at: Instant, called_by: Int) {
     runners_on(box.rules, box.terms, side, at) == box.rules.runners - runners_off(box.terms, side)
   }
 
-  prove serves_one_at_a_time(box.terms, at)
   prove every index, term in box.terms {
     waits_only_if_it_must(box.rules, box.terms, index, at)
   } by {
-    prove cannot_start(box, index, called_by)
     prove every ahead, other in box.terms {
       if ahead != index and other.called <= called_by and waits_for(term, other, ahead < index) {
         is_held_up_by(box.terms, index, ahead, at)
@@ -226,6 +214,7 @@ proof fn fair_to_the_end(box: PenaltyBox) {
   claim every second: Int {
     second < 0 or is_fair_at(box.rules, box.terms, during(second))
   } by {
+    // From now on the box is empty.
     if second >= box.now { present_is_fair(box, during(second), second) }
   }
 
@@ -241,13 +230,4 @@ proof fn minor_is_freed(rules: Rules, timeline: Timeline, index: Int) {
   }
 
   claim frees_a_minor(rules, timeline.terms, index, timeline.situations[index])
-
-  floor = timeline.situations[index]
-  prove counts_against_first(rules, timeline.terms, floor, at_goal(index, floor.second))
-  if floor.counted_against is some(counted) {
-    prove goals_counted(timeline.situations, counted) >= 1
-    if timeline.terms[counted].ended_by is some(by) and by != index {
-      prove goals_counted(timeline.situations, counted) >= 2
-    }
-  }
 }

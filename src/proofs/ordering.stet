@@ -20,8 +20,6 @@ proof fn has_one_order(game: Game, ordered: Game, entered: Game) {
   }
 
   permutation_sorted(ordered.goals, game.goals, (a, b) => a.at.second(rules) < b.at.second(rules))
-  permutation_sorted(ordered.home.players, game.home.players, (a, b) => a.number < b.number)
-  permutation_sorted(ordered.visitors.players, game.visitors.players, (a, b) => a.number < b.number)
   stable_sorts_agree(
     ordered.penalties,
     game.penalties,

@@ -23,10 +23,7 @@ proof fn short_while_it_owes(rules: Rules, terms: [Term], side: Side, second: In
     term => term.penalty.side == side and costs_runner(term) and is_owed_at(term, at)
   ) else return
   if runners_on(rules, terms, side, at) < rules.runners { return }
-  prove not is_running_at(terms[first], at)
-  prove every ahead in 0..terms.size { not penalty_box.is_held_up_by(terms, first, ahead, at) } by {
-    prove not has_wrong_server(terms[first], terms[ahead])
-  }
+  prove every ahead in 0..terms.size { not penalty_box.is_held_up_by(terms, first, ahead, at) }
 
   prove penalty_box.waits_only_if_it_must(rules, terms, first, at)
 }
