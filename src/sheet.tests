@@ -59,6 +59,18 @@ test "a player who is off can't take the place of a runner" {
   expect verdict(game_with([], [Penalty { ..minor, kind: each(rules.Kind.all) }, minor])) == "ok"
 }
 
+test "a misconduct that begins before a goal can't be put off by a minor at that second" {
+  penalties = [
+    penalty("1 15:00", :home, 4),
+    penalty("1 15:00", :home, 4, :misconduct),
+    penalty("1 13:00", :home, 4),
+  ]
+
+  expect verdict(game_with([], penalties)) == "ok"
+  expect verdict(game_with([goal("1 13:00", :visitors)], penalties))
+    == "Hawks #4 is off for the misconduct at P1 15:00, so a teammate has to serve the minor at P1 13:00."
+}
+
 test "an event that can't have happened is refused" {
   scored = goal("1 9:00", :home)
   expect verdict(game_with([goal("1 20:01", :home)]))
