@@ -1,6 +1,6 @@
 import random
 import ./game { Player }
-import ./samples { game_with, goal, penalty }
+import ./samples { at, game_with, goal, penalty }
 
 fn verdict(take entered: Game) -> Text {
   _ = Sheet(entered) catch refusal { return refusal.message }
@@ -59,16 +59,17 @@ test "a player who is off can't take the place of a runner" {
   expect verdict(game_with([], [Penalty { ..minor, kind: each(rules.Kind.all) }, minor])) == "ok"
 }
 
-test "a misconduct that begins before a goal can't be put off by a minor at that second" {
+test "a goal at the second when a minor runs out doesn't move the misconduct behind it" {
   penalties = [
     penalty("1 15:00", :home, 4),
     penalty("1 15:00", :home, 4, :misconduct),
-    penalty("1 13:00", :home, 4),
+    Penalty { ..penalty("1 13:00", :home, 4), served_by: each(5, 4) },
   ]
 
-  expect verdict(game_with([], penalties)) == "ok"
-  expect verdict(game_with([goal("1 13:00", :visitors)], penalties))
-    == "Hawks #4 is off for the misconduct at P1 15:00, so a teammate has to serve the minor at P1 13:00."
+  goals: List<Goal> = each([], [goal("1 13:00", :visitors)])
+  misconduct = Sheet(game_with(goals, penalties)).timeline.terms[1]
+  expect misconduct.start == at("1 11:00").second(Rules {})
+  expect misconduct.end == at("1 1:00").second(Rules {})
 }
 
 test "an event that can't have happened is refused" {
