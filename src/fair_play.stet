@@ -241,18 +241,24 @@ spec fn frees_a_minor(rules: Rules, terms: [Term], index: Int, floor: Situation)
   }
 }
 
-// A player doesn't begin a misconduct or a cancelled penalty while they owe one that costs a
-// runner.
+spec fn have_same_offender(a: Term, b: Term) -> Bool {
+  a.penalty.side == b.penalty.side
+    and a.penalty.offender is not none
+    and a.penalty.offender == b.penalty.offender
+}
+
+// A misconduct or a cancelled penalty doesn't begin while its player or its offender owes one that
+// costs a runner, even one that's called at that very second.
 pub spec fn serves_costly_first(terms: [Term]) -> Bool {
   opaque
   every costly in terms {
     every other in terms {
-      if have_same_server(costly, other)
+      if (have_same_server(costly, other) or have_same_offender(costly, other))
           and costs_runner(costly)
           and not costs_runner(other)
           and other.penalty.kind is not :game_misconduct
           and other.status is not :waiting
-          and costly.called < other.start {
+          and costly.called <= other.start {
         costly.status is :over and costly.end <= other.start
       }
     }

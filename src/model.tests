@@ -243,27 +243,33 @@ pub fn random_penalty(edit rng: random.Rng, at: ClockTime) -> Penalty {
   }
 }
 
+// The rules and the events of a busy game, in order. They needn't all be possible.
+fn random_play(seed: Int) -> (Rules, List<Goal>, List<Penalty>) {
+  var rng = random.new(u64(seed)), goals = List<Goal>(), penalties = List<Penalty>()
+  league = random_rules(edit rng)
+  rarity = 2 + rng.below(8)
+  for shown in scoreboard(league) {
+    for at in shown {
+      while rng.below(5) == 0 {
+        goals.push(Goal {
+          at,
+          side: random_side(edit rng),
+          scorer: 9,
+          is_penalty_shot: rng.below(9) == 0,
+        })
+      }
+
+      while rng.below(rarity) == 0 { penalties.push(random_penalty(edit rng, at)) }
+    }
+  }
+
+  (league, goals, penalties)
+}
+
 test "the replay agrees with a timekeeper" {
   var freed = 0, queued = 0, cancelled = 0
   for seed in 0..1500 {
-    var rng = random.new(u64(seed)), goals = List<Goal>(), penalties = List<Penalty>()
-    league = random_rules(edit rng)
-    rarity = 2 + rng.below(8)
-    for shown in scoreboard(league) {
-      for at in shown {
-        while rng.below(5) == 0 {
-          goals.push(Goal {
-            at,
-            side: random_side(edit rng),
-            scorer: 9,
-            is_penalty_shot: rng.below(9) == 0,
-          })
-        }
-
-        while rng.below(rarity) == 0 { penalties.push(random_penalty(edit rng, at)) }
-      }
-    }
-
+    (league, goals, penalties) = random_play(seed)
     timeline = penalty_box.replay(league, goals, penalties)
     keeper = keep_time(league, goals, penalties)
     expect timeline.situations.map(floor => (floor.attackers, floor.defenders)) == keeper.floors
@@ -278,4 +284,19 @@ test "the replay agrees with a timekeeper" {
 
   // The games were busy enough to mean something.
   expect freed > 500 and queued > 500 and cancelled > 500
+}
+
+test "goals that count against no penalty change no start or release" {
+  var left_out = 0
+  for seed in 0..1500 {
+    (league, goals, penalties) = random_play(seed)
+    whole = penalty_box.replay(league, goals, penalties)
+    counting =
+      whole.situations.filter(floor => floor.counted_against is not none).map(floor => floor.goal)
+    expect penalty_box.replay(league, counting, penalties).terms.map(term => (term.start, term.end))
+      == whole.terms.map(term => (term.start, term.end))
+    left_out += goals.size - counting.size
+  }
+
+  expect left_out > 5000
 }
