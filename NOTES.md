@@ -20,7 +20,7 @@ SPEC.md doesn't give the league's rule book, so these are decisions for the owne
 ## Other rules
 - Players on the floor are counted as runners, without the goalie. A pulled goalie isn't recorded.
 - A goal is on a power play when its team has more runners. A penalty shot is labeled as such, and frees nobody.
-- At one second, a penalty that runs out comes first, then a goal, and then a penalty that's called. A queued penalty that can begin at that second does so before the goal. The break between periods is one stoppage.
+- At one second, a penalty that runs out comes first, then a goal, and then a penalty that's called. A queued minor or major that can begin at that second does so before the goal, unless it was cancelled. A goal that counts against no penalty changes no start or release. The break between periods is one stoppage.
 - A cancelled penalty or a misconduct is served in full, costs no runner and needs no place in the queue. A game misconduct puts the player out for the rest of the game.
 - Queued penalties begin in the order that they were called, with majors first at one stoppage. Of two teams' penalties of one kind at one stoppage, the home team's are listed first.
 - A player serves one penalty at a time, beginning with those that cost a runner. A misconduct or a cancelled penalty also waits while a teammate serves one of the offender's that costs a runner or comes earlier.

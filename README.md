@@ -28,6 +28,7 @@ These hold for any rules and any events.
 **Penalties**
 - Any penalty that no goal ends lasts exactly the length for its kind, and no second is lost or gained between periods.
 - A penalty waits only while it has to. In each second of its wait, either it costs a runner and its team is at the fewest, or it's behind another penalty of the same player's. Nobody serves two at once.
+- A misconduct or a cancelled penalty never begins while its player or its offender owes a penalty that costs a runner.
 - Where the rules cancel matching penalties, as many minors and majors cancel at a stoppage as can be paired off, and as many on one team as on the other. Nothing else is cancelled.
 - The queue never gets stuck, so the panic for that in `next_stop` can't be reached, and the replay never loops forever.
 

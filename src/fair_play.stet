@@ -143,6 +143,9 @@ pub spec fn waits_only_if_it_must(rules: Rules, terms: [Term], index: Int, at: I
   opaque
   term = terms.get(index) else return true
   if not is_owed_at(term, at) or is_running_at(term, at) { return true }
+
+  // One that costs no runner makes no difference to a goal, and begins as the clock starts again.
+  if at.goal is not none and not costs_runner(term) { return true }
   is_box_full = runners_on(rules, terms, term.penalty.side, at) == rules.fewest_runners
   (costs_runner(term) and is_box_full)
     or any ahead in 0..terms.size { is_held_up_by(terms, index, ahead, at) }

@@ -127,7 +127,10 @@ fn Timekeeper.is_off(self, side: Side, number: Int) -> Bool {
 }
 
 fn Timekeeper.score(edit self, goal: Goal) {
-  @start_watches()
+  for index in 0..@watches.size {
+    if @watches[index].costs_runner() and @may_start(index) { @watches[index].start = @now }
+  }
+
   if @is_off(goal.side, goal.scorer) or goal.assists.any(number => @is_off(goal.side, number)) {
     @objections.push(:credit_in_box)
   }

@@ -302,6 +302,9 @@ fn PenaltyBox.start_if_ready(edit self, index: Size, called_by: Int) {
 
   term = @terms[index]
   if term.status is not :waiting or term.called > called_by { return }
+
+  // One that costs no runner may have to wait for a penalty that's still to be called this second.
+  if called_by < @now and not term.shortens_team() { return }
   has_room = @rules.runners - runners_off(@terms, term.penalty.side) > @rules.fewest_runners
   if (has_room or not term.shortens_team()) and @is_players_turn(index, called_by) {
     end = @now + @rules.length_of(term.penalty.kind)

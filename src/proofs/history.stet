@@ -31,7 +31,7 @@ spec fn cannot_start(box: PenaltyBox, index: Int, called_by: Int) -> Bool {
     box.rules.runners - runners_off(box.terms, term.penalty.side) <= box.rules.fewest_runners
   term.status is not :waiting
     or term.called > called_by
-    or (term.shortens_team() and is_full)
+    or (if term.shortens_team() { is_full } else { called_by < box.now })
     or is_behind_another(box.terms, index, called_by)
 }
 
@@ -143,6 +143,7 @@ proof fn past_stands(box: PenaltyBox, terms: [Term]) {
 
 proof fn present_is_fair(box: PenaltyBox, at: Instant, called_by: Int) {
   require is_present(box.terms, at, called_by), is_settled(box, called_by)
+  require at.goal is not none or called_by >= box.now
 
   claim is_fair_at(box.rules, box.terms, at)
   claim runners_on(box.rules, box.terms, :home, at)
