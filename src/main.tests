@@ -194,6 +194,59 @@ test "it doesn't say that a sheet is saved until it is" with scenarios {
   })
 }
 
+// The next file to be saved gets its new contents, but then the sync of its folder fails.
+fn fail_after_replacing() { set_disk_fault(:error_after(1)) }
+
+test "a change that's undone after its write failed doesn't come back" with scenarios {
+  on_machine(() => {
+    program = open("game")
+    press(program, add_players, "Ike")
+    wait(1s)
+    fail_after_replacing()
+    press(program, add_goal, "Not written to disk")
+    press(program, "u", "Home 0, Visitors 0")
+    set_disk_fault(:ok)
+    quit(program)
+
+    reopened = open("game")
+    expect screen(reopened).contains("Home 0, Visitors 0")
+    quit(reopened)
+  })
+}
+
+test "it doesn't vouch for a sheet.txt that a failed write may have replaced" with scenarios {
+  on_machine(() => {
+    program = open("game")
+    press(program, "{add_players}4hA. Hill\rvB. Jacobs\r", "saved as sheet.txt")
+    press(program, "{add_goal}4hA. Hill\r", "Home: signed by A. Hill")
+    wait(1s)
+    fail_after_replacing()
+    press(program, "vB. Jacobs\r", "Not written to disk")
+    press(program, "u", "Home 0, Visitors 0")
+    set_disk_fault(:ok)
+    wait(1s)
+    expect read_file("game/sheet.txt") is some(saved) and saved.contains("Home 0, Visitors 1")
+    expect not screen(program).contains("saved as sheet.txt")
+    quit(program)
+  })
+}
+
+test "rules that are kept for the league replace those that another window kept" with scenarios {
+  on_machine(() => {
+    first = open("first")
+    second = open("second")
+    press(second, "3\r\r\x1515{done}l", "3 of 15:00")
+    wait(1s)
+    press(first, "3l", "3 of 20:00")
+    quit(first)
+    quit(second)
+
+    newer = open("newer")
+    press(newer, "3", "3 of 20:00")
+    quit(newer)
+  })
+}
+
 test "whatever fails, the game opens again, and a saved sheet is whole and agrees with it"
     with scenarios {
   on_machine(() => {
