@@ -269,3 +269,41 @@ test "whatever fails, the game opens again, and a saved sheet is whole and agree
     quit(reopened)
   })
 }
+
+test "whatever fails, a clean exit means that the files are as the scorer left them"
+    with scenarios {
+  on_machine(() => {
+    first = open("game")
+    press(first, "{add_players}4hA. Hill\rvB. Jacobs\r", "saved as sheet.txt")
+    quit(first)
+
+    // Each of these changes a file, and is taken back before a failed write would be tried again.
+    (change, change_back) = each(
+      (add_goal, "u"),
+      ("{add_goal}4hA. Hill\rvB. Jacobs\r", "u"),
+      ("3\r\r\x1515{done}l", "ul"),
+    )
+
+    program = open("game")
+    exit_code = simulate(() => {
+      for keys in [change, change_back, "q"] {
+        program.type_text(keys)
+        wait(300ms)
+      }
+
+      program.wait_for_exit(1m)
+    })
+
+    if exit_code != 0 { return }
+    if program.terminal_output().contains("The signed sheet is in") {
+      expect read_file("game/sheet.txt") is some(saved) and saved.contains("Home 0, Visitors 0")
+    }
+
+    for folder in ["game", "newer"] {
+      reopened = open(folder)
+      press(reopened, "3", "3 of 20:00")
+      expect screen(reopened).contains("Home 0, Visitors 0")
+      quit(reopened)
+    }
+  })
+}
