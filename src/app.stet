@@ -35,8 +35,9 @@ pub type App {
   pub readonly sheet: Sheet,
   earlier: List<Frozen<Sheet>> = [],  // For undo.
   pub readonly review: Review = Review.new(),
-  pub saved_sheet: Text? = none,  // The signed sheet that's on disk.
-  pub league_rules: Rules,        // What a new game starts with.
+  pub saved_sheet: Text? = none,     // The signed sheet that's known to be on disk.
+  pub readonly league_rules: Rules,  // What a new game starts with.
+  pub has_rules_to_save: Bool = false,
   pub disk_problem: Text? = none,
   pub page: Page = :rosters,
   pub dialog: Dialog? = none,
@@ -75,6 +76,11 @@ pub fn App.undo(edit self) {
   previous = @earlier.pop() else return @refuse("There's nothing to undo.")
   @sheet = previous.value
   @report("Undid the last change.")
+}
+
+pub fn App.keep_rules_for_league(edit self) {
+  @league_rules = @sheet.game.rules
+  @has_rules_to_save = true
 }
 
 fn App.report(edit self, message: Str) { @notice = :done(message) }

@@ -38,9 +38,7 @@ const save_interval = 200ms
 type State { app: App, files: Storage }
 
 fn State.has_changes(self) -> Bool {
-  @app.sheet.game != @files.draft.game
-    or @app.league_rules != @files.league_rules
-    or @app.sheet_to_save() is not none
+  not @files.holds(@app.sheet.game) or @app.has_rules_to_save or @app.sheet_to_save() is not none
 }
 
 fn State.write_changes(edit self) {
@@ -53,8 +51,15 @@ fn State.write_changes(edit self) {
   }
 
   @files.keep_draft(@app.sheet)
-  if @app.sheet_to_save() is some(signed) { @app.saved_sheet = @files.save_sheet(signed) }
-  @files.keep_league_rules(@app.league_rules)
+  if @app.sheet_to_save() is some(signed) {
+    @app.saved_sheet = none  // Even a save that fails may replace it.
+    @app.saved_sheet = @files.save_sheet(signed)
+  }
+
+  if @app.has_rules_to_save {
+    @files.keep_league_rules(@app.league_rules)
+    @app.has_rules_to_save = false
+  }
 }
 
 // The game won't wait for a full disk, so scoring goes on after a failure, and the write is tried
@@ -89,14 +94,13 @@ fn run(options: Options) -> ui.Ending {
   folder = options.folder.path()
   _lock = storage.lock(folder)
   rules_file: Path = options.rules?.path() else "league-rules.json"
-  files = Storage.open(folder, rules_file, needs_rules_file: options.rules is not none)
-  var state = State { app: App.new(files.draft, files.league_rules), files }
+  league_rules = storage.read_league_rules(rules_file, needs_rules_file: options.rules is not none)
+  files = Storage.open(folder, rules_file, league_rules)
+  var state = State { app: App.new(files.draft, league_rules), files }
   state.app.saved_sheet = state.files.read_saved_sheet()
   ending = run_on_screen(edit state)
   state.write_changes() catch e {
-    if state.app.sheet.game == state.files.draft.game {
-      fail Failure { message: "can't write {e}" }
-    }
+    if state.files.holds(state.app.sheet.game) { fail Failure { message: "can't write {e}" } }
 
     Console.print(storage.draft_text(state.app.sheet.game))
     fail Failure { message: "can't write the draft, so it's printed above: {e}" }

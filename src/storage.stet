@@ -8,12 +8,13 @@ import ./sheet { Sheet }
 
 pub data Failure { message: Text }
 
-// `draft` and `league_rules` are what the files hold, or would if they weren't missing.
+// `draft` is what draft.json holds, or would if it weren't missing. A save can fail after it has
+// replaced the file, so that's in doubt from then until one succeeds.
 pub type Storage {
   folder: Path,
   rules_file: Path,
   pub readonly draft: Sheet,
-  pub readonly league_rules: Rules,
+  is_draft_in_doubt: Bool = false,
 }
 
 // Keeps other runs out of the game's folder, where they'd overwrite each other's entries.
@@ -30,22 +31,24 @@ pub fn lock(folder: Path) -> io.Lock {
   }
 }
 
-// A new game starts with the league's rules. After that it keeps its own copy of them.
-pub fn Storage.open(folder: Path, rules_file: Path, needs_rules_file: Bool) -> Storage {
-  league_rules = match read_if_there(rules_file) {
+pub fn read_league_rules(rules_file: Path, needs_rules_file: Bool) -> Rules {
+  match read_if_there(rules_file) {
     some(bytes) => json.decode_saved<Rules>(bytes) catch e {
       fail Failure { message: "the league's rules can't be read: {json_problem(e)}" }
     }
     none if needs_rules_file => fail Failure { message: "there's no such file of rules" }
     none => Rules {}
   }
+}
 
+// A new game starts with the league's rules. After that it keeps its own copy of them.
+pub fn Storage.open(folder: Path, rules_file: Path, league_rules: Rules) -> Storage {
   draft = match read_if_there(draft_file(folder)) {
     some(bytes) => read_draft(bytes)
     none => Sheet.blank(league_rules)
   }
 
-  Storage { folder, rules_file, draft, league_rules }
+  Storage { folder, rules_file, draft }
 }
 
 fn draft_file(folder: Path) -> Path { "{folder}/draft.json" }
@@ -76,16 +79,20 @@ fn read_draft(bytes: [u8]) -> Sheet {
 
 pub fn draft_text(game: Game) -> Text { json.pretty(json.encode(game)) + "\n" }
 
+// Whether this is the game that the folder would open with.
+pub fn Storage.holds(self, game: Game) -> Bool { not @is_draft_in_doubt and game == @draft.game }
+
 pub fn Storage.keep_draft(edit self, sheet: Sheet) {
-  if sheet.game == @draft.game { return }
+  if @holds(sheet.game) { return }
+  @is_draft_in_doubt = true
   io.save(draft_file(@folder), draft_text(sheet.game))
   @draft = sheet
+  @is_draft_in_doubt = false
 }
 
-pub fn Storage.keep_league_rules(edit self, rules: Rules) {
-  if rules == @league_rules { return }
+// Other games share this file, so there's no knowing what it holds by now.
+pub fn Storage.keep_league_rules(self, rules: Rules) {
   io.save(@rules_file, json.pretty(json.encode(rules)) + "\n")
-  @league_rules = rules
 }
 
 pub fn Storage.sheet_file(self) -> Path { "{@folder}/sheet.txt" }

@@ -91,5 +91,5 @@ fn rules_page(edit state: App) {
   })
 
   if ui.is_pressed(:enter, help: "edit") { state.open(:rules) }
-  if ui.is_pressed(:char('l'), help: "keep for the league") { state.league_rules = rules }
+  if ui.is_pressed(:char('l'), help: "keep for the league") { state.keep_rules_for_league() }
 }
