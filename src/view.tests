@@ -350,3 +350,34 @@ test "long team names don't push the score off the screen" {
   var scorer = Scorer(entered)
   expect scorer.press("").contains("Six Nations Rivermen 0, Akwesasne Thunder 1")
 }
+
+test "the list of events tells apart two teams whose names begin alike" {
+  var entered = game_with([goal("1 9:00", :home), goal("1 8:00", :visitors)])
+  entered.home.name = "Six Nations Rivermen"
+  entered.visitors.name = "Six Nations Slash"
+  var scorer = Scorer(entered)
+  screen = words_of(scorer.press(""))
+  expect screen.contains("P1 9:00 Home GOAL #9") and screen.contains("P1 8:00 Visitors GOAL #9")
+
+  scorer.session.resize((120, 24))
+  expect words_of(scorer.press("")).contains("P1 9:00 Six Nations Rivermen GOAL #9")
+}
+
+test "a time in a second overtime is listed whole" {
+  var scorer = Scorer(Game {
+    ..game_with([goal("5 14:35", :home)]),
+    rules: rules.Rules { overtime_seconds: 1200 },
+  })
+
+  expect words_of(scorer.press("")).contains("OT2 14:35 Hawks GOAL #9")
+}
+
+test "a very long team name doesn't hide the score, or whether its coach has signed" {
+  var entered = game_with([goal("1 9:00", :visitors)])
+  entered.home.name = "Kahnawà:ke Mohawks Senior B Lacrosse Club"
+  entered.visitors.name = "Onondaga Nation Redhawks Senior B Lacrosse"
+  var scorer = Scorer(entered)
+  screen = scorer.press("4hA. Hill\r")
+  expect screen.contains(": signed by A. Hill") and screen.contains(": not signed")
+  expect screen.lines()[0].trim().ends_with(" 1")
+}
