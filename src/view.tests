@@ -17,11 +17,15 @@ fn Scorer.new(take entered: Game) -> Scorer {
   Scorer { state: App.new(Sheet(entered), rules.Rules {}), session: ui.Session.new((80, 24)) }
 }
 
+fn Scorer.render(edit self) -> tui.Frame {
+  edit state = @state
+  @session.render((edit provider) => with ui.View = edit provider { show(edit state) })
+}
+
 // Types the keys, and returns the screen.
 fn Scorer.press(edit self, keys: Str) -> Text {
   @session.send_keys(keys, uses_alt: false)
-  edit state = @state
-  @session.render((edit provider) => with ui.View = edit provider { show(edit state) }).text()
+  @render().text()
 }
 
 fn Scorer.game(self) -> Game { @state.sheet.game }
@@ -380,4 +384,56 @@ test "a very long team name doesn't hide the score, or whether its coach has sig
   screen = scorer.press("4hA. Hill\r")
   expect screen.contains(": signed by A. Hill") and screen.contains(": not signed")
   expect screen.lines()[0].trim().ends_with(" 1")
+}
+
+// Names from these often begin alike.
+fn random_name(edit rng: random.Rng) -> Text {
+  words = ["Six Nations", "Kahnawà:ke", "Senior B", "A"]
+  List.filled_by(1 + rng.below(6), _ => words[rng.below(words.size)]).join(" ")
+}
+
+// Each team has the widest kinds of row, in a period that may be far into overtime.
+fn wide_game(edit rng: random.Rng) -> Game {
+  players = [20, 21, 22, 23, 24].map(number => Player { number, name: "Jo" })
+  var entered = Game {
+    rules: rules.Rules { period_seconds: 5999, overtime_seconds: 5999 },
+    home: game.Team { name: random_name(edit rng), players },
+    visitors: game.Team { name: random_name(edit rng), players },
+  }
+
+  period = 1 + rng.below(99)
+  for side in game.Side.all {
+    entered.goals.push(Goal { ..goal("{period} 50:0{Int(side)}", side, 20), assists: [21, 22] })
+    entered.penalties.push(penalty("{period} 40:00", side, 23, :game_misconduct))
+    for _ in 0..4 {
+      entered.penalties.push(penalty("{period} 30:00", side, 24, :major))
+    }
+  }
+
+  entered
+}
+
+test "on 80 columns, no figure is cut short and the teams can be told apart" (seed: u64) {
+  var rng = random.new(seed)
+  entered = wide_game(edit rng)
+  var scorer = Scorer(entered), team_cells = Map<Text, game.Side>()
+  for event in reverse scorer.state.sheet.events() {
+    side = match event {
+      :goal(index) => scorer.game().goals[index].side
+      :penalty(index) => scorer.game().penalties[index].side
+    }
+
+    // What's left of the selected row, without its time and its figures, is the team.
+    cells = wording.event_cells(scorer.state.sheet, event)
+    row = words_of(ui.highlighted_text(scorer.render()))
+    (_, some(rest)) = row.cut_text("{cells[0]} ") else panic("the time is cut")
+    (team, some(remark)) =
+      rest.cut_text(words_of("{cells[2]} {cells[3]}")) else panic("a figure is cut")
+    expect not remark.contains("…") and team_cells.get_or_insert(team, side) == side
+    _ = scorer.press("\x1b[A")
+  }
+
+  screen = scorer.press("4")
+  expect screen.lines()[0].contains(" 1, ") and screen.lines()[0].trim().ends_with(" 1")
+  expect screen.count(": not signed") == 2
 }
