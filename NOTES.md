@@ -29,6 +29,7 @@ SPEC.md doesn't give the league's rule book, so these are decisions for the owne
 - A goal has at most two assists, and credits nobody twice. Two goals can't share a second, and none can come before the period's clock has started.
 - Sweater numbers run from 0 to 99, and 00 is 0. A player who gets a new number keeps their events, and one who is named in an event can't be deleted.
 - A blank period means the latest one that has an event. Overtime isn't ended by a goal, since the scorer just stops.
+- The list of events says Home and Visitors where the window is too narrow to tell the teams' names apart.
 - The boxes on the Game page are as the clock starts again after the selected event's whole stoppage. Each lists at most seven penalties, those that begin first.
 - A release after the last period is shown in overtime while the game is tied, and otherwise as "end +1:30".
 - A change to the rules keeps each event's period number and clock reading as typed, and is refused if one no longer fits. A game keeps its own copy of the rules.

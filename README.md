@@ -5,10 +5,10 @@ A scorer's form for the terminal. Enter the rosters, and then each goal and pena
     tmp/main jan-7
 
 ```
-│P1 1:30  Hawks      Minor #4             P1 1:30 → P2 19:45  goal             │
-│P1 1:10  Hawks      Major #12            P1 1:10 → P2 16:10                   │
-│P1 0:45  Hawks      Minor #22            P2 19:45 → P2 17:45  queued          │
-│P2 19:45 Wolves     GOAL #9 (#3)         0-1  5 on 3 power play               │
+│P1 1:30    Hawks  Minor #4            P1 1:30 → P2 19:45  goal                │
+│P1 1:10    Hawks  Major #12           P1 1:10 → P2 16:10                      │
+│P1 0:45    Hawks  Minor #22           P2 19:45 → P2 17:45  queued             │
+│P2 19:45   Wolves GOAL #9 (#3)        0-1  5 on 3 power play                  │
 ```
 
 | Page | Keys |

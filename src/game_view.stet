@@ -1,4 +1,5 @@
 // The page that lists the game's events, and shows the box as it stood after the selected one.
+import unicode
 import extra/term_ui as ui
 import extra/tui { Style }
 import ./app { App }
@@ -9,12 +10,10 @@ import ./penalty_box { Term }
 import ./sheet { Event, Sheet }
 import ./wording
 
-const columns = [
-  ui.TableColumn { title: "Time", width: :fixed(8) },
-  ui.TableColumn { title: "Team", width: :weighted(2) },
-  ui.TableColumn { title: "Event", width: :weighted(4) },
-  ui.TableColumn { title: "Score and floor, or time served", width: :fixed(36) },
-]
+// These have room for "OT98 99:59", "GOAL #22 (#33, #44)" and "OT98 99:59 → OT98 94:59  cancelled".
+const time_width = 10
+const event_width = 19
+const outcome_width = 34
 
 pub fn show(edit state: App) {
   events = state.sheet.events()
@@ -23,16 +22,7 @@ pub fn show(edit state: App) {
       return ui.text("Nothing yet. Press g for a goal, or p for a penalty.")
     }
 
-    state.event_row = ui.table_list(
-      "events",
-      columns,
-      events.size,
-      state.event_row,
-      (row, column) => {
-        event = events[row]
-        ui.label(cell_text(state.sheet, event, column), style: row_style(state.sheet, event))
-      },
-    )
+    ui.with_size((width, _) => event_list(edit state, events, width))
   })
 
   if ui.is_pressed(:char('g'), help: "goal") { state.open(:goal(none)) }
@@ -42,6 +32,37 @@ pub fn show(edit state: App) {
     boxes(state.sheet, event)
     event_keys(edit state, event)
   }
+}
+
+fn event_list(edit state: App, events: [Event], width: Size) {
+  // The teams get the room that the other columns, the gaps and the scroll bar leave.
+  room = width - time_width - event_width - outcome_width - 4
+  teams = team_labels(state.sheet.game, max(room, "Visitors".size))
+  name_width = max(unicode.display_width(teams[0]), unicode.display_width(teams[1]))
+  columns = [
+    ui.TableColumn { title: "Time", width: :fixed(time_width) },
+    ui.TableColumn { title: "Team", width: :fixed(max(name_width, "Team".size)) },
+    ui.TableColumn { title: "Event", width: :fixed(event_width) },
+    ui.TableColumn { title: "Score and floor, or time served" },
+  ]
+
+  state.event_row = ui.table_list(
+    "events",
+    columns,
+    events.size,
+    state.event_row,
+    (row, column) => {
+      event = events[row]
+      ui.label(row_cells(state.sheet, event, teams)[column], style: row_style(state.sheet, event))
+    },
+  )
+}
+
+// Each side's name in this many columns, unless that's too few to tell them apart.
+fn team_labels(game: Game, width: Int) -> List<Text> {
+  starts = Side.all.map(side => unicode.truncate(game.team(side).name, width - 1, ""))
+  if starts[0] == starts[1] { return ["Home", "Visitors"] }
+  Side.all.map(side => unicode.truncate(game.team(side).name, width))
 }
 
 fn event_keys(edit state: App, event: Event) {
@@ -60,11 +81,11 @@ fn event_keys(edit state: App, event: Event) {
   if ui.is_pressed(:char('d'), help: "delete") { state.remove_event(event) }
 }
 
-fn cell_text(sheet: Sheet, event: Event, column: Size) -> Text {
-  text = wording.event_cells(sheet, event)[column]
-  if column + 1 < columns.size { return text }
-  :penalty(index) = event else return text
-  "{text}  {remark(sheet.timeline.terms[index])}"
+fn row_cells(sheet: Sheet, event: Event, teams: [Text]) -> List<Text> {
+  var cells = wording.event_cells(sheet, event)
+  cells[1] = teams[Int(sheet.side_of(event))]
+  if event is :penalty(index) { cells[3].add("  {remark(sheet.timeline.terms[index])}") }
+  cells
 }
 
 // Why a penalty didn't simply run from its call for its full time.

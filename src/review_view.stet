@@ -1,4 +1,5 @@
 // The page on which the coaches read the sheet and sign it.
+import unicode
 import extra/term_ui as ui
 import extra/tui { Style }
 import ./app { App }
@@ -19,7 +20,7 @@ pub fn show(edit state: App) {
       bold: true,
     })
   } else {
-    ui.row(() => for side in Side.all { signature(state, side) })
+    for side in Side.all { signature(state, side) }
     if state.saved_sheet is none {
       ui.text("↑ ↓ to read it all. It's saved once both have signed.")
     } else {
@@ -35,10 +36,11 @@ pub fn show(edit state: App) {
 }
 
 fn signature(state: App, side: Side) {
-  team = state.sheet.game.team(side).name
-  match state.review.signer(side, state.sheet) {
-    some(coach) =>
-      ui.label("{team}: signed by {coach}", style: Style { color: :green }, width: :fill)
-    none => ui.label("{team}: not signed", style: Style { color: :yellow }, width: :fill)
-  }
+  ui.with_size(height: :fixed(1), (width, _) => {
+    team = unicode.truncate(state.sheet.game.team(side).name, width / 2)
+    match state.review.signer(side, state.sheet) {
+      some(coach) => ui.label("{team}: signed by {coach}", style: Style { color: :green })
+      none => ui.label("{team}: not signed", style: Style { color: :yellow })
+    }
+  })
 }

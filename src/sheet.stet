@@ -104,6 +104,13 @@ pub fn Sheet.time_of(self, event: Event) -> ClockTime {
   }
 }
 
+pub fn Sheet.side_of(self, event: Event) -> Side {
+  match event {
+    :goal(index) => @game.goals[index].side
+    :penalty(index) => @game.penalties[index].side
+  }
+}
+
 // Every event, in the order that it happened. A goal comes before a penalty at the same second.
 pub fn Sheet.events(self) -> List<Event> {
   goals = List.filled_by(@game.goals.size, index => Event.goal(index))

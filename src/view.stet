@@ -40,7 +40,11 @@ pub fn show(edit state: App) {
 }
 
 fn header(edit state: App) {
-  ui.label(wording.score_line(state.sheet.game), style: Style { bold: true }, align: :center)
+  ui.with_size(height: :fixed(1), (width, _) => {
+    score = wording.score_line(state.sheet.game, name_width: width / 2 - " 100,".size)
+    ui.label(score, style: Style { bold: true }, align: :center)
+  })
+
   ui.row(
     () => for page in Page.all {
       ui.label(" {page.key} {page.title} ", style: Style { reverse: page == state.page })

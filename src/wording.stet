@@ -1,4 +1,5 @@
 // The words that the screen and the saved sheet share.
+import unicode
 import ./clock { minutes_text }
 import ./game { Game, Number, Penalty, Side }
 import ./penalty_box { Term }
@@ -6,8 +7,14 @@ import ./rules { GoalsToEnd, Rules }
 import ./sheet { Event, Sheet }
 import ./totals { running_score }
 
-pub fn score_line(game: Game) -> Text {
-  "{game.home.name} {game.score(:home)}, {game.visitors.name} {game.score(:visitors)}"
+// A name that's wider than `name_width` is cut short.
+pub fn score_line(game: Game, name_width: Int? = none) -> Text {
+  Side.all
+    .map(side => {
+      name = game.team(side).name
+      "{name_width.map(width => unicode.truncate(name, width)) else name} {game.score(side)}"
+    })
+    .join(", ")
 }
 
 pub fn team_title(game: Game, side: Side) -> Text { "{game.team(side).name} ({side.name})" }
