@@ -307,3 +307,14 @@ test "whatever fails, a clean exit means that the files are as the scorer left t
     }
   })
 }
+
+test "it names a draft only if there is one" with scenarios {
+  on_machine(() => {
+    keys = each("", add_players)
+    program = open("game")
+    program.type_text(keys)
+    quit(program)
+    expect program.terminal_output().contains("Its draft is in game.")
+      == (read_file("game/draft.json") is not none)
+  })
+}
