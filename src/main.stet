@@ -106,12 +106,14 @@ fn run(options: Options) -> ui.Ending {
     fail Failure { message: "can't write the draft, so it's printed above: {e}" }
   }
 
-  if state.app.saved_copy() is none {
+  if state.app.saved_copy() is not none {
+    Console.print("The signed sheet is in {state.files.sheet_file().display()}.")
+  } else if state.files.has_draft() {
     Console.print(
       "This sheet isn't saved until both coaches sign it. Its draft is in {folder.display()}."
     )
   } else {
-    Console.print("The signed sheet is in {state.files.sheet_file().display()}.")
+    Console.print("Nothing was entered, so there's no draft.")
   }
 
   ending

@@ -8,13 +8,15 @@ import ./sheet { Sheet }
 
 pub data Failure { message: Text }
 
-// `draft` is what draft.json holds, or would if it weren't missing. A save can fail after it has
-// replaced the file, so that's in doubt from then until one succeeds.
+// A save can fail after it has replaced the file, which is then in doubt until another succeeds.
+type FileState = missing | written | in_doubt
+
+// `draft` is what draft.json holds, or would if it weren't missing.
 pub type Storage {
   folder: Path,
   rules_file: Path,
   pub readonly draft: Sheet,
-  is_draft_in_doubt: Bool = false,
+  draft_state: FileState,
 }
 
 // Keeps other runs out of the game's folder, where they'd overwrite each other's entries.
@@ -43,12 +45,12 @@ pub fn read_league_rules(rules_file: Path, needs_rules_file: Bool) -> Rules {
 
 // A new game starts with the league's rules. After that it keeps its own copy of them.
 pub fn Storage.open(folder: Path, rules_file: Path, league_rules: Rules) -> Storage {
-  draft = match read_if_there(draft_file(folder)) {
-    some(bytes) => read_draft(bytes)
-    none => Sheet.blank(league_rules)
+  (draft, draft_state) = match read_if_there(draft_file(folder)) {
+    some(bytes) => (read_draft(bytes), FileState.written)
+    none => (Sheet.blank(league_rules), FileState.missing)
   }
 
-  Storage { folder, rules_file, draft }
+  Storage { folder, rules_file, draft, draft_state }
 }
 
 fn draft_file(folder: Path) -> Path { "{folder}/draft.json" }
@@ -80,14 +82,18 @@ fn read_draft(bytes: [u8]) -> Sheet {
 pub fn draft_text(game: Game) -> Text { json.pretty(json.encode(game)) + "\n" }
 
 // Whether this is the game that the folder would open with.
-pub fn Storage.holds(self, game: Game) -> Bool { not @is_draft_in_doubt and game == @draft.game }
+pub fn Storage.holds(self, game: Game) -> Bool {
+  @draft_state is not :in_doubt and game == @draft.game
+}
+
+pub fn Storage.has_draft(self) -> Bool { @draft_state is :written }
 
 pub fn Storage.keep_draft(edit self, sheet: Sheet) {
   if @holds(sheet.game) { return }
-  @is_draft_in_doubt = true
+  @draft_state = :in_doubt
   io.save(draft_file(@folder), draft_text(sheet.game))
   @draft = sheet
-  @is_draft_in_doubt = false
+  @draft_state = :written
 }
 
 // Other games share this file, so there's no knowing what it holds by now.
