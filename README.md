@@ -38,7 +38,7 @@ These hold for any rules and any events.
 - A penalty ends early exactly when as many goals have counted against it as the rules ask, and at the last of them. So one goal ends at most one penalty.
 
 **The sheet**
-- A game is accepted exactly when its entries are possible, nobody is credited from the box, and each penalty has a player who may serve it. No entry is lost or altered.
+- A game is accepted exactly when its entries are possible, nobody is credited from the box, and each penalty has a player who may serve it. No entry is lost or altered, and the list of events that's shown has each of them once.
 - So no sheet credits a goal or an assist to a player between the call and the release of a penalty that they serve, or after their game misconduct. This and who may serve are checked on every change, and on every draft that's read. What's proved is that the checks are right, and that no sheet skips them.
 - The same events give the same sheet in any order of entry, so long as a team's penalties of one kind at one stoppage keep theirs. Release times are always those of the entries as they now stand.
 - A team's score is the number of goals that were entered for it. The running score goes up by one with each and ends there, and the score by period and the players' goals add up to it.
@@ -53,7 +53,7 @@ The proofs stop at the figures. They don't cover reading what's typed, or puttin
 
 ## What's only tested
 - Which of a team's penalties cancel when it has more, and which of several queued ones begins first. These, and the rest of the replay, are compared with a separate second-by-second timekeeper on 1,500 random games.
-- The text of the saved sheet and the screens. On random games, the boxes, the goals' labels, the scores, the time carried over and the players' totals are compared as they're shown with the timekeeper's or with a tally. The rest has examples.
+- The text of the saved sheet and the screens. On random games, the boxes, the starts and releases, the goals' labels, the scores, the time carried over and the players' totals are compared as they're shown with the timekeeper's or with a tally. The rest has examples.
 - The forms, undo, that undoing a change brings the signatures back, and that a signed sheet does get saved.
 - The files, including which file each thing is written to, with a full disk and power cuts.
 

@@ -267,6 +267,50 @@ test "the time carried over that the coaches sign is what the stopwatches show" 
   expect running > 300 and waiting > 100
 }
 
+fn as_shown(time: ClockTime) -> Text {
+  "{period_names[time.period - 1]} {as_minutes(time.reading)}"
+}
+
+// What the sheet should call a second of play, or none if it's in a second overtime.
+fn shown_at(entered: Game, second: Int) -> Text? {
+  seconds = scoreboard(entered.rules)
+  home = entered.goals.count(goal => goal.side is :home)
+  last = periods_of(entered) + Int(2 * home == entered.goals.size)
+  end = seconds.find_last_where(shown => shown[0].period <= last) else panic("there's a period")
+  if second <= end { return as_shown(seconds[second][0]) }
+  if last > period_names.size { none } else { "end +{as_minutes(second - end)}" }
+}
+
+test "the starts and releases that the coaches sign are the timekeeper's" {
+  var queued = 0, after_the_end = 0
+  for seed in 0..300 {
+    var rng = random.new(u64(seed))
+    entered = random_game(edit rng)
+    watches = timekeeper_of(entered).watches
+    rows = section_of(report(Sheet(entered)), "PENALTIES, with the start and the release")
+    expect rows.size == max(2 * watches.size, 1)
+    for index, watch in watches {
+      (penalty, some(start), some(end)) =
+        (watch.penalty, watch.start, watch.end) else panic("every watch has stopped")
+      who = penalty.offender.map(number => "#{number}") else "bench"
+      call = "{as_shown(penalty.at)} {entered.team(penalty.side).name} {penalty.kind.title} {who}"
+      if penalty.kind is :game_misconduct {
+        expect rows[2 * index] == "{call} ejected"
+        continue
+      }
+
+      has_waited = not (scoreboard(entered.rules).get(start)?.has(penalty.at) else false)
+      from = if has_waited { shown_at(entered, start) else continue } else { as_shown(penalty.at) }
+      to = shown_at(entered, end) else continue
+      expect rows[2 * index] == "{call} {from} → {to}"
+      if has_waited { queued += 1 }
+      if to.starts_with("end") { after_the_end += 1 }
+    }
+  }
+
+  expect queued > 200 and after_the_end > 100
+}
+
 test "the scores that the coaches sign are those of a tally" (seed: u64) {
   var rng = random.new(seed)
   entered = random_game(edit rng)

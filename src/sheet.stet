@@ -113,6 +113,11 @@ pub fn Sheet.side_of(self, event: Event) -> Side {
 
 // Every event, in the order that it happened. A goal comes before a penalty at the same second.
 pub fn Sheet.events(self) -> List<Event> {
+  // The screen and sheet.txt list these, so none may be missing or there twice.
+  claim result.size == @game.goals.size + @game.penalties.size
+  claim every index in 0..@game.goals.size { result.has(:goal(index)) }
+  claim every index in 0..@game.penalties.size { result.has(:penalty(index)) }
+
   goals = List.filled_by(@game.goals.size, index => Event.goal(index))
   penalties = List.filled_by(@game.penalties.size, index => Event.penalty(index))
   (goals + penalties).sorted_by(event => @second_of(event))
