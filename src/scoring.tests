@@ -368,3 +368,43 @@ test "each player's totals are those of a tally" (seed: u64) {
 
   expect section_of(report(Sheet(entered)), heading)[1..] == rows
 }
+
+test "a new number changes nothing on the sheet but that player's number" (seed: u64) {
+  var rng = random.new(seed)
+  entered = random_game(edit rng)
+  side = random_side(edit rng)
+  number = rng.below(squad)
+  var changed = copy entered
+  changed.replace_player(side, number, game.Player { number: 77, name: "Player{number}" })
+  before = report(Sheet(entered))
+  after = report(Sheet(changed))
+  for heading in [
+    "GOALS, with the score and the runners on the floor",
+    "PENALTIES, with the start and the release",
+    "TIME CARRIED OVER",
+  ] {
+    expect section_of(after, heading).map(line => line.replace("#77", "#{number}"))
+      == section_of(before, heading)
+  }
+}
+
+test "a penalty gives up its place in the queue only while its player owes an earlier one" {
+  var passed = 0
+  for seed in 0..300 {
+    var rng = random.new(u64(seed))
+    terms = Sheet(random_game(edit rng)).timeline.terms
+    for side in Side.all {
+      queue = terms.filter(term => term.penalty.side == side and term.shortens_team())
+      for index, term in queue {
+        for later in queue[index + 1..].filter(other => other.start < term.start) {
+          passed += 1
+          expect queue[..index].any(
+            own => own.penalty.served_by == term.penalty.served_by and own.end >= later.start
+          )
+        }
+      }
+    }
+  }
+
+  expect passed > 20
+}
