@@ -7,6 +7,14 @@ SPEC.md doesn't give the league's rule book, so these are decisions for the owne
 - **Which penalty does a goal count against?** A minor before a major, and of two alike, the one that began first. It counts against no other, so a goal that ends a minor isn't one of the two that end a major.
 - **Which penalties cancel, if one team has more?** Those entered first. Only a minor cancels a minor, and only a major a major.
 - **Does a player wait for a whistle?** Some leagues hold a player in the box until the next stoppage, after a cancelled penalty or while another is queued. Stoppages aren't recorded, so the release time is when the penalty runs out.
+- **Must a teammate be named to serve an ejected player's major?** Only if it's called after the ejection. With a major and a game misconduct together, "Served by" may be left blank, and then nothing stops the teammate who really sat from being credited with a goal. The alternative is to refuse until one is named.
+- **Is the bench one offender?** Yes: a player who's in the box for one bench minor may be given another, which waits, so the team is one short and not two. The alternative is to ask for another player.
+- **May a player who's sitting out serve a minor or major that's cancelled?** Yes, afterward. But penalties are entered one at a time, so if both players of a pair are sitting out, the first needs a teammate's number until the second is in. The alternative is always to ask for a teammate.
+- **Can a goal end a queued minor at the second when it begins?** Yes, with no time served, as when a goal comes exactly 2:00 into a double minor. The alternative is that such a goal frees nobody.
+- **Is a penalty shot like any other goal?** It may have assists, and it can't share a second with another goal or come before the period's clock has started, though it's taken with the clock stopped.
+- **Was an overtime played, if it has no goal or penalty?** The sheet can't tell. It has no column for it and no time carried into it, though a tied game's late release is shown in OT. The alternative is for the scorer to say when the game ended.
+- **Should overtime stay overtime if the number of periods changes?** It doesn't: with four periods in place of three, OT becomes P4, and with two, P3 becomes OT. The alternative is to refuse that change.
+- **Can a team have both a #0 and a #00?** No, they're one number.
 
 ## Rules that must always hold
 1. A player who is serving a penalty is never credited with a goal or an assist.
@@ -27,10 +35,10 @@ SPEC.md doesn't give the league's rule book, so these are decisions for the owne
 - A player whose penalty is still queued counts as serving it. An offender whose penalty a teammate serves may be credited, and the teammate may not.
 - A teammate has to serve a later penalty for a player who was ejected, and a minor or major for one who is sitting out a misconduct or a cancelled penalty. A player who's already in the box can't stand in for another offender's minor or major. Those two don't apply to a minor or major that's itself cancelled, since it costs no runner.
 - A goal has at most two assists, and credits nobody twice. Two goals can't share a second, and none can come before the period's clock has started.
-- Sweater numbers run from 0 to 99, and 00 is 0. A player who gets a new number keeps their events, and one who is named in an event can't be deleted.
+- Sweater numbers run from 0 to 99. A player who gets a new number keeps their events, and one who is named in an event can't be deleted.
 - A blank period means the latest one that has an event. Overtime isn't ended by a goal, since the scorer just stops.
 - The list of events says Home and Visitors where the window is too narrow to tell the teams' names apart.
-- The boxes on the Game page are as the clock starts again after the selected event's whole stoppage. Each lists at most seven penalties, those that begin first.
+- The boxes on the Game page are as the clock starts again after the selected event's whole stoppage. Each lists at most seven penalties, those that begin first, even if they're misconducts and a minor is left out.
 - A release after the last period is shown in overtime while the game is tied, and otherwise as "end +1:30".
 - A change to the rules keeps each event's period number and clock reading as typed, and is refused if one no longer fits. A game keeps its own copy of the rules from its first change, when its draft begins. After that, `--rules` doesn't change them.
 - Any change takes both signatures off, and so does quitting before the second. They come back if the change is undone or typed back, since the game is again the one that was signed. Only each coach's latest signature is kept.

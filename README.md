@@ -54,8 +54,8 @@ The proofs stop at the figures. They don't cover reading what's typed, or puttin
 ## What's only tested
 - Which of a team's penalties cancel when it has more, and which of several queued ones begins first. These, and the rest of the replay, are compared with a separate second-by-second timekeeper on 1,500 random games.
 - The text of the saved sheet and the screens. On random games, the boxes, the starts and releases, the goals' labels, the scores, the time carried over and the players' totals are compared as they're shown with the timekeeper's or with a tally. The rest has examples.
-- The forms, undo, that undoing a change brings the signatures back, and that a signed sheet does get saved.
-- The files, including which file each thing is written to, with a full disk and power cuts.
+- The forms, a change of number, undo, that undoing a change brings the signatures back, and that a signed sheet does get saved.
+- The files, including which file each thing is written to, with a full disk, power cuts and writes that fail after the file was replaced.
 
 Random games are also entered an event at a time, out of order and with impossible events among them. The timekeeper says which have to be refused.
 

@@ -71,3 +71,9 @@ test "the report of a game that went to overtime" {
 }
 
 expect report(Sheet(Game {})).count("\nNone\n") == 3
+
+test "an overtime that has no event isn't among the periods, though a release may be in it" {
+  text = report(Sheet(game_with([], [penalty("3 0:30", :home, 1)])))
+  expect text.contains("P3 0:30 → OT 8:30") and text.contains("P3  Total")
+  expect text.contains("TIME CARRIED OVER\nNone")
+}

@@ -128,3 +128,39 @@ test "matching penalties give the same sheet, whichever team's was forgotten" {
   visitor = penalty("1 9:00", :visitors, 2)
   expect Sheet(game_with([], [visitor, home])) == Sheet(game_with([], [home, visitor]))
 }
+
+// The rest are what's done today in the cases that NOTES.md asks the owner about.
+
+test "a player who is ejected may still serve what was called by then" {
+  ejection = penalty("1 15:00", :home, 4, :game_misconduct)
+  major = penalty(each("1 15:00", "1 16:00"), :home, 4, :major)
+  expect verdict(game_with([], [major, ejection])) == "ok"
+}
+
+test "two bench minors run one after the other if one player serves both" {
+  first = Penalty { ..penalty("1 15:00", :home, 2), offender: none }
+  (server, defenders) = each((2, 4), (3, 3))
+  second = Penalty { ..penalty("1 14:00", :home, server), offender: none }
+  made = Sheet(game_with([goal("1 13:30", :visitors)], [first, second]))
+  expect made.timeline.situations[0].defenders == defenders
+}
+
+test "two players who are sitting out can take matching minors, though neither could alone" {
+  misconducts = Side.all.map(side => penalty("1 15:00", side, 4, :misconduct))
+  minors = Side.all.map(side => penalty("1 14:00", side, 4))
+  expect verdict(game_with([], misconducts + minors)) == "ok"
+  expect verdict(game_with([], misconducts + [minors[each(0, 1)]])) != "ok"
+}
+
+test "a penalty shot needs a second of its own, and may have assists" {
+  shot = Goal { ..goal("1 9:00", :home), assists: [1], is_penalty_shot: true }
+  expect verdict(game_with([shot])) == "ok"
+  expect verdict(game_with([goal("1 9:00", :visitors), shot]))
+    == "There's already a goal at P1 9:00."
+}
+
+test "a goal at the second when a queued minor begins ends it" {
+  minor = penalty("1 15:00", :home, 4)
+  second = Sheet(game_with([goal("1 13:00", :visitors)], [minor, minor])).timeline.terms[1]
+  expect second.start == second.end and second.ended_by == 0
+}
