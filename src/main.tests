@@ -308,6 +308,23 @@ test "whatever fails, a clean exit means that the files are as the scorer left t
   })
 }
 
+test "a change that's undone after a panic in its write doesn't come back" with scenarios {
+  on_machine(() => {
+    program = open("game")
+    press(program, add_players, "Ike")
+    wait(1s)
+    simulate(replay: "task_panic(Disk.sync_yielding, 2)", () => {
+      program.type_text(add_goal)
+      wait(300ms)
+      program.type_text("u")
+      wait(1s)
+    })
+
+    quit(program)
+    expect read_file("game/draft.json") is some(draft) and not draft.contains("scorer")
+  })
+}
+
 test "it names a draft only if there is one" with scenarios {
   on_machine(() => {
     keys = each("", add_players)
