@@ -42,6 +42,6 @@ SPEC.md doesn't give the league's rule book, so these are decisions for the owne
 - A release after the last period is shown in overtime while the game is tied, and otherwise as "end +1:30".
 - A change to the rules keeps each event's period number and clock reading as typed, and is refused if one no longer fits. A game keeps its own copy of the rules from its first change, when its draft begins. After that, `--rules` doesn't change them.
 - Any change takes both signatures off, and so does quitting before the second. They come back if the change is undone or typed back, since the game is again the one that was signed. Only each coach's latest signature is kept.
-- A saved sheet.txt stays as it is until both coaches sign again. If replacing it fails, it isn't called saved until a write succeeds or the game is opened again.
+- A saved sheet.txt stays as it is until both coaches sign again. From then on, it isn't called saved until a write succeeds or the game is opened again.
 - `l` always writes the league's rules, so the last window to press it wins. The Rules page compares a game's rules with the league's as this window last read or wrote them.
 - Undo goes back to when the program was started. Only one window can have a game open.

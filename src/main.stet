@@ -41,6 +41,13 @@ fn State.has_changes(self) -> Bool {
   not @files.holds(@app.sheet.game) or @app.has_rules_to_save or @app.sheet_to_save() is not none
 }
 
+// A save can fail or panic after it has replaced its file. A panic also undoes what its event did
+// to the state, so this is done at the change itself, and not with the save.
+fn State.doubt_changed_files(edit self) {
+  @files.doubt_draft_unless(@app.sheet.game)
+  if @app.sheet_to_save() is not none { @app.saved_sheet = none }
+}
+
 fn State.write_changes(edit self) {
   // **Signed as it stands.** What's saved is the sheet on the screen, and both coaches have signed
   // it.
@@ -51,11 +58,7 @@ fn State.write_changes(edit self) {
   }
 
   @files.keep_draft(@app.sheet)
-  if @app.sheet_to_save() is some(signed) {
-    @app.saved_sheet = none  // Even a save that fails may replace it.
-    @app.saved_sheet = @files.save_sheet(signed)
-  }
-
+  if @app.sheet_to_save() is some(signed) { @app.saved_sheet = @files.save_sheet(signed) }
   if @app.has_rules_to_save {
     @files.keep_league_rules(@app.league_rules)
     @app.has_rules_to_save = false
@@ -65,6 +68,7 @@ fn State.write_changes(edit self) {
 // The game won't wait for a full disk, so scoring goes on after a failure, and the write is tried
 // again.
 fn autosave(edit state: State) {
+  state.doubt_changed_files()
   is_pending = state.has_changes() or state.app.disk_problem is not none
   if is_pending and ui.every("save", save_interval) {
     state.app.disk_problem = none

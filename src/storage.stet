@@ -8,7 +8,6 @@ import ./sheet { Sheet }
 
 pub data Failure { message: Text }
 
-// A save can fail after it has replaced the file, which is then in doubt until another succeeds.
 type FileState = missing | written | in_doubt
 
 // `draft` is what draft.json holds, or would if it weren't missing.
@@ -88,9 +87,13 @@ pub fn Storage.holds(self, game: Game) -> Bool {
 
 pub fn Storage.has_draft(self) -> Bool { @draft_state is :written }
 
+// Once the draft is due to be replaced, it's in doubt until a save succeeds.
+pub fn Storage.doubt_draft_unless(edit self, game: Game) {
+  if not @holds(game) { @draft_state = :in_doubt }
+}
+
 pub fn Storage.keep_draft(edit self, sheet: Sheet) {
   if @holds(sheet.game) { return }
-  @draft_state = :in_doubt
   io.save(draft_file(@folder), draft_text(sheet.game))
   @draft = sheet
   @draft_state = :written
