@@ -335,3 +335,19 @@ test "it names a draft only if there is one" with scenarios {
       == (read_file("game/draft.json") is not none)
   })
 }
+
+test "no sheet is saved while a penalty needs a server, even after reopening" with scenarios {
+  on_machine(() => {
+    for entries in ["a4\rDean\r7\rGus\r{escape}2p\r1500\rh\r4\rj{done}ah\r4\rg{done}", ""] {
+      program = open("game")
+      press(program, entries, "P1 15:00 → P1 10:00  needs a server")
+      press(program, "4{each("h", "v")}", "The Home major at P1 15:00 needs a server")
+      quit(program)
+      expect read_file("game/sheet.txt") is none
+    }
+
+    program = open("game")
+    press(program, "\x1b[A\r\r\r\r\r\r\r7\r4hA. Hill\rvB. Jacobs\r", "saved as sheet.txt")
+    quit(program)
+  })
+}

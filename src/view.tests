@@ -437,3 +437,101 @@ test "on 80 columns, no figure is cut short and the teams can be told apart" (se
   expect screen.lines()[0].contains(" 1, ") and screen.lines()[0].trim().ends_with(" 1")
   expect screen.count(": not signed") == 2
 }
+
+const up = "\x1b[A"
+
+fn rows_that_need_a_server(screen: Str) -> List<Text> {
+  rows = screen.lines().filter(line => line.starts_with("│") and line.contains("needs a server"))
+  rows.map(row => words_of(row.cut_text("needs a server").0.replace("│", "")))
+}
+
+// The Game and Review pages mark just these rows.
+fn Scorer.expect_marks(edit self, rows: [Text]) {
+  @session.resize((80, 50))
+  for page in ["4", "2"] { expect rows_that_need_a_server(@press(page)) == rows }
+  @session.resize((80, 24))
+}
+
+fn Scorer.expect_signatures(edit self) {
+  _ = @press("4hA. Hill\rvB. Jacobs\r2")
+  expect @state.sheet_to_save() is not none
+}
+
+// The keys that name a server for the selected penalty.
+fn served_by(number: Int) -> Text { "\r{down.repeat(6)}{clear}{number}{done}" }
+
+const ejected_major = "P1 15:00 Hawks Major #4 P1 15:00 → P1 10:00"
+
+// The major is selected.
+fn with_ejected_server() -> Scorer {
+  var scorer = Scorer(
+    game_with(
+      [],
+      [penalty("1 15:00", :home, 4, :major), penalty("1 15:00", :home, 4, :game_misconduct)],
+    )
+  )
+  _ = scorer.press(up)
+  scorer
+}
+
+test "an ejected player's major needs a server, and nobody signs until it has one" {
+  var scorer = Scorer(game_with())
+  for kind in each(["j", "g"], ["g", "j"]) { _ = scorer.press("2p\r1500\rh\r4\r{kind}{done}") }
+  scorer.expect_marks([ejected_major])
+  for key in ["h", "v"] {
+    expect scorer.press("4{key}").contains("The Hawks major at P1 15:00 needs a server")
+    expect scorer.state.dialog is none
+  }
+
+  expect scorer.press("2{up}").contains(`Edit it and fill in "Served by"`)
+  expect not scorer.press(served_by(7)).contains("Served by")
+  scorer.expect_marks([])
+  expect scorer.press("g\r1400\rh\r7{done}").contains("Hawks #7 can't be credited")
+  _ = scorer.press(escape)
+  scorer.expect_signatures()
+}
+
+test "a teammate who was credited meanwhile can't be named as the server" {
+  var scorer = with_ejected_server()
+  expect scorer.press("g\r1400\rh\r7{done}").contains("4 on 5 short-handed")
+  expect scorer.press("{up}{up}{served_by(7)}")
+    .contains("Hawks #7 can't be credited with the goal at P1 14:00")
+  _ = scorer.press("{escape}{served_by(8)}")
+  scorer.expect_marks([])
+  _ = scorer.press("u")
+  scorer.expect_marks([ejected_major])
+}
+
+test "an ejected player's major needs no server while it's cancelled" {
+  var scorer = with_ejected_server()
+  expect scorer.press("av\r9\rj{done}").count("cancelled") == 2
+  scorer.expect_marks([])
+  scorer.expect_signatures()
+  _ = scorer.press("d")
+  scorer.expect_marks([ejected_major])
+  expect scorer.state.sheet_to_save() is none
+}
+
+test "a later ejection counts only if it comes before the release" {
+  minor = penalty("1 15:00", :home, 4)
+  var scorer = Scorer(game_with([], [minor, penalty("1 14:00", :home, 4, :game_misconduct)]))
+  scorer.expect_marks(["P1 15:00 Hawks Minor #4 P1 15:00 → P1 13:00"])
+  expect scorer.press("g\r1400\rv\r9{done}").contains("Ends the minor served by #4 Dean")
+  scorer.expect_marks([])
+
+  scorer = Scorer(game_with([], [minor, penalty("1 13:00", :home, 4, :game_misconduct)]))
+  scorer.expect_marks([])
+}
+
+test "nobody sits for a player who's ejected at the last buzzer, unless there's overtime" {
+  var scorer = Scorer(
+    game_with(
+      [],
+      [penalty("3 0:00", :home, 4, :major), penalty("3 0:00", :home, 4, :game_misconduct)],
+    )
+  )
+  scorer.expect_marks([])
+  scorer.expect_signatures()
+  expect scorer.press("gOT\r900\rv\r9{done}").contains("5 on 4")
+  scorer.expect_marks(["P3 0:00 Hawks Major #4 P3 0:00 → OT 5:00"])
+}
