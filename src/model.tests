@@ -15,6 +15,7 @@ pub data Stopwatch {
   start: Int? = none,
   end: Int? = none,
   ended_by: Size? = none,
+  needs_server: Bool = false,
 }
 
 fn Stopwatch.is_running(self) -> Bool { @start is not none and @end is none }
@@ -153,6 +154,17 @@ fn Timekeeper.score(edit self, goal: Goal) {
   if watch.goals_left == 0 { (watch.end, watch.ended_by) = (@now, @floors.size - 1) }
 }
 
+// Looks along the box as the clock starts again, for a player who has gone to the dressing room.
+fn Timekeeper.look_for_ejected(edit self) {
+  ejections = @watches.filter(w => w.is_called and w.penalty.kind is :game_misconduct)
+  for edit watch in @watches {
+    is_gone = ejections.any(
+      w => watch.is_owed_by(w.penalty.side) and w.penalty.offender == some(watch.penalty.served_by)
+    )
+    if is_gone and watch.costs_runner() { watch.needs_server = true }
+  }
+}
+
 fn Timekeeper.tick(edit self) {
   @start_watches()
   @restarts.push(Restart { runners: [@runners(:home), @runners(:visitors)], watches: @watches })
@@ -189,6 +201,11 @@ pub fn keep_time(rules: Rules, goals: [Goal], penalties: [Penalty]) -> Timekeepe
     :game_misconduct => Stopwatch { penalty, left: 0, goals_left: 0 }
   })
 
+  times = goals.map(goal => goal.at) + penalties.map(penalty => penalty.at)
+  has_overtime = times.any(time => time.period > rules.periods)
+  seconds_played = rules.periods * rules.period_seconds
+    + if has_overtime { rules.overtime_seconds } else { 0 }
+
   var keeper = Timekeeper { rules, watches }
   for shown in scoreboard(rules) {
     for goal in goals {
@@ -203,6 +220,7 @@ pub fn keep_time(rules: Rules, goals: [Goal], penalties: [Penalty]) -> Timekeepe
     keeper.call(called)
     keeper.start_watches()
     for index in called { keeper.check_server(index) }
+    if keeper.now < seconds_played { keeper.look_for_ejected() }
     keeper.tick()
   }
 

@@ -1,7 +1,8 @@
 // The coaches' signatures, and the signed sheet that's all that can be saved.
 import ./game { Game, Line, Side }
+import ./penalty_box { Term, costs_runner, during, have_same_server, is_owed_at }
 import ./report { report }
-import ./sheet { Sheet }
+import ./sheet { Sheet, final_second }
 
 // A signature holds the game that its coach saw, so it's no good for any other.
 type Signature { coach: Line, game: Game }
@@ -39,6 +40,22 @@ pub fn Review.signer(self, side: Side, sheet: Sheet) -> Line? {
 pub type SignedSheet { pub readonly sheet: Sheet, home: Signature, visitors: Signature }
   // Both coaches signed exactly this game.
   claim @home.game == @sheet.game and @visitors.game == @sheet.game
+
+  // **Somebody really sat.** While the game is on, no runner's penalty is left to an ejected
+  // player.
+  claim every second in 0..final_second(@sheet.game) {
+    every term in @sheet.timeline.terms {
+      every other in @sheet.timeline.terms { not is_owed_from_dressing_room(term, other, second) }
+    }
+  }
+
+spec fn is_owed_from_dressing_room(term: Term, other: Term, second: Int) -> Bool {
+  costs_runner(term)
+    and is_owed_at(term, during(second))
+    and have_same_server(term, other)
+    and other.penalty.kind is :game_misconduct
+    and other.called <= second
+}
 
 pub fn Review.signed(self, sheet: Sheet) -> SignedSheet? {
   claim (result is not none)

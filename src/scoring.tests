@@ -287,8 +287,10 @@ test "the starts and releases that the coaches sign are the timekeeper's" {
     var rng = random.new(u64(seed))
     entered = random_game(edit rng)
     watches = timekeeper_of(entered).watches
-    rows = section_of(report(Sheet(entered)), "PENALTIES, with the start and the release")
+    lines = section_of(report(Sheet(entered)), "PENALTIES, with the start and the release")
+    rows = lines.filter(line => not line.contains(`fill in "Served by"`))
     expect rows.size == max(2 * watches.size, 1)
+    expect lines.size - rows.size == watches.count(watch => watch.needs_server)
     for index, watch in watches {
       (penalty, some(start), some(end)) =
         (watch.penalty, watch.start, watch.end) else panic("every watch has stopped")
@@ -302,7 +304,8 @@ test "the starts and releases that the coaches sign are the timekeeper's" {
       has_waited = not (scoreboard(entered.rules).get(start)?.has(penalty.at) else false)
       from = if has_waited { shown_at(entered, start) else continue } else { as_shown(penalty.at) }
       to = shown_at(entered, end) else continue
-      expect rows[2 * index] == "{call} {from} → {to}"
+      mark = if watch.needs_server { " needs a server" } else { "" }
+      expect rows[2 * index] == "{call} {from} → {to}{mark}"
       if has_waited { queued += 1 }
       if to.starts_with("end") { after_the_end += 1 }
     }

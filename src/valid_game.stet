@@ -71,6 +71,11 @@ spec fn respects_the_box(game: Game, terms: [Term]) -> Bool {
     }
 }
 
+// The very end of the last period that has been played.
+pub spec fn final_second(game: Game) -> Int {
+  clock.period_end(game.rules, max(game.rules.periods, game.latest_period()))
+}
+
 // Whether `ordered` has just the entries of `entered`.
 spec fn has_same_entries(ordered: Game, entered: Game) -> Bool {
   ordered.occasion == entered.occasion

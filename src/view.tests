@@ -535,3 +535,31 @@ test "nobody sits for a player who's ejected at the last buzzer, unless there's 
   expect scorer.press("gOT\r900\rv\r9{done}").contains("5 on 4")
   scorer.expect_marks(["P3 0:00 Hawks Major #4 P3 0:00 → OT 5:00"])
 }
+
+test "the coaches can sign a random game unless the timekeeper misses a server" {
+  var signed = 0, refused = 0
+  for seed in 0..200 {
+    var rng = random.new(u64(seed))
+    entered = random_game(edit rng)
+    var scorer = Scorer(entered)
+    marked = timekeeper_of(entered).watches.filter(watch => watch.needs_server)
+    scorer.session.resize((80, 80))
+    expect rows_that_need_a_server(scorer.press("")).size == marked.size
+    first = marked.first()?.penalty else {
+      scorer.expect_signatures()
+      signed += 1
+      continue
+    }
+
+    team = entered.team(first.side).name
+    name = "The {team} {first.kind.name} at {first.at.text(entered.rules)}"
+    for key in ["h", "v"] {
+      expect scorer.press("4{key}").contains("{name} needs a server")
+      expect scorer.state.dialog is none
+    }
+
+    refused += 1
+  }
+
+  expect signed > 30 and refused > 30
+}
