@@ -102,6 +102,12 @@ pub fn App.open(edit self, purpose: Purpose) {
   @dialog = Dialog { purpose, form }
 }
 
+// Opens the form for a coach's name, unless the sheet can't be signed yet.
+pub fn App.open_signature(edit self, side: Side) {
+  @sheet.check_ready_to_sign() catch refusal { return @refuse(refusal.message) }
+  @open(:signature(side))
+}
+
 // Opens a form for one more penalty at the stoppage of this event.
 pub fn App.open_penalty_with(edit self, event: Event) {
   form = event_forms.penalty_form(@sheet.game, none, @sheet.time_of(event))

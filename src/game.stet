@@ -86,9 +86,18 @@ pub fn Game.score(self, side: Side) -> Size { @goals.count(goal => goal.side == 
 
 // The latest period that has an event, or the first if there are none.
 pub fn Game.latest_period(self) -> Period {
+  claim @goals.all(goal => goal.at.period <= result)
+  claim @penalties.all(penalty => penalty.at.period <= result)
+  claim result == 1
+    or @goals.any(goal => goal.at.period == result)
+    or @penalties.any(penalty => penalty.at.period == result)
+
   periods = @goals.map(goal => goal.at.period) + @penalties.map(penalty => penalty.at.period)
   periods.max() else 1
 }
+
+// The last period that has been played. That's the league's last, unless an overtime has an event.
+pub fn Game.last_period(self) -> Period { max(@rules.periods, @latest_period()) }
 
 // Why an entry or a change isn't accepted, in words for the scorer.
 pub data Refusal { message: Text }

@@ -84,7 +84,12 @@ fn event_keys(edit state: App, event: Event) {
 fn row_cells(sheet: Sheet, event: Event, teams: [Text]) -> List<Text> {
   var cells = wording.event_cells(sheet, event)
   cells[1] = teams[Int(sheet.side_of(event))]
-  if event is :penalty(index) { cells[3].add("  {remark(sheet.timeline.terms[index])}") }
+  if wording.is_marked(sheet, event) {
+    cells[3].add(wording.server_mark)
+  } else if event is :penalty(index) {
+    cells[3].add("  {remark(sheet.timeline.terms[index])}")
+  }
+
   cells
 }
 

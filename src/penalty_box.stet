@@ -25,6 +25,10 @@ pub type Term {
 // Whether the team plays a runner short while this penalty runs. A cancelled one is still served.
 pub fn Term.shortens_team(self) -> Bool { @penalty.kind.shortens_team and not @is_cancelled }
 
+pub fn Term.has_same_server(self, other: Term) -> Bool {
+  @penalty.side == other.penalty.side and @penalty.served_by == other.penalty.served_by
+}
+
 // Whether the player is off the floor for a goal at this second. Waiting for the penalty to begin
 // counts too.
 pub fn Term.keeps_out(self, second: Int) -> Bool {

@@ -57,7 +57,9 @@ fn event_table(sheet: Sheet, events: [Event]) -> Text {
   aligned = unicode.format_table(events.map(event => wording.event_cells(sheet, event)), [])
   var text = Text()
   for index, line in aligned.lines() {
-    text.add("{line}\n    {wording.event_details(sheet, events[index])}\n")
+    event = events[index]
+    text.add("{line}{if wording.is_marked(sheet, event) { wording.server_mark } else { "" }}\n")
+    for detail in wording.event_details(sheet, event).lines() { text.add("    {detail}\n") }
   }
 
   text

@@ -1,11 +1,12 @@
 // The coaches' signatures, and the signed sheet that's all that can be saved.
-import ./game { Game, Line, Side }
+import ./game { Line, Side }
 import ./penalty_box { Term, costs_runner, during, have_same_server, is_owed_at }
 import ./report { report }
-import ./sheet { Sheet, final_second }
+import ./sheet { Sheet, final_second, has_every_server }
 
-// A signature holds the game that its coach saw, so it's no good for any other.
-type Signature { coach: Line, game: Game }
+// A signature holds the sheet that its coach saw, so it's no good for any other.
+type Signature { coach: Line, sheet: Sheet }
+  claim has_every_server(@sheet)
 
 pub type Review { home: Signature? = none, visitors: Signature? = none }
 
@@ -18,28 +19,34 @@ pub fn Review.new() -> Review {
 }
 
 pub fn Review.sign(edit self, side: Side, take coach: Line, sheet: Sheet) {
-  claim @signer(side, sheet) == some(coach)
+  // **No signature while a penalty needs a server.** No other sheet is refused.
+  claim succeeds == has_every_server(sheet)
+  claim if fails { self == old self }
+
+  claim if succeeds { @signer(side, sheet) == some(coach) }
   claim every other: Sheet {
-    if other.game != sheet.game { @signer(side, other) is none }
+    if succeeds and other.game != sheet.game { @signer(side, other) is none }
   }
 
   claim every other: Sheet {
     @signer(side.other(), other) == (old self).signer(side.other(), other)
   }
 
-  signature = Signature { coach, game: sheet.game }
+  sheet.check_ready_to_sign()
+  signature = Signature { coach, sheet }
   if side is :home { @home = signature } else { @visitors = signature }
 }
 
 // The coach who has signed this sheet, as it stands, for that team.
 pub fn Review.signer(self, side: Side, sheet: Sheet) -> Line? {
   signature = try if side is :home { @home } else { @visitors }
-  if signature.game == sheet.game { signature.coach } else { none }
+  if signature.sheet.game == sheet.game { signature.coach } else { none }
 }
 
 pub type SignedSheet { pub readonly sheet: Sheet, home: Signature, visitors: Signature }
   // Both coaches signed exactly this game.
-  claim @home.game == @sheet.game and @visitors.game == @sheet.game
+  claim @home.sheet.game == @sheet.game and @visitors.sheet.game == @sheet.game
+  claim has_every_server(@sheet)
 
   // **Somebody really sat.** While the game is on, no runner's penalty is left to an ejected
   // player.
@@ -64,7 +71,7 @@ pub fn Review.signed(self, sheet: Sheet) -> SignedSheet? {
 
   home = try @home
   visitors = try @visitors
-  if home.game != sheet.game or visitors.game != sheet.game { return none }
+  if home.sheet.game != sheet.game or visitors.sheet.game != sheet.game { return none }
   SignedSheet { sheet, home, visitors }
 }
 

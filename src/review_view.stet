@@ -31,8 +31,8 @@ pub fn show(edit state: App) {
     }
   }
 
-  if ui.is_pressed(:char('h'), help: "home coach signs") { state.open(:signature(:home)) }
-  if ui.is_pressed(:char('v'), help: "visiting coach signs") { state.open(:signature(:visitors)) }
+  if ui.is_pressed(:char('h'), help: "home coach signs") { state.open_signature(:home) }
+  if ui.is_pressed(:char('v'), help: "visiting coach signs") { state.open_signature(:visitors) }
 }
 
 fn signature(state: App, side: Side) {

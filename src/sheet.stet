@@ -154,6 +154,39 @@ pub fn Sheet.runners_at(self, side: Side, second: Int) -> Int {
     - @unserved_at(side, second).count(term => term.shortens_team() and term.start <= second)
 }
 
+// Whether a teammate has yet to be named for this penalty. That doesn't make the game invalid,
+// since a stoppage's penalties come in one at a time, but nobody can sign for it.
+pub fn Sheet.needs_server(self, index: Size) -> Bool {
+  require index < @timeline.terms.size
+
+  claim result == lacks_server(@game, @timeline.terms, index)
+
+  term = @timeline.terms[index]
+  term.shortens_team() and @timeline.terms.any(other => loses_server(@game, term, other))
+}
+
+// Nobody sat for a player who's ejected at the last buzzer.
+fn loses_server(game: Game, term: Term, other: Term) -> Bool {
+  other.penalty.kind is :game_misconduct
+    and term.has_same_server(other)
+    and term.called <= other.called < term.end
+    and other.called != clock.period_end(game.rules, game.last_period())
+}
+
+// Fails with a Refusal that names the first penalty that needs a server, if any does.
+pub fn Sheet.check_ready_to_sign(self) {
+  claim succeeds == has_every_server(self)
+
+  for index, term in @timeline.terms {
+    if @needs_server(index) {
+      penalty = term.penalty
+      fail Refusal {
+        message: "The {@game.team(penalty.side).name} {penalty.kind.title.lower_ascii()} at {penalty.at.text(@game.rules)} needs a server before anyone can sign.",
+      }
+    }
+  }
+}
+
 // Only a team's penalties of one kind at one stoppage stay in the order that they were entered.
 fn in_order(take game: Game) -> Game {
   claim has_same_entries(result, old game) and is_in_order(result)
@@ -278,9 +311,7 @@ fn check_server(game: Game, term: Term, terms: [Term]) {
 
   penalty = term.penalty
   for other in terms {
-    is_same_player =
-      other.penalty.side == penalty.side and other.penalty.served_by == penalty.served_by
-    if is_same_player and needs_another_server(term, other) {
+    if term.has_same_server(other) and needs_another_server(term, other) {
       fail Refusal {
         message: "{game.team(penalty.side).name} #{penalty.served_by} is off for {penalty_name(game, other.penalty)}, so a teammate has to serve {penalty_name(game, penalty)}.",
       }

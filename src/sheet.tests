@@ -129,12 +129,23 @@ test "matching penalties give the same sheet, whichever team's was forgotten" {
   expect Sheet(game_with([], [visitor, home])) == Sheet(game_with([], [home, visitor]))
 }
 
-// The rest are what's done today in the cases that NOTES.md asks the owner about.
-
-test "a player who is ejected may still serve what was called by then" {
+test "what was called by a player's ejection is accepted, and needs a server" {
   ejection = penalty("1 15:00", :home, 4, :game_misconduct)
   major = penalty(each("1 15:00", "1 16:00"), :home, 4, :major)
   expect verdict(game_with([], [major, ejection])) == "ok"
+  expect Sheet(game_with([], [major, ejection])).needs_server(0)
+}
+
+test "an ejection at a buzzer counts if a period follows, even one that has no event" {
+  (time, is_needed) = each(
+    ("1 0:00", true),
+    ("3 0:01", true),
+    ("3 0:00", false),
+    ("4 10:00", true),
+    ("4 0:00", false),
+  )
+  given = [penalty(time, :home, 4, :major), penalty(time, :home, 4, :game_misconduct)]
+  expect Sheet(game_with([], given)).needs_server(0) == is_needed
 }
 
 test "two bench minors run one after the other if one player serves both" {

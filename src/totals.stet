@@ -13,7 +13,7 @@ pub fn periods_played(game: Game) -> List<Period> {
   claim every goal in game.goals { goal.at.period <= result.size }
   claim every penalty in game.penalties { penalty.at.period <= result.size }
 
-  List.filled_by(max(game.rules.periods, game.latest_period()), index => Period(index + 1))
+  List.filled_by(game.last_period(), index => Period(index + 1))
 }
 
 // The team's goals in each of the periods played.

@@ -76,6 +76,26 @@ pub spec fn final_second(game: Game) -> Int {
   clock.period_end(game.rules, max(game.rules.periods, game.latest_period()))
 }
 
+// Whether `other` ejects the player who serves `term`, at or after its call and before its release.
+spec fn ejects_server(game: Game, term: Term, other: Term) -> Bool {
+  other.penalty.kind is :game_misconduct
+    and have_same_server(term, other)
+    and is_owed_at(term, during(other.called))
+    and other.called != final_second(game)
+}
+
+// Whether the sheet doesn't yet say who really sat for this penalty.
+pub spec fn lacks_server(game: Game, terms: [Term], index: Int) -> Bool {
+  term = terms.get(index) else return false
+  costs_runner(term) and any other in terms { ejects_server(game, term, other) }
+}
+
+pub spec fn has_every_server(sheet: Sheet) -> Bool {
+  every index in 0..sheet.timeline.terms.size {
+    not lacks_server(sheet.game, sheet.timeline.terms, index)
+  }
+}
+
 // Whether `ordered` has just the entries of `entered`.
 spec fn has_same_entries(ordered: Game, entered: Game) -> Bool {
   ordered.occasion == entered.occasion

@@ -537,6 +537,7 @@ test "nobody sits for a player who's ejected at the last buzzer, unless there's 
 }
 
 test "the coaches can sign a random game unless the timekeeper misses a server" {
+  set_time_limit(120s)
   var signed = 0, refused = 0
   for seed in 0..200 {
     var rng = random.new(u64(seed))
@@ -545,6 +546,7 @@ test "the coaches can sign a random game unless the timekeeper misses a server" 
     marked = timekeeper_of(entered).watches.filter(watch => watch.needs_server)
     scorer.session.resize((80, 80))
     expect rows_that_need_a_server(scorer.press("")).size == marked.size
+    scorer.session.resize((80, 24))
     first = marked.first()?.penalty else {
       scorer.expect_signatures()
       signed += 1

@@ -30,7 +30,7 @@ fn offender_name(game: Game, penalty: Penalty) -> Text {
 
 // The scoreboard at this second of play. A time that the game won't reach is given as "end +1:30".
 pub fn time_text(game: Game, second: Int) -> Text {
-  var last: clock.Period = max(game.rules.periods, game.latest_period())
+  var last = game.last_period()
   if game.score(:home) == game.score(:visitors) and last < 99 { last += 1 }
   if clock.time_at(game.rules, second, last) is some(time) { return time.text(game.rules) }
   "end +{minutes_text(second - clock.period_end(game.rules, last))}"
@@ -112,11 +112,18 @@ fn penalty_cells(game: Game, term: Term) -> List<Text> {
   ]
 }
 
-// The names, and whatever else the event's cells have no room for.
+// What follows the cells of a penalty that needs a server.
+pub const server_mark = "  needs a server"
+
+pub fn is_marked(sheet: Sheet, event: Event) -> Bool {
+  event is :penalty(index) and sheet.needs_server(index)
+}
+
+// The names, and whatever else the event's cells have no room for. It may have several lines.
 pub fn event_details(sheet: Sheet, event: Event) -> Text {
   match event {
     :goal(index) => goal_details(sheet, index)
-    :penalty(index) => penalty_details(sheet.game, sheet.timeline.terms[index])
+    :penalty(index) => penalty_details(sheet, index)
   }
 }
 
@@ -129,7 +136,9 @@ fn goal_details(sheet: Sheet, index: Size) -> Text {
   text
 }
 
-fn penalty_details(game: Game, term: Term) -> Text {
+fn penalty_details(sheet: Sheet, index: Size) -> Text {
+  game = sheet.game
+  term = sheet.timeline.terms[index]
   penalty = term.penalty
   var text = offender_name(game, penalty)
   if not penalty.offence.is_empty() { text.add(", {penalty.offence}") }
@@ -142,6 +151,10 @@ fn penalty_details(game: Game, term: Term) -> Text {
   if term.start > term.called { text.add(" Queued behind another penalty.") }
   if term.ended_by is some(goal) {
     text.add(" Ended by the goal at {game.goals[goal].at.text(game.rules)}.")
+  }
+
+  if sheet.needs_server(index) {
+    text.add("\nEdit it and fill in \"Served by\" with the teammate who really sat.")
   }
 
   text
