@@ -565,3 +565,34 @@ test "the coaches can sign a random game unless the timekeeper misses a server" 
 
   expect signed > 30 and refused > 30
 }
+
+fn bench_minor(time: Str, server: game.Number) -> Penalty {
+  Penalty { ..penalty(time, :home, server), offender: none }
+}
+
+test "a second bench minor needs a player of its own" {
+  var scorer = Scorer(
+    game_with([goal("1 14:30", :visitors)], [bench_minor("1 15:00", 7), bench_minor("1 14:40", 7)])
+  )
+  scorer.expect_marks(["P1 14:40 Hawks Minor bench P1 14:30 → P1 12:30"])
+  expect scorer.press("").contains("5 on 4")
+  expect scorer.press("4{each("h", "v")}").contains("The Hawks minor at P1 14:40 needs a server")
+
+  _ = scorer.press("2{up}{served_by(8)}")
+  scorer.expect_marks([])
+  screen = words_of(scorer.press(down))
+  expect screen.contains("P1 14:40 Hawks Minor bench P1 14:40 → P1 12:40")
+  expect screen.contains("5 on 3") and screen.contains("Ends the minor served by #7 Gus")
+  scorer.expect_signatures()
+}
+
+test "one player may serve a second bench minor once the first is over" {
+  var scorer = Scorer(game_with([], [bench_minor("1 15:00", 7), bench_minor("1 13:00", 7)]))
+  scorer.expect_marks([])
+  scorer.expect_signatures()
+}
+
+test "of two bench minors that are just alike, only the second needs a server" {
+  var scorer = Scorer(game_with([], [bench_minor("1 15:00", 7), bench_minor("1 15:00", 7)]))
+  scorer.expect_marks(["P1 15:00 Hawks Minor bench P1 13:00 → P1 11:00"])
+}
