@@ -111,6 +111,10 @@ fn Timekeeper.check_server(edit self, index: Size) {
     if theirs.side != mine.side or theirs.served_by != mine.served_by { continue }
     if theirs.kind is :game_misconduct and other.end != @now { @objections.push(:server_ejected) }
     if not watch.costs_runner() or other.end is not none { continue }
+    if mine.offender is none and theirs.offender is none and other.costs_runner() and at < index {
+      @watches[index].needs_server = true
+    }
+
     if other.is_running() and not other.costs_runner() { @objections.push(:server_sitting_out) }
     if mine.offender != some(mine.served_by) and mine.offender != theirs.offender {
       @objections.push(:server_standing_in)

@@ -56,6 +56,23 @@ pub type SignedSheet { pub readonly sheet: Sheet, home: Signature, visitors: Sig
     }
   }
 
+  // Nor is a team spared a runner because one player owes two of its bench penalties at once.
+  claim every second: Int {
+    every i, a in @sheet.timeline.terms {
+      every j, b in @sheet.timeline.terms {
+        if have_same_server(a, b)
+            and is_owed_for_bench(a, second)
+            and is_owed_for_bench(b, second) {
+          i == j
+        }
+      }
+    }
+  }
+
+spec fn is_owed_for_bench(term: Term, second: Int) -> Bool {
+  term.penalty.offender is none and costs_runner(term) and is_owed_at(term, during(second))
+}
+
 spec fn is_owed_from_dressing_room(term: Term, other: Term, second: Int) -> Bool {
   costs_runner(term)
     and is_owed_at(term, during(second))

@@ -411,3 +411,29 @@ test "a penalty gives up its place in the queue only while its player owes an ea
 
   expect passed > 20
 }
+
+// Bench penalties are rare in the other games, so most of these penalties are made into them.
+test "a bench penalty needs a server just when the timekeeper says so" {
+  var marked = 0, unmarked = 0
+  for seed in 0..150 {
+    var rng = random.new(u64(seed))
+    var entered = empty_game(random_rules(edit rng))
+    for _ in 0..40 {
+      var changed = with_random_event(edit rng, entered)
+      if edit changed.penalties.last() is some(penalty) and rng.below(4) > 0 {
+        penalty.offender = none
+      }
+
+      if accepted(changed) is not none { entered = changed }
+    }
+
+    made = Sheet(entered)
+    for index, watch in timekeeper_of(entered).watches {
+      expect made.needs_server(index) == watch.needs_server
+      if watch.penalty.offender is not none { continue }
+      if watch.needs_server { marked += 1 } else { unmarked += 1 }
+    }
+  }
+
+  expect marked > 100 and unmarked > 100
+}
