@@ -39,6 +39,7 @@ pub type Sheet { pub readonly game: Game, pub readonly timeline: Timeline }
     second < 0 or is_fair_at(@game.rules, @timeline.terms, during(second))
   }
   claim serves_costly_first(@timeline.terms)
+  claim @timeline.terms.sorted((a, b) => a.called < b.called)
 
 // Puts the entries in order, and fails with a Refusal if they can't all be true.
 pub fn Sheet.new(take entered: Game) -> Sheet {
@@ -161,8 +162,20 @@ pub fn Sheet.needs_server(self, index: Size) -> Bool {
 
   claim result == lacks_server(@game, @timeline.terms, index)
 
-  term = @timeline.terms[index]
-  term.shortens_team() and @timeline.terms.any(other => loses_server(@game, term, other))
+  terms = @timeline.terms
+  term = terms[index]
+  if not term.shortens_team() { return false }
+  terms.any(other => loses_server(@game, term, other))
+    or terms[..index].any(earlier => shares_bench_server(term, earlier))
+}
+
+// Each bench penalty is a separate offence, and needs its own player.
+fn shares_bench_server(term: Term, earlier: Term) -> Bool {
+  term.penalty.offender is none
+    and earlier.penalty.offender is none
+    and earlier.shortens_team()
+    and term.has_same_server(earlier)
+    and earlier.called <= term.called < earlier.end
 }
 
 // Nobody sat for a player who's ejected at the last buzzer.

@@ -154,6 +154,7 @@ test "two bench minors run one after the other if one player serves both" {
   second = Penalty { ..penalty("1 14:00", :home, server), offender: none }
   made = Sheet(game_with([goal("1 13:30", :visitors)], [first, second]))
   expect made.timeline.situations[0].defenders == defenders
+  expect not made.needs_server(0) and made.needs_server(1) == (server == 2)
 }
 
 test "two players who are sitting out can take matching minors, though neither could alone" {

@@ -84,10 +84,21 @@ spec fn ejects_server(game: Game, term: Term, other: Term) -> Bool {
     and other.called != final_second(game)
 }
 
+// Whether `term` is a bench penalty, and its server still owes `other` for the bench at its call.
+spec fn doubles_up_for_bench(term: Term, other: Term) -> Bool {
+  term.penalty.offender is none
+    and other.penalty.offender is none
+    and costs_runner(other)
+    and have_same_server(term, other)
+    and is_owed_at(other, during(term.called))
+}
+
 // Whether the sheet doesn't yet say who really sat for this penalty.
 pub spec fn lacks_server(game: Game, terms: [Term], index: Int) -> Bool {
   term = terms.get(index) else return false
-  costs_runner(term) and any other in terms { ejects_server(game, term, other) }
+  costs_runner(term) and any at, other in terms {
+    ejects_server(game, term, other) or (at < index and doubles_up_for_bench(term, other))
+  }
 }
 
 pub spec fn has_every_server(sheet: Sheet) -> Bool {
