@@ -37,13 +37,14 @@ pub fn show(edit state: App) {
 fn event_list(edit state: App, events: [Event], width: Size) {
   // The teams get the room that the other columns, the gaps and the scroll bar leave.
   room = width - time_width - event_width - outcome_width - 4
-  teams = team_labels(state.sheet.game, max(room, "Visitors".size))
-  name_width = max(unicode.display_width(teams[0]), unicode.display_width(teams[1]))
+  teams = wording.team_labels(state.sheet.game, max(room, "Visitors".size))
+  name_width =
+    max(max(unicode.display_width(teams[0]), unicode.display_width(teams[1])), "Team".size)
+  rest = width - time_width - name_width - 3
   columns = [
     ui.TableColumn { title: "Time", width: :fixed(time_width) },
-    ui.TableColumn { title: "Team", width: :fixed(max(name_width, "Team".size)) },
-    ui.TableColumn { title: "Event", width: :fixed(event_width) },
-    ui.TableColumn { title: "Score and floor, or time served" },
+    ui.TableColumn { title: "Team", width: :fixed(name_width) },
+    ui.TableColumn { title: "{"Event".pad_end(event_width)} Score and floor, or time served" },
   ]
 
   state.event_row = ui.table_list(
@@ -53,16 +54,12 @@ fn event_list(edit state: App, events: [Event], width: Size) {
     state.event_row,
     (row, column) => {
       event = events[row]
-      ui.label(row_cells(state.sheet, event, teams)[column], style: row_style(state.sheet, event))
+      ui.label(
+        row_cells(state.sheet, event, teams, rest)[column],
+        style: row_style(state.sheet, event),
+      )
     },
   )
-}
-
-// Each side's name in this many columns, unless that's too few to tell them apart.
-fn team_labels(game: Game, width: Int) -> List<Text> {
-  starts = Side.all.map(side => unicode.truncate(game.team(side).name, width - 1, ""))
-  if starts[0] == starts[1] { return ["Home", "Visitors"] }
-  Side.all.map(side => unicode.truncate(game.team(side).name, width))
 }
 
 fn event_keys(edit state: App, event: Event) {
@@ -81,16 +78,19 @@ fn event_keys(edit state: App, event: Event) {
   if ui.is_pressed(:char('d'), help: "delete") { state.remove_event(event) }
 }
 
-fn row_cells(sheet: Sheet, event: Event, teams: [Text]) -> List<Text> {
-  var cells = wording.event_cells(sheet, event)
-  cells[1] = teams[Int(sheet.side_of(event))]
+// The event and its outcome share the last cell, of this width, so that "needs a server" can have
+// the room that a penalty's short title leaves.
+fn row_cells(sheet: Sheet, event: Event, teams: [Text], width: Int) -> List<Text> {
+  cells = wording.event_cells(sheet, event)
+  var outcome = copy cells[3], title_width = event_width
   if wording.is_marked(sheet, event) {
-    cells[3].add(wording.server_mark)
+    outcome.add(wording.server_mark)
+    title_width = min(event_width, width - 1 - unicode.display_width(outcome))
   } else if event is :penalty(index) {
-    cells[3].add("  {remark(sheet.timeline.terms[index])}")
+    outcome.add("  {remark(sheet.timeline.terms[index])}")
   }
 
-  cells
+  [cells[0], teams[Int(sheet.side_of(event))], "{unicode.pad_end(cells[2], title_width)} {outcome}"]
 }
 
 // Why a penalty didn't simply run from its call for its full time.

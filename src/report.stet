@@ -58,11 +58,25 @@ fn event_table(sheet: Sheet, events: [Event]) -> Text {
   var text = Text()
   for index, line in aligned.lines() {
     event = events[index]
-    text.add("{line}{if wording.is_marked(sheet, event) { wording.server_mark } else { "" }}\n")
+    text.add(if wording.is_marked(sheet, event) { marked_row(sheet, event, line) } else { line })
+    text.add("\n")
     for detail in wording.event_details(sheet, event).lines() { text.add("    {detail}\n") }
   }
 
   text
+}
+
+// What the Review page shows of a line on 80 columns, before it wraps.
+const review_width = 77
+
+// Where the mark would wrap, the row gives up its alignment, and then the end of the team's name.
+fn marked_row(sheet: Sheet, event: Event, aligned: Str) -> Text {
+  whole = "{aligned}{wording.server_mark}"
+  if unicode.display_width(whole) <= review_width { return whole }
+  cells = wording.event_cells(sheet, event)
+  (before, after) = ("{cells[0]}  ", "  {cells[2]}  {cells[3]}{wording.server_mark}")
+  teams = wording.team_labels(sheet.game, review_width - unicode.display_width(before + after))
+  "{before}{teams[Int(sheet.side_of(event))]}{after}"
 }
 
 fn carried_over(sheet: Sheet) -> Text {

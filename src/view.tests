@@ -596,3 +596,31 @@ test "of two bench minors that are just alike, only the second needs a server" {
   var scorer = Scorer(game_with([], [bench_minor("1 15:00", 7), bench_minor("1 15:00", 7)]))
   scorer.expect_marks(["P1 15:00 Hawks Minor bench P1 13:00 → P1 11:00"])
 }
+
+test "on 80 columns, a row that needs a server says so whole, beside its figures" (seed: u64) {
+  var rng = random.new(seed)
+  var entered = wide_game(edit rng)
+  period = entered.latest_period()
+  entered.rules.minor_seconds = 1 + rng.below(5999)
+  entered.penalties.push(penalty("{period} 40:00", :home, 23, :major))
+  for _ in 0..2 {
+    entered.penalties.push(Penalty { ..penalty("{period} 10:00", :visitors, 20), offender: none })
+  }
+
+  var scorer = Scorer(entered)
+  marked = scorer.state.sheet.events().filter(event => wording.is_marked(scorer.state.sheet, event))
+  expect marked.size == 2
+
+  // A short window has a scroll bar, so the rows are looked for a page at a time.
+  scorer.session.resize((80, 20))
+  var rows = Set.of(rows_that_need_a_server(scorer.press("{each("2", "4")}\x1b[H")))
+  for _ in 0..10 {
+    rows.extend(rows_that_need_a_server(scorer.press("\x1b[6~")))
+  }
+
+  expect rows.size == 2
+  for index, row in rows.keys() {
+    cells = wording.event_cells(scorer.state.sheet, marked[index])
+    expect row.starts_with("{cells[0]} ") and row.ends_with(" {cells[2]} {cells[3]}")
+  }
+}

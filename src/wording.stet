@@ -17,6 +17,13 @@ pub fn score_line(game: Game, name_width: Int? = none) -> Text {
     .join(", ")
 }
 
+// Each side's name in this many columns, unless that's too few to tell them apart.
+pub fn team_labels(game: Game, width: Int) -> List<Text> {
+  starts = Side.all.map(side => unicode.truncate(game.team(side).name, width - 1, ""))
+  if starts[0] == starts[1] { return ["Home", "Visitors"] }
+  Side.all.map(side => unicode.truncate(game.team(side).name, width))
+}
+
 pub fn team_title(game: Game, side: Side) -> Text { "{game.team(side).name} ({side.name})" }
 
 pub fn player_name(game: Game, side: Side, number: Number) -> Text {
