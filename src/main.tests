@@ -1,5 +1,8 @@
 // These tests run the real main on a simulated machine, where waiting takes no time.
 import extra/tui
+import ./report { report }
+import ./samples { game_with, penalty }
+import ./sheet { Sheet }
 import server/scenarios {
   HostProcess, becomes_true, main_host, power_loss, read_file, run_command, set_disk_fault,
   start_command, wait, write_file,
@@ -349,5 +352,23 @@ test "no sheet is saved while a penalty needs a server, even after reopening" wi
     program = open("game")
     press(program, "\x1b[A\r\r\r\r\r\r\r7\r4hA. Hill\rvB. Jacobs\r", "saved as sheet.txt")
     quit(program)
+  })
+}
+
+test "a sheet that was saved before it needed a server is left alone" with scenarios {
+  on_machine(() => {
+    given = [penalty("1 15:00", :home, 4, :major), penalty("1 15:00", :home, 4, :game_misconduct)]
+    entered = game_with([], given)
+    lines = report(Sheet(entered)).replace("  needs a server", "").lines().map(line => Text(line))
+    unmarked = lines.filter(line => not line.contains("Served by")).join("\n")
+    saved = "{unmarked}\n\nREVIEWED AND SIGNED\nA. Hill, for Hawks\nB. Jacobs, for Wolves\n"
+    write_file("game/draft.json", storage.draft_text(entered))
+    write_file("game/sheet.txt", saved)
+
+    program = open("game")
+    press(program, "4h", "The Hawks major at P1 15:00 needs a server")
+    expect not screen(program).contains("saved as sheet.txt")
+    quit(program)
+    expect read_file("game/sheet.txt") == saved
   })
 }
