@@ -624,3 +624,28 @@ test "on 80 columns, a row that needs a server says so whole, beside its figures
     expect row.starts_with("{cells[0]} ") and row.ends_with(" {cells[2]} {cells[3]}")
   }
 }
+
+// The Hawks have the numbers 1 to 20.
+fn full_roster_game(penalties: [Penalty]) -> Game {
+  var entered = game_with([], penalties)
+  entered.home.players = List.filled_by(20, index => Player { number: index + 1, name: "Jo" })
+  entered
+}
+
+// The lines of a team's box, without their releases.
+fn box_of(screen: Str, side: game.Side) -> List<Text> {
+  lines = screen.cut_text("╭ Then").1?.lines() else panic("there are no boxes")
+  rows =
+    lines.filter(line => line.contains("││")).map(line => line.split_text("││").list()[Int(side)])
+  rows
+    .map(row => words_of(row.replace("│", "").cut_text(" out ").0))
+    .filter(row => not row.is_empty())
+}
+
+test "a crowded box lists the minor, and says how many more there are" {
+  misconducts = List.filled_by(8, index => penalty("1 15:00", :home, index + 1, :misconduct))
+  var scorer = Scorer(full_roster_game(misconducts + [penalty("1 14:00", :home, 12)]))
+  rows = List.filled_by(6, index => "#{index + 1} Misconduct 9:00")
+  expect box_of(scorer.press(""), :home) == rows[..5] + ["#12 Minor 2:00", "+3 more"]
+  expect box_of(scorer.press("{up}d{up}d"), :home) == rows + ["#12 Minor 2:00"]
+}
