@@ -24,7 +24,9 @@ pub fn Stopwatch.is_owed_by(self, side: Side) -> Bool {
   @penalty.side == side and @is_called and @end is none
 }
 
-fn Stopwatch.costs_runner(self) -> Bool { @penalty.kind is :minor | :major and not @is_cancelled }
+pub fn Stopwatch.costs_runner(self) -> Bool {
+  @penalty.kind is :minor | :major and not @is_cancelled
+}
 
 // Why the timekeeper says that a game can't have gone that way.
 pub type Objection = credit_in_box | server_ejected | server_sitting_out | server_standing_in

@@ -1,6 +1,7 @@
 // A Session runs the view with no terminal.
 import random
 import ./game { Game, Goal, Penalty, Player }
+import ./model { Timekeeper }
 import ./rules
 import ./samples { game_with, goal, penalty }
 import ./scoring { as_minutes, random_game, timekeeper_of }
@@ -119,33 +120,68 @@ test "the box shows who is serving and who is waiting" {
     and screen.contains("#3 Minor waits out P2 17:00")
 }
 
+// What the timekeeper would list for a team as the clock starts again at this second.
+fn expected_box(keeper: Timekeeper, side: game.Side, second: Int) -> List<Text> {
+  watches = keeper.restarts[second].watches
+  starts = keeper.watches.map(watch => watch.start else panic("every watch has run"))
+  owed = List.filled_by(watches.size, index => index).filter(at => watches[at].is_owed_by(side))
+  ranks = List.filled_by(watches.size, at => (not watches[at].costs_runner(), starts[at], at))
+  var rows = List<Text>()
+  for index in owed.sorted_by(at => starts[at]) {
+    if owed.size > 7 and owed.count(other => ranks[other] < ranks[index]) >= 6 { continue }
+    watch = watches[index]
+    left: Text = if watch.start is none { "waits" } else { as_minutes(watch.left) }
+    rows.push("#{watch.penalty.served_by} {watch.penalty.kind.title} {left}")
+  }
+
+  if owed.size > 7 { rows.push("+{owed.size - 6} more") }
+  rows
+}
+
+// Up to twenty Hawks are sent off within five seconds.
+fn crowded_game(edit rng: random.Rng) -> Game {
+  kinds: List<rules.Kind> = [:minor, :major, :misconduct, :misconduct, :misconduct]
+  var entered = full_roster_game([])
+  entered.rules = rules.Rules {
+    period_seconds: 9,
+    overtime_seconds: 9,
+    minor_seconds: 3,
+    major_seconds: 6,
+    misconduct_seconds: 9,
+  }
+
+  for number in 1..=8 + rng.below(13) {
+    entered.penalties.push(penalty("1 0:0{rng.below(5)}", :home, number, kinds[rng.below(5)]))
+  }
+
+  // This one may cancel a minor.
+  entered.penalties.push(penalty("1 0:02", :visitors, 1))
+  entered
+}
+
 test "after each event of a random game, the boxes on the screen are the timekeeper's" {
-  for seed in 0..20 {
+  var crowded = 0
+  for seed in 0..40 {
     var rng = random.new(u64(seed))
-    entered = random_game(edit rng)
+    entered = if seed < 20 { random_game(edit rng) } else { crowded_game(edit rng) }
     keeper = timekeeper_of(entered)
     var scorer = Scorer(entered)
     for event in reverse scorer.state.sheet.events() {
-      restart = keeper.restarts[scorer.state.sheet.second_of(event)]
-      screen = words_of(scorer.press(""))
+      second = scorer.state.sheet.second_of(event)
+      restart = keeper.restarts[second]
+      screen = scorer.press("")
       expect screen.contains("Then {restart.runners[0]} runners: Hawks")
       expect screen.contains("Then {restart.runners[1]} runners: Wolves")
       for side in game.Side.all {
-        indexes = List.filled_by(keeper.watches.size, index => index)
-        owed = indexes.filter(index => restart.watches[index].is_owed_by(side))
-
-        // A box has room for the seven that begin first, and shows that there are more.
-        if owed.size > 7 { expect screen.contains("…╯") }
-        for index in owed.sorted_by(at => keeper.watches[at].start else 0).first_items(7) {
-          watch = restart.watches[index]
-          left: Text = if watch.start is none { "waits" } else { as_minutes(watch.left) }
-          expect screen.contains("#{watch.penalty.served_by} {watch.penalty.kind.title} {left} out")
-        }
+        expect box_of(screen, side) == expected_box(keeper, side, second)
       }
 
+      if screen.contains(" more") { crowded += 1 }
       _ = scorer.press("\x1b[A")
     }
   }
+
+  expect crowded > 100
 }
 
 test "a release after the last period is in overtime only while the game is tied" {
