@@ -15,6 +15,8 @@ const time_width = 10
 const event_width = 19
 const outcome_width = 34
 
+const most_box_rows = 7
+
 pub fn show(edit state: App) {
   events = state.sheet.events()
   ui.panel("Goals and penalties", height: :fill, () => {
@@ -113,7 +115,7 @@ fn boxes(sheet: Sheet, event: Event) {
   unserved = Side.all.map(side => sheet.unserved_at(side, second).sorted_by(term => term.start))
 
   // The usual three rows are always there, so that the list above seldom changes its height.
-  rows = max(unserved[0].size, unserved[1].size).clamp(3, 7)
+  rows = max(unserved[0].size, unserved[1].size).clamp(3, most_box_rows)
   ui.row(
     () => for side in Side.all {
       runners = sheet.runners_at(side, second).with_noun("runner", "runners")
@@ -122,11 +124,22 @@ fn boxes(sheet: Sheet, event: Event) {
         width: :fill,
         height: :fixed(rows + 2),
         () => {
-          for term in unserved[Int(side)] { box_row(game, term, second) }
+          owed = unserved[Int(side)]
+          listed = terms_to_list(owed)
+          for term in listed { box_row(game, term, second) }
+          if listed.size < owed.size { ui.label("+{owed.size - listed.size} more") }
         },
       )
     }
   )
+}
+
+// A crowded box keeps its last row to count the rest. It lists the penalties that cost a runner
+// before any others, since those are the releases to call. `owed` is in the order that they begin.
+fn terms_to_list(owed: [Term]) -> List<Term> {
+  if owed.size <= most_box_rows { return copy owed }
+  by_urgency = List.filled_by(owed.size, at => at).sorted_by(at => not owed[at].shortens_team())
+  by_urgency.first_items(most_box_rows - 1).sorted().map(at => owed[at])
 }
 
 fn box_row(game: Game, term: Term, second: Int) {
