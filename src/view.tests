@@ -685,3 +685,17 @@ test "a crowded box lists the minor, and says how many more there are" {
   expect box_of(scorer.press(""), :home) == rows[..5] + ["#12 Minor 2:00", "+3 more"]
   expect box_of(scorer.press("{up}d{up}d"), :home) == rows + ["#12 Minor 2:00"]
 }
+
+fn Scorer.typed(self) -> List<Text> {
+  dialog = @state.dialog else panic("no form is open")
+  dialog.form.fields.map(field => field.text)
+}
+
+test "a new team's name is typed into an empty field" {
+  var scorer = Scorer(Game {})
+  expect words_of(scorer.press("n")).contains("Visiting team Visitors")
+  expect scorer.press("Six Nations Arrows{done}").lines()[0].trim()
+    == "Six Nations Arrows 0, Visitors 0"
+  _ = scorer.press("n")
+  expect scorer.typed() == ["Six Nations Arrows", "", ""]
+}
