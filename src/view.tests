@@ -699,3 +699,23 @@ test "a new team's name is typed into an empty field" {
   _ = scorer.press("n")
   expect scorer.typed() == ["Six Nations Arrows", "", ""]
 }
+
+test "a team's name has only what a scorer typed, or else its default" {
+  side = each(game.Side.all)
+  default = ["Home", "Visitors"][Int(side)]
+  (earlier, typed) = (each("", "Homer", "Visitors 2"), each("", " ", "Arrows"))
+  var scorer = Scorer(Game {})
+  for text in [earlier, typed] { _ = scorer.press("n{down.repeat(Int(side))}{text}{done}") }
+
+  name = "{earlier}{typed}"
+  expect scorer.state.dialog is none
+  expect scorer.game().team(side).name == if name.is_blank() { default } else { name.trim() }
+  expect scorer.game().team(side.other()) == Game {}.team(side.other())
+}
+
+test "a name that was given can't be blanked, and the teams' names have to differ" {
+  var named = Scorer(game_with()), unnamed = Scorer(Game {})
+  expect named.press("n{clear}{done}").contains("Home team: this can't be blank.")
+  expect unnamed.press("n{clear}Visitors{done}").contains("the teams need different names")
+  expect named.game() == game_with() and unnamed.game() == Game {}
+}
