@@ -20,6 +20,8 @@ A scorer's form for the terminal. Enter the rosters, and then each goal and pena
 
 On any page, `u` undoes a change and `q` quits. In a form, Enter goes to the next field, Ctrl-S finishes and Esc closes it. Type 12:34 as `1234` if you like, and overtime as `OT` or `OT2`. Enter a double minor as two minors. For a goalie or the bench, fill in "Served by".
 
+A minor or major that costs a runner is marked "needs a server" if its player is ejected before the release, or if it's a bench penalty whose player still owes an earlier one. Nobody can sign until you edit it and fill in "Served by". That teammate counts as serving from the call, even where the ejection came later. So they can't be credited with a goal or an assist between the call and the ejection, though they may have been on the floor.
+
 Each game has a folder, here jan-7. Entries are kept in its draft.json as you go, so the same command carries on with the game. Once both coaches have signed, the sheet is saved there as sheet.txt, ready to print. The league's rules are in league-rules.json in the working folder, or in an existing file that you name with `--rules FILE`.
 
 ## What's proved
@@ -47,13 +49,15 @@ These hold for any rules and any events.
 
 **Signatures**
 - A sheet counts as signed exactly when each coach's latest signature is for the very game that it holds.
+- A penalty needs a server exactly when the two rules in NOTES.md say so. A signature is refused exactly when some penalty needs one, so no such sheet is signed or saved.
+- On a signed sheet, no penalty that costs a runner is left to an ejected player in any second of the periods played, and nobody owes two such bench penalties at once.
 - The code that writes sheet.txt is only ever given the current sheet, signed by both, and writes just that sheet's text.
 
 The proofs stop at the figures. They don't cover reading what's typed, or putting a figure into words and in the right place on the screen or the page. They're also about calls that return: indexes and arithmetic that the compiler can't show to be safe are checked at run time, as are a few lookups outside the replay, such as of a player's name.
 
 ## What's only tested
 - Which of a team's penalties cancel when it has more, and which of several queued ones begins first. These, and the rest of the replay, are compared with a separate second-by-second timekeeper on 1,500 random games.
-- The text of the saved sheet and the screens. On random games, the boxes, the starts and releases, the goals' labels, the scores, the time carried over and the players' totals are compared as they're shown with the timekeeper's or with a tally. The rest has examples.
+- The text of the saved sheet and the screens. On random games, the boxes, the starts and releases, the "needs a server" marks, the penalty that's named when a signature is refused, the goals' labels, the scores, the time carried over and the players' totals are compared as they're shown with the timekeeper's or with a tally. The rest has examples.
 - The forms, a change of number, undo, that undoing a change brings the signatures back, and that a signed sheet does get saved.
 - The files, including which file each thing is written to, with a full disk, power cuts and writes that fail after the file was replaced.
 
