@@ -12,7 +12,11 @@ import ./penalty_box {
 }
 import ./rules { Rules }
 
-pub type Sheet { pub readonly game: Game, pub readonly timeline: Timeline }
+pub type Sheet {
+  pub readonly game: Game,
+  pub readonly timeline: Timeline,
+  server_marks: List<Bool>,
+}
   // **Never stale.** What's shown is the replay of the entries as they now stand.
   claim @timeline == replay(@game.rules, @game.goals, @game.penalties)
 
@@ -25,6 +29,10 @@ pub type Sheet { pub readonly game: Game, pub readonly timeline: Timeline }
   claim every term in @timeline.terms {
     every other in @timeline.terms { not has_wrong_server(term, other) }
   }
+
+  // **Who needs a server.**
+  claim @server_marks
+    == range_list(0, @timeline.terms.size).map(index => lacks_server(@game, @timeline.terms, index))
 
   claim has_possible_entries(@game) and is_in_order(@game)
 
@@ -64,7 +72,9 @@ pub fn Sheet.new(take entered: Game) -> Sheet {
   timeline = replay(game.rules, game.goals, game.penalties)
   for goal in game.goals { check_credit(game, goal, timeline.terms) }
   for term in timeline.terms { check_server(game, term, timeline.terms) }
-  Sheet { game, timeline }
+  server_marks =
+    List.filled_by(timeline.terms.size, index => needs_server(game, timeline.terms, index))
+  Sheet { game, timeline, server_marks }
 }
 
 // **Forgotten events.** A sheet's events give that same sheet again, in whatever order they're
@@ -162,10 +172,18 @@ pub fn Sheet.needs_server(self, index: Size) -> Bool {
 
   claim result == lacks_server(@game, @timeline.terms, index)
 
-  terms = @timeline.terms
+  @server_marks[index]
+}
+
+fn needs_server(game: Game, terms: [Term], index: Size) -> Bool {
+  require index < terms.size
+  proved require every term in terms { is_final(term) }
+
+  claim result == lacks_server(game, terms, index)
+
   term = terms[index]
   if not term.shortens_team() { return false }
-  terms.any(other => loses_server(@game, term, other))
+  terms.any(other => loses_server(game, term, other))
     or terms[..index].any(earlier => shares_bench_server(term, earlier))
 }
 
