@@ -3,7 +3,7 @@ import ./clock { ClockTime }
 import ./event_forms
 import ./form { Field, Form, Mistake, Question }
 import ./game { Game, Refusal, Side }
-import ./review { Review, SignedSheet, is_signed_copy }
+import ./review { Review, SignedSheet, signed_copy }
 import ./roster_forms
 import ./rules { Rules }
 import ./rules_form
@@ -54,10 +54,7 @@ pub fn App.new(take sheet: Sheet, league_rules: Rules) -> App {
 }
 
 // The signed sheet that's on disk, unless the game has changed since.
-pub fn App.saved_copy(self) -> Text? {
-  text = try @saved_sheet
-  if is_signed_copy(text, @sheet) { text } else { none }
-}
+pub fn App.saved_copy(self) -> Text? { signed_copy(try @saved_sheet, @sheet) }
 
 // The sheet, if both coaches have signed it and it isn't on disk yet.
 pub fn App.sheet_to_save(self) -> SignedSheet? {

@@ -1,7 +1,8 @@
 // These tests run the real main on a simulated machine, where waiting takes no time.
 import extra/tui
+import ./game { Game, Goal }
 import ./report { report }
-import ./samples { game_with, penalty }
+import ./samples { full_game, game_with, goal, penalty }
 import ./sheet { Sheet }
 import server/scenarios {
   HostProcess, becomes_true, main_host, power_loss, read_file, run_command, set_disk_fault,
@@ -370,5 +371,105 @@ test "a sheet that was saved before it needed a server is left alone" with scena
     expect not screen(program).contains("saved as sheet.txt")
     quit(program)
     expect read_file("game/sheet.txt") == saved
+  })
+}
+
+const long_name = "Tehoronhiathe Thompson-Hill"
+
+fn game_with_long_names() -> Game {
+  scored = Goal { ..goal("1 14:00", :visitors), assists: [3, 5] }
+  full_game([scored], [penalty("1 15:00", :home, 4)], long_name)
+}
+
+const wrapped_detail: [Str; 3] = [
+  "    #9 Tehoronhiathe Thompson-Hill from #3 Tehoronhiathe Thompson-Hill and #5",
+  "    Tehoronhiathe Thompson-Hill. Ends the minor served by #4 Tehoronhiathe",
+  "    Thompson-Hill.",
+]
+
+fn shows_wrapped_detail(program: HostProcess) -> Bool {
+  wrapped_detail.all(line => screen(program).contains("│{line}"))
+}
+
+test "a long detail is wrapped and indented, on the Review page and in sheet.txt" with scenarios {
+  on_machine(() => {
+    write_file("game/draft.json", storage.draft_text(game_with_long_names()))
+    program = open("game")
+    press(program, "4", "not signed")
+    expect shows_wrapped_detail(program)
+    press(program, "hA. Hill\rvB. Jacobs\r", "saved as sheet.txt")
+    quit(program)
+
+    saved = read_file("game/sheet.txt") else panic("it wasn't saved")
+    expect saved.contains("power play\n{wrapped_detail.join("\n")}\n\n")
+    expect saved.lines().all(line => line.char_count() <= 80) and not saved.contains("GOALIES")
+  })
+}
+
+// What was saved for `game_with_long_names` before details were wrapped.
+fn unwrapped_sheet() -> Text {
+  var hawks = Text(), wolves = Text()
+  for player in game_with_long_names().home.players {
+    number = player.number
+    who = "{"{number}".pad_start(2)}  {long_name}"
+    hawks.add("{who}      0        0       {2 * Int(number == 4)}:00\n")
+    wolves.add("{who}      {Int(number == 9)}        {Int(number is 3 | 5)}       0:00\n")
+  }
+
+  """
+    BOX LACROSSE GAME SHEET
+
+    Hawks 0, Wolves 1
+            P1  P2  P3  Total
+    Hawks   0   0   0   0
+    Wolves  1   0   0   1
+
+    GOALS, with the score and the runners on the floor
+    P1 14:00  Wolves  GOAL #9 (#3, #5)  0-1  5 on 4 power play
+        #9 {long_name} from #3 {long_name} and #5 {long_name}. Ends the minor served by #4 {long_name}.
+
+    PENALTIES, with the start and the release
+    P1 15:00  Hawks  Minor #4  P1 15:00 → P1 14:00
+        #4 {long_name}. Ended by the goal at P1 14:00.
+
+    TIME CARRIED OVER
+    None
+
+    Hawks (home)
+     #  Name                         Goals  Assists  Penalties
+    {hawks}
+    Wolves (visitors)
+     #  Name                         Goals  Assists  Penalties
+    {wolves}
+    RULES
+    Periods             3 of 20:00
+    Overtime            10:00
+    Clock               Counts down
+    Runners             5, and never fewer than 3
+    Minor               2:00, ended by 1 power-play goal
+    Major               5:00, ended by 2 power-play goals
+    Misconduct          10:00, served in full
+    Matching penalties  Cancel
+
+    REVIEWED AND SIGNED
+    A. Hill, for Hawks
+    B. Jacobs, for Wolves
+
+    """
+}
+
+test "a sheet that was saved before details were wrapped is still saved" with scenarios {
+  on_machine(() => {
+    write_file("game/draft.json", storage.draft_text(game_with_long_names()))
+    write_file("game/sheet.txt", unwrapped_sheet())
+    program = open("game")
+    press(program, "4", "saved as sheet.txt")
+    expect shows_wrapped_detail(program)
+    press(program, "\x1b[F", "B. Jacobs, for Wolves")
+    press(program, "2d4", "This has changed since it was saved.")
+    press(program, "u", "saved as sheet.txt")
+    quit(program)
+    expect program.terminal_output().contains("The signed sheet is in game/sheet.txt.")
+    expect read_file("game/sheet.txt") == unwrapped_sheet()
   })
 }

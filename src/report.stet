@@ -1,12 +1,14 @@
 // The whole sheet as plain text. The coaches review exactly the text that's then saved.
 import unicode
+import unicode/wrapping
 import ./clock { minutes_text }
 import ./game { Game, Side }
 import ./sheet { Event, Sheet }
 import ./totals
 import ./wording
 
-pub fn report(sheet: Sheet) -> Text {
+// Earlier versions saved each detail on one line, however long.
+pub fn report(sheet: Sheet, wraps_details: Bool = true) -> Text {
   game = sheet.game
   events = sheet.events()
   var text = "BOX LACROSSE GAME SHEET\n"
@@ -15,13 +17,13 @@ pub fn report(sheet: Sheet) -> Text {
   text.add(
     section(
       "GOALS, with the score and the runners on the floor",
-      event_table(sheet, events.filter(event => event is :goal(_))),
+      event_table(sheet, events.filter(event => event is :goal(_)), wraps_details),
     )
   )
   text.add(
     section(
       "PENALTIES, with the start and the release",
-      event_table(sheet, events.filter(event => event is :penalty(_))),
+      event_table(sheet, events.filter(event => event is :penalty(_)), wraps_details),
     )
   )
   text.add(section("TIME CARRIED OVER", carried_over(sheet)))
@@ -52,15 +54,21 @@ fn score_by_period(game: Game) -> Text {
   unicode.format_table(rows, [])
 }
 
-// Each event has a row, and a line of details below it.
-fn event_table(sheet: Sheet, events: [Event]) -> Text {
+// Each event has a row, and its details below it.
+fn event_table(sheet: Sheet, events: [Event], wraps_details: Bool) -> Text {
   aligned = unicode.format_table(events.map(event => wording.event_cells(sheet, event)), [])
   var text = Text()
   for index, line in aligned.lines() {
     event = events[index]
     text.add(if wording.is_marked(sheet, event) { marked_row(sheet, event, line) } else { line })
     text.add("\n")
-    for detail in wording.event_details(sheet, event).lines() { text.add("    {detail}\n") }
+    for detail in wording.event_details(sheet, event).lines() {
+      if wraps_details and unicode.display_width(detail) > detail_width {
+        for piece in wrapped(detail) { text.add("{indent}{piece}\n") }
+      } else {
+        text.add("{indent}{detail}\n")
+      }
+    }
   }
 
   text
@@ -68,6 +76,30 @@ fn event_table(sheet: Sheet, events: [Event]) -> Text {
 
 // What the Review page shows of a line on 80 columns, before it wraps.
 const review_width = 77
+
+const indent = "    "
+const detail_width = review_width - indent.size
+
+// Breaks a detail at its spaces, and inside a word only if that's too wide for a line of its own.
+fn wrapped(detail: Str) -> List<Text> {
+  wrapping
+    .at_spaces(detail, F64(detail_width), word => F64(unicode.display_width(word)))
+    .flat_map(line => cut_to_fit(line))
+}
+
+fn cut_to_fit(line: Str) -> List<Text> {
+  if unicode.display_width(line) <= detail_width { return [line] }
+  var pieces = List<Text>(), piece = Text()
+  for char in unicode.graphemes(line) {
+    if unicode.display_width(piece) + unicode.display_width(char) > detail_width {
+      pieces.push(replace(edit piece, ""))
+    }
+
+    piece.add(char)
+  }
+
+  pieces + [piece]
+}
 
 // Where the mark would wrap, the row gives up its alignment, and then the end of the team's name.
 fn marked_row(sheet: Sheet, event: Event, aligned: Str) -> Text {

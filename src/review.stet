@@ -102,7 +102,11 @@ pub fn SignedSheet.text(self) -> Text {
   text
 }
 
-// Whether this text, from a file, is a signed copy of the sheet as it stands.
-pub fn is_signed_copy(text: Str, sheet: Sheet) -> Bool {
-  text.starts_with(report(sheet) + signatures_heading)
+// This text from a file, if it's a signed copy of the sheet as it stands. If it was saved before
+// details were wrapped, they're wrapped in the result.
+pub fn signed_copy(text: Str, sheet: Sheet) -> Text? {
+  unsigned = report(sheet) + signatures_heading
+  coaches = text.strip_prefix(unsigned)
+    else text.strip_prefix(report(sheet, wraps_details: false) + signatures_heading)
+  unsigned + try coaches
 }

@@ -28,3 +28,12 @@ pub fn game_with(goals: [Goal] = [], penalties: [Penalty] = []) -> Game {
     penalties: copy penalties,
   }
 }
+
+// Each team has the numbers 1 to 20, 30 and 31, and every player has this name.
+pub fn full_game(goals: [Goal] = [], penalties: [Penalty] = [], name: Str = "Jo") -> Game {
+  numbers = List.filled_by(20, index => index + 1) + [30, 31]
+  var entered = game_with(goals, penalties)
+  entered.home.players = numbers.map(number => Player { number, name })
+  entered.visitors.players = entered.home.players
+  entered
+}

@@ -226,10 +226,24 @@ test "at every second, the runners and the time left are the timekeeper's" {
   expect fewest > 500
 }
 
-// The lines under a heading of the sheet, without the spaces that line them up.
+// The lines under a heading of the sheet, without the spaces that line them up. A detail that was
+// wrapped is on one line again.
 fn section_of(text: Str, heading: Str) -> List<Text> {
   (_, some(rest)) = text.cut_text("\n{heading}\n") else panic("there's no {heading}")
-  rest.cut_text("\n\n").0.lines().map(line => line.words().list().join(" "))
+  var lines = List<Text>(), follows_detail = false
+  for line in rest.cut_text("\n\n").0.lines() {
+    words = line.words().list().join(" ")
+    is_detail = line.starts_with("    ")
+    if is_detail and follows_detail and not words.starts_with("Edit it") {
+      lines[lines.size - 1].add(" {words}")
+    } else {
+      lines.push(words)
+    }
+
+    follows_detail = is_detail
+  }
+
+  lines
 }
 
 // The random games have three periods, and one of overtime.
