@@ -23,6 +23,7 @@ pub type Purpose =
   | rules
   | player(side: Side, index: Size?)
   | goal(index: Size?)
+  | goalie_change(index: Size?)
   | penalty(index: Size?)
   | signature(side: Side)
 
@@ -89,6 +90,7 @@ pub fn App.open(edit self, purpose: Purpose) {
     :names => roster_forms.names_form(@sheet.game)
     :player(side, index) => roster_forms.player_form(@sheet.game, side, index)
     :goal(index) => event_forms.goal_form(@sheet.game, index)
+    :goalie_change(index) => event_forms.goalie_form(@sheet.game, index)
     :penalty(index) => event_forms.penalty_form(@sheet.game, index)
     :signature(side) => Form {
       title: "Sign for {@sheet.game.team(side).name}",
@@ -155,6 +157,16 @@ fn App.enter(edit self, purpose: Purpose, form: Form) {
       @change_to(changed)
       @show_entered(:goal(@sheet.game.goals.find(goal) else panic("the goal was just entered")))
     }
+    :goalie_change(index) => {
+      change = event_forms.read_goalie_change(form, changed)
+
+      // It goes last even if it was edited, so that a clash in a break names the other change.
+      if index is some(at) { _ = changed.goalie_changes.remove(at) }
+      changed.goalie_changes.push(change)
+      @change_to(changed)
+      found = @sheet.game.goalie_changes.find(change)
+      @show_entered(:goalie_change(found else panic("the change was just entered")))
+    }
     :penalty(index) => {
       penalty = event_forms.read_penalty(form, changed)
       if index is some(at) {
@@ -187,6 +199,7 @@ pub fn App.remove_event(edit self, event: Event) {
   time = @sheet.time_of(event).text(changed.rules)
   match event {
     :goal(index) => _ = changed.goals.remove(index)
+    :goalie_change(index) => _ = changed.goalie_changes.remove(index)
     :penalty(index) => _ = changed.penalties.remove(index)
   }
 

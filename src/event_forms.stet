@@ -1,7 +1,7 @@
-// The forms for a goal and a penalty.
+// The forms for a goal, a penalty and a goalie change.
 import ./clock { ClockTime }
 import ./form { Choice, Field, Form, Question, mistake, yes_or_no }
-import ./game { Game, Goal, Number, Penalty, Side }
+import ./game { Game, Goal, GoalieChange, Number, Penalty, Side }
 import ./rules { Kind }
 
 const kind_keys: [(Kind, Char); 4] = [
@@ -13,6 +13,9 @@ const kind_keys: [(Kind, Char); 4] = [
 
 // What's typed in place of a player's number for a bench penalty.
 const bench = "b"
+
+// What's typed in place of a goalie's number to empty the net.
+const empty = "e"
 
 // `index` is none for a new goal.
 pub fn goal_form(game: Game, index: Size?) -> Form {
@@ -84,9 +87,34 @@ pub fn read_penalty(form: Form, game: Game) -> Penalty {
   Penalty { at, side, offender, served_by, kind, offence }
 }
 
+// `index` is none for a new change.
+pub fn goalie_form(game: Game, index: Size?) -> Form {
+  change = index.map(at => game.goalie_changes[at])
+  var goalie = number_field(:goalie, change?.goalie, "who goes in, or {empty} to empty the net")
+  if change is some(given) and given.goalie is none { goalie.text = empty }
+  Form {
+    title: if index is none { "Goalie change" } else { "Correct a goalie change" },
+    fields: when_and_who(game, change?.at, change?.side) + [goalie],
+  }
+}
+
+pub fn read_goalie_change(form: Form, game: Game) -> GoalieChange {
+  at = read_time(form, game)
+  side = read_side(form)
+  if form.text(:goalie).equals_no_case_ascii(empty) {
+    return GoalieChange { at, side, goalie: none }
+  }
+
+  number = form.sweater(:goalie) catch _ {
+    fail mistake(:goalie, "type a number from 0 to 99, or {empty} to empty the net")
+  }
+
+  GoalieChange { at, side, goalie: number }
+}
+
 // Who wears the number that's been typed in this field, so that the scorer can catch a slip.
 pub fn player_named(form: Form, question: Question, game: Game) -> Text? {
-  if question is not (:scorer | :first_assist | :second_assist | :offender | :served_by) {
+  if question is not (:scorer | :first_assist | :second_assist | :offender | :served_by | :goalie) {
     return none
   }
 

@@ -19,6 +19,7 @@ pub table Question  | label: Str {
   kind              | "Penalty"
   offence           | "Offence"
   served_by         | "Served by"
+  goalie            | "Goalie"
   periods           | "Periods"
   period_length     | "Period length"
   overtime_length   | "Overtime (0 for none)"

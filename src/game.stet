@@ -48,6 +48,12 @@ pub data Penalty {
   offence: Line = "",
 }
 
+pub data GoalieChange {
+  at: ClockTime,
+  side: Side,
+  goalie: Number?,  // The player who goes in. This is none for a pull, which empties the net.
+}
+
 pub data Game {
   occasion: Line = "",  // Such as the date and the arena.
   rules: Rules = Rules {},
@@ -55,6 +61,7 @@ pub data Game {
   visitors: Team = Team { name: "Visitors" },
   goals: List<Goal> = [],
   penalties: List<Penalty> = [],
+  goalie_changes: List<GoalieChange> = [],
 }
 
 pub Game is Json { is_saved = true }
@@ -63,7 +70,7 @@ pub fn Game.team(self, side: Side) -> edit Team {
   if side is :home { @home } else { @visitors }
 }
 
-// A player who gets a new number keeps their goals, assists and penalties.
+// A player who gets a new number keeps their goals, assists, penalties and time in net.
 pub fn Game.replace_player(edit self, side: Side, index: Size, take player: Player) {
   was = @team(side).players[index].number
   now = player.number
@@ -79,6 +86,10 @@ pub fn Game.replace_player(edit self, side: Side, index: Size, take player: Play
     if penalty.offender == some(was) { penalty.offender = now }
     if penalty.served_by == was { penalty.served_by = now }
   }
+
+  for edit change in @goalie_changes {
+    if change.side == side and change.goalie == some(was) { change.goalie = now }
+  }
 }
 
 // The score is never stored, so it can't differ from the goals.
@@ -88,11 +99,15 @@ pub fn Game.score(self, side: Side) -> Size { @goals.count(goal => goal.side == 
 pub fn Game.latest_period(self) -> Period {
   claim @goals.all(goal => goal.at.period <= result)
   claim @penalties.all(penalty => penalty.at.period <= result)
+  claim @goalie_changes.all(change => change.at.period <= result)
   claim result == 1
     or @goals.any(goal => goal.at.period == result)
     or @penalties.any(penalty => penalty.at.period == result)
+    or @goalie_changes.any(change => change.at.period == result)
 
-  periods = @goals.map(goal => goal.at.period) + @penalties.map(penalty => penalty.at.period)
+  periods = @goals.map(goal => goal.at.period)
+    + @penalties.map(penalty => penalty.at.period)
+    + @goalie_changes.map(change => change.at.period)
   periods.max() else 1
 }
 

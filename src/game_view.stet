@@ -21,13 +21,14 @@ pub fn show(edit state: App) {
   events = state.sheet.events()
   ui.panel("Goals and penalties", height: :fill, () => {
     if events.is_empty() {
-      return ui.text("Nothing yet. Press g for a goal, or p for a penalty.")
+      return ui.text("Nothing yet. Press g for a goal, p for a penalty, or k for a goalie change.")
     }
 
     ui.with_size((width, _) => event_list(edit state, events, width))
   })
 
   if ui.is_pressed(:char('g'), help: "goal") { state.open(:goal(none)) }
+  if ui.is_pressed(:char('k'), help: "goalie") { state.open(:goalie_change(none)) }
   if ui.is_pressed(:char('p'), help: "penalty") { state.open(:penalty(none)) }
   if events.get(state.event_row) is some(event) {
     ui.column(padding: (1, 0), () => ui.text(wording.event_details(state.sheet, event)))
@@ -65,7 +66,7 @@ fn event_list(edit state: App, events: [Event], width: Size) {
 }
 
 fn event_keys(edit state: App, event: Event) {
-  if ui.is_pressed(:char('a'), help: "same-time penalty") {
+  if ui.is_pressed(:char('a'), help: "same time") {
     state.open_penalty_with(event)
     ui.focus(Question.team.name)
   }
@@ -73,6 +74,7 @@ fn event_keys(edit state: App, event: Event) {
   if ui.is_pressed(:enter, help: "edit") {
     state.open(match event {
       :goal(index) => :goal(index)
+      :goalie_change(index) => :goalie_change(index)
       :penalty(index) => :penalty(index)
     })
   }

@@ -1,6 +1,6 @@
 // Short ways to write events in a test.
 import ./clock { ClockTime }
-import ./game { Game, Goal, Number, Penalty, Player, Side, Team }
+import ./game { Game, Goal, GoalieChange, Number, Penalty, Player, Side, Team }
 import ./rules { Kind }
 
 // Reads a time such as "2 14:05".
@@ -15,6 +15,14 @@ pub fn penalty(time: Str, side: Side, number: Number, kind: Kind = :minor) -> Pe
 
 pub fn goal(time: Str, side: Side, scorer: Number = 9) -> Goal {
   Goal { at: at(time), side, scorer }
+}
+
+pub fn goes_in(time: Str, side: Side, number: Number) -> GoalieChange {
+  GoalieChange { at: at(time), side, goalie: number }
+}
+
+pub fn pull(time: Str, side: Side) -> GoalieChange {
+  GoalieChange { at: at(time), side, goalie: none }
 }
 
 // Each team has the numbers 1 to 9.
@@ -35,5 +43,17 @@ pub fn full_game(goals: [Goal] = [], penalties: [Penalty] = [], name: Str = "Jo"
   var entered = game_with(goals, penalties)
   entered.home.players = numbers.map(number => Player { number, name })
   entered.visitors.players = entered.home.players
+  entered
+}
+
+// Both teams' #30 goes in at the start, and then come these changes.
+pub fn started_game(
+  changes: [GoalieChange] = [],
+  goals: [Goal] = [],
+  penalties: [Penalty] = [],
+) -> Game {
+  var entered = full_game(goals, penalties)
+  entered.goalie_changes = Side.all.map(side => goes_in("1 20:00", side, 30))
+  entered.goalie_changes.extend(changes)
   entered
 }

@@ -5,7 +5,7 @@
 part valid_game, proofs/ordering, proofs/short_handed
 
 import ./clock { ClockTime }
-import ./game { Game, Goal, Number, Penalty, Refusal, Side, Team }
+import ./game { Game, Goal, GoalieChange, Number, Penalty, Refusal, Side, Team }
 import ./penalty_box {
   Term, Timeline, costs_runner, during, have_same_server, is_final, is_owed_at, is_running_at,
   is_fair_at, is_timed_right, replay, runners_on, serves_costly_first,
@@ -80,8 +80,15 @@ pub fn Sheet.new(take entered: Game) -> Sheet {
 // **Forgotten events.** A sheet's events give that same sheet again, in whatever order they're
 // entered, so long as a team's penalties of one kind at one stoppage keep theirs.
 pub proof fn order_of_entry_is_ignored(sheet: Sheet, entered: Game) {
-  require entered == Game { ..sheet.game, goals: entered.goals, penalties: entered.penalties }
+  require entered == Game {
+    ..sheet.game,
+    goals: entered.goals,
+    penalties: entered.penalties,
+    goalie_changes: entered.goalie_changes,
+  }
+
   require is_permutation(entered.goals, sheet.game.goals)
+  require is_permutation(entered.goalie_changes, sheet.game.goalie_changes)
   require keeps_ties(
     sheet.game.penalties,
     entered.penalties,
@@ -98,12 +105,13 @@ pub fn Sheet.blank(rules: Rules) -> Sheet {
   Sheet.new(Game { rules }) catch _ { panic("a game with no entries has nothing to refuse") }
 }
 
-// A goal or a penalty, by its index.
-pub type Event = goal(Size) | penalty(Size)
+// A goal, a goalie change or a penalty, by its index.
+pub type Event = goal(Size) | goalie_change(Size) | penalty(Size)
 
 pub fn Sheet.second_of(self, event: Event) -> Int {
   match event {
     :goal(index) => @timeline.situations[index].second
+    :goalie_change(index) => @game.goalie_changes[index].at.second(@game.rules)
     :penalty(index) => @timeline.terms[index].called
   }
 }
@@ -111,6 +119,7 @@ pub fn Sheet.second_of(self, event: Event) -> Int {
 pub fn Sheet.time_of(self, event: Event) -> ClockTime {
   match event {
     :goal(index) => @game.goals[index].at
+    :goalie_change(index) => @game.goalie_changes[index].at
     :penalty(index) => @game.penalties[index].at
   }
 }
@@ -118,20 +127,24 @@ pub fn Sheet.time_of(self, event: Event) -> ClockTime {
 pub fn Sheet.side_of(self, event: Event) -> Side {
   match event {
     :goal(index) => @game.goals[index].side
+    :goalie_change(index) => @game.goalie_changes[index].side
     :penalty(index) => @game.penalties[index].side
   }
 }
 
-// Every event, in the order that it happened. A goal comes before a penalty at the same second.
+// Every event, in the order that it happened. At one second, a goal comes first, then goalie
+// changes, and then penalties.
 pub fn Sheet.events(self) -> List<Event> {
   // The screen and sheet.txt list these, so none may be missing or there twice.
-  claim result.size == @game.goals.size + @game.penalties.size
+  claim result.size == @game.goals.size + @game.goalie_changes.size + @game.penalties.size
   claim every index in 0..@game.goals.size { result.has(:goal(index)) }
+  claim every index in 0..@game.goalie_changes.size { result.has(:goalie_change(index)) }
   claim every index in 0..@game.penalties.size { result.has(:penalty(index)) }
 
   goals = List.filled_by(@game.goals.size, index => Event.goal(index))
+  changes = List.filled_by(@game.goalie_changes.size, index => Event.goalie_change(index))
   penalties = List.filled_by(@game.penalties.size, index => Event.penalty(index))
-  (goals + penalties).sorted_by(event => @second_of(event))
+  (goals + changes + penalties).sorted_by(event => @second_of(event))
 }
 
 // The team's penalties that have time left as the clock starts again at this second.
@@ -231,6 +244,7 @@ fn in_order(take game: Game) -> Game {
   game.home.players.sort_by(player => player.number)
   game.visitors.players.sort_by(player => player.number)
   game.goals.sort_by(goal => goal.at.second(rules))
+  game.goalie_changes.sort_by(change => (change.at.second(rules), Int(change.side)))
   game.penalties.sort_by(
     penalty => (penalty.at.second(rules), Int(penalty.kind), Int(penalty.side))
   )
@@ -241,6 +255,10 @@ fn goal_name(game: Game, goal: Goal) -> Text { "the goal at {goal.at.text(game.r
 
 fn penalty_name(game: Game, penalty: Penalty) -> Text {
   "the {penalty.kind.title.lower_ascii()} at {penalty.at.text(game.rules)}"
+}
+
+fn change_name(game: Game, change: GoalieChange) -> Text {
+  "the goalie change at {change.at.text(game.rules)}"
 }
 
 // The checks that need no replay.
@@ -257,6 +275,7 @@ fn check_entries(game: Game) {
   }
 
   for penalty in game.penalties { check_penalty(game, penalty) }
+  check_goalie_changes(game)
 }
 
 fn check_roster(team: Team) {
@@ -297,6 +316,25 @@ fn check_penalty(game: Game, penalty: Penalty) {
   check_number(game.team(penalty.side), penalty.served_by, name)
   if penalty.kind is :game_misconduct and penalty.offender != some(penalty.served_by) {
     fail Refusal { message: "Nobody can serve a game misconduct for someone else." }
+  }
+}
+
+fn check_goalie_changes(game: Game) {
+  claim succeeds == has_possible_changes(game)
+
+  rules = game.rules
+  for index, change in game.goalie_changes {
+    name = change_name(game, change)
+    team = game.team(change.side)
+    check_time(rules, change.at, name)
+    if change.goalie is some(number) { check_number(team, number, name) }
+    if index == 0 { continue }
+    previous = game.goalie_changes[index - 1]
+    if previous.side == change.side and previous.at.second(rules) == change.at.second(rules) {
+      fail Refusal {
+        message: "There's already a {team.name} goalie change at {previous.at.text(rules)}.",
+      }
+    }
   }
 }
 

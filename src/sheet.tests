@@ -1,6 +1,6 @@
 import random
 import ./game { Player }
-import ./samples { at, game_with, goal, penalty }
+import ./samples { at, game_with, goal, goes_in, penalty, pull, started_game }
 
 fn verdict(take entered: Game) -> Text {
   _ = Sheet(entered) catch refusal { return refusal.message }
@@ -175,4 +175,28 @@ test "a goal at the second when a queued minor begins ends it" {
   minor = penalty("1 15:00", :home, 4)
   second = Sheet(game_with([goal("1 13:00", :visitors)], [minor, minor])).timeline.terms[1]
   expect second.start == second.end and second.ended_by == 0
+}
+
+test "a goalie change that can't have happened is refused" {
+  expect verdict(started_game([pull("1 20:01", :home)]))
+    == "A period of 20:00 has no room for the goalie change at P1 20:01."
+  expect verdict(started_game([goes_in("1 9:00", :visitors, 44)]))
+    == "#44 has to be on the Wolves roster for the goalie change at P1 9:00."
+  expect verdict(started_game([
+    pull("1 0:00", :home),
+    pull("1 0:00", :visitors),
+    goes_in(each("1 0:00", "2 20:00"), :home, 31),
+  ])) == "There's already a Hawks goalie change at P1 0:00."
+}
+
+test "a goalie change that alters nothing is accepted" {
+  expect verdict(started_game([goes_in("1 9:00", :home, 30)])) == "ok"
+  expect verdict(started_game([pull("1 9:00", :home), pull("1 8:00", :home)])) == "ok"
+}
+
+test "at one second, a goal comes first, then goalie changes, and then penalties" {
+  changes = [pull("1 9:00", :visitors), pull("1 9:00", :home)]
+  made = Sheet(started_game(changes, [goal("1 9:00", :home)], [penalty("1 9:00", :home, 4)]))
+  expect made.events()[2..] == [:goal(0), :goalie_change(2), :goalie_change(3), :penalty(0)]
+  expect made.side_of(:goalie_change(2)) == :home
 }

@@ -12,6 +12,7 @@ pub fn periods_played(game: Game) -> List<Period> {
   claim result.size >= game.rules.periods
   claim every goal in game.goals { goal.at.period <= result.size }
   claim every penalty in game.penalties { penalty.at.period <= result.size }
+  claim every change in game.goalie_changes { change.at.period <= result.size }
 
   List.filled_by(game.last_period(), index => Period(index + 1))
 }

@@ -28,12 +28,27 @@ spec fn is_possible_penalty(game: Game, penalty: Penalty) -> Bool {
     and (penalty.kind is not :game_misconduct or penalty.offender == some(penalty.served_by))
 }
 
-// The goals have to be in order.
+spec fn is_possible_change(game: Game, change: GoalieChange) -> Bool {
+  team = if change.side is :home { game.home } else { game.visitors }
+  change.at.exists(game.rules) and (change.goalie is not some(number) or is_on_roster(team, number))
+}
+
+// A team has at most one in a second.
+spec fn has_possible_changes(game: Game) -> Bool {
+  changes = game.goalie_changes
+  (every change in changes { is_possible_change(game, change) }) and every i in 1..changes.size {
+    changes[i - 1].side != changes[i].side
+      or changes[i - 1].at.second(game.rules) != changes[i].at.second(game.rules)
+  }
+}
+
+// The goals and the goalie changes have to be in order.
 pub spec fn has_possible_entries(game: Game) -> Bool {
   has_unique_numbers(game.home)
     and has_unique_numbers(game.visitors)
     and (every goal in game.goals { is_possible_goal(game, goal) })
     and (every i in 1..game.goals.size { game.goals[i - 1].at != game.goals[i].at })
+    and has_possible_changes(game)
     and every penalty in game.penalties { is_possible_penalty(game, penalty) }
 }
 
@@ -117,6 +132,7 @@ spec fn has_same_entries(ordered: Game, entered: Game) -> Bool {
     and is_permutation(ordered.visitors.players, entered.visitors.players)
     and is_permutation(ordered.goals, entered.goals)
     and is_permutation(ordered.penalties, entered.penalties)
+    and is_permutation(ordered.goalie_changes, entered.goalie_changes)
 }
 
 // Whether the team has a minor or major to serve that wasn't cancelled, even one that's waiting.
@@ -133,9 +149,16 @@ spec fn is_listed_before(rules: Rules, a: Penalty, b: Penalty) -> Bool {
   a.side is :home and b.side is :visitors
 }
 
+// Goalie changes go by their time, and then with the home team's first.
+spec fn is_change_before(rules: Rules, a: GoalieChange, b: GoalieChange) -> Bool {
+  if a.at.second(rules) != b.at.second(rules) { return a.at.second(rules) < b.at.second(rules) }
+  a.side is :home and b.side is :visitors
+}
+
 spec fn is_in_order(game: Game) -> Bool {
   game.home.players.sorted((a, b) => a.number < b.number)
     and game.visitors.players.sorted((a, b) => a.number < b.number)
     and game.goals.sorted((a, b) => a.at.second(game.rules) < b.at.second(game.rules))
     and game.penalties.sorted((a, b) => is_listed_before(game.rules, a, b))
+    and game.goalie_changes.sorted((a, b) => is_change_before(game.rules, a, b))
 }

@@ -3,7 +3,7 @@ import random
 import ./game { Game, Goal, Penalty, Player }
 import ./model { Timekeeper }
 import ./rules
-import ./samples { game_with, goal, penalty }
+import ./samples { full_game, game_with, goal, goes_in, penalty, pull, started_game }
 import ./scoring { as_minutes, random_game, timekeeper_of }
 import ./sheet { Sheet }
 
@@ -337,7 +337,7 @@ fn busy_game() -> Game {
 }
 
 // Whole entries are among these, since single random keys would seldom get through a form.
-const strokes: [Str; 24] = [
+const strokes: [Str; 27] = [
   "1",
   "2",
   "3",
@@ -345,6 +345,7 @@ const strokes: [Str; 24] = [
   "a",
   "d",
   "g",
+  "k",
   "p",
   "h",
   "v",
@@ -361,6 +362,8 @@ const strokes: [Str; 24] = [
   "\x1b2g1\r1430\rh\r1\x13",
   "\x1b2p1\r1500\rv\r2\x13",
   "\x1b2p3\r1\rh\r2\rc\x13",
+  "\x1b2k1\r1440\rv\r2\x13",
+  "\x1b2k1\r1445\rh\re\x13",
   "\x1b4hX\rvY\r",
 ]
 
@@ -378,7 +381,7 @@ test "no keys cause a panic, and the screen's score is the recorded goals" (choi
 test "every page and form can be drawn at any size" (columns: u8, rows: u8) {
   var scorer = Scorer(busy_game())
   scorer.session.resize((Int(columns), Int(rows)))
-  for keys in ["1", "\r", "{escape}2", "p", "{escape}3", "\r", "{escape}4", "h"] {
+  for keys in ["1", "\r", "{escape}2", "p", "{escape}k", "{escape}3", "\r", "{escape}4", "h"] {
     _ = scorer.press(keys)
   }
 }
@@ -456,6 +459,7 @@ test "on 80 columns, no figure is cut short and the teams can be told apart" (se
   for event in reverse scorer.state.sheet.events() {
     side = match event {
       :goal(index) => scorer.game().goals[index].side
+      :goalie_change(index) => scorer.game().goalie_changes[index].side
       :penalty(index) => scorer.game().penalties[index].side
     }
 
@@ -718,4 +722,51 @@ test "a name that was given can't be blanked, and the teams' names have to diffe
   expect named.press("n{clear}{done}").contains("Home team: this can't be blank.")
   expect unnamed.press("n{clear}Visitors{done}").contains("the teams need different names")
   expect named.game() == game_with() and unnamed.game() == Game {}
+}
+
+test "goalie changes are typed in, and each has a row" {
+  var scorer = Scorer(full_game())
+  expect words_of(scorer.press("2k\r2000\rh\r30")).contains("Goalie 30 Jo")
+  expect scorer.press("\r").contains("#30 Jo goes in.")
+  expect scorer.press("k3\r130\rv\r\r").contains("Goalie: type a number from 0 to 99, or e to")
+  screen = words_of(scorer.press("{each("e", "E")}\r"))
+  expect screen.contains("P1 20:00 Hawks Goalie #30 in")
+  expect screen.contains("P3 1:30 Wolves Goalie pulled")
+  expect scorer.game().goalie_changes == [goes_in("1 20:00", :home, 30), pull("3 1:30", :visitors)]
+}
+
+test "a goalie change is edited, deleted and followed up like any other event" {
+  entered = started_game([pull("3 1:30", :home)])
+  var scorer = Scorer(entered)
+  _ = scorer.press("{up}\r{done}{down}\r{done}")
+  expect scorer.state.dialog is none and scorer.game() == entered
+  _ = scorer.press("\r\r\r\r{clear}31\r")
+  expect scorer.game() == started_game([goes_in("3 1:30", :home, 31)])
+  expect scorer.press("d").contains("Deleted the event at P3 1:30.")
+  expect scorer.game() == started_game()
+
+  _ = scorer.press("u{down}av\r4{done}")
+  expect scorer.game().penalties == [penalty("3 1:30", :visitors, 4)]
+
+  // A blank period is the change's.
+  _ = scorer.press("dg\r100\rh\r9{done}")
+  expect scorer.game().goals == [goal("3 1:00", :home)]
+}
+
+test "a change that's moved into a break names the one that's already there" {
+  var scorer = Scorer(started_game([pull("1 9:00", :home), pull("1 0:00", :home)]))
+  expect scorer.press("{up}\r{clear}2\r{clear}2000{done}")
+    .contains("There's already a Hawks goalie change at P1 0:00.")
+}
+
+test "a goalie who gets a new number keeps their changes" {
+  var scorer = Scorer(started_game())
+  _ = scorer.press("1{down.repeat(20)}\r{clear}35{done}")
+  expect scorer.game().goalie_changes.map(change => change.goalie) == [35, 30]
+}
+
+test "on 80 columns, the Game page's key help is whole" {
+  var scorer = Scorer(started_game())
+  expect scorer.press("").lines()[23].trim()
+    == "g goal  k goalie  p penalty  a same time  enter edit  d delete  u undo  q quit"
 }

@@ -1,7 +1,7 @@
 // The words that the screen and the saved sheet share.
 import unicode
 import ./clock { minutes_text }
-import ./game { Game, Number, Penalty, Side }
+import ./game { Game, GoalieChange, Number, Penalty, Side }
 import ./penalty_box { Term }
 import ./rules { GoalsToEnd, Rules }
 import ./sheet { Event, Sheet }
@@ -85,6 +85,7 @@ fn goal_effect(sheet: Sheet, index: Size) -> Text? {
 pub fn event_cells(sheet: Sheet, event: Event) -> List<Text> {
   match event {
     :goal(index) => goal_cells(sheet, index)
+    :goalie_change(index) => change_cells(sheet.game, sheet.game.goalie_changes[index])
     :penalty(index) => penalty_cells(sheet.game, sheet.timeline.terms[index])
   }
 }
@@ -98,6 +99,15 @@ fn goal_cells(sheet: Sheet, index: Size) -> List<Text> {
     game.team(goal.side).name,
     if assists.is_empty() { "GOAL #{goal.scorer}" } else { "GOAL #{goal.scorer} ({assists})" },
     "{score_after(game, index)}  {strength_text(sheet, index)}",
+  ]
+}
+
+fn change_cells(game: Game, change: GoalieChange) -> List<Text> {
+  [
+    change.at.text(game.rules),
+    game.team(change.side).name,
+    if change.goalie is some(number) { "Goalie #{number} in" } else { "Goalie pulled" },
+    "",
   ]
 }
 
@@ -130,6 +140,7 @@ pub fn is_marked(sheet: Sheet, event: Event) -> Bool {
 pub fn event_details(sheet: Sheet, event: Event) -> Text {
   match event {
     :goal(index) => goal_details(sheet, index)
+    :goalie_change(index) => change_details(sheet.game, sheet.game.goalie_changes[index])
     :penalty(index) => penalty_details(sheet, index)
   }
 }
@@ -141,6 +152,11 @@ fn goal_details(sheet: Sheet, index: Size) -> Text {
   text.add(if assists.is_empty() { ", unassisted." } else { " from {assists.join(" and ")}." })
   if goal_effect(sheet, index) is some(effect) { text.add(" {effect}.") }
   text
+}
+
+fn change_details(game: Game, change: GoalieChange) -> Text {
+  number = change.goalie else return "The net is left open, for an extra runner."
+  "{player_name(game, change.side, number)} goes in."
 }
 
 fn penalty_details(sheet: Sheet, index: Size) -> Text {

@@ -6,8 +6,15 @@ proof fn has_one_order(game: Game, ordered: Game, entered: Game) {
 
   require has_possible_entries(game), is_in_order(game), is_in_order(ordered)
   require has_same_entries(ordered, entered)
-  require entered == Game { ..game, goals: entered.goals, penalties: entered.penalties }
+  require entered == Game {
+    ..game,
+    goals: entered.goals,
+    penalties: entered.penalties,
+    goalie_changes: entered.goalie_changes,
+  }
+
   require is_permutation(entered.goals, game.goals)
+  require is_permutation(entered.goalie_changes, game.goalie_changes)
   require keeps_ties(game.penalties, entered.penalties, (a, b) => is_listed_before(rules, a, b))
   require keeps_ties(ordered.penalties, entered.penalties, (a, b) => is_listed_before(rules, a, b))
 
@@ -20,6 +27,11 @@ proof fn has_one_order(game: Game, ordered: Game, entered: Game) {
   }
 
   permutation_sorted(ordered.goals, game.goals, (a, b) => a.at.second(rules) < b.at.second(rules))
+  permutation_sorted(
+    ordered.goalie_changes,
+    game.goalie_changes,
+    (a, b) => is_change_before(rules, a, b),
+  )
   stable_sorts_agree(
     ordered.penalties,
     game.penalties,
