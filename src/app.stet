@@ -119,6 +119,8 @@ pub fn App.submit(edit self) -> Question? {
   @enter(dialog.purpose, dialog.form) catch e {
     (question, problem) = match e {
       Mistake(mistake) => (mistake.question, mistake.message)
+      Refusal(refusal) if refusal.is_goalie_off and dialog.purpose is :penalty(_) =>
+        (Question.served_by, refusal.message)
       Refusal(refusal) => (dialog.form.fields[0].question, refusal.message)
     }
 

@@ -115,4 +115,7 @@ pub fn Game.latest_period(self) -> Period {
 pub fn Game.last_period(self) -> Period { max(@rules.periods, @latest_period()) }
 
 // Why an entry or a change isn't accepted, in words for the scorer.
-pub data Refusal { message: Text }
+pub data Refusal {
+  message: Text,
+  is_goalie_off: Bool = false,  // A goalie would be in the box, or ejected.
+}

@@ -2,7 +2,7 @@
 // them all once a second. The timekeeper calls none of the program's code.
 import random
 import ./clock { ClockTime }
-import ./game { Goal, Penalty, Side }
+import ./game { Goal, GoalieChange, Number, Penalty, Side }
 import ./penalty_box
 import ./rules { Kind, Rules }
 
@@ -29,7 +29,16 @@ pub fn Stopwatch.costs_runner(self) -> Bool {
 }
 
 // Why the timekeeper says that a game can't have gone that way.
-pub type Objection = credit_in_box | server_ejected | server_sitting_out | server_standing_in
+pub type Objection =
+  | credit_in_box
+  | server_ejected
+  | server_sitting_out
+  | server_standing_in
+  | goalie_serves
+  | goes_in_from_box
+  | goes_in_ejected
+
+pub data Net { goalie: Number? = none }
 
 // The floor and the stopwatches as the clock starts again.
 pub data Restart { runners: List<Int>, watches: List<Stopwatch> }
@@ -37,6 +46,7 @@ pub data Restart { runners: List<Int>, watches: List<Stopwatch> }
 pub data Timekeeper {
   rules: Rules,
   watches: List<Stopwatch>,
+  nets: [Net; 2] = [Net {}, Net {}],
   floors: List<(Int, Int)> = [],
   objections: List<Objection> = [],
   restarts: List<Restart> = [],  // One for each second.
@@ -107,6 +117,7 @@ fn Timekeeper.check_server(edit self, index: Size) {
   watch = @watches[index]
   mine = watch.penalty
   if mine.kind is :game_misconduct { return }
+  if @nets[Int(mine.side)].goalie == some(mine.served_by) { @objections.push(:goalie_serves) }
   for at, other in copy @watches {
     theirs = other.penalty
     if at == index or not other.is_called { continue }
@@ -160,6 +171,21 @@ fn Timekeeper.score(edit self, goal: Goal) {
   if watch.goals_left == 0 { (watch.end, watch.ended_by) = (@now, @floors.size - 1) }
 }
 
+fn Timekeeper.change_goalie(edit self, change: GoalieChange) {
+  number = change.goalie else return
+  if @is_off(change.side, number) {
+    is_owing = @watches.any(w => w.is_owed_by(change.side) and w.penalty.served_by == number)
+    @objections.push(if is_owing { :goes_in_from_box } else { :goes_in_ejected })
+  }
+
+  @nets[Int(change.side)] = Net { goalie: number }
+}
+
+fn Timekeeper.eject_goalie(edit self, penalty: Penalty) {
+  edit net = @nets[Int(penalty.side)]
+  if penalty.kind is :game_misconduct and net.goalie == penalty.offender { net.goalie = none }
+}
+
 // Looks along the box as the clock starts again, for a player who has gone to the dressing room.
 fn Timekeeper.look_for_ejected(edit self) {
   ejections = @watches.filter(w => w.is_called and w.penalty.kind is :game_misconduct)
@@ -199,7 +225,12 @@ pub fn scoreboard(rules: Rules) -> List<List<ClockTime>> {
   seconds
 }
 
-pub fn keep_time(rules: Rules, goals: [Goal], penalties: [Penalty]) -> Timekeeper {
+pub fn keep_time(
+  rules: Rules,
+  goals: [Goal],
+  penalties: [Penalty],
+  changes: [GoalieChange] = [],
+) -> Timekeeper {
   watches = penalties.map(penalty => match penalty.kind {
     :minor => Stopwatch { penalty, left: rules.minor_seconds, goals_left: rules.goals_to_end_minor }
     :major => Stopwatch { penalty, left: rules.major_seconds, goals_left: rules.goals_to_end_major }
@@ -207,7 +238,9 @@ pub fn keep_time(rules: Rules, goals: [Goal], penalties: [Penalty]) -> Timekeepe
     :game_misconduct => Stopwatch { penalty, left: 0, goals_left: 0 }
   })
 
-  times = goals.map(goal => goal.at) + penalties.map(penalty => penalty.at)
+  times = goals.map(goal => goal.at)
+    + penalties.map(penalty => penalty.at)
+    + changes.map(change => change.at)
   has_overtime = times.any(time => time.period > rules.periods)
   seconds_played = rules.periods * rules.period_seconds
     + if has_overtime { rules.overtime_seconds } else { 0 }
@@ -218,6 +251,10 @@ pub fn keep_time(rules: Rules, goals: [Goal], penalties: [Penalty]) -> Timekeepe
       if shown.has(goal.at) { keeper.score(goal) }
     }
 
+    for change in changes {
+      if shown.has(change.at) { keeper.change_goalie(change) }
+    }
+
     var called = List<Size>()
     for index, penalty in penalties {
       if shown.has(penalty.at) { called.push(index) }
@@ -226,6 +263,7 @@ pub fn keep_time(rules: Rules, goals: [Goal], penalties: [Penalty]) -> Timekeepe
     keeper.call(called)
     keeper.start_watches()
     for index in called { keeper.check_server(index) }
+    for index in called { keeper.eject_goalie(penalties[index]) }
     if keeper.now < seconds_played { keeper.look_for_ejected() }
     keeper.tick()
   }
@@ -255,7 +293,7 @@ pub fn random_side(edit rng: random.Rng) -> Side { Side.all[rng.below(2)] }
 pub fn random_penalty(edit rng: random.Rng, at: ClockTime) -> Penalty {
   kinds: List<Kind> = [:minor, :minor, :minor, :major, :major, :misconduct, :game_misconduct]
   served_by = rng.below(5)
-  offender: game.Number? = match rng.below(6) {
+  offender: Number? = match rng.below(6) {
     0 => none
     1 => rng.below(5)
     else => served_by

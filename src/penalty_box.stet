@@ -29,8 +29,8 @@ pub fn Term.has_same_server(self, other: Term) -> Bool {
   @penalty.side == other.penalty.side and @penalty.served_by == other.penalty.served_by
 }
 
-// Whether the player is off the floor for a goal at this second. Waiting for the penalty to begin
-// counts too.
+// Whether the player is off the floor for a goal or a goalie change at this second. Waiting for the
+// penalty to begin counts too.
 pub fn Term.keeps_out(self, second: Int) -> Bool {
   @called < second and (second < @end or @penalty.kind is :game_misconduct)
 }

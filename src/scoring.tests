@@ -2,7 +2,7 @@
 // with some that can't have happened. The timekeeper says what should come of each.
 import random
 import ./clock { ClockTime }
-import ./game { Game, Goal, Penalty, Side }
+import ./game { Game, Goal, GoalieChange, Penalty, Side }
 import ./model { Objection, Timekeeper, keep_time, random_penalty, random_rules, random_side }
 import ./model { scoreboard }
 import ./report { report }
@@ -21,9 +21,11 @@ fn empty_game(rules: Rules) -> Game {
   empty
 }
 
-// Often it's the time of a penalty that has been entered, and now and then there's no such time.
+// Often it's the time of an event that has been entered, and now and then there's no such time.
 fn random_time(edit rng: random.Rng, entered: Game) -> ClockTime {
   if rng.below(3) == 0 and rng.choice(entered.penalties) is some(penalty) { return penalty.at }
+  if rng.below(8) == 0 and rng.choice(entered.goals) is some(goal) { return goal.at }
+  if rng.below(8) == 0 and rng.choice(entered.goalie_changes) is some(change) { return change.at }
   if rng.below(30) == 0 {
     return ClockTime { period: 1, reading: entered.rules.period_seconds + 1 }
   }
@@ -34,7 +36,10 @@ fn random_time(edit rng: random.Rng, entered: Game) -> ClockTime {
 
 fn with_random_event(edit rng: random.Rng, take entered: Game) -> Game {
   at = random_time(edit rng, entered)
-  if rng.below(5) < 2 {
+  if rng.below(5) == 0 {
+    goalie: game.Number? = if rng.below(5) < 2 { none } else { rng.below(squad + 1) }
+    entered.goalie_changes.push(GoalieChange { at, side: random_side(edit rng), goalie })
+  } else if rng.below(5) < 2 {
     entered.goals.push(Goal {
       at,
       side: random_side(edit rng),
@@ -63,6 +68,13 @@ fn is_well_formed(entered: Game) -> Bool {
     if goal.scorer == squad or goal.assists.has(squad) { return false }
   }
 
+  for change in entered.goalie_changes {
+    shown = seconds.first_where(times => times.has(change.at)) else return false
+    together =
+      entered.goalie_changes.count(other => other.side == change.side and shown.has(other.at))
+    if together > 1 or change.goalie == squad { return false }
+  }
+
   entered.penalties.all(
     penalty => seconds.any(shown => shown.has(penalty.at))
       and penalty.offender != squad
@@ -73,9 +85,15 @@ fn is_well_formed(entered: Game) -> Bool {
 
 // The game as a scorer who missed nothing would have written it down.
 fn on_time(entered: Game) -> Game {
-  var ordered = Game { ..entered, goals: [], penalties: [] }
+  var ordered = Game { ..entered, goals: [], penalties: [], goalie_changes: [] }
   for shown in scoreboard(entered.rules) {
     ordered.goals.append(entered.goals.filter(goal => shown.has(goal.at)))
+    for side in [Side.home, :visitors] {
+      ordered.goalie_changes.append(
+        entered.goalie_changes.filter(change => change.side == side and shown.has(change.at))
+      )
+    }
+
     called = entered.penalties.filter(penalty => shown.has(penalty.at))
     for kind in [Kind.major, :minor, :misconduct, :game_misconduct] {
       for side in [Side.home, :visitors] {
@@ -89,7 +107,7 @@ fn on_time(entered: Game) -> Game {
 
 pub fn timekeeper_of(entered: Game) -> Timekeeper {
   ordered = on_time(entered)
-  keep_time(ordered.rules, ordered.goals, ordered.penalties)
+  keep_time(ordered.rules, ordered.goals, ordered.penalties, ordered.goalie_changes)
 }
 
 fn accepted(entered: Game) -> Sheet? {
@@ -101,7 +119,7 @@ test "a game is accepted unless the timekeeper objects, and then has the timekee
   for seed in 0..150 {
     var rng = random.new(u64(seed))
     var entered = empty_game(random_rules(edit rng))
-    for _ in 0..40 {
+    for _ in 0..55 {
       changed = with_random_event(edit rng, entered)
       if not is_well_formed(changed) {
         expect accepted(changed) is none
@@ -138,7 +156,7 @@ test "a game is accepted unless the timekeeper objects, and then has the timekee
 // drawn.
 pub fn random_game(edit rng: random.Rng) -> Game {
   var entered = empty_game(random_rules(edit rng))
-  for _ in 0..10 + rng.below(40) {
+  for _ in 0..14 + rng.below(55) {
     changed = with_random_event(edit rng, entered)
     if is_well_formed(changed) and timekeeper_of(changed).objections.is_empty() {
       entered = changed
@@ -182,12 +200,19 @@ test "any event that's forgotten and entered last gives the same sheet" {
   expect cancelled > 50 and queued > 50 and freeing > 50
 }
 
+test "goalie changes alter no start or release" (seed: u64) {
+  var rng = random.new(seed)
+  entered = random_game(edit rng)
+  expect Sheet(Game { ..entered, goalie_changes: [] }).timeline == Sheet(entered).timeline
+}
+
 test "a whole game can be entered in any order" (seed: u64) {
   var rng = random.new(seed)
   entered = random_game(edit rng)
   var shuffled = copy entered
   rng.shuffle(edit shuffled.goals)
   rng.shuffle(edit shuffled.penalties)
+  rng.shuffle(edit shuffled.goalie_changes)
 
   // Those that go by the order of entry keep it, in the places that the shuffle gave them.
   var left = copy entered.penalties
@@ -254,6 +279,7 @@ pub fn as_minutes(seconds: Int) -> Text { "{seconds / 60}:{seconds % 60 / 10}{se
 fn periods_of(entered: Game) -> Size {
   has_overtime = entered.goals.any(goal => goal.at.period == 4)
     or entered.penalties.any(penalty => penalty.at.period == 4)
+    or entered.goalie_changes.any(change => change.at.period == 4)
   if has_overtime { 4 } else { 3 }
 }
 
@@ -432,7 +458,7 @@ test "a bench penalty needs a server just when the timekeeper says so" {
   for seed in 0..150 {
     var rng = random.new(u64(seed))
     var entered = empty_game(random_rules(edit rng))
-    for _ in 0..40 {
+    for _ in 0..55 {
       var changed = with_random_event(edit rng, entered)
       if edit changed.penalties.last() is some(penalty) and rng.below(4) > 0 {
         penalty.offender = none

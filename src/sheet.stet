@@ -6,6 +6,7 @@ part valid_game, proofs/ordering, proofs/short_handed
 
 import ./clock { ClockTime }
 import ./game { Game, Goal, GoalieChange, Number, Penalty, Refusal, Side, Team }
+import ./nets
 import ./penalty_box {
   Term, Timeline, costs_runner, during, have_same_server, is_final, is_owed_at, is_running_at,
   is_fair_at, is_timed_right, replay, runners_on, serves_costly_first,
@@ -29,6 +30,9 @@ pub type Sheet {
   claim every term in @timeline.terms {
     every other in @timeline.terms { not has_wrong_server(term, other) }
   }
+
+  // **No goalie in the box.**
+  claim every term in @timeline.terms { not puts_goalie_off(@game, term) }
 
   // **Who needs a server.**
   claim @server_marks
@@ -70,6 +74,7 @@ pub fn Sheet.new(take entered: Game) -> Sheet {
   game = in_order(entered)
   check_entries(game)
   timeline = replay(game.rules, game.goals, game.penalties)
+  for term in timeline.terms { check_goalie(game, term) }
   for goal in game.goals { check_credit(game, goal, timeline.terms) }
   for term in timeline.terms { check_server(game, term, timeline.terms) }
   server_marks =
@@ -257,10 +262,6 @@ fn penalty_name(game: Game, penalty: Penalty) -> Text {
   "the {penalty.kind.title.lower_ascii()} at {penalty.at.text(game.rules)}"
 }
 
-fn change_name(game: Game, change: GoalieChange) -> Text {
-  "the goalie change at {change.at.text(game.rules)}"
-}
-
 // The checks that need no replay.
 fn check_entries(game: Game) {
   claim succeeds == has_possible_entries(game)
@@ -324,7 +325,7 @@ fn check_goalie_changes(game: Game) {
 
   rules = game.rules
   for index, change in game.goalie_changes {
-    name = change_name(game, change)
+    name = "the goalie change at {change.at.text(rules)}"
     team = game.team(change.side)
     check_time(rules, change.at, name)
     if change.goalie is some(number) { check_number(team, number, name) }
@@ -351,6 +352,36 @@ fn check_time(rules: Rules, time: ClockTime, event: Str) {
 fn check_number(team: Team, number: Number, event: Str) {
   if team.player(number) is none {
     fail Refusal { message: "#{number} has to be on the {team.name} roster for {event}." }
+  }
+}
+
+fn check_goalie(game: Game, term: Term) {
+  proved require is_final(term), has_ordered_changes(game)
+
+  claim fails == puts_goalie_off(game, term)
+
+  penalty = term.penalty
+  (side, number) = (penalty.side, penalty.served_by)
+  is_ejection = penalty.kind is :game_misconduct
+  if not is_ejection
+      and nets.last_in(game, side, term.called) is some(change)
+      and change.goalie == some(number)
+      and not nets.is_ejected(game, side, number, term.called - 1) {
+    fail Refusal {
+      message: "{game.team(side).name} #{number} went in as the goalie at {change.at.text(game.rules)}, so a teammate has to serve {penalty_name(game, penalty)}.",
+      is_goalie_off: true,
+    }
+  }
+
+  for change in game.goalie_changes {
+    if change.side == side
+        and change.goalie == some(number)
+        and term.keeps_out(change.at.second(game.rules)) {
+      fail Refusal {
+        message: "{game.team(side).name} #{number} can't go in at {change.at.text(game.rules)} {if is_ejection { "after" } else { "while serving" }} {penalty_name(game, penalty)}.",
+        is_goalie_off: true,
+      }
+    }
   }
 }
 

@@ -200,3 +200,25 @@ test "at one second, a goal comes first, then goalie changes, and then penalties
   expect made.events()[2..] == [:goal(0), :goalie_change(2), :goalie_change(3), :penalty(0)]
   expect made.side_of(:goalie_change(2)) == :home
 }
+
+test "a goalie serves no timed penalty, even one that's cancelled or comes with an ejection" {
+  own = penalty("1 15:00", :home, 30, each(:minor, :major, :misconduct))
+  other = each(
+    Penalty { ..own, side: :visitors, offender: 4, served_by: 4 },
+    Penalty { ..own, kind: :game_misconduct },
+  )
+  expect verdict(started_game([], [], [other, own]))
+    == "Hawks #30 went in as the goalie at P1 20:00, so a teammate has to serve the {own.kind.name} at P1 15:00."
+  expect verdict(started_game([], [], [other, Penalty { ..own, served_by: 7 }])) == "ok"
+  expect verdict(started_game([goes_in("1 15:00", :home, 31)], [], [other, own])) == "ok"
+}
+
+test "a player can go in at the goal that frees them, and not while their penalty is queued" {
+  change = goes_in("1 14:00", :home, 4)
+  minor = penalty("1 15:00", :home, 4)
+  expect verdict(started_game([change], [goal("1 14:00", :visitors)], [minor])) == "ok"
+
+  full_box = [penalty("1 15:30", :home, 1, :major), penalty("1 15:30", :home, 2, :major)]
+  expect verdict(started_game([change], [], full_box + [minor]))
+    == "Hawks #4 can't go in at P1 14:00 while serving the minor at P1 15:00."
+}

@@ -77,10 +77,62 @@ spec fn has_wrong_server(term: Term, other: Term) -> Bool {
     and (was_ejected or (costs_runner(term) and (is_sitting_out or stands_in_from_box)))
 }
 
+// Each team's changes are in order, and no two of them share a second.
+pub spec fn has_ordered_changes(game: Game) -> Bool {
+  every j, later in game.goalie_changes {
+    every i in 0..j {
+      game.goalie_changes[i].side != later.side
+        or game.goalie_changes[i].at.second(game.rules) < later.at.second(game.rules)
+    }
+  }
+}
+
+// Whether the player has gone in by this second, and no teammate has since.
+pub spec fn was_last_in(game: Game, side: Side, number: Number, second: Int) -> Bool {
+  any change in game.goalie_changes {
+    went_in = change.at.second(game.rules)
+    change.side == side
+      and change.goalie == some(number)
+      and went_in <= second
+      and not any other in game.goalie_changes {
+        other.side == side
+          and other.goalie is not none
+          and went_in < other.at.second(game.rules) <= second
+      }
+  }
+}
+
+pub spec fn was_ejected_by(game: Game, side: Side, number: Number, second: Int) -> Bool {
+  any penalty in game.penalties {
+    penalty.kind is :game_misconduct
+      and penalty.side == side
+      and penalty.served_by == number
+      and penalty.at.second(game.rules) <= second
+  }
+}
+
+// Whether the penalty's server is the goalie when it's called, or goes in while it keeps them off.
+spec fn puts_goalie_off(game: Game, term: Term) -> Bool {
+  (side, player) = (term.penalty.side, term.penalty.served_by)
+  is_timed = term.penalty.kind is not :game_misconduct
+  is_goalie = was_last_in(game, side, player, term.called)
+    and not was_ejected_by(game, side, player, term.called - 1)
+  goes_in = any change in game.goalie_changes {
+    second = change.at.second(game.rules)
+    change.side == side
+      and change.goalie == some(player)
+      and term.called < second
+      and not (is_timed and term.end <= second)
+  }
+
+  (is_timed and is_goalie) or goes_in
+}
+
 spec fn respects_the_box(game: Game, terms: [Term]) -> Bool {
-  (every goal in game.goals {
-    every term in terms { not credits_player_in_box(game.rules, goal, term) }
-  })
+  (every term in terms { not puts_goalie_off(game, term) })
+    and (every goal in game.goals {
+      every term in terms { not credits_player_in_box(game.rules, goal, term) }
+    })
     and every term in terms {
       every other in terms { not has_wrong_server(term, other) }
     }

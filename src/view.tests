@@ -770,3 +770,38 @@ test "on 80 columns, the Game page's key help is whole" {
   expect scorer.press("").lines()[23].trim()
     == "g goal  k goalie  p penalty  a same time  enter edit  d delete  u undo  q quit"
 }
+
+test "a teammate serves the goalie's minor, and can't go in until its release" {
+  var scorer = Scorer(started_game(each([], [pull("1 15:10", :home)])))
+  screen = scorer.press("p\r1500\rh\r30{done}")
+  expect screen.contains("Hawks #30 went in as the goalie at P1 20:00")
+  expect screen.contains("› Served by") and scorer.game().penalties.is_empty()
+  _ = scorer.press("7\r")
+  expect scorer.game().penalties == [Penalty { ..penalty("1 15:00", :home, 30), served_by: 7 }]
+
+  expect scorer.press("k\r1400\rh\r7\r")
+    .contains("Hawks #7 can't go in at P1 14:00 while serving the minor at P1 15:00.")
+  expect words_of(scorer.press("\r{clear}1300{done}")).contains("P1 13:00 Hawks Goalie #7 in")
+}
+
+test "a goalie who's replaced may serve, and then the change can't be deleted" {
+  var scorer = Scorer(started_game([goes_in("1 15:00", :home, 31)]))
+  _ = scorer.press("ah\r30{done}")
+  entered = started_game([goes_in("1 15:00", :home, 31)], [], [penalty("1 15:00", :home, 30)])
+  expect scorer.game() == entered
+  screen = words_of(scorer.press("{up}d"))
+  expect screen.contains("Not deleted") and screen.contains("has to serve the minor at P1 15:00.")
+  expect scorer.game() == entered
+}
+
+test "a penalty that a later goalie would still be off for is refused, at Served by" {
+  var scorer = Scorer(started_game([goes_in("1 14:00", :home, 31)]))
+  screen = scorer.press("p\r1500\rh\r31\r{each("m", "g")}{done}")
+  expect screen.contains("Hawks #31 can't go in at P1 14:00") and screen.contains("› Served by")
+}
+
+test "an ejected goalie can't go back in" {
+  var scorer = Scorer(started_game([], [], [penalty("2 10:00", :home, 30, :game_misconduct)]))
+  expect scorer.press("k3\r2000\rh\r30\r")
+    .contains("Hawks #30 can't go in at P3 20:00 after the game misconduct at P2 10:00.")
+}
