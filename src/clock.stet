@@ -38,6 +38,18 @@ pub fn ClockTime.second(self, rules: Rules) -> Int {
   }
 }
 
+// The second at which play next stops for the end of a period. From a break, that's the end of the
+// period that follows.
+pub fn next_buzzer(rules: Rules, time: ClockTime) -> Int {
+  spec is_at_buzzer = time.second(rules) == period_end(rules, time.period)
+  claim is_at_buzzer or result == period_end(rules, time.period)
+  claim if is_at_buzzer and time.period < 99 { result == period_end(rules, time.period + 1) }
+
+  end = period_end(rules, time.period)
+  if time.second(rules) != end { return end }
+  end + if time.period < rules.periods { rules.period_seconds } else { rules.overtime_seconds }
+}
+
 // What the scoreboard shows after this many seconds of play, or none if that's after `last` ends.
 // The second that two periods share belongs to the earlier one.
 pub fn time_at(rules: Rules, second: Size, last: Period) -> ClockTime? {

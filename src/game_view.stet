@@ -6,6 +6,7 @@ import ./app { App }
 import ./clock { minutes_text }
 import ./form { Question }
 import ./game { Game, Side }
+import ./nets
 import ./penalty_box { Term }
 import ./sheet { Event, Sheet }
 import ./wording
@@ -120,7 +121,8 @@ fn boxes(sheet: Sheet, event: Event) {
   rows = max(unserved[0].size, unserved[1].size).clamp(3, most_box_rows)
   ui.row(
     () => for side in Side.all {
-      runners = sheet.runners_at(side, second).with_noun("runner", "runners")
+      extra = Int(nets.is_empty_at(game, side, second))
+      runners = (sheet.runners_at(side, second) + extra).with_noun("runner", "runners")
       ui.panel(
         "Then {runners}: {game.team(side).name}",
         width: :fill,

@@ -38,16 +38,17 @@ pub type Objection =
   | goes_in_from_box
   | goes_in_ejected
 
-pub data Net { goalie: Number? = none }
+pub data Net { goalie: Number? = none, is_empty: Bool = false }
 
-// The floor and the stopwatches as the clock starts again.
-pub data Restart { runners: List<Int>, watches: List<Stopwatch> }
+// The floor and the stopwatches as the clock starts again. The runners leave out any extra one.
+pub data Restart { runners: List<Int>, nets: [Net; 2], watches: List<Stopwatch> }
 
 pub data Timekeeper {
   rules: Rules,
   watches: List<Stopwatch>,
   nets: [Net; 2] = [Net {}, Net {}],
   floors: List<(Int, Int)> = [],
+  goal_nets: List<(Net, Net)> = [],  // For each goal, its own team's and then the other's.
   objections: List<Objection> = [],
   restarts: List<Restart> = [],  // One for each second.
   now: Int = 0,
@@ -144,6 +145,10 @@ fn Timekeeper.is_off(self, side: Side, number: Int) -> Bool {
   )
 }
 
+fn Timekeeper.end_pulls(edit self) {
+  for edit net in @nets { net.is_empty = false }
+}
+
 fn Timekeeper.score(edit self, goal: Goal) {
   for index in 0..@watches.size {
     if @watches[index].costs_runner() and @may_start(index) { @watches[index].start = @now }
@@ -156,6 +161,9 @@ fn Timekeeper.score(edit self, goal: Goal) {
   conceding: Side = if goal.side is :home { :visitors } else { :home }
   floor = (@runners(goal.side), @runners(conceding))
   @floors.push(floor)
+  if goal.is_penalty_shot { @end_pulls() }
+  @goal_nets.push((@nets[Int(goal.side)], @nets[Int(conceding)]))
+  @end_pulls()
   if goal.is_penalty_shot or floor.0 <= floor.1 { return }
 
   var choices = List<(Bool, Int, Size)>()
@@ -172,7 +180,11 @@ fn Timekeeper.score(edit self, goal: Goal) {
 }
 
 fn Timekeeper.change_goalie(edit self, change: GoalieChange) {
-  number = change.goalie else return
+  number = change.goalie else {
+    @nets[Int(change.side)].is_empty = true
+    return
+  }
+
   if @is_off(change.side, number) {
     is_owing = @watches.any(w => w.is_owed_by(change.side) and w.penalty.served_by == number)
     @objections.push(if is_owing { :goes_in_from_box } else { :goes_in_ejected })
@@ -199,7 +211,11 @@ fn Timekeeper.look_for_ejected(edit self) {
 
 fn Timekeeper.tick(edit self) {
   @start_watches()
-  @restarts.push(Restart { runners: [@runners(:home), @runners(:visitors)], watches: @watches })
+  @restarts.push(Restart {
+    runners: [@runners(:home), @runners(:visitors)],
+    nets: @nets,
+    watches: @watches,
+  })
 
   @now += 1
   for edit watch in @watches {
@@ -251,6 +267,9 @@ pub fn keep_time(
       if shown.has(goal.at) { keeper.score(goal) }
     }
 
+    is_buzzer =
+      shown.size == 2 or keeper.now == rules.periods * rules.period_seconds + rules.overtime_seconds
+    if is_buzzer { keeper.end_pulls() }
     for change in changes {
       if shown.has(change.at) { keeper.change_goalie(change) }
     }

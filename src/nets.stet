@@ -1,7 +1,8 @@
-// Who is in each team's net. Times are in seconds of play, and the goalie changes are in order.
+// Who is in each team's net. Times are in seconds of play, and the game's events are in order.
 //
 // Nothing here is given to the replay, so a goalie change can't move a penalty.
-import ./game { Game, GoalieChange, Number, Side }
+import ./clock
+import ./game { Game, Goal, GoalieChange, Number, Side }
 
 // The latest change by this second that put a player in the team's net.
 pub fn last_in(game: Game, side: Side, second: Int) -> read GoalieChange? {
@@ -19,4 +20,51 @@ pub fn is_ejected(game: Game, side: Side, number: Number, second: Int) -> Bool {
       and penalty.served_by == number
       and penalty.at.second(game.rules) <= second
   )
+}
+
+// The team's goalie as the clock starts again at this second, even if they're pulled. It's none if
+// that isn't recorded.
+pub fn goalie_at(game: Game, side: Side, second: Int) -> Number? {
+  number = try last_in(game, side, second)?.goalie
+  if is_ejected(game, side, number, second) { none } else { number }
+}
+
+// If the team's latest change by this second is a pull, the goal or the buzzer that would end it.
+fn pull_end(game: Game, side: Side, second: Int) -> Int? {
+  rules = game.rules
+  change = try game.goalie_changes.last_where(
+    change => change.side == side and change.at.second(rules) <= second
+  )
+  if change.goalie is not none { return none }
+  buzzer = clock.next_buzzer(rules, change.at)
+  goal = game.goals.first_where(goal => goal.at.second(rules) > change.at.second(rules))
+    else return buzzer
+  min(goal.at.second(rules), buzzer)
+}
+
+// Whether the team's net is empty as the clock starts again at this second.
+pub fn is_empty_at(game: Game, side: Side, second: Int) -> Bool {
+  pull_end(game, side, second) is some(end) and second < end
+}
+
+// Who answers for a team's net.
+pub type Minder = goalie(Number) | empty_net | not_recorded
+
+fn in_goal(goalie: Number?) -> Minder {
+  if goalie is some(number) { :goalie(number) } else { :not_recorded }
+}
+
+pub fn minder_at(game: Game, side: Side, second: Int) -> Minder {
+  if is_empty_at(game, side, second) { :empty_net } else { in_goal(goalie_at(game, side, second)) }
+}
+
+// A goal comes before all else at its second, so it finds the nets as they were in the one before.
+pub fn scored_on(game: Game, goal: Goal) -> Minder {
+  (side, before) = (goal.side.other(), goal.at.second(game.rules) - 1)
+  if goal.is_penalty_shot { return in_goal(goalie_at(game, side, before)) }
+  minder_at(game, side, before)
+}
+
+pub fn has_extra_attacker(game: Game, goal: Goal) -> Bool {
+  not goal.is_penalty_shot and is_empty_at(game, goal.side, goal.at.second(game.rules) - 1)
 }

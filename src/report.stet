@@ -60,8 +60,7 @@ fn event_table(sheet: Sheet, events: [Event], wraps_details: Bool) -> Text {
   var text = Text()
   for index, line in aligned.lines() {
     event = events[index]
-    text.add(if wording.is_marked(sheet, event) { marked_row(sheet, event, line) } else { line })
-    text.add("\n")
+    text.add("{event_row(sheet, event, line)}\n")
     for detail in wording.event_details(sheet, event).lines() {
       if wraps_details and unicode.display_width(detail) > detail_width {
         for piece in wrapped(detail) { text.add("{indent}{piece}\n") }
@@ -101,12 +100,16 @@ fn cut_to_fit(line: Str) -> List<Text> {
   pieces + [piece]
 }
 
-// Where the mark would wrap, the row gives up its alignment, and then the end of the team's name.
-fn marked_row(sheet: Sheet, event: Event, aligned: Str) -> Text {
-  whole = "{aligned}{wording.server_mark}"
+// Where a mark or a tag would wrap, the row gives up its alignment, and then the end of the team's
+// name.
+fn event_row(sheet: Sheet, event: Event, aligned: Str) -> Text {
+  is_marked = wording.is_marked(sheet, event)
+  mark = if is_marked { wording.server_mark } else { "" }
+  whole = "{aligned}{mark}"
   if unicode.display_width(whole) <= review_width { return whole }
+  if not is_marked and not wording.is_tagged(sheet, event) { return whole }
   cells = wording.event_cells(sheet, event)
-  (before, after) = ("{cells[0]}  ", "  {cells[2]}  {cells[3]}{wording.server_mark}")
+  (before, after) = ("{cells[0]}  ", "  {cells[2]}  {cells[3]}{mark}")
   teams = wording.team_labels(sheet.game, review_width - unicode.display_width(before + after))
   "{before}{teams[Int(sheet.side_of(event))]}{after}"
 }

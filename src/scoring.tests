@@ -359,12 +359,12 @@ test "the scores that the coaches sign are those of a tally" (seed: u64) {
   entered = random_game(edit rng)
   text = report(Sheet(entered))
   rows = section_of(text, "GOALS, with the score and the runners on the floor")
-  floors = timekeeper_of(entered).floors
+  keeper = timekeeper_of(entered)
   var score = [0, 0], by_period = [[0; 4]; 2]
   for index, goal in on_time(entered).goals {
     score[Int(goal.side)] += 1
     by_period[Int(goal.side)][goal.at.period - 1] += 1
-    (ours, theirs) = floors[index]
+    (ours, theirs) = keeper.floors[index]
     label = match (goal.is_penalty_shot, ours > theirs, ours < theirs) {
       (true, _, _) => "penalty shot"
       (_, true, _) => "power play"
@@ -372,7 +372,16 @@ test "the scores that the coaches sign are those of a tally" (seed: u64) {
       else => "even"
     }
 
-    expect rows[2 * index].ends_with(" {score[0]}-{score[1]} {ours} on {theirs} {label}")
+    (own, other) = keeper.goal_nets[index]
+    runners = "{ours + Int(own.is_empty)} on {theirs + Int(other.is_empty)}"
+    tags = "{" EA".repeat(Int(own.is_empty))}{" EN".repeat(Int(other.is_empty))}"
+    expect rows[2 * index].ends_with(" {score[0]}-{score[1]} {runners} {label}{tags}")
+
+    detail = rows[2 * index + 1]
+    expect detail.contains("Extra attacker") == own.is_empty
+    expect detail.contains("Empty net") == other.is_empty
+    beaten = detail.cut_text("Scored on #").1?.cut(' ').0.to_int()
+    expect beaten == if other.is_empty { none } else { other.goalie.map(number => Int(number)) }
   }
 
   periods = periods_of(entered)

@@ -161,7 +161,7 @@ pub fn Sheet.unserved_at(self, side: Side, second: Int) -> List<Term> {
   @timeline.terms.filter(term => term.penalty.side == side and term.called <= second < term.end)
 }
 
-// The team's runners as the clock starts again at this second.
+// The runners that the penalties leave the team, as the clock starts again at this second.
 pub fn Sheet.runners_at(self, side: Side, second: Int) -> Int {
   // It's the same count as that for a goal, and keeps to the league's limits.
   claim result == runners_on(@game.rules, @timeline.terms, side, during(second))

@@ -170,9 +170,9 @@ test "after each event of a random game, the boxes on the screen are the timekee
       second = scorer.state.sheet.second_of(event)
       restart = keeper.restarts[second]
       screen = scorer.press("")
-      expect screen.contains("Then {restart.runners[0]} runners: Hawks")
-      expect screen.contains("Then {restart.runners[1]} runners: Wolves")
       for side in game.Side.all {
+        runners = restart.runners[Int(side)] + Int(restart.nets[Int(side)].is_empty)
+        expect screen.contains("Then {runners} runners: {entered.team(side).name}")
         expect box_of(screen, side) == expected_box(keeper, side, second)
       }
 
@@ -804,4 +804,77 @@ test "an ejected goalie can't go back in" {
   var scorer = Scorer(started_game([], [], [penalty("2 10:00", :home, 30, :game_misconduct)]))
   expect scorer.press("k3\r2000\rh\r30\r")
     .contains("Hawks #30 can't go in at P3 20:00 after the game misconduct at P2 10:00.")
+}
+
+// What the Game page gives for each goal, after its score.
+fn strengths(screen: Str) -> List<Text> {
+  rows = screen.lines().filter(line => line.contains("GOAL #"))
+  rows.map(row => row.replace("│", "").words().list()[6..].join(" "))
+}
+
+test "a goal ends a pull, and a pull at its second comes after it" {
+  var scorer = Scorer(started_game([pull("3 1:30", :home)]))
+  expect scorer.press("").contains("Then 6 runners: Hawks")
+  screen = scorer.press("g\r100\rh\r9{done}")
+  expect screen.contains("Extra attacker. Scored on #30 Jo.")
+    and screen.contains("Then 5 runners: Hawks")
+  later = scorer.press("g\r40\rv\r9{done}")
+  expect strengths(later) == ["6 on 5 even EA", "5 on 5 even"]
+  expect later.contains("unassisted. Scored on #30 Jo.")
+
+  again = scorer.press("k\r100\rh\re\r{down}")
+  expect strengths(again) == ["6 on 5 even EA", "5 on 6 even EN"]
+  expect again.contains("unassisted. Empty net.") and not again.contains("Scored on")
+}
+
+test "an extra runner changes no label, and no release" {
+  var scorer = Scorer(started_game([pull("2 9:30", :home)], [], [penalty("2 10:00", :home, 4)]))
+  screen = scorer.press("g\r900\rv\r9{done}")
+  expect strengths(screen) == ["5 on 5 power play EN"] and screen.contains("P2 10:00 → P2 9:00")
+  expect strengths(scorer.press("\r\r\rh\r{clear}8{done}")) == ["5 on 5 short-handed EA"]
+
+  even = scorer.press("p\r950\rv\r9{done}")
+  expect strengths(even) == ["5 on 4 even EA"]
+  expect even.contains("P2 10:00 → P2 8:00") and even.contains("P2 9:50 → P2 7:50")
+}
+
+test "a pull lasts to the buzzer, and a penalty shot is still scored on the goalie" {
+  var scorer = Scorer(started_game([pull("1 0:20", :home)], [goal("1 0:00", :visitors)]))
+  expect strengths(scorer.press("")) == ["5 on 6 even EN"]
+  expect strengths(scorer.press("\r{clear}2\r{clear}1950{done}")) == ["5 on 5 even"]
+  shot = scorer.press("\r{clear}1\r{clear}10\r\r\r\r\ry\r")
+  expect strengths(shot) == ["5 on 5 penalty shot"] and shot.contains("Scored on #30 Jo.")
+}
+
+test "a pull in the break applies to the next period, and no further" {
+  (time, goal_time, strength) = each(
+    ("1 0:00", "2 0:00", "5 on 6 even EN"),
+    ("2 20:00", "2 0:00", "5 on 6 even EN"),
+    ("3 0:00", "4 0:00", "5 on 6 even EN"),
+    ("1 0:00", "1 0:00", "5 on 5 even"),
+    ("1 0:00", "3 19:59", "5 on 5 even"),
+    ("3 0:00", "5 9:59", "5 on 5 even"),
+  )
+  var scorer = Scorer(started_game([pull(time, :home)], [goal(goal_time, :visitors)]))
+  expect strengths(scorer.press("")) == [strength]
+}
+
+test "on 80 columns, a goal's tags are whole and on its row" (seed: u64) {
+  var rng = random.new(seed)
+  var entered = wide_game(edit rng)
+  period = entered.latest_period()
+  entered.rules.runners = 9
+  entered.penalties.push(penalty("{period} 51:00", :visitors, 23))
+  entered.goalie_changes = game.Side.all.map(side => pull("{period} 50:30", side))
+  for second in 10..30 {
+    entered.goals.push(goal("{period} 60:{second}", game.Side.all[second % 2], 20))
+  }
+
+  var scorer = Scorer(entered), rows = List<Text>()
+  scorer.session.resize((80, 20))
+  for keys in ["{each("2", "4")}\x1b[H"] + List.filled(10, Text("\x1b[6~")) {
+    rows.extend(scorer.press(keys).lines().map(line => words_of(line)))
+  }
+
+  expect rows.any(row => row.contains("GOAL #20 (#21, #22) 10-11 9 on 10 short-handed EA EN"))
 }

@@ -2,6 +2,7 @@
 import unicode
 import ./clock { minutes_text }
 import ./game { Game, GoalieChange, Number, Penalty, Side }
+import ./nets
 import ./penalty_box { Term }
 import ./rules { GoalsToEnd, Rules }
 import ./sheet { Event, Sheet }
@@ -60,7 +61,8 @@ fn score_after(game: Game, index: Size) -> Text {
   "{running_score(game, :home, index + 1)}-{running_score(game, :visitors, index + 1)}"
 }
 
-// The runners for a goal, with the scoring team's first, and the goal's label.
+// The runners for a goal, with the scoring team's first, and the goal's label and tags. The label
+// goes by the penalties alone.
 fn strength_text(sheet: Sheet, index: Size) -> Text {
   floor = sheet.timeline.situations[index]
   label = match (floor.attackers - floor.defenders).sign() {
@@ -70,7 +72,18 @@ fn strength_text(sheet: Sheet, index: Size) -> Text {
     else => "even"
   }
 
-  "{floor.attackers} on {floor.defenders} {label}"
+  has_extra = nets.has_extra_attacker(sheet.game, floor.goal)
+  is_empty = nets.scored_on(sheet.game, floor.goal) is :empty_net
+  var text = "{floor.attackers + Int(has_extra)} on {floor.defenders + Int(is_empty)} {label}"
+  if has_extra { text.add(" EA") }
+  if is_empty { text.add(" EN") }
+  text
+}
+
+pub fn is_tagged(sheet: Sheet, event: Event) -> Bool {
+  :goal(index) = event else return false
+  goal = sheet.game.goals[index]
+  nets.has_extra_attacker(sheet.game, goal) or nets.scored_on(sheet.game, goal) is :empty_net
 }
 
 // What a goal did to a penalty, if anything.
@@ -150,6 +163,13 @@ fn goal_details(sheet: Sheet, index: Size) -> Text {
   assists = goal.assists.map(number => player_name(sheet.game, goal.side, number))
   var text = player_name(sheet.game, goal.side, goal.scorer)
   text.add(if assists.is_empty() { ", unassisted." } else { " from {assists.join(" and ")}." })
+  if nets.has_extra_attacker(sheet.game, goal) { text.add(" Extra attacker.") }
+  match nets.scored_on(sheet.game, goal) {
+    :goalie(number) => text.add(" Scored on {player_name(sheet.game, goal.side.other(), number)}.")
+    :empty_net => text.add(" Empty net.")
+    :not_recorded => {}
+  }
+
   if goal_effect(sheet, index) is some(effect) { text.add(" {effect}.") }
   text
 }
