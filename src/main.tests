@@ -2,7 +2,8 @@
 import extra/tui
 import ./game { Game, Goal }
 import ./report { report }
-import ./samples { full_game, game_with, goal, penalty }
+import ./samples { full_game, game_with, goal, penalty, started_game }
+import ./scoring
 import ./sheet { Sheet }
 import server/scenarios {
   HostProcess, becomes_true, main_host, power_loss, read_file, run_command, set_disk_fault,
@@ -471,5 +472,23 @@ test "a sheet that was saved before details were wrapped is still saved" with sc
     quit(program)
     expect program.terminal_output().contains("The signed sheet is in game/sheet.txt.")
     expect read_file("game/sheet.txt") == unwrapped_sheet()
+  })
+}
+
+test "a goalie change that's brought back by undo is there after reopening" with scenarios {
+  on_machine(() => {
+    write_file("game/draft.json", storage.draft_text(started_game()))
+    first = open("game")
+    press(first, "k\r1000\rh\r31\r", "Goalie #31 in")
+    press(first, "d", "Deleted")
+    press(first, "uk\r30\rv\re\r", "Goalie pulled")
+    quit(first)
+
+    second = open("game")
+    expect screen(second).contains("Goalie #31 in") and screen(second).contains("Goalie pulled")
+    press(second, "4hA. Hill\rvB. Jacobs\r", "saved as sheet.txt")
+    quit(second)
+    saved = read_file("game/sheet.txt") else panic("it wasn't saved")
+    expect scoring.net_rows(saved, "Hawks") == ["#30 Jo 10:00 0", "#31 Jo 50:00 0"]
   })
 }

@@ -68,3 +68,36 @@ pub fn scored_on(game: Game, goal: Goal) -> Minder {
 pub fn has_extra_attacker(game: Game, goal: Goal) -> Bool {
   not goal.is_penalty_shot and is_empty_at(game, goal.side, goal.at.second(game.rules) - 1)
 }
+
+// The first second after `now` at which the team's net may change hands, or else `limit`.
+fn next_handover(game: Game, side: Side, now: Int, limit: Int) -> Int {
+  rules = game.rules
+  change =
+    game.goalie_changes.first_where(change => change.side == side and change.at.second(rules) > now)
+  ejection = game.penalties.first_where(
+    penalty => penalty.kind is :game_misconduct
+      and penalty.side == side
+      and penalty.at.second(rules) > now
+  )
+
+  var stop = limit
+  if change is some(next) { stop = min(stop, next.at.second(rules)) }
+  if ejection is some(next) { stop = min(stop, next.at.second(rules)) }
+  if pull_end(game, side, now) is some(end) and end > now { stop = min(stop, end) }
+  stop
+}
+
+pub data Spell { minder: Minder, seconds: Int }
+
+// Who had the team's net and for how long, from the opening face-off to the last buzzer.
+pub fn spells(game: Game, side: Side) -> List<Spell> {
+  end = clock.period_end(game.rules, game.last_period())
+  var found = List<Spell>(), now = 0
+  while now < end {
+    stop = next_handover(game, side, now, end)
+    found.push(Spell { minder: minder_at(game, side, now), seconds: stop - now })
+    now = stop
+  }
+
+  found
+}

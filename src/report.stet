@@ -27,6 +27,12 @@ pub fn report(sheet: Sheet, wraps_details: Bool = true) -> Text {
     )
   )
   text.add(section("TIME CARRIED OVER", carried_over(sheet)))
+  if not game.goalie_changes.is_empty() {
+    changes = event_table(sheet, events.filter(event => event is :goalie_change(_)), wraps_details)
+    text.add(section("GOALIES", changes))
+    for side in Side.all { text.add("\n{time_in_net(sheet, side)}") }
+  }
+
   for side in Side.all {
     text.add(section(wording.team_title(game, side), roster(sheet, side)))
   }
@@ -132,6 +138,21 @@ fn carried_over(sheet: Sheet) -> Text {
   }
 
   unicode.format_table(rows, [:left, :left, :left, :left, :right])
+}
+
+fn time_in_net(sheet: Sheet, side: Side) -> Text {
+  var rows: List<List<Text>> = [[sheet.game.team(side).name, "Time in net", "Goals against"]]
+  for own in totals.net_totals(sheet, side) {
+    name: Text = match own.minder {
+      :goalie(number) => wording.player_name(sheet.game, side, number)
+      :empty_net => "Empty net"
+      :not_recorded => "Not recorded"
+    }
+
+    rows.push([name, minutes_text(own.seconds), "{own.goals_against}"])
+  }
+
+  unicode.format_table(rows, [:left, :right, :right])
 }
 
 fn roster(sheet: Sheet, side: Side) -> Text {

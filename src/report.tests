@@ -1,6 +1,6 @@
 import random
 import ./game { Goal, Penalty }
-import ./samples { game_with, goal, penalty }
+import ./samples { game_with, goal, goes_in, penalty, pull, started_game }
 
 test "the report of a game that went to overtime" {
   var entered = game_with(
@@ -102,4 +102,32 @@ test "a detail of any length fits the Review page, and loses nothing" (seed: u64
   if words.all(word => unicode.display_width(word) < 73) {
     expect lines.map(line => line.trim()).join(" ") == "#1 Ava, {given.offence}."
   }
+}
+
+test "the GOALIES section lists the changes, and then each team's rows" {
+  changes = [goes_in("2 20:00", :home, 1), goes_in("3 20:00", :home, 30), pull("3 1:30", :home)]
+  text =
+    report(Sheet(started_game(changes, [goal("2 5:00", :visitors), goal("3 1:00", :visitors)])))
+  expect text.cut_text("TIME CARRIED OVER\nNone\n\n").1?.cut_text("\nHawks (home)").0 == """
+    GOALIES
+    P1 20:00  Hawks   Goalie #30 in
+        #30 Jo goes in.
+    P1 20:00  Wolves  Goalie #30 in
+        #30 Jo goes in.
+    P2 20:00  Hawks   Goalie #1 in
+        #1 Jo goes in.
+    P3 20:00  Hawks   Goalie #30 in
+        #30 Jo goes in.
+    P3 1:30   Hawks   Goalie pulled
+        The net is left open, for an extra runner.
+
+    Hawks      Time in net  Goals against
+    #30 Jo           39:30              0
+    #1 Jo            20:00              1
+    Empty net         0:30              1
+
+    Wolves  Time in net  Goals against
+    #30 Jo        60:00              0
+
+    """
 }

@@ -438,6 +438,9 @@ test "a new number changes nothing on the sheet but that player's number" (seed:
     expect section_of(after, heading).map(line => line.replace("#77", "#{number}"))
       == section_of(before, heading)
   }
+
+  team = entered.team(side).name
+  expect net_rows(after, team).map(row => row.replace("#77", "#{number}")) == net_rows(before, team)
 }
 
 test "a penalty gives up its place in the queue only while its player owes an earlier one" {
@@ -485,4 +488,63 @@ test "a bench penalty needs a server just when the timekeeper says so" {
   }
 
   expect marked > 100 and unmarked > 100
+}
+
+// A team's rows under GOALIES, without the spaces that line them up.
+pub fn net_rows(text: Str, team: Str) -> List<Text> {
+  (_, some(rest)) = text.cut_text("\nGOALIES\n") else return []
+  table = rest.split_text("\n\n").first_where(part => part.starts_with("{team} "))
+    else panic("there are no rows for {team}")
+  table.lines()[1..].map(line => line.words().list().join(" "))
+}
+
+fn net_name(net: model.Net) -> Text {
+  if net.is_empty { return "Empty net" }
+  net.goalie.map(number => "#{number} Player{number}") else "Not recorded"
+}
+
+test "the time in net and the goals against are the timekeeper's, and add up" {
+  var empty_net_goals = 0, ejected = 0, idle = 0
+  for seed in 0..400 {
+    var rng = random.new(u64(seed))
+    entered = on_time(random_game(edit rng))
+    keeper = timekeeper_of(entered)
+    text = report(Sheet(entered))
+    expect text.contains("GOALIES") == not entered.goalie_changes.is_empty()
+    if entered.goalie_changes.is_empty() { continue }
+
+    rules = entered.rules
+    played = 3 * rules.period_seconds + (periods_of(entered) - 3) * rules.overtime_seconds
+    for side in Side.all {
+      seconds = keeper.restarts[..played].map(restart => net_name(restart.nets[Int(side)]))
+      var beaten = List<Text>(), names = List<Text>(), rows = List<Text>()
+      for index, goal in entered.goals {
+        if goal.side != side { beaten.push(net_name(keeper.goal_nets[index].1)) }
+      }
+
+      for change in entered.goalie_changes {
+        if change.side == side and change.goalie is not none {
+          names.push_unique(net_name(model.Net { goalie: change.goalie }))
+        }
+      }
+
+      for name in [Text("Empty net"), "Not recorded"] {
+        if seconds.has(name) or beaten.has(name) { names.push(name) }
+      }
+
+      expect (seconds + beaten).all(name => names.has(name))
+      for name in names {
+        time = seconds.count(other => other == name)
+        rows.push("{name} {as_minutes(time)} {beaten.count(other => other == name)}")
+        if time == 0 { idle += 1 }
+      }
+
+      expect net_rows(text, entered.team(side).name) == rows
+      empty_net_goals += beaten.count(name => name == "Empty net")
+      first_in = seconds.find_where(name => name.starts_with("#")) else continue
+      if seconds[first_in..].has("Not recorded") { ejected += 1 }
+    }
+  }
+
+  expect empty_net_goals > 50 and ejected > 20 and idle > 10
 }

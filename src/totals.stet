@@ -3,6 +3,7 @@ part proofs/adding_up
 
 import ./clock { Period }
 import ./game { Game, Goal, Number, Player, Side }
+import ./nets { Minder }
 import ./penalty_box { Term, during, full_length, is_final, is_owed_at, is_running_at }
 import ./sheet { Sheet }
 
@@ -149,4 +150,30 @@ fn totals_of(game: Game, side: Side, player: Player) -> PlayerTotals {
     penalty_seconds: own.sum(penalty => Int(game.rules.length_of(penalty.kind))),
     is_ejected: own.any(penalty => penalty.kind is :game_misconduct),
   }
+}
+
+pub data NetTotals { minder: Minder, seconds: Int, goals_against: Size }
+
+// The team's goalies in the order that they first went in, and then the empty net and "not
+// recorded" if they have any time or goals.
+pub fn net_totals(sheet: Sheet, side: Side) -> List<NetTotals> {
+  game = sheet.game
+  spells = nets.spells(game, side)
+  beaten = game.goals.filter(goal => goal.side != side).map(goal => nets.scored_on(game, goal))
+  rows = minders(game, side).map(minder => NetTotals {
+    minder,
+    seconds: spells.sum(spell => if spell.minder == minder { spell.seconds } else { 0 }),
+    goals_against: beaten.count(other => other == minder),
+  })
+
+  rows.filter(row => row.minder is :goalie(_) or row.seconds != 0 or row.goals_against != 0)
+}
+
+fn minders(game: Game, side: Side) -> List<Minder> {
+  var found = List<Minder>()
+  for change in game.goalie_changes {
+    if change.side == side and change.goalie is some(number) { found.push_unique(:goalie(number)) }
+  }
+
+  found + [:empty_net, :not_recorded]
 }

@@ -2,9 +2,10 @@
 import random
 import ./game { Game, Goal, Penalty, Player }
 import ./model { Timekeeper }
+import ./report
 import ./rules
 import ./samples { full_game, game_with, goal, goes_in, penalty, pull, started_game }
-import ./scoring { as_minutes, random_game, timekeeper_of }
+import ./scoring { as_minutes, net_rows, random_game, timekeeper_of }
 import ./sheet { Sheet }
 
 const escape = "\x1b"
@@ -800,10 +801,14 @@ test "a penalty that a later goalie would still be off for is refused, at Served
   expect screen.contains("Hawks #31 can't go in at P1 14:00") and screen.contains("› Served by")
 }
 
-test "an ejected goalie can't go back in" {
-  var scorer = Scorer(started_game([], [], [penalty("2 10:00", :home, 30, :game_misconduct)]))
+test "an ejected goalie can't go back in, and the next isn't recorded until one does" {
+  var scorer = Scorer(started_game([], [goal("2 8:00", :visitors)]))
+  _ = scorer.press("p\r1000\rh\r30\rg{done}")
+  expect scorer.net_rows("Hawks") == ["#30 Jo 30:00 0", "Not recorded 30:00 1"]
   expect scorer.press("k3\r2000\rh\r30\r")
     .contains("Hawks #30 can't go in at P3 20:00 after the game misconduct at P2 10:00.")
+  _ = scorer.press("{escape}k\r1000\rh\r31\r")
+  expect scorer.net_rows("Hawks") == ["#30 Jo 30:00 0", "#31 Jo 30:00 1"]
 }
 
 // What the Game page gives for each goal, after its score.
@@ -811,6 +816,8 @@ fn strengths(screen: Str) -> List<Text> {
   rows = screen.lines().filter(line => line.contains("GOAL #"))
   rows.map(row => row.replace("│", "").words().list()[6..].join(" "))
 }
+
+fn Scorer.net_rows(self, team: Str) -> List<Text> { net_rows(report.report(@state.sheet), team) }
 
 test "a goal ends a pull, and a pull at its second comes after it" {
   var scorer = Scorer(started_game([pull("3 1:30", :home)]))
@@ -825,6 +832,7 @@ test "a goal ends a pull, and a pull at its second comes after it" {
   again = scorer.press("k\r100\rh\re\r{down}")
   expect strengths(again) == ["6 on 5 even EA", "5 on 6 even EN"]
   expect again.contains("unassisted. Empty net.") and not again.contains("Scored on")
+  expect scorer.net_rows("Hawks") == ["#30 Jo 59:10 0", "Empty net 0:50 1"]
 }
 
 test "an extra runner changes no label, and no release" {
@@ -842,8 +850,10 @@ test "a pull lasts to the buzzer, and a penalty shot is still scored on the goal
   var scorer = Scorer(started_game([pull("1 0:20", :home)], [goal("1 0:00", :visitors)]))
   expect strengths(scorer.press("")) == ["5 on 6 even EN"]
   expect strengths(scorer.press("\r{clear}2\r{clear}1950{done}")) == ["5 on 5 even"]
+  expect scorer.net_rows("Hawks") == ["#30 Jo 59:40 1", "Empty net 0:20 0"]
   shot = scorer.press("\r{clear}1\r{clear}10\r\r\r\r\ry\r")
   expect strengths(shot) == ["5 on 5 penalty shot"] and shot.contains("Scored on #30 Jo.")
+  expect scorer.net_rows("Hawks") == ["#30 Jo 59:50 1", "Empty net 0:10 0"]
 }
 
 test "a pull in the break applies to the next period, and no further" {
@@ -877,4 +887,46 @@ test "on 80 columns, a goal's tags are whole and on its row" (seed: u64) {
   }
 
   expect rows.any(row => row.contains("GOAL #20 (#21, #22) 10-11 9 on 10 short-handed EA EN"))
+}
+
+test "a goal at the second of a change is scored on the goalie who came off" {
+  entries: List<Text> = ["k1\r1000\rh\r31\r", "g1\r1000\rv\r9{done}", "g2\r500\rv\r9{done}"]
+  var scorer = Scorer(started_game())
+  for at in each([0, 1, 2], [0, 2, 1], [1, 0, 2], [1, 2, 0], [2, 0, 1], [2, 1, 0]) {
+    _ = scorer.press(entries[at])
+  }
+
+  rows: List<Text> = ["#30 Jo 10:00 1", "#31 Jo 50:00 1"]
+  expect scorer.net_rows("Hawks") == rows and scorer.net_rows("Wolves") == ["#30 Jo 60:00 0"]
+  expect scorer.press("k1\r1000\rh\re\r").contains("already a Hawks goalie change at P1 10:00.")
+  expect scorer.press("{escape}1{down.repeat(21)}d")
+    .contains("#31 has to be on the Hawks roster for the goalie change at P1 10:00.")
+
+  _ = scorer.press("2\x1b[F{up}d")
+  expect scorer.net_rows("Hawks") == ["#30 Jo 60:00 2"]
+  _ = scorer.press("u")
+  expect scorer.net_rows("Hawks") == rows
+}
+
+test "a team whose goalie isn't recorded can pull them, and sign" {
+  minors = [
+    penalty("1 15:00", :home, 4),
+    penalty("1 14:50", :home, 5),
+    penalty("1 14:40", :home, 6),
+  ]
+  var scorer = Scorer(full_game([], minors))
+  screen = scorer.press("k\r1430\rh\re\r")
+  expect screen.contains("Then 4 runners: Hawks") and screen.contains("P1 13:00 → P1 11:00")
+  expect scorer.net_rows("Hawks") == ["Empty net 14:30 0", "Not recorded 45:30 0"]
+  expect scorer.net_rows("Wolves") == ["Not recorded 60:00 0"]
+  scorer.expect_signatures()
+
+  _ = scorer.press("kOT\r800\rv\r30\r")
+  expect scorer.net_rows("Wolves") == ["#30 Jo 8:00 0", "Not recorded 62:00 0"]
+  expect scorer.state.sheet_to_save() is none
+}
+
+test "an overtime that a goal decided counts in full" {
+  scorer = Scorer(started_game([], [goal("4 9:00", :visitors)]))
+  expect scorer.net_rows("Hawks") == ["#30 Jo 70:00 1"]
 }
