@@ -10,9 +10,9 @@ import termios
 import threading
 import time
 
-# Full rosters, and 2,910 events over the most periods there can be. A real game has about fifty.
+# Full rosters, and 4,365 events over the most periods there can be. A real game has about fifty.
 players = [{"number": number, "name": f"Player {number}"} for number in range(100)]
-goals, penalties = [], []
+goals, penalties, changes = [], [], []
 for period in range(3, 100):
     for index in range(15):
         side = ["home", "visitors"][index % 3 % 2]
@@ -26,6 +26,13 @@ for period in range(3, 100):
             "kind": "minor",
         })
 
+        # The Hawks' goalies take turns, and are pulled ten seconds before each third goal.
+        changes.append({
+            "at": {"period": period, "reading": 600 - 39 * index},
+            "side": "home",
+            "goalie": [90, None, 91][index % 3],
+        })
+
 os.mkdir("game")
 with open("game/draft.json", "w") as file:
     json.dump({
@@ -33,6 +40,7 @@ with open("game/draft.json", "w") as file:
         "visitors": {"name": "Wolves", "players": players},
         "goals": goals,
         "penalties": penalties,
+        "goalie_changes": changes,
     }, file)
 
 keyboard, terminal = pty.openpty()
@@ -67,6 +75,8 @@ for expected in [
     "P2 19:30 Wolves GOAL #9 0-1 5 on 4 power play",
     "P1 0:47 Hawks Minor #4 P1 0:47 → P2 19:30 #4 Player 4. Ended by the goal at P2 19:30.",
     "Into P2 Hawks #4 Player 4 Minor 1:13",
+    f"Empty net {97 * 5 * 10 // 60}:{97 * 5 * 10 % 60} {97 * 5} Not recorded 50:00 1",
+    "Wolves Time in net Goals against Not recorded 1020:00 " + str(home),
     "A. Hill, for Hawks B. Jacobs, for Wolves",
 ]:
     assert expected in sheet, expected
