@@ -105,10 +105,11 @@ pub fn Game.latest_period(self) -> Period {
     or @penalties.any(penalty => penalty.at.period == result)
     or @goalie_changes.any(change => change.at.period == result)
 
-  periods = @goals.map(goal => goal.at.period)
-    + @penalties.map(penalty => penalty.at.period)
-    + @goalie_changes.map(change => change.at.period)
-  periods.max() else 1
+  var latest: Period = 1
+  for goal in @goals { latest = max(latest, goal.at.period) }
+  for penalty in @penalties { latest = max(latest, penalty.at.period) }
+  for change in @goalie_changes { latest = max(latest, change.at.period) }
+  latest
 }
 
 // The last period that has been played. That's the league's last, unless an overtime has an event.

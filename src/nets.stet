@@ -1,8 +1,14 @@
 // Who is in each team's net. Times are in seconds of play, and the game's events are in order.
 //
 // Nothing here is given to the replay, so a goalie change can't move a penalty.
+part net_rules
+
 import ./clock
 import ./game { Game, Goal, GoalieChange, Number, Side }
+import ./penalty_box { Term, during, is_final, is_owed_at }
+import ./sheet {
+  Sheet, final_second, has_ordered_changes, is_in_order, was_ejected_by, was_last_in,
+}
 
 // The latest change by this second that put a player in the team's net.
 pub fn last_in(game: Game, side: Side, second: Int) -> read GoalieChange? {
@@ -71,6 +77,11 @@ pub fn has_extra_attacker(game: Game, goal: Goal) -> Bool {
 
 // The first second after `now` at which the team's net may change hands, or else `limit`.
 fn next_handover(game: Game, side: Side, now: Int, limit: Int) -> Int {
+  proved require is_in_order(game), now < limit
+
+  claim now < result <= limit
+  claim every second in now..result { minder_at(game, side, second) == minder_at(game, side, now) }
+
   rules = game.rules
   change =
     game.goalie_changes.first_where(change => change.side == side and change.at.second(rules) > now)
@@ -91,10 +102,34 @@ pub data Spell { minder: Minder, seconds: Int }
 
 // Who had the team's net and for how long, from the opening face-off to the last buzzer.
 pub fn spells(game: Game, side: Side) -> List<Spell> {
+  proved require is_in_order(game)
+
+  claim result.sum(spell => spell.seconds) == final_second(game)
+  claim every minder: Minder {
+    seconds_of(result, minder) == seconds_minded(game, side, minder, final_second(game))
+  }
+
+  claim every spell in result { spell.seconds > 0 and can_mind(game, side, spell.minder) }
+
   end = clock.period_end(game.rules, game.last_period())
   var found = List<Spell>(), now = 0
   while now < end {
+    invariant 0 <= now <= end and found.sum(spell => spell.seconds) == now
+    invariant every minder: Minder {
+      seconds_of(found, minder) == seconds_minded(game, side, minder, now)
+    }
+
+    invariant every spell in found { spell.seconds > 0 and can_mind(game, side, spell.minder) }
+
     stop = next_handover(game, side, now, end)
+    prove every minder: Minder {
+      seconds_minded(game, side, minder, stop)
+        == seconds_minded(game, side, minder, now)
+          + if minder_at(game, side, now) == minder { stop - now } else { 0 }
+    } by {
+      spell_is_counted(game, side, minder, now, stop)
+    }
+
     found.push(Spell { minder: minder_at(game, side, now), seconds: stop - now })
     now = stop
   }

@@ -39,6 +39,7 @@ pub type Sheet {
     == range_list(0, @timeline.terms.size).map(index => lacks_server(@game, @timeline.terms, index))
 
   claim has_possible_entries(@game) and is_in_order(@game)
+  claim has_ordered_changes(@game)
 
   // What the replay promises of its terms, for the claims about the figures that are read off them.
   claim every term in @timeline.terms {
@@ -50,6 +51,7 @@ pub type Sheet {
   claim every second: Int {
     second < 0 or is_fair_at(@game.rules, @timeline.terms, during(second))
   }
+  claim every term in @timeline.terms { @game.penalties.has(term.penalty) }
   claim serves_costly_first(@timeline.terms)
   claim @timeline.terms.sorted((a, b) => a.called < b.called)
 
@@ -104,6 +106,13 @@ pub proof fn order_of_entry_is_ignored(sheet: Sheet, entered: Game) {
   claim Sheet.new(entered) == sheet
 
   has_one_order(sheet.game, in_order(entered), entered)
+}
+
+// **No goalie change alters any penalty's start or release.**
+pub proof fn goalies_leave_penalties_alone(sheet: Sheet, other: Sheet) {
+  require other.game == Game { ..sheet.game, goalie_changes: other.game.goalie_changes }
+
+  claim other.timeline == sheet.timeline
 }
 
 pub fn Sheet.blank(rules: Rules) -> Sheet {

@@ -3,9 +3,9 @@ part proofs/adding_up
 
 import ./clock { Period }
 import ./game { Game, Goal, Number, Player, Side }
-import ./nets { Minder }
+import ./nets { Minder, Spell }
 import ./penalty_box { Term, during, full_length, is_final, is_owed_at, is_running_at }
-import ./sheet { Sheet }
+import ./sheet { Sheet, final_second }
 
 // The league's periods, and any overtime up to the last that has an event.
 pub fn periods_played(game: Game) -> List<Period> {
@@ -157,19 +157,74 @@ pub data NetTotals { minder: Minder, seconds: Int, goals_against: Size }
 // The team's goalies in the order that they first went in, and then the empty net and "not
 // recorded" if they have any time or goals.
 pub fn net_totals(sheet: Sheet, side: Side) -> List<NetTotals> {
+  // **Every goal is charged to exactly one row,** and it's that of whoever was scored on.
+  claim every goal in sheet.game.goals {
+    if goal.side != side {
+      result.count(row => row.minder == nets.scored_on(sheet.game, goal)) == 1
+    }
+  }
+
+  claim every row in result {
+    row.goals_against == sheet.game.goals.count(
+      goal => goal.side != side and nets.scored_on(sheet.game, goal) == row.minder
+    )
+  }
+
+  claim result.sum(row => row.goals_against) == sheet.game.score(side.other())
+
+  // **To the second.** Each row has just its own seconds, and they add up to the time played.
+  claim every row in result {
+    row.seconds == nets.seconds_minded(sheet.game, side, row.minder, final_second(sheet.game))
+  }
+
+  claim result.sum(row => row.seconds) == final_second(sheet.game)
+
   game = sheet.game
   spells = nets.spells(game, side)
   beaten = game.goals.filter(goal => goal.side != side).map(goal => nets.scored_on(game, goal))
-  rows = minders(game, side).map(minder => NetTotals {
+  prove every minder in beaten { nets.can_mind(game, side, minder) }
+  prove every minder: Minder {
+    beaten.count(other => other == minder)
+      == game.goals.count(goal => goal.side != side and nets.scored_on(game, goal) == minder)
+  }
+
+  prove beaten.size == game.score(side.other())
+  prove every goal in game.goals {
+    if goal.side != side { beaten.has(nets.scored_on(game, goal)) }
+  }
+
+  net_rows(minders(game, side), spells, beaten)
+}
+
+// `beaten` has who was scored on, for each goal.
+fn net_rows(minders: [Minder], spells: [Spell], beaten: [Minder]) -> List<NetTotals> {
+  proved require every spell in spells { minders.count(other => other == spell.minder) == 1 }
+  proved require every minder in beaten { minders.count(other => other == minder) == 1 }
+
+  claim every row in result {
+    row.seconds == nets.seconds_of(spells, row.minder)
+      and row.goals_against == beaten.count(other => other == row.minder)
+  }
+
+  claim every minder in beaten { result.count(row => row.minder == minder) == 1 }
+  claim result.sum(row => row.seconds) == spells.sum(spell => spell.seconds)
+  claim result.sum(row => row.goals_against) == beaten.size
+
+  rows = minders.map(minder => NetTotals {
     minder,
     seconds: spells.sum(spell => if spell.minder == minder { spell.seconds } else { 0 }),
     goals_against: beaten.count(other => other == minder),
   })
 
+  proof nets_add_up(rows, spells, beaten)
   rows.filter(row => row.minder is :goalie(_) or row.seconds != 0 or row.goals_against != 0)
 }
 
 fn minders(game: Game, side: Side) -> List<Minder> {
+  claim every minder: Minder {
+    result.count(other => other == minder) == Int(nets.can_mind(game, side, minder))
+  }
+
   var found = List<Minder>()
   for change in game.goalie_changes {
     if change.side == side and change.goalie is some(number) { found.push_unique(:goalie(number)) }

@@ -112,7 +112,7 @@ pub spec fn was_ejected_by(game: Game, side: Side, number: Number, second: Int) 
 }
 
 // Whether the penalty's server is the goalie when it's called, or goes in while it keeps them off.
-spec fn puts_goalie_off(game: Game, term: Term) -> Bool {
+pub spec fn puts_goalie_off(game: Game, term: Term) -> Bool {
   (side, player) = (term.penalty.side, term.penalty.served_by)
   is_timed = term.penalty.kind is not :game_misconduct
   is_goalie = was_last_in(game, side, player, term.called)
@@ -207,7 +207,7 @@ spec fn is_change_before(rules: Rules, a: GoalieChange, b: GoalieChange) -> Bool
   a.side is :home and b.side is :visitors
 }
 
-spec fn is_in_order(game: Game) -> Bool {
+pub spec fn is_in_order(game: Game) -> Bool {
   game.home.players.sorted((a, b) => a.number < b.number)
     and game.visitors.players.sorted((a, b) => a.number < b.number)
     and game.goals.sorted((a, b) => a.at.second(game.rules) < b.at.second(game.rules))

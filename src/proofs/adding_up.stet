@@ -86,3 +86,43 @@ proof fn players_add_up(game: Game, side: Side, rows: [PlayerTotals]) {
     goal => if goal.side == side { goal.assists.size } else { 0 },
   )
 }
+
+proof fn nets_add_up(rows: [NetTotals], spells: [Spell], beaten: [Minder]) {
+  require every spell in spells { rows.count(row => row.minder == spell.minder) == 1 }
+  require every minder in beaten { rows.count(row => row.minder == minder) == 1 }
+  require every row in rows {
+    row.seconds == nets.seconds_of(spells, row.minder)
+      and row.goals_against == beaten.count(other => other == row.minder)
+  }
+
+  claim rows.sum(row => row.seconds) == spells.sum(spell => spell.seconds)
+  claim rows.sum(row => row.goals_against) == beaten.size
+
+  prove every spell in spells {
+    rows.sum(row => if spell.minder == row.minder { spell.seconds } else { 0 }) == spell.seconds
+  } by {
+    spell_is_shared_out(rows, spell)
+  }
+
+  sum_by_rows_or_columns(
+    rows,
+    spells,
+    (row, spell) => if spell.minder == row.minder { spell.seconds } else { 0 },
+    row => row.seconds,
+    spell => spell.seconds,
+  )
+  sum_by_rows_or_columns(
+    rows,
+    beaten,
+    (row, minder) => Int(minder == row.minder),
+    row => row.goals_against,
+    _ => 1,
+  )
+}
+
+proof fn spell_is_shared_out(rows: [NetTotals], spell: Spell) {
+  claim rows.sum(row => if spell.minder == row.minder { spell.seconds } else { 0 })
+    == spell.seconds * rows.count(row => row.minder == spell.minder)
+
+  if rows.size > 0 { spell_is_shared_out(rows[..rows.size - 1], spell) }
+}
