@@ -120,6 +120,8 @@ proof fn goal_stands(rules: Rules, was: [Term], terms: [Term], index: Int, floor
   at = at_goal(index, floor.second)
   instant_stands(rules, was, terms, at)
   prove counts_against_first(rules, was, floor, at)
+
+  // The goal could have freed the same penalties as before, so the first of them is the same.
   prove every i in 0..terms.size {
     could_be_freed(rules, terms[i], floor, at) == could_be_freed(rules, was[i], floor, at)
   }
@@ -155,6 +157,7 @@ proof fn present_is_fair(box: PenaltyBox, at: Instant, called_by: Int) {
     runners_on(box.rules, box.terms, side, at) == box.rules.runners - runners_off(box.terms, side)
   }
 
+  // Whatever the code waits for also holds a penalty up in the claims' terms.
   prove every index, term in box.terms {
     waits_only_if_it_must(box.rules, box.terms, index, at)
   } by {
