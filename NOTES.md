@@ -37,6 +37,7 @@
 - A pull lasts until that team's next change, the next goal by either team, or the end of the period. Unless another has gone in, the same goalie is then back. A pull in the break applies to the next period, but doesn't make an overtime count as played.
 - A team's goalie is not recorded until one goes in, and again from their ejection until another does. That doesn't stop a pull or a signature, and an ejection doesn't end a pull.
 - A team's goalie, even while pulled, can't serve a penalty of any timed kind, cancelled or not. One who's replaced at a stoppage may serve a penalty called there. Nobody can go in between the call and the release of a penalty that they serve, or after their ejection. A penalty form that's refused for any of these puts the cursor in "Served by".
+- A player who goes in at the very stoppage of their ejection, as within one break, is accepted, since changes come first. The team's goalie is then not recorded.
 - A goal is tagged EA if its own team's net was empty, and then EN if the other's was. A penalty shot has neither tag, and is scored on the team's goalie even during a pull.
 - Only a game with a goalie change has a GOALIES section. Everyone who went in has a row there, in the order that they first did, even with no time. "Empty net" and "Not recorded" follow, where they have any time or goals.
 - A change that would make another event impossible, as by putting a goal's scorer in the box, is refused. The message names the event to correct first.

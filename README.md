@@ -1,5 +1,5 @@
 # Box Lacrosse Game Sheet
-A scorer's form for the terminal. Enter the rosters, and then each goal and penalty with its period and clock time. It queues penalties, cancels matching ones, decides whether a goal frees a player, and labels each goal with the runners on the floor. A forgotten event can be entered at any time, and the game is worked out again.
+A scorer's form for the terminal. Enter the rosters, and then each goal, penalty and goalie change with its period and clock time. It queues penalties, cancels matching ones, decides whether a goal frees a player, labels each goal with the runners on the floor, and adds up each goalie's time and goals against. A forgotten event can be entered at any time, and the game is worked out again.
 
     stet build
     tmp/main jan-7
@@ -14,13 +14,17 @@ A scorer's form for the terminal. Enter the rosters, and then each goal and pena
 | Page | Keys |
 |-|-|
 | `1` Rosters | `n` names the teams, `a` adds players, Enter edits one, `d` deletes one, and Tab changes team |
-| `2` Game | `g` enters a goal, `p` a penalty, and `a` another penalty at the selected event's time. Enter edits, and `d` deletes |
+| `2` Game | `g` enters a goal, `k` a goalie change, `p` a penalty, and `a` a penalty at the selected event's time. Enter edits, and `d` deletes |
 | `3` Rules | Enter edits this game's rules, and `l` keeps them as the league's |
 | `4` Review | The arrows scroll the sheet. The home coach signs with `h`, and the visiting coach with `v` |
 
 On any page, `u` undoes a change and `q` quits. In a form, Enter goes to the next field, Ctrl-S finishes and Esc closes it. Type 12:34 as `1234` if you like, and overtime as `OT` or `OT2`. Enter a double minor as two minors. For a goalie or the bench, fill in "Served by".
 
 A minor or major that costs a runner is marked "needs a server" if its player is ejected before the release, or if it's a bench penalty whose player still owes an earlier one. Nobody can sign until you edit it and fill in "Served by". That teammate counts as serving from the call, even where the ejection came later. So they can't be credited with a goal or an assist between the call and the ejection, though they may have been on the floor.
+
+For a goalie change, type the number of the player who goes in, or `e` to pull the goalie. Put the starters in at the start of P1, since a team's goalie is "not recorded" until one goes in. A pull ends by itself at the next goal or the end of the period, so enter a goalie's return only if it comes before those. A team with an empty net has one more runner. A goal is tagged EA (extra attacker) if its own team's net was empty, and EN (empty net) if the other's was. A goalie can't serve a penalty, unless they're replaced at that stoppage.
+
+A game with any goalie change has a GOALIES section on its sheet, with each goalie's time in net and goals against. Every period that was played counts in full, even an overtime that a goal decided. So after a winner one minute into a 10:00 overtime, both teams' times add up to 70:00, and not 61:00.
 
 Each game has a folder, here jan-7. Entries are kept in its draft.json as you go, so the same command carries on with the game. Once both coaches have signed, the sheet is saved there as sheet.txt, ready to print. The league's rules are in league-rules.json in the working folder, or in an existing file that you name with `--rules FILE`.
 
@@ -35,12 +39,19 @@ These hold for any rules and any events.
 - The queue never gets stuck, so the panic for that in `next_stop` can't be reached, and the replay never loops forever.
 
 **Goals and runners**
-- The runners for a goal, and the "Then 4 runners" on the screen, are those that the sheet's starts and releases leave on the floor. They're within the league's limits in every second. As the clock runs, a team is short exactly while it owes an uncancelled minor or major, even a queued one.
+- The runners for a goal, and the "Then 4 runners" on the screen, are those that the sheet's starts and releases leave on the floor, before any extra runner for an empty net. They're within the league's limits in every second. As the clock runs, a team is short exactly while it owes an uncancelled minor or major, even a queued one.
 - A power-play goal counts against one running penalty of the other team, if it has any that goals can end: a minor before a major, and then the one that began first. No other goal counts against any.
 - A penalty ends early exactly when as many goals have counted against it as the rules ask, and at the last of them. So one goal ends at most one penalty.
 
+**Goalies**
+- In every second, a team's goalie is the last player who went in, unless they've been ejected. Its net is empty exactly from a pull until its next change, the next goal or the buzzer.
+- A goal finds the nets as they were before the changes and ejections of its second. A penalty shot has no extra attacker, and is never into an empty net.
+- Nobody is a team's goalie between the call and the release of a penalty that they serve, or after their ejection. This is checked on every change, and what's proved is that the check is enough, and that no sheet skips it.
+- Every goal is charged to exactly one of the other team's rows, that of whoever was scored on. Each row has just its own seconds, and a team's rows add up to the time played.
+- No goalie change alters any penalty's start or release.
+
 **The sheet**
-- A game is accepted exactly when its entries are possible, nobody is credited from the box, and each penalty has a player who may serve it. No entry is lost or altered, and the list of events that's shown has each of them once.
+- A game is accepted exactly when its entries are possible, nobody is credited from the box, no goalie serves a penalty, nobody goes in from the box or after an ejection, and each penalty has a player who may serve it. No entry is lost or altered, and the list of events that's shown has each of them once.
 - So no sheet credits a goal or an assist to a player between the call and the release of a penalty that they serve, or after their game misconduct. This and who may serve are checked on every change, and on every draft that's read. What's proved is that the checks are right, and that no sheet skips them.
 - The same events give the same sheet in any order of entry, so long as a team's penalties of one kind at one stoppage keep theirs. Release times are always those of the entries as they now stand.
 - A team's score is the number of goals that were entered for it. The running score goes up by one with each and ends there, and the score by period and the players' goals add up to it.
@@ -57,7 +68,8 @@ The proofs stop at the figures. They don't cover reading what's typed, or puttin
 
 ## What's only tested
 - Which of a team's penalties cancel when it has more, and which of several queued ones begins first. These, and the rest of the replay, are compared with a separate second-by-second timekeeper on 1,500 random games.
-- The text of the saved sheet and the screens. On random games, the boxes, the starts and releases, the "needs a server" marks, the penalty that's named when a signature is refused, the goals' labels, the scores, the time carried over and the players' totals are compared as they're shown with the timekeeper's or with a tally. The rest has examples.
+- The text of the saved sheet and the screens. On random games, the boxes, the starts and releases, the "needs a server" marks, the penalty that's named when a signature is refused, the goals' labels, tags and extra runners, the scores, the time carried over, the goalies' rows with their order, and the players' totals are compared as they're shown with the timekeeper's or with a tally. The rest has examples.
+- The wrapping of long details, and that a sheet which was saved without it still counts as saved.
 - The forms, a change of number, undo, that undoing a change brings the signatures back, and that a signed sheet does get saved.
 - The files, including which file each thing is written to, with a full disk, power cuts and writes that fail after the file was replaced.
 
@@ -68,8 +80,9 @@ Random games are also entered an event at a time, out of order and with impossib
 |-|-|
 | rules, clock, game | The league's rules, scoreboard times, and what the scorer enters |
 | penalty_box | The replay that finds release times and runners |
+| nets | Who is in each net, and who was scored on |
 | sheet, totals, review | A checked game, the figures that are added up from it, and the coaches' signatures |
-| fair_play, valid_game, proofs/ | The terms that the claims of penalty_box and sheet are written in, and the lemmas |
+| fair_play, net_rules, valid_game, proofs/ | The terms that the claims of penalty_box, nets and sheet are written in, and the lemmas |
 | wording, report | The words on the screen and in sheet.txt |
 | app, form, and each `_form` or `_forms` | The interface's state, and reading what's typed |
 | view, and each `_view` | The screens and their keys |
