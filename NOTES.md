@@ -1,11 +1,11 @@
 # Notes
 
 ## Open questions
-- May a goalie who's ejected serve a timed penalty that's called at the same stoppage? For now they count as the goalie for that whole stoppage, so it's refused unless a teammate serves it or another goalie goes in there.
+- A team is short for a minor, and gives up a power-play goal during a delayed minor. Which one does the goal end? Rule 2 allows only one. For now it's the running minor, as before, and the delayed one is served. If the team is short only for a major, the goal wipes out the delayed minor and doesn't count toward the major.
 
 ## Rules that must always hold
 1. A player who is serving a penalty is never credited with a goal or an assist.
-2. One goal ends at most one penalty, and only a penalty that had left the other team short.
+2. One goal ends at most one penalty, and only one that had left the other team short, or a delayed minor of theirs that it wipes out.
 3. Unless a goal ends it, a penalty lasts its full time. What's unserved carries into the next period, to the second.
 4. The score always equals the recorded goals.
 5. A team never has fewer players on the floor than the league allows. Further penalties wait their turn.
@@ -19,11 +19,15 @@
 11. Every goal is charged to exactly one of the other team's rows under GOALIES, and each team's rows add up to the time played, to the second.
 12. Nobody is a team's goalie while serving a penalty, or after an ejection.
 13. No goalie change alters any penalty's start or release.
+14. A minor that's wiped out never costs a runner, and never keeps anyone from being credited.
+15. A game with no delayed penalty has the same sheet as before penalties could be delayed.
 
 ## Other rules
 - Players on the floor are counted as runners, without the goalie. A team with an empty net has one more, except for a penalty shot. That runner changes no label, queue or release.
 - A goal is on a power play when the penalties leave its team more runners. A penalty shot is labeled as such, and frees nobody. It may have assists, and is timed like any other goal.
 - A power-play goal counts against a minor before a major, and of two alike, the one that began first. It counts against no other, so a goal that ends a minor isn't one of the two that end a major.
+- A goal wipes out a delayed minor that's called against the other team at its second, unless it's a penalty shot, it ends a running minor, or the rules don't end a minor with one goal. Of several, it wipes out the one that was entered first. It then counts against no major. A goal at the buzzer also wipes out one that's entered at the next period's start.
+- A minor that's wiped out cancels nothing and is in no box, but adds its length to the offender's penalty time. Nobody serves it, so it needs no teammate even if it's given to a goalie or to a player who's off. The form still asks who would serve one for the bench. Any other delayed penalty is served as usual.
 - Only a minor cancels a minor, and only a major a major. If one team has more, those entered first cancel.
 - A player is released when the penalty runs out, and doesn't wait for a whistle.
 - At one second, a penalty that runs out comes first, then a goal, then goalie changes with the home team's first, and then a penalty that's called. A queued minor or major that can begin at that second does so before the goal, unless it was cancelled. So a goal exactly 2:00 into a double minor ends the second half. A goal that counts against no penalty changes no start or release. The break between periods is one stoppage.
@@ -36,7 +40,7 @@
 - A team has at most one goalie change in a second, so it has one in a break. A change that alters nothing is accepted.
 - A pull lasts until that team's next change, the next goal by either team, or the end of the period. Unless another has gone in, the same goalie is then back. A pull in the break applies to the next period, but doesn't make an overtime count as played.
 - A team's goalie is not recorded until one goes in, and again from their ejection until another does. That doesn't stop a pull or a signature, and an ejection doesn't end a pull.
-- A team's goalie, even while pulled, can't serve a penalty of any timed kind, cancelled or not. One who's replaced at a stoppage may serve a penalty called there. Nobody can go in between the call and the release of a penalty that they serve, or after their ejection. A penalty form that's refused for any of these puts the cursor in "Served by".
+- A team's goalie, even while pulled, can't serve a penalty of any timed kind, cancelled or not. One who's replaced at a stoppage may serve a penalty called there, but one who's ejected counts as the goalie for that whole stoppage. Nobody can go in between the call and the release of a penalty that they serve, or after their ejection. A penalty form that's refused for any of these puts the cursor in "Served by".
 - A player who goes in at the very stoppage of their ejection, as within one break, is accepted, since changes come first. The team's goalie is then not recorded.
 - A goal is tagged EA if its own team's net was empty, and then EN if the other's was. A penalty shot has neither tag, and is scored on the team's goalie even during a pull.
 - Only a game with a goalie change has a GOALIES section. Everyone who went in has a row there, in the order that they first did, even with no time. "Empty net" and "Not recorded" follow, where they have any time or goals.
