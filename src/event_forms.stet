@@ -66,6 +66,7 @@ pub fn penalty_form(game: Game, index: Size?, time: ClockTime? = none) -> Form {
     },
     Field { question: :offence, text: penalty?.offence else "", hint: "optional" },
     number_field(:served_by, stand_in, "the same player"),
+    yes_or_no(:delayed, penalty?.is_delayed else false),
   ])
 
   Form { title: if index is none { "Penalty" } else { "Change a penalty" }, fields }
@@ -84,7 +85,7 @@ pub fn read_penalty(form: Form, game: Game) -> Penalty {
   offence = form.line(:offence)
   served_by = (form.optional_sweater(:served_by) else offender)
     else fail mistake(:served_by, "type a number, since a player serves a bench penalty")
-  Penalty { at, side, offender, served_by, kind, offence }
+  Penalty { at, side, offender, served_by, kind, offence, is_delayed: form.is_yes(:delayed) }
 }
 
 // `index` is none for a new change.

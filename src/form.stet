@@ -19,6 +19,7 @@ pub table Question  | label: Str {
   kind              | "Penalty"
   offence           | "Offence"
   served_by         | "Served by"
+  delayed           | "Delayed"
   goalie            | "Goalie"
   periods           | "Periods"
   period_length     | "Period length"

@@ -46,6 +46,7 @@ pub data Penalty {
   served_by: Number,
   kind: Kind,
   offence: Line = "",
+  is_delayed: Bool = false,  // Play went on until the whistle, which is the penalty's time.
 }
 
 pub data GoalieChange {

@@ -352,7 +352,7 @@ test "no sheet is saved while a penalty needs a server, even after reopening" wi
     }
 
     program = open("game")
-    press(program, "\x1b[A\r\r\r\r\r\r\r7\r4hA. Hill\rvB. Jacobs\r", "saved as sheet.txt")
+    press(program, "\x1b[A\r\r\r\r\r\r\r7\r\r4hA. Hill\rvB. Jacobs\r", "saved as sheet.txt")
     quit(program)
   })
 }
@@ -490,5 +490,74 @@ test "a goalie change that's brought back by undo is there after reopening" with
     quit(second)
     saved = read_file("game/sheet.txt") else panic("it wasn't saved")
     expect scoring.net_rows(saved, "Hawks") == ["#30 Jo 10:00 0", "#31 Jo 50:00 0"]
+  })
+}
+
+// The entries and the sheet that were saved for one game before penalties could be delayed.
+const draft_before_delays = `
+  {
+    "home": {"name": "Hawks", "players": [{"number": 4, "name": "Dean"}]},
+    "visitors": {"name": "Wolves", "players": [{"number": 9, "name": "Ike"}]},
+    "goals": [{"at": {"period": 1, "reading": 900}, "side": "visitors", "scorer": 9,
+      "assists": [], "is_penalty_shot": false}],
+    "penalties": [{"at": {"period": 1, "reading": 900}, "side": "home", "offender": 4,
+      "served_by": 4, "kind": "minor", "offence": ""}],
+    "goalie_changes": []
+  }
+  `
+
+const sheet_before_delays = """
+  BOX LACROSSE GAME SHEET
+
+  Hawks 0, Wolves 1
+          P1  P2  P3  Total
+  Hawks   0   0   0   0
+  Wolves  1   0   0   1
+
+  GOALS, with the score and the runners on the floor
+  P1 15:00  Wolves  GOAL #9  0-1  5 on 5 even
+      #9 Ike, unassisted.
+
+  PENALTIES, with the start and the release
+  P1 15:00  Hawks  Minor #4  P1 15:00 → P1 13:00
+      #4 Dean.
+
+  TIME CARRIED OVER
+  None
+
+  Hawks (home)
+  #  Name  Goals  Assists  Penalties
+  4  Dean      0        0       2:00
+
+  Wolves (visitors)
+  #  Name  Goals  Assists  Penalties
+  9  Ike       1        0       0:00
+
+  RULES
+  Periods             3 of 20:00
+  Overtime            10:00
+  Clock               Counts down
+  Runners             5, and never fewer than 3
+  Minor               2:00, ended by 1 power-play goal
+  Major               5:00, ended by 2 power-play goals
+  Misconduct          10:00, served in full
+  Matching penalties  Cancel
+
+  REVIEWED AND SIGNED
+  A. Hill, for Hawks
+  B. Jacobs, for Wolves
+
+  """
+
+test "a sheet that was saved before penalties could be delayed is still saved" with scenarios {
+  on_machine(() => {
+    write_file("game/draft.json", draft_before_delays)
+    write_file("game/sheet.txt", sheet_before_delays)
+    program = open("game")
+    press(program, "", "P1 15:00 → P1 13:00")
+    press(program, "4", "saved as sheet.txt")
+    quit(program)
+    expect read_file("game/draft.json") == draft_before_delays
+    expect read_file("game/sheet.txt") == sheet_before_delays
   })
 }

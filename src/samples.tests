@@ -13,6 +13,10 @@ pub fn penalty(time: Str, side: Side, number: Number, kind: Kind = :minor) -> Pe
   Penalty { at: at(time), side, offender: number, served_by: number, kind }
 }
 
+pub fn delayed(time: Str, side: Side, number: Number, kind: Kind = :minor) -> Penalty {
+  Penalty { ..penalty(time, side, number, kind), is_delayed: true }
+}
+
 pub fn goal(time: Str, side: Side, scorer: Number = 9) -> Goal {
   Goal { at: at(time), side, scorer }
 }

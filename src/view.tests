@@ -4,7 +4,7 @@ import ./game { Game, Goal, Penalty, Player }
 import ./model { Timekeeper }
 import ./report
 import ./rules
-import ./samples { full_game, game_with, goal, goes_in, penalty, pull, started_game }
+import ./samples { delayed, full_game, game_with, goal, goes_in, penalty, pull, started_game }
 import ./scoring { as_minutes, net_rows, random_game, timekeeper_of }
 import ./sheet { Sheet }
 
@@ -194,7 +194,7 @@ test "a release after the last period is in overtime only while the game is tied
 
 test "goals and penalties are typed in, and the period carries on from the latest event" {
   var scorer = Scorer(game_with())
-  _ = scorer.press("2p2\r1500\rh\r4\rm\rSlashing\r\r")
+  _ = scorer.press("2p2\r1500\rh\r4\rm\rSlashing\r\r\r")
   _ = scorer.press("g\r14:00\rv\r9\r3\r\r\r")
   expect scorer.game() == game_with(
     [Goal { ..goal("2 14:00", :visitors), assists: [3] }],
@@ -212,7 +212,7 @@ test "the team has to be chosen, and a bench penalty needs a player to serve it"
   var scorer = Scorer(game_with())
   expect scorer.press("2p\r500\r\rb{done}").contains("Team: press h or v.")
   expect scorer.press("v{done}").contains("Served by: type a number")
-  _ = scorer.press("2\r")
+  _ = scorer.press("2\r\r")
   expect scorer.game().penalties == [Penalty { ..penalty("1 5:00", :visitors, 2), offender: none }]
 }
 
@@ -777,7 +777,7 @@ test "a teammate serves the goalie's minor, and can't go in until its release" {
   screen = scorer.press("p\r1500\rh\r30{done}")
   expect screen.contains("Hawks #30 went in as the goalie at P1 20:00")
   expect screen.contains("› Served by") and scorer.game().penalties.is_empty()
-  _ = scorer.press("7\r")
+  _ = scorer.press("7\r\r")
   expect scorer.game().penalties == [Penalty { ..penalty("1 15:00", :home, 30), served_by: 7 }]
 
   expect scorer.press("k\r1400\rh\r7\r")
@@ -929,4 +929,19 @@ test "a team whose goalie isn't recorded can pull them, and sign" {
 test "an overtime that a goal decided counts in full" {
   scorer = Scorer(started_game([], [goal("4 9:00", :visitors)]))
   expect scorer.net_rows("Hawks") == ["#30 Jo 70:00 1"]
+}
+
+test "a penalty is delayed only if the scorer says so, and is served like any other" {
+  var scorer = Scorer(full_game())
+  form = words_of(scorer.press("2p\r1500\rh\r4\r\r\r\r"))
+  expect form.contains("› Delayed [n] No [y] Yes")
+  expect not scorer.press("\r").contains("Delayed")
+  expect scorer.game().penalties == [penalty("1 15:00", :home, 4)]
+
+  screen = scorer.press("\r{down.repeat(7)}y\r")
+  expect screen.contains("P1 15:00 → P1 13:00") and screen.contains("#4 Jo. Delayed.")
+
+  // It stays delayed when it's edited, and the next at its stoppage isn't.
+  _ = scorer.press("\r{done}ah\r5{done}")
+  expect scorer.game().penalties == [delayed("1 15:00", :home, 4), penalty("1 15:00", :home, 5)]
 }

@@ -190,6 +190,7 @@ fn penalty_details(sheet: Sheet, index: Size) -> Text {
   }
 
   text.add(".")
+  if penalty.is_delayed { text.add(" Delayed.") }
   if term.is_cancelled { text.add(" Cancelled by a matching penalty.") }
   if term.start > term.called { text.add(" Queued behind another penalty.") }
   if term.ended_by is some(goal) {
