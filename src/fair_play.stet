@@ -52,9 +52,13 @@ spec fn has_legal_strength(rules: Rules, floor: Situation) -> Bool {
 // Whether the term has been worked out to its end, as all are that `replay` returns.
 pub spec fn is_final(term: Term) -> Bool { term.status is :over }
 
-// Whether two penalties are of one kind, and were called at one stoppage.
+// Whether two penalties are of one kind, and were called at one stoppage, and neither was wiped
+// out.
 spec fn are_alike(a: Term, b: Term) -> Bool {
-  a.penalty.kind == b.penalty.kind and a.called == b.called
+  a.penalty.kind == b.penalty.kind
+    and a.called == b.called
+    and not a.is_wiped_out
+    and not b.is_wiped_out
 }
 
 spec fn given_like(terms: [Term], term: Term, side: Side) -> Int {
@@ -104,7 +108,7 @@ pub spec fn is_running_at(term: Term, at: Instant) -> Bool {
 }
 
 pub spec fn costs_runner(term: Term) -> Bool {
-  term.penalty.kind is :minor | :major and not term.is_cancelled
+  term.penalty.kind is :minor | :major and not term.is_cancelled and not term.is_wiped_out
 }
 
 spec fn is_runner_off(term: Term, side: Side, at: Instant) -> Bool {

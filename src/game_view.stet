@@ -101,7 +101,7 @@ fn row_cells(sheet: Sheet, event: Event, teams: [Text], width: Int) -> List<Text
 // Why a penalty didn't simply run from its call for its full time.
 fn remark(term: Term) -> Str {
   if term.is_cancelled { return "cancelled" }
-  if term.ended_by is not none { return "goal" }
+  if term.ended_by is not none and not term.is_wiped_out { return "goal" }
   if term.start > term.called { "queued" } else { "" }
 }
 

@@ -15,6 +15,7 @@ pub data Stopwatch {
   start: Int? = none,
   end: Int? = none,
   ended_by: Size? = none,
+  is_wiped_out: Bool = false,
   needs_server: Bool = false,
 }
 
@@ -149,7 +150,8 @@ fn Timekeeper.end_pulls(edit self) {
   for edit net in @nets { net.is_empty = false }
 }
 
-fn Timekeeper.score(edit self, goal: Goal) {
+// `signalled` has the penalties that the referee is about to call.
+fn Timekeeper.score(edit self, goal: Goal, signalled: [Size]) {
   for index in 0..@watches.size {
     if @watches[index].costs_runner() and @may_start(index) { @watches[index].start = @now }
   }
@@ -164,12 +166,21 @@ fn Timekeeper.score(edit self, goal: Goal) {
   if goal.is_penalty_shot { @end_pulls() }
   @goal_nets.push((@nets[Int(goal.side)], @nets[Int(conceding)]))
   @end_pulls()
-  if goal.is_penalty_shot or floor.0 <= floor.1 { return }
+  if goal.is_penalty_shot { return }
 
   var choices = List<(Bool, Int, Size)>()
   for index, w in @watches {
-    if w.penalty.side == conceding and w.is_running() and w.costs_runner() and w.goals_left > 0 {
+    if w.penalty.side != conceding or w.end is not none { continue }
+    if floor.0 > floor.1 and w.is_running() and w.costs_runner() and w.goals_left > 0 {
       choices.push((w.penalty.kind is :major, w.start else panic("it's running"), index))
+    }
+
+    // A delayed minor hasn't begun, so it comes after every minor that has.
+    if signalled.has(index)
+        and w.penalty.is_delayed
+        and w.penalty.kind is :minor
+        and w.goals_left == 1 {
+      choices.push((false, @now + 1, index))
     }
   }
 
@@ -177,6 +188,7 @@ fn Timekeeper.score(edit self, goal: Goal) {
   edit watch = @watches[chosen]
   watch.goals_left -= 1
   if watch.goals_left == 0 { (watch.end, watch.ended_by) = (@now, @floors.size - 1) }
+  if not watch.is_called { (watch.start, watch.is_wiped_out) = (@now, true) }
 }
 
 fn Timekeeper.change_goalie(edit self, change: GoalieChange) {
@@ -263,8 +275,13 @@ pub fn keep_time(
 
   var keeper = Timekeeper { rules, watches }
   for shown in scoreboard(rules) {
+    var called = List<Size>()
+    for index, penalty in penalties {
+      if shown.has(penalty.at) { called.push(index) }
+    }
+
     for goal in goals {
-      if shown.has(goal.at) { keeper.score(goal) }
+      if shown.has(goal.at) { keeper.score(goal, called) }
     }
 
     is_buzzer =
@@ -274,11 +291,7 @@ pub fn keep_time(
       if shown.has(change.at) { keeper.change_goalie(change) }
     }
 
-    var called = List<Size>()
-    for index, penalty in penalties {
-      if shown.has(penalty.at) { called.push(index) }
-    }
-
+    called.retain(index => not keeper.watches[index].is_wiped_out)
     keeper.call(called)
     keeper.start_watches()
     for index in called { keeper.check_server(index) }
@@ -324,6 +337,7 @@ pub fn random_penalty(edit rng: random.Rng, at: ClockTime) -> Penalty {
     offender,
     served_by,
     kind: kinds[rng.below(kinds.size)],
+    is_delayed: rng.below(2) == 0,
   }
 }
 
@@ -351,7 +365,7 @@ fn random_play(seed: Int) -> (Rules, List<Goal>, List<Penalty>) {
 }
 
 test "the replay agrees with a timekeeper" {
-  var freed = 0, queued = 0, cancelled = 0
+  var freed = 0, queued = 0, cancelled = 0, wiped_out = 0
   for seed in 0..1500 {
     (league, goals, penalties) = random_play(seed)
     timeline = penalty_box.replay(league, goals, penalties)
@@ -361,13 +375,17 @@ test "the replay agrees with a timekeeper" {
       term => (some(term.start), some(term.end), term.is_cancelled, term.ended_by)
     ) == keeper.watches.map(watch => (watch.start, watch.end, watch.is_cancelled, watch.ended_by))
 
-    freed += timeline.terms.count(term => term.ended_by is not none)
+    expect timeline.terms.map(term => term.is_wiped_out)
+      == keeper.watches.map(watch => watch.is_wiped_out)
+
+    freed += timeline.terms.count(term => term.ended_by is not none and not term.is_wiped_out)
+    wiped_out += timeline.terms.count(term => term.is_wiped_out)
     queued += timeline.terms.count(term => term.start > term.called)
     cancelled += timeline.terms.count(term => term.is_cancelled)
   }
 
   // The games were busy enough to mean something.
-  expect freed > 500 and queued > 500 and cancelled > 500
+  expect freed > 500 and queued > 500 and cancelled > 500 and wiped_out > 100
 }
 
 test "goals that count against no penalty change no start or release" {

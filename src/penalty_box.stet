@@ -15,7 +15,8 @@ pub type Term {
   pub readonly is_cancelled: Bool,
   pub readonly start: Int,
   pub readonly end: Int,
-  pub readonly ended_by: Size? = none,  // The index of the goal that cut it short.
+  pub readonly ended_by: Size? = none,      // The index of the goal that cut it short.
+  pub readonly is_wiped_out: Bool = false,  // It was delayed, and that goal came before it began.
   // Scored before it began. This places it among the events of that second.
   goals_before: Size = 0,
   goals_against: Int = 0,
@@ -23,7 +24,9 @@ pub type Term {
 }
 
 // Whether the team plays a runner short while this penalty runs. A cancelled one is still served.
-pub fn Term.shortens_team(self) -> Bool { @penalty.kind.shortens_team and not @is_cancelled }
+pub fn Term.shortens_team(self) -> Bool {
+  @penalty.kind.shortens_team and not @is_cancelled and not @is_wiped_out
+}
 
 pub fn Term.has_same_server(self, other: Term) -> Bool {
   @penalty.side == other.penalty.side and @penalty.served_by == other.penalty.served_by
@@ -118,7 +121,7 @@ pub fn replay(rules: Rules, goals: [Goal], penalties: [Penalty]) -> Timeline {
   claim every i, floor in result.situations { frees_a_minor(rules, result.terms, i, floor) }
 
   timeline = play(rules, goals, new_terms(rules, penalties))
-  proof matches_cancel(rules, penalties, timeline.terms)
+  proof matches_cancel(rules, timeline.terms)
   prove every i, floor in timeline.situations {
     frees_a_minor(rules, timeline.terms, i, floor)
   } by {
@@ -131,15 +134,14 @@ pub fn replay(rules: Rules, goals: [Goal], penalties: [Penalty]) -> Timeline {
 fn new_terms(rules: Rules, penalties: [Penalty]) -> List<Term> {
   claim result.size == penalties.size
   claim every i, term in result {
-    term == new_term(rules, penalties[i], is_matched(rules, penalties, i))
+    term == new_term(rules, penalties[i], is_matched(rules, result, i))
   }
 
-  var terms = List<Term>()
-  for index, penalty in penalties {
-    terms.push(new_term(rules, penalty, has_match(rules, penalties, index)))
-  }
-
-  terms
+  unmatched = penalties.map(penalty => new_term(rules, penalty, is_cancelled: false))
+  List.filled_by(
+    penalties.size,
+    index => new_term(rules, penalties[index], has_match(rules, unmatched, index)),
+  )
 }
 
 // Runs the clock from the opening face-off until the last penalty is over.
@@ -191,24 +193,28 @@ fn play(rules: Rules, goals: [Goal], take terms: List<Term>) -> Timeline {
 }
 
 // At each stoppage, a team's first minor is matched with the other team's first, its second with
-// their second, and so on. Majors are matched in the same way.
-fn has_match(rules: Rules, penalties: [Penalty], index: Size) -> Bool {
-  require index < penalties.size
+// their second, and so on. Majors are matched in the same way. One that's wiped out is left out.
+fn has_match(rules: Rules, terms: [Term], index: Size) -> Bool {
+  require index < terms.size
 
-  claim result == is_matched(rules, penalties, index)
+  claim result == is_matched(rules, terms, index)
 
-  penalty = penalties[index]
-  earlier = count_alike(rules, penalties[..index], penalty, penalty.side)
-  opposing = count_alike(rules, penalties, penalty, penalty.side.other())
-  rules.matching_penalties_cancel and penalty.kind.shortens_team and earlier < opposing
+  term = terms[index]
+  earlier = count_alike(terms[..index], term, term.penalty.side)
+  opposing = count_alike(terms, term, term.penalty.side.other())
+  rules.matching_penalties_cancel
+    and term.penalty.kind.shortens_team
+    and not term.is_wiped_out
+    and earlier < opposing
 }
 
 // How many of a team's penalties are of the same kind as this one, and at the same stoppage.
-fn count_alike(rules: Rules, penalties: [Penalty], penalty: Penalty, side: Side) -> Size {
-  penalties.count(
-    other => other.side == side
-      and other.kind == penalty.kind
-      and other.at.second(rules) == penalty.at.second(rules)
+fn count_alike(terms: [Term], term: Term, side: Side) -> Size {
+  terms.count(
+    other => other.called == term.called
+      and other.penalty.side == side
+      and other.penalty.kind == term.penalty.kind
+      and not other.is_wiped_out
   )
 }
 
@@ -419,8 +425,14 @@ fn PenaltyBox.score(edit self, goal: Goal) {
   attackers = @rules.runners - runners_off(@terms, goal.side)
   defenders = @rules.runners - runners_off(@terms, goal.side.other())
   is_power_play = attackers > defenders and not goal.is_penalty_shot
-  counted_against = if is_power_play { @first_to_free(goal.side.other()) } else { none }
-  if counted_against is some(index) {
+  running = if is_power_play { @first_to_free(goal.side.other()) } else { none }
+
+  // A goal has only one penalty to its name: a running minor, a delayed one, or else a major.
+  frees_minor = running is some(first) and @terms[first].penalty.kind is :minor
+  delayed = if frees_minor { none } else { @first_to_wipe_out(goal) }
+  if delayed is some(index) {
+    wipe_out(@rules, edit @terms, index, @situations.size)
+  } else if running is some(index) {
     edit term = @terms[index]
     term.goals_against += 1
     if term.goals_against == @rules.goals_to_end(term.penalty.kind) {
@@ -428,7 +440,14 @@ fn PenaltyBox.score(edit self, goal: Goal) {
     }
   }
 
-  floor = Situation { goal, second: @now, attackers, defenders, counted_against }
+  floor = Situation {
+    goal,
+    second: @now,
+    attackers,
+    defenders,
+    counted_against: delayed else running,
+  }
+
   proof goal_is_fair(before, @terms, floor)
   @situations.push(floor)
 }
@@ -447,6 +466,39 @@ fn PenaltyBox.first_to_free(self, side: Side) -> Size? {
   }
 
   first
+}
+
+// The delayed minor that this goal, which is scored now, could end before it begins.
+fn PenaltyBox.first_to_wipe_out(self, goal: Goal) -> Size? {
+  if goal.is_penalty_shot or @rules.goals_to_end_minor != 1 { return none }
+  @terms.find_where(
+    term => term.called == @now
+      and term.penalty.is_delayed
+      and term.penalty.kind is :minor
+      and term.penalty.side != goal.side
+      and not term.is_wiped_out
+  )
+}
+
+// Ends a minor at its call, by the goal with that index. The rest of the stoppage's penalties
+// haven't begun either, and are matched again without it.
+fn wipe_out(rules: Rules, edit terms: List<Term>, index: Size, goal: Size) {
+  require index < terms.size
+
+  called = terms[index].called
+  terms[index] = Term {
+    ..terms[index],
+    start: called,
+    end: called,
+    ended_by: goal,
+    is_wiped_out: true,
+    goals_against: 1,
+    status: :over,
+  }
+
+  for at in 0..terms.size {
+    if terms[at].called == called { terms[at].is_cancelled = has_match(rules, terms, at) }
+  }
 }
 
 fn is_freed_before(term: Term, other: Term) -> Bool {

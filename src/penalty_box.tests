@@ -1,5 +1,5 @@
 import ./clock
-import ./samples { goal, penalty }
+import ./samples { delayed, goal, penalty }
 
 fn shown(rules: Rules, second: Int) -> Text {
   time = clock.time_at(rules, second, 9) else panic("it's after the game")
@@ -156,4 +156,46 @@ test "a goal comes after a penalty that runs out at that second, and before one 
 
 test "a goal ends a penalty that was carried over" {
   expect outcome([goal("2 19:00", :visitors)], [penalty("1 0:30", :home, 1)]) == "5v4, P2 19:00"
+}
+
+test "a goal wipes out one delayed minor, and the team is short for the other" {
+  minors = [delayed("1 15:00", :home, 1), delayed("1 15:00", :home, each(1, 2))]
+  expect outcome([goal("1 15:00", :visitors), goal("1 14:00", :home)], minors)
+    == "5v5, 4v5, P1 15:00, P1 13:00"
+}
+
+test "a goal that ends a running minor doesn't wipe out a delayed one too" {
+  scored = goal("1 15:00", :visitors)
+  minors = [penalty("1 16:00", :home, 1), delayed("1 15:00", :home, 2)]
+  expect outcome([scored], minors) == "5v4, P1 15:00, P1 13:00"
+
+  // At even strength it ends neither running minor.
+  expect outcome([scored], [penalty("1 16:30", :visitors, 1)] + minors)
+    == "4v4, P1 14:30, P1 14:00, P1 15:00"
+}
+
+test "a goal that wipes out a minor isn't one of the two that end a major" {
+  penalties = [penalty("1 17:00", :home, 1, :major), delayed("1 15:00", :home, 2)]
+  goals = [goal("1 15:00", :visitors), goal(each("1 16:00", "1 14:00"), :visitors)]
+  expect outcome(goals.sorted_by(scored => -scored.at.reading), penalties)
+    == "5v4, 5v4, P1 12:00, P1 15:00"
+}
+
+test "a minor that's wiped out leaves its match to a teammate's" {
+  penalties = [
+    delayed("1 15:00", :home, 1),
+    penalty("1 15:00", :home, 2),
+    penalty("1 15:00", :visitors, 1),
+  ]
+
+  expect cancelled(penalties) == [true, false, true]
+  expect replay(Rules {}, [goal("1 15:00", :visitors)], penalties).terms
+      .map(term => term.is_cancelled)
+    == [false, true, true]
+}
+
+test "a misconduct doesn't wait for a minor that's wiped out at the same break" {
+  time = each("1 0:00", "2 20:00")
+  penalties = [delayed(time, :home, 1), delayed(time, :home, 1, :misconduct)]
+  expect outcome([goal("1 0:00", :visitors)], penalties) == "5v5, P1 0:00, P2 10:00"
 }

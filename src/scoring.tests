@@ -322,7 +322,7 @@ fn shown_at(entered: Game, second: Int) -> Text? {
 }
 
 test "the starts and releases that the coaches sign are the timekeeper's" {
-  var queued = 0, after_the_end = 0
+  var queued = 0, after_the_end = 0, wiped_out = 0
   for seed in 0..300 {
     var rng = random.new(u64(seed))
     entered = random_game(edit rng)
@@ -336,6 +336,15 @@ test "the starts and releases that the coaches sign are the timekeeper's" {
         (watch.penalty, watch.start, watch.end) else panic("every watch has stopped")
       who = penalty.offender.map(number => "#{number}") else "bench"
       call = "{as_shown(penalty.at)} {entered.team(penalty.side).name} {penalty.kind.title} {who}"
+      detail = rows[2 * index + 1]
+      expect detail.contains("Delayed.") == (penalty.is_delayed and not watch.is_wiped_out)
+      expect detail.contains("Wiped out by the goal") == watch.is_wiped_out
+      if watch.is_wiped_out {
+        expect rows[2 * index] == "{call} wiped out"
+        wiped_out += 1
+        continue
+      }
+
       if penalty.kind is :game_misconduct {
         expect rows[2 * index] == "{call} ejected"
         continue
@@ -351,7 +360,7 @@ test "the starts and releases that the coaches sign are the timekeeper's" {
     }
   }
 
-  expect queued > 200 and after_the_end > 100
+  expect queued > 200 and after_the_end > 100 and wiped_out > 20
 }
 
 test "the scores that the coaches sign are those of a tally" (seed: u64) {
@@ -380,6 +389,11 @@ test "the scores that the coaches sign are those of a tally" (seed: u64) {
     detail = rows[2 * index + 1]
     expect detail.contains("Extra attacker") == own.is_empty
     expect detail.contains("Empty net") == other.is_empty
+    wiped_out = keeper.watches.first_where(watch => watch.is_wiped_out and watch.ended_by == index)
+    expect detail.cut_text("Wipes out the delayed minor to ").1.map(whom => Text(whom))
+      == wiped_out.map(
+        watch => watch.penalty.offender.map(number => "#{number} Player{number}.") else "the bench."
+      )
     beaten = detail.cut_text("Scored on #").1?.cut(' ').0.to_int()
     expect beaten == if other.is_empty { none } else { other.goalie.map(number => Int(number)) }
   }

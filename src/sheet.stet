@@ -369,6 +369,7 @@ fn check_goalie(game: Game, term: Term) {
 
   claim fails == puts_goalie_off(game, term)
 
+  if term.is_wiped_out { return }
   penalty = term.penalty
   (side, number) = (penalty.side, penalty.served_by)
   is_ejection = penalty.kind is :game_misconduct
@@ -431,7 +432,7 @@ fn check_server(game: Game, term: Term, terms: [Term]) {
 // Whether a player who has `other` to serve can't take `term` as well. Most such penalties simply
 // run one after the other, but in these cases that would spare the team a runner that it owes.
 fn needs_another_server(term: Term, other: Term) -> Bool {
-  if term.penalty.kind is :game_misconduct { return false }
+  if term.penalty.kind is :game_misconduct or term.is_wiped_out { return false }
   if other.penalty.kind is :game_misconduct { return other.called < term.called }
   if not term.shortens_team() or not (other.called <= term.called < other.end) { return false }
 

@@ -1,6 +1,6 @@
 import random
 import ./game { Player }
-import ./samples { at, game_with, goal, goes_in, penalty, pull, started_game }
+import ./samples { at, delayed, game_with, goal, goes_in, penalty, pull, started_game }
 
 fn verdict(take entered: Game) -> Text {
   _ = Sheet(entered) catch refusal { return refusal.message }
@@ -221,4 +221,24 @@ test "a player can go in at the goal that frees them, and not while their penalt
   full_box = [penalty("1 15:30", :home, 1, :major), penalty("1 15:30", :home, 2, :major)]
   expect verdict(started_game([change], [], full_box + [minor]))
     == "Hawks #4 can't go in at P1 14:00 while serving the minor at P1 15:00."
+}
+
+test "nobody has to serve a minor that's wiped out, whoever it's given to" {
+  bench = Penalty { ..penalty("1 16:00", :home, 4, :major), offender: none }
+  (minor, others): (Penalty, List<Penalty>) = each(
+    (delayed("1 15:00", :home, 30), []),
+    (delayed("1 15:00", :home, 4), [penalty("1 16:00", :home, 4, :misconduct)]),
+    (delayed("1 15:00", :home, 4), [penalty("1 16:00", :home, 4, :game_misconduct)]),
+    (delayed("1 15:00", :home, 4), [penalty("1 15:00", :home, 4, :game_misconduct)]),
+    (Penalty { ..delayed("1 15:00", :home, 5), served_by: 4 }, [bench]),
+    (Penalty { ..delayed("1 15:00", :home, 4), offender: none }, [bench]),
+  )
+
+  expect can_be_signed(started_game([], [goal("1 15:00", :visitors)], others + [minor]))
+  expect not can_be_signed(started_game([], [], others + [minor]))
+}
+
+fn can_be_signed(take entered: Game) -> Bool {
+  Sheet(entered).check_ready_to_sign() catch _ { return false }
+  true
 }

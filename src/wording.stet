@@ -89,6 +89,12 @@ pub fn is_tagged(sheet: Sheet, event: Event) -> Bool {
 // What a goal did to a penalty, if anything.
 fn goal_effect(sheet: Sheet, index: Size) -> Text? {
   term = sheet.timeline.terms[try sheet.timeline.situations[index].counted_against]
+  if term.is_wiped_out {
+    offender =
+      term.penalty.offender.map(number => player_name(sheet.game, term.penalty.side, number))
+    return "Wipes out the delayed minor to {offender else "the bench"}"
+  }
+
   verb = if term.ended_by == some(index) { "Ends" } else { "Counts toward ending" }
   server = player_name(sheet.game, term.penalty.side, term.penalty.served_by)
   "{verb} the {term.penalty.kind.title.lower_ascii()} served by {server}"
@@ -128,7 +134,9 @@ fn penalty_cells(game: Game, term: Term) -> List<Text> {
   penalty = term.penalty
   offender: Text = if penalty.offender is some(number) { "#{number}" } else { "bench" }
   release = release_text(game, term)
-  served = if penalty.kind is :game_misconduct {
+  served: Text = if term.is_wiped_out {
+    "wiped out"
+  } else if penalty.kind is :game_misconduct {
     release
   } else {
     "{start_text(game, term)} → {release}"
@@ -190,11 +198,12 @@ fn penalty_details(sheet: Sheet, index: Size) -> Text {
   }
 
   text.add(".")
-  if penalty.is_delayed { text.add(" Delayed.") }
+  if penalty.is_delayed and not term.is_wiped_out { text.add(" Delayed.") }
   if term.is_cancelled { text.add(" Cancelled by a matching penalty.") }
   if term.start > term.called { text.add(" Queued behind another penalty.") }
   if term.ended_by is some(goal) {
-    text.add(" Ended by the goal at {game.goals[goal].at.text(game.rules)}.")
+    verb = if term.is_wiped_out { "Wiped out" } else { "Ended" }
+    text.add(" {verb} by the goal at {game.goals[goal].at.text(game.rules)}.")
   }
 
   if sheet.needs_server(index) {

@@ -1,40 +1,26 @@
 // Why matching each penalty by its place in the list cancels them in pairs.
 part of penalty_box
 
-spec fn is_like(rules: Rules, other: Penalty, penalty: Penalty, side: Side) -> Bool {
-  other.side == side
-    and other.kind == penalty.kind
-    and other.at.second(rules) == penalty.at.second(rules)
-}
-
-spec fn number_like(rules: Rules, penalties: [Penalty], penalty: Penalty, side: Side) -> Int {
-  penalties.count(other => is_like(rules, other, penalty, side))
-}
-
 // What `has_match` returns.
-spec fn is_matched(rules: Rules, penalties: [Penalty], index: Int) -> Bool {
+spec fn is_matched(rules: Rules, terms: [Term], index: Int) -> Bool {
   opaque
-  penalty = penalties.get(index) else return false
+  term = terms.get(index) else return false
   rules.matching_penalties_cancel
-    and penalty.kind is :minor | :major
-    and number_like(rules, penalties[..index], penalty, penalty.side)
-      < number_like(rules, penalties, penalty, penalty.side.other())
+    and term.penalty.kind is :minor | :major
+    and given_like(terms[..index], term, term.penalty.side)
+      < given_like(terms, term, term.penalty.side.other())
 }
 
-spec fn are_matched(rules: Rules, penalties: [Penalty], terms: [Term]) -> Bool {
-  terms.size == penalties.size and every i, term in terms {
-    term.penalty == penalties[i]
-      and term.called == penalties[i].at.second(rules)
-      and term.is_cancelled == is_matched(rules, penalties, i)
-  }
+spec fn are_matched(rules: Rules, terms: [Term]) -> Bool {
+  every i, term in terms { term.is_cancelled == is_matched(rules, terms, i) }
 }
 
-proof fn matches_cancel(rules: Rules, penalties: [Penalty], terms: [Term]) {
-  require are_matched(rules, penalties, terms)
+proof fn matches_cancel(rules: Rules, terms: [Term]) {
+  require are_matched(rules, terms)
 
   claim every term in terms { cancels_in_pairs(rules, terms, term) } by {
-    first_are_cancelled(rules, penalties, terms, term, :home, terms.size)
-    first_are_cancelled(rules, penalties, terms, term, :visitors, terms.size)
+    first_are_cancelled(rules, terms, term, :home, terms.size)
+    first_are_cancelled(rules, terms, term, :visitors, terms.size)
   }
 
   claim every term in terms {
@@ -43,38 +29,23 @@ proof fn matches_cancel(rules: Rules, penalties: [Penalty], terms: [Term]) {
 }
 
 // Among the first `done`, a team's penalties are cancelled until the other team's run out.
-proof fn first_are_cancelled(
-  rules: Rules,
-  penalties: [Penalty],
-  terms: [Term],
-  term: Term,
-  side: Side,
-  done: Int,
-) {
-  require are_matched(rules, penalties, terms), 0 <= done <= terms.size
-  require term.called == term.penalty.at.second(rules)
+proof fn first_are_cancelled(rules: Rules, terms: [Term], term: Term, side: Side, done: Int) {
+  require are_matched(rules, terms), 0 <= done <= terms.size
   decreases done
 
-  claim given_like(terms[..done], term, side)
-    == number_like(rules, penalties[..done], term.penalty, side)
   claim cancelled_like(terms[..done], term, side)
     == if rules.matching_penalties_cancel and term.penalty.kind is :minor | :major {
-      min(
-        number_like(rules, penalties[..done], term.penalty, side),
-        number_like(rules, penalties, term.penalty, side.other()),
-      )
+      min(given_like(terms[..done], term, side), given_like(terms, term, side.other()))
     } else {
       0
     }
 
   if done > 0 {
-    first_are_cancelled(rules, penalties, terms, term, side, done - 1)
-    last = penalties[done - 1]
-    if is_like(rules, last, term.penalty, side) {
-      prove number_like(rules, penalties[..done - 1], last, side)
-        == number_like(rules, penalties[..done - 1], term.penalty, side)
-      prove number_like(rules, penalties, last, side.other())
-        == number_like(rules, penalties, term.penalty, side.other())
+    first_are_cancelled(rules, terms, term, side, done - 1)
+    last = terms[done - 1]
+    if last.penalty.side == side and are_alike(last, term) {
+      prove given_like(terms[..done - 1], last, side) == given_like(terms[..done - 1], term, side)
+      prove given_like(terms, last, side.other()) == given_like(terms, term, side.other())
     }
   }
 }
