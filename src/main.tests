@@ -561,3 +561,26 @@ test "a sheet that was saved before penalties could be delayed is still saved" w
     expect read_file("game/sheet.txt") == sheet_before_delays
   })
 }
+
+test "a minor is still wiped out after reopening, and is in its offender's time" with scenarios {
+  on_machine(() => {
+    write_file("game/draft.json", storage.draft_text(full_game()))
+    first = open("game")
+    press(first, "2p\r1500\rh\r4\r\r\r\ry\rg\r1500\rv\r9{done}", "wiped out")
+    press(first, "g\r1430\rh\r4{done}", "Hawks 1, Wolves 1")
+    quit(first)
+
+    second = open("game")
+    expect screen(second).count("5 on 5 even") == 2
+    press(second, "\x1b[A", "Wiped out by the goal at P1 15:00.")
+    expect screen(second).contains("Then 5 runners: Hawks")
+    press(second, "\x1b[Ad", "Hawks #4 can't be credited")
+    press(second, "4hA. Hill\rvB. Jacobs\r", "saved as sheet.txt")
+    quit(second)
+
+    saved = read_file("game/sheet.txt") else panic("it wasn't saved")
+    expect saved.contains("unassisted. Wipes out the delayed minor to #4 Jo.\n")
+    expect saved.contains("Minor #4  wiped out\n    #4 Jo. Wiped out by the goal at P1 15:00.\n")
+    expect saved.contains("\n 4  Jo        1        0       2:00\n")
+  })
+}

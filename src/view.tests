@@ -945,3 +945,91 @@ test "a penalty is delayed only if the scorer says so, and is served like any ot
   _ = scorer.press("\r{done}ah\r5{done}")
   expect scorer.game().penalties == [delayed("1 15:00", :home, 4), penalty("1 15:00", :home, 5)]
 }
+
+// Hawks #4 has a delayed minor at P1 15:00, and Wolves #9 scores then. The minor is selected.
+fn with_wiped_out_minor() -> Scorer {
+  Scorer(full_game([goal("1 15:00", :visitors)], [delayed("1 15:00", :home, 4)]))
+}
+
+// What the Game page gives for each penalty, from its team on.
+fn Scorer.penalty_rows(edit self) -> List<Text> {
+  rows = @press("2").lines().filter(line => line.starts_with("│P") and line.contains(" M"))
+  rows.map(row => row.replace("│", "").words().list()[2..].join(" "))
+}
+
+const wiped_out_row = "Hawks Minor #4 wiped out"
+const served_row = "Hawks Minor #4 P1 15:00 → P1 13:00"
+
+test "a goal wipes out a delayed minor, in either order of entry" {
+  entries: List<Text> = ["2p\r1500\rh\r4\r\r\r\ry\r", "2g\r1500\rv\r9{done}"]
+  var scorer = Scorer(full_game())
+  for at in each([0, 1], [1, 0]) { _ = scorer.press(entries[at]) }
+  expect scorer.penalty_rows() == [wiped_out_row]
+  expect scorer.press("\x1b[H").contains("unassisted. Wipes out the delayed minor to #4 Jo.")
+
+  screen = scorer.press(down)
+  expect strengths(screen) == ["5 on 5 even"]
+  expect screen.contains("#4 Jo. Wiped out by the goal at P1 15:00.")
+  expect screen.contains("Then 5 runners: Hawks") and box_of(screen, :home).is_empty()
+
+  expect strengths(scorer.press("g\r1430\rh\r4{done}")) == ["5 on 5 even", "5 on 5 even"]
+  expect words_of(scorer.press("\x1b[Hd"))
+    .contains("Not deleted, because then: Hawks #4 can't be credited with the goal at P1 14:30")
+  expect scorer.game().goals.size == 2
+}
+
+test "a delayed minor is served if its goal is deleted, or comes later" {
+  var scorer = with_wiped_out_minor()
+  expect scorer.press("{up}d").contains("#4 Jo. Delayed.") and scorer.penalty_rows() == [served_row]
+  _ = scorer.press("u")
+  expect scorer.penalty_rows() == [wiped_out_row]
+  expect strengths(scorer.press("\r\r{clear}1459{done}")) == ["5 on 4 power play"]
+  expect scorer.penalty_rows() == ["Hawks Minor #4 P1 15:00 → P1 14:59 goal"]
+}
+
+test "a minor is served unless it's delayed, the other team scores in play, and one goal ends it" {
+  var scorer = with_wiped_out_minor()
+  _ = scorer.press(
+    each(
+      "\r{down.repeat(7)}n{done}",
+      "{up}\r\r\rh\r{clear}8{done}",
+      "{up}\r{down.repeat(6)}y{done}",
+      "3\r{down.repeat(7)}{clear}0{done}",
+      "3\r{down.repeat(7)}{clear}2{done}",
+    )
+  )
+
+  expect scorer.penalty_rows() == [served_row]
+}
+
+test "a goal at its call doesn't count against a delayed major" {
+  var scorer = with_wiped_out_minor()
+  expect scorer.press("\r{down.repeat(4)}j{done}").contains("#4 Jo. Delayed.")
+  expect scorer.press("g\r1400\rv\r9{done}").contains("Counts toward ending the major")
+  expect scorer.penalty_rows() == ["Hawks Major #4 P1 15:00 → P1 10:00"]
+}
+
+test "a goal that wipes out a minor keeps its extra attacker" {
+  var scorer = with_wiped_out_minor()
+  expect strengths(scorer.press("k\r2000\rv\r30\rk\r1510\rv\re\r")) == ["6 on 5 even EA"]
+  expect scorer.penalty_rows() == [wiped_out_row]
+}
+
+test "a short-handed goal wipes out a minor, which cancels none of the other team's" {
+  var scorer = with_wiped_out_minor()
+  expect strengths(scorer.press("p\r1600\rv\r3{done}")) == ["4 on 5 short-handed"]
+  expect scorer.penalty_rows() == ["Wolves Minor #3 P1 16:00 → P1 14:00", wiped_out_row]
+
+  screen = scorer.press("\r\r{clear}1500{done}")
+  expect strengths(screen) == ["5 on 5 even"] and screen.contains("Then 4 runners: Wolves")
+  expect scorer.penalty_rows() == [wiped_out_row, "Wolves Minor #3 P1 15:00 → P1 13:00"]
+}
+
+test "a bench minor that's wiped out at the buzzer carries nothing over" {
+  var scorer = with_wiped_out_minor()
+  _ = scorer.press("\r\r{clear}0\r\r{clear}b\r\r\r7{done}{up}")
+  expect scorer.press("\r\r{clear}0{done}").contains("Wipes out the delayed minor to the bench.")
+  expect scorer.penalty_rows() == ["Hawks Minor bench wiped out"]
+  expect report.report(scorer.state.sheet).contains("TIME CARRIED OVER\nNone\n")
+  expect strengths(scorer.press("g2\r1950\rh\r7{done}")) == ["5 on 5 even", "5 on 5 even"]
+}

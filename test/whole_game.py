@@ -10,14 +10,14 @@ import termios
 import threading
 import time
 
-# Full rosters, and 4,365 events over the most periods there can be. A real game has about fifty.
+# Full rosters, and 4,850 events over the most periods there can be. A real game has about fifty.
 players = [{"number": number, "name": f"Player {number}"} for number in range(100)]
 goals, penalties, changes = [], [], []
 for period in range(3, 100):
     for index in range(15):
         side = ["home", "visitors"][index % 3 % 2]
         goals.append({"at": {"period": period, "reading": 590 - 39 * index}, "side": side, "scorer": 99})
-        number = len(penalties) % 90
+        number = (len(goals) - 1) % 90
         penalties.append({
             "at": {"period": period, "reading": 595 - 39 * index},
             "side": ["home", "visitors"][index % 2],
@@ -25,6 +25,17 @@ for period in range(3, 100):
             "served_by": number,
             "kind": "minor",
         })
+
+        # Each of the Wolves' goals comes during a delayed minor.
+        if side == "visitors":
+            penalties.append({
+                "at": goals[-1]["at"],
+                "side": "home",
+                "offender": 95,
+                "served_by": 95,
+                "kind": "minor",
+                "is_delayed": True,
+            })
 
         # The Hawks' goalies take turns, and are pulled ten seconds before each third goal.
         changes.append({
@@ -80,3 +91,9 @@ for expected in [
     "A. Hill, for Hawks B. Jacobs, for Wolves",
 ]:
     assert expected in sheet, expected
+
+# Each of those goals ends just one penalty: a minor that was running, or else the delayed one.
+wiped_out = sheet.count("Minor #95 wiped out")
+print(f"{wiped_out} wiped out")
+assert wiped_out == sheet.count("Wipes out the delayed minor to #95 Player 95.") > 0
+assert wiped_out + sheet.count("#95 Player 95. Delayed.") == 97 * 5
