@@ -32,7 +32,7 @@ pub spec fn is_timed_right(rules: Rules, term: Term) -> Bool {
 }
 
 spec fn is_ended_fairly(term: Term, index: Int, situations: [Situation]) -> Bool {
-  by = term.ended_by else return true
+  by = term.ended_by else return not term.is_wiped_out
   floor = situations.get(by) else return false
   floor.counted_against is some(counted)
     and counted == index
@@ -40,8 +40,12 @@ spec fn is_ended_fairly(term: Term, index: Int, situations: [Situation]) -> Bool
     and term.penalty.side != floor.goal.side
     and term.penalty.kind is :minor | :major
     and not term.is_cancelled
-    and floor.attackers > floor.defenders
     and not floor.goal.is_penalty_shot
+    and if term.is_wiped_out {
+      term.penalty.is_delayed and term.penalty.kind is :minor and term.called == floor.second
+    } else {
+      floor.attackers > floor.defenders and term.called < floor.second
+    }
 }
 
 spec fn has_legal_strength(rules: Rules, floor: Situation) -> Bool {
@@ -206,15 +210,40 @@ spec fn is_freed_first(term: Term, index: Int, other: Term, other_index: Int) ->
   term.start < other.start or (term.start == other.start and index <= other_index)
 }
 
+spec fn is_ended_before(term: Term, at: Instant) -> Bool {
+  at.goal is some(index) and term.ended_by is some(by) and by < index
+}
+
+// Whether it's a delayed minor at the goal's second, which no earlier goal has wiped out.
+spec fn could_be_wiped_out(rules: Rules, term: Term, floor: Situation, at: Instant) -> Bool {
+  rules.goals_to_end_minor == 1
+    and not floor.goal.is_penalty_shot
+    and term.penalty.is_delayed
+    and term.penalty.kind is :minor
+    and term.penalty.side == conceding(floor)
+    and term.called == floor.second
+    and not is_ended_before(term, at)
+}
+
 // A goal counts against the first of the penalties that it could, and against none only if there
-// are none.
+// are none. A delayed minor goes after a running minor, and before a major.
 spec fn counts_against_first(rules: Rules, terms: [Term], floor: Situation, at: Instant) -> Bool {
   opaque
-  index = floor.counted_against
-    else return every term in terms { not could_be_freed(rules, term, floor, at) }
+  index = floor.counted_against else return every term in terms {
+    not could_be_freed(rules, term, floor, at) and not could_be_wiped_out(rules, term, floor, at)
+  }
+
   chosen = terms.get(index) else return false
+  if could_be_wiped_out(rules, chosen, floor, at) {
+    return every i, other in terms {
+      (if could_be_wiped_out(rules, other, floor, at) { index <= i })
+        and if could_be_freed(rules, other, floor, at) { other.penalty.kind is :major }
+    }
+  }
+
   could_be_freed(rules, chosen, floor, at) and every i, other in terms {
-    if could_be_freed(rules, other, floor, at) { is_freed_first(chosen, index, other, i) }
+    (if could_be_freed(rules, other, floor, at) { is_freed_first(chosen, index, other, i) })
+      and if could_be_wiped_out(rules, other, floor, at) { chosen.penalty.kind is :minor }
   }
 }
 
@@ -248,6 +277,20 @@ spec fn frees_a_minor(rules: Rules, terms: [Term], index: Int, floor: Situation)
   }
 }
 
+// A goal wipes out a minor exactly when there's one that it could, and no running minor to end.
+spec fn wipes_out_a_minor(rules: Rules, terms: [Term], index: Int, floor: Situation) -> Bool {
+  opaque
+  at = at_goal(index, floor.second)
+  has_delayed = any term in terms { could_be_wiped_out(rules, term, floor, at) }
+  has_running = any term in terms {
+    term.penalty.kind is :minor and could_be_freed(rules, term, floor, at)
+  }
+
+  (has_delayed and not has_running) == any term in terms {
+    term.is_wiped_out and term.ended_by is some(by) and by == index
+  }
+}
+
 spec fn have_same_offender(a: Term, b: Term) -> Bool {
   a.penalty.side == b.penalty.side
     and a.penalty.offender is not none
@@ -264,6 +307,7 @@ pub spec fn serves_costly_first(terms: [Term]) -> Bool {
           and costs_runner(costly)
           and not costs_runner(other)
           and other.penalty.kind is not :game_misconduct
+          and not other.is_wiped_out
           and other.status is not :waiting
           and costly.called <= other.start {
         costly.status is :over and costly.end <= other.start

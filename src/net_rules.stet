@@ -60,7 +60,7 @@ pub proof fn no_goalie_is_off(made: Sheet, second: Int) {
 }
 
 proof fn server_is_not_goalie(game: Game, term: Term, second: Int) {
-  require has_ordered_changes(game), not sheet.puts_goalie_off(game, term)
+  require has_ordered_changes(game), not sheet.puts_goalie_off(game, term), not term.is_wiped_out
   require is_final(term),
     game.penalties.has(term.penalty),
     term.called == term.penalty.at.second(game.rules)

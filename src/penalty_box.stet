@@ -56,8 +56,16 @@ pub data Situation {
 pub data Timeline { situations: List<Situation>, terms: List<Term> }
 
 spec fn holds_same_penalties(terms: [Term], before: [Term]) -> Bool {
+  terms.size == before.size and every i, term in terms { term.penalty == before[i].penalty }
+}
+
+// No penalty has been wiped out since, and so none has been matched again.
+spec fn holds_same_matches(terms: [Term], before: [Term]) -> Bool {
   terms.size == before.size and every i, term in terms {
-    term.penalty == before[i].penalty and term.is_cancelled == before[i].is_cancelled
+    term.penalty == before[i].penalty
+      and term.called == before[i].called
+      and term.is_cancelled == before[i].is_cancelled
+      and term.is_wiped_out == before[i].is_wiped_out
   }
 }
 
@@ -79,7 +87,8 @@ pub fn replay(rules: Rules, goals: [Goal], penalties: [Penalty]) -> Timeline {
   // **Full time.** Unless a goal ends it, a penalty lasts exactly as long as the rules say.
   claim every term in result.terms { term.status is :over and is_timed_right(rules, term) }
 
-  // **One goal, one penalty.** It's the other team's, and the goal was on a power play.
+  // **One goal, one penalty.** It's the other team's, and either the goal was on a power play, or
+  // it's a delayed minor that was called at the goal's second.
   claim every i, a in result.terms {
     every j, b in result.terms {
       if a.ended_by is not none and a.ended_by == b.ended_by { i == j }
@@ -120,6 +129,16 @@ pub fn replay(rules: Rules, goals: [Goal], penalties: [Penalty]) -> Timeline {
   // player there and then.
   claim every i, floor in result.situations { frees_a_minor(rules, result.terms, i, floor) }
 
+  // **Delayed minors.**
+  claim every i, floor in result.situations { wipes_out_a_minor(rules, result.terms, i, floor) }
+
+  // One that's wiped out is owed in no second and at no goal, and so never costs a runner.
+  claim every term in result.terms {
+    if term.is_wiped_out {
+      term.end == term.called and every at: Instant { not is_owed_at(term, at) }
+    }
+  }
+
   timeline = play(rules, goals, new_terms(rules, penalties))
   proof matches_cancel(rules, timeline.terms)
   prove every i, floor in timeline.situations {
@@ -128,20 +147,33 @@ pub fn replay(rules: Rules, goals: [Goal], penalties: [Penalty]) -> Timeline {
     minor_is_freed(rules, timeline, i)
   }
 
+  prove every i, floor in timeline.situations {
+    wipes_out_a_minor(rules, timeline.terms, i, floor)
+  } by {
+    minor_is_wiped_out(rules, timeline, i)
+  }
+
   timeline
 }
 
 fn new_terms(rules: Rules, penalties: [Penalty]) -> List<Term> {
   claim result.size == penalties.size
-  claim every i, term in result {
-    term == new_term(rules, penalties[i], is_matched(rules, result, i))
-  }
+  claim every i, term in result { term == new_term(rules, penalties[i], term.is_cancelled) }
+  claim are_matched(rules, result)
 
   unmatched = penalties.map(penalty => new_term(rules, penalty, is_cancelled: false))
-  List.filled_by(
+  terms = List.filled_by(
     penalties.size,
     index => new_term(rules, penalties[index], has_match(rules, unmatched, index)),
   )
+
+  prove every i in 0..terms.size {
+    is_matched(rules, terms, i) == is_matched(rules, unmatched, i)
+  } by {
+    match_stands(rules, unmatched, terms, i)
+  }
+
+  terms
 }
 
 // Runs the clock from the opening face-off until the last penalty is over.
@@ -152,7 +184,9 @@ fn play(rules: Rules, goals: [Goal], take terms: List<Term>) -> Timeline {
   }
 
   proved require every term in terms { term == new_term(rules, term.penalty, term.is_cancelled) }
+  proved require are_matched(rules, terms)
 
+  claim are_matched(rules, result.terms)
   claim holds_same_penalties(result.terms, old terms) and result.situations.size == goals.size
   claim every i, floor in result.situations {
     floor.goal == goals[i] and floor.second == goals[i].at.second(rules)
@@ -176,18 +210,29 @@ fn play(rules: Rules, goals: [Goal], take terms: List<Term>) -> Timeline {
   for index, goal in goals {
     invariant box.now == if index == 0 { 0 } else { goals[index - 1].at.second(rules) }
     invariant were_called_before(box.terms, box.now)
+    invariant are_matched(rules, box.terms)
 
     second = goal.at.second(rules)
-    while box.now < second { box.step(second) }
+    spec earlier = box.terms
+    while box.now < second {
+      invariant holds_same_matches(box.terms, earlier)
+
+      box.step(second)
+    }
+
+    proof matches_stand(rules, earlier, box.terms)
     box.score(goal)
   }
 
+  spec at_last_goal = box.terms
   while box.terms.any(term => term.status is not :over) {
+    invariant holds_same_matches(box.terms, at_last_goal)
     decreases stops_left(box.terms, box.now)
 
     box.step(none)
   }
 
+  proof matches_stand(rules, at_last_goal, box.terms)
   proof fair_to_the_end(box)
   Timeline { situations: box.situations, terms: box.terms }
 }
@@ -301,7 +346,7 @@ fn PenaltyBox.start_if_ready(edit self, index: Size, called_by: Int) {
   require index < @terms.size, called_by <= @now
   proved require called_by >= @now - 1, were_called_before(@terms, called_by + 1)
 
-  claim holds_same_penalties(@terms, old @terms)
+  claim holds_same_matches(@terms, old @terms)
   claim were_called_before(@terms, called_by + 1)
   claim have_same_left(@terms, old @terms)
 
@@ -335,7 +380,7 @@ fn PenaltyBox.start_ready(edit self, called_by: Int) {
   require called_by <= @now
   proved require called_by >= @now - 1, were_called_before(@terms, called_by + 1)
 
-  claim holds_same_penalties(@terms, old @terms)
+  claim holds_same_matches(@terms, old @terms)
   claim were_called_before(@terms, called_by + 1)
   claim have_same_left(@terms, old @terms)
 
@@ -357,7 +402,7 @@ fn PenaltyBox.step(edit self, limit: Int?) {
 
   claim if limit is none { stops_left(@terms, @now) < stops_left(old @terms, old @now) }
   claim @now > old @now
-  claim holds_same_penalties(@terms, old @terms)
+  claim holds_same_matches(@terms, old @terms)
   claim if limit is some(second) { @now <= second }
   claim were_called_before(@terms, @now)
 
@@ -411,9 +456,9 @@ fn PenaltyBox.next_stop(self, limit: Int?) -> Int {
 
 // Takes a goal that's scored now.
 fn PenaltyBox.score(edit self, goal: Goal) {
-  proved require were_called_before(@terms, @now)
+  proved require were_called_before(@terms, @now), are_matched(@rules, @terms)
 
-  claim were_called_before(@terms, @now)
+  claim were_called_before(@terms, @now) and are_matched(@rules, @terms)
   claim @situations.size == old @situations.size + 1
   claim @situations[..old @situations.size] == old @situations
   claim @situations.last() is some(added) and added.goal == goal and added.second == @now
@@ -421,6 +466,7 @@ fn PenaltyBox.score(edit self, goal: Goal) {
 
   // The goal stops the clock, so a penalty at the same second comes after it.
   @start_ready(@now - 1)
+  proof matches_stand(@rules, old @terms, @terms)
   spec before = self
   attackers = @rules.runners - runners_off(@terms, goal.side)
   defenders = @rules.runners - runners_off(@terms, goal.side.other())
@@ -432,6 +478,7 @@ fn PenaltyBox.score(edit self, goal: Goal) {
   delayed = if frees_minor { none } else { @first_to_wipe_out(goal) }
   if delayed is some(index) {
     wipe_out(@rules, edit @terms, index, @situations.size)
+    proof costly_stay_first(before, @terms, index)
   } else if running is some(index) {
     edit term = @terms[index]
     term.goals_against += 1
@@ -448,7 +495,11 @@ fn PenaltyBox.score(edit self, goal: Goal) {
     counted_against: delayed else running,
   }
 
-  proof goal_is_fair(before, @terms, floor)
+  prove if delayed is none { are_matched(@rules, @terms) } by {
+    matches_stand(@rules, before.terms, @terms)
+  }
+
+  proof goal_is_fair(before, @terms, floor, running, delayed)
   @situations.push(floor)
 }
 
@@ -470,6 +521,8 @@ fn PenaltyBox.first_to_free(self, side: Side) -> Size? {
 
 // The delayed minor that this goal, which is scored now, could end before it begins.
 fn PenaltyBox.first_to_wipe_out(self, goal: Goal) -> Size? {
+  claim is_first_to_wipe_out(self, goal, result)
+
   if goal.is_penalty_shot or @rules.goals_to_end_minor != 1 { return none }
   @terms.find_where(
     term => term.called == @now
@@ -484,6 +537,10 @@ fn PenaltyBox.first_to_wipe_out(self, goal: Goal) -> Size? {
 // haven't begun either, and are matched again without it.
 fn wipe_out(rules: Rules, edit terms: List<Term>, index: Size, goal: Size) {
   require index < terms.size
+  proved require are_matched(rules, terms)
+
+  claim are_matched(rules, terms)
+  claim is_wiped_out_of(old terms, terms, index, goal)
 
   called = terms[index].called
   terms[index] = Term {
@@ -496,9 +553,28 @@ fn wipe_out(rules: Rules, edit terms: List<Term>, index: Size, goal: Size) {
     status: :over,
   }
 
+  spec wiped = terms
   for at in 0..terms.size {
+    invariant terms.size == wiped.size and every i, term in terms {
+      term == Term {
+        ..wiped[i],
+        is_cancelled: if i < at and term.called == called {
+          is_matched(rules, wiped, i)
+        } else {
+          wiped[i].is_cancelled
+        },
+      }
+    }
+
+    proof match_stands(rules, wiped, terms, at)
     if terms[at].called == called { terms[at].is_cancelled = has_match(rules, terms, at) }
   }
+
+  prove every i, term in terms { term.is_cancelled == is_matched(rules, terms, i) } by {
+    match_stands(rules, if term.called == called { wiped } else { old terms }, terms, i)
+  }
+
+  prove not is_matched(rules, terms, index)
 }
 
 fn is_freed_before(term: Term, other: Term) -> Bool {

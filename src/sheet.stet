@@ -26,6 +26,13 @@ pub type Sheet {
     every term in @timeline.terms { not credits_player_in_box(@game.rules, goal, term) }
   }
 
+  // A minor that's wiped out keeps nobody out, and is never owed.
+  claim every term in @timeline.terms {
+    if term.is_wiped_out {
+      term.penalty.is_delayed and term.penalty.kind is :minor and term.end == term.called
+    }
+  }
+
   // **Who may serve.**
   claim every term in @timeline.terms {
     every other in @timeline.terms { not has_wrong_server(term, other) }
@@ -113,6 +120,20 @@ pub proof fn goalies_leave_penalties_alone(sheet: Sheet, other: Sheet) {
   require other.game == Game { ..sheet.game, goalie_changes: other.game.goalie_changes }
 
   claim other.timeline == sheet.timeline
+}
+
+// **A minor that's wiped out** is in no box and costs no runner, in any second. It keeps nobody
+// from being credited with any goal, and needs no server.
+pub proof fn wiped_out_minor_costs_nothing(sheet: Sheet, index: Size, second: Int, goal: Goal) {
+  require index < sheet.timeline.terms.size, sheet.timeline.terms[index].is_wiped_out
+
+  spec term = sheet.timeline.terms[index]
+  claim not sheet.unserved_at(term.penalty.side, second).has(term)
+  claim not credits_player_in_box(sheet.game.rules, goal, term)
+  claim not sheet.needs_server(index) and not puts_goalie_off(sheet.game, term)
+  claim every other in sheet.timeline.terms {
+    not has_wrong_server(term, other) and not has_wrong_server(other, term)
+  }
 }
 
 pub fn Sheet.blank(rules: Rules) -> Sheet {

@@ -68,6 +68,7 @@ spec fn has_wrong_server(term: Term, other: Term) -> Bool {
   was_ejected = other.penalty.kind is :game_misconduct
     and other.called < term.called
     and term.penalty.kind is not :game_misconduct
+    and not term.is_wiped_out
   is_sitting_out = is_running_at(other, call) and not costs_runner(other)
   stands_in_from_box = is_owed_at(other, call)
     and term.penalty.offender != some(term.penalty.served_by)
@@ -125,7 +126,7 @@ pub spec fn puts_goalie_off(game: Game, term: Term) -> Bool {
       and not (is_timed and term.end <= second)
   }
 
-  (is_timed and is_goalie) or goes_in
+  not term.is_wiped_out and ((is_timed and is_goalie) or goes_in)
 }
 
 spec fn respects_the_box(game: Game, terms: [Term]) -> Bool {

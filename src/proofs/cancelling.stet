@@ -12,7 +12,34 @@ spec fn is_matched(rules: Rules, terms: [Term], index: Int) -> Bool {
 }
 
 spec fn are_matched(rules: Rules, terms: [Term]) -> Bool {
+  opaque
   every i, term in terms { term.is_cancelled == is_matched(rules, terms, i) }
+}
+
+// A penalty's match depends only on which of its own stoppage's penalties are wiped out.
+proof fn match_stands(rules: Rules, was: [Term], terms: [Term], index: Int) {
+  require was.size == terms.size, 0 <= index < terms.size
+  require every i, term in terms {
+    term.penalty == was[i].penalty
+      and term.called == was[i].called
+      and (term.called != terms[index].called or term.is_wiped_out == was[i].is_wiped_out)
+  }
+
+  claim is_matched(rules, terms, index) == is_matched(rules, was, index)
+
+  side = terms[index].penalty.side
+  prove given_like(terms[..index], terms[index], side) == given_like(was[..index], was[index], side)
+  prove given_like(terms, terms[index], side.other()) == given_like(was, was[index], side.other())
+}
+
+proof fn matches_stand(rules: Rules, was: [Term], terms: [Term]) {
+  require are_matched(rules, was), holds_same_matches(terms, was)
+
+  claim are_matched(rules, terms)
+
+  prove every i, term in terms { term.is_cancelled == is_matched(rules, terms, i) } by {
+    match_stands(rules, was, terms, i)
+  }
 }
 
 proof fn matches_cancel(rules: Rules, terms: [Term]) {

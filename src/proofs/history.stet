@@ -12,9 +12,13 @@ spec fn is_fair_until(rules: Rules, terms: [Term], situations: [Situation], now:
     }
 }
 
+// Those that are running were called before this second, and those of them that cost no runner also
+// began before it.
 spec fn were_called_before(terms: [Term], second: Int) -> Bool {
   every term in terms {
-    if term.status is :running { term.called < second }
+    if term.status is :running {
+      term.called < second and (costs_runner(term) or term.start < second)
+    }
   }
 }
 
@@ -53,12 +57,58 @@ spec fn is_first_to_free(rules: Rules, terms: [Term], side: Side, first: Size?, 
   }
 }
 
+spec fn can_wipe_out_now(box: PenaltyBox, term: Term, goal: Goal) -> Bool {
+  box.rules.goals_to_end_minor == 1
+    and not goal.is_penalty_shot
+    and term.penalty.is_delayed
+    and term.penalty.kind is :minor
+    and term.penalty.side != goal.side
+    and term.called == box.now
+    and not term.is_wiped_out
+}
+
+spec fn is_first_to_wipe_out(box: PenaltyBox, goal: Goal, first: Size?) -> Bool {
+  index = first else return every term in box.terms { not can_wipe_out_now(box, term, goal) }
+  chosen = box.terms.get(index) else return false
+  can_wipe_out_now(box, chosen, goal) and every i, other in box.terms {
+    if can_wipe_out_now(box, other, goal) { index <= i }
+  }
+}
+
+// Whether the term at `index` has been wiped out by that goal, and no other has changed but for its
+// match at that stoppage.
+spec fn is_wiped_out_of(was: [Term], terms: [Term], index: Int, goal: Int) -> Bool {
+  called = was.get(index)?.called else return false
+  terms.size == was.size and every i, term in terms {
+    if i == index {
+      term.ended_by is some(by)
+        and by == goal
+        and term == Term {
+          ..was[i],
+          is_cancelled: false,
+          start: called,
+          end: called,
+          ended_by: term.ended_by,
+          is_wiped_out: true,
+          goals_against: 1,
+          status: :over,
+        }
+    } else {
+      term == Term { ..was[i], is_cancelled: term.is_cancelled }
+        and (term.called == called or term.is_cancelled == was[i].is_cancelled)
+    }
+  }
+}
+
 // Whether two lists of terms say the same about this instant.
 spec fn agree_at(a: [Term], b: [Term], at: Instant) -> Bool {
   holds_same_penalties(a, b) and every i in 0..a.size {
     is_owed_at(a[i], at) == is_owed_at(b[i], at)
       and is_running_at(a[i], at) == is_running_at(b[i], at)
       and (not is_running_at(a[i], at) or a[i].start == b[i].start)
+      and (not is_owed_at(a[i], at) or costs_runner(a[i]) == costs_runner(b[i]))
+      and a[i].called == b[i].called
+      and is_ended_before(a[i], at) == is_ended_before(b[i], at)
   }
 }
 
@@ -78,12 +128,22 @@ spec fn continues(was: Term, term: Term, now: Int, goals: Int) -> Bool {
     term.start == was.start and term.goals_before == was.goals_before
   }
 
+  // Until its stoppage is over, a term may be wiped out or matched again.
+  is_at_call = was.status is :waiting
+    and was.called == now
+    and term.called == now
+    and term.penalty == was.penalty
+    and if term.ended_by is some(by) { by == goals } else { term.status is :waiting }
+
   term == was
+    or is_at_call
     or (was.status is not :over
       and term.status is not :waiting
       and term.penalty == was.penalty
       and term.called == was.called
       and term.is_cancelled == was.is_cancelled
+      and term.is_wiped_out == was.is_wiped_out
+      and (term.ended_by is not some(ending) or ending == goals)
       and begins_fairly
       and (term.end > now or (term.end == now and term.ended_by is some(by) and by == goals)))
 }
@@ -124,6 +184,8 @@ proof fn goal_stands(rules: Rules, was: [Term], terms: [Term], index: Int, floor
   // The goal could have freed the same penalties as before, so the first of them is the same.
   prove every i in 0..terms.size {
     could_be_freed(rules, terms[i], floor, at) == could_be_freed(rules, was[i], floor, at)
+      and could_be_wiped_out(rules, terms[i], floor, at)
+        == could_be_wiped_out(rules, was[i], floor, at)
   }
 
   prove counts_against_first(rules, terms, floor, at)
@@ -190,18 +252,37 @@ proof fn clock_runs_fairly(box: PenaltyBox, terms: [Term], stop: Int) {
   }
 }
 
-proof fn goal_is_fair(box: PenaltyBox, terms: [Term], floor: Situation) {
+// `running` and `delayed` are the two penalties that the goal chose between.
+proof fn goal_is_fair(
+  box: PenaltyBox,
+  terms: [Term],
+  floor: Situation,
+  running: Size?,
+  delayed: Size?,
+) {
   require were_called_before(box.terms, box.now), floor.second == box.now
   require floor.attackers == box.rules.runners - runners_off(box.terms, floor.goal.side)
   require floor.defenders == box.rules.runners - runners_off(box.terms, floor.goal.side.other())
   require if is_power_play_goal(floor) {
-    is_first_to_free(box.rules, box.terms, conceding(floor), floor.counted_against, box.terms.size)
+    is_first_to_free(box.rules, box.terms, conceding(floor), running, box.terms.size)
   } else {
-    floor.counted_against is none
+    running is none
   }
 
+  require if running is some(first)
+      and box.terms.get(first) is some(term)
+      and term.penalty.kind is :minor {
+    delayed is none
+  } else {
+    is_first_to_wipe_out(box, floor.goal, delayed)
+  }
+
+  require floor.counted_against == (delayed else running)
+
   require is_settled(box, box.now - 1), all_continue(box, terms)
-  require every i, was in box.terms { was.status is :running or terms[i] == was }
+  require every i, was in box.terms {
+    was.status is :running or was.called == box.now or terms[i] == was
+  }
 
   claim is_fair_until(box.rules, terms, box.situations + [floor], box.now)
 
@@ -210,6 +291,30 @@ proof fn goal_is_fair(box: PenaltyBox, terms: [Term], floor: Situation) {
   present_is_fair(box, at_goal(index, box.now), box.now - 1)
   prove counts_against_first(box.rules, box.terms, floor, at_goal(index, box.now))
   goal_stands(box.rules, box.terms, terms, index, floor)
+}
+
+// A penalty that loses its match costs a runner from now on, when nothing else has yet begun.
+proof fn costly_stay_first(box: PenaltyBox, terms: [Term], index: Int) {
+  require were_called_before(box.terms, box.now)
+  require is_wiped_out_of(box.terms, terms, index, box.situations.size)
+  require box.terms.get(index) is some(minor) and minor.called == box.now
+
+  claim serves_costly_first(terms)
+
+  prove every term in box.terms {
+    if term.status is not :waiting
+        and not costs_runner(term)
+        and not term.is_wiped_out
+        and term.penalty.kind is not :game_misconduct {
+      term.start < box.now
+    }
+  }
+
+  prove every term in box.terms {
+    if term.called == box.now {
+      term.status is :waiting or term.is_wiped_out or term.penalty.kind is :game_misconduct
+    }
+  }
 }
 
 proof fn fair_to_the_end(box: PenaltyBox) {
@@ -234,4 +339,15 @@ proof fn minor_is_freed(rules: Rules, timeline: Timeline, index: Int) {
   }
 
   claim frees_a_minor(rules, timeline.terms, index, timeline.situations[index])
+}
+
+proof fn minor_is_wiped_out(rules: Rules, timeline: Timeline, index: Int) {
+  require 0 <= index < timeline.situations.size
+  require is_fair_goal(rules, timeline.terms, index, timeline.situations[index])
+  require every i, term in timeline.terms {
+    is_ended_fairly(term, i, timeline.situations)
+      and ends_on_last_goal(rules, term, goals_counted(timeline.situations, i))
+  }
+
+  claim wipes_out_a_minor(rules, timeline.terms, index, timeline.situations[index])
 }

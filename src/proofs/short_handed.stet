@@ -7,7 +7,7 @@ proof fn short_while_it_owes(rules: Rules, terms: [Term], side: Side, second: In
   require is_fair_at(rules, terms, during(second)), serves_costly_first(terms)
   require every term in terms { is_final(term) and term.called <= term.start }
   require every term in terms {
-    term.penalty.kind is not :game_misconduct or term.end == term.called
+    if term.penalty.kind is :game_misconduct or term.is_wiped_out { term.end == term.called }
   }
 
   require every term in terms {
