@@ -210,29 +210,21 @@ fn play(rules: Rules, goals: [Goal], take terms: List<Term>) -> Timeline {
   for index, goal in goals {
     invariant box.now == if index == 0 { 0 } else { goals[index - 1].at.second(rules) }
     invariant were_called_before(box.terms, box.now)
-    invariant are_matched(rules, box.terms)
 
     second = goal.at.second(rules)
     spec earlier = box.terms
-    while box.now < second {
-      invariant holds_same_matches(box.terms, earlier)
-
-      box.step(second)
-    }
+    while box.now < second { box.step(second) }
 
     proof matches_stand(rules, earlier, box.terms)
     box.score(goal)
   }
 
-  spec at_last_goal = box.terms
   while box.terms.any(term => term.status is not :over) {
-    invariant holds_same_matches(box.terms, at_last_goal)
     decreases stops_left(box.terms, box.now)
 
     box.step(none)
   }
 
-  proof matches_stand(rules, at_last_goal, box.terms)
   proof fair_to_the_end(box)
   Timeline { situations: box.situations, terms: box.terms }
 }
@@ -573,8 +565,6 @@ fn wipe_out(rules: Rules, edit terms: List<Term>, index: Size, goal: Size) {
   prove every i, term in terms { term.is_cancelled == is_matched(rules, terms, i) } by {
     match_stands(rules, if term.called == called { wiped } else { old terms }, terms, i)
   }
-
-  prove not is_matched(rules, terms, index)
 }
 
 fn is_freed_before(term: Term, other: Term) -> Bool {

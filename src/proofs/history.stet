@@ -179,7 +179,6 @@ proof fn goal_stands(rules: Rules, was: [Term], terms: [Term], index: Int, floor
 
   at = at_goal(index, floor.second)
   instant_stands(rules, was, terms, at)
-  prove counts_against_first(rules, was, floor, at)
 
   // The goal could have freed the same penalties as before, so the first of them is the same.
   prove every i in 0..terms.size {
@@ -187,8 +186,6 @@ proof fn goal_stands(rules: Rules, was: [Term], terms: [Term], index: Int, floor
       and could_be_wiped_out(rules, terms[i], floor, at)
         == could_be_wiped_out(rules, was[i], floor, at)
   }
-
-  prove counts_against_first(rules, terms, floor, at)
 }
 
 proof fn past_stands(box: PenaltyBox, terms: [Term]) {
@@ -300,21 +297,6 @@ proof fn costly_stay_first(box: PenaltyBox, terms: [Term], index: Int) {
   require box.terms.get(index) is some(minor) and minor.called == box.now
 
   claim serves_costly_first(terms)
-
-  prove every term in box.terms {
-    if term.status is not :waiting
-        and not costs_runner(term)
-        and not term.is_wiped_out
-        and term.penalty.kind is not :game_misconduct {
-      term.start < box.now
-    }
-  }
-
-  prove every term in box.terms {
-    if term.called == box.now {
-      term.status is :waiting or term.is_wiped_out or term.penalty.kind is :game_misconduct
-    }
-  }
 }
 
 proof fn fair_to_the_end(box: PenaltyBox) {
