@@ -22,6 +22,8 @@ On any page, `u` undoes a change and `q` quits. In a form, Enter goes to the nex
 
 A minor or major that costs a runner is marked "needs a server" if its player is ejected before the release, or if it's a bench penalty whose player still owes an earlier one. Nobody can sign until you edit it and fill in "Served by". That teammate counts as serving from the call, even where the ejection came later. So they can't be credited with a goal or an assist between the call and the ejection, though they may have been on the floor.
 
+If the referee delayed a penalty, give it the time of the whistle and type `y` for "Delayed". A goal by the other team at that very second wipes out a delayed minor. Nobody goes to the box, but it still adds to the offender's penalty time. A penalty shot wipes nothing out, and nor does any goal unless the rules end a minor with one. A goal ends only one penalty, so if it frees a player who was already off for a minor, the delayed one is served.
+
 For a goalie change, type the number of the player who goes in, or `e` to pull the goalie. Put the starters in at the start of P1, since a team's goalie is "not recorded" until one goes in. A pull ends by itself at the next goal or the end of the period, so enter a goalie's return only if it comes before those. A team with an empty net has one more runner. A goal is tagged EA (extra attacker) if its own team's net was empty, and EN (empty net) if the other's was. A goalie can't serve a penalty, unless they're replaced at that stoppage.
 
 A game with any goalie change has a GOALIES section on its sheet, with each goalie's time in net and goals against. Every period that was played counts in full, even an overtime that a goal decided. So after a winner one minute into a 10:00 overtime, both teams' times add up to 70:00, and not 61:00.
@@ -35,13 +37,15 @@ These hold for any rules and any events.
 - Any penalty that no goal ends lasts exactly the length for its kind, and no second is lost or gained between periods.
 - A penalty waits only while it has to. In each second of its wait, either it costs a runner and its team is at the fewest, or it's behind another penalty of the same player's. Nobody serves two at once.
 - A misconduct or a cancelled penalty never begins while its player or its offender owes a penalty that costs a runner.
-- Where the rules cancel matching penalties, as many minors and majors cancel at a stoppage as can be paired off, and as many on one team as on the other. Nothing else is cancelled.
+- Where the rules cancel matching penalties, as many minors and majors cancel at a stoppage as can be paired off, and as many on one team as on the other. A minor that's wiped out isn't among them. Nothing else is cancelled.
 - The queue never gets stuck, so the panic for that in `next_stop` can't be reached, and the replay never loops forever.
 
 **Goals and runners**
 - The runners for a goal, and the "Then 4 runners" on the screen, are those that the sheet's starts and releases leave on the floor, before any extra runner for an empty net. They're within the league's limits in every second. As the clock runs, a team is short exactly while it owes an uncancelled minor or major, even a queued one.
-- A power-play goal counts against one running penalty of the other team, if it has any that goals can end: a minor before a major, and then the one that began first. No other goal counts against any.
-- A penalty ends early exactly when as many goals have counted against it as the rules ask, and at the last of them. So one goal ends at most one penalty.
+- A goal wipes out a minor exactly when the other team has a delayed one at that second, the rules end a minor with one goal, and the goal is neither a penalty shot nor a power-play goal against a running minor. Of several, it's the first that's listed. No other penalty is ever wiped out.
+- A minor that's wiped out is in no box and costs no runner, in any second or at any goal. It keeps nobody from being credited or from going in, and needs no server.
+- Any other power-play goal counts against one running penalty of the other team, if it has any that goals can end: a minor before a major, and then the one that began first. No goal but these counts against any penalty.
+- A penalty ends early, or is wiped out, exactly when as many goals have counted against it as the rules ask, and at the last of them. So one goal ends at most one penalty.
 
 **Goalies**
 - In every second, a team's goalie is the last player who went in, unless they've been ejected. Its net is empty exactly from a pull until its next change, the next goal or the buzzer.
@@ -51,7 +55,7 @@ These hold for any rules and any events.
 - No goalie change alters any penalty's start or release.
 
 **The sheet**
-- A game is accepted exactly when its entries are possible, nobody is credited from the box, no goalie serves a penalty, nobody goes in from the box or after an ejection, and each penalty has a player who may serve it. No entry is lost or altered, and the list of events that's shown has each of them once.
+- A game is accepted exactly when its entries are possible, nobody is credited from the box, no goalie serves a penalty, nobody goes in from the box or after an ejection, and each penalty that isn't wiped out has a player who may serve it. No entry is lost or altered, and the list of events that's shown has each of them once.
 - So no sheet credits a goal or an assist to a player between the call and the release of a penalty that they serve, or after their game misconduct. This and who may serve are checked on every change, and on every draft that's read. What's proved is that the checks are right, and that no sheet skips them.
 - The same events give the same sheet in any order of entry, so long as a team's penalties of one kind at one stoppage keep theirs. Release times are always those of the entries as they now stand.
 - A team's score is the number of goals that were entered for it. The running score goes up by one with each and ends there, and the score by period and the players' goals add up to it.
@@ -68,7 +72,8 @@ The proofs stop at the figures. They don't cover reading what's typed, or puttin
 
 ## What's only tested
 - Which of a team's penalties cancel when it has more, and which of several queued ones begins first. These, and the rest of the replay, are compared with a separate second-by-second timekeeper on 1,500 random games.
-- The text of the saved sheet and the screens. On random games, the boxes, the starts and releases, the "needs a server" marks, the penalty that's named when a signature is refused, the goals' labels, tags and extra runners, the scores, the time carried over, the goalies' rows with their order, and the players' totals are compared as they're shown with the timekeeper's or with a tally. The rest has examples.
+- The text of the saved sheet and the screens. On random games, the boxes, the starts and releases, the words for delayed and wiped-out penalties, the "needs a server" marks, the penalty that's named when a signature is refused, the goals' labels, tags and extra runners, the scores, the time carried over, the goalies' rows with their order, and the players' totals are compared as they're shown with the timekeeper's or with a tally. The rest has examples.
+- That a game with no delayed penalty has the same sheet as it had before penalties could be delayed, and that a delay which no goal wipes out changes only the penalty's detail.
 - The wrapping of long details, and that a sheet which was saved without it still counts as saved.
 - The forms, a change of number, undo, that undoing a change brings the signatures back, and that a signed sheet does get saved.
 - The files, including which file each thing is written to, with a full disk, power cuts and writes that fail after the file was replaced.

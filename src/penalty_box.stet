@@ -465,7 +465,7 @@ fn PenaltyBox.score(edit self, goal: Goal) {
   is_power_play = attackers > defenders and not goal.is_penalty_shot
   running = if is_power_play { @first_to_free(goal.side.other()) } else { none }
 
-  // A goal has only one penalty to its name: a running minor, a delayed one, or else a major.
+  // A goal counts against just one penalty: a running minor, a delayed minor, or else a major.
   frees_minor = running is some(first) and @terms[first].penalty.kind is :minor
   delayed = if frees_minor { none } else { @first_to_wipe_out(goal) }
   if delayed is some(index) {
