@@ -37,15 +37,15 @@ These hold for any rules and any events.
 - Any penalty that no goal ends lasts exactly the length for its kind, and no second is lost or gained between periods.
 - A penalty waits only while it has to. In each second of its wait, either it costs a runner and its team is at the fewest, or it's behind another penalty of the same player's. Nobody serves two at once.
 - A misconduct or a cancelled penalty never begins while its player or its offender owes a penalty that costs a runner.
-- Where the rules cancel matching penalties, as many minors and majors cancel at a stoppage as can be paired off, and as many on one team as on the other. A minor that's wiped out isn't among them. Nothing else is cancelled.
-- The queue never gets stuck, so the panic for that in `next_stop` can't be reached, and the replay never loops forever.
+- Where the rules cancel matching penalties, a minor cancels one of the other team's minors at that stoppage, and a major one of its majors, for as many pairs as there are. Nothing else is cancelled, and that includes a minor that's wiped out.
+- The queue never gets stuck, and working out the penalties never loops forever.
 
 **Goals and runners**
 - The runners for a goal, and the "Then 4 runners" on the screen, are those that the sheet's starts and releases leave on the floor, before any extra runner for an empty net. They're within the league's limits in every second. As the clock runs, a team is short exactly while it owes an uncancelled minor or major, even a queued one.
-- A goal wipes out a minor exactly when the other team has a delayed one at that second, the rules end a minor with one goal, and the goal is neither a penalty shot nor a power-play goal against a running minor. Of several, it's the first that's listed. No other penalty is ever wiped out.
-- A minor that's wiped out is in no box and costs no runner, in any second or at any goal. It keeps nobody from being credited or from going in, and needs no server.
+- Where the rules end a minor with one goal, a goal wipes out the other team's delayed minor at that second, or the first that's listed if there are several. It doesn't if it's a penalty shot, or if it ends a running minor. No other penalty is ever wiped out.
 - Any other power-play goal counts against one running penalty of the other team, if it has any that goals can end: a minor before a major, and then the one that began first. No goal but these counts against any penalty.
 - A penalty ends early, or is wiped out, exactly when as many goals have counted against it as the rules ask, and at the last of them. So one goal ends at most one penalty.
+- A minor that's wiped out is in no box and never costs a runner. It keeps nobody from being credited or from going in as goalie, and is never marked "needs a server". The form still asks who would serve a bench minor.
 
 **Goalies**
 - In every second, a team's goalie is the last player who went in, unless they've been ejected. Its net is empty exactly from a pull until its next change, the next goal or the buzzer.
@@ -55,18 +55,19 @@ These hold for any rules and any events.
 - No goalie change alters any penalty's start or release.
 
 **The sheet**
-- A game is accepted exactly when its entries are possible, nobody is credited from the box, no goalie serves a penalty, nobody goes in from the box or after an ejection, and each penalty that isn't wiped out has a player who may serve it. No entry is lost or altered, and the list of events that's shown has each of them once.
+- A game is accepted exactly when its entries are possible, nobody is credited from the box, no goalie serves a penalty, nobody goes in from the box or after an ejection, and no penalty is given to a player who is already off and can't serve it. No entry is lost or altered, and the list of events that's shown has each of them once.
 - So no sheet credits a goal or an assist to a player between the call and the release of a penalty that they serve, or after their game misconduct. This and who may serve are checked on every change, and on every draft that's read. What's proved is that the checks are right, and that no sheet skips them.
-- The same events give the same sheet in any order of entry, so long as a team's penalties of one kind at one stoppage keep theirs. Release times are always those of the entries as they now stand.
+- Once they're all entered, the same events give the same sheet in any order of entry, so long as a team's penalties of one kind at one stoppage keep their order. That order decides which of them is cancelled, wiped out or served first. It isn't proved that an edit keeps it, and correcting a penalty's time or kind can change it (see REVIEWS.md).
+- Release times are always those of the entries as they now stand.
 - A team's score is the number of goals that were entered for it. The running score goes up by one with each and ends there, and the score by period and the players' goals add up to it.
 - Each player's goals, assists and penalty time are those of the entries, and the assists add up to the team's.
 - The time carried into a period is given for just the penalties that are still owed. With the seconds already served, it makes up the penalty's length, and it's what the player goes on to serve unless a goal frees them.
 
 **Signatures**
-- A sheet counts as signed exactly when each coach's latest signature is for the very game that it holds.
+- A sheet is ready to save exactly when each coach's latest signature is for the game as it stands.
 - A penalty needs a server exactly when the two rules in NOTES.md say so. A signature is refused exactly when some penalty needs one, so no such sheet is signed or saved.
 - On a signed sheet, no penalty that costs a runner is left to an ejected player in any second of the periods played, and nobody owes two such bench penalties at once.
-- The code that writes sheet.txt is only ever given the current sheet, signed by both, and writes just that sheet's text.
+- The code that writes sheet.txt is only ever given the current sheet, signed by both, and writes just that sheet's text. Recognizing that file when the game is opened again is only tested, and doesn't check that the coaches' names are still in it.
 
 The proofs stop at the figures. They don't cover reading what's typed, or putting a figure into words and in the right place on the screen or the page. They're also about calls that return: indexes and arithmetic that the compiler can't show to be safe are checked at run time, as are a few lookups outside the replay, such as of a player's name.
 
