@@ -584,3 +584,32 @@ test "a minor is still wiped out after reopening, and is in its offender's time"
     expect saved.contains("\n 4  Jo        1        0       2:00\n")
   })
 }
+
+const down = "\x1b[B"
+const clear = "\x15"  // Ctrl-U
+const both_sign = "4hA. Hill\rvB. Jacobs\r"
+
+// The keys that select this row of the Game page.
+fn select(row: Size) -> Text { "2\x1b[H{down.repeat(row)}" }
+
+fn words_on(program: HostProcess) -> Text { screen(program).words().list().join(" ") }
+
+test "a penalty whose time is corrected keeps its place, even after reopening" with scenarios {
+  on_machine(() => {
+    write_file("game/draft.json", storage.draft_text(full_game()))
+    first = open("game")
+    press(first, "2p\r1500\rh\r4\r\r\r\ry\rp\r1600\rh\r5\r\r\r\ry\r", "Minor #5")
+    quit(first)
+
+    second = open("game")
+    press(second, "{select(0)}\r\r{clear}1500{done}g\r1500\rv\r9{done}", "wiped out")
+    expect words_on(second).contains("Minor #4 wiped out")
+    expect words_on(second).contains("Minor #5 P1 15:00 → P1 13:00")
+    press(second, both_sign, "saved as sheet.txt")
+    press(second, "{select(1)}\r\r{clear}1400{done}", "P1 14:00 → P1 12:00")
+    press(second, "\r\r{clear}1500{done}", "P1 15:00 → P1 13:00")
+    expect words_on(second).contains("Minor #4 wiped out")
+    press(second, "4", "Signed by both coaches, and saved as sheet.txt.")
+    quit(second)
+  })
+}

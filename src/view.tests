@@ -1033,3 +1033,16 @@ test "a bench minor that's wiped out at the buzzer carries nothing over" {
   expect report.report(scorer.state.sheet).contains("TIME CARRIED OVER\nNone\n")
   expect strengths(scorer.press("g2\r1950\rh\r7{done}")) == ["5 on 5 even", "5 on 5 even"]
 }
+
+test "a penalty whose kind is corrected keeps its place" {
+  var scorer = Scorer(full_game())
+  _ = scorer.press("2p\r1500\rh\r4{done}av\r3{done}ah\r5\rj{done}")
+  _ = scorer.press("\r{down.repeat(4)}m{done}g\r1430\rv\r9{done}")
+  expect scorer.penalty_rows() == [
+    "Hawks Minor #4 P1 15:00 → P1 13:00 cancelled",
+    "Hawks Minor #5 P1 15:00 → P1 14:30 goal",
+    "Wolves Minor #3 P1 15:00 → P1 13:00 cancelled",
+  ]
+
+  expect strengths(scorer.press("g\r1400\rh\r5{done}")) == ["5 on 4 power play", "5 on 5 even"]
+}
