@@ -1,6 +1,7 @@
 // These tests run the real main on a simulated machine, where waiting takes no time.
+import random
 import extra/tui
-import ./game { Game, Goal }
+import ./game { Game, Goal, Penalty }
 import ./report { report }
 import ./samples { full_game, game_with, goal, penalty, started_game }
 import ./scoring
@@ -611,5 +612,69 @@ test "a penalty whose time is corrected keeps its place, even after reopening" w
     expect words_on(second).contains("Minor #4 wiped out")
     press(second, "4", "Signed by both coaches, and saved as sheet.txt.")
     quit(second)
+  })
+}
+
+// There are few enough of these that they often share a stoppage, and are sometimes just alike.
+fn random_penalty(edit rng: random.Rng) -> Penalty {
+  time = ["1 15:00", "1 15:00", "1 0:00", "2 20:00"][rng.below(4)]
+  side: Side = if rng.below(4) == 0 { :visitors } else { :home }
+  samples.delayed(time, side, 1 + rng.below(3), if rng.below(4) == 0 { :major } else { :minor })
+}
+
+// The keys that select the game's penalty with this index, where they're listed as entered.
+fn select_entry(entered: Game, index: Size) -> Text {
+  given = entered.penalties[index]
+  made = Sheet(entered)
+  rows = made.events().filter(event => event is :penalty(at) and made.game.penalties[at] == given)
+  row = made.events().find(rows[entered.penalties[..index].count(other => other == given)])
+  select(row else panic("it's listed"))
+}
+
+test "whatever is corrected, deleted or undone, the sheet is that of the entries typed right"
+    with scenarios {
+  on_machine(() => {
+    var rng = random.new(u64(each(0..20))), earlier = List<Game>()
+    var right = full_game([goal("1 15:00", :visitors), goal("1 0:00", :visitors)])
+    write_file("game/draft.json", storage.draft_text(right))
+    var program = open("game")
+    for _ in 0..25 {
+      given = random_penalty(edit rng)
+      index = rng.below(max(right.penalties.size, 1))
+      typed = scoring.penalty_keys(right, given)
+      var changed = copy right, keys = Text()
+      match rng.below(10) {
+        0..=3 if not right.penalties.is_empty() => {
+          changed.penalties[index] = given
+          keys = "{select_entry(right, index)}\r{typed}"
+        }
+        4 if not right.penalties.is_empty() => {
+          _ = changed.penalties.remove(index)
+          keys = "{select_entry(right, index)}d"
+        }
+        5 => {
+          right = earlier.pop() else continue
+          program.type_text("u")
+          continue
+        }
+        6 => {
+          quit(program)
+          program = open("game")
+          earlier.clear()
+        }
+        else => {
+          changed.penalties.push(given)
+          keys = "2p{typed}"
+        }
+      }
+
+      if changed == right or scoring.accepted(changed) is none { continue }
+      program.type_text(keys)
+      earlier.push(replace(edit right, changed))
+    }
+
+    press(program, both_sign, "saved as sheet.txt")
+    quit(program)
+    expect read_file("game/sheet.txt") is some(saved) and saved.starts_with(report(Sheet(right)))
   })
 }

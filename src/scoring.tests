@@ -110,7 +110,7 @@ pub fn timekeeper_of(entered: Game) -> Timekeeper {
   keep_time(ordered.rules, ordered.goals, ordered.penalties, ordered.goalie_changes)
 }
 
-fn accepted(entered: Game) -> Sheet? {
+pub fn accepted(entered: Game) -> Sheet? {
   Sheet(entered) catch _ { none }
 }
 
@@ -594,4 +594,21 @@ test "a delay that no goal wipes out changes only the penalty's detail" (seed: u
   for index, term in made.timeline.terms { prompt.penalties[index].is_delayed = term.is_wiped_out }
   expect report(made, wraps_details: false).replace(" Delayed.", "")
     == report(Sheet(prompt), wraps_details: false)
+}
+
+// The keys that fill in a penalty's form, over whatever it has, and finish it.
+pub fn penalty_keys(entered: Game, given: Penalty) -> Text {
+  clear = "\x15"  // Ctrl-U
+  answers: List<Text> = [
+    clear + clock.period_name(entered.rules, given.at.period),
+    clear + as_minutes(given.at.reading),
+    if given.side is :home { "h" } else { "v" },
+    clear + (given.offender.map(number => "{number}") else "b"),
+    ["j", "m", "c", "g"][Int(given.kind)],
+    clear + given.offence,
+    if given.offender == some(given.served_by) { clear } else { "{clear}{given.served_by}" },
+    if given.is_delayed { "y" } else { "n" },
+  ]
+
+  answers.join("\r") + "\r"
 }
