@@ -21,6 +21,7 @@
 13. No goalie change alters any penalty's start or release.
 14. A minor that's wiped out never costs a runner, and never keeps anyone from being credited.
 15. A game with no delayed penalty has the same sheet as before penalties could be delayed.
+16. A penalty that's edited gives the same sheet as if it had been typed right. It keeps its place in the order of entry, even after reopening.
 
 ## Other rules
 - Players on the floor are counted as runners, without the goalie. A team with an empty net has one more, except for a penalty shot. That runner changes no label, queue or release.
@@ -55,7 +56,7 @@
 - The boxes on the Game page are as the clock starts again after the selected event's whole stoppage. Each lists its penalties in the order that they begin. Of more than seven it lists six, and then a line such as "+3 more". It chooses those that cost a runner, and then those that begin first.
 - A release after the last period is shown in overtime while the game is tied, and otherwise as "end +1:30".
 - A change to the rules keeps each event's period number and clock reading as typed, and is refused if one no longer fits. So with four periods in place of three, OT becomes P4, and with two, P3 becomes OT. A game keeps its own copy of the rules from its first change, when its draft begins. After that, `--rules` doesn't change them.
-- A draft isn't a saved sheet. It keeps the entries as they're made, and holds no signatures.
+- A draft isn't a saved sheet. It keeps the entries as they're made, and holds no signatures. Its penalties count as entered in the order that it lists them, which for an earlier version's draft is the order on its sheet. A penalty that's deleted and typed again counts as entered last.
 - Any change takes both signatures off, and so does quitting before the second. They come back if the change is undone or typed back, since the game is again the one that was signed. Only each coach's latest signature is kept, so undo doesn't bring back an older one.
 - A saved sheet.txt stays as it is until both coaches sign again. From then on, it isn't called saved until a write succeeds or the game is opened again. One that an earlier version saved with a penalty that needs a server stays too, but counts as changed since it was saved. One whose details weren't wrapped still counts as saved, and the Review page shows it wrapped.
 - `l` always writes the league's rules, so the last window to press it wins. The Rules page compares a game's rules with the league's as this window last read or wrote them.

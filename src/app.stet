@@ -67,7 +67,7 @@ pub fn App.sheet_to_save(self) -> SignedSheet? {
 // game can't have gone that way.
 fn App.change_to(edit self, take changed: Game) {
   next = Sheet.new(changed)
-  if next.game != @sheet.game { @earlier.push(Frozen.of(replace(edit @sheet, next))) }
+  if next.entered != @sheet.entered { @earlier.push(Frozen.of(replace(edit @sheet, next))) }
 }
 
 pub fn App.undo(edit self) {
@@ -132,7 +132,7 @@ pub fn App.submit(edit self) -> Question? {
 }
 
 fn App.enter(edit self, purpose: Purpose, form: Form) {
-  var changed = copy @sheet.game
+  var changed = copy @sheet.entered
   match purpose {
     :signature(side) => @review.sign(side, form.name(:coach), @sheet)
     :rules => {
@@ -171,15 +171,15 @@ fn App.enter(edit self, purpose: Purpose, form: Form) {
     }
     :penalty(index) => {
       penalty = event_forms.read_penalty(form, changed)
-      if index is some(at) {
-        changed.penalties[at] = penalty
+      entry = index.map(at => @sheet.entry_of(at)) else changed.penalties.size
+      if index is not none {
+        changed.penalties[entry] = penalty
       } else {
         changed.penalties.push(penalty)
       }
 
       @change_to(changed)
-      found = @sheet.game.penalties.find_last_where(each_one => each_one == penalty)
-      @show_entered(:penalty(found else panic("the penalty was just entered")))
+      @show_entered(@sheet.penalty_entered(entry))
     }
   }
 }
@@ -197,12 +197,12 @@ fn App.show_entered(edit self, event: Event) {
 }
 
 pub fn App.remove_event(edit self, event: Event) {
-  var changed = copy @sheet.game
+  var changed = copy @sheet.entered
   time = @sheet.time_of(event).text(changed.rules)
   match event {
     :goal(index) => _ = changed.goals.remove(index)
     :goalie_change(index) => _ = changed.goalie_changes.remove(index)
-    :penalty(index) => _ = changed.penalties.remove(index)
+    :penalty(index) => _ = changed.penalties.remove(@sheet.entry_of(index))
   }
 
   @change_to(changed) catch refusal {
@@ -213,7 +213,7 @@ pub fn App.remove_event(edit self, event: Event) {
 }
 
 pub fn App.remove_player(edit self, side: Side, index: Size) {
-  var changed = copy @sheet.game
+  var changed = copy @sheet.entered
   player = changed.team(side).players.remove(index)
   @change_to(changed) catch refusal { return @refuse(refusal.message) }
   @report("Removed #{player.number} {player.name}. Press u to undo.")

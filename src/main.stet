@@ -38,13 +38,13 @@ const save_interval = 200ms
 type State { app: App, files: Storage }
 
 fn State.has_changes(self) -> Bool {
-  not @files.holds(@app.sheet.game) or @app.has_rules_to_save or @app.sheet_to_save() is not none
+  not @files.holds(@app.sheet.entered) or @app.has_rules_to_save or @app.sheet_to_save() is not none
 }
 
 // A save can fail or panic after it has replaced its file. A panic also undoes what its event did
 // to the state, so this is done at the change itself, and not with the save.
 fn State.doubt_changed_files(edit self) {
-  @files.doubt_draft_unless(@app.sheet.game)
+  @files.doubt_draft_unless(@app.sheet.entered)
   if @app.sheet_to_save() is not none { @app.saved_sheet = none }
 }
 
@@ -104,9 +104,9 @@ fn run(options: Options) -> ui.Ending {
   state.app.saved_sheet = state.files.read_saved_sheet()
   ending = run_on_screen(edit state)
   state.write_changes() catch e {
-    if state.files.holds(state.app.sheet.game) { fail Failure { message: "can't write {e}" } }
+    if state.files.holds(state.app.sheet.entered) { fail Failure { message: "can't write {e}" } }
 
-    Console.print(storage.draft_text(state.app.sheet.game))
+    Console.print(storage.draft_text(state.app.sheet.entered))
     fail Failure { message: "can't write the draft, so it's printed above: {e}" }
   }
 

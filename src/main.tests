@@ -678,3 +678,81 @@ test "whatever is corrected, deleted or undone, the sheet is that of the entries
     expect read_file("game/sheet.txt") is some(saved) and saved.starts_with(report(Sheet(right)))
   })
 }
+
+// What was saved before drafts kept the order of entry, once #5's minor had been moved to P1 15:00.
+// #4's was entered first.
+const draft_before_entry_order = `
+  {
+    "home": {"name": "Hawks",
+      "players": [{"number": 4, "name": "Dean"}, {"number": 5, "name": "Eli"}]},
+    "visitors": {"name": "Wolves", "players": [{"number": 9, "name": "Ike"}]},
+    "goals": [{"at": {"period": 1, "reading": 900}, "side": "visitors", "scorer": 9,
+      "assists": [], "is_penalty_shot": false}],
+    "penalties": [
+      {"at": {"period": 1, "reading": 900}, "side": "home", "offender": 5, "served_by": 5,
+        "kind": "minor", "offence": "", "is_delayed": true},
+      {"at": {"period": 1, "reading": 900}, "side": "home", "offender": 4, "served_by": 4,
+        "kind": "minor", "offence": "", "is_delayed": true}],
+    "goalie_changes": []
+  }
+  `
+
+const sheet_before_entry_order = """
+  BOX LACROSSE GAME SHEET
+
+  Hawks 0, Wolves 1
+          P1  P2  P3  Total
+  Hawks   0   0   0   0
+  Wolves  1   0   0   1
+
+  GOALS, with the score and the runners on the floor
+  P1 15:00  Wolves  GOAL #9  0-1  5 on 5 even
+      #9 Ike, unassisted. Wipes out the delayed minor to #5 Eli.
+
+  PENALTIES, with the start and the release
+  P1 15:00  Hawks  Minor #5  wiped out
+      #5 Eli. Wiped out by the goal at P1 15:00.
+  P1 15:00  Hawks  Minor #4  P1 15:00 → P1 13:00
+      #4 Dean. Delayed.
+
+  TIME CARRIED OVER
+  None
+
+  Hawks (home)
+  #  Name  Goals  Assists  Penalties
+  4  Dean      0        0       2:00
+  5  Eli       0        0       2:00
+
+  Wolves (visitors)
+  #  Name  Goals  Assists  Penalties
+  9  Ike       1        0       0:00
+
+  RULES
+  Periods             3 of 20:00
+  Overtime            10:00
+  Clock               Counts down
+  Runners             5, and never fewer than 3
+  Minor               2:00, ended by 1 power-play goal
+  Major               5:00, ended by 2 power-play goals
+  Misconduct          10:00, served in full
+  Matching penalties  Cancel
+
+  REVIEWED AND SIGNED
+  A. Hill, for Hawks
+  B. Jacobs, for Wolves
+
+  """
+
+test "a game that was saved before drafts kept the order of entry opens as it was" with scenarios {
+  on_machine(() => {
+    write_file("game/draft.json", draft_before_entry_order)
+    write_file("game/sheet.txt", sheet_before_entry_order)
+    program = open("game")
+    expect words_on(program).contains("Minor #5 wiped out")
+    press(program, "4", "saved as sheet.txt")
+    quit(program)
+    expect program.terminal_output().contains("The signed sheet is in game/sheet.txt.")
+    expect read_file("game/draft.json") == draft_before_entry_order
+    expect read_file("game/sheet.txt") == sheet_before_entry_order
+  })
+}

@@ -2,6 +2,7 @@
 import ./clock { ClockTime }
 import ./game { Game, Goal, GoalieChange, Number, Penalty, Player, Side, Team }
 import ./rules { Kind }
+import ./sheet { Sheet }
 
 // Reads a time such as "2 14:05".
 pub fn at(text: Str) -> ClockTime {
@@ -60,4 +61,10 @@ pub fn started_game(
   entered.goalie_changes = Side.all.map(side => goes_in("1 20:00", side, 30))
   entered.goalie_changes.extend(changes)
   entered
+}
+
+// Whether the two differ in nothing but the order of entry that they keep for later edits.
+pub fn are_same_sheet(a: Sheet, b: Sheet) -> Bool {
+  marks = [a, b].map(made => List.filled_by(made.game.penalties.size, at => made.needs_server(at)))
+  a.game == b.game and a.timeline == b.timeline and marks[0] == marks[1]
 }

@@ -7,7 +7,7 @@ import ./model { Objection, Timekeeper, keep_time, random_penalty, random_rules,
 import ./model { scoreboard }
 import ./report { report }
 import ./rules { Kind, Rules }
-import ./samples
+import ./samples { are_same_sheet }
 import ./sheet { Sheet }
 
 // The numbers on each roster. Those that are drawn for an event go one beyond them.
@@ -182,7 +182,7 @@ test "any event that's forgotten and entered last gives the same sheet" {
       var late = copy whole.game
       _ = late.goals.remove(index)
       late.goals.push(goal)
-      expect Sheet(late) == whole
+      expect are_same_sheet(Sheet(late), whole)
       if whole.timeline.situations[index].counted_against is not none { freeing += 1 }
     }
 
@@ -191,7 +191,7 @@ test "any event that's forgotten and entered last gives the same sheet" {
       penalty = late.penalties.remove(index)
       if late.penalties[index..].any(other => go_by_entry(late.rules, penalty, other)) { continue }
       late.penalties.push(penalty)
-      expect Sheet(late) == whole
+      expect are_same_sheet(Sheet(late), whole)
       if term.is_cancelled { cancelled += 1 }
       if term.start > term.called { queued += 1 }
     }
@@ -221,7 +221,7 @@ test "a whole game can be entered in any order" (seed: u64) {
     penalty = left.remove(first else panic("each has a place"))
   }
 
-  expect Sheet(shuffled) == Sheet(entered)
+  expect are_same_sheet(Sheet(shuffled), Sheet(entered))
 }
 
 test "at every second, the runners and the time left are the timekeeper's" {

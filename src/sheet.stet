@@ -1,6 +1,6 @@
 // A game whose entries agree with each other, and all that's worked out from them.
 //
-// A Sheet never changes. To correct one, edit a copy of its game and make another, which replays
+// A Sheet never changes. To correct one, edit a copy of `entered` and make another, which replays
 // the game from the opening face-off.
 part valid_game, proofs/ordering, proofs/short_handed
 
@@ -15,11 +15,22 @@ import ./rules { Rules }
 
 pub type Sheet {
   pub readonly game: Game,
+  // The same game with its penalties in the order of entry, which decides between those that an
+  // edit brings to one stoppage. It's what the draft holds.
+  pub readonly entered: Game,
   pub readonly timeline: Timeline,
   server_marks: List<Bool>,
 }
   // **Never stale.** What's shown is the replay of the entries as they now stand.
   claim @timeline == replay(@game.rules, @game.goals, @game.penalties)
+
+  // Penalties that tie are listed as they were entered.
+  claim @entered == Game { ..@game, penalties: @entered.penalties }
+  claim keeps_ties(
+    @game.penalties,
+    @entered.penalties,
+    (a, b) => is_listed_before(@game.rules, a, b),
+  )
 
   // **No credit in the box.**
   claim every goal in @game.goals {
@@ -80,6 +91,9 @@ pub fn Sheet.new(take entered: Game) -> Sheet {
     result.game == ordered and has_same_entries(result.game, old entered)
   }
 
+  // **The order of entry** is kept, for the next edit.
+  claim if succeeds { result.entered.penalties == (old entered).penalties }
+
   game = in_order(entered)
   check_entries(game)
   timeline = replay(game.rules, game.goals, game.penalties)
@@ -88,7 +102,7 @@ pub fn Sheet.new(take entered: Game) -> Sheet {
   for term in timeline.terms { check_server(game, term, timeline.terms) }
   server_marks =
     List.filled_by(timeline.terms.size, index => needs_server(game, timeline.terms, index))
-  Sheet { game, timeline, server_marks }
+  Sheet { game, entered: Game { ..game, penalties: entered.penalties }, timeline, server_marks }
 }
 
 // **Forgotten events.** A sheet's events give that same sheet again, in whatever order they're
@@ -110,9 +124,16 @@ pub proof fn order_of_entry_is_ignored(sheet: Sheet, entered: Game) {
   )
 
   claim in_order(entered) == sheet.game
-  claim Sheet.new(entered) == sheet
+  claim Sheet.new(entered) == Sheet { ..sheet, entered: Sheet.new(entered).entered }
 
   has_one_order(sheet.game, in_order(entered), entered)
+}
+
+// **A draft opens as it was left,** with its order of entry too.
+pub proof fn draft_gives_same_sheet(sheet: Sheet) {
+  claim Sheet.new(sheet.entered) == sheet
+
+  order_of_entry_is_ignored(sheet, sheet.entered)
 }
 
 // **No goalie change alters any penalty's start or release.**
@@ -165,6 +186,34 @@ pub fn Sheet.side_of(self, event: Event) -> Side {
     :goalie_change(index) => @game.goalie_changes[index].side
     :penalty(index) => @game.penalties[index].side
   }
+}
+
+// The place in the order of entry of the penalty that's listed at this index.
+pub fn Sheet.entry_of(self, index: Size) -> Size {
+  same_penalty(@game.penalties, index, @entered.penalties)
+}
+
+// The penalty that has this place in the order of entry.
+pub fn Sheet.penalty_entered(self, entry: Size) -> Event {
+  :penalty(same_penalty(@entered.penalties, entry, @game.penalties))
+}
+
+// Finds one list's penalty in another order of that list. Those that are just alike keep theirs.
+fn same_penalty(from: [Penalty], index: Size, to: [Penalty]) -> Size {
+  require index < from.size
+
+  claim result < to.size and to[result] == from[index]
+  claim to[..result].count(other => other == from[index])
+    == from[..index].count(other => other == from[index])
+
+  var to_skip = from[..index].count(other => other == from[index])
+  for at, penalty in to {
+    if penalty != from[index] { continue }
+    if to_skip == 0 { return at }
+    to_skip -= 1
+  }
+
+  panic("both lists have the same penalties")
 }
 
 // Every event, in the order that it happened. At one second, a goal comes first, then goalie

@@ -1,6 +1,8 @@
 import random
 import ./game { Player }
-import ./samples { at, delayed, game_with, goal, goes_in, penalty, pull, started_game }
+import ./samples {
+  are_same_sheet, at, delayed, game_with, goal, goes_in, penalty, pull, started_game,
+}
 
 fn verdict(take entered: Game) -> Text {
   _ = Sheet(entered) catch refusal { return refusal.message }
@@ -120,13 +122,16 @@ test "the order in which events are entered makes no difference" (seed: u64) {
   var rng = random.new(seed), late = copy on_time
   rng.shuffle(edit late.goals)
   rng.shuffle(edit late.penalties)
-  expect Sheet(late) == Sheet(on_time) and Sheet(late).game == on_time
+  expect are_same_sheet(Sheet(late), Sheet(on_time)) and Sheet(late).game == on_time
 }
 
 test "matching penalties give the same sheet, whichever team's was forgotten" {
   home = penalty("1 9:00", :home, 1)
   visitor = penalty("1 9:00", :visitors, 2)
-  expect Sheet(game_with([], [visitor, home])) == Sheet(game_with([], [home, visitor]))
+  expect are_same_sheet(
+    Sheet(game_with([], [visitor, home])),
+    Sheet(game_with([], [home, visitor])),
+  )
 }
 
 test "what was called by a player's ejection is accepted, and needs a server" {

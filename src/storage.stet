@@ -82,7 +82,7 @@ pub fn draft_text(game: Game) -> Text { json.pretty(json.encode(game)) + "\n" }
 
 // Whether this is the game that the folder would open with.
 pub fn Storage.holds(self, game: Game) -> Bool {
-  @draft_state is not :in_doubt and game == @draft.game
+  @draft_state is not :in_doubt and game == @draft.entered
 }
 
 pub fn Storage.has_draft(self) -> Bool { @draft_state is :written }
@@ -93,8 +93,8 @@ pub fn Storage.doubt_draft_unless(edit self, game: Game) {
 }
 
 pub fn Storage.keep_draft(edit self, sheet: Sheet) {
-  if @holds(sheet.game) { return }
-  io.save(draft_file(@folder), draft_text(sheet.game))
+  if @holds(sheet.entered) { return }
+  io.save(draft_file(@folder), draft_text(sheet.entered))
   @draft = sheet
   @draft_state = :written
 }

@@ -1046,3 +1046,17 @@ test "a penalty whose kind is corrected keeps its place" {
 
   expect strengths(scorer.press("g\r1400\rh\r5{done}")) == ["5 on 4 power play", "5 on 5 even"]
 }
+
+test "a penalty that's edited to be just like a later one stays selected, and can be typed back" {
+  entered = full_game([], [4, 5, 6].map(number => penalty("1 15:00", :home, number)))
+  var scorer = Scorer(entered)
+  _ = scorer.press("{up}{up}\r\r\r\r{clear}6{done}\r\r\r\r{clear}4{done}")
+  expect scorer.game() == entered
+}
+
+test "the signatures come back when a penalty is deleted and typed again, though it's now last" {
+  var scorer = Scorer(full_game([], [penalty("1 15:00", :home, 4), penalty("1 9:00", :home, 5)]))
+  scorer.expect_signatures()
+  _ = scorer.press("{up}dp\r1500\rh\r4{done}")
+  expect scorer.state.sheet_to_save() is not none
+}
