@@ -12,6 +12,7 @@ const escape = "\x1b"
 const down = "\x1b[B"
 const clear = "\x15"  // Ctrl-U
 const done = "\x13"   // Ctrl-S
+const go_on = "\x0f"  // Ctrl-O
 
 type Scorer { state: App, session: ui.Session }
 
@@ -1059,4 +1060,64 @@ test "the signatures come back when a penalty is deleted and typed again, though
   scorer.expect_signatures()
   _ = scorer.press("{up}dp\r1500\rh\r4{done}")
   expect scorer.state.sheet_to_save() is not none
+}
+
+// Hawks #4 is freed by a goal and then scores, which either minor of `forgotten_pair` would undo.
+fn freed_scorer_game(more: [Penalty] = []) -> Game {
+  goals = [goal("1 15:00", :visitors), goal("1 14:30", :home, 4)]
+  full_game(goals, more + [penalty("1 15:30", :home, 4)])
+}
+
+fn forgotten_pair() -> List<Penalty> {
+  [penalty("1 16:00", :home, 5), penalty("1 16:00", :visitors, 3)]
+}
+
+test "a pair of matching minors is inserted as one change, though each is refused alone" {
+  (first, second, other_team) = each(("h\r5", "3", "Wolves"), ("v\r3", "5", "Hawks"))
+  var scorer = Scorer(freed_scorer_game())
+  refused = scorer.press("p\r1600\r{first}{done}")
+  expect refused.contains("Hawks #4 can't be credited with the goal at P1 14:30")
+  expect refused.contains("Ctrl-O goes on to a matching minor for {other_team}")
+
+  _ = scorer.press(go_on)
+  expect scorer.game() == freed_scorer_game()
+  expect strengths(scorer.press("{second}{done}")) == ["5 on 4 power play", "5 on 5 even"]
+  expect scorer.penalty_rows() == [
+    "Hawks Minor #5 P1 16:00 → P1 14:00 cancelled",
+    "Wolves Minor #3 P1 16:00 → P1 14:00 cancelled",
+    "Hawks Minor #4 P1 15:30 → P1 15:00 goal",
+  ]
+
+  _ = scorer.press("u")
+  expect scorer.game() == freed_scorer_game()
+}
+
+test "a pair that would put a scorer in the box is refused, and closing its form enters neither" {
+  (first, second) = each(("h\r5", "9"), ("v\r9", "5"))
+  var scorer = Scorer(freed_scorer_game())
+  expect scorer.press("p\r1600\r{first}{done}{go_on}{second}{done}")
+    .contains("Wolves #9 can't be credited with the goal at P1 15:00")
+  expect scorer.press("{escape}u").contains("There's nothing to undo.")
+  expect scorer.game() == freed_scorer_game()
+}
+
+test "a minor that can be deleted only with its match offers to delete both" {
+  (row, other) = each((0, "Wolves #3 Jo"), (1, "Hawks #5 Jo"))
+  entered = freed_scorer_game(forgotten_pair())
+  var scorer = Scorer(entered)
+  offer = scorer.press("\x1b[H{down.repeat(row)}d")
+  expect offer.contains("Delete both") and offer.contains("Its match is the minor to {other}.")
+  _ = scorer.press(each(escape, "\r", "n\r"))
+  expect scorer.state.dialog is none and scorer.game() == entered
+
+  _ = scorer.press("dy\r")
+  expect scorer.game() == freed_scorer_game()
+  _ = scorer.press("u")
+  expect scorer.game() == entered
+}
+
+test "a cancelled minor that can be deleted alone is" {
+  var scorer = Scorer(full_game([], forgotten_pair()))
+  expect scorer.press("d").contains("Deleted the event at P1 16:00.")
+  expect scorer.game().penalties == forgotten_pair()[..1]
 }
