@@ -596,19 +596,29 @@ test "a delay that no goal wipes out changes only the penalty's detail" (seed: u
     == report(Sheet(prompt), wraps_details: false)
 }
 
+const clear = "\x15"  // Ctrl-U
+
 // The keys that fill in a penalty's form, over whatever it has, and finish it.
 pub fn penalty_keys(entered: Game, given: Penalty) -> Text {
-  clear = "\x15"  // Ctrl-U
   answers: List<Text> = [
     clear + clock.period_name(entered.rules, given.at.period),
     clear + as_minutes(given.at.reading),
     if given.side is :home { "h" } else { "v" },
-    clear + (given.offender.map(number => "{number}") else "b"),
+    offender_keys(given),
     ["j", "m", "c", "g"][Int(given.kind)],
-    clear + given.offence,
-    if given.offender == some(given.served_by) { clear } else { "{clear}{given.served_by}" },
-    if given.is_delayed { "y" } else { "n" },
   ]
 
-  answers.join("\r") + "\r"
+  "{answers.join("\r")}\r{detail_keys(given)}"
+}
+
+// The same for the second of a pair, whose form doesn't ask for the time, the team or the kind.
+pub fn match_keys(given: Penalty) -> Text { "{offender_keys(given)}\r{detail_keys(given)}" }
+
+fn offender_keys(given: Penalty) -> Text {
+  clear + (given.offender.map(number => "{number}") else "b")
+}
+
+fn detail_keys(given: Penalty) -> Text {
+  server: Text = if given.offender == some(given.served_by) { "" } else { "{given.served_by}" }
+  "{clear}{given.offence}\r{clear}{server}\r{if given.is_delayed { "y" } else { "n" }}\r"
 }

@@ -5,7 +5,7 @@ import ./model { Timekeeper }
 import ./report
 import ./rules
 import ./samples { delayed, full_game, game_with, goal, goes_in, penalty, pull, started_game }
-import ./scoring { as_minutes, net_rows, random_game, timekeeper_of }
+import ./scoring { accepted, penalty_keys, as_minutes, net_rows, random_game, timekeeper_of }
 import ./sheet { Sheet }
 
 const escape = "\x1b"
@@ -1120,4 +1120,96 @@ test "a cancelled minor that can be deleted alone is" {
   var scorer = Scorer(full_game([], forgotten_pair()))
   expect scorer.press("d").contains("Deleted the event at P1 16:00.")
   expect scorer.game().penalties == forgotten_pair()[..1]
+}
+
+// A minor or major for one team, and then one like it for the other.
+fn random_pair(edit rng: random.Rng, entered: Game) -> List<Penalty> {
+  times = model.scoreboard(entered.rules).flat_map(shown => shown)
+  at = times[rng.below(times.size)]
+  kind: rules.Kind = if rng.below(2) == 0 { :minor } else { :major }
+  first = model.random_side(edit rng)
+  [first, first.other()].map(side => Penalty { ..model.random_penalty(edit rng, at), side, kind })
+}
+
+fn with_more(entered: Game, more: [Penalty]) -> Game {
+  Game { ..entered, penalties: entered.penalties + more }
+}
+
+test "a pair whose first half is refused is entered whole if the game is then valid, or not at all" {
+  var inserted = 0, refused = 0
+  for seed in 0..100 {
+    var rng = random.new(u64(seed))
+    entered = random_game(edit rng)
+    before = Sheet(entered)
+    for _ in 0..30 {
+      pair = random_pair(edit rng, entered)
+      if accepted(with_more(entered, pair[..1])) is not none { continue }
+      whole = accepted(with_more(entered, pair))
+      if whole is none and rng.below(20) > 0 { continue }
+
+      var scorer = Scorer(entered)
+      _ = scorer.press("2p{penalty_keys(entered, pair[0])}{go_on}")
+      expect scorer.state.sheet == before
+      _ = scorer.press(scoring.match_keys(pair[1]))
+      expect scorer.state.sheet == (whole else before)
+      expect (scorer.state.dialog is none) == (whole is not none)
+      _ = scorer.press("{escape}u")
+      expect scorer.state.sheet == before
+      if whole is none { refused += 1 } else { inserted += 1 }
+    }
+  }
+
+  expect inserted > 20 and refused > 20
+}
+
+// The cancelled penalties of one team that are like this one, by their indexes.
+fn cancelled_like(keeper: Timekeeper, index: Size, side: game.Side) -> List<Int> {
+  given = keeper.watches[index].penalty
+  List.filled_by(keeper.watches.size, at => at).filter(at => {
+    other = keeper.watches[at].penalty
+    keeper.watches[at].is_cancelled
+      and (other.side, other.kind) == (side, given.kind)
+      and other.at.second(keeper.rules) == given.at.second(keeper.rules)
+  })
+}
+
+test "a cancelled penalty is deleted alone if it can be, and otherwise with its match" {
+  var alone = 0, together = 0
+  for seed in 0..100 {
+    var rng = random.new(u64(seed))
+    var entered = random_game(edit rng)
+    for _ in 0..30 {
+      entered = accepted(with_more(entered, random_pair(edit rng, entered)))?.game else entered
+    }
+
+    made = Sheet(entered)
+    keeper = timekeeper_of(entered)
+    for index, watch in keeper.watches {
+      side = watch.penalty.side
+      rank = cancelled_like(keeper, index, side).find(index) else continue
+      other = cancelled_like(keeper, index, side.other())[rank]
+      var without_one = copy made.game, without_both = copy made.game
+      _ = without_one.penalties.remove(index)
+      for at in [max(index, other), min(index, other)] { _ = without_both.penalties.remove(at) }
+      is_alone = accepted(without_one) is not none
+      is_together = not is_alone and accepted(without_both) is not none
+      if is_alone and rng.below(20) > 0 { continue }
+
+      var scorer = Scorer(entered)
+      scorer.state.event_row = made.events().find(:penalty(index)) else panic("it's listed")
+      expect scorer.press("d").contains("Delete both") == is_together
+      expect scorer.game() == if is_alone { without_one } else { made.game }
+      if is_together {
+        _ = scorer.press("y\r")
+        expect scorer.game() == without_both
+      }
+
+      _ = scorer.press("u")
+      expect scorer.state.sheet == made
+      alone += Int(is_alone)
+      together += Int(is_together)
+    }
+  }
+
+  expect alone > 20 and together > 20
 }
