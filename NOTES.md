@@ -4,7 +4,7 @@
 - A team is short for a minor, and gives up a power-play goal during a delayed minor. Which one does the goal end? Rule 2 allows only one. For now it's the running minor, as before, and the delayed one is served. If the team is short only for a major, the goal wipes out the delayed minor and doesn't count toward the major.
 
 ## Rules that must always hold
-1. A player who is serving a penalty is never credited with a goal or an assist.
+1. A player who is serving a penalty is never credited with a goal or an assist, even in a draft. Half of a pair that's being typed isn't in the game.
 2. One goal ends at most one penalty, and only one that had left the other team short, or a delayed minor of theirs that it wipes out.
 3. Unless a goal ends it, a penalty lasts its full time. What's unserved carries into the next period, to the second.
 4. The score always equals the recorded goals.
@@ -36,7 +36,7 @@
 - Queued penalties begin in the order that they were called, with majors first at one stoppage. Of two teams' penalties of one kind at one stoppage, the home team's are listed first.
 - A player serves one penalty at a time, beginning with those that cost a runner. A misconduct or a cancelled penalty also waits while a teammate serves one of the offender's that costs a runner or comes earlier.
 - A player whose penalty is still queued counts as serving it. An offender whose penalty a teammate serves may be credited, and the teammate may not.
-- A teammate has to serve a later penalty for a player who was ejected, and a minor or major for one who is sitting out a misconduct or a cancelled penalty. A player who's already in the box can't stand in for another offender's minor or major. Those two don't apply to a minor or major that's itself cancelled, since it costs no runner. So if both players of a matching pair are sitting out, the first needs a teammate's number until the second is entered.
+- A teammate has to serve a later penalty for a player who was ejected, and a minor or major for one who is sitting out a misconduct or a cancelled penalty. A player who's already in the box can't stand in for another offender's minor or major. Those two don't apply to a minor or major that's itself cancelled, since it costs no runner. So if both players of a matching pair are sitting out, the two are entered together.
 - A penalty that needs a server is accepted, and is worked out as if the player on it served. So two bench minors that are given to one player run in turn until another is named. On the Game page, "needs a server" takes the place of "queued" or "goal", which the detail still gives.
 - A team has at most one goalie change in a second, so it has one in a break. A change that alters nothing is accepted.
 - A pull lasts until that team's next change, the next goal by either team, or the end of the period. Unless another has gone in, the same goalie is then back. A pull in the break applies to the next period, but doesn't make an overtime count as played.
@@ -46,6 +46,8 @@
 - A goal is tagged EA if its own team's net was empty, and then EN if the other's was. A penalty shot has neither tag, and is scored on the team's goalie even during a pull.
 - Only a game with a goalie change has a GOALIES section. Everyone who went in has a row there, in the order that they first did, even with no time. "Empty net" and "Not recorded" follow, where they have any time or goals.
 - A change that would make another event impossible, as by putting a goal's scorer in the box, is refused. The message names the event to correct first.
+- The offer of a matching penalty is made whether or not the rules cancel them, and lapses if the refused form is changed. The second of the pair has the first's time and kind.
+- A team's first cancelled minor at a stoppage is the match of the other team's first, its second of their second, and so with majors. Deleting both is offered only if that would be accepted.
 - A goal has at most two assists, and credits nobody twice. Two goals can't share a second, and none can come before the period's clock has started.
 - Sweater numbers run from 0 to 99, and #0 and #00 are one number. A player who gets a new number keeps their events, and one who is named in an event can't be deleted.
 - A team counts as unnamed while it's called Home, or Visitors for the visiting team. Its field is then empty, and may be left so. A name that was given can't be blanked.

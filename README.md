@@ -1,5 +1,5 @@
 # Box Lacrosse Game Sheet
-A scorer's form for the terminal. Enter the rosters, and then each goal, penalty and goalie change with its period and clock time. It queues penalties, cancels matching ones, decides whether a goal frees a player, labels each goal with the runners on the floor, and adds up each goalie's time and goals against. A forgotten event can be entered at any time, and the game is worked out again.
+A scorer's form for the terminal. Enter the rosters, and then each goal, penalty and goalie change with its period and clock time. It queues penalties, cancels matching ones, decides whether a goal frees a player, labels each goal with the runners on the floor, and adds up each goalie's time and goals against. A forgotten event can be inserted later, and the game is worked out again.
 
     stet build
     tmp/main jan-7
@@ -19,6 +19,10 @@ A scorer's form for the terminal. Enter the rosters, and then each goal, penalty
 | `4` Review | The arrows scroll the sheet. The home coach signs with `h`, and the visiting coach with `v` |
 
 On any page, `u` undoes a change and `q` quits. In a form, Enter goes to the next field, Ctrl-S finishes and Esc closes it. Type 12:34 as `1234` if you like, and overtime as `OT` or `OT2`. Enter a double minor as two minors. For a goalie or the bench, fill in "Served by".
+
+A change is refused if it would make another event impossible, as by leaving a goal's scorer in the box. Matching penalties may be possible only together. So when a new minor or major is refused for that reason, Ctrl-O goes on to the other team's, and the two are checked and entered as one change. Where a cancelled penalty can be deleted only with its match, `d` offers to delete both.
+
+No other changes are checked together. So if moving one of a pair to another time or kind is refused, delete both and enter them again. For any other events that are possible only together, such as penalties at different times, or to delete a pair that the rules don't cancel, first delete the event that the refusal names, and type it again afterward.
 
 A minor or major that costs a runner is marked "needs a server" if its player is ejected before the release, or if it's a bench penalty whose player still owes an earlier one. Nobody can sign until you edit it and fill in "Served by". That teammate counts as serving from the call, even where the ejection came later. So they can't be credited with a goal or an assist between the call and the ejection, though they may have been on the floor.
 

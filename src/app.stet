@@ -2,7 +2,7 @@
 import ./clock { ClockTime }
 import ./event_forms
 import ./form { Field, Form, Mistake, Question }
-import ./game { Game, Refusal, Side }
+import ./game { Game, Penalty, Refusal, Side }
 import ./review { Review, SignedSheet, signed_copy }
 import ./roster_forms
 import ./rules { Rules }
@@ -25,9 +25,16 @@ pub type Purpose =
   | goal(index: Size?)
   | goalie_change(index: Size?)
   | penalty(index: Size?)
+  | match_for(first: Penalty)  // The first of the pair isn't in the game yet.
+  | pair_deletion(index: Size, other: Size)
   | signature(side: Side)
 
-pub data Dialog { purpose: Purpose, form: Form, problem: Text = "" }
+pub data Dialog {
+  purpose: Purpose,
+  form: Form,
+  problem: Text = "",
+  clashing: Form? = none,  // The form as it was, if it was refused because of another event.
+}
 
 // The answer to the scorer's last action.
 pub type Notice = done(Text) | refused(Text)
@@ -84,7 +91,7 @@ pub fn App.keep_rules_for_league(edit self) {
 fn App.report(edit self, message: Str) { @notice = :done(message) }
 fn App.refuse(edit self, message: Str) { @notice = :refused(message) }
 
-pub fn App.open(edit self, purpose: Purpose) {
+pub fn App.open(edit self, purpose: Purpose, problem: Str = "") {
   form = match purpose {
     :rules => rules_form.rules_form(@sheet.game.rules)
     :names => roster_forms.names_form(@sheet.game)
@@ -92,13 +99,16 @@ pub fn App.open(edit self, purpose: Purpose) {
     :goal(index) => event_forms.goal_form(@sheet.game, index)
     :goalie_change(index) => event_forms.goalie_form(@sheet.game, index)
     :penalty(index) => event_forms.penalty_form(@sheet.game, index)
+    :match_for(first) => event_forms.match_form(@sheet.game, first)
+    :pair_deletion(_, other) =>
+      event_forms.pair_deletion_form(@sheet.game, @sheet.game.penalties[other])
     :signature(side) => Form {
       title: "Sign for {@sheet.game.team(side).name}",
       fields: [Field { question: :coach, hint: "type it to agree that the sheet is right" }],
     }
   }
 
-  @dialog = Dialog { purpose, form }
+  @dialog = Dialog { purpose, form, problem }
 }
 
 // Opens the form for a coach's name, unless the sheet can't be signed yet.
@@ -119,16 +129,30 @@ pub fn App.submit(edit self) -> Question? {
   @enter(dialog.purpose, dialog.form) catch e {
     (question, problem) = match e {
       Mistake(mistake) => (mistake.question, mistake.message)
-      Refusal(refusal) if refusal.is_goalie_off and dialog.purpose is :penalty(_) =>
-        (Question.served_by, refusal.message)
+      Refusal(refusal)
+        if refusal.cause is :goalie_off and dialog.purpose is :penalty(_) | :match_for(_) =>
+          (Question.served_by, refusal.message)
       Refusal(refusal) => (dialog.form.fields[0].question, refusal.message)
     }
 
-    @dialog = Dialog { ..dialog, problem }
+    is_clash = e is Refusal(refusal) and refusal.cause is not :entry
+    @dialog = Dialog { ..dialog, problem, clashing: if is_clash { dialog.form } else { none } }
     return question
   }
 
   @dialog.map(next => next.form.fields[0].question)
+}
+
+// The new minor or major in the open form, if it was refused as it stands because of another event.
+// It may yet be accepted together with its match.
+pub fn App.half_of_pair(self) -> Penalty? {
+  dialog = try @dialog
+  if dialog.purpose is not :penalty(none) or dialog.clashing != some(dialog.form) { return none }
+  penalty = event_forms.read_penalty(dialog.form, @sheet.game) catch _ {
+    panic("it was read before it was refused")
+  }
+
+  if penalty.kind.shortens_team { penalty } else { none }
 }
 
 fn App.enter(edit self, purpose: Purpose, form: Form) {
@@ -181,6 +205,16 @@ fn App.enter(edit self, purpose: Purpose, form: Form) {
       @change_to(changed)
       @show_entered(@sheet.penalty_entered(entry))
     }
+    :match_for(first) => {
+      changed.penalties.append([first, event_forms.read_match(form, first)])
+      @change_to(changed)
+      @show_entered(@sheet.penalty_entered(@sheet.entered.penalties.size - 1))
+    }
+    :pair_deletion(index, other) => if form.is_yes(:delete_both) {
+      time = @sheet.time_of(:penalty(index)).text(changed.rules)
+      @change_to(@without_pair(index, other))
+      @report("Deleted both penalties at {time}. Press u to undo.")
+    }
   }
 }
 
@@ -206,10 +240,29 @@ pub fn App.remove_event(edit self, event: Event) {
   }
 
   @change_to(changed) catch refusal {
+    if event is :penalty(index) and @deletable_match(index) is some(other) {
+      @open(:pair_deletion(index, other), "Not deleted alone, because then: {refusal.message}")
+      return
+    }
+
     return @refuse("Not deleted, because then: {refusal.message}")
   }
 
   @report("Deleted the event at {time}. Press u to undo.")
+}
+
+// The penalty that cancels this one, if the two can be deleted together.
+fn App.deletable_match(self, index: Size) -> Size? {
+  other = try @sheet.match_of(index)
+  _ = Sheet.new(@without_pair(index, other)) catch _ { return none }
+  other
+}
+
+fn App.without_pair(self, index: Size, other: Size) -> Game {
+  var changed = copy @sheet.entered
+  (a, b) = (@sheet.entry_of(index), @sheet.entry_of(other))
+  for entry in [max(a, b), min(a, b)] { _ = changed.penalties.remove(entry) }
+  changed
 }
 
 pub fn App.remove_player(edit self, side: Side, index: Size) {

@@ -3,6 +3,7 @@ import ./clock { ClockTime }
 import ./form { Choice, Field, Form, Question, mistake, yes_or_no }
 import ./game { Game, Goal, GoalieChange, Number, Penalty, Side }
 import ./rules { Kind }
+import ./wording
 
 const kind_keys: [(Kind, Char); 4] = [
   (:minor, 'm'),
@@ -75,13 +76,47 @@ pub fn penalty_form(game: Game, index: Size?, time: ClockTime? = none) -> Form {
 pub fn read_penalty(form: Form, game: Game) -> Penalty {
   at = read_time(form, game)
   side = read_side(form)
+  (kind, _) = kind_keys[form.choice(:kind)]
+  read_penalty_of(form, at, side, kind)
+}
+
+// The form for the other team's penalty that matches this one, which hasn't been entered yet.
+pub fn match_form(game: Game, first: Penalty) -> Form {
+  team = game.team(first.side.other()).name
+  Form {
+    title: "Matching {first.kind.name} at {first.at.text(game.rules)} for {team}",
+    note: "It's entered together with {whose(game, first)}. Esc enters neither.",
+    fields: penalty_form(game, none).fields
+      .filter(field => field.question is not (:period | :reading | :team | :kind)),
+  }
+}
+
+pub fn read_match(form: Form, first: Penalty) -> Penalty {
+  read_penalty_of(form, first.at, first.side.other(), first.kind)
+}
+
+// Asks whether a cancelled penalty should be deleted together with `other`, which is its match.
+pub fn pair_deletion_form(game: Game, other: Penalty) -> Form {
+  Form {
+    title: "Delete the matching {other.kind.name}s at {other.at.text(game.rules)}",
+    note: "Its match is {whose(game, other)}.",
+    fields: [yes_or_no(:delete_both, false)],
+  }
+}
+
+fn whose(game: Game, penalty: Penalty) -> Text {
+  team = game.team(penalty.side).name
+  number = penalty.offender else return "the {penalty.kind.name} to the {team} bench"
+  "the {penalty.kind.name} to {team} {wording.player_name(game, penalty.side, number)}"
+}
+
+fn read_penalty_of(form: Form, at: ClockTime, side: Side, kind: Kind) -> Penalty {
   offender = if form.text(:offender).equals_no_case_ascii(bench) {
     none
   } else {
     some(form.sweater(:offender))
   }
 
-  (kind, _) = kind_keys[form.choice(:kind)]
   offence = form.line(:offence)
   served_by = (form.optional_sweater(:served_by) else offender)
     else fail mistake(:served_by, "type a number, since a player serves a bench penalty")
@@ -113,13 +148,14 @@ pub fn read_goalie_change(form: Form, game: Game) -> GoalieChange {
   GoalieChange { at, side, goalie: number }
 }
 
-// Who wears the number that's been typed in this field, so that the scorer can catch a slip.
-pub fn player_named(form: Form, question: Question, game: Game) -> Text? {
+// Who wears the number that's been typed in this field, so that the scorer can catch a slip. `team`
+// is none if the form asks for it.
+pub fn player_named(form: Form, question: Question, game: Game, team: Side?) -> Text? {
   if question is not (:scorer | :first_assist | :second_assist | :offender | :served_by | :goalie) {
     return none
   }
 
-  (side, number) = (read_side(form), form.sweater(question)) catch _ { return none }
+  (side, number) = (team else read_side(form), form.sweater(question)) catch _ { return none }
   game.team(side).player(number)?.name else "not on the roster"
 }
 

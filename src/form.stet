@@ -20,6 +20,7 @@ pub table Question  | label: Str {
   offence           | "Offence"
   served_by         | "Served by"
   delayed           | "Delayed"
+  delete_both       | "Delete both"
   goalie            | "Goalie"
   periods           | "Periods"
   period_length     | "Period length"
@@ -54,7 +55,8 @@ pub fn yes_or_no(question: Question, is_yes: Bool) -> Field {
   Field { question, choices, chosen: if is_yes { 1 } else { 0 } }
 }
 
-pub data Form { title: Text, fields: List<Field> }
+// `note` is shown above the fields.
+pub data Form { title: Text, note: Text = "", fields: List<Field> }
 
 // A field that can't be read.
 pub data Mistake { question: Question, message: Text }

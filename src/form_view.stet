@@ -3,18 +3,22 @@ import extra/term_ui as ui
 import extra/tui { Run, Style }
 import ./app { App }
 import ./event_forms
-import ./form { Field }
+import ./form { Field, Question }
+import ./game { Penalty }
 
 pub fn show(edit state: App) {
   title = copy state.dialog?.form.title else return
+  half = state.half_of_pair()
   ui.dialog("form", title, width: :fixed(78), () => {
     edit dialog = state.dialog else return
     count = dialog.form.fields.size
     label_width = 4 + (dialog.form.fields.map(field => field.question.label.size).max() else 0)
+    team = if dialog.purpose is :match_for(first) { some(first.side.other()) } else { none }
+    if not dialog.form.note.is_empty() { ui.text(dialog.form.note) }
     var is_done = false
     for index in 0..count {
-      note =
-        event_forms.player_named(dialog.form, dialog.form.fields[index].question, state.sheet.game)
+      question = dialog.form.fields[index].question
+      note = event_forms.player_named(dialog.form, question, state.sheet.game, team)
       if not show_field(edit dialog.form.fields[index], label_width, note else "") { continue }
       if index + 1 == count {
         is_done = true
@@ -24,11 +28,25 @@ pub fn show(edit state: App) {
     }
 
     ui.text(dialog.problem, style: Style { color: :red, bold: true })
+    if half is some(first) { offer_match(edit state, first) }
     ui.label("Enter next field   ↑ ↓ move   Ctrl-S done   Esc close", style: Style { dim: true })
     if ui.is_pressed(:char('s'), mods: :ctrl) { is_done = true }
     if is_done and state.submit() is some(question) { ui.focus(question.name) }
     if ui.is_pressed(:escape) { state.dialog = none }
   })
+}
+
+fn offer_match(edit state: App, first: Penalty) {
+  team = state.sheet.game.team(first.side.other()).name
+  ui.text(
+    "Ctrl-O goes on to a matching {first.kind.name} for {team}, to enter both together.",
+    style: Style { color: :yellow },
+  )
+
+  if ui.is_pressed(:char('o'), mods: :ctrl) {
+    state.open(:match_for(first))
+    ui.focus(Question.offender.name)
+  }
 }
 
 // Returns true when Enter is pressed in the field.

@@ -117,7 +117,9 @@ pub fn Game.latest_period(self) -> Period {
 pub fn Game.last_period(self) -> Period { max(@rules.periods, @latest_period()) }
 
 // Why an entry or a change isn't accepted, in words for the scorer.
-pub data Refusal {
-  message: Text,
-  is_goalie_off: Bool = false,  // A goalie would be in the box, or ejected.
-}
+pub data Refusal { message: Text, cause: Cause = :entry }
+
+pub type Cause =
+  | entry       // It's impossible whoever is in the box.
+  | player_off  // A player who's in the box, or ejected, would be credited or would serve.
+  | goalie_off  // A goalie would be in the box, or ejected.

@@ -756,3 +756,16 @@ test "a game that was saved before drafts kept the order of entry opens as it wa
     expect read_file("game/sheet.txt") == sheet_before_entry_order
   })
 }
+
+test "half of a pair is never in the draft, however the program ends" with scenarios {
+  on_machine(() => {
+    goals = [goal("1 15:00", :visitors), goal("1 14:30", :home, 4)]
+    draft = storage.draft_text(full_game(goals, [penalty("1 15:30", :home, 4)]))
+    write_file("game/draft.json", draft)
+    program = open("game")
+    press(program, "p\r1600\rh\r5{done}\x0f3", "Matching minor")
+    wait(1s)
+    program.signal(each(:hup, :term, :kill))
+    expect program.wait_for_exit(2s) is not none and read_file("game/draft.json") == draft
+  })
+}

@@ -216,6 +216,18 @@ fn same_penalty(from: [Penalty], index: Size, to: [Penalty]) -> Size {
   panic("both lists have the same penalties")
 }
 
+// The other team's penalty that cancels this one, if any does.
+pub fn Sheet.match_of(self, index: Size) -> Size? {
+  term = @timeline.terms[index]
+  cancelled = List.filled_by(@timeline.terms.size, at => at).filter(at => {
+    other = @timeline.terms[at]
+    other.is_cancelled and other.called == term.called and other.penalty.kind == term.penalty.kind
+  })
+
+  // The first half of these are the home team's, and the second half their matches in turn.
+  cancelled[((try cancelled.find(index)) + cancelled.size / 2) % cancelled.size]
+}
+
 // Every event, in the order that it happened. At one second, a goal comes first, then goalie
 // changes, and then penalties.
 pub fn Sheet.events(self) -> List<Event> {
@@ -449,7 +461,7 @@ fn check_goalie(game: Game, term: Term) {
       and not nets.is_ejected(game, side, number, term.called - 1) {
     fail Refusal {
       message: "{game.team(side).name} #{number} went in as the goalie at {change.at.text(game.rules)}, so a teammate has to serve {penalty_name(game, penalty)}.",
-      is_goalie_off: true,
+      cause: :goalie_off,
     }
   }
 
@@ -459,7 +471,7 @@ fn check_goalie(game: Game, term: Term) {
         and term.keeps_out(change.at.second(game.rules)) {
       fail Refusal {
         message: "{game.team(side).name} #{number} can't go in at {change.at.text(game.rules)} {if is_ejection { "after" } else { "while serving" }} {penalty_name(game, penalty)}.",
-        is_goalie_off: true,
+        cause: :goalie_off,
       }
     }
   }
@@ -477,6 +489,7 @@ fn check_credit(game: Game, goal: Goal, terms: [Term]) {
         and term.keeps_out(goal.at.second(game.rules)) {
       fail Refusal {
         message: "{game.team(goal.side).name} #{number} can't be credited with {goal_name(game, goal)} while serving {penalty_name(game, term.penalty)}.",
+        cause: :player_off,
       }
     }
   }
@@ -494,6 +507,7 @@ fn check_server(game: Game, term: Term, terms: [Term]) {
     if term.has_same_server(other) and needs_another_server(term, other) {
       fail Refusal {
         message: "{game.team(penalty.side).name} #{penalty.served_by} is off for {penalty_name(game, other.penalty)}, so a teammate has to serve {penalty_name(game, penalty)}.",
+        cause: :player_off,
       }
     }
   }

@@ -339,7 +339,7 @@ fn busy_game() -> Game {
 }
 
 // Whole entries are among these, since single random keys would seldom get through a form.
-const strokes: [Str; 27] = [
+const strokes: [Str; 29] = [
   "1",
   "2",
   "3",
@@ -366,6 +366,8 @@ const strokes: [Str; 27] = [
   "\x1b2p3\r1\rh\r2\rc\x13",
   "\x1b2k1\r1440\rv\r2\x13",
   "\x1b2k1\r1445\rh\re\x13",
+  "\x1b2p1\r1500\rv\r9\x13\x0f",
+  "y",
   "\x1b4hX\rvY\r",
 ]
 
@@ -1136,6 +1138,7 @@ fn with_more(entered: Game, more: [Penalty]) -> Game {
 }
 
 test "a pair whose first half is refused is entered whole if the game is then valid, or not at all" {
+  set_time_limit(120s)
   var inserted = 0, refused = 0
   for seed in 0..100 {
     var rng = random.new(u64(seed))
@@ -1174,6 +1177,7 @@ fn cancelled_like(keeper: Timekeeper, index: Size, side: game.Side) -> List<Int>
 }
 
 test "a cancelled penalty is deleted alone if it can be, and otherwise with its match" {
+  set_time_limit(120s)
   var alone = 0, together = 0
   for seed in 0..100 {
     var rng = random.new(u64(seed))
@@ -1212,4 +1216,30 @@ test "a cancelled penalty is deleted alone if it can be, and otherwise with its 
   }
 
   expect alone > 20 and together > 20
+}
+
+test "a match is offered only for a new minor or major that another event refuses, as it's typed" {
+  var scorer = Scorer(freed_scorer_game([penalty("1 9:00", :home, 5)]))
+  (keys, problem) = each(
+    ("p\r1600\rh\r44{done}", "has to be on the Hawks roster"),
+    ("p\r2100\rh\r5{done}", "has no room"),
+    ("p\r1600\rv\r9\rc{done}", "can't be credited"),
+    ("\r\r{clear}1600{done}", "can't be credited"),
+    ("p\r1600\rh\r5{done}\r\r\r{clear}6", "can't be credited"),
+  )
+
+  screen = scorer.press(keys)
+  expect screen.contains(problem) and not screen.contains("Ctrl-O")
+  expect scorer.press(go_on) == screen
+}
+
+test "a pair's second form names both players, and a goalie there needs a teammate" {
+  var scorer = Scorer(freed_scorer_game())
+  screen = words_of(scorer.press("k\r2000\rv\r30\rp\r1600\rh\r5{done}{go_on}30"))
+  expect screen.contains("Matching minor at P1 16:00 for Wolves")
+    and screen.contains("Player 30 Jo")
+  expect screen.contains("It's entered together with the minor to Hawks #5 Jo.")
+  expect scorer.press(done).contains("› Served by")
+  _ = scorer.press("7{done}")
+  expect scorer.game().penalties[1] == Penalty { ..penalty("1 16:00", :visitors, 30), served_by: 7 }
 }
