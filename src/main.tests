@@ -7,8 +7,8 @@ import ./samples { full_game, game_with, goal, penalty, started_game }
 import ./scoring
 import ./sheet { Sheet }
 import server/scenarios {
-  HostProcess, becomes_true, main_host, power_loss, read_file, run_command, set_disk_fault,
-  start_command, wait, write_file,
+  HostProcess, becomes_true, main_host, power_loss, read_file, remove_file, run_command,
+  set_disk_fault, start_command, wait, write_file,
 }
 
 const escape = "\x1b"
@@ -767,5 +767,48 @@ test "half of a pair is never in the draft, however the program ends" with scena
     wait(1s)
     program.signal(each(:hup, :term, :kill))
     expect program.wait_for_exit(2s) is not none and read_file("game/draft.json") == draft
+  })
+}
+
+const names_sheet = "The signed sheet is in game/sheet.txt."
+
+// Returns the text of sheet.txt too.
+fn open_and_sign() -> (HostProcess, Text) {
+  write_file("game/draft.json", storage.draft_text(full_game([goal("1 15:00", :visitors)])))
+  program = open("game")
+  press(program, both_sign, "saved as sheet.txt")
+  (program, read_file("game/sheet.txt") else panic("it wasn't saved"))
+}
+
+fn reopen(program: HostProcess) -> HostProcess {
+  quit(program)
+  open("game")
+}
+
+test "signing again writes the sheet, whatever became of the old file" with scenarios {
+  on_machine(() => {
+    (first, saved) = open_and_sign()
+    program = if each(false, true) { reopen(first) } else { first }
+    if each(false, true) {
+      write_file("game/sheet.txt", "notes")
+    } else {
+      remove_file("game/sheet.txt")
+    }
+
+    program.type_text(both_sign)
+    wait(1s)
+    expect read_file("game/sheet.txt") == saved and screen(program).contains("saved as sheet.txt")
+    quit(program)
+    expect program.terminal_output().contains(names_sheet)
+  })
+}
+
+test "quitting doesn't say that a sheet which was moved is there" with scenarios {
+  on_machine(() => {
+    (program, _) = open_and_sign()
+    remove_file("game/sheet.txt")
+    quit(program)
+    expect not program.terminal_output().contains(names_sheet)
+    expect read_file("game/sheet.txt") is none
   })
 }
