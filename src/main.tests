@@ -336,6 +336,11 @@ test "it names a draft only if there is one" with scenarios {
     keys = each("", add_players)
     program = open("game")
     program.type_text(keys)
+    wait(1s)
+    if each(false, true) and read_file("game/draft.json") is not none {
+      remove_file("game/draft.json")
+    }
+
     quit(program)
     expect program.terminal_output().contains("Its draft is in game.")
       == (read_file("game/draft.json") is not none)
@@ -810,5 +815,45 @@ test "quitting doesn't say that a sheet which was moved is there" with scenarios
     quit(program)
     expect not program.terminal_output().contains(names_sheet)
     expect read_file("game/sheet.txt") is none
+  })
+}
+
+test "whatever is done to sheet.txt, signing brings it back, and quitting names it only if it's there"
+    with scenarios {
+  on_machine(() => {
+    var rng = random.new(u64(each(0..20))), entered = full_game(), signers = Set<Side>()
+    write_file("game/draft.json", storage.draft_text(entered))
+    var program = open("game")
+    for _ in 0..30 {
+      signed = report(Sheet(entered))
+        + "\nREVIEWED AND SIGNED\nA. Hill, for Hawks\nB. Jacobs, for Wolves\n"
+      step = rng.below(12)
+      match step {
+        0 => remove_file("game/sheet.txt")
+        1 => write_file("game/sheet.txt", "notes")
+        2 => write_file("game/sheet.txt", signed[..signed.size - 2 - rng.below(60)])
+        3 => {
+          program.type_text(if entered.goals.is_empty() { add_goal } else { "2d" })
+          entered.goals = if entered.goals.is_empty() { [goal("1 14:00", :visitors)] } else { [] }
+        }
+        4 | 5 => {
+          quit(program)
+          expect program.terminal_output().contains(names_sheet)
+            == (read_file("game/sheet.txt") == signed)
+          program = open("game")
+        }
+        else => {
+          side = Side.all[step % 2]
+          program.type_text(if side is :home { "4hA. Hill\r" } else { "4vB. Jacobs\r" })
+          _ = signers.add(side)
+        }
+      }
+
+      if step is 3..=5 { signers.clear() }
+      wait(1s)
+      if step > 5 and signers.size == 2 { expect read_file("game/sheet.txt") == signed }
+    }
+
+    quit(program)
   })
 }
