@@ -60,6 +60,8 @@
 - A change to the rules keeps each event's period number and clock reading as typed, and is refused if one no longer fits. So with four periods in place of three, OT becomes P4, and with two, P3 becomes OT. A game keeps its own copy of the rules from its first change, when its draft begins. After that, `--rules` doesn't change them.
 - A draft isn't a saved sheet. It keeps the entries as they're made, and holds no signatures. Its penalties count as entered in the order that it lists them, which for an earlier version's draft is the order on its sheet. A penalty that's deleted and typed again counts as entered last.
 - Any change takes both signatures off, and so does quitting before the second. They come back if the change is undone or typed back, since the game is again the one that was signed. Only each coach's latest signature is kept, so undo doesn't bring back an older one.
-- A saved sheet.txt stays as it is until both coaches sign again. From then on, it isn't called saved until a write succeeds or the game is opened again. One that an earlier version saved with a penalty that needs a server stays too, but counts as changed since it was saved. One whose details weren't wrapped still counts as saved, and the Review page shows it wrapped.
+- sheet.txt is written at each signature that leaves the sheet signed by both, whatever became of the old file. So while both signatures stand, one coach can sign again to correct a name. After a change or reopening, a saved sheet.txt stays as it is until both have signed. Once it's due to be written, it isn't called saved until a write succeeds or the game is opened again.
+- The Review page goes by sheet.txt as this window last read or wrote it. Quitting looks again, and says that the signed sheet or the draft is there only if it is. It doesn't put back a file that was moved.
+- A sheet.txt that has lost either coach's line doesn't count as saved. One that an earlier version saved with a penalty that needs a server stays, but counts as changed since it was saved. One whose details weren't wrapped still counts as saved, and the Review page shows it wrapped.
 - `l` always writes the league's rules, so the last window to press it wins. The Rules page compares a game's rules with the league's as this window last read or wrote them.
 - Undo goes back to when the program was started. Only one window can have a game open.

@@ -32,7 +32,7 @@ For a goalie change, type the number of the player who goes in, or `e` to pull t
 
 A game with any goalie change has a GOALIES section on its sheet, with each goalie's time in net and goals against. Every period that was played counts in full, even an overtime that a goal decided. So after a winner one minute into a 10:00 overtime, both teams' times add up to 70:00, and not 61:00.
 
-Each game has a folder, here jan-7. Entries are kept in its draft.json as you go, so the same command carries on with the game. Once both coaches have signed, the sheet is saved there as sheet.txt, ready to print. The league's rules are in league-rules.json in the working folder, or in an existing file that you name with `--rules FILE`.
+Each game has a folder, here jan-7. Entries are kept in its draft.json as you go, so the same command carries on with the game. Once both coaches have signed, the sheet is saved there as sheet.txt, ready to print. If you move it, have both sign again for another copy. The league's rules are in league-rules.json in the working folder, or in an existing file that you name with `--rules FILE`.
 
 ## What's proved
 These hold for any rules and any events.
@@ -71,7 +71,7 @@ These hold for any rules and any events.
 - A sheet is ready to save exactly when each coach's latest signature is for the game as it stands.
 - A penalty needs a server exactly when the two rules in NOTES.md say so. A signature is refused exactly when some penalty needs one, so no such sheet is signed or saved.
 - On a signed sheet, no penalty that costs a runner is left to an ejected player in any second of the periods played, and nobody owes two such bench penalties at once.
-- The code that writes sheet.txt is only ever given the current sheet, signed by both, and writes just that sheet's text. Recognizing that file when the game is opened again is only tested, and doesn't check that the coaches' names are still in it.
+- The code that writes sheet.txt is only ever given the current sheet, signed by both, and writes just that sheet's text. Recognizing that file, on quitting and when the game is opened again, is only tested.
 
 The proofs stop at the figures. They don't cover reading what's typed, or putting a figure into words and in the right place on the screen or the page. They're also about calls that return: indexes and arithmetic that the compiler can't show to be safe are checked at run time, as are a few lookups outside the replay, such as of a player's name.
 

@@ -2,7 +2,7 @@
 import ./clock { ClockTime }
 import ./event_forms
 import ./form { Field, Form, Mistake, Question }
-import ./game { Game, Penalty, Refusal, Side }
+import ./game { Game, Line, Penalty, Refusal, Side }
 import ./review { Review, SignedSheet, signed_copy }
 import ./roster_forms
 import ./rules { Rules }
@@ -43,7 +43,7 @@ pub type App {
   pub readonly sheet: Sheet,
   earlier: List<Frozen<Sheet>> = [],  // For undo.
   pub readonly review: Review = Review.new(),
-  pub saved_sheet: Text? = none,     // The signed sheet that's known to be on disk.
+  pub saved_sheet: Text? = none,     // What sheet.txt was last known to hold.
   pub readonly league_rules: Rules,  // What a new game starts with.
   pub has_rules_to_save: Bool = false,
   pub disk_problem: Text? = none,
@@ -64,10 +64,21 @@ pub fn App.new(take sheet: Sheet, league_rules: Rules) -> App {
 // The signed sheet that's on disk, unless the game has changed since.
 pub fn App.saved_copy(self) -> Text? { signed_copy(try @saved_sheet, @sheet) }
 
-// The sheet, if both coaches have signed it and it isn't on disk yet.
+// The sheet, if both coaches have signed it and it hasn't been written since.
 pub fn App.sheet_to_save(self) -> SignedSheet? {
-  signed = try @review.signed(@sheet)
-  if @saved_sheet == some(signed.text()) { none } else { signed }
+  if @saved_sheet is none { @review.signed(@sheet) } else { none }
+}
+
+fn App.sign(edit self, side: Side, take coach: Line) {
+  // **Signing asks for a write,** even of a sheet that was saved before.
+  claim if succeeds and @review.signer(side.other(), @sheet) is not none {
+    @sheet_to_save() is not none
+  }
+
+  @review.sign(side, coach, @sheet)
+
+  // The old file may have been moved, and a write that fails may still replace it.
+  if @review.signed(@sheet) is not none { @saved_sheet = none }
 }
 
 // Every change to the game comes through here. It fails with a Refusal, and changes nothing, if the
@@ -158,7 +169,7 @@ pub fn App.half_of_pair(self) -> Penalty? {
 fn App.enter(edit self, purpose: Purpose, form: Form) {
   var changed = copy @sheet.entered
   match purpose {
-    :signature(side) => @review.sign(side, form.name(:coach), @sheet)
+    :signature(side) => @sign(side, form.name(:coach))
     :rules => {
       changed.rules = rules_form.read_rules(form)
       @change_to(changed)

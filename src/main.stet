@@ -41,13 +41,6 @@ fn State.has_changes(self) -> Bool {
   not @files.holds(@app.sheet.entered) or @app.has_rules_to_save or @app.sheet_to_save() is not none
 }
 
-// A save can fail or panic after it has replaced its file. A panic also undoes what its event did
-// to the state, so this is done at the change itself, and not with the save.
-fn State.doubt_changed_files(edit self) {
-  @files.doubt_draft_unless(@app.sheet.entered)
-  if @app.sheet_to_save() is not none { @app.saved_sheet = none }
-}
-
 fn State.write_changes(edit self) {
   // **Signed as it stands.** What's saved is the sheet on the screen, and both coaches have signed
   // it.
@@ -68,7 +61,9 @@ fn State.write_changes(edit self) {
 // The game won't wait for a full disk, so scoring goes on after a failure, and the write is tried
 // again.
 fn autosave(edit state: State) {
-  state.doubt_changed_files()
+  // A save can fail or panic after it has replaced its file. A panic also undoes what its event did
+  // to the state, so this is done at the change itself, and not with the save.
+  state.files.doubt_draft_unless(state.app.sheet.entered)
   is_pending = state.has_changes() or state.app.disk_problem is not none
   if is_pending and ui.every("save", save_interval) {
     state.app.disk_problem = none
@@ -94,6 +89,23 @@ fn run_on_screen(edit state: State) -> ui.Ending {
   ending
 }
 
+// Where the game has been left. This looks at the files, which others may have moved or changed.
+fn State.whereabouts(self, folder: Path) -> Text {
+  was_saved = @app.saved_copy() is not none
+  if was_saved and @files.read_saved_sheet() == @app.saved_sheet {
+    return "The signed sheet is in {@files.sheet_file().display()}."
+  }
+
+  if not was_saved and not @files.had_draft() { return "Nothing was entered, so there's no draft." }
+  sheet = if was_saved {
+    "This sheet was signed, but sheet.txt has been moved or changed since."
+  } else {
+    "This sheet isn't saved until both coaches sign it."
+  }
+
+  "{sheet} Its draft {if @files.has_draft() { "is" } else { "isn't" }} in {folder.display()}."
+}
+
 fn run(options: Options) -> ui.Ending {
   folder = options.folder.path()
   _lock = storage.lock(folder)
@@ -110,16 +122,7 @@ fn run(options: Options) -> ui.Ending {
     fail Failure { message: "can't write the draft, so it's printed above: {e}" }
   }
 
-  if state.app.saved_copy() is not none {
-    Console.print("The signed sheet is in {state.files.sheet_file().display()}.")
-  } else if state.files.has_draft() {
-    Console.print(
-      "This sheet isn't saved until both coaches sign it. Its draft is in {folder.display()}."
-    )
-  } else {
-    Console.print("Nothing was entered, so there's no draft.")
-  }
-
+  Console.print(state.whereabouts(folder))
   ending
 }
 

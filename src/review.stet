@@ -106,7 +106,12 @@ pub fn SignedSheet.text(self) -> Text {
 // details were wrapped, they're wrapped in the result.
 pub fn signed_copy(text: Str, sheet: Sheet) -> Text? {
   unsigned = report(sheet) + signatures_heading
-  coaches = text.strip_prefix(unsigned)
-    else text.strip_prefix(report(sheet, wraps_details: false) + signatures_heading)
-  unsigned + try coaches
+  coaches = try (text.strip_prefix(unsigned)
+    else text.strip_prefix(report(sheet, wraps_details: false) + signatures_heading))
+  for side in Side.all {
+    line = try coaches.lines().get(Int(side))
+    if not line.ends_with(", for {sheet.game.team(side).name}") { return none }
+  }
+
+  unsigned + coaches
 }

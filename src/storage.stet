@@ -85,7 +85,9 @@ pub fn Storage.holds(self, game: Game) -> Bool {
   @draft_state is not :in_doubt and game == @draft.entered
 }
 
-pub fn Storage.has_draft(self) -> Bool { @draft_state is :written }
+pub fn Storage.had_draft(self) -> Bool { @draft_state is :written }
+
+pub fn Storage.has_draft(self) -> Bool { read_if_there(draft_file(@folder)) is not none }
 
 // Once the draft is due to be replaced, it's in doubt until a save succeeds.
 pub fn Storage.doubt_draft_unless(edit self, game: Game) {
