@@ -1243,3 +1243,19 @@ test "a pair's second form names both players, and a goalie there needs a teamma
   _ = scorer.press("7{done}")
   expect scorer.game().penalties[1] == Penalty { ..penalty("1 16:00", :visitors, 30), served_by: 7 }
 }
+
+test "the first u after a signature or l changes nothing, and the second undoes the last change" {
+  keys = each("4hA. Hill\r", "3l")
+  var scorer = Scorer(full_game())
+  screen = scorer.press("2g\r1500\rv\r9{done}{keys}{each("", "2{up}1{down}")}4u")
+  expect screen.contains("Hawks 0, Wolves 1")
+  expect screen.contains("can't be undone. Another u undoes the last change to the game.")
+  expect screen.contains("Hawks: signed by A. Hill") == keys.contains("Hill")
+  expect scorer.press("u").contains("Undid the last change.") and scorer.game() == full_game()
+}
+
+test "one u takes away a goal that was entered after a signature" {
+  var scorer = Scorer(full_game())
+  screen = scorer.press("2g\r1500\rv\r9{done}4hA. Hill\r2g\r1400\rv\r9{done}4u")
+  expect screen.contains("Hawks 0, Wolves 1") and screen.contains("Hawks: signed by A. Hill")
+}
