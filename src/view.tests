@@ -1259,3 +1259,47 @@ test "one u takes away a goal that was entered after a signature" {
   screen = scorer.press("2g\r1500\rv\r9{done}4hA. Hill\r2g\r1400\rv\r9{done}4u")
   expect screen.contains("Hawks 0, Wolves 1") and screen.contains("Hawks: signed by A. Hill")
 }
+
+// Keys that move about, are refused or are thought better of, and so do nothing.
+const idle_keys: [Str; 6] = [
+  "1\x1b[B\t",
+  "4\x1b[F",
+  "4h\r\x1b",
+  "3\r\x13",
+  "2g\r100\x1b",
+  "2g\r100\rh\r44\x13\x1b",
+]
+
+test "u takes back a change only if nothing else was done since, or the scorer was told" (
+  seed: u64,
+) {
+  var rng = random.new(seed), scorer = Scorer(game_with())
+  var earlier = List<Game>(), would_surprise = false
+  for step in 10..40 {
+    before = scorer.game()
+    match rng.below(7) {
+      0 | 1 => {
+        changes: List<Text> = [
+          "2g\r{step}\rh\r9{done}",
+          "1a{step}\rJo\r{escape}",
+          "3\r\r{clear}{step}:01{done}",
+        ]
+        _ = scorer.press(changes[rng.below(changes.size)])
+        earlier.push(before)
+        would_surprise = false
+      }
+      2 => {
+        _ = scorer.press(["4hA. Hill\r", "4vB. Jacobs\r", "3l"][rng.below(3)])
+        would_surprise = true
+      }
+      3 | 4 => _ = scorer.press(idle_keys[rng.below(idle_keys.size)])
+      else => {
+        screen = scorer.press("u")
+        expect scorer.game() == if would_surprise { before } else { earlier.pop() else before }
+        expect screen.contains("can't be undone") == would_surprise
+        expect screen.contains("Another u") == (would_surprise and not earlier.is_empty())
+        would_surprise = false
+      }
+    }
+  }
+}
