@@ -64,4 +64,5 @@
 - The Review page goes by sheet.txt as this window last read or wrote it. Quitting looks again, and says that the signed sheet or the draft is there only if it is. It doesn't put back a file that was moved.
 - A sheet.txt that has lost either coach's line doesn't count as saved. One that an earlier version saved with a penalty that needs a server stays, but counts as changed since it was saved. One whose details weren't wrapped still counts as saved, and the Review page shows it wrapped.
 - `l` always writes the league's rules, so the last window to press it wins. The Rules page compares a game's rules with the league's as this window last read or wrote them.
+- A signature and `l` can't be undone. The first `u` after either only says so, and the next undoes the last change to the game. Moving about, a refused entry and an edit that alters nothing don't count as something done in between.
 - Undo goes back to when the program was started. Only one window can have a game open.

@@ -18,7 +18,7 @@ A scorer's form for the terminal. Enter the rosters, and then each goal, penalty
 | `3` Rules | Enter edits this game's rules, and `l` keeps them as the league's |
 | `4` Review | The arrows scroll the sheet. The home coach signs with `h`, and the visiting coach with `v` |
 
-On any page, `u` undoes a change and `q` quits. In a form, Enter goes to the next field, Ctrl-S finishes and Esc closes it. Type 12:34 as `1234` if you like, and overtime as `OT` or `OT2`. Enter a double minor as two minors. For a goalie or the bench, fill in "Served by".
+On any page, `u` undoes a change and `q` quits. A signature or `l` can't be undone, and the first `u` after one only says so. To correct a coach's name, sign again. In a form, Enter goes to the next field, Ctrl-S finishes and Esc closes it. Type 12:34 as `1234` if you like, and overtime as `OT` or `OT2`. Enter a double minor as two minors. For a goalie or the bench, fill in "Served by".
 
 A change is refused if it would make another event impossible, as by leaving a goal's scorer in the box. Matching penalties may be possible only together. So when a new minor or major is refused for that reason, Ctrl-O goes on to the other team's, and the two are checked and entered as one change. Where a cancelled penalty can be deleted only with its match, `d` offers to delete both.
 

@@ -42,6 +42,8 @@ pub type Notice = done(Text) | refused(Text)
 pub type App {
   pub readonly sheet: Sheet,
   earlier: List<Frozen<Sheet>> = [],  // For undo.
+  // The last thing done, if undo can't take it back and hasn't said so.
+  irreversible: Text? = none,
   pub readonly review: Review = Review.new(),
   pub saved_sheet: Text? = none,     // What sheet.txt was last known to hold.
   pub readonly league_rules: Rules,  // What a new game starts with.
@@ -76,6 +78,7 @@ fn App.sign(edit self, side: Side, take coach: Line) {
   }
 
   @review.sign(side, coach, @sheet)
+  @irreversible = "A signature"
 
   // The old file may have been moved, and a write that fails may still replace it.
   if @review.signed(@sheet) is not none { @saved_sheet = none }
@@ -85,10 +88,22 @@ fn App.sign(edit self, side: Side, take coach: Line) {
 // game can't have gone that way.
 fn App.change_to(edit self, take changed: Game) {
   next = Sheet.new(changed)
-  if next.entered != @sheet.entered { @earlier.push(Frozen.of(replace(edit @sheet, next))) }
+  if next.entered == @sheet.entered { return }
+  @earlier.push(Frozen.of(replace(edit @sheet, next)))
+  @irreversible = none
 }
 
 pub fn App.undo(edit self) {
+  if @irreversible.take() is some(action) {
+    next = if @earlier.is_empty() {
+      "There's no change to the game to undo."
+    } else {
+      "Another u undoes the last change to the game."
+    }
+
+    return @refuse("{action} can't be undone. {next}")
+  }
+
   previous = @earlier.pop() else return @refuse("There's nothing to undo.")
   @sheet = previous.value
   @report("Undid the last change.")
@@ -97,6 +112,7 @@ pub fn App.undo(edit self) {
 pub fn App.keep_rules_for_league(edit self) {
   @league_rules = @sheet.game.rules
   @has_rules_to_save = true
+  @irreversible = "Pressing l"
 }
 
 fn App.report(edit self, message: Str) { @notice = :done(message) }

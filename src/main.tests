@@ -228,7 +228,7 @@ test "it doesn't vouch for a sheet.txt that a failed write may have replaced" wi
     wait(1s)
     fail_after_replacing()
     press(program, "vB. Jacobs\r", "Not written to disk")
-    press(program, "u", "Home 0, Visitors 0")
+    press(program, "uu", "Home 0, Visitors 0")
     set_disk_fault(:ok)
     wait(1s)
     expect read_file("game/sheet.txt") is some(saved) and saved.contains("Home 0, Visitors 1")
@@ -286,8 +286,8 @@ test "whatever fails, a clean exit means that the files are as the scorer left t
     // Each of these changes a file, and is taken back before a failed write would be tried again.
     (change, change_back) = each(
       (add_goal, "u"),
-      ("{add_goal}4hA. Hill\rvB. Jacobs\r", "u"),
-      ("3\r\r\x1515{done}l", "ul"),
+      ("{add_goal}4hA. Hill\rvB. Jacobs\r", "uu"),
+      ("3\r\r\x1515{done}l", "uul"),
     )
 
     program = open("game")

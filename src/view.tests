@@ -310,14 +310,14 @@ test "the signatures come back when the game is again the one that was signed" {
 
 test "undo doesn't bring back a signature whose coach has since signed another version" {
   var scorer = Scorer(game_with([goal("1 9:00", :home)]))
-  screen = scorer.press("4hA. Hill\rvB. Jacobs\r2d4hA. Hill\ru")
+  screen = scorer.press("4hA. Hill\rvB. Jacobs\r2d4hA. Hill\ruu")
   expect screen.contains("Hawks: not signed") and screen.contains("Wolves: signed by B. Jacobs")
   expect scorer.state.sheet_to_save() is none
 }
 
 test "undo takes the signatures off if it goes back past the game that was signed" {
   var scorer = Scorer(game_with([goal("1 9:00", :home)]))
-  expect scorer.press("2d4hA. Hill\rvB. Jacobs\ru").count(": not signed") == 2
+  expect scorer.press("2d4hA. Hill\rvB. Jacobs\ruu").count(": not signed") == 2
   expect scorer.state.sheet_to_save() is none
 }
 
