@@ -857,3 +857,25 @@ test "whatever is done to sheet.txt, signing brings it back, and quitting names 
     quit(program)
   })
 }
+
+test "a bench minor that's wiped out needs no server, and names none" with scenarios {
+  on_machine(() => {
+    detail = "Bench. Wiped out by the goal at P1 15:00."
+    write_file("game/draft.json", storage.draft_text(full_game()))
+    first = open("game")
+    press(first, "2g\r1500\rv\r9{done}p\r1500\rh\rb\r\r\r\ry\r", detail)
+
+    second = reopen(first)
+    press(second, both_sign, "saved as sheet.txt")
+    expect read_file("game/sheet.txt") is some(saved)
+      and saved.contains("Minor bench  wiped out\n    {detail}\n")
+    press(second, "{select(0)}d", "Not deleted, because then: Somebody has to serve the Hawks")
+    press(second, "{select(1)}\r{down.repeat(6)}7{done}", detail)
+
+    third = reopen(second)
+    press(third, "", detail)
+    press(third, "{select(0)}d", "Bench, served by #7 Jo. Delayed.")
+    expect words_on(third).contains("Minor bench P1 15:00 → P1 13:00")
+    quit(third)
+  })
+}
