@@ -339,6 +339,12 @@ test "the starts and releases that the coaches sign are the timekeeper's" {
       detail = rows[2 * index + 1]
       expect detail.contains("Delayed.") == (penalty.is_delayed and not watch.is_wiped_out)
       expect detail.contains("Wiped out by the goal") == watch.is_wiped_out
+
+      // It names the offender, and then whoever else really sat.
+      sitter = if watch.is_wiped_out { none } else { some(penalty.served_by) }
+      named = [penalty.offender, if sitter == penalty.offender { none } else { sitter }]
+      expect detail.split('#').list()[1..].map(rest => "#{rest.cut(' ').0}")
+        == named.filter_map(player => player.map(number => "#{number}"))
       if watch.is_wiped_out {
         expect rows[2 * index] == "{call} wiped out"
         wiped_out += 1

@@ -1303,3 +1303,37 @@ test "u takes back a change only if nothing else was done since, or the scorer w
     }
   }
 }
+
+test "the form asks who serves a bench penalty just when somebody has to" {
+  var wiped_out = 0, served = 0
+  for seed in 0..60 {
+    var rng = random.new(u64(seed))
+    var entered = random_game(edit rng)
+
+    // This player has no other event, so naming them could upset none.
+    for side in game.Side.all {
+      entered.team(side).players.push(Player { number: 77, name: "Jo" })
+    }
+
+    for scored in entered.goals {
+      given = Penalty {
+        ..model.random_penalty(edit rng, scored.at),
+        side: scored.side.other(),
+        offender: none,
+        served_by: 77,
+      }
+
+      whole = accepted(with_more(entered, [given])) else continue
+      is_wiped_out = timekeeper_of(whole.game).watches
+        .any(watch => watch.penalty == given and watch.is_wiped_out)
+      var scorer = Scorer(entered)
+      screen = scorer.press("2p{penalty_keys(entered, given).replace("77", "")}")
+      expect (scorer.state.dialog is none) == is_wiped_out
+      expect screen.contains("Served by: type a number") == not is_wiped_out
+      expect not screen.contains("Ctrl-O")
+      if is_wiped_out { wiped_out += 1 } else { served += 1 }
+    }
+  }
+
+  expect wiped_out > 10 and served > 10
+}
