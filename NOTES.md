@@ -19,7 +19,7 @@
 11. Every goal is charged to exactly one of the other team's rows under GOALIES, and each team's rows add up to the time played, to the second.
 12. Nobody is a team's goalie while serving a penalty, or after an ejection.
 13. No goalie change alters any penalty's start or release.
-14. A minor that's wiped out never costs a runner, and never keeps anyone from being credited.
+14. A minor that's wiped out never costs a runner, and never keeps anyone from being credited. No sheet says that anyone served it, and every other penalty names a server.
 15. A game with no delayed penalty has the same sheet as before penalties could be delayed.
 16. A penalty that's edited gives the same sheet as if it had been typed right. It keeps its place in the order of entry, even after reopening.
 
@@ -28,7 +28,7 @@
 - A goal is on a power play when the penalties leave its team more runners. A penalty shot is labeled as such, and frees nobody. It may have assists, and is timed like any other goal.
 - A power-play goal counts against a minor before a major, and of two alike, the one that began first. It counts against no other, so a goal that ends a minor isn't one of the two that end a major.
 - A goal wipes out a delayed minor that's called against the other team at its second, unless it's a penalty shot, it ends a running minor, or the rules don't end a minor with one goal. Of several, it wipes out the one that was entered first. It then counts against no major. A goal at the buzzer also wipes out one that's entered at the next period's start.
-- A minor that's wiped out cancels nothing and is in no box, but adds its length to the offender's penalty time. Nobody serves it, so it needs no teammate even if it's given to a goalie or to a player who's off. The form still asks who would serve one for the bench. Any other delayed penalty is served as usual.
+- A minor that's wiped out cancels nothing and is in no box, but adds its length to the offender's penalty time. Nobody serves it, so it needs no teammate even if it's given to the bench, to a goalie or to a player who's off, and its detail names no server. One that was typed is kept, and stays on the roster, in case the goal goes. Without one, any change that would have the minor served is refused. Any other delayed penalty is served as usual.
 - Only a minor cancels a minor, and only a major a major. If one team has more, those entered first cancel.
 - A player is released when the penalty runs out, and doesn't wait for a whistle.
 - At one second, a penalty that runs out comes first, then a goal, then goalie changes with the home team's first, and then a penalty that's called. A queued minor or major that can begin at that second does so before the goal, unless it was cancelled. So a goal exactly 2:00 into a double minor ends the second half. A goal that counts against no penalty changes no start or release. The break between periods is one stoppage.
@@ -62,7 +62,7 @@
 - Any change takes both signatures off, and so does quitting before the second. They come back if the change is undone or typed back, since the game is again the one that was signed. Only each coach's latest signature is kept, so undo doesn't bring back an older one.
 - sheet.txt is written at each signature that leaves the sheet signed by both, whatever became of the old file. So while both signatures stand, one coach can sign again to correct a name. After a change or reopening, a saved sheet.txt stays as it is until both have signed. Once it's due to be written, it isn't called saved until a write succeeds or the game is opened again.
 - The Review page goes by sheet.txt as this window last read or wrote it. Quitting looks again, and says that the signed sheet or the draft is there only if it is. It doesn't put back a file that was moved.
-- A sheet.txt that has lost either coach's line doesn't count as saved. One that an earlier version saved with a penalty that needs a server stays, but counts as changed since it was saved. One whose details weren't wrapped still counts as saved, and the Review page shows it wrapped.
+- A sheet.txt that has lost either coach's line doesn't count as saved. One that an earlier version saved with a penalty that needs a server, or that names a server for a minor that's wiped out, stays, but counts as changed since it was saved. One whose details weren't wrapped still counts as saved, and the Review page shows it wrapped.
 - `l` always writes the league's rules, so the last window to press it wins. The Rules page compares a game's rules with the league's as this window last read or wrote them.
 - A signature and `l` can't be undone. The first `u` after either only says so, and the next undoes the last change to the game. Moving about, a refused entry and an edit that alters nothing don't count as something done in between.
 - Undo goes back to when the program was started. Only one window can have a game open.

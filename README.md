@@ -26,7 +26,7 @@ No other changes are checked together. So if moving one of a pair to another tim
 
 A minor or major that costs a runner is marked "needs a server" if its player is ejected before the release, or if it's a bench penalty whose player still owes an earlier one. Nobody can sign until you edit it and fill in "Served by". That teammate counts as serving from the call, even where the ejection came later. So they can't be credited with a goal or an assist between the call and the ejection, though they may have been on the floor.
 
-If the referee delayed a penalty, give it the time of the whistle and type `y` for "Delayed". A goal by the other team at that very second wipes out a delayed minor. Nobody goes to the box, but it still adds to the offender's penalty time. A penalty shot wipes nothing out, and nor does any goal unless the rules end a minor with one. A goal ends only one penalty, so if it frees a player who was already off for a minor, the delayed one is served.
+If the referee delayed a penalty, give it the time of the whistle and type `y` for "Delayed". A goal by the other team at that very second wipes out a delayed minor. Nobody goes to the box, but it still adds to the offender's penalty time. If the goal is already entered, "Served by" can be left empty, even for the bench or a goalie. A penalty shot wipes nothing out, and nor does any goal unless the rules end a minor with one. A goal ends only one penalty, so if it frees a player who was already off for a minor, the delayed one is served.
 
 For a goalie change, type the number of the player who goes in, or `e` to pull the goalie. Put the starters in at the start of P1, since a team's goalie is "not recorded" until one goes in. A pull ends by itself at the next goal or the end of the period, so enter a goalie's return only if it comes before those. A team with an empty net has one more runner. A goal is tagged EA (extra attacker) if its own team's net was empty, and EN (empty net) if the other's was. A goalie can't serve a penalty, unless they're replaced at that stoppage.
 
@@ -49,7 +49,7 @@ These hold for any rules and any events.
 - Where the rules end a minor with one goal, a goal wipes out the other team's delayed minor at that second, or the first that's listed if there are several. It doesn't if it's a penalty shot, or if it ends a running minor. No other penalty is ever wiped out.
 - Any other power-play goal counts against one running penalty of the other team, if it has any that goals can end: a minor before a major, and then the one that began first. No goal but these counts against any penalty.
 - A penalty ends early, or is wiped out, exactly when as many goals have counted against it as the rules ask, and at the last of them. So one goal ends at most one penalty.
-- A minor that's wiped out is in no box and never costs a runner. It keeps nobody from being credited or from going in as goalie, and is never marked "needs a server". The form still asks who would serve a bench minor.
+- A minor that's wiped out is in no box and never costs a runner. It keeps nobody from being credited or from going in as goalie, and is never marked "needs a server". Every other penalty has a player to serve it.
 
 **Goalies**
 - In every second, a team's goalie is the last player who went in, unless they've been ejected. Its net is empty exactly from a pull until its next change, the next goal or the buzzer.
@@ -59,7 +59,7 @@ These hold for any rules and any events.
 - No goalie change alters any penalty's start or release.
 
 **The sheet**
-- A game is accepted exactly when its entries are possible, nobody is credited from the box, no goalie serves a penalty, nobody goes in from the box or after an ejection, and no penalty is given to a player who is already off and can't serve it. No entry is lost or altered, and the list of events that's shown has each of them once.
+- A game is accepted exactly when its entries are possible, each penalty that isn't wiped out has a server, nobody is credited from the box, no goalie serves a penalty, nobody goes in from the box or after an ejection, and no penalty is given to a player who is already off and can't serve it. No entry is lost or altered, and the list of events that's shown has each of them once.
 - So no sheet credits a goal or an assist to a player between the call and the release of a penalty that they serve, or after their game misconduct. This and who may serve are checked on every change, and on every draft that's read. What's proved is that the checks are right, and that no sheet skips them.
 - Once they're all entered, the same events give the same sheet in any order of entry, so long as a team's penalties of one kind at one stoppage keep their order. That order decides which of them is cancelled, wiped out or served first. It isn't proved that an edit keeps it, and correcting a penalty's time or kind can change it (see REVIEWS.md).
 - Release times are always those of the entries as they now stand.

@@ -1,7 +1,7 @@
 // The state of the interface, and what the scorer can do to it. It knows nothing about the screen.
 import ./clock { ClockTime }
 import ./event_forms
-import ./form { Field, Form, Mistake, Question }
+import ./form { Field, Form, Mistake, Question, mistake }
 import ./game { Game, Line, Penalty, Refusal, Side }
 import ./review { Review, SignedSheet, signed_copy }
 import ./roster_forms
@@ -229,13 +229,11 @@ fn App.enter(edit self, purpose: Purpose, form: Form) {
         changed.penalties.push(penalty)
       }
 
-      @change_to(changed)
-      @show_entered(@sheet.penalty_entered(entry))
+      @enter_penalty(changed, entry)
     }
     :match_for(first) => {
       changed.penalties.append([first, event_forms.read_match(form, first)])
-      @change_to(changed)
-      @show_entered(@sheet.penalty_entered(@sheet.entered.penalties.size - 1))
+      @enter_penalty(changed, changed.penalties.size - 1)
     }
     :pair_deletion(index, other) => if form.is_yes(:delete_both) {
       time = @sheet.time_of(:penalty(index)).text(changed.rules)
@@ -243,6 +241,16 @@ fn App.enter(edit self, purpose: Purpose, form: Form) {
       @report("Deleted both penalties at {time}. Press u to undo.")
     }
   }
+}
+
+// `entry` is the place in `changed` of the penalty that's in the form.
+fn App.enter_penalty(edit self, changed: Game, entry: Size) {
+  @change_to(changed) catch refusal {
+    if refusal.cause != :no_server(changed.penalties[entry]) { fail refusal }
+    fail mistake(:served_by, "type a number, since a player serves a bench penalty")
+  }
+
+  @show_entered(@sheet.penalty_entered(entry))
 }
 
 // Selects the event. If it isn't the latest, says so, since that may mean a wrong period.

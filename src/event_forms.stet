@@ -54,7 +54,7 @@ pub fn penalty_form(game: Game, index: Size?, time: ClockTime? = none) -> Form {
   var stand_in: Number? = none
   if penalty is some(given) {
     if given.offender is none { offender.text = bench }
-    if given.offender != some(given.served_by) { stand_in = given.served_by }
+    if given.offender != given.served_by { stand_in = given.served_by }
   }
 
   var fields = when_and_who(game, penalty?.at else time, penalty?.side)
@@ -118,8 +118,7 @@ fn read_penalty_of(form: Form, at: ClockTime, side: Side, kind: Kind) -> Penalty
   }
 
   offence = form.line(:offence)
-  served_by = (form.optional_sweater(:served_by) else offender)
-    else fail mistake(:served_by, "type a number, since a player serves a bench penalty")
+  served_by = form.optional_sweater(:served_by) else offender
   Penalty { at, side, offender, served_by, kind, offence, is_delayed: form.is_yes(:delayed) }
 }
 

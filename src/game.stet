@@ -42,8 +42,8 @@ pub fn Goal.credited(self) -> List<Number> {
 pub data Penalty {
   at: ClockTime,
   side: Side,
-  offender: Number?,  // This is none for a bench penalty.
-  served_by: Number,
+  offender: Number?,   // This is none for a bench penalty.
+  served_by: Number?,  // A sheet lets this be none only while the penalty is wiped out.
   kind: Kind,
   offence: Line = "",
   is_delayed: Bool = false,  // Play went on until the whistle, which is the penalty's time.
@@ -85,7 +85,7 @@ pub fn Game.replace_player(edit self, side: Side, index: Size, take player: Play
   for edit penalty in @penalties {
     if penalty.side != side { continue }
     if penalty.offender == some(was) { penalty.offender = now }
-    if penalty.served_by == was { penalty.served_by = now }
+    if penalty.served_by == some(was) { penalty.served_by = now }
   }
 
   for edit change in @goalie_changes {
@@ -120,6 +120,7 @@ pub fn Game.last_period(self) -> Period { max(@rules.periods, @latest_period()) 
 pub data Refusal { message: Text, cause: Cause = :entry }
 
 pub type Cause =
-  | entry       // It's impossible whoever is in the box.
-  | player_off  // A player who's in the box, or ejected, would be credited or would serve.
-  | goalie_off  // A goalie would be in the box, or ejected.
+  | entry               // It's impossible whoever is in the box.
+  | player_off          // A player who's in the box, or ejected, would be credited or would serve.
+  | goalie_off          // A goalie would be in the box, or ejected.
+  | no_server(Penalty)  // It would have to be served, and names nobody.

@@ -149,7 +149,7 @@ fn terms_to_list(owed: [Term]) -> List<Term> {
 fn box_row(game: Game, term: Term, second: Int) {
   is_waiting = second < term.start
   left: Text = if is_waiting { "waits" } else { minutes_text(term.time_left(game.rules, second)) }
-  who = "#{term.penalty.served_by} {term.penalty.kind.title}"
+  who = "#{term.server()} {term.penalty.kind.title}"
   style = Style { color: if term.shortens_team() and not is_waiting { :red } else { :usual } }
   ui.label(
     "{who.pad_end(15)}{left.pad_start(5)}  out {wording.release_text(game, term)}",

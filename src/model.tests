@@ -32,6 +32,7 @@ pub fn Stopwatch.costs_runner(self) -> Bool {
 // Why the timekeeper says that a game can't have gone that way.
 pub type Objection =
   | credit_in_box
+  | nobody_serves
   | server_ejected
   | server_sitting_out
   | server_standing_in
@@ -118,8 +119,9 @@ fn Timekeeper.call(edit self, indexes: [Size]) {
 fn Timekeeper.check_server(edit self, index: Size) {
   watch = @watches[index]
   mine = watch.penalty
+  if mine.served_by is none { return @objections.push(:nobody_serves) }
   if mine.kind is :game_misconduct { return }
-  if @nets[Int(mine.side)].goalie == some(mine.served_by) { @objections.push(:goalie_serves) }
+  if @nets[Int(mine.side)].goalie == mine.served_by { @objections.push(:goalie_serves) }
   for at, other in copy @watches {
     theirs = other.penalty
     if at == index or not other.is_called { continue }
@@ -131,16 +133,16 @@ fn Timekeeper.check_server(edit self, index: Size) {
     }
 
     if other.is_running() and not other.costs_runner() { @objections.push(:server_sitting_out) }
-    if mine.offender != some(mine.served_by) and mine.offender != theirs.offender {
+    if mine.offender != mine.served_by and mine.offender != theirs.offender {
       @objections.push(:server_standing_in)
     }
   }
 }
 
-fn Timekeeper.is_off(self, side: Side, number: Int) -> Bool {
+fn Timekeeper.is_off(self, side: Side, number: Number) -> Bool {
   @watches.any(
     w => w.penalty.side == side
-      and w.penalty.served_by == number
+      and w.penalty.served_by == some(number)
       and w.is_called
       and (w.end is none or w.penalty.kind is :game_misconduct)
   )
@@ -198,7 +200,7 @@ fn Timekeeper.change_goalie(edit self, change: GoalieChange) {
   }
 
   if @is_off(change.side, number) {
-    is_owing = @watches.any(w => w.is_owed_by(change.side) and w.penalty.served_by == number)
+    is_owing = @watches.any(w => w.is_owed_by(change.side) and w.penalty.served_by == some(number))
     @objections.push(if is_owing { :goes_in_from_box } else { :goes_in_ejected })
   }
 
@@ -215,7 +217,7 @@ fn Timekeeper.look_for_ejected(edit self) {
   ejections = @watches.filter(w => w.is_called and w.penalty.kind is :game_misconduct)
   for edit watch in @watches {
     is_gone = ejections.any(
-      w => watch.is_owed_by(w.penalty.side) and w.penalty.offender == some(watch.penalty.served_by)
+      w => watch.is_owed_by(w.penalty.side) and w.penalty.offender == watch.penalty.served_by
     )
     if is_gone and watch.costs_runner() { watch.needs_server = true }
   }

@@ -50,7 +50,7 @@ pub proof fn no_goalie_is_off(made: Sheet, second: Int) {
   claim every term in made.timeline.terms {
     is_gone = term.penalty.kind is :game_misconduct and term.called <= second
     if is_gone or is_owed_at(term, during(second)) {
-      goalie_at(made.game, term.penalty.side, second) != some(term.penalty.served_by)
+      goalie_at(made.game, term.penalty.side, second) != term.penalty.served_by
     }
   } by {
     if term.called <= second and (term.penalty.kind is :game_misconduct or second < term.end) {
@@ -61,12 +61,13 @@ pub proof fn no_goalie_is_off(made: Sheet, second: Int) {
 
 proof fn server_is_not_goalie(game: Game, term: Term, second: Int) {
   require has_ordered_changes(game), not sheet.puts_goalie_off(game, term), not term.is_wiped_out
+  require term.penalty.served_by is not none
   require is_final(term),
     game.penalties.has(term.penalty),
     term.called == term.penalty.at.second(game.rules)
   require term.called <= second, term.penalty.kind is :game_misconduct or second < term.end
 
-  claim goalie_at(game, term.penalty.side, second) != some(term.penalty.served_by)
+  claim goalie_at(game, term.penalty.side, second) != term.penalty.served_by
 }
 
 // Whether it's one of the rows that the team could have.

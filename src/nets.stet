@@ -23,7 +23,7 @@ pub fn is_ejected(game: Game, side: Side, number: Number, second: Int) -> Bool {
   game.penalties.any(
     penalty => penalty.kind is :game_misconduct
       and penalty.side == side
-      and penalty.served_by == number
+      and penalty.served_by == some(number)
       and penalty.at.second(game.rules) <= second
   )
 }

@@ -2,7 +2,7 @@
 // goal. Times are in seconds of play.
 part fair_play, proofs/cancelling, proofs/history, proofs/progress
 
-import ./game { Goal, Penalty, Side }
+import ./game { Goal, Number, Penalty, Side }
 import ./rules { Kind, Rules }
 
 type Status = waiting | running | over
@@ -26,6 +26,11 @@ pub type Term {
 // Whether the team plays a runner short while this penalty runs. A cancelled one is still served.
 pub fn Term.shortens_team(self) -> Bool {
   @penalty.kind.shortens_team and not @is_cancelled and not @is_wiped_out
+}
+
+// The player who sits for a penalty on a sheet, which mustn't have been wiped out.
+pub fn Term.server(self) -> Number {
+  @penalty.served_by else panic("a sheet names a server for each penalty that's served")
 }
 
 pub fn Term.has_same_server(self, other: Term) -> Bool {

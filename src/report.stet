@@ -129,7 +129,7 @@ fn carried_over(sheet: Sheet) -> Text {
         rows.push([
           "Into {clock.period_name(game.rules, period)}",
           game.team(side).name,
-          wording.player_name(game, side, carried.term.penalty.served_by),
+          wording.player_name(game, side, carried.term.server()),
           carried.term.penalty.kind.title,
           minutes_text(carried.seconds),
         ])

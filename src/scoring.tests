@@ -51,6 +51,7 @@ fn with_random_event(edit rng: random.Rng, take entered: Game) -> Game {
     var penalty = random_penalty(edit rng, at)
     if rng.below(40) == 0 { penalty.offender = squad }
     if rng.below(40) == 0 { penalty.served_by = squad }
+    if penalty.offender is none and rng.below(3) == 0 { penalty.served_by = none }
     entered.penalties.push(penalty)
   }
 
@@ -79,7 +80,7 @@ fn is_well_formed(entered: Game) -> Bool {
     penalty => seconds.any(shown => shown.has(penalty.at))
       and penalty.offender != squad
       and penalty.served_by != squad
-      and (penalty.kind is not :game_misconduct or penalty.offender == some(penalty.served_by))
+      and (penalty.kind is not :game_misconduct or penalty.offender == penalty.served_by)
   )
 }
 
@@ -116,7 +117,7 @@ pub fn accepted(entered: Game) -> Sheet? {
 
 test "a game is accepted unless the timekeeper objects, and then has the timekeeper's times" {
   var sheets = 0, malformed = 0, sole_objections = List<Objection>()
-  for seed in 0..150 {
+  for seed in 0..200 {
     var rng = random.new(u64(seed))
     var entered = empty_game(random_rules(edit rng))
     for _ in 0..55 {
@@ -293,7 +294,7 @@ test "the time carried over that the coaches sign is what the stopwatches show" 
       restart = keeper.restarts[played * entered.rules.period_seconds]
       for watch in Side.all.flat_map(side => restart.watches.filter(w => w.is_owed_by(side))) {
         team = entered.team(watch.penalty.side).name
-        number = watch.penalty.served_by
+        number = watch.penalty.served_by else panic("somebody owes it")
         what = "{watch.penalty.kind.title} {as_minutes(watch.left)}"
         rows.push("Into {period_names[played]} {team} #{number} Player{number} {what}")
         if watch.start is none { waiting += 1 } else { running += 1 }
@@ -341,7 +342,7 @@ test "the starts and releases that the coaches sign are the timekeeper's" {
       expect detail.contains("Wiped out by the goal") == watch.is_wiped_out
 
       // It names the offender, and then whoever else really sat.
-      sitter = if watch.is_wiped_out { none } else { some(penalty.served_by) }
+      sitter = if watch.is_wiped_out { none } else { penalty.served_by }
       named = [penalty.offender, if sitter == penalty.offender { none } else { sitter }]
       expect detail.split('#').list()[1..].map(rest => "#{rest.cut(' ').0}")
         == named.filter_map(player => player.map(number => "#{number}"))
@@ -625,6 +626,7 @@ fn offender_keys(given: Penalty) -> Text {
 }
 
 fn detail_keys(given: Penalty) -> Text {
-  server: Text = if given.offender == some(given.served_by) { "" } else { "{given.served_by}" }
+  stand_in = if given.offender == given.served_by { none } else { given.served_by }
+  server = stand_in.map(number => "{number}") else ""
   "{clear}{given.offence}\r{clear}{server}\r{if given.is_delayed { "y" } else { "n" }}\r"
 }

@@ -44,6 +44,9 @@ pub type Sheet {
     }
   }
 
+  // **Somebody serves** each penalty that isn't wiped out.
+  claim every term in @timeline.terms { term.is_wiped_out or term.penalty.served_by is not none }
+
   // **Who may serve.**
   claim every term in @timeline.terms {
     every other in @timeline.terms { not has_wrong_server(term, other) }
@@ -97,6 +100,7 @@ pub fn Sheet.new(take entered: Game) -> Sheet {
   game = in_order(entered)
   check_entries(game)
   timeline = replay(game.rules, game.goals, game.penalties)
+  for term in timeline.terms { check_is_served(game, term) }
   for term in timeline.terms { check_goalie(game, term) }
   for goal in game.goals { check_credit(game, goal, timeline.terms) }
   for term in timeline.terms { check_server(game, term, timeline.terms) }
@@ -405,8 +409,8 @@ fn check_penalty(game: Game, penalty: Penalty) {
   name = penalty_name(game, penalty)
   check_time(game.rules, penalty.at, name)
   if penalty.offender is some(number) { check_number(game.team(penalty.side), number, name) }
-  check_number(game.team(penalty.side), penalty.served_by, name)
-  if penalty.kind is :game_misconduct and penalty.offender != some(penalty.served_by) {
+  if penalty.served_by is some(number) { check_number(game.team(penalty.side), number, name) }
+  if penalty.kind is :game_misconduct and penalty.offender != penalty.served_by {
     fail Refusal { message: "Nobody can serve a game misconduct for someone else." }
   }
 }
@@ -446,6 +450,17 @@ fn check_number(team: Team, number: Number, event: Str) {
   }
 }
 
+fn check_is_served(game: Game, term: Term) {
+  claim succeeds == (term.is_wiped_out or term.penalty.served_by is not none)
+
+  penalty = term.penalty
+  if term.is_wiped_out or penalty.served_by is not none { return }
+  fail Refusal {
+    message: "Somebody has to serve the {game.team(penalty.side).name} {penalty.kind.title.lower_ascii()} at {penalty.at.text(game.rules)}, so fill in its \"Served by\" first.",
+    cause: :no_server(penalty),
+  }
+}
+
 fn check_goalie(game: Game, term: Term) {
   proved require is_final(term), has_ordered_changes(game)
 
@@ -453,7 +468,8 @@ fn check_goalie(game: Game, term: Term) {
 
   if term.is_wiped_out { return }
   penalty = term.penalty
-  (side, number) = (penalty.side, penalty.served_by)
+  side = penalty.side
+  number = penalty.served_by else return
   is_ejection = penalty.kind is :game_misconduct
   if not is_ejection
       and nets.last_in(game, side, term.called) is some(change)
@@ -482,7 +498,7 @@ fn check_credit(game: Game, goal: Goal, terms: [Term]) {
   claim fails == any term in terms { credits_player_in_box(game.rules, goal, term) }
 
   for term in terms {
-    number = term.penalty.served_by
+    number = term.penalty.served_by else continue
     is_credited = goal.scorer == number or goal.assists.has(number)
     if term.penalty.side == goal.side
         and is_credited
@@ -496,6 +512,7 @@ fn check_credit(game: Game, goal: Goal, terms: [Term]) {
 }
 
 fn check_server(game: Game, term: Term, terms: [Term]) {
+  proved require term.is_wiped_out or term.penalty.served_by is not none
   proved require every other in terms {
     is_final(other) and (other.penalty.kind is not :game_misconduct or other.end == other.called)
   }
@@ -503,10 +520,11 @@ fn check_server(game: Game, term: Term, terms: [Term]) {
   claim fails == any other in terms { has_wrong_server(term, other) }
 
   penalty = term.penalty
+  number = penalty.served_by else return
   for other in terms {
     if term.has_same_server(other) and needs_another_server(term, other) {
       fail Refusal {
-        message: "{game.team(penalty.side).name} #{penalty.served_by} is off for {penalty_name(game, other.penalty)}, so a teammate has to serve {penalty_name(game, penalty)}.",
+        message: "{game.team(penalty.side).name} #{number} is off for {penalty_name(game, other.penalty)}, so a teammate has to serve {penalty_name(game, penalty)}.",
         cause: :player_off,
       }
     }
@@ -521,6 +539,6 @@ fn needs_another_server(term: Term, other: Term) -> Bool {
   if not term.shortens_team() or not (other.called <= term.called < other.end) { return false }
 
   is_sitting_out = not other.shortens_team() and other.start <= term.called
-  is_standing_in = term.penalty.offender != some(term.penalty.served_by)
+  is_standing_in = term.penalty.offender != term.penalty.served_by
   is_sitting_out or (is_standing_in and other.penalty.offender != term.penalty.offender)
 }

@@ -23,9 +23,9 @@ spec fn is_possible_goal(game: Game, goal: Goal) -> Bool {
 spec fn is_possible_penalty(game: Game, penalty: Penalty) -> Bool {
   team = if penalty.side is :home { game.home } else { game.visitors }
   penalty.at.exists(game.rules)
-    and is_on_roster(team, penalty.served_by)
+    and (penalty.served_by is not some(server) or is_on_roster(team, server))
     and (penalty.offender is not some(number) or is_on_roster(team, number))
-    and (penalty.kind is not :game_misconduct or penalty.offender == some(penalty.served_by))
+    and (penalty.kind is not :game_misconduct or penalty.offender == penalty.served_by)
 }
 
 spec fn is_possible_change(game: Game, change: GoalieChange) -> Bool {
@@ -53,7 +53,7 @@ pub spec fn has_possible_entries(game: Game) -> Bool {
 }
 
 spec fn credits_player_in_box(rules: Rules, goal: Goal, term: Term) -> Bool {
-  player = term.penalty.served_by
+  player = term.penalty.served_by else return false
   second = goal.at.second(rules)
   is_released = term.end <= second and term.penalty.kind is not :game_misconduct
   goal.side == term.penalty.side
@@ -71,7 +71,7 @@ spec fn has_wrong_server(term: Term, other: Term) -> Bool {
     and not term.is_wiped_out
   is_sitting_out = is_running_at(other, call) and not costs_runner(other)
   stands_in_from_box = is_owed_at(other, call)
-    and term.penalty.offender != some(term.penalty.served_by)
+    and term.penalty.offender != term.penalty.served_by
     and term.penalty.offender != other.penalty.offender
 
   have_same_server(term, other)
@@ -107,14 +107,15 @@ pub spec fn was_ejected_by(game: Game, side: Side, number: Number, second: Int) 
   any penalty in game.penalties {
     penalty.kind is :game_misconduct
       and penalty.side == side
-      and penalty.served_by == number
+      and penalty.served_by == some(number)
       and penalty.at.second(game.rules) <= second
   }
 }
 
 // Whether the penalty's server is the goalie when it's called, or goes in while it keeps them off.
 pub spec fn puts_goalie_off(game: Game, term: Term) -> Bool {
-  (side, player) = (term.penalty.side, term.penalty.served_by)
+  side = term.penalty.side
+  player = term.penalty.served_by else return false
   is_timed = term.penalty.kind is not :game_misconduct
   is_goalie = was_last_in(game, side, player, term.called)
     and not was_ejected_by(game, side, player, term.called - 1)
@@ -130,7 +131,8 @@ pub spec fn puts_goalie_off(game: Game, term: Term) -> Bool {
 }
 
 spec fn respects_the_box(game: Game, terms: [Term]) -> Bool {
-  (every term in terms { not puts_goalie_off(game, term) })
+  (every term in terms { term.is_wiped_out or term.penalty.served_by is not none })
+    and (every term in terms { not puts_goalie_off(game, term) })
     and (every goal in game.goals {
       every term in terms { not credits_player_in_box(game.rules, goal, term) }
     })

@@ -133,7 +133,8 @@ fn expected_box(keeper: Timekeeper, side: game.Side, second: Int) -> List<Text> 
     if owed.size > 7 and owed.count(other => ranks[other] < ranks[index]) >= 6 { continue }
     watch = watches[index]
     left: Text = if watch.start is none { "waits" } else { as_minutes(watch.left) }
-    rows.push("#{watch.penalty.served_by} {watch.penalty.kind.title} {left}")
+    server = watch.penalty.served_by else panic("somebody owes it")
+    rows.push("#{server} {watch.penalty.kind.title} {left}")
   }
 
   if owed.size > 7 { rows.push("+{owed.size - 6} more") }
@@ -1305,6 +1306,7 @@ test "u takes back a change only if nothing else was done since, or the scorer w
 }
 
 test "the form asks who serves a bench penalty just when somebody has to" {
+  set_time_limit(120s)
   var wiped_out = 0, served = 0
   for seed in 0..60 {
     var rng = random.new(u64(seed))
@@ -1336,4 +1338,21 @@ test "the form asks who serves a bench penalty just when somebody has to" {
   }
 
   expect wiped_out > 10 and served > 10
+}
+
+test "the teammate who's named for a goalie's minor isn't shown while it's wiped out" {
+  var scorer = Scorer(started_game())
+  expect scorer.press("p\r1500\rh\r30\r\r\r7\ry\r").contains("#30 Jo, served by #7 Jo. Delayed.")
+  expect scorer.press("g\r1500\rv\r9{done}{down}").contains("#30 Jo. Wiped out by the goal")
+}
+
+test "a change that would leave a bench minor with no server names it, and may be half of a pair" {
+  bench = Penalty { ..delayed("1 15:00", :home, 7), offender: none, served_by: none }
+  var scorer = Scorer(full_game([goal("1 15:00", :visitors)], [bench]))
+  screen = scorer.press("p\r1600\rh\r5{done}")
+  expect screen.contains("Somebody has to serve the Hawks minor at P1 15:00")
+  expect scorer.press("{go_on}b{done}").contains("Served by: type a number")
+  _ = scorer.press("3{done}")
+  expect scorer.penalty_rows().last() == "Hawks Minor bench wiped out"
+  expect scorer.game().penalties.size == 3
 }

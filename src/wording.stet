@@ -96,7 +96,7 @@ fn goal_effect(sheet: Sheet, index: Size) -> Text? {
   }
 
   verb = if term.ended_by == some(index) { "Ends" } else { "Counts toward ending" }
-  server = player_name(sheet.game, term.penalty.side, term.penalty.served_by)
+  server = player_name(sheet.game, term.penalty.side, term.server())
   "{verb} the {term.penalty.kind.title.lower_ascii()} served by {server}"
 }
 
@@ -193,8 +193,8 @@ fn penalty_details(sheet: Sheet, index: Size) -> Text {
   penalty = term.penalty
   var text = offender_name(game, penalty)
   if not penalty.offence.is_empty() { text.add(", {penalty.offence}") }
-  if penalty.offender != some(penalty.served_by) {
-    text.add(", served by {player_name(game, penalty.side, penalty.served_by)}")
+  if not term.is_wiped_out and penalty.offender != penalty.served_by {
+    text.add(", served by {player_name(game, penalty.side, term.server())}")
   }
 
   text.add(".")
