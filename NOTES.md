@@ -1,7 +1,7 @@
 # Notes
 
 ## Open questions
-- A team is short for a minor, and gives up a power-play goal during a delayed minor. Which one does the goal end? Rule 2 allows only one. For now it's the running minor, as before, and the delayed one is served. If the team is short only for a major, the goal wipes out the delayed minor and doesn't count toward the major.
+- Should one coach be able to replace a saved sheet? While both signatures stand, a coach who signs again has sheet.txt rewritten with the new name, which is how a mistyped one is corrected. After reopening it takes both, and one coach's new name is dropped on quitting.
 
 ## Rules that must always hold
 1. A player who is serving a penalty is never credited with a goal or an assist, even in a draft. Half of a pair that's being typed isn't in the game.
@@ -27,7 +27,7 @@
 - Players on the floor are counted as runners, without the goalie. A team with an empty net has one more, except for a penalty shot. That runner changes no label, queue or release.
 - A goal is on a power play when the penalties leave its team more runners. A penalty shot is labeled as such, and frees nobody. It may have assists, and is timed like any other goal.
 - A power-play goal counts against a minor before a major, and of two alike, the one that began first. It counts against no other, so a goal that ends a minor isn't one of the two that end a major.
-- A goal wipes out a delayed minor that's called against the other team at its second, unless it's a penalty shot, it ends a running minor, or the rules don't end a minor with one goal. Of several, it wipes out the one that was entered first. It then counts against no major. A goal at the buzzer also wipes out one that's entered at the next period's start.
+- A goal wipes out a delayed minor that's called against the other team at its second, unless it's a penalty shot, it ends a running minor, or the rules don't end a minor with one goal. Of several, it wipes out the one that was entered first. So a power-play goal ends a running minor, and the delayed one is served. Against a team that's short only for a major, it wipes out the delayed minor and doesn't count toward the major. A goal at the buzzer also wipes out one that's entered at the next period's start.
 - A minor that's wiped out cancels nothing and is in no box, but adds its length to the offender's penalty time. Nobody serves it, so it needs no teammate even if it's given to the bench, to a goalie or to a player who's off, and its detail names no server. One that was typed is kept, and stays on the roster, in case the goal goes. Without one, any change that would have the minor served is refused. Any other delayed penalty is served as usual.
 - Only a minor cancels a minor, and only a major a major. If one team has more, those entered first cancel.
 - A player is released when the penalty runs out, and doesn't wait for a whistle.
@@ -60,7 +60,7 @@
 - A change to the rules keeps each event's period number and clock reading as typed, and is refused if one no longer fits. So with four periods in place of three, OT becomes P4, and with two, P3 becomes OT. A game keeps its own copy of the rules from its first change, when its draft begins. After that, `--rules` doesn't change them.
 - A draft isn't a saved sheet. It keeps the entries as they're made, and holds no signatures. Its penalties count as entered in the order that it lists them, which for an earlier version's draft is the order on its sheet. A penalty that's deleted and typed again counts as entered last.
 - Any change takes both signatures off, and so does quitting before the second. They come back if the change is undone or typed back, since the game is again the one that was signed. Only each coach's latest signature is kept, so undo doesn't bring back an older one.
-- sheet.txt is written at each signature that leaves the sheet signed by both, whatever became of the old file. So while both signatures stand, one coach can sign again to correct a name. After a change or reopening, a saved sheet.txt stays as it is until both have signed. Once it's due to be written, it isn't called saved until a write succeeds or the game is opened again.
+- sheet.txt is written at each signature that leaves the sheet signed by both, whatever became of the old file. After a change or reopening, a saved sheet.txt stays as it is until both have signed. Once it's due to be written, it isn't called saved until a write succeeds or the game is opened again.
 - The Review page goes by sheet.txt as this window last read or wrote it. Quitting looks again, and says that the signed sheet or the draft is there only if it is. It doesn't put back a file that was moved.
 - A sheet.txt that has lost either coach's line doesn't count as saved. One that an earlier version saved with a penalty that needs a server, or that names a server for a minor that's wiped out, stays, but counts as changed since it was saved. One whose details weren't wrapped still counts as saved, and the Review page shows it wrapped.
 - `l` always writes the league's rules, so the last window to press it wins. The Rules page compares a game's rules with the league's as this window last read or wrote them.

@@ -61,7 +61,7 @@ These hold for any rules and any events.
 **The sheet**
 - A game is accepted exactly when its entries are possible, each penalty that isn't wiped out has a server, nobody is credited from the box, no goalie serves a penalty, nobody goes in from the box or after an ejection, and no penalty is given to a player who is already off and can't serve it. No entry is lost or altered, and the list of events that's shown has each of them once.
 - So no sheet credits a goal or an assist to a player between the call and the release of a penalty that they serve, or after their game misconduct. This and who may serve are checked on every change, and on every draft that's read. What's proved is that the checks are right, and that no sheet skips them.
-- Once they're all entered, the same events give the same sheet in any order of entry, so long as a team's penalties of one kind at one stoppage keep their order. That order decides which of them is cancelled, wiped out or served first. It isn't proved that an edit keeps it, and correcting a penalty's time or kind can change it (see REVIEWS.md).
+- Once they're all entered, the same events give the same sheet in any order of entry, so long as a team's penalties of one kind at one stoppage keep their order. That order decides which of them is cancelled, wiped out or served first. A sheet keeps its penalties' order of entry, and its entries in that order give the same sheet again. That an edit changes just the chosen penalty, and that draft.json keeps the order, are only tested.
 - Release times are always those of the entries as they now stand.
 - A team's score is the number of goals that were entered for it. The running score goes up by one with each and ends there, and the score by period and the players' goals add up to it.
 - Each player's goals, assists and penalty time are those of the entries, and the assists add up to the team's.
@@ -77,11 +77,13 @@ The proofs stop at the figures. They don't cover reading what's typed, or puttin
 
 ## What's only tested
 - Which of a team's penalties cancel when it has more, and which of several queued ones begins first. These, and the rest of the replay, are compared with a separate second-by-second timekeeper on 1,500 random games.
-- The text of the saved sheet and the screens. On random games, the boxes, the starts and releases, the words for delayed and wiped-out penalties, the "needs a server" marks, the penalty that's named when a signature is refused, the goals' labels, tags and extra runners, the scores, the time carried over, the goalies' rows with their order, and the players' totals are compared as they're shown with the timekeeper's or with a tally. The rest has examples.
+- The text of the saved sheet and the screens. On random games, the boxes, the starts and releases, the words for delayed and wiped-out penalties, who is named as serving, the "needs a server" marks, the penalty that's named when a signature is refused, the goals' labels, tags and extra runners, the scores, the time carried over, the goalies' rows with their order, and the players' totals are compared as they're shown with the timekeeper's or with a tally. The rest has examples.
 - That a game with no delayed penalty has the same sheet as it had before penalties could be delayed, and that a delay which no goal wipes out changes only the penalty's detail.
 - The wrapping of long details, and that a sheet which was saved without it still counts as saved.
-- The forms, a change of number, undo, that undoing a change brings the signatures back, and that a signed sheet does get saved.
-- The files, including which file each thing is written to, with a full disk, power cuts and writes that fail after the file was replaced.
+- That a corrected penalty keeps its place. Random runs of entries, edits, deletions, undo and reopening are compared with the same entries typed right.
+- Entering and deleting a matching pair as one change, and which penalty is a cancelled one's match, on random games.
+- The forms, a change of number, undo and its warning after a signature or `l`, that undoing a change brings the signatures back, and that a signed sheet does get saved.
+- The files, including which file each thing is written to, with a full disk, power cuts, writes that fail after the file was replaced, and a sheet.txt that's moved, overwritten or cut short.
 
 Random games are also entered an event at a time, out of order and with impossible events among them. The timekeeper says which have to be refused.
 
