@@ -52,22 +52,7 @@ pub proof fn no_goalie_is_off(made: Sheet, second: Int) {
     if is_gone or is_owed_at(term, during(second)) {
       goalie_at(made.game, term.penalty.side, second) != term.penalty.served_by
     }
-  } by {
-    if term.called <= second and (term.penalty.kind is :game_misconduct or second < term.end) {
-      server_is_not_goalie(made.game, term, second)
-    }
   }
-}
-
-proof fn server_is_not_goalie(game: Game, term: Term, second: Int) {
-  require has_ordered_changes(game), not sheet.puts_goalie_off(game, term), not term.is_wiped_out
-  require term.penalty.served_by is not none
-  require is_final(term),
-    game.penalties.has(term.penalty),
-    term.called == term.penalty.at.second(game.rules)
-  require term.called <= second, term.penalty.kind is :game_misconduct or second < term.end
-
-  claim goalie_at(game, term.penalty.side, second) != term.penalty.served_by
 }
 
 // Whether it's one of the rows that the team could have.

@@ -27,9 +27,12 @@ proof fn match_stands(rules: Rules, was: [Term], terms: [Term], index: Int) {
 
   claim is_matched(rules, terms, index) == is_matched(rules, was, index)
 
-  // Neither of the two counts that decide it has changed.
   side = terms[index].penalty.side
+
+  // Two counts decide it. The team has as many like it that are listed earlier,
   prove given_like(terms[..index], terms[index], side) == given_like(was[..index], was[index], side)
+
+  // and the other team has as many in all.
   prove given_like(terms, terms[index], side.other()) == given_like(was, was[index], side.other())
 }
 
