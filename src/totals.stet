@@ -182,11 +182,16 @@ pub fn net_totals(sheet: Sheet, side: Side) -> List<NetTotals> {
   game = sheet.game
   spells = nets.spells(game, side)
   beaten = game.goals.filter(goal => goal.side != side).map(goal => nets.scored_on(game, goal))
+
+  // Whoever was scored on has a row.
+  prove every minder in beaten { nets.can_mind(game, side, minder) }
   prove every minder: Minder {
     beaten.count(other => other == minder)
       == game.goals.count(goal => goal.side != side and nets.scored_on(game, goal) == minder)
   }
 
+  // Each of the other team's goals beat somebody.
+  prove beaten.size == game.score(side.other())
   prove every goal in game.goals {
     if goal.side != side { beaten.has(nets.scored_on(game, goal)) }
   }
