@@ -1,8 +1,5 @@
 # Notes
 
-## Open questions
-- Should one coach be able to replace a saved sheet? While both signatures stand, a coach who signs again has sheet.txt rewritten with the new name, which is how a mistyped one is corrected. After reopening it takes both, and one coach's new name is dropped on quitting.
-
 ## Rules that must always hold
 1. A player who is serving a penalty is never credited with a goal or an assist, even in a draft. Half of a pair that's being typed isn't in the game.
 2. One goal ends at most one penalty, and only one that had left the other team short, or a delayed minor of theirs that it wipes out.
@@ -39,7 +36,7 @@
 - A teammate has to serve a later penalty for a player who was ejected, and a minor or major for one who is sitting out a misconduct or a cancelled penalty. A player who's already in the box can't stand in for another offender's minor or major. Those two don't apply to a minor or major that's itself cancelled, since it costs no runner. So if both players of a matching pair are sitting out, the two are entered together.
 - A penalty that needs a server is accepted, and is worked out as if the player on it served. So two bench minors that are given to one player run in turn until another is named. On the Game page, "needs a server" takes the place of "queued" or "goal", which the detail still gives.
 - A team has at most one goalie change in a second, so it has one in a break. A change that alters nothing is accepted.
-- A pull lasts until that team's next change, the next goal by either team, or the end of the period. Unless another has gone in, the same goalie is then back. A pull in the break applies to the next period, but doesn't make an overtime count as played.
+- A pull lasts until that team's next change, the next goal by either team, or the end of the period. Unless another has gone in, the same goalie is then back. A pull in the break applies to the next period. It makes an overtime count as played only if it's typed with that overtime's time.
 - A team's goalie is not recorded until one goes in, and again from their ejection until another does. That doesn't stop a pull or a signature, and an ejection doesn't end a pull.
 - A team's goalie, even while pulled, can't serve a penalty of any timed kind, cancelled or not. One who's replaced at a stoppage may serve a penalty called there, but one who's ejected counts as the goalie for that whole stoppage. Nobody can go in between the call and the release of a penalty that they serve, or after their ejection. A penalty form that's refused for any of these puts the cursor in "Served by".
 - A player who goes in at the very stoppage of their ejection, as within one break, is accepted, since changes come first. The team's goalie is then not recorded.
@@ -60,6 +57,7 @@
 - A change to the rules keeps each event's period number and clock reading as typed, and is refused if one no longer fits. So with four periods in place of three, OT becomes P4, and with two, P3 becomes OT. A game keeps its own copy of the rules from its first change, when its draft begins. After that, `--rules` doesn't change them.
 - A draft isn't a saved sheet. It keeps the entries as they're made, and holds no signatures. Its penalties count as entered in the order that it lists them, which for an earlier version's draft is the order on its sheet. A penalty that's deleted and typed again counts as entered last.
 - Any change takes both signatures off, and so does quitting before the second. They come back if the change is undone or typed back, since the game is again the one that was signed. Only each coach's latest signature is kept, so undo doesn't bring back an older one.
+- One coach can correct their name while both signatures stand, but after reopening both must sign.
 - sheet.txt is written at each signature that leaves the sheet signed by both, whatever became of the old file. After a change or reopening, a saved sheet.txt stays as it is until both have signed. Once it's due to be written, it isn't called saved until a write succeeds or the game is opened again.
 - The Review page goes by sheet.txt as this window last read or wrote it. Quitting looks again, and says that the signed sheet or the draft is there only if it is. It doesn't put back a file that was moved.
 - A sheet.txt that has lost either coach's line doesn't count as saved. One that an earlier version saved with a penalty that needs a server, or that names a server for a minor that's wiped out, stays, but counts as changed since it was saved. One whose details weren't wrapped still counts as saved, and the Review page shows it wrapped.
