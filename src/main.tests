@@ -1,20 +1,20 @@
 // These tests run the real main on a simulated machine, where waiting takes no time.
 import random
 import extra/tui
+import server/scenarios {
+  HostProcess, becomes_true, power_loss, read_file, remove_file, run_command, set_disk_fault,
+  start_command, wait, write_file,
+}
 import ./game { Game, Goal, Penalty }
 import ./report { report }
-import ./samples { full_game, game_with, goal, penalty, started_game }
-import ./scoring
+import ./samples { delayed, full_game, game_with, goal, penalty, started_game }
+import ./scoring { accepted, net_rows }
 import ./sheet { Sheet }
-import server/scenarios {
-  HostProcess, becomes_true, main_host, power_loss, read_file, remove_file, run_command,
-  set_disk_fault, start_command, wait, write_file,
+import ./storage
+import ./tests/helpers/keys {
+  add_goal, add_players, both_sign, clear, done, down, escape, go_on, home_signs, interrupt,
+  penalty_keys, select, to_bottom, up, visitors_sign,
 }
-
-const escape = "\x1b"
-const done = "\x13"  // Ctrl-S
-const add_players = "a4\rDean\r{escape}\ta9\rIke\r{escape}"
-const add_goal = "2g\r1400\rv\r9{done}"
 
 fn screen(program: HostProcess) -> Text {
   var pane = tui.Pane.new(80, 24, 0)
@@ -48,7 +48,7 @@ test "a game carries on after the program ends, however it ends" with scenarios 
     match each("quit", "Ctrl-C", "SIGTERM", "power") {
       "quit" => quit(first)
       "Ctrl-C" => {
-        first.type_text("\x03")
+        first.type_text(interrupt)
         expect first.wait_for_exit(2s) == 130
       }
       "SIGTERM" => {
@@ -74,7 +74,7 @@ test "the league's rules go to new games, and leave older ones alone" with scena
     quit(older)
 
     editing = open("editing")
-    press(editing, "3\r\r\x1515{done}", "differ from the league's")
+    press(editing, "3\r\r{clear}15{done}", "differ from the league's")
     press(editing, "l", "are the league's")
     quit(editing)
 
@@ -151,12 +151,12 @@ test "it says so if there's no terminal, or no file where --rules says" with sce
 test "the sheet is saved only when both coaches have signed it as it stands" with scenarios {
   on_machine(() => {
     program = open("game")
-    press(program, "{add_players}4hA. Hill\r", "Home: signed by A. Hill")
-    press(program, "{add_goal}4vB. Jacobs\r", "Home: not signed")
+    press(program, "{add_players}4{home_signs}", "Home: signed by A. Hill")
+    press(program, "{add_goal}4{visitors_sign}", "Home: not signed")
     wait(1s)
     expect read_file("game/sheet.txt") is none
 
-    press(program, "hA. Hill\r", "saved as sheet.txt")
+    press(program, home_signs, "saved as sheet.txt")
     saved = read_file("game/sheet.txt") else panic("it wasn't saved")
     expect saved.contains("Home 0, Visitors 1")
     expect saved.ends_with("SIGNED\nA. Hill, for Home\nB. Jacobs, for Visitors\n")
@@ -165,7 +165,7 @@ test "the sheet is saved only when both coaches have signed it as it stands" wit
 
     reopened = open("game")
     press(reopened, "4", "saved as sheet.txt")
-    press(reopened, "2d4hA. Hill\r", "This has changed since it was saved.")
+    press(reopened, "2d4{home_signs}", "This has changed since it was saved.")
     quit(reopened)
     expect read_file("game/sheet.txt") == saved
     expect reopened.terminal_output().contains("isn't saved until both coaches sign it")
@@ -176,7 +176,7 @@ test "a sheet that was signed is saved once a change to it is undone" with scena
   on_machine(() => {
     program = open("game")
     set_disk_fault(:full)
-    press(program, "{add_players}4hA. Hill\rvB. Jacobs\r", "Not written to disk")
+    press(program, "{add_players}{both_sign}", "Not written to disk")
     press(program, "{add_goal}4", "Home: not signed")
     set_disk_fault(:ok)
     wait(1s)
@@ -192,7 +192,7 @@ test "it doesn't say that a sheet is saved until it is" with scenarios {
   on_machine(() => {
     program = open("game")
     set_disk_fault(:full)
-    press(program, "4hA. Hill\rvB. Jacobs\r", "Not written to disk")
+    press(program, both_sign, "Not written to disk")
     expect not screen(program).contains("saved as")
     set_disk_fault(:ok)
     press(program, "", "saved as sheet.txt")
@@ -223,11 +223,11 @@ test "a change that's undone after its write failed doesn't come back" with scen
 test "it doesn't vouch for a sheet.txt that a failed write may have replaced" with scenarios {
   on_machine(() => {
     program = open("game")
-    press(program, "{add_players}4hA. Hill\rvB. Jacobs\r", "saved as sheet.txt")
-    press(program, "{add_goal}4hA. Hill\r", "Home: signed by A. Hill")
+    press(program, "{add_players}{both_sign}", "saved as sheet.txt")
+    press(program, "{add_goal}4{home_signs}", "Home: signed by A. Hill")
     wait(1s)
     fail_after_replacing()
-    press(program, "vB. Jacobs\r", "Not written to disk")
+    press(program, visitors_sign, "Not written to disk")
     press(program, "uu", "Home 0, Visitors 0")
     set_disk_fault(:ok)
     wait(1s)
@@ -241,7 +241,7 @@ test "rules that are kept for the league replace those that another window kept"
   on_machine(() => {
     first = open("first")
     second = open("second")
-    press(second, "3\r\r\x1515{done}l", "3 of 15:00")
+    press(second, "3\r\r{clear}15{done}l", "3 of 15:00")
     wait(1s)
     press(first, "3l", "3 of 20:00")
     quit(first)
@@ -258,7 +258,7 @@ test "whatever fails, the game opens again, and a saved sheet is whole and agree
   on_machine(() => {
     simulate(() => {
       program = start_command("game", has_terminal: true)
-      for keys in [add_players, add_goal, "4hA. Hill\rvB. Jacobs\r", "q"] {
+      for keys in [add_players, add_goal, both_sign, "q"] {
         wait(1s)
         program.type_text(keys)
       }
@@ -280,15 +280,12 @@ test "whatever fails, a clean exit means that the files are as the scorer left t
     with scenarios {
   on_machine(() => {
     first = open("game")
-    press(first, "{add_players}4hA. Hill\rvB. Jacobs\r", "saved as sheet.txt")
+    press(first, "{add_players}{both_sign}", "saved as sheet.txt")
     quit(first)
 
     // Each of these changes a file, and is taken back before a failed write would be tried again.
-    (change, change_back) = each(
-      (add_goal, "u"),
-      ("{add_goal}4hA. Hill\rvB. Jacobs\r", "uu"),
-      ("3\r\r\x1515{done}l", "uul"),
-    )
+    (change, change_back) =
+      each((add_goal, "u"), ("{add_goal}{both_sign}", "uu"), ("3\r\r{clear}15{done}l", "uul"))
 
     program = open("game")
     exit_code = simulate(() => {
@@ -358,7 +355,7 @@ test "no sheet is saved while a penalty needs a server, even after reopening" wi
     }
 
     program = open("game")
-    press(program, "\x1b[A\r\r\r\r\r\r\r7\r\r4hA. Hill\rvB. Jacobs\r", "saved as sheet.txt")
+    press(program, "{up}\r\r\r\r\r\r\r7\r\r{both_sign}", "saved as sheet.txt")
     quit(program)
   })
 }
@@ -404,7 +401,7 @@ test "a long detail is wrapped and indented, on the Review page and in sheet.txt
     program = open("game")
     press(program, "4", "not signed")
     expect shows_wrapped_detail(program)
-    press(program, "hA. Hill\rvB. Jacobs\r", "saved as sheet.txt")
+    press(program, "{home_signs}{visitors_sign}", "saved as sheet.txt")
     quit(program)
 
     saved = read_file("game/sheet.txt") else panic("it wasn't saved")
@@ -472,7 +469,7 @@ test "a sheet that was saved before details were wrapped is still saved" with sc
     program = open("game")
     press(program, "4", "saved as sheet.txt")
     expect shows_wrapped_detail(program)
-    press(program, "\x1b[F", "B. Jacobs, for Wolves")
+    press(program, to_bottom, "B. Jacobs, for Wolves")
     press(program, "2d4", "This has changed since it was saved.")
     press(program, "u", "saved as sheet.txt")
     quit(program)
@@ -492,10 +489,10 @@ test "a goalie change that's brought back by undo is there after reopening" with
 
     second = open("game")
     expect screen(second).contains("Goalie #31 in") and screen(second).contains("Goalie pulled")
-    press(second, "4hA. Hill\rvB. Jacobs\r", "saved as sheet.txt")
+    press(second, both_sign, "saved as sheet.txt")
     quit(second)
     saved = read_file("game/sheet.txt") else panic("it wasn't saved")
-    expect scoring.net_rows(saved, "Hawks") == ["#30 Jo 10:00 0", "#31 Jo 50:00 0"]
+    expect net_rows(saved, "Hawks") == ["#30 Jo 10:00 0", "#31 Jo 50:00 0"]
   })
 }
 
@@ -578,10 +575,10 @@ test "a minor is still wiped out after reopening, and is in its offender's time"
 
     second = open("game")
     expect screen(second).count("5 on 5 even") == 2
-    press(second, "\x1b[A", "Wiped out by the goal at P1 15:00.")
+    press(second, up, "Wiped out by the goal at P1 15:00.")
     expect screen(second).contains("Then 5 runners: Hawks")
-    press(second, "\x1b[Ad", "Hawks #4 can't be credited")
-    press(second, "4hA. Hill\rvB. Jacobs\r", "saved as sheet.txt")
+    press(second, "{up}d", "Hawks #4 can't be credited")
+    press(second, both_sign, "saved as sheet.txt")
     quit(second)
 
     saved = read_file("game/sheet.txt") else panic("it wasn't saved")
@@ -590,13 +587,6 @@ test "a minor is still wiped out after reopening, and is in its offender's time"
     expect saved.contains("\n 4  Jo        1        0       2:00\n")
   })
 }
-
-const down = "\x1b[B"
-const clear = "\x15"  // Ctrl-U
-const both_sign = "4hA. Hill\rvB. Jacobs\r"
-
-// The keys that select this row of the Game page.
-fn select(row: Size) -> Text { "2\x1b[H{down.repeat(row)}" }
 
 fn words_on(program: HostProcess) -> Text { screen(program).words().list().join(" ") }
 
@@ -624,7 +614,7 @@ test "a penalty whose time is corrected keeps its place, even after reopening" w
 fn random_penalty(edit rng: random.Rng) -> Penalty {
   time = ["1 15:00", "1 15:00", "1 0:00", "2 20:00"][rng.below(4)]
   side: Side = if rng.below(4) == 0 { :visitors } else { :home }
-  samples.delayed(time, side, 1 + rng.below(3), if rng.below(4) == 0 { :major } else { :minor })
+  delayed(time, side, 1 + rng.below(3), if rng.below(4) == 0 { :major } else { :minor })
 }
 
 // The keys that select the game's penalty with this index, where they're listed as entered.
@@ -646,7 +636,7 @@ test "whatever is corrected, deleted or undone, the sheet is that of the entries
     for _ in 0..25 {
       given = random_penalty(edit rng)
       index = rng.below(max(right.penalties.size, 1))
-      typed = scoring.penalty_keys(right, given)
+      typed = penalty_keys(right, given)
       var changed = copy right, keys = Text()
       match rng.below(10) {
         0..=3 if not right.penalties.is_empty() => {
@@ -673,7 +663,7 @@ test "whatever is corrected, deleted or undone, the sheet is that of the entries
         }
       }
 
-      if changed == right or scoring.accepted(changed) is none { continue }
+      if changed == right or accepted(changed) is none { continue }
       program.type_text(keys)
       earlier.push(replace(edit right, changed))
     }
@@ -768,7 +758,7 @@ test "half of a pair is never in the draft, however the program ends" with scena
     draft = storage.draft_text(full_game(goals, [penalty("1 15:30", :home, 4)]))
     write_file("game/draft.json", draft)
     program = open("game")
-    press(program, "p\r1600\rh\r5{done}\x0f3", "Matching minor")
+    press(program, "p\r1600\rh\r5{done}{go_on}3", "Matching minor")
     wait(1s)
     program.signal(each(:hup, :term, :kill))
     expect program.wait_for_exit(2s) is not none and read_file("game/draft.json") == draft
@@ -844,7 +834,7 @@ test "whatever is done to sheet.txt, signing brings it back, and quitting names 
         }
         else => {
           side = Side.all[step % 2]
-          program.type_text(if side is :home { "4hA. Hill\r" } else { "4vB. Jacobs\r" })
+          program.type_text(if side is :home { "4{home_signs}" } else { "4{visitors_sign}" })
           _ = signers.add(side)
         }
       }

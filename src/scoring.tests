@@ -2,20 +2,21 @@
 // with some that can't have happened. The timekeeper says what should come of each.
 import random
 import ./clock { ClockTime }
-import ./game { Game, Goal, GoalieChange, Penalty, Side }
-import ./model { Objection, Timekeeper, keep_time, random_penalty, random_rules, random_side }
-import ./model { scoreboard }
+import ./game { Game, Goal, GoalieChange, Number, Penalty, Player, Side }
+import ./model {
+  Net, Objection, Timekeeper, keep_time, random_penalty, random_rules, random_side, scoreboard,
+}
 import ./report { report }
 import ./rules { Kind, Rules }
-import ./samples { are_same_sheet }
+import ./samples { are_same_sheet, game_with }
 import ./sheet { Sheet }
 
 // The numbers on each roster. Those that are drawn for an event go one beyond them.
 const squad = 6
 
 fn empty_game(rules: Rules) -> Game {
-  players = List.filled_by(squad, number => game.Player { number, name: "Player{number}" })
-  var empty = Game { ..samples.game_with(), rules }
+  players = List.filled_by(squad, number => Player { number, name: "Player{number}" })
+  var empty = Game { ..game_with(), rules }
   empty.home.players = players
   empty.visitors.players = players
   empty
@@ -37,7 +38,7 @@ fn random_time(edit rng: random.Rng, entered: Game) -> ClockTime {
 fn with_random_event(edit rng: random.Rng, take entered: Game) -> Game {
   at = random_time(edit rng, entered)
   if rng.below(5) == 0 {
-    goalie: game.Number? = if rng.below(5) < 2 { none } else { rng.below(squad + 1) }
+    goalie: Number? = if rng.below(5) < 2 { none } else { rng.below(squad + 1) }
     entered.goalie_changes.push(GoalieChange { at, side: random_side(edit rng), goalie })
   } else if rng.below(5) < 2 {
     entered.goals.push(Goal {
@@ -448,7 +449,7 @@ test "a new number changes nothing on the sheet but that player's number" (seed:
   side = random_side(edit rng)
   number = rng.below(squad)
   var changed = copy entered
-  changed.replace_player(side, number, game.Player { number: 77, name: "Player{number}" })
+  changed.replace_player(side, number, Player { number: 77, name: "Player{number}" })
   before = report(Sheet(entered))
   after = report(Sheet(changed))
   for heading in [
@@ -519,7 +520,7 @@ pub fn net_rows(text: Str, team: Str) -> List<Text> {
   table.lines()[1..].map(line => line.words().list().join(" "))
 }
 
-fn net_name(net: model.Net) -> Text {
+fn net_name(net: Net) -> Text {
   if net.is_empty { return "Empty net" }
   net.goalie.map(number => "#{number} Player{number}") else "Not recorded"
 }
@@ -545,7 +546,7 @@ test "the time in net and the goals against are the timekeeper's, and add up" {
 
       for change in entered.goalie_changes {
         if change.side == side and change.goalie is not none {
-          names.push_unique(net_name(model.Net { goalie: change.goalie }))
+          names.push_unique(net_name(Net { goalie: change.goalie }))
         }
       }
 
@@ -601,32 +602,4 @@ test "a delay that no goal wipes out changes only the penalty's detail" (seed: u
   for index, term in made.timeline.terms { prompt.penalties[index].is_delayed = term.is_wiped_out }
   expect report(made, wraps_details: false).replace(" Delayed.", "")
     == report(Sheet(prompt), wraps_details: false)
-}
-
-const clear = "\x15"  // Ctrl-U
-
-// The keys that fill in a penalty's form, over whatever it has, and finish it.
-pub fn penalty_keys(entered: Game, given: Penalty) -> Text {
-  answers: List<Text> = [
-    clear + clock.period_name(entered.rules, given.at.period),
-    clear + as_minutes(given.at.reading),
-    if given.side is :home { "h" } else { "v" },
-    offender_keys(given),
-    ["j", "m", "c", "g"][Int(given.kind)],
-  ]
-
-  "{answers.join("\r")}\r{detail_keys(given)}"
-}
-
-// The same for the second of a pair, whose form doesn't ask for the time, the team or the kind.
-pub fn match_keys(given: Penalty) -> Text { "{offender_keys(given)}\r{detail_keys(given)}" }
-
-fn offender_keys(given: Penalty) -> Text {
-  clear + (given.offender.map(number => "{number}") else "b")
-}
-
-fn detail_keys(given: Penalty) -> Text {
-  stand_in = if given.offender == given.served_by { none } else { given.served_by }
-  server = stand_in.map(number => "{number}") else ""
-  "{clear}{given.offence}\r{clear}{server}\r{if given.is_delayed { "y" } else { "n" }}\r"
 }

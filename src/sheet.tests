@@ -1,5 +1,6 @@
 import random
 import ./game { Player }
+import ./rules { Kind }
 import ./samples {
   are_same_sheet, at, delayed, game_with, goal, goes_in, penalty, pull, started_game,
 }
@@ -58,7 +59,7 @@ test "a player who is off can't take the place of a runner" {
   expect verdict(game_with([], [penalty("1 15:00", :home, 4, :game_misconduct), minor])) != "ok"
   expect verdict(game_with([], [minor, Penalty { ..minor, offender: none }])) != "ok"
   expect verdict(game_with([], [penalty("1 15:00", :home, 4), minor])) == "ok"
-  expect verdict(game_with([], [Penalty { ..minor, kind: each(rules.Kind.all) }, minor])) == "ok"
+  expect verdict(game_with([], [Penalty { ..minor, kind: each(Kind.all) }, minor])) == "ok"
 }
 
 test "a goal at the second when a minor runs out doesn't move the misconduct behind it" {

@@ -1,23 +1,22 @@
 // A Session runs the view with no terminal.
 import random
-import ./game { Game, Goal, Penalty, Player }
-import ./model { Timekeeper }
-import ./report
-import ./rules
+import extra/tui
+import ./game { Game, Goal, Number, Penalty, Player, Team }
+import ./model { Timekeeper, random_penalty, random_side, scoreboard }
+import ./report { report }
+import ./rules { Kind, Rules }
 import ./samples { delayed, full_game, game_with, goal, goes_in, penalty, pull, started_game }
-import ./scoring { accepted, penalty_keys, as_minutes, net_rows, random_game, timekeeper_of }
+import ./scoring { accepted, as_minutes, net_rows, random_game, timekeeper_of }
 import ./sheet { Sheet }
-
-const escape = "\x1b"
-const down = "\x1b[B"
-const clear = "\x15"  // Ctrl-U
-const done = "\x13"   // Ctrl-S
-const go_on = "\x0f"  // Ctrl-O
+import ./tests/helpers/keys {
+  backspace, both_sign, clear, done, down, escape, go_on, home_signs, match_keys, page_down,
+  penalty_keys, served_by, to_bottom, to_top, up, visitors_sign,
+}
 
 type Scorer { state: App, session: ui.Session }
 
 fn Scorer.new(take entered: Game) -> Scorer {
-  Scorer { state: App.new(Sheet(entered), rules.Rules {}), session: ui.Session.new((80, 24)) }
+  Scorer { state: App.new(Sheet(entered), Rules {}), session: ui.Session.new((80, 24)) }
 }
 
 fn Scorer.render(edit self) -> tui.Frame {
@@ -99,7 +98,7 @@ test "each goal has its score, its runners and its label" {
     )
   )
 
-  screen = words_of(scorer.press("\x1b[A"))
+  screen = words_of(scorer.press(up))
   expect screen.contains("Hawks 2, Wolves 2")
   expect screen.contains("P1 15:00 Hawks Minor #4 P1 15:00 → P1 14:00 goal")
   expect screen.contains("P1 14:30 Hawks GOAL #9 1-0 4 on 5 short-handed")
@@ -123,7 +122,7 @@ test "the box shows who is serving and who is waiting" {
 }
 
 // What the timekeeper would list for a team as the clock starts again at this second.
-fn expected_box(keeper: Timekeeper, side: game.Side, second: Int) -> List<Text> {
+fn expected_box(keeper: Timekeeper, side: Side, second: Int) -> List<Text> {
   watches = keeper.restarts[second].watches
   starts = keeper.watches.map(watch => watch.start else panic("every watch has run"))
   owed = List.filled_by(watches.size, index => index).filter(at => watches[at].is_owed_by(side))
@@ -143,9 +142,9 @@ fn expected_box(keeper: Timekeeper, side: game.Side, second: Int) -> List<Text> 
 
 // Up to twenty Hawks are sent off within five seconds.
 fn crowded_game(edit rng: random.Rng) -> Game {
-  kinds: List<rules.Kind> = [:minor, :major, :misconduct, :misconduct, :misconduct]
+  kinds: List<Kind> = [:minor, :major, :misconduct, :misconduct, :misconduct]
   var entered = full_roster_game([])
-  entered.rules = rules.Rules {
+  entered.rules = Rules {
     period_seconds: 9,
     overtime_seconds: 9,
     minor_seconds: 3,
@@ -173,14 +172,14 @@ test "after each event of a random game, the boxes on the screen are the timekee
       second = scorer.state.sheet.second_of(event)
       restart = keeper.restarts[second]
       screen = scorer.press("")
-      for side in game.Side.all {
+      for side in Side.all {
         runners = restart.runners[Int(side)] + Int(restart.nets[Int(side)].is_empty)
         expect screen.contains("Then {runners} runners: {entered.team(side).name}")
         expect box_of(screen, side) == expected_box(keeper, side, second)
       }
 
       if screen.contains(" more") { crowded += 1 }
-      _ = scorer.press("\x1b[A")
+      _ = scorer.press(up)
     }
   }
 
@@ -238,7 +237,7 @@ test "a change that would put a scorer in the box is refused" {
     [penalty("1 15:00", :home, 4)],
   )
   var scorer = Scorer(entered)
-  expect scorer.press("\x1b[Ad").contains("Hawks #4 can't be credited with the goal at P1 13:30")
+  expect scorer.press("{up}d").contains("Hawks #4 can't be credited with the goal at P1 13:30")
   expect scorer.press("p\r1430\rv\r9{done}").contains("Wolves #9 can't be credited")
   expect scorer.game() == entered
 }
@@ -254,7 +253,7 @@ test "an event that's opened and entered again is unchanged" {
 
   var scorer = Scorer(entered)
   for _ in 0..3 {
-    _ = scorer.press("\r{done}\x1b[A")
+    _ = scorer.press("\r{done}{up}")
     expect scorer.state.dialog is none and scorer.game() == entered
   }
 }
@@ -288,7 +287,7 @@ test "a coach signs by name, and any change takes both signatures off" {
   expect scorer.press("4h \r").contains("Coach's name: this can't be blank.")
   expect scorer.press("A. Hill\r").contains("Hawks: signed by A. Hill")
     and scorer.state.sheet_to_save() is none
-  _ = scorer.press("vB. Jacobs\r")
+  _ = scorer.press(visitors_sign)
   expect scorer.state.sheet_to_save() is not none
 
   screen = scorer.press(each("2d4", "1nx{done}4", "1\r\rx\r4", "3\r{clear}4{done}4"))
@@ -298,7 +297,7 @@ test "a coach signs by name, and any change takes both signatures off" {
 test "the signatures come back when the game is again the one that was signed" {
   entered = game_with([goal("1 9:00", :home)])
   var scorer = Scorer(entered)
-  _ = scorer.press("4hA. Hill\rvB. Jacobs\r")
+  _ = scorer.press(both_sign)
   signed = scorer.state.sheet_to_save()?.text() else panic("both have signed")
   expect scorer.press("2d4").count(": not signed") == 2
 
@@ -311,21 +310,21 @@ test "the signatures come back when the game is again the one that was signed" {
 
 test "undo doesn't bring back a signature whose coach has since signed another version" {
   var scorer = Scorer(game_with([goal("1 9:00", :home)]))
-  screen = scorer.press("4hA. Hill\rvB. Jacobs\r2d4hA. Hill\ruu")
+  screen = scorer.press("{both_sign}2d4{home_signs}uu")
   expect screen.contains("Hawks: not signed") and screen.contains("Wolves: signed by B. Jacobs")
   expect scorer.state.sheet_to_save() is none
 }
 
 test "undo takes the signatures off if it goes back past the game that was signed" {
   var scorer = Scorer(game_with([goal("1 9:00", :home)]))
-  expect scorer.press("2d4hA. Hill\rvB. Jacobs\ruu").count(": not signed") == 2
+  expect scorer.press("2d{both_sign}uu").count(": not signed") == 2
   expect scorer.state.sheet_to_save() is none
 }
 
 test "the coaches can scroll to the end of the sheet" {
   var scorer = Scorer(game_with())
   expect scorer.press("4").contains("BOX LACROSSE GAME SHEET")
-  expect scorer.press("\x1b[F").contains("Matching penalties  Cancel")
+  expect scorer.press(to_bottom).contains("Matching penalties  Cancel")
 }
 
 fn busy_game() -> Game {
@@ -358,18 +357,18 @@ const strokes: [Str; 29] = [
   "\t",
   escape,
   down,
-  "\x1b[A",
+  up,
   clear,
   done,
-  "\x7f",
-  "\x1b2g1\r1430\rh\r1\x13",
-  "\x1b2p1\r1500\rv\r2\x13",
-  "\x1b2p3\r1\rh\r2\rc\x13",
-  "\x1b2k1\r1440\rv\r2\x13",
-  "\x1b2k1\r1445\rh\re\x13",
-  "\x1b2p1\r1500\rv\r9\x13\x0f",
+  backspace,
+  "{escape}2g1\r1430\rh\r1{done}",
+  "{escape}2p1\r1500\rv\r2{done}",
+  "{escape}2p3\r1\rh\r2\rc{done}",
+  "{escape}2k1\r1440\rv\r2{done}",
+  "{escape}2k1\r1445\rh\re{done}",
+  "{escape}2p1\r1500\rv\r9{done}{go_on}",
   "y",
-  "\x1b4hX\rvY\r",
+  "{escape}4hX\rvY\r",
 ]
 
 test "no keys cause a panic, and the screen's score is the recorded goals" (choices: List<u8>) {
@@ -412,10 +411,8 @@ test "the list of events tells apart two teams whose names begin alike" {
 }
 
 test "a time in a second overtime is listed whole" {
-  var scorer = Scorer(Game {
-    ..game_with([goal("5 14:35", :home)]),
-    rules: rules.Rules { overtime_seconds: 1200 },
-  })
+  var scorer =
+    Scorer(Game { ..game_with([goal("5 14:35", :home)]), rules: Rules { overtime_seconds: 1200 } })
 
   expect words_of(scorer.press("")).contains("OT2 14:35 Hawks GOAL #9")
 }
@@ -425,7 +422,7 @@ test "a very long team name doesn't hide the score, or whether its coach has sig
   entered.home.name = "Kahnawà:ke Mohawks Senior B Lacrosse Club"
   entered.visitors.name = "Onondaga Nation Redhawks Senior B Lacrosse"
   var scorer = Scorer(entered)
-  screen = scorer.press("4hA. Hill\r")
+  screen = scorer.press("4{home_signs}")
   expect screen.contains(": signed by A. Hill") and screen.contains(": not signed")
   expect screen.lines()[0].trim().ends_with(" 1")
 }
@@ -440,13 +437,13 @@ fn random_name(edit rng: random.Rng) -> Text {
 fn wide_game(edit rng: random.Rng) -> Game {
   players = [20, 21, 22, 23, 24].map(number => Player { number, name: "Jo" })
   var entered = Game {
-    rules: rules.Rules { period_seconds: 5999, overtime_seconds: 5999 },
-    home: game.Team { name: random_name(edit rng), players },
-    visitors: game.Team { name: random_name(edit rng), players },
+    rules: Rules { period_seconds: 5999, overtime_seconds: 5999 },
+    home: Team { name: random_name(edit rng), players },
+    visitors: Team { name: random_name(edit rng), players },
   }
 
   period = 1 + rng.below(99)
-  for side in game.Side.all {
+  for side in Side.all {
     entered.goals.push(Goal { ..goal("{period} 50:0{Int(side)}", side, 20), assists: [21, 22] })
     entered.penalties.push(penalty("{period} 40:00", side, 23, :game_misconduct))
     for _ in 0..4 {
@@ -460,7 +457,7 @@ fn wide_game(edit rng: random.Rng) -> Game {
 test "on 80 columns, no figure is cut short and the teams can be told apart" (seed: u64) {
   var rng = random.new(seed)
   entered = wide_game(edit rng)
-  var scorer = Scorer(entered), team_cells = Map<Text, game.Side>()
+  var scorer = Scorer(entered), team_cells = Map<Text, Side>()
   for event in reverse scorer.state.sheet.events() {
     side = match event {
       :goal(index) => scorer.game().goals[index].side
@@ -475,15 +472,13 @@ test "on 80 columns, no figure is cut short and the teams can be told apart" (se
     (team, some(remark)) =
       rest.cut_text(words_of("{cells[2]} {cells[3]}")) else panic("a figure is cut")
     expect not remark.contains("…") and team_cells.get_or_insert(team, side) == side
-    _ = scorer.press("\x1b[A")
+    _ = scorer.press(up)
   }
 
   screen = scorer.press("4")
   expect screen.lines()[0].contains(" 1, ") and screen.lines()[0].trim().ends_with(" 1")
   expect screen.count(": not signed") == 2
 }
-
-const up = "\x1b[A"
 
 fn rows_that_need_a_server(screen: Str) -> List<Text> {
   rows = screen.lines().filter(line => line.starts_with("│") and line.contains("needs a server"))
@@ -498,12 +493,9 @@ fn Scorer.expect_marks(edit self, rows: [Text]) {
 }
 
 fn Scorer.expect_signatures(edit self) {
-  _ = @press("4hA. Hill\rvB. Jacobs\r2")
+  _ = @press("{both_sign}2")
   expect @state.sheet_to_save() is not none
 }
-
-// The keys that name a server for the selected penalty.
-fn served_by(number: Int) -> Text { "\r{down.repeat(6)}{clear}{number}{done}" }
 
 const ejected_major = "P1 15:00 Hawks Major #4 P1 15:00 → P1 10:00"
 
@@ -611,7 +603,7 @@ test "the coaches can sign a random game unless the timekeeper misses a server" 
   expect signed > 30 and refused > 30
 }
 
-fn bench_minor(time: Str, server: game.Number) -> Penalty {
+fn bench_minor(time: Str, server: Number) -> Penalty {
   Penalty { ..penalty(time, :home, server), offender: none }
 }
 
@@ -658,9 +650,9 @@ test "on 80 columns, a row that needs a server says so whole, beside its figures
 
   // A short window has a scroll bar, so the rows are looked for a page at a time.
   scorer.session.resize((80, 20))
-  var rows = Set.of(rows_that_need_a_server(scorer.press("{each("2", "4")}\x1b[H")))
+  var rows = Set.of(rows_that_need_a_server(scorer.press("{each("2", "4")}{to_top}")))
   for _ in 0..10 {
-    rows.extend(rows_that_need_a_server(scorer.press("\x1b[6~")))
+    rows.extend(rows_that_need_a_server(scorer.press(page_down)))
   }
 
   expect rows.size == 2
@@ -678,7 +670,7 @@ fn full_roster_game(penalties: [Penalty]) -> Game {
 }
 
 // The lines of a team's box, without their releases.
-fn box_of(screen: Str, side: game.Side) -> List<Text> {
+fn box_of(screen: Str, side: Side) -> List<Text> {
   lines = screen.cut_text("╭ Then").1?.lines() else panic("there are no boxes")
   rows =
     lines.filter(line => line.contains("││")).map(line => line.split_text("││").list()[Int(side)])
@@ -710,7 +702,7 @@ test "a new team's name is typed into an empty field" {
 }
 
 test "a team's name has only what a scorer typed, or else its default" {
-  side = each(game.Side.all)
+  side = each(Side.all)
   default = ["Home", "Visitors"][Int(side)]
   (earlier, typed) = (each("", "Homer", "Visitors 2"), each("", " ", "Arrows"))
   var scorer = Scorer(Game {})
@@ -821,7 +813,7 @@ fn strengths(screen: Str) -> List<Text> {
   rows.map(row => row.replace("│", "").words().list()[6..].join(" "))
 }
 
-fn Scorer.net_rows(self, team: Str) -> List<Text> { net_rows(report.report(@state.sheet), team) }
+fn Scorer.net_rows(self, team: Str) -> List<Text> { net_rows(report(@state.sheet), team) }
 
 test "a goal ends a pull, and a pull at its second comes after it" {
   var scorer = Scorer(started_game([pull("3 1:30", :home)]))
@@ -879,14 +871,14 @@ test "on 80 columns, a goal's tags are whole and on its row" (seed: u64) {
   period = entered.latest_period()
   entered.rules.runners = 9
   entered.penalties.push(penalty("{period} 51:00", :visitors, 23))
-  entered.goalie_changes = game.Side.all.map(side => pull("{period} 50:30", side))
+  entered.goalie_changes = Side.all.map(side => pull("{period} 50:30", side))
   for second in 10..30 {
-    entered.goals.push(goal("{period} 60:{second}", game.Side.all[second % 2], 20))
+    entered.goals.push(goal("{period} 60:{second}", Side.all[second % 2], 20))
   }
 
   var scorer = Scorer(entered), rows = List<Text>()
   scorer.session.resize((80, 20))
-  for keys in ["{each("2", "4")}\x1b[H"] + List.filled(10, Text("\x1b[6~")) {
+  for keys in ["{each("2", "4")}{to_top}"] + List.filled(10, Text(page_down)) {
     rows.extend(scorer.press(keys).lines().map(line => words_of(line)))
   }
 
@@ -906,7 +898,7 @@ test "a goal at the second of a change is scored on the goalie who came off" {
   expect scorer.press("{escape}1{down.repeat(21)}d")
     .contains("#31 has to be on the Hawks roster for the goalie change at P1 10:00.")
 
-  _ = scorer.press("2\x1b[F{up}d")
+  _ = scorer.press("2{to_bottom}{up}d")
   expect scorer.net_rows("Hawks") == ["#30 Jo 60:00 2"]
   _ = scorer.press("u")
   expect scorer.net_rows("Hawks") == rows
@@ -969,7 +961,7 @@ test "a goal wipes out a delayed minor, in either order of entry" {
   var scorer = Scorer(full_game())
   for at in each([0, 1], [1, 0]) { _ = scorer.press(entries[at]) }
   expect scorer.penalty_rows() == [wiped_out_row]
-  expect scorer.press("\x1b[H").contains("unassisted. Wipes out the delayed minor to #4 Jo.")
+  expect scorer.press(to_top).contains("unassisted. Wipes out the delayed minor to #4 Jo.")
 
   screen = scorer.press(down)
   expect strengths(screen) == ["5 on 5 even"]
@@ -977,7 +969,7 @@ test "a goal wipes out a delayed minor, in either order of entry" {
   expect screen.contains("Then 5 runners: Hawks") and box_of(screen, :home).is_empty()
 
   expect strengths(scorer.press("g\r1430\rh\r4{done}")) == ["5 on 5 even", "5 on 5 even"]
-  expect words_of(scorer.press("\x1b[Hd"))
+  expect words_of(scorer.press("{to_top}d"))
     .contains("Not deleted, because then: Hawks #4 can't be credited with the goal at P1 14:30")
   expect scorer.game().goals.size == 2
 }
@@ -1034,7 +1026,7 @@ test "a bench minor that's wiped out at the buzzer carries nothing over" {
   _ = scorer.press("\r\r{clear}0\r\r{clear}b\r\r\r7{done}{up}")
   expect scorer.press("\r\r{clear}0{done}").contains("Wipes out the delayed minor to the bench.")
   expect scorer.penalty_rows() == ["Hawks Minor bench wiped out"]
-  expect report.report(scorer.state.sheet).contains("TIME CARRIED OVER\nNone\n")
+  expect report(scorer.state.sheet).contains("TIME CARRIED OVER\nNone\n")
   expect strengths(scorer.press("g2\r1950\rh\r7{done}")) == ["5 on 5 even", "5 on 5 even"]
 }
 
@@ -1108,7 +1100,7 @@ test "a minor that can be deleted only with its match offers to delete both" {
   (row, other) = each((0, "Wolves #3 Jo"), (1, "Hawks #5 Jo"))
   entered = freed_scorer_game(forgotten_pair())
   var scorer = Scorer(entered)
-  offer = scorer.press("\x1b[H{down.repeat(row)}d")
+  offer = scorer.press("{to_top}{down.repeat(row)}d")
   expect offer.contains("Delete both") and offer.contains("Its match is the minor to {other}.")
   _ = scorer.press(each(escape, "\r", "n\r"))
   expect scorer.state.dialog is none and scorer.game() == entered
@@ -1127,11 +1119,11 @@ test "a cancelled minor that can be deleted alone is" {
 
 // A minor or major for one team, and then one like it for the other.
 fn random_pair(edit rng: random.Rng, entered: Game) -> List<Penalty> {
-  times = model.scoreboard(entered.rules).flat_map(shown => shown)
+  times = scoreboard(entered.rules).flat_map(shown => shown)
   at = times[rng.below(times.size)]
-  kind: rules.Kind = if rng.below(2) == 0 { :minor } else { :major }
-  first = model.random_side(edit rng)
-  [first, first.other()].map(side => Penalty { ..model.random_penalty(edit rng, at), side, kind })
+  kind: Kind = if rng.below(2) == 0 { :minor } else { :major }
+  first = random_side(edit rng)
+  [first, first.other()].map(side => Penalty { ..random_penalty(edit rng, at), side, kind })
 }
 
 fn with_more(entered: Game, more: [Penalty]) -> Game {
@@ -1154,7 +1146,7 @@ test "a pair whose first half is refused is entered whole if the game is then va
       var scorer = Scorer(entered)
       _ = scorer.press("2p{penalty_keys(entered, pair[0])}{go_on}")
       expect scorer.state.sheet == before
-      _ = scorer.press(scoring.match_keys(pair[1]))
+      _ = scorer.press(match_keys(pair[1]))
       expect scorer.state.sheet == (whole else before)
       expect (scorer.state.dialog is none) == (whole is not none)
       _ = scorer.press("{escape}u")
@@ -1167,7 +1159,7 @@ test "a pair whose first half is refused is entered whole if the game is then va
 }
 
 // The cancelled penalties of one team that are like this one, by their indexes.
-fn cancelled_like(keeper: Timekeeper, index: Size, side: game.Side) -> List<Int> {
+fn cancelled_like(keeper: Timekeeper, index: Size, side: Side) -> List<Int> {
   given = keeper.watches[index].penalty
   List.filled_by(keeper.watches.size, at => at).filter(at => {
     other = keeper.watches[at].penalty
@@ -1246,7 +1238,7 @@ test "a pair's second form names both players, and a goalie there needs a teamma
 }
 
 test "the first u after a signature or l changes nothing, and the second undoes the last change" {
-  keys = each("4hA. Hill\r", "3l")
+  keys = each("4{home_signs}", "3l")
   var scorer = Scorer(full_game())
   screen = scorer.press("2g\r1500\rv\r9{done}{keys}{each("", "2{up}1{down}")}4u")
   expect screen.contains("Hawks 0, Wolves 1")
@@ -1257,18 +1249,18 @@ test "the first u after a signature or l changes nothing, and the second undoes 
 
 test "one u takes away a goal that was entered after a signature" {
   var scorer = Scorer(full_game())
-  screen = scorer.press("2g\r1500\rv\r9{done}4hA. Hill\r2g\r1400\rv\r9{done}4u")
+  screen = scorer.press("2g\r1500\rv\r9{done}4{home_signs}2g\r1400\rv\r9{done}4u")
   expect screen.contains("Hawks 0, Wolves 1") and screen.contains("Hawks: signed by A. Hill")
 }
 
 // Keys that move about, are refused or are thought better of, and so do nothing.
 const idle_keys: [Str; 6] = [
-  "1\x1b[B\t",
-  "4\x1b[F",
-  "4h\r\x1b",
-  "3\r\x13",
-  "2g\r100\x1b",
-  "2g\r100\rh\r44\x13\x1b",
+  "1{down}\t",
+  "4{to_bottom}",
+  "4h\r{escape}",
+  "3\r{done}",
+  "2g\r100{escape}",
+  "2g\r100\rh\r44{done}{escape}",
 ]
 
 test "u takes back a change only if nothing else was done since, or the scorer was told" (
@@ -1290,7 +1282,7 @@ test "u takes back a change only if nothing else was done since, or the scorer w
         would_surprise = false
       }
       2 => {
-        _ = scorer.press(["4hA. Hill\r", "4vB. Jacobs\r", "3l"][rng.below(3)])
+        _ = scorer.press(["4{home_signs}", "4{visitors_sign}", "3l"][rng.below(3)])
         would_surprise = true
       }
       3 | 4 => _ = scorer.press(idle_keys[rng.below(idle_keys.size)])
@@ -1313,13 +1305,13 @@ test "the form asks who serves a bench penalty just when somebody has to" {
     var entered = random_game(edit rng)
 
     // This player has no other event, so naming them could upset none.
-    for side in game.Side.all {
+    for side in Side.all {
       entered.team(side).players.push(Player { number: 77, name: "Jo" })
     }
 
     for scored in entered.goals {
       given = Penalty {
-        ..model.random_penalty(edit rng, scored.at),
+        ..random_penalty(edit rng, scored.at),
         side: scored.side.other(),
         offender: none,
         served_by: 77,
