@@ -7,14 +7,15 @@ import server/scenarios {
 }
 import ./game { Game, Goal, Penalty }
 import ./report { report }
-import ./samples { delayed, full_game, game_with, goal, penalty, started_game }
-import ./scoring { accepted, net_rows }
+import ./scoring { accepted }
 import ./sheet { Sheet }
 import ./storage
 import ./tests/helpers/keys {
   add_goal, add_players, both_sign, clear, done, down, escape, go_on, home_signs, interrupt,
   penalty_keys, select, to_bottom, up, visitors_sign,
 }
+import ./tests/helpers/reading { net_rows, words_of }
+import ./tests/helpers/samples { delayed, full_game, game_with, goal, penalty, started_game }
 
 fn screen(program: HostProcess) -> Text {
   var pane = tui.Pane.new(80, 24, 0)
@@ -588,8 +589,6 @@ test "a minor is still wiped out after reopening, and is in its offender's time"
   })
 }
 
-fn words_on(program: HostProcess) -> Text { screen(program).words().list().join(" ") }
-
 test "a penalty whose time is corrected keeps its place, even after reopening" with scenarios {
   on_machine(() => {
     write_file("game/draft.json", storage.draft_text(full_game()))
@@ -599,19 +598,19 @@ test "a penalty whose time is corrected keeps its place, even after reopening" w
 
     second = open("game")
     press(second, "{select(0)}\r\r{clear}1500{done}g\r1500\rv\r9{done}", "wiped out")
-    expect words_on(second).contains("Minor #4 wiped out")
-    expect words_on(second).contains("Minor #5 P1 15:00 → P1 13:00")
+    expect words_of(screen(second)).contains("Minor #4 wiped out")
+    expect words_of(screen(second)).contains("Minor #5 P1 15:00 → P1 13:00")
     press(second, both_sign, "saved as sheet.txt")
     press(second, "{select(1)}\r\r{clear}1400{done}", "P1 14:00 → P1 12:00")
     press(second, "\r\r{clear}1500{done}", "P1 15:00 → P1 13:00")
-    expect words_on(second).contains("Minor #4 wiped out")
+    expect words_of(screen(second)).contains("Minor #4 wiped out")
     press(second, "4", "Signed by both coaches, and saved as sheet.txt.")
     quit(second)
   })
 }
 
 // There are few enough of these that they often share a stoppage, and are sometimes just alike.
-fn random_penalty(edit rng: random.Rng) -> Penalty {
+fn look_alike_penalty(edit rng: random.Rng) -> Penalty {
   time = ["1 15:00", "1 15:00", "1 0:00", "2 20:00"][rng.below(4)]
   side: Side = if rng.below(4) == 0 { :visitors } else { :home }
   delayed(time, side, 1 + rng.below(3), if rng.below(4) == 0 { :major } else { :minor })
@@ -634,7 +633,7 @@ test "whatever is corrected, deleted or undone, the sheet is that of the entries
     write_file("game/draft.json", storage.draft_text(right))
     var program = open("game")
     for _ in 0..25 {
-      given = random_penalty(edit rng)
+      given = look_alike_penalty(edit rng)
       index = rng.below(max(right.penalties.size, 1))
       typed = penalty_keys(right, given)
       var changed = copy right, keys = Text()
@@ -743,7 +742,7 @@ test "a game that was saved before drafts kept the order of entry opens as it wa
     write_file("game/draft.json", draft_before_entry_order)
     write_file("game/sheet.txt", sheet_before_entry_order)
     program = open("game")
-    expect words_on(program).contains("Minor #5 wiped out")
+    expect words_of(screen(program)).contains("Minor #5 wiped out")
     press(program, "4", "saved as sheet.txt")
     quit(program)
     expect program.terminal_output().contains("The signed sheet is in game/sheet.txt.")
@@ -865,7 +864,7 @@ test "a bench minor that's wiped out needs no server, and names none" with scena
     third = reopen(second)
     press(third, "", detail)
     press(third, "{select(0)}d", "Bench, served by #7 Jo. Delayed.")
-    expect words_on(third).contains("Minor bench P1 15:00 → P1 13:00")
+    expect words_of(screen(third)).contains("Minor bench P1 15:00 → P1 13:00")
     quit(third)
   })
 }

@@ -1,5 +1,5 @@
 import ./clock
-import ./samples { delayed, goal, penalty }
+import ./tests/helpers/samples { delayed, goal, penalty }
 
 fn shown(rules: Rules, second: Int) -> Text {
   time = clock.time_at(rules, second, 9) else panic("it's after the game")

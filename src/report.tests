@@ -1,6 +1,6 @@
 import random
 import ./game { Goal, Penalty }
-import ./samples { game_with, goal, goes_in, penalty, pull, started_game }
+import ./tests/helpers/samples { game_with, goal, goes_in, penalty, pull, started_game }
 
 test "the report of a game that went to overtime" {
   var entered = game_with(

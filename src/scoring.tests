@@ -8,8 +8,9 @@ import ./model {
 }
 import ./report { report }
 import ./rules { Kind, Rules }
-import ./samples { are_same_sheet, game_with }
 import ./sheet { Sheet }
+import ./tests/helpers/reading { as_minutes, net_rows, section_of }
+import ./tests/helpers/samples { are_same_sheet, game_with }
 
 // The numbers on each roster. Those that are drawn for an event go one beyond them.
 const squad = 6
@@ -253,30 +254,8 @@ test "at every second, the runners and the time left are the timekeeper's" {
   expect fewest > 500
 }
 
-// The lines under a heading of the sheet, without the spaces that line them up. A detail that was
-// wrapped is on one line again.
-fn section_of(text: Str, heading: Str) -> List<Text> {
-  (_, some(rest)) = text.cut_text("\n{heading}\n") else panic("there's no {heading}")
-  var lines = List<Text>(), follows_detail = false
-  for line in rest.cut_text("\n\n").0.lines() {
-    words = line.words().list().join(" ")
-    is_detail = line.starts_with("    ")
-    if is_detail and follows_detail and not words.starts_with("Edit it") {
-      lines[lines.size - 1].add(" {words}")
-    } else {
-      lines.push(words)
-    }
-
-    follows_detail = is_detail
-  }
-
-  lines
-}
-
 // The random games have three periods, and one of overtime.
 const period_names: [Str; 4] = ["P1", "P2", "P3", "OT"]
-
-pub fn as_minutes(seconds: Int) -> Text { "{seconds / 60}:{seconds % 60 / 10}{seconds % 10}" }
 
 fn periods_of(entered: Game) -> Size {
   has_overtime = entered.goals.any(goal => goal.at.period == 4)
@@ -510,14 +489,6 @@ test "a bench penalty needs a server just when the timekeeper says so" {
   }
 
   expect marked > 100 and unmarked > 100
-}
-
-// A team's rows under GOALIES, without the spaces that line them up.
-pub fn net_rows(text: Str, team: Str) -> List<Text> {
-  (_, some(rest)) = text.cut_text("\nGOALIES\n") else return []
-  table = rest.split_text("\n\n").first_where(part => part.starts_with("{team} "))
-    else panic("there are no rows for {team}")
-  table.lines()[1..].map(line => line.words().list().join(" "))
 }
 
 fn net_name(net: Net) -> Text {

@@ -1,8 +1,8 @@
 import random
 import ./game { Player }
 import ./rules { Kind }
-import ./samples {
-  are_same_sheet, at, delayed, game_with, goal, goes_in, penalty, pull, started_game,
+import ./tests/helpers/samples {
+  are_same_sheet, at, bench_penalty, delayed, game_with, goal, goes_in, penalty, pull, started_game,
 }
 
 fn verdict(take entered: Game) -> Text {
@@ -57,7 +57,7 @@ test "a player who is off can't take the place of a runner" {
     == "Hawks #4 is off for the misconduct at P1 15:00, so a teammate has to serve the minor at P1 14:00."
 
   expect verdict(game_with([], [penalty("1 15:00", :home, 4, :game_misconduct), minor])) != "ok"
-  expect verdict(game_with([], [minor, Penalty { ..minor, offender: none }])) != "ok"
+  expect verdict(game_with([], [minor, bench_penalty("1 14:00", :home, 4)])) != "ok"
   expect verdict(game_with([], [penalty("1 15:00", :home, 4), minor])) == "ok"
   expect verdict(game_with([], [Penalty { ..minor, kind: each(Kind.all) }, minor])) == "ok"
 }
@@ -155,9 +155,9 @@ test "an ejection at a buzzer counts if a period follows, even one that has no e
 }
 
 test "two bench minors run one after the other if one player serves both" {
-  first = Penalty { ..penalty("1 15:00", :home, 2), offender: none }
+  first = bench_penalty("1 15:00", :home, 2)
   (server, defenders) = each((2, 4), (3, 3))
-  second = Penalty { ..penalty("1 14:00", :home, server), offender: none }
+  second = bench_penalty("1 14:00", :home, server)
   made = Sheet(game_with([goal("1 13:30", :visitors)], [first, second]))
   expect made.timeline.situations[0].defenders == defenders
   expect not made.needs_server(0) and made.needs_server(1) == (server == 2)
@@ -230,14 +230,14 @@ test "a player can go in at the goal that frees them, and not while their penalt
 }
 
 test "nobody has to serve a minor that's wiped out, whoever it's given to" {
-  bench = Penalty { ..penalty("1 16:00", :home, 4, :major), offender: none }
+  bench = bench_penalty("1 16:00", :home, 4, :major)
   (minor, others): (Penalty, List<Penalty>) = each(
     (delayed("1 15:00", :home, 30), []),
     (delayed("1 15:00", :home, 4), [penalty("1 16:00", :home, 4, :misconduct)]),
     (delayed("1 15:00", :home, 4), [penalty("1 16:00", :home, 4, :game_misconduct)]),
     (delayed("1 15:00", :home, 4), [penalty("1 15:00", :home, 4, :game_misconduct)]),
     (Penalty { ..delayed("1 15:00", :home, 5), served_by: 4 }, [bench]),
-    (Penalty { ..delayed("1 15:00", :home, 4), offender: none }, [bench]),
+    (Penalty { ..bench_penalty("1 15:00", :home, 4), is_delayed: true }, [bench]),
   )
 
   expect can_be_signed(started_game([], [goal("1 15:00", :visitors)], others + [minor]))

@@ -1,16 +1,21 @@
 // A Session runs the view with no terminal.
 import random
 import extra/tui
-import ./game { Game, Goal, Number, Penalty, Player, Team }
+import ./game { Game, Goal, Penalty, Player, Team }
 import ./model { Timekeeper, random_penalty, random_side, scoreboard }
 import ./report { report }
 import ./rules { Kind, Rules }
-import ./samples { delayed, full_game, game_with, goal, goes_in, penalty, pull, started_game }
-import ./scoring { accepted, as_minutes, net_rows, random_game, timekeeper_of }
+import ./scoring { accepted, random_game, timekeeper_of }
 import ./sheet { Sheet }
 import ./tests/helpers/keys {
   backspace, both_sign, clear, done, down, escape, go_on, home_signs, match_keys, page_down,
   penalty_keys, served_by, to_bottom, to_top, up, visitors_sign,
+}
+import ./tests/helpers/reading {
+  as_minutes, box_of, net_rows, rows_that_need_a_server, strengths, words_of,
+}
+import ./tests/helpers/samples {
+  bench_penalty, delayed, full_game, game_with, goal, goes_in, penalty, pull, started_game,
 }
 
 type Scorer { state: App, session: ui.Session }
@@ -82,9 +87,6 @@ test "a player can be removed unless an event names them, and undo brings them b
   expect scorer.press("uu").contains("There's nothing to undo.") and scorer.game() == entered
 }
 
-// The screen's words, without the spaces that line them up.
-fn words_of(screen: Str) -> Text { screen.words().list().join(" ") }
-
 test "each goal has its score, its runners and its label" {
   var scorer = Scorer(
     game_with(
@@ -143,7 +145,7 @@ fn expected_box(keeper: Timekeeper, side: Side, second: Int) -> List<Text> {
 // Up to twenty Hawks are sent off within five seconds.
 fn crowded_game(edit rng: random.Rng) -> Game {
   kinds: List<Kind> = [:minor, :major, :misconduct, :misconduct, :misconduct]
-  var entered = full_roster_game([])
+  var entered = full_game()
   entered.rules = Rules {
     period_seconds: 9,
     overtime_seconds: 9,
@@ -214,7 +216,7 @@ test "the team has to be chosen, and a bench penalty needs a player to serve it"
   expect scorer.press("2p\r500\r\rb{done}").contains("Team: press h or v.")
   expect scorer.press("v{done}").contains("Served by: type a number")
   _ = scorer.press("2\r\r")
-  expect scorer.game().penalties == [Penalty { ..penalty("1 5:00", :visitors, 2), offender: none }]
+  expect scorer.game().penalties == [bench_penalty("1 5:00", :visitors, 2)]
 }
 
 test "another penalty at the same stoppage needs no time" {
@@ -247,7 +249,7 @@ test "an event that's opened and entered again is unchanged" {
     [Goal { ..goal("4 1:00", :visitors), assists: [3, 2], is_penalty_shot: true }],
     [
       Penalty { ..penalty("1 15:00", :home, 4, :major), served_by: 5, offence: "Fighting" },
-      Penalty { ..penalty("2 0:00", :visitors, 4), offender: none },
+      bench_penalty("2 0:00", :visitors, 4),
     ],
   )
 
@@ -480,11 +482,6 @@ test "on 80 columns, no figure is cut short and the teams can be told apart" (se
   expect screen.count(": not signed") == 2
 }
 
-fn rows_that_need_a_server(screen: Str) -> List<Text> {
-  rows = screen.lines().filter(line => line.starts_with("│") and line.contains("needs a server"))
-  rows.map(row => words_of(row.cut_text("needs a server").0.replace("│", "")))
-}
-
 // The Game and Review pages mark just these rows.
 fn Scorer.expect_marks(edit self, rows: [Text]) {
   @session.resize((80, 50))
@@ -603,13 +600,12 @@ test "the coaches can sign a random game unless the timekeeper misses a server" 
   expect signed > 30 and refused > 30
 }
 
-fn bench_minor(time: Str, server: Number) -> Penalty {
-  Penalty { ..penalty(time, :home, server), offender: none }
-}
-
 test "a second bench minor needs a player of its own" {
   var scorer = Scorer(
-    game_with([goal("1 14:30", :visitors)], [bench_minor("1 15:00", 7), bench_minor("1 14:40", 7)])
+    game_with(
+      [goal("1 14:30", :visitors)],
+      [bench_penalty("1 15:00", :home, 7), bench_penalty("1 14:40", :home, 7)],
+    )
   )
   scorer.expect_marks(["P1 14:40 Hawks Minor bench P1 14:30 → P1 12:30"])
   expect scorer.press("").contains("5 on 4")
@@ -624,13 +620,15 @@ test "a second bench minor needs a player of its own" {
 }
 
 test "one player may serve a second bench minor once the first is over" {
-  var scorer = Scorer(game_with([], [bench_minor("1 15:00", 7), bench_minor("1 13:00", 7)]))
+  var scorer =
+    Scorer(game_with([], [bench_penalty("1 15:00", :home, 7), bench_penalty("1 13:00", :home, 7)]))
   scorer.expect_marks([])
   scorer.expect_signatures()
 }
 
 test "of two bench minors that are just alike, only the second needs a server" {
-  var scorer = Scorer(game_with([], [bench_minor("1 15:00", 7), bench_minor("1 15:00", 7)]))
+  var scorer =
+    Scorer(game_with([], [bench_penalty("1 15:00", :home, 7), bench_penalty("1 15:00", :home, 7)]))
   scorer.expect_marks(["P1 15:00 Hawks Minor bench P1 13:00 → P1 11:00"])
 }
 
@@ -641,7 +639,7 @@ test "on 80 columns, a row that needs a server says so whole, beside its figures
   entered.rules.minor_seconds = 1 + rng.below(5999)
   entered.penalties.push(penalty("{period} 40:00", :home, 23, :major))
   for _ in 0..2 {
-    entered.penalties.push(Penalty { ..penalty("{period} 10:00", :visitors, 20), offender: none })
+    entered.penalties.push(bench_penalty("{period} 10:00", :visitors, 20))
   }
 
   var scorer = Scorer(entered)
@@ -662,26 +660,9 @@ test "on 80 columns, a row that needs a server says so whole, beside its figures
   }
 }
 
-// The Hawks have the numbers 1 to 20.
-fn full_roster_game(penalties: [Penalty]) -> Game {
-  var entered = game_with([], penalties)
-  entered.home.players = List.filled_by(20, index => Player { number: index + 1, name: "Jo" })
-  entered
-}
-
-// The lines of a team's box, without their releases.
-fn box_of(screen: Str, side: Side) -> List<Text> {
-  lines = screen.cut_text("╭ Then").1?.lines() else panic("there are no boxes")
-  rows =
-    lines.filter(line => line.contains("││")).map(line => line.split_text("││").list()[Int(side)])
-  rows
-    .map(row => words_of(row.replace("│", "").cut_text(" out ").0))
-    .filter(row => not row.is_empty())
-}
-
 test "a crowded box lists the minor, and says how many more there are" {
   misconducts = List.filled_by(8, index => penalty("1 15:00", :home, index + 1, :misconduct))
-  var scorer = Scorer(full_roster_game(misconducts + [penalty("1 14:00", :home, 12)]))
+  var scorer = Scorer(full_game([], misconducts + [penalty("1 14:00", :home, 12)]))
   rows = List.filled_by(6, index => "#{index + 1} Misconduct 9:00")
   expect box_of(scorer.press(""), :home) == rows[..5] + ["#12 Minor 2:00", "+3 more"]
   expect box_of(scorer.press("{up}d{up}d"), :home) == rows + ["#12 Minor 2:00"]
@@ -805,12 +786,6 @@ test "an ejected goalie can't go back in, and the next isn't recorded until one 
     .contains("Hawks #30 can't go in at P3 20:00 after the game misconduct at P2 10:00.")
   _ = scorer.press("{escape}k\r1000\rh\r31\r")
   expect scorer.net_rows("Hawks") == ["#30 Jo 30:00 0", "#31 Jo 30:00 1"]
-}
-
-// What the Game page gives for each goal, after its score.
-fn strengths(screen: Str) -> List<Text> {
-  rows = screen.lines().filter(line => line.contains("GOAL #"))
-  rows.map(row => row.replace("│", "").words().list()[6..].join(" "))
 }
 
 fn Scorer.net_rows(self, team: Str) -> List<Text> { net_rows(report(@state.sheet), team) }
@@ -1339,7 +1314,7 @@ test "the teammate who's named for a goalie's minor isn't shown while it's wiped
 }
 
 test "a change that would leave a bench minor with no server names it, and may be half of a pair" {
-  bench = Penalty { ..delayed("1 15:00", :home, 7), offender: none, served_by: none }
+  bench = Penalty { ..bench_penalty("1 15:00", :home, none), is_delayed: true }
   var scorer = Scorer(full_game([goal("1 15:00", :visitors)], [bench]))
   screen = scorer.press("p\r1600\rh\r5{done}")
   expect screen.contains("Somebody has to serve the Hawks minor at P1 15:00")

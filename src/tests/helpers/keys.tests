@@ -1,7 +1,7 @@
 // The keys that the tests type.
 import /src/clock
 import /src/game { Game, Penalty }
-import /src/scoring { as_minutes }
+import ./reading { as_minutes }
 
 pub const escape = "\x1b"
 pub const backspace = "\x7f"

@@ -1,8 +1,8 @@
 // Short ways to write events in a test.
-import ./clock { ClockTime }
-import ./game { Game, Goal, GoalieChange, Number, Penalty, Player, Side, Team }
-import ./rules { Kind }
-import ./sheet { Sheet }
+import /src/clock { ClockTime }
+import /src/game { Game, Goal, GoalieChange, Number, Penalty, Player, Side, Team }
+import /src/rules { Kind }
+import /src/sheet { Sheet }
 
 // Reads a time such as "2 14:05".
 pub fn at(text: Str) -> ClockTime {
@@ -16,6 +16,10 @@ pub fn penalty(time: Str, side: Side, number: Number, kind: Kind = :minor) -> Pe
 
 pub fn delayed(time: Str, side: Side, number: Number, kind: Kind = :minor) -> Penalty {
   Penalty { ..penalty(time, side, number, kind), is_delayed: true }
+}
+
+pub fn bench_penalty(time: Str, side: Side, server: Number?, kind: Kind = :minor) -> Penalty {
+  Penalty { at: at(time), side, offender: none, served_by: server, kind }
 }
 
 pub fn goal(time: Str, side: Side, scorer: Number = 9) -> Goal {
