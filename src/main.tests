@@ -7,13 +7,13 @@ import server/scenarios {
 }
 import ./game { Game, Goal, Penalty }
 import ./report { report }
-import ./scoring { accepted }
 import ./sheet { Sheet }
 import ./storage
 import ./tests/helpers/keys {
   add_goal, add_players, both_sign, clear, done, down, escape, go_on, home_signs, interrupt,
   penalty_keys, select, to_bottom, up, visitors_sign,
 }
+import ./tests/helpers/random_games { accepted }
 import ./tests/helpers/reading { net_rows, words_of }
 import ./tests/helpers/samples { delayed, full_game, game_with, goal, penalty, started_game }
 

@@ -1,5 +1,8 @@
+import random
 import ./clock
+import ./tests/helpers/random_games { random_penalty, random_rules, random_side }
 import ./tests/helpers/samples { delayed, goal, penalty }
+import ./tests/helpers/timekeeper { keep_time, scoreboard }
 
 fn shown(rules: Rules, second: Int) -> Text {
   time = clock.time_at(rules, second, 9) else panic("it's after the game")
@@ -198,4 +201,66 @@ test "a misconduct doesn't wait for a minor that's wiped out at the same break" 
   time = each("1 0:00", "2 20:00")
   penalties = [delayed(time, :home, 1), delayed(time, :home, 1, :misconduct)]
   expect outcome([goal("1 0:00", :visitors)], penalties) == "5v5, P1 0:00, P2 10:00"
+}
+
+// The rules and the events of a busy game, in order. They needn't all be possible.
+fn random_play(seed: Int) -> (Rules, List<Goal>, List<Penalty>) {
+  var rng = random.new(u64(seed)), goals = List<Goal>(), penalties = List<Penalty>()
+  league = random_rules(edit rng)
+  rarity = 2 + rng.below(8)
+  for shown in scoreboard(league) {
+    for at in shown {
+      while rng.below(5) == 0 {
+        goals.push(Goal {
+          at,
+          side: random_side(edit rng),
+          scorer: 9,
+          is_penalty_shot: rng.below(9) == 0,
+        })
+      }
+
+      while rng.below(rarity) == 0 { penalties.push(random_penalty(edit rng, at)) }
+    }
+  }
+
+  (league, goals, penalties)
+}
+
+test "the replay agrees with a timekeeper" {
+  var freed = 0, queued = 0, cancelled = 0, wiped_out = 0
+  for seed in 0..1500 {
+    (league, goals, penalties) = random_play(seed)
+    timeline = replay(league, goals, penalties)
+    keeper = keep_time(league, goals, penalties)
+    expect timeline.situations.map(floor => (floor.attackers, floor.defenders)) == keeper.floors
+    expect timeline.terms.map(
+      term => (some(term.start), some(term.end), term.is_cancelled, term.ended_by)
+    ) == keeper.watches.map(watch => (watch.start, watch.end, watch.is_cancelled, watch.ended_by))
+
+    expect timeline.terms.map(term => term.is_wiped_out)
+      == keeper.watches.map(watch => watch.is_wiped_out)
+
+    freed += timeline.terms.count(term => term.ended_by is not none and not term.is_wiped_out)
+    wiped_out += timeline.terms.count(term => term.is_wiped_out)
+    queued += timeline.terms.count(term => term.start > term.called)
+    cancelled += timeline.terms.count(term => term.is_cancelled)
+  }
+
+  // The games were busy enough to mean something.
+  expect freed > 500 and queued > 500 and cancelled > 500 and wiped_out > 100
+}
+
+test "goals that count against no penalty change no start or release" {
+  var left_out = 0
+  for seed in 0..1500 {
+    (league, goals, penalties) = random_play(seed)
+    whole = replay(league, goals, penalties)
+    counting =
+      whole.situations.filter(floor => floor.counted_against is not none).map(floor => floor.goal)
+    expect replay(league, counting, penalties).terms.map(term => (term.start, term.end))
+      == whole.terms.map(term => (term.start, term.end))
+    left_out += goals.size - counting.size
+  }
+
+  expect left_out > 5000
 }

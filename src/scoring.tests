@@ -1,121 +1,16 @@
-// Random games that go through `Sheet.new` as a scorer's do: an event at a time, in any order, and
-// with some that can't have happened. The timekeeper says what should come of each.
 import random
 import ./clock { ClockTime }
-import ./game { Game, Goal, GoalieChange, Number, Penalty, Player, Side }
-import ./model {
-  Net, Objection, Timekeeper, keep_time, random_penalty, random_rules, random_side, scoreboard,
-}
+import ./game { Game, Penalty, Player, Side }
 import ./report { report }
-import ./rules { Kind, Rules }
+import ./rules { Rules }
 import ./sheet { Sheet }
+import ./tests/helpers/random_games {
+  accepted, empty_game, is_well_formed, on_time, period_names, periods_of, random_game,
+  random_rules, random_side, squad, timekeeper_of, with_random_event,
+}
 import ./tests/helpers/reading { as_minutes, net_rows, section_of }
-import ./tests/helpers/samples { are_same_sheet, game_with }
-
-// The numbers on each roster. Those that are drawn for an event go one beyond them.
-const squad = 6
-
-fn empty_game(rules: Rules) -> Game {
-  players = List.filled_by(squad, number => Player { number, name: "Player{number}" })
-  var empty = Game { ..game_with(), rules }
-  empty.home.players = players
-  empty.visitors.players = players
-  empty
-}
-
-// Often it's the time of an event that has been entered, and now and then there's no such time.
-fn random_time(edit rng: random.Rng, entered: Game) -> ClockTime {
-  if rng.below(3) == 0 and rng.choice(entered.penalties) is some(penalty) { return penalty.at }
-  if rng.below(8) == 0 and rng.choice(entered.goals) is some(goal) { return goal.at }
-  if rng.below(8) == 0 and rng.choice(entered.goalie_changes) is some(change) { return change.at }
-  if rng.below(30) == 0 {
-    return ClockTime { period: 1, reading: entered.rules.period_seconds + 1 }
-  }
-
-  times = scoreboard(entered.rules).flat_map(shown => shown)
-  times[rng.below(times.size)]
-}
-
-fn with_random_event(edit rng: random.Rng, take entered: Game) -> Game {
-  at = random_time(edit rng, entered)
-  if rng.below(5) == 0 {
-    goalie: Number? = if rng.below(5) < 2 { none } else { rng.below(squad + 1) }
-    entered.goalie_changes.push(GoalieChange { at, side: random_side(edit rng), goalie })
-  } else if rng.below(5) < 2 {
-    entered.goals.push(Goal {
-      at,
-      side: random_side(edit rng),
-      scorer: rng.below(squad + 1),
-      assists: List.filled_by(rng.below(3), _ => rng.below(squad + 1)),
-      is_penalty_shot: rng.below(9) == 0,
-    })
-  } else {
-    var penalty = random_penalty(edit rng, at)
-    if rng.below(40) == 0 { penalty.offender = squad }
-    if rng.below(40) == 0 { penalty.served_by = squad }
-    if penalty.offender is none and rng.below(3) == 0 { penalty.served_by = none }
-    entered.penalties.push(penalty)
-  }
-
-  entered
-}
-
-// Whether the entries could be true, leaving aside who is in the box.
-fn is_well_formed(entered: Game) -> Bool {
-  seconds = scoreboard(entered.rules)
-  for goal in entered.goals {
-    // The first time shown for a second is the one that the clock ran to.
-    has_clock_run = seconds[1..].any(shown => shown[0] == goal.at)
-    if not has_clock_run or entered.goals.count(other => other.at == goal.at) > 1 { return false }
-    if Set.of([goal.scorer] + goal.assists).size <= goal.assists.size { return false }
-    if goal.scorer == squad or goal.assists.has(squad) { return false }
-  }
-
-  for change in entered.goalie_changes {
-    shown = seconds.first_where(times => times.has(change.at)) else return false
-    together =
-      entered.goalie_changes.count(other => other.side == change.side and shown.has(other.at))
-    if together > 1 or change.goalie == squad { return false }
-  }
-
-  entered.penalties.all(
-    penalty => seconds.any(shown => shown.has(penalty.at))
-      and penalty.offender != squad
-      and penalty.served_by != squad
-      and (penalty.kind is not :game_misconduct or penalty.offender == penalty.served_by)
-  )
-}
-
-// The game as a scorer who missed nothing would have written it down.
-fn on_time(entered: Game) -> Game {
-  var ordered = Game { ..entered, goals: [], penalties: [], goalie_changes: [] }
-  for shown in scoreboard(entered.rules) {
-    ordered.goals.append(entered.goals.filter(goal => shown.has(goal.at)))
-    for side in [Side.home, :visitors] {
-      ordered.goalie_changes.append(
-        entered.goalie_changes.filter(change => change.side == side and shown.has(change.at))
-      )
-    }
-
-    called = entered.penalties.filter(penalty => shown.has(penalty.at))
-    for kind in [Kind.major, :minor, :misconduct, :game_misconduct] {
-      for side in [Side.home, :visitors] {
-        ordered.penalties.append(called.filter(given => given.kind == kind and given.side == side))
-      }
-    }
-  }
-
-  ordered
-}
-
-pub fn timekeeper_of(entered: Game) -> Timekeeper {
-  ordered = on_time(entered)
-  keep_time(ordered.rules, ordered.goals, ordered.penalties, ordered.goalie_changes)
-}
-
-pub fn accepted(entered: Game) -> Sheet? {
-  Sheet(entered) catch _ { none }
-}
+import ./tests/helpers/samples { are_same_sheet }
+import ./tests/helpers/timekeeper { Net, Objection, scoreboard }
 
 test "a game is accepted unless the timekeeper objects, and then has the timekeeper's times" {
   var sheets = 0, malformed = 0, sole_objections = List<Objection>()
@@ -153,20 +48,6 @@ test "a game is accepted unless the timekeeper objects, and then has the timekee
   // Each reason for a refusal was often the only one.
   expect sheets > 2000 and malformed > 500
   expect Objection.all.all(kind => sole_objections.count(objection => objection == kind) > 20)
-}
-
-// A game that the timekeeper has no objection to, with its events in the order that they were
-// drawn.
-pub fn random_game(edit rng: random.Rng) -> Game {
-  var entered = empty_game(random_rules(edit rng))
-  for _ in 0..14 + rng.below(55) {
-    changed = with_random_event(edit rng, entered)
-    if is_well_formed(changed) and timekeeper_of(changed).objections.is_empty() {
-      entered = changed
-    }
-  }
-
-  entered
 }
 
 // Rule 6 lets the order of entry matter between these, and no others.
@@ -252,16 +133,6 @@ test "at every second, the runners and the time left are the timekeeper's" {
   }
 
   expect fewest > 500
-}
-
-// The random games have three periods, and one of overtime.
-const period_names: [Str; 4] = ["P1", "P2", "P3", "OT"]
-
-fn periods_of(entered: Game) -> Size {
-  has_overtime = entered.goals.any(goal => goal.at.period == 4)
-    or entered.penalties.any(penalty => penalty.at.period == 4)
-    or entered.goalie_changes.any(change => change.at.period == 4)
-  if has_overtime { 4 } else { 3 }
 }
 
 test "the time carried over that the coaches sign is what the stopwatches show" {

@@ -2,14 +2,15 @@
 import random
 import extra/tui
 import ./game { Game, Goal, Penalty, Player, Team }
-import ./model { Timekeeper, random_penalty, random_side, scoreboard }
 import ./report { report }
 import ./rules { Kind, Rules }
-import ./scoring { accepted, random_game, timekeeper_of }
 import ./sheet { Sheet }
 import ./tests/helpers/keys {
   backspace, both_sign, clear, done, down, escape, go_on, home_signs, match_keys, page_down,
   penalty_keys, served_by, to_bottom, to_top, up, visitors_sign,
+}
+import ./tests/helpers/random_games {
+  accepted, random_game, random_penalty, random_side, timekeeper_of, with_more,
 }
 import ./tests/helpers/reading {
   as_minutes, box_of, net_rows, rows_that_need_a_server, strengths, words_of,
@@ -17,6 +18,7 @@ import ./tests/helpers/reading {
 import ./tests/helpers/samples {
   bench_penalty, delayed, full_game, game_with, goal, goes_in, penalty, pull, started_game,
 }
+import ./tests/helpers/timekeeper { Timekeeper, scoreboard }
 
 type Scorer { state: App, session: ui.Session }
 
@@ -1099,10 +1101,6 @@ fn random_pair(edit rng: random.Rng, entered: Game) -> List<Penalty> {
   kind: Kind = if rng.below(2) == 0 { :minor } else { :major }
   first = random_side(edit rng)
   [first, first.other()].map(side => Penalty { ..random_penalty(edit rng, at), side, kind })
-}
-
-fn with_more(entered: Game, more: [Penalty]) -> Game {
-  Game { ..entered, penalties: entered.penalties + more }
 }
 
 test "a pair whose first half is refused is entered whole if the game is then valid, or not at all" {

@@ -1,10 +1,8 @@
-// Compares the replay with a timekeeper who has a stopwatch for each penalty, and who looks at
-// them all once a second. The timekeeper calls none of the program's code.
-import random
-import ./clock { ClockTime }
-import ./game { Goal, GoalieChange, Number, Penalty, Side }
-import ./penalty_box
-import ./rules { Kind, Rules }
+// A timekeeper who has a stopwatch for each penalty, and who looks at them all once a second. The
+// tests compare the program with the timekeeper, who calls none of its code.
+import /src/clock { ClockTime }
+import /src/game { Goal, GoalieChange, Number, Penalty, Side }
+import /src/rules { Rules }
 
 pub data Stopwatch {
   penalty: Penalty,
@@ -304,103 +302,4 @@ pub fn keep_time(
 
   while keeper.watches.any(watch => watch.end is none) { keeper.tick() }
   keeper
-}
-
-// Short periods and few players, so that events often overlap and tie.
-pub fn random_rules(edit rng: random.Rng) -> Rules {
-  Rules {
-    period_seconds: 4 + rng.below(10),
-    overtime_seconds: 1 + rng.below(6),
-    clock: if rng.below(2) == 0 { :down } else { :up },
-    fewest_runners: 2 + rng.below(3),
-    minor_seconds: 1 + rng.below(6),
-    major_seconds: 1 + rng.below(12),
-    misconduct_seconds: 1 + rng.below(12),
-    goals_to_end_minor: rng.below(3),
-    goals_to_end_major: rng.below(3),
-    matching_penalties_cancel: rng.below(4) > 0,
-  }
-}
-
-pub fn random_side(edit rng: random.Rng) -> Side { Side.all[rng.below(2)] }
-
-pub fn random_penalty(edit rng: random.Rng, at: ClockTime) -> Penalty {
-  kinds: List<Kind> = [:minor, :minor, :minor, :major, :major, :misconduct, :game_misconduct]
-  served_by = rng.below(5)
-  offender: Number? = match rng.below(6) {
-    0 => none
-    1 => rng.below(5)
-    else => served_by
-  }
-
-  Penalty {
-    at,
-    side: random_side(edit rng),
-    offender,
-    served_by,
-    kind: kinds[rng.below(kinds.size)],
-    is_delayed: rng.below(2) == 0,
-  }
-}
-
-// The rules and the events of a busy game, in order. They needn't all be possible.
-fn random_play(seed: Int) -> (Rules, List<Goal>, List<Penalty>) {
-  var rng = random.new(u64(seed)), goals = List<Goal>(), penalties = List<Penalty>()
-  league = random_rules(edit rng)
-  rarity = 2 + rng.below(8)
-  for shown in scoreboard(league) {
-    for at in shown {
-      while rng.below(5) == 0 {
-        goals.push(Goal {
-          at,
-          side: random_side(edit rng),
-          scorer: 9,
-          is_penalty_shot: rng.below(9) == 0,
-        })
-      }
-
-      while rng.below(rarity) == 0 { penalties.push(random_penalty(edit rng, at)) }
-    }
-  }
-
-  (league, goals, penalties)
-}
-
-test "the replay agrees with a timekeeper" {
-  var freed = 0, queued = 0, cancelled = 0, wiped_out = 0
-  for seed in 0..1500 {
-    (league, goals, penalties) = random_play(seed)
-    timeline = penalty_box.replay(league, goals, penalties)
-    keeper = keep_time(league, goals, penalties)
-    expect timeline.situations.map(floor => (floor.attackers, floor.defenders)) == keeper.floors
-    expect timeline.terms.map(
-      term => (some(term.start), some(term.end), term.is_cancelled, term.ended_by)
-    ) == keeper.watches.map(watch => (watch.start, watch.end, watch.is_cancelled, watch.ended_by))
-
-    expect timeline.terms.map(term => term.is_wiped_out)
-      == keeper.watches.map(watch => watch.is_wiped_out)
-
-    freed += timeline.terms.count(term => term.ended_by is not none and not term.is_wiped_out)
-    wiped_out += timeline.terms.count(term => term.is_wiped_out)
-    queued += timeline.terms.count(term => term.start > term.called)
-    cancelled += timeline.terms.count(term => term.is_cancelled)
-  }
-
-  // The games were busy enough to mean something.
-  expect freed > 500 and queued > 500 and cancelled > 500 and wiped_out > 100
-}
-
-test "goals that count against no penalty change no start or release" {
-  var left_out = 0
-  for seed in 0..1500 {
-    (league, goals, penalties) = random_play(seed)
-    whole = penalty_box.replay(league, goals, penalties)
-    counting =
-      whole.situations.filter(floor => floor.counted_against is not none).map(floor => floor.goal)
-    expect penalty_box.replay(league, counting, penalties).terms.map(term => (term.start, term.end))
-      == whole.terms.map(term => (term.start, term.end))
-    left_out += goals.size - counting.size
-  }
-
-  expect left_out > 5000
 }
