@@ -1,6 +1,5 @@
 // These tests run the real main on a simulated machine, where waiting takes no time.
 import random
-import extra/tui
 import server/scenarios {
   HostProcess, becomes_true, power_loss, read_file, remove_file, run_command, set_disk_fault,
   start_command, wait, write_file,
@@ -13,34 +12,14 @@ import ./tests/helpers/keys {
   add_goal, add_players, both_sign, clear, done, down, escape, go_on, home_signs, interrupt,
   penalty_keys, select, to_bottom, up, visitors_sign,
 }
+import ./tests/helpers/machine {
+  fail_after_replacing, names_sheet, open, press, quit, reopen, screen, write_draft,
+}
 import ./tests/helpers/random_games { accepted }
 import ./tests/helpers/reading { net_rows, words_of }
 import ./tests/helpers/samples { delayed, full_game, game_with, goal, penalty, started_game }
 
-fn screen(program: HostProcess) -> Text {
-  var pane = tui.Pane.new(80, 24, 0)
-  _ = pane.push(program.terminal_output().bytes)
-  pane.frame(0).text()
-}
-
-// Types the keys, and waits for the screen to show the text.
-fn press(program: HostProcess, keys: Str, expected: Str) {
-  program.type_text(keys)
-  expect becomes_true(2s, () => screen(program).contains(expected))
-}
-
-fn open(arguments: Str) -> HostProcess {
-  program = start_command(arguments, has_terminal: true)
-  expect becomes_true(2s, () => screen(program).contains("Rosters"))
-  program
-}
-
-fn quit(program: HostProcess) {
-  program.type_text("q")
-  expect program.wait_for_exit(2s) == 0
-}
-
-fn on_machine(story: fn()) { scenarios.run(main, autostart: false, story) }
+pub fn on_machine(story: fn()) { scenarios.run(main, autostart: false, story) }
 
 test "a game carries on after the program ends, however it ends" with scenarios {
   on_machine(() => {
@@ -162,7 +141,7 @@ test "the sheet is saved only when both coaches have signed it as it stands" wit
     expect saved.contains("Home 0, Visitors 1")
     expect saved.ends_with("SIGNED\nA. Hill, for Home\nB. Jacobs, for Visitors\n")
     quit(program)
-    expect program.terminal_output().contains("The signed sheet is in game/sheet.txt.")
+    expect program.terminal_output().contains(names_sheet)
 
     reopened = open("game")
     press(reopened, "4", "saved as sheet.txt")
@@ -200,9 +179,6 @@ test "it doesn't say that a sheet is saved until it is" with scenarios {
     quit(program)
   })
 }
-
-// The next file to be saved gets its new contents, but then the sync of its folder fails.
-fn fail_after_replacing() { set_disk_fault(:error_after(1)) }
 
 test "a change that's undone after its write failed doesn't come back" with scenarios {
   on_machine(() => {
@@ -368,7 +344,7 @@ test "a sheet that was saved before it needed a server is left alone" with scena
     lines = report(Sheet(entered)).replace("  needs a server", "").lines().map(line => Text(line))
     unmarked = lines.filter(line => not line.contains("Served by")).join("\n")
     saved = "{unmarked}\n\nREVIEWED AND SIGNED\nA. Hill, for Hawks\nB. Jacobs, for Wolves\n"
-    write_file("game/draft.json", storage.draft_text(entered))
+    write_draft(entered)
     write_file("game/sheet.txt", saved)
 
     program = open("game")
@@ -398,7 +374,7 @@ fn shows_wrapped_detail(program: HostProcess) -> Bool {
 
 test "a long detail is wrapped and indented, on the Review page and in sheet.txt" with scenarios {
   on_machine(() => {
-    write_file("game/draft.json", storage.draft_text(game_with_long_names()))
+    write_draft(game_with_long_names())
     program = open("game")
     press(program, "4", "not signed")
     expect shows_wrapped_detail(program)
@@ -465,7 +441,7 @@ fn unwrapped_sheet() -> Text {
 
 test "a sheet that was saved before details were wrapped is still saved" with scenarios {
   on_machine(() => {
-    write_file("game/draft.json", storage.draft_text(game_with_long_names()))
+    write_draft(game_with_long_names())
     write_file("game/sheet.txt", unwrapped_sheet())
     program = open("game")
     press(program, "4", "saved as sheet.txt")
@@ -474,14 +450,14 @@ test "a sheet that was saved before details were wrapped is still saved" with sc
     press(program, "2d4", "This has changed since it was saved.")
     press(program, "u", "saved as sheet.txt")
     quit(program)
-    expect program.terminal_output().contains("The signed sheet is in game/sheet.txt.")
+    expect program.terminal_output().contains(names_sheet)
     expect read_file("game/sheet.txt") == unwrapped_sheet()
   })
 }
 
 test "a goalie change that's brought back by undo is there after reopening" with scenarios {
   on_machine(() => {
-    write_file("game/draft.json", storage.draft_text(started_game()))
+    write_draft(started_game())
     first = open("game")
     press(first, "k\r1000\rh\r31\r", "Goalie #31 in")
     press(first, "d", "Deleted")
@@ -568,7 +544,7 @@ test "a sheet that was saved before penalties could be delayed is still saved" w
 
 test "a minor is still wiped out after reopening, and is in its offender's time" with scenarios {
   on_machine(() => {
-    write_file("game/draft.json", storage.draft_text(full_game()))
+    write_draft(full_game())
     first = open("game")
     press(first, "2p\r1500\rh\r4\r\r\r\ry\rg\r1500\rv\r9{done}", "wiped out")
     press(first, "g\r1430\rh\r4{done}", "Hawks 1, Wolves 1")
@@ -591,7 +567,7 @@ test "a minor is still wiped out after reopening, and is in its offender's time"
 
 test "a penalty whose time is corrected keeps its place, even after reopening" with scenarios {
   on_machine(() => {
-    write_file("game/draft.json", storage.draft_text(full_game()))
+    write_draft(full_game())
     first = open("game")
     press(first, "2p\r1500\rh\r4\r\r\r\ry\rp\r1600\rh\r5\r\r\r\ry\r", "Minor #5")
     quit(first)
@@ -630,7 +606,7 @@ test "whatever is corrected, deleted or undone, the sheet is that of the entries
   on_machine(() => {
     var rng = random.new(u64(each(0..20))), earlier = List<Game>()
     var right = full_game([goal("1 15:00", :visitors), goal("1 0:00", :visitors)])
-    write_file("game/draft.json", storage.draft_text(right))
+    write_draft(right)
     var program = open("game")
     for _ in 0..25 {
       given = look_alike_penalty(edit rng)
@@ -745,7 +721,7 @@ test "a game that was saved before drafts kept the order of entry opens as it wa
     expect words_of(screen(program)).contains("Minor #5 wiped out")
     press(program, "4", "saved as sheet.txt")
     quit(program)
-    expect program.terminal_output().contains("The signed sheet is in game/sheet.txt.")
+    expect program.terminal_output().contains(names_sheet)
     expect read_file("game/draft.json") == draft_before_entry_order
     expect read_file("game/sheet.txt") == sheet_before_entry_order
   })
@@ -764,19 +740,12 @@ test "half of a pair is never in the draft, however the program ends" with scena
   })
 }
 
-const names_sheet = "The signed sheet is in game/sheet.txt."
-
 // Returns the text of sheet.txt too.
 fn open_and_sign() -> (HostProcess, Text) {
-  write_file("game/draft.json", storage.draft_text(full_game([goal("1 15:00", :visitors)])))
+  write_draft(full_game([goal("1 15:00", :visitors)]))
   program = open("game")
   press(program, both_sign, "saved as sheet.txt")
   (program, read_file("game/sheet.txt") else panic("it wasn't saved"))
-}
-
-fn reopen(program: HostProcess) -> HostProcess {
-  quit(program)
-  open("game")
 }
 
 test "signing again writes the sheet, whatever became of the old file" with scenarios {
@@ -811,7 +780,7 @@ test "whatever is done to sheet.txt, signing brings it back, and quitting names 
     with scenarios {
   on_machine(() => {
     var rng = random.new(u64(each(0..20))), entered = full_game(), signers = Set<Side>()
-    write_file("game/draft.json", storage.draft_text(entered))
+    write_draft(entered)
     var program = open("game")
     for _ in 0..30 {
       signed = report(Sheet(entered))
@@ -850,7 +819,7 @@ test "whatever is done to sheet.txt, signing brings it back, and quitting names 
 test "a bench minor that's wiped out needs no server, and names none" with scenarios {
   on_machine(() => {
     detail = "Bench. Wiped out by the goal at P1 15:00."
-    write_file("game/draft.json", storage.draft_text(full_game()))
+    write_draft(full_game())
     first = open("game")
     press(first, "2g\r1500\rv\r9{done}p\r1500\rh\rb\r\r\r\ry\r", detail)
 

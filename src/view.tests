@@ -1,6 +1,4 @@
-// A Session runs the view with no terminal.
 import random
-import extra/tui
 import ./game { Game, Goal, Penalty, Player, Team }
 import ./report { report }
 import ./rules { Kind, Rules }
@@ -12,32 +10,12 @@ import ./tests/helpers/keys {
 import ./tests/helpers/random_games {
   accepted, random_game, random_penalty, random_side, timekeeper_of, with_more,
 }
-import ./tests/helpers/reading {
-  as_minutes, box_of, net_rows, rows_that_need_a_server, strengths, words_of,
-}
+import ./tests/helpers/reading { as_minutes, box_of, rows_that_need_a_server, strengths, words_of }
 import ./tests/helpers/samples {
   bench_penalty, delayed, full_game, game_with, goal, goes_in, penalty, pull, started_game,
 }
+import ./tests/helpers/scorer { Scorer }
 import ./tests/helpers/timekeeper { Timekeeper, scoreboard }
-
-type Scorer { state: App, session: ui.Session }
-
-fn Scorer.new(take entered: Game) -> Scorer {
-  Scorer { state: App.new(Sheet(entered), Rules {}), session: ui.Session.new((80, 24)) }
-}
-
-fn Scorer.render(edit self) -> tui.Frame {
-  edit state = @state
-  @session.render((edit provider) => with ui.View = edit provider { show(edit state) })
-}
-
-// Types the keys, and returns the screen.
-fn Scorer.press(edit self, keys: Str) -> Text {
-  @session.send_keys(keys, uses_alt: false)
-  @render().text()
-}
-
-fn Scorer.game(self) -> Game { @state.sheet.game }
 
 test "the screen shows the league's rules" {
   var scorer = Scorer(Game {})
@@ -491,11 +469,6 @@ fn Scorer.expect_marks(edit self, rows: [Text]) {
   @session.resize((80, 24))
 }
 
-fn Scorer.expect_signatures(edit self) {
-  _ = @press("{both_sign}2")
-  expect @state.sheet_to_save() is not none
-}
-
 const ejected_major = "P1 15:00 Hawks Major #4 P1 15:00 → P1 10:00"
 
 // The major is selected.
@@ -790,8 +763,6 @@ test "an ejected goalie can't go back in, and the next isn't recorded until one 
   expect scorer.net_rows("Hawks") == ["#30 Jo 30:00 0", "#31 Jo 30:00 1"]
 }
 
-fn Scorer.net_rows(self, team: Str) -> List<Text> { net_rows(report(@state.sheet), team) }
-
 test "a goal ends a pull, and a pull at its second comes after it" {
   var scorer = Scorer(started_game([pull("3 1:30", :home)]))
   expect scorer.press("").contains("Then 6 runners: Hawks")
@@ -922,12 +893,6 @@ test "a penalty is delayed only if the scorer says so, and is served like any ot
 // Hawks #4 has a delayed minor at P1 15:00, and Wolves #9 scores then. The minor is selected.
 fn with_wiped_out_minor() -> Scorer {
   Scorer(full_game([goal("1 15:00", :visitors)], [delayed("1 15:00", :home, 4)]))
-}
-
-// What the Game page gives for each penalty, from its team on.
-fn Scorer.penalty_rows(edit self) -> List<Text> {
-  rows = @press("2").lines().filter(line => line.starts_with("│P") and line.contains(" M"))
-  rows.map(row => row.replace("│", "").words().list()[2..].join(" "))
 }
 
 const wiped_out_row = "Hawks Minor #4 wiped out"
