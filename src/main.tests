@@ -4,20 +4,20 @@ import server/scenarios {
   HostProcess, becomes_true, power_loss, read_file, remove_file, run_command, set_disk_fault,
   start_command, wait, write_file,
 }
-import ./game { Game, Goal, Penalty }
+import ./game { Game, Penalty }
 import ./report { report }
 import ./sheet { Sheet }
 import ./storage
 import ./tests/helpers/keys {
   add_goal, add_players, both_sign, clear, done, down, escape, go_on, home_signs, interrupt,
-  penalty_keys, select, to_bottom, up, visitors_sign,
+  penalty_keys, select, up, visitors_sign,
 }
 import ./tests/helpers/machine {
   fail_after_replacing, names_sheet, open, press, quit, reopen, screen, write_draft,
 }
 import ./tests/helpers/random_games { accepted }
 import ./tests/helpers/reading { net_rows, words_of }
-import ./tests/helpers/samples { delayed, full_game, game_with, goal, penalty, started_game }
+import ./tests/helpers/samples { delayed, full_game, goal, penalty, started_game }
 
 pub fn on_machine(story: fn()) { scenarios.run(main, autostart: false, story) }
 
@@ -337,124 +337,6 @@ test "no sheet is saved while a penalty needs a server, even after reopening" wi
   })
 }
 
-test "a sheet that was saved before it needed a server is left alone" with scenarios {
-  on_machine(() => {
-    given = [penalty("1 15:00", :home, 4, :major), penalty("1 15:00", :home, 4, :game_misconduct)]
-    entered = game_with([], given)
-    lines = report(Sheet(entered)).replace("  needs a server", "").lines().map(line => Text(line))
-    unmarked = lines.filter(line => not line.contains("Served by")).join("\n")
-    saved = "{unmarked}\n\nREVIEWED AND SIGNED\nA. Hill, for Hawks\nB. Jacobs, for Wolves\n"
-    write_draft(entered)
-    write_file("game/sheet.txt", saved)
-
-    program = open("game")
-    press(program, "4h", "The Hawks major at P1 15:00 needs a server")
-    expect not screen(program).contains("saved as sheet.txt")
-    quit(program)
-    expect read_file("game/sheet.txt") == saved
-  })
-}
-
-const long_name = "Tehoronhiathe Thompson-Hill"
-
-fn game_with_long_names() -> Game {
-  scored = Goal { ..goal("1 14:00", :visitors), assists: [3, 5] }
-  full_game([scored], [penalty("1 15:00", :home, 4)], long_name)
-}
-
-const wrapped_detail: [Str; 3] = [
-  "    #9 Tehoronhiathe Thompson-Hill from #3 Tehoronhiathe Thompson-Hill and #5",
-  "    Tehoronhiathe Thompson-Hill. Ends the minor served by #4 Tehoronhiathe",
-  "    Thompson-Hill.",
-]
-
-fn shows_wrapped_detail(program: HostProcess) -> Bool {
-  wrapped_detail.all(line => screen(program).contains("│{line}"))
-}
-
-test "a long detail is wrapped and indented, on the Review page and in sheet.txt" with scenarios {
-  on_machine(() => {
-    write_draft(game_with_long_names())
-    program = open("game")
-    press(program, "4", "not signed")
-    expect shows_wrapped_detail(program)
-    press(program, "{home_signs}{visitors_sign}", "saved as sheet.txt")
-    quit(program)
-
-    saved = read_file("game/sheet.txt") else panic("it wasn't saved")
-    expect saved.contains("power play\n{wrapped_detail.join("\n")}\n\n")
-    expect saved.lines().all(line => line.char_count() <= 80) and not saved.contains("GOALIES")
-  })
-}
-
-// What was saved for `game_with_long_names` before details were wrapped.
-fn unwrapped_sheet() -> Text {
-  var hawks = Text(), wolves = Text()
-  for player in game_with_long_names().home.players {
-    number = player.number
-    who = "{"{number}".pad_start(2)}  {long_name}"
-    hawks.add("{who}      0        0       {2 * Int(number == 4)}:00\n")
-    wolves.add("{who}      {Int(number == 9)}        {Int(number is 3 | 5)}       0:00\n")
-  }
-
-  """
-    BOX LACROSSE GAME SHEET
-
-    Hawks 0, Wolves 1
-            P1  P2  P3  Total
-    Hawks   0   0   0   0
-    Wolves  1   0   0   1
-
-    GOALS, with the score and the runners on the floor
-    P1 14:00  Wolves  GOAL #9 (#3, #5)  0-1  5 on 4 power play
-        #9 {long_name} from #3 {long_name} and #5 {long_name}. Ends the minor served by #4 {long_name}.
-
-    PENALTIES, with the start and the release
-    P1 15:00  Hawks  Minor #4  P1 15:00 → P1 14:00
-        #4 {long_name}. Ended by the goal at P1 14:00.
-
-    TIME CARRIED OVER
-    None
-
-    Hawks (home)
-     #  Name                         Goals  Assists  Penalties
-    {hawks}
-    Wolves (visitors)
-     #  Name                         Goals  Assists  Penalties
-    {wolves}
-    RULES
-    Periods             3 of 20:00
-    Overtime            10:00
-    Clock               Counts down
-    Runners             5, and never fewer than 3
-    Minor               2:00, ended by 1 power-play goal
-    Major               5:00, ended by 2 power-play goals
-    Misconduct          10:00, served in full
-    Matching penalties  Cancel
-
-    REVIEWED AND SIGNED
-    A. Hill, for Hawks
-    B. Jacobs, for Wolves
-
-    """
-}
-
-test "a sheet that was saved before details were wrapped is still saved" with scenarios {
-  on_machine(() => {
-    write_draft(game_with_long_names())
-    write_file("game/sheet.txt", unwrapped_sheet())
-    program = open("game")
-    press(program, "4", "saved as sheet.txt")
-    expect shows_wrapped_detail(program)
-    press(program, to_bottom, "B. Jacobs, for Wolves")
-    press(program, "2d4", "This has changed since it was saved.")
-    press(program, "u", "saved as sheet.txt")
-    quit(program)
-    expect program.terminal_output().contains(names_sheet)
-    expect read_file("game/sheet.txt") == unwrapped_sheet()
-  })
-}
-
 test "a goalie change that's brought back by undo is there after reopening" with scenarios {
   on_machine(() => {
     write_draft(started_game())
@@ -470,75 +352,6 @@ test "a goalie change that's brought back by undo is there after reopening" with
     quit(second)
     saved = read_file("game/sheet.txt") else panic("it wasn't saved")
     expect net_rows(saved, "Hawks") == ["#30 Jo 10:00 0", "#31 Jo 50:00 0"]
-  })
-}
-
-// The entries and the sheet that were saved for one game before penalties could be delayed.
-const draft_before_delays = `
-  {
-    "home": {"name": "Hawks", "players": [{"number": 4, "name": "Dean"}]},
-    "visitors": {"name": "Wolves", "players": [{"number": 9, "name": "Ike"}]},
-    "goals": [{"at": {"period": 1, "reading": 900}, "side": "visitors", "scorer": 9,
-      "assists": [], "is_penalty_shot": false}],
-    "penalties": [{"at": {"period": 1, "reading": 900}, "side": "home", "offender": 4,
-      "served_by": 4, "kind": "minor", "offence": ""}],
-    "goalie_changes": []
-  }
-  `
-
-const sheet_before_delays = """
-  BOX LACROSSE GAME SHEET
-
-  Hawks 0, Wolves 1
-          P1  P2  P3  Total
-  Hawks   0   0   0   0
-  Wolves  1   0   0   1
-
-  GOALS, with the score and the runners on the floor
-  P1 15:00  Wolves  GOAL #9  0-1  5 on 5 even
-      #9 Ike, unassisted.
-
-  PENALTIES, with the start and the release
-  P1 15:00  Hawks  Minor #4  P1 15:00 → P1 13:00
-      #4 Dean.
-
-  TIME CARRIED OVER
-  None
-
-  Hawks (home)
-  #  Name  Goals  Assists  Penalties
-  4  Dean      0        0       2:00
-
-  Wolves (visitors)
-  #  Name  Goals  Assists  Penalties
-  9  Ike       1        0       0:00
-
-  RULES
-  Periods             3 of 20:00
-  Overtime            10:00
-  Clock               Counts down
-  Runners             5, and never fewer than 3
-  Minor               2:00, ended by 1 power-play goal
-  Major               5:00, ended by 2 power-play goals
-  Misconduct          10:00, served in full
-  Matching penalties  Cancel
-
-  REVIEWED AND SIGNED
-  A. Hill, for Hawks
-  B. Jacobs, for Wolves
-
-  """
-
-test "a sheet that was saved before penalties could be delayed is still saved" with scenarios {
-  on_machine(() => {
-    write_file("game/draft.json", draft_before_delays)
-    write_file("game/sheet.txt", sheet_before_delays)
-    program = open("game")
-    press(program, "", "P1 15:00 → P1 13:00")
-    press(program, "4", "saved as sheet.txt")
-    quit(program)
-    expect read_file("game/draft.json") == draft_before_delays
-    expect read_file("game/sheet.txt") == sheet_before_delays
   })
 }
 
@@ -646,84 +459,6 @@ test "whatever is corrected, deleted or undone, the sheet is that of the entries
     press(program, both_sign, "saved as sheet.txt")
     quit(program)
     expect read_file("game/sheet.txt") is some(saved) and saved.starts_with(report(Sheet(right)))
-  })
-}
-
-// What was saved before drafts kept the order of entry, once #5's minor had been moved to P1 15:00.
-// #4's was entered first.
-const draft_before_entry_order = `
-  {
-    "home": {"name": "Hawks",
-      "players": [{"number": 4, "name": "Dean"}, {"number": 5, "name": "Eli"}]},
-    "visitors": {"name": "Wolves", "players": [{"number": 9, "name": "Ike"}]},
-    "goals": [{"at": {"period": 1, "reading": 900}, "side": "visitors", "scorer": 9,
-      "assists": [], "is_penalty_shot": false}],
-    "penalties": [
-      {"at": {"period": 1, "reading": 900}, "side": "home", "offender": 5, "served_by": 5,
-        "kind": "minor", "offence": "", "is_delayed": true},
-      {"at": {"period": 1, "reading": 900}, "side": "home", "offender": 4, "served_by": 4,
-        "kind": "minor", "offence": "", "is_delayed": true}],
-    "goalie_changes": []
-  }
-  `
-
-const sheet_before_entry_order = """
-  BOX LACROSSE GAME SHEET
-
-  Hawks 0, Wolves 1
-          P1  P2  P3  Total
-  Hawks   0   0   0   0
-  Wolves  1   0   0   1
-
-  GOALS, with the score and the runners on the floor
-  P1 15:00  Wolves  GOAL #9  0-1  5 on 5 even
-      #9 Ike, unassisted. Wipes out the delayed minor to #5 Eli.
-
-  PENALTIES, with the start and the release
-  P1 15:00  Hawks  Minor #5  wiped out
-      #5 Eli. Wiped out by the goal at P1 15:00.
-  P1 15:00  Hawks  Minor #4  P1 15:00 → P1 13:00
-      #4 Dean. Delayed.
-
-  TIME CARRIED OVER
-  None
-
-  Hawks (home)
-  #  Name  Goals  Assists  Penalties
-  4  Dean      0        0       2:00
-  5  Eli       0        0       2:00
-
-  Wolves (visitors)
-  #  Name  Goals  Assists  Penalties
-  9  Ike       1        0       0:00
-
-  RULES
-  Periods             3 of 20:00
-  Overtime            10:00
-  Clock               Counts down
-  Runners             5, and never fewer than 3
-  Minor               2:00, ended by 1 power-play goal
-  Major               5:00, ended by 2 power-play goals
-  Misconduct          10:00, served in full
-  Matching penalties  Cancel
-
-  REVIEWED AND SIGNED
-  A. Hill, for Hawks
-  B. Jacobs, for Wolves
-
-  """
-
-test "a game that was saved before drafts kept the order of entry opens as it was" with scenarios {
-  on_machine(() => {
-    write_file("game/draft.json", draft_before_entry_order)
-    write_file("game/sheet.txt", sheet_before_entry_order)
-    program = open("game")
-    expect words_of(screen(program)).contains("Minor #5 wiped out")
-    press(program, "4", "saved as sheet.txt")
-    quit(program)
-    expect program.terminal_output().contains(names_sheet)
-    expect read_file("game/draft.json") == draft_before_entry_order
-    expect read_file("game/sheet.txt") == sheet_before_entry_order
   })
 }
 

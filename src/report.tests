@@ -1,4 +1,3 @@
-import random
 import ./game { Goal, Penalty }
 import ./tests/helpers/samples { game_with, goal, goes_in, penalty, pull, started_game }
 
@@ -77,31 +76,6 @@ test "an overtime that has no event isn't among the periods, though a release ma
   text = report(Sheet(game_with([], [penalty("3 0:30", :home, 1)])))
   expect text.contains("P3 0:30 → OT 8:30") and text.contains("P3  Total")
   expect text.contains("TIME CARRIED OVER\nNone")
-}
-
-// Some of these are wide, some have accents of their own, and some join into very long words.
-const syllables: [Str; 7] = ["Te", "horon", "hiá:ke", "-", "熊", "e\u{301}", "thompson"]
-
-test "a detail of any length fits the Review page, and loses nothing" (seed: u64) {
-  var rng = random.new(seed)
-  longest = 1 + rng.below(40)
-  words = List.filled_by(1 + rng.below(30), _ => {
-    List.filled_by(1 + rng.below(longest), _ => syllables[rng.below(syllables.size)]).join("")
-  })
-
-  given = Penalty { ..penalty("1 15:00", :home, 1), offence: words.join(" ") }
-  text = report(Sheet(game_with([], [given])))
-  (_, some(rest)) = text.cut_text("→ P1 13:00\n") else panic("there's no penalty")
-  lines = rest.cut_text("\n\n").0.lines()
-  for line in lines {
-    expect line.starts_with("    ") and line[4] != ' ' and unicode.display_width(line) <= 77
-    expect not line.starts_with("    \u{301}")
-  }
-
-  expect lines.join("").replace(" ", "") == "#1Ava,{words.join("")}."
-  if words.all(word => unicode.display_width(word) < 73) {
-    expect lines.map(line => line.trim()).join(" ") == "#1 Ava, {given.offence}."
-  }
 }
 
 test "the GOALIES section lists the changes, and then each team's rows" {

@@ -1,0 +1,13 @@
+{
+  "home": {"name": "Hawks",
+    "players": [{"number": 4, "name": "Dean"}, {"number": 5, "name": "Eli"}]},
+  "visitors": {"name": "Wolves", "players": [{"number": 9, "name": "Ike"}]},
+  "goals": [{"at": {"period": 1, "reading": 900}, "side": "visitors", "scorer": 9,
+    "assists": [], "is_penalty_shot": false}],
+  "penalties": [
+    {"at": {"period": 1, "reading": 900}, "side": "home", "offender": 5, "served_by": 5,
+      "kind": "minor", "offence": "", "is_delayed": true},
+    {"at": {"period": 1, "reading": 900}, "side": "home", "offender": 4, "served_by": 4,
+      "kind": "minor", "offence": "", "is_delayed": true}],
+  "goalie_changes": []
+}
