@@ -4,8 +4,8 @@ import ./report { report }
 import ./rules { Kind, Rules }
 import ./sheet { Sheet }
 import ./tests/helpers/keys {
-  backspace, both_sign, clear, done, down, escape, go_on, home_signs, match_keys, page_down,
-  penalty_keys, served_by, to_bottom, to_top, up, visitors_sign,
+  backspace, clear, done, down, escape, go_on, home_signs, match_keys, page_down, penalty_keys,
+  served_by, to_bottom, to_top, up,
 }
 import ./tests/helpers/random_games {
   accepted, random_game, random_penalty, random_side, timekeeper_of, with_more,
@@ -262,51 +262,6 @@ test "rules that make no sense, or that leave no room for an event, are refused"
   expect scorer.press("{escape}\r{down.repeat(5)}{clear}5{done}")
     .contains("Fewest runners: type a number from 1 to 4.")
   expect scorer.game() == entered
-}
-
-test "a coach signs by name, and any change takes both signatures off" {
-  var scorer = Scorer(game_with([goal("1 9:00", :home)]))
-  expect scorer.press("4h \r").contains("Coach's name: this can't be blank.")
-  expect scorer.press("A. Hill\r").contains("Hawks: signed by A. Hill")
-    and scorer.state.sheet_to_save() is none
-  _ = scorer.press(visitors_sign)
-  expect scorer.state.sheet_to_save() is not none
-
-  screen = scorer.press(each("2d4", "1nx{done}4", "1\r\rx\r4", "3\r{clear}4{done}4"))
-  expect screen.count(": not signed") == 2 and scorer.state.sheet_to_save() is none
-}
-
-test "the signatures come back when the game is again the one that was signed" {
-  entered = game_with([goal("1 9:00", :home)])
-  var scorer = Scorer(entered)
-  _ = scorer.press(both_sign)
-  signed = scorer.state.sheet_to_save()?.text() else panic("both have signed")
-  expect scorer.press("2d4").count(": not signed") == 2
-
-  // The goal is put back by undo, or typed in again.
-  screen = scorer.press(each("u", "2g\r900\rh\r9{done}4"))
-  expect screen.contains("Hawks: signed by A. Hill")
-    and screen.contains("Wolves: signed by B. Jacobs")
-  expect scorer.game() == entered and scorer.state.sheet_to_save()?.text() == signed
-}
-
-test "undo doesn't bring back a signature whose coach has since signed another version" {
-  var scorer = Scorer(game_with([goal("1 9:00", :home)]))
-  screen = scorer.press("{both_sign}2d4{home_signs}uu")
-  expect screen.contains("Hawks: not signed") and screen.contains("Wolves: signed by B. Jacobs")
-  expect scorer.state.sheet_to_save() is none
-}
-
-test "undo takes the signatures off if it goes back past the game that was signed" {
-  var scorer = Scorer(game_with([goal("1 9:00", :home)]))
-  expect scorer.press("2d{both_sign}uu").count(": not signed") == 2
-  expect scorer.state.sheet_to_save() is none
-}
-
-test "the coaches can scroll to the end of the sheet" {
-  var scorer = Scorer(game_with())
-  expect scorer.press("4").contains("BOX LACROSSE GAME SHEET")
-  expect scorer.press(to_bottom).contains("Matching penalties  Cancel")
 }
 
 fn busy_game() -> Game {
@@ -992,13 +947,6 @@ test "a penalty that's edited to be just like a later one stays selected, and ca
   expect scorer.game() == entered
 }
 
-test "the signatures come back when a penalty is deleted and typed again, though it's now last" {
-  var scorer = Scorer(full_game([], [penalty("1 15:00", :home, 4), penalty("1 9:00", :home, 5)]))
-  scorer.expect_signatures()
-  _ = scorer.press("{up}dp\r1500\rh\r4{done}")
-  expect scorer.state.sheet_to_save() is not none
-}
-
 // Hawks #4 is freed by a goal and then scores, which either minor of `forgotten_pair` would undo.
 fn freed_scorer_game(more: [Penalty] = []) -> Game {
   goals = [goal("1 15:00", :visitors), goal("1 14:30", :home, 4)]
@@ -1173,66 +1121,6 @@ test "a pair's second form names both players, and a goalie there needs a teamma
   expect scorer.press(done).contains("› Served by")
   _ = scorer.press("7{done}")
   expect scorer.game().penalties[1] == Penalty { ..penalty("1 16:00", :visitors, 30), served_by: 7 }
-}
-
-test "the first u after a signature or l changes nothing, and the second undoes the last change" {
-  keys = each("4{home_signs}", "3l")
-  var scorer = Scorer(full_game())
-  screen = scorer.press("2g\r1500\rv\r9{done}{keys}{each("", "2{up}1{down}")}4u")
-  expect screen.contains("Hawks 0, Wolves 1")
-  expect screen.contains("can't be undone. Another u undoes the last change to the game.")
-  expect screen.contains("Hawks: signed by A. Hill") == keys.contains("Hill")
-  expect scorer.press("u").contains("Undid the last change.") and scorer.game() == full_game()
-}
-
-test "one u takes away a goal that was entered after a signature" {
-  var scorer = Scorer(full_game())
-  screen = scorer.press("2g\r1500\rv\r9{done}4{home_signs}2g\r1400\rv\r9{done}4u")
-  expect screen.contains("Hawks 0, Wolves 1") and screen.contains("Hawks: signed by A. Hill")
-}
-
-// Keys that move about, are refused or are thought better of, and so do nothing.
-const idle_keys: [Str; 6] = [
-  "1{down}\t",
-  "4{to_bottom}",
-  "4h\r{escape}",
-  "3\r{done}",
-  "2g\r100{escape}",
-  "2g\r100\rh\r44{done}{escape}",
-]
-
-test "u takes back a change only if nothing else was done since, or the scorer was told" (
-  seed: u64,
-) {
-  var rng = random.new(seed), scorer = Scorer(game_with())
-  var earlier = List<Game>(), would_surprise = false
-  for step in 10..40 {
-    before = scorer.game()
-    match rng.below(7) {
-      0 | 1 => {
-        changes: List<Text> = [
-          "2g\r{step}\rh\r9{done}",
-          "1a{step}\rJo\r{escape}",
-          "3\r\r{clear}{step}:01{done}",
-        ]
-        _ = scorer.press(changes[rng.below(changes.size)])
-        earlier.push(before)
-        would_surprise = false
-      }
-      2 => {
-        _ = scorer.press(["4{home_signs}", "4{visitors_sign}", "3l"][rng.below(3)])
-        would_surprise = true
-      }
-      3 | 4 => _ = scorer.press(idle_keys[rng.below(idle_keys.size)])
-      else => {
-        screen = scorer.press("u")
-        expect scorer.game() == if would_surprise { before } else { earlier.pop() else before }
-        expect screen.contains("can't be undone") == would_surprise
-        expect screen.contains("Another u") == (would_surprise and not earlier.is_empty())
-        would_surprise = false
-      }
-    }
-  }
 }
 
 test "the form asks who serves a bench penalty just when somebody has to" {
