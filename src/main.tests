@@ -6,7 +6,7 @@ import ./report { report }
 import ./sheet { Sheet }
 import ./storage
 import ./tests/helpers/keys {
-  add_players, both_sign, clear, done, down, escape, go_on, penalty_keys, select, up,
+  both_sign, clear, done, down, escape, go_on, penalty_keys, select, up,
 }
 import ./tests/helpers/machine { open, press, quit, reopen, screen, write_draft }
 import ./tests/helpers/random_games { accepted }
@@ -14,41 +14,6 @@ import ./tests/helpers/reading { net_rows, words_of }
 import ./tests/helpers/samples { delayed, full_game, goal, penalty, started_game }
 
 pub fn on_machine(story: fn()) { scenarios.run(main, autostart: false, story) }
-
-test "the league's rules go to new games, and leave older ones alone" with scenarios {
-  on_machine(() => {
-    older = open("older")
-    press(older, add_players, "Ike")
-    quit(older)
-
-    editing = open("editing")
-    press(editing, "3\r\r{clear}15{done}", "differ from the league's")
-    press(editing, "l", "are the league's")
-    quit(editing)
-
-    for (folder, periods) in [("newer", "3 of 15:00"), ("older", "3 of 20:00")] {
-      program = open(folder)
-      press(program, "3", periods)
-      quit(program)
-    }
-  })
-}
-
-test "rules that are kept for the league replace those that another window kept" with scenarios {
-  on_machine(() => {
-    first = open("first")
-    second = open("second")
-    press(second, "3\r\r{clear}15{done}l", "3 of 15:00")
-    wait(1s)
-    press(first, "3l", "3 of 20:00")
-    quit(first)
-    quit(second)
-
-    newer = open("newer")
-    press(newer, "3", "3 of 20:00")
-    quit(newer)
-  })
-}
 
 test "no sheet is saved while a penalty needs a server, even after reopening" with scenarios {
   on_machine(() => {

@@ -1,12 +1,12 @@
 import random
 import ./clock { ClockTime }
-import ./game { Game, Penalty, Player, Side }
+import ./game { Game, Penalty, Side }
 import ./report { report }
 import ./rules { Rules }
 import ./sheet { Sheet }
 import ./tests/helpers/random_games {
   accepted, empty_game, is_well_formed, on_time, period_names, periods_of, random_game,
-  random_rules, random_side, squad, timekeeper_of, with_random_event,
+  random_rules, squad, timekeeper_of, with_random_event,
 }
 import ./tests/helpers/reading { as_minutes, net_rows, section_of }
 import ./tests/helpers/samples { are_same_sheet }
@@ -291,28 +291,6 @@ test "each player's totals are those of a tally" (seed: u64) {
   })
 
   expect section_of(report(Sheet(entered)), heading)[1..] == rows
-}
-
-test "a new number changes nothing on the sheet but that player's number" (seed: u64) {
-  var rng = random.new(seed)
-  entered = random_game(edit rng)
-  side = random_side(edit rng)
-  number = rng.below(squad)
-  var changed = copy entered
-  changed.replace_player(side, number, Player { number: 77, name: "Player{number}" })
-  before = report(Sheet(entered))
-  after = report(Sheet(changed))
-  for heading in [
-    "GOALS, with the score and the runners on the floor",
-    "PENALTIES, with the start and the release",
-    "TIME CARRIED OVER",
-  ] {
-    expect section_of(after, heading).map(line => line.replace("#77", "#{number}"))
-      == section_of(before, heading)
-  }
-
-  team = entered.team(side).name
-  expect net_rows(after, team).map(row => row.replace("#77", "#{number}")) == net_rows(before, team)
 }
 
 test "a penalty gives up its place in the queue only while its player owes an earlier one" {

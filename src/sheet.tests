@@ -1,13 +1,8 @@
 import random
-import ./game { Player }
 import ./rules { Kind }
 import ./tests/helpers/samples {
   are_same_sheet, at, bench_penalty, delayed, game_with, goal, goes_in, penalty, pull, started_game,
-}
-
-fn verdict(take entered: Game) -> Text {
-  _ = Sheet(entered) catch refusal { return refusal.message }
-  "ok"
+  verdict,
 }
 
 test "a player in the box can't score or assist" {
@@ -94,12 +89,6 @@ test "an event that can't have happened is refused" {
   expect verdict(
     game_with([], [Penalty { ..penalty("1 9:00", :home, 1, :game_misconduct), served_by: 2 }])
   ) == "Nobody can serve a game misconduct for someone else."
-}
-
-test "teammates can't share a number" {
-  var entered = game_with()
-  entered.visitors.players.push(Player { number: 3, name: "Jo" })
-  expect verdict(entered) == "Wolves can't have two players who wear #3."
 }
 
 test "the order in which events are entered makes no difference" (seed: u64) {

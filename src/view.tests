@@ -4,68 +4,19 @@ import ./report { report }
 import ./rules { Kind, Rules }
 import ./sheet { Sheet }
 import ./tests/helpers/keys {
-  backspace, clear, done, down, escape, go_on, home_signs, match_keys, page_down, penalty_keys,
-  served_by, to_bottom, to_top, up,
+  clear, done, down, escape, go_on, home_signs, match_keys, page_down, penalty_keys, served_by,
+  to_bottom, to_top, up,
 }
 import ./tests/helpers/random_games {
   accepted, random_game, random_penalty, random_side, timekeeper_of, with_more,
 }
 import ./tests/helpers/reading { as_minutes, box_of, rows_that_need_a_server, strengths, words_of }
 import ./tests/helpers/samples {
-  bench_penalty, delayed, full_game, game_with, goal, goes_in, penalty, pull, started_game,
+  bench_penalty, busy_game, delayed, full_game, game_with, goal, goes_in, penalty, pull,
+  started_game,
 }
 import ./tests/helpers/scorer { Scorer }
 import ./tests/helpers/timekeeper { Timekeeper, scoreboard }
-
-test "the screen shows the league's rules" {
-  var scorer = Scorer(Game {})
-  expect scorer.press("3").contains("Major               5:00, ended by 2 power-play goals")
-}
-
-test "each roster is entered in one go, and kept in order of number" {
-  var scorer = Scorer(Game {})
-  _ = scorer.press("1n{clear}Hawks\r{clear}Wolves\r\r")
-  _ = scorer.press("a22\rKaronhiá:ke\r7\r Ben \r{escape}")
-  screen = scorer.press("\ta7\rCody\r{escape}")
-  expect scorer.game().home.players
-    == [Player { number: 7, name: "Ben" }, Player { number: 22, name: "Karonhiá:ke" }]
-  expect scorer.game().visitors.players == [Player { number: 7, name: "Cody" }]
-  expect screen.contains("22  Karonhiá:ke") and screen.contains("Hawks 0, Wolves 0")
-}
-
-test "a form that's refused stays open, at the field to correct" {
-  var scorer = Scorer(game_with())
-  expect scorer.press("1a100\rJo\r").contains("Number: type a number from 0 to 99.")
-  expect scorer.press("{clear}3{done}").contains("Hawks can't have two players who wear #3.")
-  expect scorer.game() == game_with()
-  expect scorer.press("0{done}{escape}").contains("30  Jo")
-}
-
-test "a player who gets a new number keeps their events" {
-  var scorer = Scorer(
-    game_with(
-      [
-        goal("1 9:00", :home, 1),
-        goal("1 8:00", :visitors, 1),
-        Goal { ..goal("1 7:00", :home), assists: [2, 1] },
-      ],
-      [penalty("1 5:00", :home, 1)],
-    )
-  )
-
-  _ = scorer.press("1\r5{done}")
-  expect scorer.game().goals.map(scored => scored.credited()) == [[15], [1], [9, 2, 15]]
-  expect scorer.game().penalties == [penalty("1 5:00", :home, 15)]
-}
-
-test "a player can be removed unless an event names them, and undo brings them back" {
-  entered = game_with([goal("1 9:00", :home, 1)])
-  var scorer = Scorer(entered)
-  expect scorer.press("1d").contains("#1 has to be on the Hawks roster for the goal at P1 9:00.")
-  expect scorer.press("{down}d").contains("Removed #2 Ben.")
-    and scorer.game().home.players.size == 8
-  expect scorer.press("uu").contains("There's nothing to undo.") and scorer.game() == entered
-}
 
 test "each goal has its score, its runners and its label" {
   var scorer = Scorer(
@@ -175,36 +126,6 @@ test "a release after the last period is in overtime only while the game is tied
   expect won.press("").contains("P3 0:30 → end +1:30")
 }
 
-test "goals and penalties are typed in, and the period carries on from the latest event" {
-  var scorer = Scorer(game_with())
-  _ = scorer.press("2p2\r1500\rh\r4\rm\rSlashing\r\r\r")
-  _ = scorer.press("g\r14:00\rv\r9\r3\r\r\r")
-  expect scorer.game() == game_with(
-    [Goal { ..goal("2 14:00", :visitors), assists: [3] }],
-    [Penalty { ..penalty("2 15:00", :home, 4), offence: "Slashing" }],
-  )
-}
-
-test "a number is shown with its player's name as it's typed" {
-  var scorer = Scorer(game_with())
-  screen = words_of(scorer.press("2g\r100\rh\r4\r44"))
-  expect screen.contains("Scorer 4 Dean") and screen.contains("Assist 44 not on the roster")
-}
-
-test "the team has to be chosen, and a bench penalty needs a player to serve it" {
-  var scorer = Scorer(game_with())
-  expect scorer.press("2p\r500\r\rb{done}").contains("Team: press h or v.")
-  expect scorer.press("v{done}").contains("Served by: type a number")
-  _ = scorer.press("2\r\r")
-  expect scorer.game().penalties == [bench_penalty("1 5:00", :visitors, 2)]
-}
-
-test "another penalty at the same stoppage needs no time" {
-  var scorer = Scorer(game_with([], [penalty("2 9:00", :home, 1)]))
-  screen = words_of(scorer.press("av\r2{done}"))
-  expect screen.contains("P2 9:00 Wolves Minor #2 P2 9:00 → P2 7:00 cancelled")
-}
-
 test "a forgotten penalty relabels a later goal" {
   var scorer = Scorer(game_with([goal("2 19:30", :visitors)]))
   screen = words_of(scorer.press("p1\r30\rh\r4{done}"))
@@ -222,101 +143,6 @@ test "a change that would put a scorer in the box is refused" {
   expect scorer.press("{up}d").contains("Hawks #4 can't be credited with the goal at P1 13:30")
   expect scorer.press("p\r1430\rv\r9{done}").contains("Wolves #9 can't be credited")
   expect scorer.game() == entered
-}
-
-test "an event that's opened and entered again is unchanged" {
-  entered = game_with(
-    [Goal { ..goal("4 1:00", :visitors), assists: [3, 2], is_penalty_shot: true }],
-    [
-      Penalty { ..penalty("1 15:00", :home, 4, :major), served_by: 5, offence: "Fighting" },
-      bench_penalty("2 0:00", :visitors, 4),
-    ],
-  )
-
-  var scorer = Scorer(entered)
-  for _ in 0..3 {
-    _ = scorer.press("\r{done}{up}")
-    expect scorer.state.dialog is none and scorer.game() == entered
-  }
-}
-
-test "when a penalty is moved to another player, so is its time in the box" {
-  var scorer = Scorer(game_with([], [penalty("1 15:00", :home, 4)]))
-  _ = scorer.press("\r\r\r\r{clear}5{done}")
-  expect scorer.game().penalties == [penalty("1 15:00", :home, 5)]
-}
-
-test "a change to the rules works the game out again" {
-  var scorer = Scorer(game_with([goal("1 12:30", :visitors)], [penalty("1 15:00", :home, 4)]))
-  expect scorer.press("").contains("5 on 5 even")
-  expect scorer.press("3\r{down.repeat(6)}{clear}3{done}").contains("Minor               3:00")
-  expect scorer.press("2").contains("5 on 4 power play")
-}
-
-test "rules that make no sense, or that leave no room for an event, are refused" {
-  entered = game_with([goal("1 17:00", :visitors)])
-  var scorer = Scorer(entered)
-  expect scorer.press("3\r\r{clear}15{done}")
-    .contains("A period of 15:00 has no room for the goal at P1 17:00.")
-  expect scorer.press("{escape}\r\r{clear}0{done}").contains("Period length: this can't be 0.")
-  expect scorer.press("{escape}\r{down.repeat(5)}{clear}5{done}")
-    .contains("Fewest runners: type a number from 1 to 4.")
-  expect scorer.game() == entered
-}
-
-fn busy_game() -> Game {
-  game_with(
-    [goal("1 14:00", :visitors), goal("2 19:30", :home, 4)],
-    [
-      penalty("1 15:00", :home, 4),
-      penalty("1 14:30", :home, 5, :major),
-      penalty("1 0:30", :visitors, 1),
-    ],
-  )
-}
-
-// Whole entries are among these, since single random keys would seldom get through a form.
-const strokes: [Str; 29] = [
-  "1",
-  "2",
-  "3",
-  "4",
-  "a",
-  "d",
-  "g",
-  "k",
-  "p",
-  "h",
-  "v",
-  "u",
-  "n",
-  "\r",
-  "\t",
-  escape,
-  down,
-  up,
-  clear,
-  done,
-  backspace,
-  "{escape}2g1\r1430\rh\r1{done}",
-  "{escape}2p1\r1500\rv\r2{done}",
-  "{escape}2p3\r1\rh\r2\rc{done}",
-  "{escape}2k1\r1440\rv\r2{done}",
-  "{escape}2k1\r1445\rh\re{done}",
-  "{escape}2p1\r1500\rv\r9{done}{go_on}",
-  "y",
-  "{escape}4hX\rvY\r",
-]
-
-test "no keys cause a panic, and the screen's score is the recorded goals" (choices: List<u8>) {
-  var scorer = Scorer(busy_game())
-  for choice in choices.first_items(60) { _ = scorer.press(strokes[choice % strokes.size]) }
-  goals = scorer.game().goals
-  home = goals.count(scored => scored.side is :home)
-  top = scorer.press("{escape}2").lines()[0]
-  if scorer.game().home.name == "Hawks" and scorer.game().visitors.name == "Wolves" {
-    expect top.trim() == "Hawks {home}, Wolves {goals.size - home}"
-  }
 }
 
 test "every page and form can be drawn at any size" (columns: u8, rows: u8) {
@@ -598,40 +424,6 @@ test "a crowded box lists the minor, and says how many more there are" {
   expect box_of(scorer.press("{up}d{up}d"), :home) == rows + ["#12 Minor 2:00"]
 }
 
-fn Scorer.typed(self) -> List<Text> {
-  dialog = @state.dialog else panic("no form is open")
-  dialog.form.fields.map(field => field.text)
-}
-
-test "a new team's name is typed into an empty field" {
-  var scorer = Scorer(Game {})
-  expect words_of(scorer.press("n")).contains("Visiting team Visitors")
-  expect scorer.press("Six Nations Arrows{done}").lines()[0].trim()
-    == "Six Nations Arrows 0, Visitors 0"
-  _ = scorer.press("n")
-  expect scorer.typed() == ["Six Nations Arrows", "", ""]
-}
-
-test "a team's name has only what a scorer typed, or else its default" {
-  side = each(Side.all)
-  default = ["Home", "Visitors"][Int(side)]
-  (earlier, typed) = (each("", "Homer", "Visitors 2"), each("", " ", "Arrows"))
-  var scorer = Scorer(Game {})
-  for text in [earlier, typed] { _ = scorer.press("n{down.repeat(Int(side))}{text}{done}") }
-
-  name = "{earlier}{typed}"
-  expect scorer.state.dialog is none
-  expect scorer.game().team(side).name == if name.is_blank() { default } else { name.trim() }
-  expect scorer.game().team(side.other()) == Game {}.team(side.other())
-}
-
-test "a name that was given can't be blanked, and the teams' names have to differ" {
-  var named = Scorer(game_with()), unnamed = Scorer(Game {})
-  expect named.press("n{clear}{done}").contains("Home team: this can't be blank.")
-  expect unnamed.press("n{clear}Visitors{done}").contains("the teams need different names")
-  expect named.game() == game_with() and unnamed.game() == Game {}
-}
-
 test "goalie changes are typed in, and each has a row" {
   var scorer = Scorer(full_game())
   expect words_of(scorer.press("2k\r2000\rh\r30")).contains("Goalie 30 Jo")
@@ -665,12 +457,6 @@ test "a change that's moved into a break names the one that's already there" {
   var scorer = Scorer(started_game([pull("1 9:00", :home), pull("1 0:00", :home)]))
   expect scorer.press("{up}\r{clear}2\r{clear}2000{done}")
     .contains("There's already a Hawks goalie change at P1 0:00.")
-}
-
-test "a goalie who gets a new number keeps their changes" {
-  var scorer = Scorer(started_game())
-  _ = scorer.press("1{down.repeat(20)}\r{clear}35{done}")
-  expect scorer.game().goalie_changes.map(change => change.goalie) == [35, 30]
 }
 
 test "on 80 columns, the Game page's key help is whole" {

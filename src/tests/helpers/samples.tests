@@ -72,3 +72,20 @@ pub fn are_same_sheet(a: Sheet, b: Sheet) -> Bool {
   marks = [a, b].map(made => List.filled_by(made.game.penalties.size, at => made.needs_server(at)))
   a.game == b.game and a.timeline == b.timeline and marks[0] == marks[1]
 }
+
+pub fn busy_game() -> Game {
+  game_with(
+    [goal("1 14:00", :visitors), goal("2 19:30", :home, 4)],
+    [
+      penalty("1 15:00", :home, 4),
+      penalty("1 14:30", :home, 5, :major),
+      penalty("1 0:30", :visitors, 1),
+    ],
+  )
+}
+
+// Why the game is refused, or else "ok".
+pub fn verdict(take entered: Game) -> Text {
+  _ = Sheet(entered) catch refusal { return refusal.message }
+  "ok"
+}

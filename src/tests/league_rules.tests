@@ -1,0 +1,66 @@
+// The rules of a game, and those that the league's new games start with.
+import server/scenarios { wait }
+import /src/game { Game }
+import /src/main { on_machine }
+import ./helpers/keys { add_players, clear, done, down, escape }
+import ./helpers/machine { open, press, quit }
+import ./helpers/samples { game_with, goal, penalty }
+import ./helpers/scorer { Scorer }
+
+test "the screen shows the league's rules" {
+  var scorer = Scorer(Game {})
+  expect scorer.press("3").contains("Major               5:00, ended by 2 power-play goals")
+}
+
+test "a change to the rules works the game out again" {
+  var scorer = Scorer(game_with([goal("1 12:30", :visitors)], [penalty("1 15:00", :home, 4)]))
+  expect scorer.press("").contains("5 on 5 even")
+  expect scorer.press("3\r{down.repeat(6)}{clear}3{done}").contains("Minor               3:00")
+  expect scorer.press("2").contains("5 on 4 power play")
+}
+
+test "rules that make no sense, or that leave no room for an event, are refused" {
+  entered = game_with([goal("1 17:00", :visitors)])
+  var scorer = Scorer(entered)
+  expect scorer.press("3\r\r{clear}15{done}")
+    .contains("A period of 15:00 has no room for the goal at P1 17:00.")
+  expect scorer.press("{escape}\r\r{clear}0{done}").contains("Period length: this can't be 0.")
+  expect scorer.press("{escape}\r{down.repeat(5)}{clear}5{done}")
+    .contains("Fewest runners: type a number from 1 to 4.")
+  expect scorer.game() == entered
+}
+
+test "the league's rules go to new games, and leave older ones alone" with scenarios {
+  on_machine(() => {
+    older = open("older")
+    press(older, add_players, "Ike")
+    quit(older)
+
+    editing = open("editing")
+    press(editing, "3\r\r{clear}15{done}", "differ from the league's")
+    press(editing, "l", "are the league's")
+    quit(editing)
+
+    for (folder, periods) in [("newer", "3 of 15:00"), ("older", "3 of 20:00")] {
+      program = open(folder)
+      press(program, "3", periods)
+      quit(program)
+    }
+  })
+}
+
+test "rules that are kept for the league replace those that another window kept" with scenarios {
+  on_machine(() => {
+    first = open("first")
+    second = open("second")
+    press(second, "3\r\r{clear}15{done}l", "3 of 15:00")
+    wait(1s)
+    press(first, "3l", "3 of 20:00")
+    quit(first)
+    quit(second)
+
+    newer = open("newer")
+    press(newer, "3", "3 of 20:00")
+    quit(newer)
+  })
+}
