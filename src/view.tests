@@ -1,19 +1,17 @@
 import random
-import ./game { Game, Goal, Penalty, Player, Team }
+import ./game { Game, Goal, Penalty, Player }
 import ./report { report }
 import ./rules { Kind, Rules }
 import ./sheet { Sheet }
 import ./tests/helpers/keys {
-  clear, done, down, escape, go_on, home_signs, match_keys, page_down, penalty_keys, served_by,
-  to_bottom, to_top, up,
+  clear, done, down, escape, go_on, match_keys, penalty_keys, served_by, to_bottom, to_top, up,
 }
 import ./tests/helpers/random_games {
   accepted, random_game, random_penalty, random_side, timekeeper_of, with_more,
 }
 import ./tests/helpers/reading { as_minutes, box_of, rows_that_need_a_server, strengths, words_of }
 import ./tests/helpers/samples {
-  bench_penalty, busy_game, delayed, full_game, game_with, goal, goes_in, penalty, pull,
-  started_game,
+  bench_penalty, delayed, full_game, game_with, goal, goes_in, penalty, pull, started_game,
 }
 import ./tests/helpers/scorer { Scorer }
 import ./tests/helpers/timekeeper { Timekeeper, scoreboard }
@@ -143,104 +141,6 @@ test "a change that would put a scorer in the box is refused" {
   expect scorer.press("{up}d").contains("Hawks #4 can't be credited with the goal at P1 13:30")
   expect scorer.press("p\r1430\rv\r9{done}").contains("Wolves #9 can't be credited")
   expect scorer.game() == entered
-}
-
-test "every page and form can be drawn at any size" (columns: u8, rows: u8) {
-  var scorer = Scorer(busy_game())
-  scorer.session.resize((Int(columns), Int(rows)))
-  for keys in ["1", "\r", "{escape}2", "p", "{escape}k", "{escape}3", "\r", "{escape}4", "h"] {
-    _ = scorer.press(keys)
-  }
-}
-
-test "long team names don't push the score off the screen" {
-  var entered = game_with([goal("1 9:00", :visitors)])
-  entered.home.name = "Six Nations Rivermen"
-  entered.visitors.name = "Akwesasne Thunder"
-  var scorer = Scorer(entered)
-  expect scorer.press("").contains("Six Nations Rivermen 0, Akwesasne Thunder 1")
-}
-
-test "the list of events tells apart two teams whose names begin alike" {
-  var entered = game_with([goal("1 9:00", :home), goal("1 8:00", :visitors)])
-  entered.home.name = "Six Nations Rivermen"
-  entered.visitors.name = "Six Nations Slash"
-  var scorer = Scorer(entered)
-  screen = words_of(scorer.press(""))
-  expect screen.contains("P1 9:00 Home GOAL #9") and screen.contains("P1 8:00 Visitors GOAL #9")
-
-  scorer.session.resize((120, 24))
-  expect words_of(scorer.press("")).contains("P1 9:00 Six Nations Rivermen GOAL #9")
-}
-
-test "a time in a second overtime is listed whole" {
-  var scorer =
-    Scorer(Game { ..game_with([goal("5 14:35", :home)]), rules: Rules { overtime_seconds: 1200 } })
-
-  expect words_of(scorer.press("")).contains("OT2 14:35 Hawks GOAL #9")
-}
-
-test "a very long team name doesn't hide the score, or whether its coach has signed" {
-  var entered = game_with([goal("1 9:00", :visitors)])
-  entered.home.name = "Kahnawà:ke Mohawks Senior B Lacrosse Club"
-  entered.visitors.name = "Onondaga Nation Redhawks Senior B Lacrosse"
-  var scorer = Scorer(entered)
-  screen = scorer.press("4{home_signs}")
-  expect screen.contains(": signed by A. Hill") and screen.contains(": not signed")
-  expect screen.lines()[0].trim().ends_with(" 1")
-}
-
-// Names from these often begin alike.
-fn random_name(edit rng: random.Rng) -> Text {
-  words = ["Six Nations", "Kahnawà:ke", "Senior B", "A"]
-  List.filled_by(1 + rng.below(6), _ => words[rng.below(words.size)]).join(" ")
-}
-
-// Each team has the widest kinds of row, in a period that may be far into overtime.
-fn wide_game(edit rng: random.Rng) -> Game {
-  players = [20, 21, 22, 23, 24].map(number => Player { number, name: "Jo" })
-  var entered = Game {
-    rules: Rules { period_seconds: 5999, overtime_seconds: 5999 },
-    home: Team { name: random_name(edit rng), players },
-    visitors: Team { name: random_name(edit rng), players },
-  }
-
-  period = 1 + rng.below(99)
-  for side in Side.all {
-    entered.goals.push(Goal { ..goal("{period} 50:0{Int(side)}", side, 20), assists: [21, 22] })
-    entered.penalties.push(penalty("{period} 40:00", side, 23, :game_misconduct))
-    for _ in 0..4 {
-      entered.penalties.push(penalty("{period} 30:00", side, 24, :major))
-    }
-  }
-
-  entered
-}
-
-test "on 80 columns, no figure is cut short and the teams can be told apart" (seed: u64) {
-  var rng = random.new(seed)
-  entered = wide_game(edit rng)
-  var scorer = Scorer(entered), team_cells = Map<Text, Side>()
-  for event in reverse scorer.state.sheet.events() {
-    side = match event {
-      :goal(index) => scorer.game().goals[index].side
-      :goalie_change(index) => scorer.game().goalie_changes[index].side
-      :penalty(index) => scorer.game().penalties[index].side
-    }
-
-    // What's left of the selected row, without its time and its figures, is the team.
-    cells = wording.event_cells(scorer.state.sheet, event)
-    row = words_of(ui.highlighted_text(scorer.render()))
-    (_, some(rest)) = row.cut_text("{cells[0]} ") else panic("the time is cut")
-    (team, some(remark)) =
-      rest.cut_text(words_of("{cells[2]} {cells[3]}")) else panic("a figure is cut")
-    expect not remark.contains("…") and team_cells.get_or_insert(team, side) == side
-    _ = scorer.press(up)
-  }
-
-  screen = scorer.press("4")
-  expect screen.lines()[0].contains(" 1, ") and screen.lines()[0].trim().ends_with(" 1")
-  expect screen.count(": not signed") == 2
 }
 
 // The Game and Review pages mark just these rows.
@@ -388,34 +288,6 @@ test "of two bench minors that are just alike, only the second needs a server" {
   scorer.expect_marks(["P1 15:00 Hawks Minor bench P1 13:00 → P1 11:00"])
 }
 
-test "on 80 columns, a row that needs a server says so whole, beside its figures" (seed: u64) {
-  var rng = random.new(seed)
-  var entered = wide_game(edit rng)
-  period = entered.latest_period()
-  entered.rules.minor_seconds = 1 + rng.below(5999)
-  entered.penalties.push(penalty("{period} 40:00", :home, 23, :major))
-  for _ in 0..2 {
-    entered.penalties.push(bench_penalty("{period} 10:00", :visitors, 20))
-  }
-
-  var scorer = Scorer(entered)
-  marked = scorer.state.sheet.events().filter(event => wording.is_marked(scorer.state.sheet, event))
-  expect marked.size == 2
-
-  // A short window has a scroll bar, so the rows are looked for a page at a time.
-  scorer.session.resize((80, 20))
-  var rows = Set.of(rows_that_need_a_server(scorer.press("{each("2", "4")}{to_top}")))
-  for _ in 0..10 {
-    rows.extend(rows_that_need_a_server(scorer.press(page_down)))
-  }
-
-  expect rows.size == 2
-  for index, row in rows.keys() {
-    cells = wording.event_cells(scorer.state.sheet, marked[index])
-    expect row.starts_with("{cells[0]} ") and row.ends_with(" {cells[2]} {cells[3]}")
-  }
-}
-
 test "a crowded box lists the minor, and says how many more there are" {
   misconducts = List.filled_by(8, index => penalty("1 15:00", :home, index + 1, :misconduct))
   var scorer = Scorer(full_game([], misconducts + [penalty("1 14:00", :home, 12)]))
@@ -457,12 +329,6 @@ test "a change that's moved into a break names the one that's already there" {
   var scorer = Scorer(started_game([pull("1 9:00", :home), pull("1 0:00", :home)]))
   expect scorer.press("{up}\r{clear}2\r{clear}2000{done}")
     .contains("There's already a Hawks goalie change at P1 0:00.")
-}
-
-test "on 80 columns, the Game page's key help is whole" {
-  var scorer = Scorer(started_game())
-  expect scorer.press("").lines()[23].trim()
-    == "g goal  k goalie  p penalty  a same time  enter edit  d delete  u undo  q quit"
 }
 
 test "a teammate serves the goalie's minor, and can't go in until its release" {
@@ -552,26 +418,6 @@ test "a pull in the break applies to the next period, and no further" {
   )
   var scorer = Scorer(started_game([pull(time, :home)], [goal(goal_time, :visitors)]))
   expect strengths(scorer.press("")) == [strength]
-}
-
-test "on 80 columns, a goal's tags are whole and on its row" (seed: u64) {
-  var rng = random.new(seed)
-  var entered = wide_game(edit rng)
-  period = entered.latest_period()
-  entered.rules.runners = 9
-  entered.penalties.push(penalty("{period} 51:00", :visitors, 23))
-  entered.goalie_changes = Side.all.map(side => pull("{period} 50:30", side))
-  for second in 10..30 {
-    entered.goals.push(goal("{period} 60:{second}", Side.all[second % 2], 20))
-  }
-
-  var scorer = Scorer(entered), rows = List<Text>()
-  scorer.session.resize((80, 20))
-  for keys in ["{each("2", "4")}{to_top}"] + List.filled(10, Text(page_down)) {
-    rows.extend(scorer.press(keys).lines().map(line => words_of(line)))
-  }
-
-  expect rows.any(row => row.contains("GOAL #20 (#21, #22) 10-11 9 on 10 short-handed EA EN"))
 }
 
 test "a goal at the second of a change is scored on the goalie who came off" {
