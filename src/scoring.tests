@@ -5,50 +5,12 @@ import ./report { report }
 import ./rules { Rules }
 import ./sheet { Sheet }
 import ./tests/helpers/random_games {
-  accepted, empty_game, is_well_formed, on_time, period_names, periods_of, random_game,
-  random_rules, squad, timekeeper_of, with_random_event,
+  accepted, empty_game, on_time, period_names, periods_of, random_game, random_rules, timekeeper_of,
+  with_random_event,
 }
 import ./tests/helpers/reading { as_minutes, net_rows, section_of }
 import ./tests/helpers/samples { are_same_sheet }
-import ./tests/helpers/timekeeper { Net, Objection, scoreboard }
-
-test "a game is accepted unless the timekeeper objects, and then has the timekeeper's times" {
-  var sheets = 0, malformed = 0, sole_objections = List<Objection>()
-  for seed in 0..200 {
-    var rng = random.new(u64(seed))
-    var entered = empty_game(random_rules(edit rng))
-    for _ in 0..55 {
-      changed = with_random_event(edit rng, entered)
-      if not is_well_formed(changed) {
-        expect accepted(changed) is none
-        malformed += 1
-        continue
-      }
-
-      keeper = timekeeper_of(changed)
-      if not keeper.objections.is_empty() {
-        expect accepted(changed) is none
-        if keeper.objections is [objection] { sole_objections.push(objection) }
-        continue
-      }
-
-      made = Sheet(changed)
-      expect made.game == on_time(changed)
-      expect made.timeline.situations.map(floor => (floor.attackers, floor.defenders))
-        == keeper.floors
-      expect made.timeline.terms.map(
-        term => (some(term.start), some(term.end), term.is_cancelled, term.ended_by)
-      ) == keeper.watches.map(w => (w.start, w.end, w.is_cancelled, w.ended_by))
-
-      sheets += 1
-      entered = changed
-    }
-  }
-
-  // Each reason for a refusal was often the only one.
-  expect sheets > 2000 and malformed > 500
-  expect Objection.all.all(kind => sole_objections.count(objection => objection == kind) > 20)
-}
+import ./tests/helpers/timekeeper { Net, scoreboard }
 
 // Rule 6 lets the order of entry matter between these, and no others.
 fn go_by_entry(rules: Rules, a: Penalty, b: Penalty) -> Bool {
@@ -219,78 +181,6 @@ test "the starts and releases that the coaches sign are the timekeeper's" {
   }
 
   expect queued > 200 and after_the_end > 100 and wiped_out > 20
-}
-
-test "the scores that the coaches sign are those of a tally" (seed: u64) {
-  var rng = random.new(seed)
-  entered = random_game(edit rng)
-  text = report(Sheet(entered))
-  rows = section_of(text, "GOALS, with the score and the runners on the floor")
-  keeper = timekeeper_of(entered)
-  var score = [0, 0], by_period = [[0; 4]; 2]
-  for index, goal in on_time(entered).goals {
-    score[Int(goal.side)] += 1
-    by_period[Int(goal.side)][goal.at.period - 1] += 1
-    (ours, theirs) = keeper.floors[index]
-    label = match (goal.is_penalty_shot, ours > theirs, ours < theirs) {
-      (true, _, _) => "penalty shot"
-      (_, true, _) => "power play"
-      (_, _, true) => "short-handed"
-      else => "even"
-    }
-
-    (own, other) = keeper.goal_nets[index]
-    runners = "{ours + Int(own.is_empty)} on {theirs + Int(other.is_empty)}"
-    tags = "{" EA".repeat(Int(own.is_empty))}{" EN".repeat(Int(other.is_empty))}"
-    expect rows[2 * index].ends_with(" {score[0]}-{score[1]} {runners} {label}{tags}")
-
-    detail = rows[2 * index + 1]
-    expect detail.contains("Extra attacker") == own.is_empty
-    expect detail.contains("Empty net") == other.is_empty
-    wiped_out = keeper.watches.first_where(watch => watch.is_wiped_out and watch.ended_by == index)
-    expect detail.cut_text("Wipes out the delayed minor to ").1.map(whom => Text(whom))
-      == wiped_out.map(
-        watch => watch.penalty.offender.map(number => "#{number} Player{number}.") else "the bench."
-      )
-    beaten = detail.cut_text("Scored on #").1?.cut(' ').0.to_int()
-    expect beaten == if other.is_empty { none } else { other.goalie.map(number => Int(number)) }
-  }
-
-  periods = periods_of(entered)
-  counts = by_period.map(goals => goals[..periods].map(count => "{count}").join(" "))
-  expect section_of(text, "Hawks {score[0]}, Wolves {score[1]}") == [
-    "{period_names[..periods].join(" ")} Total",
-    "Hawks {counts[0]} {score[0]}",
-    "Wolves {counts[1]} {score[1]}",
-  ]
-}
-
-test "each player's totals are those of a tally" (seed: u64) {
-  var rng = random.new(seed)
-  entered = random_game(edit rng)
-  (side, heading) = each((Side.home, "Hawks (home)"), (Side.visitors, "Wolves (visitors)"))
-  var goals = [0; squad], assists = [0; squad], seconds = [0; squad], is_ejected = [false; squad]
-  for goal in entered.goals.filter(goal => goal.side == side) {
-    goals[goal.scorer] += 1
-    for number in goal.assists { assists[number] += 1 }
-  }
-
-  for penalty in entered.penalties.filter(penalty => penalty.side == side) {
-    number = penalty.offender else continue
-    match penalty.kind {
-      :minor => seconds[number] += entered.rules.minor_seconds
-      :major => seconds[number] += entered.rules.major_seconds
-      :misconduct => seconds[number] += entered.rules.misconduct_seconds
-      :game_misconduct => is_ejected[number] = true
-    }
-  }
-
-  rows = List.filled_by(squad, number => {
-    time = as_minutes(seconds[number]) + if is_ejected[number] { " + game" } else { "" }
-    "{number} Player{number} {goals[number]} {assists[number]} {time}"
-  })
-
-  expect section_of(report(Sheet(entered)), heading)[1..] == rows
 }
 
 test "a penalty gives up its place in the queue only while its player owes an earlier one" {

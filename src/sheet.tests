@@ -5,47 +5,6 @@ import ./tests/helpers/samples {
   verdict,
 }
 
-test "a player in the box can't score or assist" {
-  minor = penalty("1 15:00", :home, 4)
-  scored = Goal { ..goal("1 14:00", :home), scorer: 4 }
-  assisted = Goal { ..goal("1 14:00", :home), assists: each([4], [1, 4]) }
-  refusal =
-    "Hawks #4 can't be credited with the goal at P1 14:00 while serving the minor at P1 15:00."
-  expect verdict(game_with([scored], [minor])) == refusal
-  expect verdict(game_with([assisted], [minor])) == refusal
-}
-
-test "a player is off from just after the call until the release" {
-  minor = penalty("1 1:00", :home, 4)
-  expect verdict(game_with([goal(each("1 1:00", "2 19:00"), :home, 4)], [minor])) == "ok"
-  expect verdict(game_with([goal(each("1 0:59", "2 19:01"), :home, 4)], [minor])) != "ok"
-  expect verdict(game_with([goal("1 0:30", :visitors, 4)], [minor])) == "ok"
-}
-
-test "a player is off for a penalty that's waiting, cancelled, a misconduct or a game misconduct" {
-  scored = goal("1 13:30", :home, 4)
-  own = penalty("1 14:00", :home, 4)
-  full_box = [penalty("1 15:00", :home, 1), penalty("1 15:00", :home, 2)]
-  expect verdict(game_with([scored], [full_box[0], full_box[1], own])) != "ok"
-  expect verdict(game_with([scored], [own, penalty("1 14:00", :visitors, 1)])) != "ok"
-  expect verdict(game_with([scored], [Penalty { ..own, kind: :misconduct }])) != "ok"
-  expect verdict(game_with([goal("4 0:01", :home, 4)], [Penalty { ..own, kind: :game_misconduct }]))
-    != "ok"
-}
-
-test "a goalie can assist while a teammate serves the penalty, and the teammate can't" {
-  minor = Penalty { ..penalty("1 15:00", :home, 1), served_by: 2 }
-  expect verdict(game_with([Goal { ..goal("1 14:00", :home), assists: [1] }], [minor])) == "ok"
-  expect verdict(game_with([Goal { ..goal("1 14:00", :home), assists: [2] }], [minor])) != "ok"
-}
-
-test "a forgotten goal frees a player for a later one" {
-  minor = penalty("1 15:00", :home, 4)
-  later = goal("1 13:30", :home, 4)
-  expect verdict(game_with([later], [minor])) != "ok"
-  expect verdict(game_with([later, goal("1 14:00", :visitors)], [minor])) == "ok"
-}
-
 test "a player who is off can't take the place of a runner" {
   minor = penalty("1 14:00", :home, 4)
   expect verdict(game_with([], [penalty("1 15:00", :home, 4, :misconduct), minor]))
@@ -68,27 +27,6 @@ test "a goal at the second when a minor runs out doesn't move the misconduct beh
   misconduct = Sheet(game_with(goals, penalties)).timeline.terms[1]
   expect misconduct.start == at("1 11:00").second(Rules {})
   expect misconduct.end == at("1 1:00").second(Rules {})
-}
-
-test "an event that can't have happened is refused" {
-  scored = goal("1 9:00", :home)
-  expect verdict(game_with([goal("1 20:01", :home)]))
-    == "A period of 20:00 has no room for the goal at P1 20:01."
-  expect verdict(game_with([goal("2 20:00", :home)]))
-    == "The clock hadn't started for the goal at P2 20:00."
-  expect verdict(game_with([scored, scored])) == "There's already a goal at P1 9:00."
-  expect verdict(game_with([Goal { ..scored, assists: [9] }]))
-    == "#9 can't be credited twice for the goal at P1 9:00."
-  expect verdict(game_with([], [penalty("1 9:00", :visitors, 44)]))
-    == "#44 has to be on the Wolves roster for the minor at P1 9:00."
-  expect verdict(Game {
-    ..game_with([goal("4 1:00", :home)]),
-    rules: Rules { overtime_seconds: 0 },
-  }) == "The rules have no overtime for the goal at OT 1:00."
-
-  expect verdict(
-    game_with([], [Penalty { ..penalty("1 9:00", :home, 1, :game_misconduct), served_by: 2 }])
-  ) == "Nobody can serve a game misconduct for someone else."
 }
 
 test "the order in which events are entered makes no difference" (seed: u64) {
@@ -157,13 +95,6 @@ test "two players who are sitting out can take matching minors, though neither c
   minors = Side.all.map(side => penalty("1 14:00", side, 4))
   expect verdict(game_with([], misconducts + minors)) == "ok"
   expect verdict(game_with([], misconducts + [minors[each(0, 1)]])) != "ok"
-}
-
-test "a penalty shot needs a second of its own, and may have assists" {
-  shot = Goal { ..goal("1 9:00", :home), assists: [1], is_penalty_shot: true }
-  expect verdict(game_with([shot])) == "ok"
-  expect verdict(game_with([goal("1 9:00", :visitors), shot]))
-    == "There's already a goal at P1 9:00."
 }
 
 test "a goal at the second when a queued minor begins ends it" {

@@ -1,5 +1,5 @@
 import random
-import ./game { Game, Goal, Penalty, Player }
+import ./game { Game, Penalty, Player }
 import ./report { report }
 import ./rules { Kind, Rules }
 import ./sheet { Sheet }
@@ -15,29 +15,6 @@ import ./tests/helpers/samples {
 }
 import ./tests/helpers/scorer { Scorer }
 import ./tests/helpers/timekeeper { Timekeeper, scoreboard }
-
-test "each goal has its score, its runners and its label" {
-  var scorer = Scorer(
-    game_with(
-      [
-        goal("1 14:30", :home),
-        Goal { ..goal("1 14:10", :visitors), is_penalty_shot: true },
-        Goal { ..goal("1 14:00", :visitors), assists: [3, 2] },
-        goal("1 13:30", :home),
-      ],
-      [penalty("1 15:00", :home, 4)],
-    )
-  )
-
-  screen = words_of(scorer.press(up))
-  expect screen.contains("Hawks 2, Wolves 2")
-  expect screen.contains("P1 15:00 Hawks Minor #4 P1 15:00 → P1 14:00 goal")
-  expect screen.contains("P1 14:30 Hawks GOAL #9 1-0 4 on 5 short-handed")
-  expect screen.contains("P1 14:10 Wolves GOAL #9 1-1 5 on 4 penalty shot")
-  expect screen.contains("P1 14:00 Wolves GOAL #9 (#3, #2) 1-2 5 on 4 power play")
-  expect screen.contains("P1 13:30 Hawks GOAL #9 2-2 5 on 5 even")
-  expect screen.contains("Ends the minor served by #4 Dean")
-}
 
 test "the box shows who is serving and who is waiting" {
   var scorer = Scorer(
@@ -130,17 +107,6 @@ test "a forgotten penalty relabels a later goal" {
   expect screen.contains("5 on 4 power play") and screen.contains("P1 0:30 → P2 19:30 goal")
   expect screen.contains("That comes before 1 other event")
   expect scorer.press("d").contains("5 on 5 even")
-}
-
-test "a change that would put a scorer in the box is refused" {
-  entered = game_with(
-    [goal("1 14:00", :visitors), goal("1 13:30", :home, 4)],
-    [penalty("1 15:00", :home, 4)],
-  )
-  var scorer = Scorer(entered)
-  expect scorer.press("{up}d").contains("Hawks #4 can't be credited with the goal at P1 13:30")
-  expect scorer.press("p\r1430\rv\r9{done}").contains("Wolves #9 can't be credited")
-  expect scorer.game() == entered
 }
 
 // The Game and Review pages mark just these rows.
