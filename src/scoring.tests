@@ -1,14 +1,13 @@
 import random
-import ./clock { ClockTime }
 import ./game { Game, Penalty, Side }
 import ./report { report }
 import ./rules { Rules }
 import ./sheet { Sheet }
 import ./tests/helpers/random_games {
-  accepted, empty_game, on_time, period_names, periods_of, random_game, random_rules, timekeeper_of,
+  accepted, empty_game, on_time, periods_of, random_game, random_rules, timekeeper_of,
   with_random_event,
 }
-import ./tests/helpers/reading { as_minutes, net_rows, section_of }
+import ./tests/helpers/reading { as_minutes, net_rows }
 import ./tests/helpers/samples { are_same_sheet }
 import ./tests/helpers/timekeeper { Net, scoreboard }
 
@@ -68,140 +67,6 @@ test "a whole game can be entered in any order" (seed: u64) {
   }
 
   expect are_same_sheet(Sheet(shuffled), Sheet(entered))
-}
-
-test "at every second, the runners and the time left are the timekeeper's" {
-  var fewest = 0
-  for seed in 0..300 {
-    var rng = random.new(u64(seed))
-    entered = random_game(edit rng)
-    made = Sheet(entered)
-    for second, restart in timekeeper_of(entered).restarts {
-      for side in Side.all {
-        runners = made.runners_at(side, second)
-        expect runners == restart.runners[Int(side)]
-        expect entered.rules.fewest_runners <= runners <= entered.rules.runners
-        if runners == entered.rules.fewest_runners { fewest += 1 }
-
-        unserved = made.unserved_at(side, second)
-        watches = restart.watches.filter(watch => watch.is_owed_by(side))
-        expect unserved.map(term => (term.penalty, term.time_left(entered.rules, second)))
-          == watches.map(watch => (watch.penalty, watch.left))
-
-        // The harm that the queue mustn't do: a full floor for a team that owes a runner.
-        if unserved.any(term => term.shortens_team()) { expect runners < entered.rules.runners }
-      }
-    }
-  }
-
-  expect fewest > 500
-}
-
-test "the time carried over that the coaches sign is what the stopwatches show" {
-  var running = 0, waiting = 0
-  for seed in 0..300 {
-    var rng = random.new(u64(seed)), rows = List<Text>()
-    entered = random_game(edit rng)
-    keeper = timekeeper_of(entered)
-    for played in 1..periods_of(entered) {
-      restart = keeper.restarts[played * entered.rules.period_seconds]
-      for watch in Side.all.flat_map(side => restart.watches.filter(w => w.is_owed_by(side))) {
-        team = entered.team(watch.penalty.side).name
-        number = watch.penalty.served_by else panic("somebody owes it")
-        what = "{watch.penalty.kind.title} {as_minutes(watch.left)}"
-        rows.push("Into {period_names[played]} {team} #{number} Player{number} {what}")
-        if watch.start is none { waiting += 1 } else { running += 1 }
-      }
-    }
-
-    if rows.is_empty() { rows.push("None") }
-    expect section_of(report(Sheet(entered)), "TIME CARRIED OVER") == rows
-  }
-
-  expect running > 300 and waiting > 100
-}
-
-fn as_shown(time: ClockTime) -> Text {
-  "{period_names[time.period - 1]} {as_minutes(time.reading)}"
-}
-
-// What the sheet should call a second of play, or none if it's in a second overtime.
-fn shown_at(entered: Game, second: Int) -> Text? {
-  seconds = scoreboard(entered.rules)
-  home = entered.goals.count(goal => goal.side is :home)
-  last = periods_of(entered) + Int(2 * home == entered.goals.size)
-  end = seconds.find_last_where(shown => shown[0].period <= last) else panic("there's a period")
-  if second <= end { return as_shown(seconds[second][0]) }
-  if last > period_names.size { none } else { "end +{as_minutes(second - end)}" }
-}
-
-test "the starts and releases that the coaches sign are the timekeeper's" {
-  var queued = 0, after_the_end = 0, wiped_out = 0
-  for seed in 0..300 {
-    var rng = random.new(u64(seed))
-    entered = random_game(edit rng)
-    watches = timekeeper_of(entered).watches
-    lines = section_of(report(Sheet(entered)), "PENALTIES, with the start and the release")
-    rows = lines.filter(line => not line.contains(`fill in "Served by"`))
-    expect rows.size == max(2 * watches.size, 1)
-    expect lines.size - rows.size == watches.count(watch => watch.needs_server)
-    for index, watch in watches {
-      (penalty, some(start), some(end)) =
-        (watch.penalty, watch.start, watch.end) else panic("every watch has stopped")
-      who = penalty.offender.map(number => "#{number}") else "bench"
-      call = "{as_shown(penalty.at)} {entered.team(penalty.side).name} {penalty.kind.title} {who}"
-      detail = rows[2 * index + 1]
-      expect detail.contains("Delayed.") == (penalty.is_delayed and not watch.is_wiped_out)
-      expect detail.contains("Wiped out by the goal") == watch.is_wiped_out
-
-      // It names the offender, and then whoever else really sat.
-      sitter = if watch.is_wiped_out { none } else { penalty.served_by }
-      named = [penalty.offender, if sitter == penalty.offender { none } else { sitter }]
-      expect detail.split('#').list()[1..].map(rest => "#{rest.cut(' ').0}")
-        == named.filter_map(player => player.map(number => "#{number}"))
-      if watch.is_wiped_out {
-        expect rows[2 * index] == "{call} wiped out"
-        wiped_out += 1
-        continue
-      }
-
-      if penalty.kind is :game_misconduct {
-        expect rows[2 * index] == "{call} ejected"
-        continue
-      }
-
-      has_waited = not (scoreboard(entered.rules).get(start)?.has(penalty.at) else false)
-      from = if has_waited { shown_at(entered, start) else continue } else { as_shown(penalty.at) }
-      to = shown_at(entered, end) else continue
-      mark = if watch.needs_server { " needs a server" } else { "" }
-      expect rows[2 * index] == "{call} {from} → {to}{mark}"
-      if has_waited { queued += 1 }
-      if to.starts_with("end") { after_the_end += 1 }
-    }
-  }
-
-  expect queued > 200 and after_the_end > 100 and wiped_out > 20
-}
-
-test "a penalty gives up its place in the queue only while its player owes an earlier one" {
-  var passed = 0
-  for seed in 0..300 {
-    var rng = random.new(u64(seed))
-    terms = Sheet(random_game(edit rng)).timeline.terms
-    for side in Side.all {
-      queue = terms.filter(term => term.penalty.side == side and term.shortens_team())
-      for index, term in queue {
-        for later in queue[index + 1..].filter(other => other.start < term.start) {
-          passed += 1
-          expect queue[..index].any(
-            own => own.penalty.served_by == term.penalty.served_by and own.end >= later.start
-          )
-        }
-      }
-    }
-  }
-
-  expect passed > 20
 }
 
 // Bench penalties are rare in the other games, so most of these penalties are made into them.

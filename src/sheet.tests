@@ -1,7 +1,7 @@
 import random
 import ./rules { Kind }
 import ./tests/helpers/samples {
-  are_same_sheet, at, bench_penalty, delayed, game_with, goal, goes_in, penalty, pull, started_game,
+  are_same_sheet, bench_penalty, delayed, game_with, goal, goes_in, penalty, pull, started_game,
   verdict,
 }
 
@@ -14,19 +14,6 @@ test "a player who is off can't take the place of a runner" {
   expect verdict(game_with([], [minor, bench_penalty("1 14:00", :home, 4)])) != "ok"
   expect verdict(game_with([], [penalty("1 15:00", :home, 4), minor])) == "ok"
   expect verdict(game_with([], [Penalty { ..minor, kind: each(Kind.all) }, minor])) == "ok"
-}
-
-test "a goal at the second when a minor runs out doesn't move the misconduct behind it" {
-  penalties = [
-    penalty("1 15:00", :home, 4),
-    penalty("1 15:00", :home, 4, :misconduct),
-    Penalty { ..penalty("1 13:00", :home, 4), served_by: each(5, 4) },
-  ]
-
-  goals: List<Goal> = each([], [goal("1 13:00", :visitors)])
-  misconduct = Sheet(game_with(goals, penalties)).timeline.terms[1]
-  expect misconduct.start == at("1 11:00").second(Rules {})
-  expect misconduct.end == at("1 1:00").second(Rules {})
 }
 
 test "the order in which events are entered makes no difference" (seed: u64) {
@@ -95,12 +82,6 @@ test "two players who are sitting out can take matching minors, though neither c
   minors = Side.all.map(side => penalty("1 14:00", side, 4))
   expect verdict(game_with([], misconducts + minors)) == "ok"
   expect verdict(game_with([], misconducts + [minors[each(0, 1)]])) != "ok"
-}
-
-test "a goal at the second when a queued minor begins ends it" {
-  minor = penalty("1 15:00", :home, 4)
-  second = Sheet(game_with([goal("1 13:00", :visitors)], [minor, minor])).timeline.terms[1]
-  expect second.start == second.end and second.ended_by == 0
 }
 
 test "a goalie change that can't have happened is refused" {

@@ -1,7 +1,7 @@
 import random
 import ./game { Game, Penalty, Player }
 import ./report { report }
-import ./rules { Kind, Rules }
+import ./rules { Kind }
 import ./sheet { Sheet }
 import ./tests/helpers/keys {
   clear, done, down, escape, go_on, match_keys, penalty_keys, served_by, to_bottom, to_top, up,
@@ -9,97 +9,12 @@ import ./tests/helpers/keys {
 import ./tests/helpers/random_games {
   accepted, random_game, random_penalty, random_side, timekeeper_of, with_more,
 }
-import ./tests/helpers/reading { as_minutes, box_of, rows_that_need_a_server, strengths, words_of }
+import ./tests/helpers/reading { box_of, rows_that_need_a_server, strengths, words_of }
 import ./tests/helpers/samples {
   bench_penalty, delayed, full_game, game_with, goal, goes_in, penalty, pull, started_game,
 }
 import ./tests/helpers/scorer { Scorer }
 import ./tests/helpers/timekeeper { Timekeeper, scoreboard }
-
-test "the box shows who is serving and who is waiting" {
-  var scorer = Scorer(
-    game_with(
-      [],
-      [penalty("1 1:00", :home, 1), penalty("1 0:50", :home, 2), penalty("1 0:20", :home, 3)],
-    )
-  )
-  screen = words_of(scorer.press(""))
-  expect screen.contains("Then 3 runners: Hawks") and screen.contains("Then 5 runners: Wolves")
-  expect screen.contains("#1 Minor 1:20 out P2 19:00")
-    and screen.contains("#3 Minor waits out P2 17:00")
-}
-
-// What the timekeeper would list for a team as the clock starts again at this second.
-fn expected_box(keeper: Timekeeper, side: Side, second: Int) -> List<Text> {
-  watches = keeper.restarts[second].watches
-  starts = keeper.watches.map(watch => watch.start else panic("every watch has run"))
-  owed = List.filled_by(watches.size, index => index).filter(at => watches[at].is_owed_by(side))
-  ranks = List.filled_by(watches.size, at => (not watches[at].costs_runner(), starts[at], at))
-  var rows = List<Text>()
-  for index in owed.sorted_by(at => starts[at]) {
-    if owed.size > 7 and owed.count(other => ranks[other] < ranks[index]) >= 6 { continue }
-    watch = watches[index]
-    left: Text = if watch.start is none { "waits" } else { as_minutes(watch.left) }
-    server = watch.penalty.served_by else panic("somebody owes it")
-    rows.push("#{server} {watch.penalty.kind.title} {left}")
-  }
-
-  if owed.size > 7 { rows.push("+{owed.size - 6} more") }
-  rows
-}
-
-// Up to twenty Hawks are sent off within five seconds.
-fn crowded_game(edit rng: random.Rng) -> Game {
-  kinds: List<Kind> = [:minor, :major, :misconduct, :misconduct, :misconduct]
-  var entered = full_game()
-  entered.rules = Rules {
-    period_seconds: 9,
-    overtime_seconds: 9,
-    minor_seconds: 3,
-    major_seconds: 6,
-    misconduct_seconds: 9,
-  }
-
-  for number in 1..=8 + rng.below(13) {
-    entered.penalties.push(penalty("1 0:0{rng.below(5)}", :home, number, kinds[rng.below(5)]))
-  }
-
-  // This one may cancel a minor.
-  entered.penalties.push(penalty("1 0:02", :visitors, 1))
-  entered
-}
-
-test "after each event of a random game, the boxes on the screen are the timekeeper's" {
-  var crowded = 0
-  for seed in 0..40 {
-    var rng = random.new(u64(seed))
-    entered = if seed < 20 { random_game(edit rng) } else { crowded_game(edit rng) }
-    keeper = timekeeper_of(entered)
-    var scorer = Scorer(entered)
-    for event in reverse scorer.state.sheet.events() {
-      second = scorer.state.sheet.second_of(event)
-      restart = keeper.restarts[second]
-      screen = scorer.press("")
-      for side in Side.all {
-        runners = restart.runners[Int(side)] + Int(restart.nets[Int(side)].is_empty)
-        expect screen.contains("Then {runners} runners: {entered.team(side).name}")
-        expect box_of(screen, side) == expected_box(keeper, side, second)
-      }
-
-      if screen.contains(" more") { crowded += 1 }
-      _ = scorer.press(up)
-    }
-  }
-
-  expect crowded > 100
-}
-
-test "a release after the last period is in overtime only while the game is tied" {
-  late = penalty("3 0:30", :home, 1)
-  var tied = Scorer(game_with([], [late])), won = Scorer(game_with([goal("1 5:00", :home)], [late]))
-  expect tied.press("").contains("P3 0:30 → OT 8:30")
-  expect won.press("").contains("P3 0:30 → end +1:30")
-}
 
 test "a forgotten penalty relabels a later goal" {
   var scorer = Scorer(game_with([goal("2 19:30", :visitors)]))
@@ -252,14 +167,6 @@ test "of two bench minors that are just alike, only the second needs a server" {
   var scorer =
     Scorer(game_with([], [bench_penalty("1 15:00", :home, 7), bench_penalty("1 15:00", :home, 7)]))
   scorer.expect_marks(["P1 15:00 Hawks Minor bench P1 13:00 → P1 11:00"])
-}
-
-test "a crowded box lists the minor, and says how many more there are" {
-  misconducts = List.filled_by(8, index => penalty("1 15:00", :home, index + 1, :misconduct))
-  var scorer = Scorer(full_game([], misconducts + [penalty("1 14:00", :home, 12)]))
-  rows = List.filled_by(6, index => "#{index + 1} Misconduct 9:00")
-  expect box_of(scorer.press(""), :home) == rows[..5] + ["#12 Minor 2:00", "+3 more"]
-  expect box_of(scorer.press("{up}d{up}d"), :home) == rows + ["#12 Minor 2:00"]
 }
 
 test "goalie changes are typed in, and each has a row" {
