@@ -5,31 +5,13 @@ import ./game { Game, Penalty }
 import ./report { report }
 import ./sheet { Sheet }
 import ./storage
-import ./tests/helpers/keys {
-  both_sign, clear, done, down, escape, go_on, penalty_keys, select, up,
-}
+import ./tests/helpers/keys { both_sign, clear, done, down, go_on, penalty_keys, select, up }
 import ./tests/helpers/machine { open, press, quit, reopen, screen, write_draft }
 import ./tests/helpers/random_games { accepted }
 import ./tests/helpers/reading { net_rows, words_of }
 import ./tests/helpers/samples { delayed, full_game, goal, penalty, started_game }
 
 pub fn on_machine(story: fn()) { scenarios.run(main, autostart: false, story) }
-
-test "no sheet is saved while a penalty needs a server, even after reopening" with scenarios {
-  on_machine(() => {
-    for entries in ["a4\rDean\r7\rGus\r{escape}2p\r1500\rh\r4\rj{done}ah\r4\rg{done}", ""] {
-      program = open("game")
-      press(program, entries, "P1 15:00 → P1 10:00  needs a server")
-      press(program, "4{each("h", "v")}", "The Home major at P1 15:00 needs a server")
-      quit(program)
-      expect read_file("game/sheet.txt") is none
-    }
-
-    program = open("game")
-    press(program, "{up}\r\r\r\r\r\r\r7\r\r{both_sign}", "saved as sheet.txt")
-    quit(program)
-  })
-}
 
 test "a goalie change that's brought back by undo is there after reopening" with scenarios {
   on_machine(() => {

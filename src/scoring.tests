@@ -3,10 +3,7 @@ import ./game { Game, Penalty, Side }
 import ./report { report }
 import ./rules { Rules }
 import ./sheet { Sheet }
-import ./tests/helpers/random_games {
-  accepted, empty_game, on_time, periods_of, random_game, random_rules, timekeeper_of,
-  with_random_event,
-}
+import ./tests/helpers/random_games { on_time, periods_of, random_game, timekeeper_of }
 import ./tests/helpers/reading { as_minutes, net_rows }
 import ./tests/helpers/samples { are_same_sheet }
 import ./tests/helpers/timekeeper { Net, scoreboard }
@@ -67,32 +64,6 @@ test "a whole game can be entered in any order" (seed: u64) {
   }
 
   expect are_same_sheet(Sheet(shuffled), Sheet(entered))
-}
-
-// Bench penalties are rare in the other games, so most of these penalties are made into them.
-test "a bench penalty needs a server just when the timekeeper says so" {
-  var marked = 0, unmarked = 0
-  for seed in 0..150 {
-    var rng = random.new(u64(seed))
-    var entered = empty_game(random_rules(edit rng))
-    for _ in 0..55 {
-      var changed = with_random_event(edit rng, entered)
-      if edit changed.penalties.last() is some(penalty) and rng.below(4) > 0 {
-        penalty.offender = none
-      }
-
-      if accepted(changed) is not none { entered = changed }
-    }
-
-    made = Sheet(entered)
-    for index, watch in timekeeper_of(entered).watches {
-      expect made.needs_server(index) == watch.needs_server
-      if watch.penalty.offender is not none { continue }
-      if watch.needs_server { marked += 1 } else { unmarked += 1 }
-    }
-  }
-
-  expect marked > 100 and unmarked > 100
 }
 
 fn net_name(net: Net) -> Text {

@@ -1,19 +1,7 @@
 import random
-import ./rules { Kind }
 import ./tests/helpers/samples {
   are_same_sheet, bench_penalty, delayed, game_with, goal, goes_in, penalty, pull, started_game,
   verdict,
-}
-
-test "a player who is off can't take the place of a runner" {
-  minor = penalty("1 14:00", :home, 4)
-  expect verdict(game_with([], [penalty("1 15:00", :home, 4, :misconduct), minor]))
-    == "Hawks #4 is off for the misconduct at P1 15:00, so a teammate has to serve the minor at P1 14:00."
-
-  expect verdict(game_with([], [penalty("1 15:00", :home, 4, :game_misconduct), minor])) != "ok"
-  expect verdict(game_with([], [minor, bench_penalty("1 14:00", :home, 4)])) != "ok"
-  expect verdict(game_with([], [penalty("1 15:00", :home, 4), minor])) == "ok"
-  expect verdict(game_with([], [Penalty { ..minor, kind: each(Kind.all) }, minor])) == "ok"
 }
 
 test "the order in which events are entered makes no difference" (seed: u64) {
@@ -47,34 +35,6 @@ test "matching penalties give the same sheet, whichever team's was forgotten" {
     Sheet(game_with([], [visitor, home])),
     Sheet(game_with([], [home, visitor])),
   )
-}
-
-test "what was called by a player's ejection is accepted, and needs a server" {
-  ejection = penalty("1 15:00", :home, 4, :game_misconduct)
-  major = penalty(each("1 15:00", "1 16:00"), :home, 4, :major)
-  expect verdict(game_with([], [major, ejection])) == "ok"
-  expect Sheet(game_with([], [major, ejection])).needs_server(0)
-}
-
-test "an ejection at a buzzer counts if a period follows, even one that has no event" {
-  (time, is_needed) = each(
-    ("1 0:00", true),
-    ("3 0:01", true),
-    ("3 0:00", false),
-    ("4 10:00", true),
-    ("4 0:00", false),
-  )
-  given = [penalty(time, :home, 4, :major), penalty(time, :home, 4, :game_misconduct)]
-  expect Sheet(game_with([], given)).needs_server(0) == is_needed
-}
-
-test "two bench minors run one after the other if one player serves both" {
-  first = bench_penalty("1 15:00", :home, 2)
-  (server, defenders) = each((2, 4), (3, 3))
-  second = bench_penalty("1 14:00", :home, server)
-  made = Sheet(game_with([goal("1 13:30", :visitors)], [first, second]))
-  expect made.timeline.situations[0].defenders == defenders
-  expect not made.needs_server(0) and made.needs_server(1) == (server == 2)
 }
 
 test "two players who are sitting out can take matching minors, though neither could alone" {

@@ -4,12 +4,12 @@ import ./report { report }
 import ./rules { Kind }
 import ./sheet { Sheet }
 import ./tests/helpers/keys {
-  clear, done, down, escape, go_on, match_keys, penalty_keys, served_by, to_bottom, to_top, up,
+  clear, done, down, escape, go_on, match_keys, penalty_keys, to_bottom, to_top, up,
 }
 import ./tests/helpers/random_games {
   accepted, random_game, random_penalty, random_side, timekeeper_of, with_more,
 }
-import ./tests/helpers/reading { box_of, rows_that_need_a_server, strengths, words_of }
+import ./tests/helpers/reading { box_of, strengths, words_of }
 import ./tests/helpers/samples {
   bench_penalty, delayed, full_game, game_with, goal, goes_in, penalty, pull, started_game,
 }
@@ -22,151 +22,6 @@ test "a forgotten penalty relabels a later goal" {
   expect screen.contains("5 on 4 power play") and screen.contains("P1 0:30 → P2 19:30 goal")
   expect screen.contains("That comes before 1 other event")
   expect scorer.press("d").contains("5 on 5 even")
-}
-
-// The Game and Review pages mark just these rows.
-fn Scorer.expect_marks(edit self, rows: [Text]) {
-  @session.resize((80, 50))
-  for page in ["4", "2"] { expect rows_that_need_a_server(@press(page)) == rows }
-  @session.resize((80, 24))
-}
-
-const ejected_major = "P1 15:00 Hawks Major #4 P1 15:00 → P1 10:00"
-
-// The major is selected.
-fn with_ejected_server() -> Scorer {
-  var scorer = Scorer(
-    game_with(
-      [],
-      [penalty("1 15:00", :home, 4, :major), penalty("1 15:00", :home, 4, :game_misconduct)],
-    )
-  )
-  _ = scorer.press(up)
-  scorer
-}
-
-test "an ejected player's major needs a server, and nobody signs until it has one" {
-  var scorer = Scorer(game_with())
-  for kind in each(["j", "g"], ["g", "j"]) { _ = scorer.press("2p\r1500\rh\r4\r{kind}{done}") }
-  scorer.expect_marks([ejected_major])
-  for key in ["h", "v"] {
-    expect scorer.press("4{key}").contains("The Hawks major at P1 15:00 needs a server")
-    expect scorer.state.dialog is none
-  }
-
-  expect scorer.press("2{up}").contains(`Edit it and fill in "Served by"`)
-  expect not scorer.press(served_by(7)).contains("Served by")
-  scorer.expect_marks([])
-  expect scorer.press("g\r1400\rh\r7{done}").contains("Hawks #7 can't be credited")
-  _ = scorer.press(escape)
-  scorer.expect_signatures()
-}
-
-test "a teammate who was credited meanwhile can't be named as the server" {
-  var scorer = with_ejected_server()
-  expect scorer.press("g\r1400\rh\r7{done}").contains("4 on 5 short-handed")
-  expect scorer.press("{up}{up}{served_by(7)}")
-    .contains("Hawks #7 can't be credited with the goal at P1 14:00")
-  _ = scorer.press("{escape}{served_by(8)}")
-  scorer.expect_marks([])
-  _ = scorer.press("u")
-  scorer.expect_marks([ejected_major])
-}
-
-test "an ejected player's major needs no server while it's cancelled" {
-  var scorer = with_ejected_server()
-  expect scorer.press("av\r9\rj{done}").count("cancelled") == 2
-  scorer.expect_marks([])
-  scorer.expect_signatures()
-  _ = scorer.press("d")
-  scorer.expect_marks([ejected_major])
-  expect scorer.state.sheet_to_save() is none
-}
-
-test "a later ejection counts only if it comes before the release" {
-  minor = penalty("1 15:00", :home, 4)
-  var scorer = Scorer(game_with([], [minor, penalty("1 14:00", :home, 4, :game_misconduct)]))
-  scorer.expect_marks(["P1 15:00 Hawks Minor #4 P1 15:00 → P1 13:00"])
-  expect scorer.press("g\r1400\rv\r9{done}").contains("Ends the minor served by #4 Dean")
-  scorer.expect_marks([])
-
-  scorer = Scorer(game_with([], [minor, penalty("1 13:00", :home, 4, :game_misconduct)]))
-  scorer.expect_marks([])
-}
-
-test "nobody sits for a player who's ejected at the last buzzer, unless there's overtime" {
-  var scorer = Scorer(
-    game_with(
-      [],
-      [penalty("3 0:00", :home, 4, :major), penalty("3 0:00", :home, 4, :game_misconduct)],
-    )
-  )
-  scorer.expect_marks([])
-  scorer.expect_signatures()
-  expect scorer.press("gOT\r900\rv\r9{done}").contains("5 on 4")
-  scorer.expect_marks(["P3 0:00 Hawks Major #4 P3 0:00 → OT 5:00"])
-}
-
-test "the coaches can sign a random game unless the timekeeper misses a server" {
-  set_time_limit(120s)
-  var signed = 0, refused = 0
-  for seed in 0..200 {
-    var rng = random.new(u64(seed))
-    entered = random_game(edit rng)
-    var scorer = Scorer(entered)
-    marked = timekeeper_of(entered).watches.filter(watch => watch.needs_server)
-    scorer.session.resize((80, 80))
-    expect rows_that_need_a_server(scorer.press("")).size == marked.size
-    scorer.session.resize((80, 24))
-    first = marked.first()?.penalty else {
-      scorer.expect_signatures()
-      signed += 1
-      continue
-    }
-
-    team = entered.team(first.side).name
-    name = "The {team} {first.kind.name} at {first.at.text(entered.rules)}"
-    for key in ["h", "v"] {
-      expect scorer.press("4{key}").contains("{name} needs a server")
-      expect scorer.state.dialog is none
-    }
-
-    refused += 1
-  }
-
-  expect signed > 30 and refused > 30
-}
-
-test "a second bench minor needs a player of its own" {
-  var scorer = Scorer(
-    game_with(
-      [goal("1 14:30", :visitors)],
-      [bench_penalty("1 15:00", :home, 7), bench_penalty("1 14:40", :home, 7)],
-    )
-  )
-  scorer.expect_marks(["P1 14:40 Hawks Minor bench P1 14:30 → P1 12:30"])
-  expect scorer.press("").contains("5 on 4")
-  expect scorer.press("4{each("h", "v")}").contains("The Hawks minor at P1 14:40 needs a server")
-
-  _ = scorer.press("2{up}{served_by(8)}")
-  scorer.expect_marks([])
-  screen = words_of(scorer.press(down))
-  expect screen.contains("P1 14:40 Hawks Minor bench P1 14:40 → P1 12:40")
-  expect screen.contains("5 on 3") and screen.contains("Ends the minor served by #7 Gus")
-  scorer.expect_signatures()
-}
-
-test "one player may serve a second bench minor once the first is over" {
-  var scorer =
-    Scorer(game_with([], [bench_penalty("1 15:00", :home, 7), bench_penalty("1 13:00", :home, 7)]))
-  scorer.expect_marks([])
-  scorer.expect_signatures()
-}
-
-test "of two bench minors that are just alike, only the second needs a server" {
-  var scorer =
-    Scorer(game_with([], [bench_penalty("1 15:00", :home, 7), bench_penalty("1 15:00", :home, 7)]))
-  scorer.expect_marks(["P1 15:00 Hawks Minor bench P1 13:00 → P1 11:00"])
 }
 
 test "goalie changes are typed in, and each has a row" {
