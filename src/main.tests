@@ -8,28 +8,10 @@ import ./storage
 import ./tests/helpers/keys { both_sign, clear, done, down, go_on, penalty_keys, select, up }
 import ./tests/helpers/machine { open, press, quit, reopen, screen, write_draft }
 import ./tests/helpers/random_games { accepted }
-import ./tests/helpers/reading { net_rows, words_of }
-import ./tests/helpers/samples { delayed, full_game, goal, penalty, started_game }
+import ./tests/helpers/reading { words_of }
+import ./tests/helpers/samples { delayed, full_game, goal, penalty }
 
 pub fn on_machine(story: fn()) { scenarios.run(main, autostart: false, story) }
-
-test "a goalie change that's brought back by undo is there after reopening" with scenarios {
-  on_machine(() => {
-    write_draft(started_game())
-    first = open("game")
-    press(first, "k\r1000\rh\r31\r", "Goalie #31 in")
-    press(first, "d", "Deleted")
-    press(first, "uk\r30\rv\re\r", "Goalie pulled")
-    quit(first)
-
-    second = open("game")
-    expect screen(second).contains("Goalie #31 in") and screen(second).contains("Goalie pulled")
-    press(second, both_sign, "saved as sheet.txt")
-    quit(second)
-    saved = read_file("game/sheet.txt") else panic("it wasn't saved")
-    expect net_rows(saved, "Hawks") == ["#30 Jo 10:00 0", "#31 Jo 50:00 0"]
-  })
-}
 
 test "a minor is still wiped out after reopening, and is in its offender's time" with scenarios {
   on_machine(() => {

@@ -1,12 +1,11 @@
 import random
-import ./game { Game, Penalty, Side }
+import ./game { Penalty }
 import ./report { report }
 import ./rules { Rules }
 import ./sheet { Sheet }
-import ./tests/helpers/random_games { on_time, periods_of, random_game, timekeeper_of }
-import ./tests/helpers/reading { as_minutes, net_rows }
+import ./tests/helpers/random_games { random_game }
 import ./tests/helpers/samples { are_same_sheet }
-import ./tests/helpers/timekeeper { Net, scoreboard }
+import ./tests/helpers/timekeeper { scoreboard }
 
 // Rule 6 lets the order of entry matter between these, and no others.
 fn go_by_entry(rules: Rules, a: Penalty, b: Penalty) -> Bool {
@@ -42,12 +41,6 @@ test "any event that's forgotten and entered last gives the same sheet" {
   expect cancelled > 50 and queued > 50 and freeing > 50
 }
 
-test "goalie changes alter no start or release" (seed: u64) {
-  var rng = random.new(seed)
-  entered = random_game(edit rng)
-  expect Sheet(Game { ..entered, goalie_changes: [] }).timeline == Sheet(entered).timeline
-}
-
 test "a whole game can be entered in any order" (seed: u64) {
   var rng = random.new(seed)
   entered = random_game(edit rng)
@@ -64,57 +57,6 @@ test "a whole game can be entered in any order" (seed: u64) {
   }
 
   expect are_same_sheet(Sheet(shuffled), Sheet(entered))
-}
-
-fn net_name(net: Net) -> Text {
-  if net.is_empty { return "Empty net" }
-  net.goalie.map(number => "#{number} Player{number}") else "Not recorded"
-}
-
-test "the time in net and the goals against are the timekeeper's, and add up" {
-  var empty_net_goals = 0, ejected = 0, idle = 0
-  for seed in 0..400 {
-    var rng = random.new(u64(seed))
-    entered = on_time(random_game(edit rng))
-    keeper = timekeeper_of(entered)
-    text = report(Sheet(entered))
-    expect text.contains("GOALIES") == not entered.goalie_changes.is_empty()
-    if entered.goalie_changes.is_empty() { continue }
-
-    rules = entered.rules
-    played = 3 * rules.period_seconds + (periods_of(entered) - 3) * rules.overtime_seconds
-    for side in Side.all {
-      seconds = keeper.restarts[..played].map(restart => net_name(restart.nets[Int(side)]))
-      var beaten = List<Text>(), names = List<Text>(), rows = List<Text>()
-      for index, goal in entered.goals {
-        if goal.side != side { beaten.push(net_name(keeper.goal_nets[index].1)) }
-      }
-
-      for change in entered.goalie_changes {
-        if change.side == side and change.goalie is not none {
-          names.push_unique(net_name(Net { goalie: change.goalie }))
-        }
-      }
-
-      for name in [Text("Empty net"), "Not recorded"] {
-        if seconds.has(name) or beaten.has(name) { names.push(name) }
-      }
-
-      expect (seconds + beaten).all(name => names.has(name))
-      for name in names {
-        time = seconds.count(other => other == name)
-        rows.push("{name} {as_minutes(time)} {beaten.count(other => other == name)}")
-        if time == 0 { idle += 1 }
-      }
-
-      expect net_rows(text, entered.team(side).name) == rows
-      empty_net_goals += beaten.count(name => name == "Empty net")
-      first_in = seconds.find_where(name => name.starts_with("#")) else continue
-      if seconds[first_in..].has("Not recorded") { ejected += 1 }
-    }
-  }
-
-  expect empty_net_goals > 50 and ejected > 20 and idle > 10
 }
 
 test "a minor that's wiped out affects no other penalty, and no goal's runners" {

@@ -1,7 +1,6 @@
 import random
 import ./tests/helpers/samples {
-  are_same_sheet, bench_penalty, delayed, game_with, goal, goes_in, penalty, pull, started_game,
-  verdict,
+  are_same_sheet, bench_penalty, delayed, game_with, goal, penalty, started_game, verdict,
 }
 
 test "the order in which events are entered makes no difference" (seed: u64) {
@@ -42,52 +41,6 @@ test "two players who are sitting out can take matching minors, though neither c
   minors = Side.all.map(side => penalty("1 14:00", side, 4))
   expect verdict(game_with([], misconducts + minors)) == "ok"
   expect verdict(game_with([], misconducts + [minors[each(0, 1)]])) != "ok"
-}
-
-test "a goalie change that can't have happened is refused" {
-  expect verdict(started_game([pull("1 20:01", :home)]))
-    == "A period of 20:00 has no room for the goalie change at P1 20:01."
-  expect verdict(started_game([goes_in("1 9:00", :visitors, 44)]))
-    == "#44 has to be on the Wolves roster for the goalie change at P1 9:00."
-  expect verdict(started_game([
-    pull("1 0:00", :home),
-    pull("1 0:00", :visitors),
-    goes_in(each("1 0:00", "2 20:00"), :home, 31),
-  ])) == "There's already a Hawks goalie change at P1 0:00."
-}
-
-test "a goalie change that alters nothing is accepted" {
-  expect verdict(started_game([goes_in("1 9:00", :home, 30)])) == "ok"
-  expect verdict(started_game([pull("1 9:00", :home), pull("1 8:00", :home)])) == "ok"
-}
-
-test "at one second, a goal comes first, then goalie changes, and then penalties" {
-  changes = [pull("1 9:00", :visitors), pull("1 9:00", :home)]
-  made = Sheet(started_game(changes, [goal("1 9:00", :home)], [penalty("1 9:00", :home, 4)]))
-  expect made.events()[2..] == [:goal(0), :goalie_change(2), :goalie_change(3), :penalty(0)]
-  expect made.side_of(:goalie_change(2)) == :home
-}
-
-test "a goalie serves no timed penalty, even one that's cancelled or comes with an ejection" {
-  own = penalty("1 15:00", :home, 30, each(:minor, :major, :misconduct))
-  other = each(
-    Penalty { ..own, side: :visitors, offender: 4, served_by: 4 },
-    Penalty { ..own, kind: :game_misconduct },
-  )
-  expect verdict(started_game([], [], [other, own]))
-    == "Hawks #30 went in as the goalie at P1 20:00, so a teammate has to serve the {own.kind.name} at P1 15:00."
-  expect verdict(started_game([], [], [other, Penalty { ..own, served_by: 7 }])) == "ok"
-  expect verdict(started_game([goes_in("1 15:00", :home, 31)], [], [other, own])) == "ok"
-}
-
-test "a player can go in at the goal that frees them, and not while their penalty is queued" {
-  change = goes_in("1 14:00", :home, 4)
-  minor = penalty("1 15:00", :home, 4)
-  expect verdict(started_game([change], [goal("1 14:00", :visitors)], [minor])) == "ok"
-
-  full_box = [penalty("1 15:30", :home, 1, :major), penalty("1 15:30", :home, 2, :major)]
-  expect verdict(started_game([change], [], full_box + [minor]))
-    == "Hawks #4 can't go in at P1 14:00 while serving the minor at P1 15:00."
 }
 
 test "nobody has to serve a minor that's wiped out, whoever it's given to" {

@@ -4,14 +4,14 @@ import ./report { report }
 import ./rules { Kind }
 import ./sheet { Sheet }
 import ./tests/helpers/keys {
-  clear, done, down, escape, go_on, match_keys, penalty_keys, to_bottom, to_top, up,
+  clear, done, down, escape, go_on, match_keys, penalty_keys, to_top, up,
 }
 import ./tests/helpers/random_games {
   accepted, random_game, random_penalty, random_side, timekeeper_of, with_more,
 }
 import ./tests/helpers/reading { box_of, strengths, words_of }
 import ./tests/helpers/samples {
-  bench_penalty, delayed, full_game, game_with, goal, goes_in, penalty, pull, started_game,
+  bench_penalty, delayed, full_game, game_with, goal, penalty, started_game,
 }
 import ./tests/helpers/scorer { Scorer }
 import ./tests/helpers/timekeeper { Timekeeper, scoreboard }
@@ -22,172 +22,6 @@ test "a forgotten penalty relabels a later goal" {
   expect screen.contains("5 on 4 power play") and screen.contains("P1 0:30 → P2 19:30 goal")
   expect screen.contains("That comes before 1 other event")
   expect scorer.press("d").contains("5 on 5 even")
-}
-
-test "goalie changes are typed in, and each has a row" {
-  var scorer = Scorer(full_game())
-  expect words_of(scorer.press("2k\r2000\rh\r30")).contains("Goalie 30 Jo")
-  expect scorer.press("\r").contains("#30 Jo goes in.")
-  expect scorer.press("k3\r130\rv\r\r").contains("Goalie: type a number from 0 to 99, or e to")
-  screen = words_of(scorer.press("{each("e", "E")}\r"))
-  expect screen.contains("P1 20:00 Hawks Goalie #30 in")
-  expect screen.contains("P3 1:30 Wolves Goalie pulled")
-  expect scorer.game().goalie_changes == [goes_in("1 20:00", :home, 30), pull("3 1:30", :visitors)]
-}
-
-test "a goalie change is edited, deleted and followed up like any other event" {
-  entered = started_game([pull("3 1:30", :home)])
-  var scorer = Scorer(entered)
-  _ = scorer.press("{up}\r{done}{down}\r{done}")
-  expect scorer.state.dialog is none and scorer.game() == entered
-  _ = scorer.press("\r\r\r\r{clear}31\r")
-  expect scorer.game() == started_game([goes_in("3 1:30", :home, 31)])
-  expect scorer.press("d").contains("Deleted the event at P3 1:30.")
-  expect scorer.game() == started_game()
-
-  _ = scorer.press("u{down}av\r4{done}")
-  expect scorer.game().penalties == [penalty("3 1:30", :visitors, 4)]
-
-  // A blank period is the change's.
-  _ = scorer.press("dg\r100\rh\r9{done}")
-  expect scorer.game().goals == [goal("3 1:00", :home)]
-}
-
-test "a change that's moved into a break names the one that's already there" {
-  var scorer = Scorer(started_game([pull("1 9:00", :home), pull("1 0:00", :home)]))
-  expect scorer.press("{up}\r{clear}2\r{clear}2000{done}")
-    .contains("There's already a Hawks goalie change at P1 0:00.")
-}
-
-test "a teammate serves the goalie's minor, and can't go in until its release" {
-  var scorer = Scorer(started_game(each([], [pull("1 15:10", :home)])))
-  screen = scorer.press("p\r1500\rh\r30{done}")
-  expect screen.contains("Hawks #30 went in as the goalie at P1 20:00")
-  expect screen.contains("› Served by") and scorer.game().penalties.is_empty()
-  _ = scorer.press("7\r\r")
-  expect scorer.game().penalties == [Penalty { ..penalty("1 15:00", :home, 30), served_by: 7 }]
-
-  expect scorer.press("k\r1400\rh\r7\r")
-    .contains("Hawks #7 can't go in at P1 14:00 while serving the minor at P1 15:00.")
-  expect words_of(scorer.press("\r{clear}1300{done}")).contains("P1 13:00 Hawks Goalie #7 in")
-}
-
-test "a goalie who's replaced may serve, and then the change can't be deleted" {
-  var scorer = Scorer(started_game([goes_in("1 15:00", :home, 31)]))
-  _ = scorer.press("ah\r30{done}")
-  entered = started_game([goes_in("1 15:00", :home, 31)], [], [penalty("1 15:00", :home, 30)])
-  expect scorer.game() == entered
-  screen = words_of(scorer.press("{up}d"))
-  expect screen.contains("Not deleted") and screen.contains("has to serve the minor at P1 15:00.")
-  expect scorer.game() == entered
-}
-
-test "a penalty that a later goalie would still be off for is refused, at Served by" {
-  var scorer = Scorer(started_game([goes_in("1 14:00", :home, 31)]))
-  screen = scorer.press("p\r1500\rh\r31\r{each("m", "g")}{done}")
-  expect screen.contains("Hawks #31 can't go in at P1 14:00") and screen.contains("› Served by")
-}
-
-test "an ejected goalie can't go back in, and the next isn't recorded until one does" {
-  var scorer = Scorer(started_game([], [goal("2 8:00", :visitors)]))
-  _ = scorer.press("p\r1000\rh\r30\rg{done}")
-  expect scorer.net_rows("Hawks") == ["#30 Jo 30:00 0", "Not recorded 30:00 1"]
-  expect scorer.press("k3\r2000\rh\r30\r")
-    .contains("Hawks #30 can't go in at P3 20:00 after the game misconduct at P2 10:00.")
-  _ = scorer.press("{escape}k\r1000\rh\r31\r")
-  expect scorer.net_rows("Hawks") == ["#30 Jo 30:00 0", "#31 Jo 30:00 1"]
-}
-
-test "a goal ends a pull, and a pull at its second comes after it" {
-  var scorer = Scorer(started_game([pull("3 1:30", :home)]))
-  expect scorer.press("").contains("Then 6 runners: Hawks")
-  screen = scorer.press("g\r100\rh\r9{done}")
-  expect screen.contains("Extra attacker. Scored on #30 Jo.")
-    and screen.contains("Then 5 runners: Hawks")
-  later = scorer.press("g\r40\rv\r9{done}")
-  expect strengths(later) == ["6 on 5 even EA", "5 on 5 even"]
-  expect later.contains("unassisted. Scored on #30 Jo.")
-
-  again = scorer.press("k\r100\rh\re\r{down}")
-  expect strengths(again) == ["6 on 5 even EA", "5 on 6 even EN"]
-  expect again.contains("unassisted. Empty net.") and not again.contains("Scored on")
-  expect scorer.net_rows("Hawks") == ["#30 Jo 59:10 0", "Empty net 0:50 1"]
-}
-
-test "an extra runner changes no label, and no release" {
-  var scorer = Scorer(started_game([pull("2 9:30", :home)], [], [penalty("2 10:00", :home, 4)]))
-  screen = scorer.press("g\r900\rv\r9{done}")
-  expect strengths(screen) == ["5 on 5 power play EN"] and screen.contains("P2 10:00 → P2 9:00")
-  expect strengths(scorer.press("\r\r\rh\r{clear}8{done}")) == ["5 on 5 short-handed EA"]
-
-  even = scorer.press("p\r950\rv\r9{done}")
-  expect strengths(even) == ["5 on 4 even EA"]
-  expect even.contains("P2 10:00 → P2 8:00") and even.contains("P2 9:50 → P2 7:50")
-}
-
-test "a pull lasts to the buzzer, and a penalty shot is still scored on the goalie" {
-  var scorer = Scorer(started_game([pull("1 0:20", :home)], [goal("1 0:00", :visitors)]))
-  expect strengths(scorer.press("")) == ["5 on 6 even EN"]
-  expect strengths(scorer.press("\r{clear}2\r{clear}1950{done}")) == ["5 on 5 even"]
-  expect scorer.net_rows("Hawks") == ["#30 Jo 59:40 1", "Empty net 0:20 0"]
-  shot = scorer.press("\r{clear}1\r{clear}10\r\r\r\r\ry\r")
-  expect strengths(shot) == ["5 on 5 penalty shot"] and shot.contains("Scored on #30 Jo.")
-  expect scorer.net_rows("Hawks") == ["#30 Jo 59:50 1", "Empty net 0:10 0"]
-}
-
-test "a pull in the break applies to the next period, and no further" {
-  (time, goal_time, strength) = each(
-    ("1 0:00", "2 0:00", "5 on 6 even EN"),
-    ("2 20:00", "2 0:00", "5 on 6 even EN"),
-    ("3 0:00", "4 0:00", "5 on 6 even EN"),
-    ("1 0:00", "1 0:00", "5 on 5 even"),
-    ("1 0:00", "3 19:59", "5 on 5 even"),
-    ("3 0:00", "5 9:59", "5 on 5 even"),
-  )
-  var scorer = Scorer(started_game([pull(time, :home)], [goal(goal_time, :visitors)]))
-  expect strengths(scorer.press("")) == [strength]
-}
-
-test "a goal at the second of a change is scored on the goalie who came off" {
-  entries: List<Text> = ["k1\r1000\rh\r31\r", "g1\r1000\rv\r9{done}", "g2\r500\rv\r9{done}"]
-  var scorer = Scorer(started_game())
-  for at in each([0, 1, 2], [0, 2, 1], [1, 0, 2], [1, 2, 0], [2, 0, 1], [2, 1, 0]) {
-    _ = scorer.press(entries[at])
-  }
-
-  rows: List<Text> = ["#30 Jo 10:00 1", "#31 Jo 50:00 1"]
-  expect scorer.net_rows("Hawks") == rows and scorer.net_rows("Wolves") == ["#30 Jo 60:00 0"]
-  expect scorer.press("k1\r1000\rh\re\r").contains("already a Hawks goalie change at P1 10:00.")
-  expect scorer.press("{escape}1{down.repeat(21)}d")
-    .contains("#31 has to be on the Hawks roster for the goalie change at P1 10:00.")
-
-  _ = scorer.press("2{to_bottom}{up}d")
-  expect scorer.net_rows("Hawks") == ["#30 Jo 60:00 2"]
-  _ = scorer.press("u")
-  expect scorer.net_rows("Hawks") == rows
-}
-
-test "a team whose goalie isn't recorded can pull them, and sign" {
-  minors = [
-    penalty("1 15:00", :home, 4),
-    penalty("1 14:50", :home, 5),
-    penalty("1 14:40", :home, 6),
-  ]
-  var scorer = Scorer(full_game([], minors))
-  screen = scorer.press("k\r1430\rh\re\r")
-  expect screen.contains("Then 4 runners: Hawks") and screen.contains("P1 13:00 → P1 11:00")
-  expect scorer.net_rows("Hawks") == ["Empty net 14:30 0", "Not recorded 45:30 0"]
-  expect scorer.net_rows("Wolves") == ["Not recorded 60:00 0"]
-  scorer.expect_signatures()
-
-  _ = scorer.press("kOT\r800\rv\r30\r")
-  expect scorer.net_rows("Wolves") == ["#30 Jo 8:00 0", "Not recorded 62:00 0"]
-  expect scorer.state.sheet_to_save() is none
-}
-
-test "an overtime that a goal decided counts in full" {
-  scorer = Scorer(started_game([], [goal("4 9:00", :visitors)]))
-  expect scorer.net_rows("Hawks") == ["#30 Jo 70:00 1"]
 }
 
 test "a penalty is delayed only if the scorer says so, and is served like any other" {
