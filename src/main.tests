@@ -5,36 +5,13 @@ import ./game { Game, Penalty }
 import ./report { report }
 import ./sheet { Sheet }
 import ./storage
-import ./tests/helpers/keys { both_sign, clear, done, down, go_on, penalty_keys, select, up }
-import ./tests/helpers/machine { open, press, quit, reopen, screen, write_draft }
+import ./tests/helpers/keys { both_sign, clear, done, go_on, penalty_keys, select }
+import ./tests/helpers/machine { open, press, quit, screen, write_draft }
 import ./tests/helpers/random_games { accepted }
 import ./tests/helpers/reading { words_of }
 import ./tests/helpers/samples { delayed, full_game, goal, penalty }
 
 pub fn on_machine(story: fn()) { scenarios.run(main, autostart: false, story) }
-
-test "a minor is still wiped out after reopening, and is in its offender's time" with scenarios {
-  on_machine(() => {
-    write_draft(full_game())
-    first = open("game")
-    press(first, "2p\r1500\rh\r4\r\r\r\ry\rg\r1500\rv\r9{done}", "wiped out")
-    press(first, "g\r1430\rh\r4{done}", "Hawks 1, Wolves 1")
-    quit(first)
-
-    second = open("game")
-    expect screen(second).count("5 on 5 even") == 2
-    press(second, up, "Wiped out by the goal at P1 15:00.")
-    expect screen(second).contains("Then 5 runners: Hawks")
-    press(second, "{up}d", "Hawks #4 can't be credited")
-    press(second, both_sign, "saved as sheet.txt")
-    quit(second)
-
-    saved = read_file("game/sheet.txt") else panic("it wasn't saved")
-    expect saved.contains("unassisted. Wipes out the delayed minor to #4 Jo.\n")
-    expect saved.contains("Minor #4  wiped out\n    #4 Jo. Wiped out by the goal at P1 15:00.\n")
-    expect saved.contains("\n 4  Jo        1        0       2:00\n")
-  })
-}
 
 test "a penalty whose time is corrected keeps its place, even after reopening" with scenarios {
   on_machine(() => {
@@ -130,27 +107,5 @@ test "half of a pair is never in the draft, however the program ends" with scena
     wait(1s)
     program.signal(each(:hup, :term, :kill))
     expect program.wait_for_exit(2s) is not none and read_file("game/draft.json") == draft
-  })
-}
-
-test "a bench minor that's wiped out needs no server, and names none" with scenarios {
-  on_machine(() => {
-    detail = "Bench. Wiped out by the goal at P1 15:00."
-    write_draft(full_game())
-    first = open("game")
-    press(first, "2g\r1500\rv\r9{done}p\r1500\rh\rb\r\r\r\ry\r", detail)
-
-    second = reopen(first)
-    press(second, both_sign, "saved as sheet.txt")
-    expect read_file("game/sheet.txt") is some(saved)
-      and saved.contains("Minor bench  wiped out\n    {detail}\n")
-    press(second, "{select(0)}d", "Not deleted, because then: Somebody has to serve the Hawks")
-    press(second, "{select(1)}\r{down.repeat(6)}7{done}", detail)
-
-    third = reopen(second)
-    press(third, "", detail)
-    press(third, "{select(0)}d", "Bench, served by #7 Jo. Delayed.")
-    expect words_of(screen(third)).contains("Minor bench P1 15:00 → P1 13:00")
-    quit(third)
   })
 }

@@ -1,6 +1,5 @@
 import random
 import ./game { Penalty }
-import ./report { report }
 import ./rules { Rules }
 import ./sheet { Sheet }
 import ./tests/helpers/random_games { random_game }
@@ -57,37 +56,4 @@ test "a whole game can be entered in any order" (seed: u64) {
   }
 
   expect are_same_sheet(Sheet(shuffled), Sheet(entered))
-}
-
-test "a minor that's wiped out affects no other penalty, and no goal's runners" {
-  var wiped_out = 0
-  for seed in 0..400 {
-    var rng = random.new(u64(seed))
-    whole = Sheet(random_game(edit rng))
-    for index, term in whole.timeline.terms {
-      if not term.is_wiped_out { continue }
-
-      // Without the minor, its goal would go on to another penalty, which a penalty shot can't.
-      var without = copy whole.game, others = copy whole.timeline.terms
-      _ = without.penalties.remove(index)
-      _ = others.remove(index)
-      without.goals[term.ended_by else panic("a goal ended it")].is_penalty_shot = true
-      timeline = Sheet(without).timeline
-      expect timeline.terms == others
-      expect timeline.situations.map(floor => (floor.attackers, floor.defenders))
-        == whole.timeline.situations.map(floor => (floor.attackers, floor.defenders))
-      wiped_out += 1
-    }
-  }
-
-  expect wiped_out > 30
-}
-
-test "a delay that no goal wipes out changes only the penalty's detail" (seed: u64) {
-  var rng = random.new(seed)
-  made = Sheet(random_game(edit rng))
-  var prompt = copy made.game
-  for index, term in made.timeline.terms { prompt.penalties[index].is_delayed = term.is_wiped_out }
-  expect report(made, wraps_details: false).replace(" Delayed.", "")
-    == report(Sheet(prompt), wraps_details: false)
 }

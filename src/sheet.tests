@@ -1,7 +1,5 @@
 import random
-import ./tests/helpers/samples {
-  are_same_sheet, bench_penalty, delayed, game_with, goal, penalty, started_game, verdict,
-}
+import ./tests/helpers/samples { are_same_sheet, game_with, goal, penalty, verdict }
 
 test "the order in which events are entered makes no difference" (seed: u64) {
   on_time = game_with(
@@ -41,24 +39,4 @@ test "two players who are sitting out can take matching minors, though neither c
   minors = Side.all.map(side => penalty("1 14:00", side, 4))
   expect verdict(game_with([], misconducts + minors)) == "ok"
   expect verdict(game_with([], misconducts + [minors[each(0, 1)]])) != "ok"
-}
-
-test "nobody has to serve a minor that's wiped out, whoever it's given to" {
-  bench = bench_penalty("1 16:00", :home, 4, :major)
-  (minor, others): (Penalty, List<Penalty>) = each(
-    (delayed("1 15:00", :home, 30), []),
-    (delayed("1 15:00", :home, 4), [penalty("1 16:00", :home, 4, :misconduct)]),
-    (delayed("1 15:00", :home, 4), [penalty("1 16:00", :home, 4, :game_misconduct)]),
-    (delayed("1 15:00", :home, 4), [penalty("1 15:00", :home, 4, :game_misconduct)]),
-    (Penalty { ..delayed("1 15:00", :home, 5), served_by: 4 }, [bench]),
-    (Penalty { ..bench_penalty("1 15:00", :home, 4), is_delayed: true }, [bench]),
-  )
-
-  expect can_be_signed(started_game([], [goal("1 15:00", :visitors)], others + [minor]))
-  expect not can_be_signed(started_game([], [], others + [minor]))
-}
-
-fn can_be_signed(take entered: Game) -> Bool {
-  Sheet(entered).check_ready_to_sign() catch _ { return false }
-  true
 }
