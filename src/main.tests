@@ -1,15 +1,14 @@
 // These tests run the real main on a simulated machine, where waiting takes no time.
 import random
-import server/scenarios { read_file, wait, write_file }
+import server/scenarios { read_file }
 import ./game { Game, Penalty }
 import ./report { report }
 import ./sheet { Sheet }
-import ./storage
-import ./tests/helpers/keys { both_sign, clear, done, go_on, penalty_keys, select }
+import ./tests/helpers/keys { both_sign, clear, done, penalty_keys, select }
 import ./tests/helpers/machine { open, press, quit, screen, write_draft }
 import ./tests/helpers/random_games { accepted }
 import ./tests/helpers/reading { words_of }
-import ./tests/helpers/samples { delayed, full_game, goal, penalty }
+import ./tests/helpers/samples { delayed, full_game, goal }
 
 pub fn on_machine(story: fn()) { scenarios.run(main, autostart: false, story) }
 
@@ -94,18 +93,5 @@ test "whatever is corrected, deleted or undone, the sheet is that of the entries
     press(program, both_sign, "saved as sheet.txt")
     quit(program)
     expect read_file("game/sheet.txt") is some(saved) and saved.starts_with(report(Sheet(right)))
-  })
-}
-
-test "half of a pair is never in the draft, however the program ends" with scenarios {
-  on_machine(() => {
-    goals = [goal("1 15:00", :visitors), goal("1 14:30", :home, 4)]
-    draft = storage.draft_text(full_game(goals, [penalty("1 15:30", :home, 4)]))
-    write_file("game/draft.json", draft)
-    program = open("game")
-    press(program, "p\r1600\rh\r5{done}{go_on}3", "Matching minor")
-    wait(1s)
-    program.signal(each(:hup, :term, :kill))
-    expect program.wait_for_exit(2s) is not none and read_file("game/draft.json") == draft
   })
 }

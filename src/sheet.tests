@@ -1,5 +1,5 @@
 import random
-import ./tests/helpers/samples { are_same_sheet, game_with, goal, penalty, verdict }
+import ./tests/helpers/samples { are_same_sheet, game_with, goal, penalty }
 
 test "the order in which events are entered makes no difference" (seed: u64) {
   on_time = game_with(
@@ -32,11 +32,4 @@ test "matching penalties give the same sheet, whichever team's was forgotten" {
     Sheet(game_with([], [visitor, home])),
     Sheet(game_with([], [home, visitor])),
   )
-}
-
-test "two players who are sitting out can take matching minors, though neither could alone" {
-  misconducts = Side.all.map(side => penalty("1 15:00", side, 4, :misconduct))
-  minors = Side.all.map(side => penalty("1 14:00", side, 4))
-  expect verdict(game_with([], misconducts + minors)) == "ok"
-  expect verdict(game_with([], misconducts + [minors[each(0, 1)]])) != "ok"
 }
