@@ -6,7 +6,9 @@ import /src/main { on_machine }
 import /src/rules { Kind }
 import /src/sheet { Sheet }
 import /src/storage
-import ./helpers/keys { clear, done, down, escape, go_on, match_keys, penalty_keys, to_top }
+import ./helpers/keys {
+  backspace, clear, done, down, escape, go_on, match_keys, penalty_keys, to_top,
+}
 import ./helpers/machine { open, press }
 import ./helpers/random_games {
   accepted, random_game, random_penalty, random_side, timekeeper_of, with_more,
@@ -21,6 +23,20 @@ test "two players who are sitting out can take matching minors, though neither c
   minors = Side.all.map(side => penalty("1 14:00", side, 4))
   expect verdict(game_with([], misconducts + minors)) == "ok"
   expect verdict(game_with([], misconducts + [minors[each(0, 1)]])) != "ok"
+}
+
+test "matching majors for two players who are sitting out are entered and deleted together" {
+  var scorer = Scorer(full_game([], Side.all.map(side => penalty("1 15:00", side, 4, :misconduct))))
+  refused = scorer.press("p\r1400\rh\r4\rj{done}")
+  expect refused.contains("Hawks #4 is off for the misconduct at P1 15:00")
+  expect refused.contains("Ctrl-O goes on to a matching major for Wolves")
+
+  _ = scorer.press("{go_on}4{done}")
+  expect scorer.penalty_rows()[2..]
+    == ["Hawks Major #4 P1 5:00 → P1 0:00 cancelled", "Wolves Major #4 P1 5:00 → P1 0:00 cancelled"]
+
+  offer = scorer.press("d")
+  expect offer.contains("Delete both") and offer.contains("Its match is the major to Hawks #4 Jo.")
 }
 
 // Hawks #4 is freed by a goal and then scores, which either minor of `forgotten_pair` would undo.
@@ -77,6 +93,13 @@ test "a match is offered only for a new minor or major that another event refuse
   expect scorer.press(go_on) == screen
 }
 
+test "the offer of a match comes back if the form is typed back, and names a bench penalty" {
+  var scorer = Scorer(freed_scorer_game())
+  expect not scorer.press("p\r1600\rh\rb\r\r\r7{done}{down.repeat(6)}7").contains("Ctrl-O")
+  expect scorer.press(backspace).contains("Ctrl-O")
+  expect scorer.press(go_on).contains("It's entered together with the minor to the Hawks bench.")
+}
+
 test "a pair's second form names both players, and a goalie there needs a teammate" {
   var scorer = Scorer(freed_scorer_game())
   screen = words_of(scorer.press("k\r2000\rv\r30\rp\r1600\rh\r5{done}{go_on}30"))
@@ -92,7 +115,9 @@ test "a change that would leave a bench minor with no server names it, and may b
   bench = Penalty { ..bench_penalty("1 15:00", :home, none), is_delayed: true }
   var scorer = Scorer(full_game([goal("1 15:00", :visitors)], [bench]))
   screen = scorer.press("p\r1600\rh\r5{done}")
-  expect screen.contains("Somebody has to serve the Hawks minor at P1 15:00")
+  expect words_of(screen.replace("│", "")).contains(
+    `Somebody has to serve the Hawks minor at P1 15:00, so fill in its "Served by" first.`
+  )
   expect scorer.press("{go_on}b{done}").contains("Served by: type a number")
   _ = scorer.press("3{done}")
   expect scorer.penalty_rows().last() == "Hawks Minor bench wiped out"

@@ -6,7 +6,7 @@ import /src/sheet { Sheet }
 import ./helpers/keys { clear, done, down, escape }
 import ./helpers/random_games { random_game, random_side, squad }
 import ./helpers/reading { net_rows, section_of, words_of }
-import ./helpers/samples { game_with, goal, penalty, started_game, verdict }
+import ./helpers/samples { full_game, game_with, goal, penalty, started_game, verdict }
 import ./helpers/scorer { Scorer }
 
 fn Scorer.typed(self) -> List<Text> {
@@ -58,6 +58,13 @@ test "teammates can't share a number" {
   var entered = game_with()
   entered.visitors.players.push(Player { number: 3, name: "Jo" })
   expect verdict(entered) == "Wolves can't have two players who wear #3."
+}
+
+test "00 and 0 are one number" {
+  var scorer = Scorer(full_game())
+  expect scorer.press("1a00\rZed\r{escape}").contains("│ 0  Zed")
+  expect scorer.press("a0\rAl\r").contains("Hawks can't have two players who wear #0.")
+  expect words_of(scorer.press("{escape}2g\r1400\rh\r00{done}")).contains("Hawks GOAL #0 1-0")
 }
 
 test "a player can be removed unless an event names them, and undo brings them back" {

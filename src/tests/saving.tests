@@ -106,6 +106,25 @@ test "signing again writes the sheet, whatever became of the old file" with scen
   })
 }
 
+test "one coach can correct their name, but after reopening both must sign" with scenarios {
+  on_machine(() => {
+    (first, saved) = open_and_sign()
+    first.type_text("hA. Hall\r")
+    wait(1s)
+    expect read_file("game/sheet.txt") == saved.replace("A. Hill", "A. Hall")
+
+    second = reopen(first)
+    second.type_text("4hA. Hull\r")
+    wait(1s)
+    third = reopen(second)
+    expect read_file("game/sheet.txt") == saved.replace("A. Hill", "A. Hall")
+
+    third.type_text("4hA. Hull\r{visitors_sign}")
+    quit(third)
+    expect read_file("game/sheet.txt") == saved.replace("A. Hill", "A. Hull")
+  })
+}
+
 test "quitting doesn't say that a sheet which was moved is there" with scenarios {
   on_machine(() => {
     (program, _) = open_and_sign()

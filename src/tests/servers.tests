@@ -1,8 +1,9 @@
 // Who may serve a penalty, and the mark "needs a server", which stops the coaches from signing.
 import random
 import server/scenarios { read_file }
-import /src/game { Penalty }
+import /src/game { Penalty, Side }
 import /src/main { on_machine }
+import /src/report { report }
 import /src/rules { Kind }
 import /src/sheet { Sheet }
 import ./helpers/keys { both_sign, done, down, escape, served_by, up }
@@ -10,8 +11,8 @@ import ./helpers/machine { open, press, quit }
 import ./helpers/random_games {
   accepted, empty_game, random_game, random_rules, timekeeper_of, with_random_event,
 }
-import ./helpers/reading { rows_that_need_a_server, words_of }
-import ./helpers/samples { bench_penalty, game_with, goal, penalty, verdict }
+import ./helpers/reading { box_of, rows_that_need_a_server, section_of, strengths, words_of }
+import ./helpers/samples { bench_penalty, full_game, game_with, goal, penalty, verdict }
 import ./helpers/scorer { Scorer }
 
 test "a player who is off can't take the place of a runner" {
@@ -91,6 +92,25 @@ test "an ejected player's major needs no server while it's cancelled" {
   expect scorer.state.sheet_to_save() is none
 }
 
+test "an ejected player is still listed as serving a cancelled major" {
+  given = [Kind.major, :game_misconduct].flat_map(kind => [
+    penalty("1 1:00", :home, 4, kind),
+    penalty("1 1:00", :visitors, 3, kind),
+  ])
+  var scorer = Scorer(full_game([], given))
+  expect scorer.penalty_rows() == [
+    "Hawks Major #4 P1 1:00 → P2 16:00 cancelled",
+    "Wolves Major #3 P1 1:00 → P2 16:00 cancelled",
+  ]
+
+  screen = scorer.press("")
+  expect Side.all.map(side => box_of(screen, side)) == [["#4 Major 5:00"], ["#3 Major 5:00"]]
+  expect screen.count("Then 5 runners") == 2
+  scorer.expect_signatures()
+  expect section_of(report(scorer.state.sheet), "TIME CARRIED OVER")
+    == ["Into P2 Hawks #4 Jo Major 4:00", "Into P2 Wolves #3 Jo Major 4:00"]
+}
+
 test "a later ejection counts only if it comes before the release" {
   minor = penalty("1 15:00", :home, 4)
   var scorer = Scorer(game_with([], [minor, penalty("1 14:00", :home, 4, :game_misconduct)]))
@@ -166,6 +186,18 @@ test "of two bench minors that are just alike, only the second needs a server" {
   var scorer =
     Scorer(game_with([], [bench_penalty("1 15:00", :home, 7), bench_penalty("1 15:00", :home, 7)]))
   scorer.expect_marks(["P1 15:00 Hawks Minor bench P1 13:00 → P1 11:00"])
+}
+
+test "a teammate serves two of a goalie's minors in turn, with no mark" {
+  var scorer = Scorer(full_game())
+  _ = scorer.press("2k\r2000\rh\r30\r")
+  for time in ["1500", "1430"] { _ = scorer.press("p\r{time}\rh\r30\r\r\r7{done}") }
+  expect strengths(scorer.press("g\r1400\rv\r9{done}")) == ["5 on 4 power play"]
+  expect scorer.penalty_rows()
+    == ["Hawks Minor #30 P1 15:00 → P1 14:00 goal", "Hawks Minor #30 P1 14:00 → P1 12:00 queued"]
+
+  scorer.expect_marks([])
+  scorer.expect_signatures()
 }
 
 // Bench penalties are rare in the other games, so most of these penalties are made into them.

@@ -6,7 +6,7 @@ import /src/sheet { Sheet }
 import ./helpers/keys { clear, done, down, escape, to_bottom, up }
 import ./helpers/random_games { on_time, periods_of, random_game, timekeeper_of }
 import ./helpers/reading { as_minutes, net_rows, strengths }
-import ./helpers/samples { full_game, goal, penalty, pull, started_game }
+import ./helpers/samples { delayed, full_game, goal, penalty, pull, started_game }
 import ./helpers/scorer { Scorer }
 import ./helpers/timekeeper { Net }
 
@@ -58,6 +58,25 @@ test "a pull in the break applies to the next period, and no further" {
   )
   var scorer = Scorer(started_game([pull(time, :home)], [goal(goal_time, :visitors)]))
   expect strengths(scorer.press("")) == [strength]
+}
+
+test "a pull before overtime makes it count as played only if it's typed as OT" {
+  var scorer = Scorer(full_game())
+  _ = scorer.press("2k\r2000\rh\r30\rkOT\r1000\rh\re\r")
+  expect report(scorer.state.sheet).contains("P3  OT  Total")
+  expect scorer.net_rows("Hawks") == ["#30 Jo 60:00 0", "Empty net 10:00 0"]
+  expect scorer.net_rows("Wolves") == ["Not recorded 70:00 0"]
+
+  _ = scorer.press("\r{clear}3\r{clear}0{done}")
+  expect report(scorer.state.sheet).contains("P3  Total")
+  expect scorer.net_rows("Hawks") == ["#30 Jo 60:00 0"]
+  expect scorer.net_rows("Wolves") == ["Not recorded 60:00 0"]
+}
+
+test "a whistle doesn't end a pull, even after a delayed penalty" {
+  given = [delayed("1 15:00", :home, 4)]
+  var scorer = Scorer(started_game([pull("1 15:10", :visitors)], [goal("1 10:00", :home)], given))
+  expect strengths(scorer.press("")) == ["5 on 6 even EN"]
 }
 
 test "a team whose goalie isn't recorded can pull them, and sign" {
