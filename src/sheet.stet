@@ -2,7 +2,7 @@
 //
 // A Sheet never changes. To correct one, edit a copy of `entered` and make another, which replays
 // the game from the opening face-off.
-part valid_game, proofs/ordering, proofs/short_handed
+part events, marks, refusals, valid_game, proofs/ordering, proofs/short_handed
 
 import ./clock { ClockTime }
 import ./game { Game, Goal, GoalieChange, Number, Penalty, Refusal, Side, Team }
@@ -165,33 +165,6 @@ pub fn Sheet.blank(rules: Rules) -> Sheet {
   Sheet.new(Game { rules }) catch _ { panic("a game with no entries has nothing to refuse") }
 }
 
-// A goal, a goalie change or a penalty, by its index.
-pub type Event = goal(Size) | goalie_change(Size) | penalty(Size)
-
-pub fn Sheet.second_of(self, event: Event) -> Int {
-  match event {
-    :goal(index) => @timeline.situations[index].second
-    :goalie_change(index) => @game.goalie_changes[index].at.second(@game.rules)
-    :penalty(index) => @timeline.terms[index].called
-  }
-}
-
-pub fn Sheet.time_of(self, event: Event) -> ClockTime {
-  match event {
-    :goal(index) => @game.goals[index].at
-    :goalie_change(index) => @game.goalie_changes[index].at
-    :penalty(index) => @game.penalties[index].at
-  }
-}
-
-pub fn Sheet.side_of(self, event: Event) -> Side {
-  match event {
-    :goal(index) => @game.goals[index].side
-    :goalie_change(index) => @game.goalie_changes[index].side
-    :penalty(index) => @game.penalties[index].side
-  }
-}
-
 // The place in the order of entry of the penalty that's listed at this index.
 pub fn Sheet.entry_of(self, index: Size) -> Size {
   same_penalty(@game.penalties, index, @entered.penalties)
@@ -218,33 +191,6 @@ fn same_penalty(from: [Penalty], index: Size, to: [Penalty]) -> Size {
   }
 
   panic("both lists have the same penalties")
-}
-
-// The other team's penalty that cancels this one, if any does.
-pub fn Sheet.match_of(self, index: Size) -> Size? {
-  term = @timeline.terms[index]
-  cancelled = List.filled_by(@timeline.terms.size, at => at).filter(at => {
-    other = @timeline.terms[at]
-    other.is_cancelled and other.called == term.called and other.penalty.kind == term.penalty.kind
-  })
-
-  // The first half of these are the home team's, and the second half their matches in turn.
-  cancelled[((try cancelled.find(index)) + cancelled.size / 2) % cancelled.size]
-}
-
-// Every event, in the order that it happened. At one second, a goal comes first, then goalie
-// changes, and then penalties.
-pub fn Sheet.events(self) -> List<Event> {
-  // The screen and sheet.txt list these, so none may be missing or there twice.
-  claim result.size == @game.goals.size + @game.goalie_changes.size + @game.penalties.size
-  claim every index in 0..@game.goals.size { result.has(:goal(index)) }
-  claim every index in 0..@game.goalie_changes.size { result.has(:goalie_change(index)) }
-  claim every index in 0..@game.penalties.size { result.has(:penalty(index)) }
-
-  goals = List.filled_by(@game.goals.size, index => Event.goal(index))
-  changes = List.filled_by(@game.goalie_changes.size, index => Event.goalie_change(index))
-  penalties = List.filled_by(@game.penalties.size, index => Event.penalty(index))
-  (goals + changes + penalties).sorted_by(event => @second_of(event))
 }
 
 // The team's penalties that have time left as the clock starts again at this second.
@@ -278,59 +224,6 @@ pub fn Sheet.runners_at(self, side: Side, second: Int) -> Int {
     - @unserved_at(side, second).count(term => term.shortens_team() and term.start <= second)
 }
 
-// Whether a teammate has yet to be named for this penalty. That doesn't make the game invalid,
-// since a stoppage's penalties come in one at a time, but nobody can sign for it.
-pub fn Sheet.needs_server(self, index: Size) -> Bool {
-  require index < @timeline.terms.size
-
-  claim result == lacks_server(@game, @timeline.terms, index)
-
-  @server_marks[index]
-}
-
-fn needs_server(game: Game, terms: [Term], index: Size) -> Bool {
-  require index < terms.size
-  proved require every term in terms { is_final(term) }
-
-  claim result == lacks_server(game, terms, index)
-
-  term = terms[index]
-  if not term.shortens_team() { return false }
-  terms.any(other => loses_server(game, term, other))
-    or terms[..index].any(earlier => shares_bench_server(term, earlier))
-}
-
-// Each bench penalty is a separate offence, and needs its own player.
-fn shares_bench_server(term: Term, earlier: Term) -> Bool {
-  term.penalty.offender is none
-    and earlier.penalty.offender is none
-    and earlier.shortens_team()
-    and term.has_same_server(earlier)
-    and earlier.called <= term.called < earlier.end
-}
-
-// Nobody sat for a player who's ejected at the last buzzer.
-fn loses_server(game: Game, term: Term, other: Term) -> Bool {
-  other.penalty.kind is :game_misconduct
-    and term.has_same_server(other)
-    and term.called <= other.called < term.end
-    and other.called != clock.period_end(game.rules, game.last_period())
-}
-
-// Fails with a Refusal that names the first penalty that needs a server, if any does.
-pub fn Sheet.check_ready_to_sign(self) {
-  claim succeeds == has_every_server(self)
-
-  for index, term in @timeline.terms {
-    if @needs_server(index) {
-      penalty = term.penalty
-      fail Refusal {
-        message: "The {@game.team(penalty.side).name} {penalty.kind.title.lower_ascii()} at {penalty.at.text(@game.rules)} needs a server before anyone can sign.",
-      }
-    }
-  }
-}
-
 // Only a team's penalties of one kind at one stoppage stay in the order that they were entered.
 fn in_order(take game: Game) -> Game {
   claim has_same_entries(result, old game) and is_in_order(result)
@@ -349,196 +242,4 @@ fn in_order(take game: Game) -> Game {
     penalty => (penalty.at.second(rules), Int(penalty.kind), Int(penalty.side))
   )
   game
-}
-
-fn goal_name(game: Game, goal: Goal) -> Text { "the goal at {goal.at.text(game.rules)}" }
-
-fn penalty_name(game: Game, penalty: Penalty) -> Text {
-  "the {penalty.kind.title.lower_ascii()} at {penalty.at.text(game.rules)}"
-}
-
-// The checks that need no replay.
-fn check_entries(game: Game) {
-  claim succeeds == has_possible_entries(game)
-
-  check_roster(game.home)
-  check_roster(game.visitors)
-  for index, goal in game.goals {
-    check_goal(game, goal)
-    if index > 0 and game.goals[index - 1].at == goal.at {
-      fail Refusal { message: "There's already a goal at {goal.at.text(game.rules)}." }
-    }
-  }
-
-  for penalty in game.penalties { check_penalty(game, penalty) }
-  check_goalie_changes(game)
-}
-
-fn check_roster(team: Team) {
-  claim succeeds == has_unique_numbers(team)
-
-  var numbers = Set<Number>()
-  for player in team.players {
-    if not numbers.add(player.number) {
-      fail Refusal { message: "{team.name} can't have two players who wear #{player.number}." }
-    }
-  }
-}
-
-fn check_goal(game: Game, goal: Goal) {
-  claim succeeds == is_possible_goal(game, goal)
-
-  name = goal_name(game, goal)
-  check_time(game.rules, goal.at, name)
-  if goal.at.second(game.rules) == clock.period_start(game.rules, goal.at.period) {
-    fail Refusal { message: "The clock hadn't started for {name}." }
-  }
-
-  credited = goal.credited()
-  for index, number in credited {
-    check_number(game.team(goal.side), number, name)
-    if credited[..index].has(number) {
-      fail Refusal { message: "#{number} can't be credited twice for {name}." }
-    }
-  }
-}
-
-fn check_penalty(game: Game, penalty: Penalty) {
-  claim succeeds == is_possible_penalty(game, penalty)
-
-  name = penalty_name(game, penalty)
-  check_time(game.rules, penalty.at, name)
-  if penalty.offender is some(number) { check_number(game.team(penalty.side), number, name) }
-  if penalty.served_by is some(number) { check_number(game.team(penalty.side), number, name) }
-  if penalty.kind is :game_misconduct and penalty.offender != penalty.served_by {
-    fail Refusal { message: "Nobody can serve a game misconduct for someone else." }
-  }
-}
-
-fn check_goalie_changes(game: Game) {
-  claim succeeds == has_possible_changes(game)
-
-  rules = game.rules
-  for index, change in game.goalie_changes {
-    name = "the goalie change at {change.at.text(rules)}"
-    team = game.team(change.side)
-    check_time(rules, change.at, name)
-    if change.goalie is some(number) { check_number(team, number, name) }
-    if index == 0 { continue }
-    previous = game.goalie_changes[index - 1]
-    if previous.side == change.side and previous.at.second(rules) == change.at.second(rules) {
-      fail Refusal {
-        message: "There's already a {team.name} goalie change at {previous.at.text(rules)}.",
-      }
-    }
-  }
-}
-
-fn check_time(rules: Rules, time: ClockTime, event: Str) {
-  if time.exists(rules) { return }
-  length = clock.period_length(rules, time.period)
-  if length == 0 {
-    fail Refusal { message: "The rules have no overtime for {event}." }
-  }
-
-  fail Refusal { message: "A period of {clock.minutes_text(length)} has no room for {event}." }
-}
-
-fn check_number(team: Team, number: Number, event: Str) {
-  if team.player(number) is none {
-    fail Refusal { message: "#{number} has to be on the {team.name} roster for {event}." }
-  }
-}
-
-fn check_is_served(game: Game, term: Term) {
-  claim succeeds == (term.is_wiped_out or term.penalty.served_by is not none)
-
-  penalty = term.penalty
-  if term.is_wiped_out or penalty.served_by is not none { return }
-  fail Refusal {
-    message: "Somebody has to serve the {game.team(penalty.side).name} {penalty.kind.title.lower_ascii()} at {penalty.at.text(game.rules)}, so fill in its \"Served by\" first.",
-    cause: :no_server(penalty),
-  }
-}
-
-fn check_goalie(game: Game, term: Term) {
-  proved require is_final(term), has_ordered_changes(game)
-
-  claim fails == puts_goalie_off(game, term)
-
-  if term.is_wiped_out { return }
-  penalty = term.penalty
-  side = penalty.side
-  number = penalty.served_by else return
-  is_ejection = penalty.kind is :game_misconduct
-  if not is_ejection
-      and nets.last_in(game, side, term.called) is some(change)
-      and change.goalie == some(number)
-      and not nets.is_ejected(game, side, number, term.called - 1) {
-    fail Refusal {
-      message: "{game.team(side).name} #{number} went in as the goalie at {change.at.text(game.rules)}, so a teammate has to serve {penalty_name(game, penalty)}.",
-      cause: :goalie_off,
-    }
-  }
-
-  for change in game.goalie_changes {
-    if change.side == side
-        and change.goalie == some(number)
-        and term.keeps_out(change.at.second(game.rules)) {
-      fail Refusal {
-        message: "{game.team(side).name} #{number} can't go in at {change.at.text(game.rules)} {if is_ejection { "after" } else { "while serving" }} {penalty_name(game, penalty)}.",
-        cause: :goalie_off,
-      }
-    }
-  }
-}
-
-fn check_credit(game: Game, goal: Goal, terms: [Term]) {
-  // Nobody else is refused.
-  claim fails == any term in terms { credits_player_in_box(game.rules, goal, term) }
-
-  for term in terms {
-    number = term.penalty.served_by else continue
-    is_credited = goal.scorer == number or goal.assists.has(number)
-    if term.penalty.side == goal.side
-        and is_credited
-        and term.keeps_out(goal.at.second(game.rules)) {
-      fail Refusal {
-        message: "{game.team(goal.side).name} #{number} can't be credited with {goal_name(game, goal)} while serving {penalty_name(game, term.penalty)}.",
-        cause: :player_off,
-      }
-    }
-  }
-}
-
-fn check_server(game: Game, term: Term, terms: [Term]) {
-  proved require term.is_wiped_out or term.penalty.served_by is not none
-  proved require every other in terms {
-    is_final(other) and (other.penalty.kind is not :game_misconduct or other.end == other.called)
-  }
-
-  claim fails == any other in terms { has_wrong_server(term, other) }
-
-  penalty = term.penalty
-  number = penalty.served_by else return
-  for other in terms {
-    if term.has_same_server(other) and needs_another_server(term, other) {
-      fail Refusal {
-        message: "{game.team(penalty.side).name} #{number} is off for {penalty_name(game, other.penalty)}, so a teammate has to serve {penalty_name(game, penalty)}.",
-        cause: :player_off,
-      }
-    }
-  }
-}
-
-// Whether a player who has `other` to serve can't take `term` as well. Most such penalties simply
-// run one after the other, but in these cases that would spare the team a runner that it owes.
-fn needs_another_server(term: Term, other: Term) -> Bool {
-  if term.penalty.kind is :game_misconduct or term.is_wiped_out { return false }
-  if other.penalty.kind is :game_misconduct { return other.called < term.called }
-  if not term.shortens_team() or not (other.called <= term.called < other.end) { return false }
-
-  is_sitting_out = not other.shortens_team() and other.start <= term.called
-  is_standing_in = term.penalty.offender != term.penalty.served_by
-  is_sitting_out or (is_standing_in and other.penalty.offender != term.penalty.offender)
 }
