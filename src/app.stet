@@ -246,7 +246,7 @@ fn App.enter(edit self, purpose: Purpose, form: Form) {
 // `entry` is the place in `changed` of the penalty that's in the form.
 fn App.enter_penalty(edit self, changed: Game, entry: Size) {
   @change_to(changed) catch refusal {
-    if refusal.cause != :no_server(changed.penalties[entry]) { fail refusal }
+    if refusal.cause != :unnamed_server(changed.penalties[entry]) { fail refusal }
     fail mistake(:served_by, "type a number, since a player serves a bench penalty")
   }
 

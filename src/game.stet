@@ -120,7 +120,7 @@ pub fn Game.last_period(self) -> Period { max(@rules.periods, @latest_period()) 
 pub data Refusal { message: Text, cause: Cause = :entry }
 
 pub type Cause =
-  | entry               // It's impossible whoever is in the box.
-  | player_off          // A player who's in the box, or ejected, would be credited or would serve.
-  | goalie_off          // A goalie would be in the box, or ejected.
-  | no_server(Penalty)  // It would have to be served, and names nobody.
+  | entry  // It's impossible whoever is in the box.
+  | player_off  // A player who's in the box, or ejected, would be credited or would serve.
+  | goalie_off  // A goalie would be in the box, or ejected.
+  | unnamed_server(Penalty)  // It would have to be served, and its "Served by" is blank.

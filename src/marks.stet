@@ -1,21 +1,21 @@
 // The mark "needs a server". A game that has one is accepted, but nobody can sign for it.
 part of sheet
 
-// Whether a teammate has yet to be named for this penalty. That doesn't make the game invalid,
-// since a stoppage's penalties come in one at a time, but nobody can sign for it.
-pub fn Sheet.needs_server(self, index: Size) -> Bool {
+// Whether this penalty names a server who can't have sat for it, so that a substitute has yet to be
+// named. That doesn't make the game invalid, since a stoppage's penalties come in one at a time.
+pub fn Sheet.blocks_signing(self, index: Size) -> Bool {
   require index < @timeline.terms.size
 
-  claim result == lacks_server(@game, @timeline.terms, index)
+  claim result == needs_substitute(@game, @timeline.terms, index)
 
-  @server_marks[index]
+  @marks[index]
 }
 
-fn needs_server(game: Game, terms: [Term], index: Size) -> Bool {
+fn blocks_signing(game: Game, terms: [Term], index: Size) -> Bool {
   require index < terms.size
   proved require every term in terms { is_final(term) }
 
-  claim result == lacks_server(game, terms, index)
+  claim result == needs_substitute(game, terms, index)
 
   term = terms[index]
   if not term.shortens_team() { return false }
@@ -42,10 +42,10 @@ fn loses_server(game: Game, term: Term, other: Term) -> Bool {
 
 // Fails with a Refusal that names the first penalty that needs a server, if any does.
 pub fn Sheet.check_ready_to_sign(self) {
-  claim succeeds == has_every_server(self)
+  claim succeeds == is_ready_to_sign(self)
 
   for index, term in @timeline.terms {
-    if @needs_server(index) {
+    if @blocks_signing(index) {
       penalty = term.penalty
       fail Refusal {
         message: "The {@game.team(penalty.side).name} {penalty.kind.title.lower_ascii()} at {penalty.at.text(@game.rules)} needs a server before anyone can sign.",

@@ -100,26 +100,40 @@ fn check_number(team: Team, number: Number, event: Str) {
   }
 }
 
-fn check_is_served(game: Game, term: Term) {
-  claim succeeds == (term.is_wiped_out or term.penalty.served_by is not none)
+// The checks of who is in the box, which need the replay's terms.
+fn check_the_box(game: Game, terms: [Term]) {
+  proved require has_ordered_changes(game)
+  proved require every term in terms { is_replayed(term) }
+
+  claim succeeds == respects_the_box(game, terms)
+
+  // This comes first, so that the others can ask who serves any penalty that wasn't wiped out.
+  for term in terms { check_server_is_named(game, term) }
+  for term in terms { check_goalie(game, term) }
+  for goal in game.goals { check_credit(game, goal, terms) }
+  for term in terms { check_server_is_free(game, term, terms) }
+}
+
+fn check_server_is_named(game: Game, term: Term) {
+  claim succeeds == names_its_server(term)
 
   penalty = term.penalty
   if term.is_wiped_out or penalty.served_by is not none { return }
   fail Refusal {
     message: "Somebody has to serve the {game.team(penalty.side).name} {penalty.kind.title.lower_ascii()} at {penalty.at.text(game.rules)}, so fill in its \"Served by\" first.",
-    cause: :no_server(penalty),
+    cause: :unnamed_server(penalty),
   }
 }
 
 fn check_goalie(game: Game, term: Term) {
-  proved require is_final(term), has_ordered_changes(game)
+  proved require is_final(term), names_its_server(term), has_ordered_changes(game)
 
   claim fails == puts_goalie_off(game, term)
 
   if term.is_wiped_out { return }
   penalty = term.penalty
   side = penalty.side
-  number = penalty.served_by else return
+  number = term.server()
   is_ejection = penalty.kind is :game_misconduct
   if not is_ejection
       and nets.last_in(game, side, term.called) is some(change)
@@ -144,11 +158,14 @@ fn check_goalie(game: Game, term: Term) {
 }
 
 fn check_credit(game: Game, goal: Goal, terms: [Term]) {
+  proved require every term in terms { is_replayed(term) and names_its_server(term) }
+
   // Nobody else is refused.
   claim fails == any term in terms { credits_player_in_box(game.rules, goal, term) }
 
   for term in terms {
-    number = term.penalty.served_by else continue
+    if term.is_wiped_out { continue }
+    number = term.server()
     is_credited = goal.scorer == number or goal.assists.has(number)
     if term.penalty.side == goal.side
         and is_credited
@@ -161,20 +178,18 @@ fn check_credit(game: Game, goal: Goal, terms: [Term]) {
   }
 }
 
-fn check_server(game: Game, term: Term, terms: [Term]) {
-  proved require term.is_wiped_out or term.penalty.served_by is not none
-  proved require every other in terms {
-    is_final(other) and (other.penalty.kind is not :game_misconduct or other.end == other.called)
-  }
+fn check_server_is_free(game: Game, term: Term, terms: [Term]) {
+  proved require names_its_server(term)
+  proved require every other in terms { is_replayed(other) }
 
   claim fails == any other in terms { has_wrong_server(term, other) }
 
+  if term.is_wiped_out { return }
   penalty = term.penalty
-  number = penalty.served_by else return
   for other in terms {
-    if term.has_same_server(other) and needs_another_server(term, other) {
+    if term.has_same_server(other) and is_ruled_out_by(term, other) {
       fail Refusal {
-        message: "{game.team(penalty.side).name} #{number} is off for {penalty_name(game, other.penalty)}, so a teammate has to serve {penalty_name(game, penalty)}.",
+        message: "{game.team(penalty.side).name} #{term.server()} is off for {penalty_name(game, other.penalty)}, so a teammate has to serve {penalty_name(game, penalty)}.",
         cause: :player_off,
       }
     }
@@ -183,8 +198,8 @@ fn check_server(game: Game, term: Term, terms: [Term]) {
 
 // Whether a player who has `other` to serve can't take `term` as well. Most such penalties simply
 // run one after the other, but in these cases that would spare the team a runner that it owes.
-fn needs_another_server(term: Term, other: Term) -> Bool {
-  if term.penalty.kind is :game_misconduct or term.is_wiped_out { return false }
+fn is_ruled_out_by(term: Term, other: Term) -> Bool {
+  if term.penalty.kind is :game_misconduct { return false }
   if other.penalty.kind is :game_misconduct { return other.called < term.called }
   if not term.shortens_team() or not (other.called <= term.called < other.end) { return false }
 

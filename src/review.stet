@@ -2,11 +2,11 @@
 import ./game { Line, Side }
 import ./penalty_box { Term, costs_runner, during, have_same_server, is_owed_at }
 import ./report { report }
-import ./sheet { Sheet, final_second, has_every_server }
+import ./sheet { Sheet, final_second, is_ready_to_sign }
 
 // A signature holds the sheet that its coach saw, so it's no good for any other.
 type Signature { coach: Line, sheet: Sheet }
-  claim has_every_server(@sheet)
+  claim is_ready_to_sign(@sheet)
 
 pub type Review { home: Signature? = none, visitors: Signature? = none }
 
@@ -20,7 +20,7 @@ pub fn Review.new() -> Review {
 
 pub fn Review.sign(edit self, side: Side, take coach: Line, sheet: Sheet) {
   // **No signature while a penalty needs a server.** No other sheet is refused.
-  claim succeeds == has_every_server(sheet)
+  claim succeeds == is_ready_to_sign(sheet)
   claim if fails { self == old self }
 
   claim if succeeds { @signer(side, sheet) == some(coach) }
@@ -46,7 +46,7 @@ pub fn Review.signer(self, side: Side, sheet: Sheet) -> Line? {
 pub type SignedSheet { pub readonly sheet: Sheet, home: Signature, visitors: Signature }
   // Both coaches signed exactly this game.
   claim @home.sheet.game == @sheet.game and @visitors.sheet.game == @sheet.game
-  claim has_every_server(@sheet)
+  claim is_ready_to_sign(@sheet)
 
   // **Somebody really sat.** While the game is on, no runner's penalty is left to an ejected
   // player.

@@ -19,7 +19,7 @@ pub type Sheet {
   // edit brings to one stoppage. It's what the draft holds.
   pub readonly entered: Game,
   pub readonly timeline: Timeline,
-  server_marks: List<Bool>,
+  marks: List<Bool>,
 }
   // **Never stale.** What's shown is the replay of the entries as they now stand.
   claim @timeline == replay(@game.rules, @game.goals, @game.penalties)
@@ -45,7 +45,7 @@ pub type Sheet {
   }
 
   // **Somebody serves** each penalty that isn't wiped out.
-  claim every term in @timeline.terms { term.is_wiped_out or term.penalty.served_by is not none }
+  claim every term in @timeline.terms { names_its_server(term) }
 
   // **Who may serve.**
   claim every term in @timeline.terms {
@@ -55,9 +55,9 @@ pub type Sheet {
   // **No goalie in the box.**
   claim every term in @timeline.terms { not puts_goalie_off(@game, term) }
 
-  // **Who needs a server.**
-  claim @server_marks
-    == range_list(0, @timeline.terms.size).map(index => lacks_server(@game, @timeline.terms, index))
+  // **Which penalties are marked** "needs a server".
+  claim @marks == range_list(0, @timeline.terms.size)
+    .map(index => needs_substitute(@game, @timeline.terms, index))
 
   claim has_possible_entries(@game) and is_in_order(@game)
   claim has_ordered_changes(@game)
@@ -100,13 +100,9 @@ pub fn Sheet.new(take entered: Game) -> Sheet {
   game = in_order(entered)
   check_entries(game)
   timeline = replay(game.rules, game.goals, game.penalties)
-  for term in timeline.terms { check_is_served(game, term) }
-  for term in timeline.terms { check_goalie(game, term) }
-  for goal in game.goals { check_credit(game, goal, timeline.terms) }
-  for term in timeline.terms { check_server(game, term, timeline.terms) }
-  server_marks =
-    List.filled_by(timeline.terms.size, index => needs_server(game, timeline.terms, index))
-  Sheet { game, entered: Game { ..game, penalties: entered.penalties }, timeline, server_marks }
+  check_the_box(game, timeline.terms)
+  marks = List.filled_by(timeline.terms.size, index => blocks_signing(game, timeline.terms, index))
+  Sheet { game, entered: Game { ..game, penalties: entered.penalties }, timeline, marks }
 }
 
 // **Forgotten events.** A sheet's events give that same sheet again, in whatever order they're
@@ -155,7 +151,7 @@ pub proof fn wiped_out_minor_costs_nothing(sheet: Sheet, index: Size, second: In
   spec term = sheet.timeline.terms[index]
   claim not sheet.unserved_at(term.penalty.side, second).has(term)
   claim not credits_player_in_box(sheet.game.rules, goal, term)
-  claim not sheet.needs_server(index) and not puts_goalie_off(sheet.game, term)
+  claim not sheet.blocks_signing(index) and not puts_goalie_off(sheet.game, term)
   claim every other in sheet.timeline.terms {
     not has_wrong_server(term, other) and not has_wrong_server(other, term)
   }

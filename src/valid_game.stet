@@ -52,6 +52,19 @@ pub spec fn has_possible_entries(game: Game) -> Bool {
     and every penalty in game.penalties { is_possible_penalty(game, penalty) }
 }
 
+// What the checks of the box rely on in a term that the replay has made.
+spec fn is_replayed(term: Term) -> Bool {
+  is_ejection = term.penalty.kind is :game_misconduct
+  is_final(term)
+    and (term.end == term.called or not (is_ejection or term.is_wiped_out))
+    and not (is_ejection and term.is_wiped_out)
+}
+
+// "Served by" may be blank only while a penalty is wiped out.
+spec fn names_its_server(term: Term) -> Bool {
+  term.is_wiped_out or term.penalty.served_by is not none
+}
+
 spec fn credits_player_in_box(rules: Rules, goal: Goal, term: Term) -> Bool {
   player = term.penalty.served_by else return false
   second = goal.at.second(rules)
@@ -131,7 +144,7 @@ pub spec fn puts_goalie_off(game: Game, term: Term) -> Bool {
 }
 
 spec fn respects_the_box(game: Game, terms: [Term]) -> Bool {
-  (every term in terms { term.is_wiped_out or term.penalty.served_by is not none })
+  (every term in terms { names_its_server(term) })
     and (every term in terms { not puts_goalie_off(game, term) })
     and (every goal in game.goals {
       every term in terms { not credits_player_in_box(game.rules, goal, term) }
@@ -163,17 +176,17 @@ spec fn doubles_up_for_bench(term: Term, other: Term) -> Bool {
     and is_owed_at(other, during(term.called))
 }
 
-// Whether the sheet doesn't yet say who really sat for this penalty.
-pub spec fn lacks_server(game: Game, terms: [Term], index: Int) -> Bool {
+// Whether the server who's named for this penalty can't really have sat for it.
+pub spec fn needs_substitute(game: Game, terms: [Term], index: Int) -> Bool {
   term = terms.get(index) else return false
   costs_runner(term) and any at, other in terms {
     ejects_server(game, term, other) or (at < index and doubles_up_for_bench(term, other))
   }
 }
 
-pub spec fn has_every_server(sheet: Sheet) -> Bool {
+pub spec fn is_ready_to_sign(sheet: Sheet) -> Bool {
   every index in 0..sheet.timeline.terms.size {
-    not lacks_server(sheet.game, sheet.timeline.terms, index)
+    not needs_substitute(sheet.game, sheet.timeline.terms, index)
   }
 }
 

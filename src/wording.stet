@@ -154,7 +154,7 @@ fn penalty_cells(game: Game, term: Term) -> List<Text> {
 pub const server_mark = "  needs a server"
 
 pub fn is_marked(sheet: Sheet, event: Event) -> Bool {
-  event is :penalty(index) and sheet.needs_server(index)
+  event is :penalty(index) and sheet.blocks_signing(index)
 }
 
 // The names, and whatever else the event's cells have no room for. It may have several lines.
@@ -206,7 +206,7 @@ fn penalty_details(sheet: Sheet, index: Size) -> Text {
     text.add(" {verb} by the goal at {game.goals[goal].at.text(game.rules)}.")
   }
 
-  if sheet.needs_server(index) {
+  if sheet.blocks_signing(index) {
     text.add("\nEdit it and fill in \"Served by\" with the teammate who really sat.")
   }
 

@@ -51,7 +51,7 @@ test "what was called by a player's ejection is accepted, and needs a server" {
   ejection = penalty("1 15:00", :home, 4, :game_misconduct)
   major = penalty(each("1 15:00", "1 16:00"), :home, 4, :major)
   expect verdict(game_with([], [major, ejection])) == "ok"
-  expect Sheet(game_with([], [major, ejection])).needs_server(0)
+  expect Sheet(game_with([], [major, ejection])).blocks_signing(0)
 }
 
 test "an ejected player's major needs a server, and nobody signs until it has one" {
@@ -131,7 +131,7 @@ test "an ejection at a buzzer counts if a period follows, even one that has no e
     ("4 0:00", false),
   )
   given = [penalty(time, :home, 4, :major), penalty(time, :home, 4, :game_misconduct)]
-  expect Sheet(game_with([], given)).needs_server(0) == is_needed
+  expect Sheet(game_with([], given)).blocks_signing(0) == is_needed
 }
 
 test "nobody sits for a player who's ejected at the last buzzer, unless there's overtime" {
@@ -153,7 +153,7 @@ test "two bench minors run one after the other if one player serves both" {
   second = bench_penalty("1 14:00", :home, server)
   made = Sheet(game_with([goal("1 13:30", :visitors)], [first, second]))
   expect made.timeline.situations[0].defenders == defenders
-  expect not made.needs_server(0) and made.needs_server(1) == (server == 2)
+  expect not made.blocks_signing(0) and made.blocks_signing(1) == (server == 2)
 }
 
 test "a second bench minor needs a player of its own" {
@@ -217,7 +217,7 @@ test "a bench penalty needs a server just when the timekeeper says so" {
 
     made = Sheet(entered)
     for index, watch in timekeeper_of(entered).watches {
-      expect made.needs_server(index) == watch.needs_server
+      expect made.blocks_signing(index) == watch.needs_server
       if watch.penalty.offender is not none { continue }
       if watch.needs_server { marked += 1 } else { unmarked += 1 }
     }

@@ -69,7 +69,8 @@ pub fn started_game(
 
 // Whether the two differ in nothing but the order of entry that they keep for later edits.
 pub fn are_same_sheet(a: Sheet, b: Sheet) -> Bool {
-  marks = [a, b].map(made => List.filled_by(made.game.penalties.size, at => made.needs_server(at)))
+  marks =
+    [a, b].map(made => List.filled_by(made.game.penalties.size, at => made.blocks_signing(at)))
   a.game == b.game and a.timeline == b.timeline and marks[0] == marks[1]
 }
 
