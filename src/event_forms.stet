@@ -2,8 +2,8 @@
 import ./clock { ClockTime }
 import ./form { Choice, Field, Form, Question, mistake, yes_or_no }
 import ./game { Game, Goal, GoalieChange, Number, Penalty, Side }
+import ./names { penalty_name }
 import ./rules { Kind }
-import ./wording
 
 const kind_keys: [(Kind, Char); 4] = [
   (:minor, 'm'),
@@ -84,8 +84,8 @@ pub fn read_penalty(form: Form, game: Game) -> Penalty {
 pub fn match_form(game: Game, first: Penalty) -> Form {
   team = game.team(first.side.other()).name
   Form {
-    title: "Matching {first.kind.name} at {first.at.text(game.rules)} for {team}",
-    note: "It's entered together with {whose(game, first)}. Esc enters neither.",
+    title: "Matching {first.kind.noun()} at {first.at.text(game.rules)} for {team}",
+    note: "It's entered together with {penalty_name(game, first, :offender)}. Esc enters neither.",
     fields: penalty_form(game, none).fields
       .filter(field => field.question is not (:period | :reading | :team | :kind)),
   }
@@ -98,16 +98,10 @@ pub fn read_match(form: Form, first: Penalty) -> Penalty {
 // Asks whether a cancelled penalty should be deleted together with `other`, which is its match.
 pub fn pair_deletion_form(game: Game, other: Penalty) -> Form {
   Form {
-    title: "Delete the matching {other.kind.name}s at {other.at.text(game.rules)}",
-    note: "Its match is {whose(game, other)}.",
+    title: "Delete the matching {other.kind.noun()}s at {other.at.text(game.rules)}",
+    note: "Its match is {penalty_name(game, other, :offender)}.",
     fields: [yes_or_no(:delete_both, false)],
   }
-}
-
-fn whose(game: Game, penalty: Penalty) -> Text {
-  team = game.team(penalty.side).name
-  number = penalty.offender else return "the {penalty.kind.name} to the {team} bench"
-  "the {penalty.kind.name} to {team} {wording.player_name(game, penalty.side, number)}"
 }
 
 fn read_penalty_of(form: Form, at: ClockTime, side: Side, kind: Kind) -> Penalty {

@@ -39,7 +39,7 @@ pub fn show(edit state: App) {
 fn offer_match(edit state: App, first: Penalty) {
   team = state.sheet.game.team(first.side.other()).name
   ui.text(
-    "Ctrl-O goes on to a matching {first.kind.name} for {team}, to enter both together.",
+    "Ctrl-O goes on to a matching {first.kind.noun()} for {team}, to enter both together.",
     style: Style { color: :yellow },
   )
 

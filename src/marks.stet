@@ -46,10 +46,8 @@ pub fn Sheet.check_ready_to_sign(self) {
 
   for index, term in @timeline.terms {
     if @blocks_signing(index) {
-      penalty = term.penalty
-      fail Refusal {
-        message: "The {@game.team(penalty.side).name} {penalty.kind.title.lower_ascii()} at {penalty.at.text(@game.rules)} needs a server before anyone can sign.",
-      }
+      name = penalty_name(@game, term.penalty, :team_and_time)
+      fail Refusal { message: "{capitalized(name)} needs a server before anyone can sign." }
     }
   }
 }

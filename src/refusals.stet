@@ -1,12 +1,6 @@
 // Every reason for which a game is refused. Each check fails with a Refusal.
 part of sheet
 
-fn goal_name(game: Game, goal: Goal) -> Text { "the goal at {goal.at.text(game.rules)}" }
-
-fn penalty_name(game: Game, penalty: Penalty) -> Text {
-  "the {penalty.kind.title.lower_ascii()} at {penalty.at.text(game.rules)}"
-}
-
 // The checks that need no replay.
 fn check_entries(game: Game) {
   claim succeeds == has_possible_entries(game)
@@ -70,7 +64,7 @@ fn check_goalie_changes(game: Game) {
 
   rules = game.rules
   for index, change in game.goalie_changes {
-    name = "the goalie change at {change.at.text(rules)}"
+    name = change_name(game, change)
     team = game.team(change.side)
     check_time(rules, change.at, name)
     if change.goalie is some(number) { check_number(team, number, name) }
@@ -120,7 +114,7 @@ fn check_server_is_named(game: Game, term: Term) {
   penalty = term.penalty
   if term.is_wiped_out or penalty.served_by is not none { return }
   fail Refusal {
-    message: "Somebody has to serve the {game.team(penalty.side).name} {penalty.kind.title.lower_ascii()} at {penalty.at.text(game.rules)}, so fill in its \"Served by\" first.",
+    message: "Somebody has to serve {penalty_name(game, penalty, :team_and_time)}, so fill in its \"Served by\" first.",
     cause: :unnamed_server(penalty),
   }
 }

@@ -3,6 +3,7 @@ import unicode
 import unicode/wrapping
 import ./clock { minutes_text }
 import ./game { Game, Side }
+import ./names { player_name }
 import ./sheet { Event, Sheet }
 import ./totals
 import ./wording
@@ -129,7 +130,7 @@ fn carried_over(sheet: Sheet) -> Text {
         rows.push([
           "Into {clock.period_name(game.rules, period)}",
           game.team(side).name,
-          wording.player_name(game, side, carried.term.server()),
+          player_name(game, side, carried.term.server()),
           carried.term.penalty.kind.title,
           minutes_text(carried.seconds),
         ])
@@ -144,7 +145,7 @@ fn time_in_net(sheet: Sheet, side: Side) -> Text {
   var rows: List<List<Text>> = [[sheet.game.team(side).name, "Time in net", "Goals against"]]
   for own in totals.net_totals(sheet, side) {
     name: Text = match own.minder {
-      :goalie(number) => wording.player_name(sheet.game, side, number)
+      :goalie(number) => player_name(sheet.game, side, number)
       :empty_net => "Empty net"
       :not_recorded => "Not recorded"
     }

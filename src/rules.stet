@@ -40,6 +40,9 @@ pub table Kind    | title: Str        | shortens_team: Bool {
   game_misconduct | "Game misconduct" | false
 }
 
+// The kind as it's written inside a sentence.
+pub fn Kind.noun(self) -> Text { @title.lower_ascii() }
+
 // A game misconduct isn't timed, since the player is out for the rest of the game.
 pub fn Rules.length_of(self, kind: Kind) -> Seconds {
   match kind {

@@ -6,6 +6,7 @@ part events, marks, refusals, valid_game, proofs/ordering, proofs/short_handed
 
 import ./clock { ClockTime }
 import ./game { Game, Goal, GoalieChange, Number, Penalty, Refusal, Side, Team }
+import ./names { capitalized, change_name, goal_name, penalty_name }
 import ./nets
 import ./penalty_box {
   Term, Timeline, costs_runner, during, have_same_server, is_final, is_owed_at, is_running_at,

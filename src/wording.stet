@@ -1,7 +1,8 @@
 // The words that the screen and the saved sheet share.
 import unicode
 import ./clock { minutes_text }
-import ./game { Game, GoalieChange, Number, Penalty, Side }
+import ./game { Game, GoalieChange, Penalty, Side }
+import ./names { player_name }
 import ./nets
 import ./penalty_box { Term }
 import ./rules { GoalsToEnd, Rules }
@@ -26,11 +27,6 @@ pub fn team_labels(game: Game, width: Int) -> List<Text> {
 }
 
 pub fn team_title(game: Game, side: Side) -> Text { "{game.team(side).name} ({side.name})" }
-
-pub fn player_name(game: Game, side: Side, number: Number) -> Text {
-  player = game.team(side).player(number) else panic("a sheet only names players on its rosters")
-  "#{number} {player.name}"
-}
 
 fn offender_name(game: Game, penalty: Penalty) -> Text {
   if penalty.offender is some(number) { player_name(game, penalty.side, number) } else { "Bench" }
@@ -97,7 +93,7 @@ fn goal_effect(sheet: Sheet, index: Size) -> Text? {
 
   verb = if term.ended_by == some(index) { "Ends" } else { "Counts toward ending" }
   server = player_name(sheet.game, term.penalty.side, term.server())
-  "{verb} the {term.penalty.kind.title.lower_ascii()} served by {server}"
+  "{verb} the {term.penalty.kind.noun()} served by {server}"
 }
 
 // An event's time, its team, what it was, and what was worked out for it.
