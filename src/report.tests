@@ -2,7 +2,7 @@ import ./game { Goal, Penalty }
 import ./tests/helpers/samples { game_with, goal, goes_in, penalty, pull, started_game }
 
 test "the report of a game that went to overtime" {
-  var entered = game_with(
+  var game = game_with(
     [
       Goal { ..goal("2 19:30", :visitors, 1), assists: [2] },
       goal("3 5:00", :home, 2),
@@ -15,10 +15,10 @@ test "the report of a game that went to overtime" {
     ],
   )
 
-  entered.occasion = "January 7, Iroquois Arena"
-  entered.home.players.truncate(2)
-  entered.visitors.players.truncate(2)
-  expect report(Sheet(entered)) == """
+  game.occasion = "January 7, Iroquois Arena"
+  game.home.players.truncate(2)
+  game.visitors.players.truncate(2)
+  expect report(Sheet(game)) == """
     BOX LACROSSE GAME SHEET
     January 7, Iroquois Arena
 

@@ -92,20 +92,20 @@ test "any event that's forgotten and entered last gives the same sheet" {
 
 test "a whole game can be entered in any order" (seed: u64) {
   var rng = random.new(seed)
-  entered = random_game(edit rng)
-  var shuffled = copy entered
+  game = random_game(edit rng)
+  var shuffled = copy game
   rng.shuffle(edit shuffled.goals)
   rng.shuffle(edit shuffled.penalties)
   rng.shuffle(edit shuffled.goalie_changes)
 
   // Those that go by the order of entry keep it, in the places that the shuffle gave them.
-  var left = copy entered.penalties
+  var left = copy game.penalties
   for edit penalty in shuffled.penalties {
-    first = left.find_where(other => go_by_entry(entered.rules, penalty, other))
+    first = left.find_where(other => go_by_entry(game.rules, penalty, other))
     penalty = left.remove(first else panic("each has a place"))
   }
 
-  expect are_same_sheet(Sheet(shuffled), Sheet(entered))
+  expect are_same_sheet(Sheet(shuffled), Sheet(game))
 }
 
 test "a penalty whose kind is corrected keeps its place" {
@@ -122,10 +122,10 @@ test "a penalty whose kind is corrected keeps its place" {
 }
 
 test "a penalty that's edited to be just like a later one stays selected, and can be typed back" {
-  entered = full_game([], [4, 5, 6].map(number => penalty("1 15:00", :home, number)))
-  var scorer = Scorer(entered)
+  game = full_game([], [4, 5, 6].map(number => penalty("1 15:00", :home, number)))
+  var scorer = Scorer(game)
   _ = scorer.press("{up}{up}\r\r\r\r{clear}6{done}\r\r\r\r{clear}4{done}")
-  expect scorer.game() == entered
+  expect scorer.game() == game
 }
 
 test "a penalty whose time is corrected keeps its place, even after reopening" with scenarios {
@@ -156,11 +156,11 @@ fn look_alike_penalty(edit rng: random.Rng) -> Penalty {
 }
 
 // The keys that select the game's penalty with this index, where they're listed as entered.
-fn select_entry(entered: Game, index: Size) -> Text {
-  given = entered.penalties[index]
-  made = Sheet(entered)
+fn select_entry(game: Game, index: Size) -> Text {
+  given = game.penalties[index]
+  made = Sheet(game)
   rows = made.events().filter(event => event is :penalty(at) and made.game.penalties[at] == given)
-  row = made.events().find(rows[entered.penalties[..index].count(other => other == given)])
+  row = made.events().find(rows[game.penalties[..index].count(other => other == given)])
   select(row else panic("it's listed"))
 }
 

@@ -166,8 +166,8 @@ test "a minor is still wiped out after reopening, and is in its offender's time"
   })
 }
 
-fn can_be_signed(take entered: Game) -> Bool {
-  Sheet(entered).check_ready_to_sign() catch _ { return false }
+fn can_be_signed(take game: Game) -> Bool {
+  Sheet(game).check_ready_to_sign() catch _ { return false }
   true
 }
 
@@ -219,14 +219,14 @@ test "the form asks who serves a bench penalty just when somebody has to" {
   var wiped_out = 0, served = 0
   for seed in 0..60 {
     var rng = random.new(u64(seed))
-    var entered = random_game(edit rng)
+    var game = random_game(edit rng)
 
     // This player has no other event, so naming them could upset none.
     for side in Side.all {
-      entered.team(side).players.push(Player { number: 77, name: "Jo" })
+      game.team(side).players.push(Player { number: 77, name: "Jo" })
     }
 
-    for scored in entered.goals {
+    for scored in game.goals {
       given = Penalty {
         ..random_penalty(edit rng, scored.at),
         side: scored.side.other(),
@@ -234,11 +234,11 @@ test "the form asks who serves a bench penalty just when somebody has to" {
         served_by: 77,
       }
 
-      whole = accepted(with_more(entered, [given])) else continue
+      whole = accepted(with_more(game, [given])) else continue
       is_wiped_out = timekeeper_of(whole.game).watches
         .any(watch => watch.penalty == given and watch.is_wiped_out)
-      var scorer = Scorer(entered)
-      screen = scorer.press("2p{penalty_keys(entered, given).replace("77", "")}")
+      var scorer = Scorer(game)
+      screen = scorer.press("2p{penalty_keys(game, given).replace("77", "")}")
       expect (scorer.state.dialog is none) == is_wiped_out
       expect screen.contains("Served by: type a number") == not is_wiped_out
       expect not screen.contains("Ctrl-O")

@@ -44,7 +44,7 @@ test "another penalty at the same stoppage needs no time" {
 }
 
 test "an event that's opened and entered again is unchanged" {
-  entered = game_with(
+  game = game_with(
     [Goal { ..goal("4 1:00", :visitors), assists: [3, 2], is_penalty_shot: true }],
     [
       Penalty { ..penalty("1 15:00", :home, 4, :major), served_by: 5, offence: "Fighting" },
@@ -52,10 +52,10 @@ test "an event that's opened and entered again is unchanged" {
     ],
   )
 
-  var scorer = Scorer(entered)
+  var scorer = Scorer(game)
   for _ in 0..3 {
     _ = scorer.press("\r{done}{up}")
-    expect scorer.state.dialog is none and scorer.game() == entered
+    expect scorer.state.dialog is none and scorer.game() == game
   }
 }
 

@@ -23,10 +23,10 @@ test "goalie changes are typed in, and each has a row" {
 }
 
 test "a goalie change is edited, deleted and followed up like any other event" {
-  entered = started_game([pull("3 1:30", :home)])
-  var scorer = Scorer(entered)
+  game = started_game([pull("3 1:30", :home)])
+  var scorer = Scorer(game)
   _ = scorer.press("{up}\r{done}{down}\r{done}")
-  expect scorer.state.dialog is none and scorer.game() == entered
+  expect scorer.state.dialog is none and scorer.game() == game
   _ = scorer.press("\r\r\r\r{clear}31\r")
   expect scorer.game() == started_game([goes_in("3 1:30", :home, 31)])
   expect scorer.press("d").contains("Deleted the event at P3 1:30.")
@@ -90,8 +90,8 @@ test "at one second, a goal comes first, then goalie changes, and then penalties
 
 test "goalie changes alter no start or release" (seed: u64) {
   var rng = random.new(seed)
-  entered = random_game(edit rng)
-  expect Sheet(Game { ..entered, goalie_changes: [] }).timeline == Sheet(entered).timeline
+  game = random_game(edit rng)
+  expect Sheet(Game { ..game, goalie_changes: [] }).timeline == Sheet(game).timeline
 }
 
 test "a teammate serves the goalie's minor, and can't go in until its release" {
@@ -122,11 +122,11 @@ test "a goalie serves no timed penalty, even one that's cancelled or comes with 
 test "a goalie who's replaced may serve, and then the change can't be deleted" {
   var scorer = Scorer(started_game([goes_in("1 15:00", :home, 31)]))
   _ = scorer.press("ah\r30{done}")
-  entered = started_game([goes_in("1 15:00", :home, 31)], [], [penalty("1 15:00", :home, 30)])
-  expect scorer.game() == entered
+  game = started_game([goes_in("1 15:00", :home, 31)], [], [penalty("1 15:00", :home, 30)])
+  expect scorer.game() == game
   screen = words_of(scorer.press("{up}d"))
   expect screen.contains("Not deleted") and screen.contains("has to serve the minor at P1 15:00.")
-  expect scorer.game() == entered
+  expect scorer.game() == game
 }
 
 test "a penalty that a later goalie would still be off for is refused, at Served by" {

@@ -36,12 +36,12 @@ test "each goal has its score, its runners and its label" {
 
 test "the scores that the coaches sign are those of a tally" (seed: u64) {
   var rng = random.new(seed)
-  entered = random_game(edit rng)
-  text = report(Sheet(entered))
+  game = random_game(edit rng)
+  text = report(Sheet(game))
   rows = section_of(text, "GOALS, with the score and the runners on the floor")
-  keeper = timekeeper_of(entered)
+  keeper = timekeeper_of(game)
   var score = [0, 0], by_period = [[0; 4]; 2]
-  for index, goal in on_time(entered).goals {
+  for index, goal in on_time(game).goals {
     score[Int(goal.side)] += 1
     by_period[Int(goal.side)][goal.at.period - 1] += 1
     (ours, theirs) = keeper.floors[index]
@@ -69,7 +69,7 @@ test "the scores that the coaches sign are those of a tally" (seed: u64) {
     expect beaten == if other.is_empty { none } else { other.goalie.map(number => Int(number)) }
   }
 
-  periods = periods_of(entered)
+  periods = periods_of(game)
   counts = by_period.map(goals => goals[..periods].map(count => "{count}").join(" "))
   expect section_of(text, "Hawks {score[0]}, Wolves {score[1]}") == [
     "{period_names[..periods].join(" ")} Total",
@@ -80,20 +80,20 @@ test "the scores that the coaches sign are those of a tally" (seed: u64) {
 
 test "each player's totals are those of a tally" (seed: u64) {
   var rng = random.new(seed)
-  entered = random_game(edit rng)
+  game = random_game(edit rng)
   (side, heading) = each((Side.home, "Hawks (home)"), (Side.visitors, "Wolves (visitors)"))
   var goals = [0; squad], assists = [0; squad], seconds = [0; squad], is_ejected = [false; squad]
-  for goal in entered.goals.filter(goal => goal.side == side) {
+  for goal in game.goals.filter(goal => goal.side == side) {
     goals[goal.scorer] += 1
     for number in goal.assists { assists[number] += 1 }
   }
 
-  for penalty in entered.penalties.filter(penalty => penalty.side == side) {
+  for penalty in game.penalties.filter(penalty => penalty.side == side) {
     number = penalty.offender else continue
     match penalty.kind {
-      :minor => seconds[number] += entered.rules.minor_seconds
-      :major => seconds[number] += entered.rules.major_seconds
-      :misconduct => seconds[number] += entered.rules.misconduct_seconds
+      :minor => seconds[number] += game.rules.minor_seconds
+      :major => seconds[number] += game.rules.major_seconds
+      :misconduct => seconds[number] += game.rules.misconduct_seconds
       :game_misconduct => is_ejected[number] = true
     }
   }
@@ -103,7 +103,7 @@ test "each player's totals are those of a tally" (seed: u64) {
     "{number} Player{number} {goals[number]} {assists[number]} {time}"
   })
 
-  expect section_of(report(Sheet(entered)), heading)[1..] == rows
+  expect section_of(report(Sheet(game)), heading)[1..] == rows
 }
 
 test "a player in the box can't score or assist" {
@@ -148,12 +148,12 @@ test "a forgotten goal frees a player for a later one" {
 }
 
 test "a change that would put a scorer in the box is refused" {
-  entered = game_with(
+  game = game_with(
     [goal("1 14:00", :visitors), goal("1 13:30", :home, 4)],
     [penalty("1 15:00", :home, 4)],
   )
-  var scorer = Scorer(entered)
+  var scorer = Scorer(game)
   expect scorer.press("{up}d").contains("Hawks #4 can't be credited with the goal at P1 13:30")
   expect scorer.press("p\r1430\rv\r9{done}").contains("Wolves #9 can't be credited")
-  expect scorer.game() == entered
+  expect scorer.game() == game
 }

@@ -24,28 +24,28 @@ test "on 80 columns, the Game page's key help is whole" {
 }
 
 test "long team names don't push the score off the screen" {
-  var entered = game_with([goal("1 9:00", :visitors)])
-  entered.home.name = "Six Nations Rivermen"
-  entered.visitors.name = "Akwesasne Thunder"
-  var scorer = Scorer(entered)
+  var game = game_with([goal("1 9:00", :visitors)])
+  game.home.name = "Six Nations Rivermen"
+  game.visitors.name = "Akwesasne Thunder"
+  var scorer = Scorer(game)
   expect scorer.press("").contains("Six Nations Rivermen 0, Akwesasne Thunder 1")
 }
 
 test "a very long team name doesn't hide the score, or whether its coach has signed" {
-  var entered = game_with([goal("1 9:00", :visitors)])
-  entered.home.name = "Kahnawà:ke Mohawks Senior B Lacrosse Club"
-  entered.visitors.name = "Onondaga Nation Redhawks Senior B Lacrosse"
-  var scorer = Scorer(entered)
+  var game = game_with([goal("1 9:00", :visitors)])
+  game.home.name = "Kahnawà:ke Mohawks Senior B Lacrosse Club"
+  game.visitors.name = "Onondaga Nation Redhawks Senior B Lacrosse"
+  var scorer = Scorer(game)
   screen = scorer.press("4{home_signs}")
   expect screen.contains(": signed by A. Hill") and screen.contains(": not signed")
   expect screen.lines()[0].trim().ends_with(" 1")
 }
 
 test "the list of events tells apart two teams whose names begin alike" {
-  var entered = game_with([goal("1 9:00", :home), goal("1 8:00", :visitors)])
-  entered.home.name = "Six Nations Rivermen"
-  entered.visitors.name = "Six Nations Slash"
-  var scorer = Scorer(entered)
+  var game = game_with([goal("1 9:00", :home), goal("1 8:00", :visitors)])
+  game.home.name = "Six Nations Rivermen"
+  game.visitors.name = "Six Nations Slash"
+  var scorer = Scorer(game)
   screen = words_of(scorer.press(""))
   expect screen.contains("P1 9:00 Home GOAL #9") and screen.contains("P1 8:00 Visitors GOAL #9")
 
@@ -69,7 +69,7 @@ fn random_name(edit rng: random.Rng) -> Text {
 // Each team has the widest kinds of row, in a period that may be far into overtime.
 fn wide_game(edit rng: random.Rng) -> Game {
   players = [20, 21, 22, 23, 24].map(number => Player { number, name: "Jo" })
-  var entered = Game {
+  var game = Game {
     rules: Rules { period_seconds: 5999, overtime_seconds: 5999 },
     home: Team { name: random_name(edit rng), players },
     visitors: Team { name: random_name(edit rng), players },
@@ -77,20 +77,20 @@ fn wide_game(edit rng: random.Rng) -> Game {
 
   period = 1 + rng.below(99)
   for side in Side.all {
-    entered.goals.push(Goal { ..goal("{period} 50:0{Int(side)}", side, 20), assists: [21, 22] })
-    entered.penalties.push(penalty("{period} 40:00", side, 23, :game_misconduct))
+    game.goals.push(Goal { ..goal("{period} 50:0{Int(side)}", side, 20), assists: [21, 22] })
+    game.penalties.push(penalty("{period} 40:00", side, 23, :game_misconduct))
     for _ in 0..4 {
-      entered.penalties.push(penalty("{period} 30:00", side, 24, :major))
+      game.penalties.push(penalty("{period} 30:00", side, 24, :major))
     }
   }
 
-  entered
+  game
 }
 
 test "on 80 columns, no figure is cut short and the teams can be told apart" (seed: u64) {
   var rng = random.new(seed)
-  entered = wide_game(edit rng)
-  var scorer = Scorer(entered), team_cells = Map<Text, Side>()
+  game = wide_game(edit rng)
+  var scorer = Scorer(game), team_cells = Map<Text, Side>()
   for event in reverse scorer.state.sheet.events() {
     side = match event {
       :goal(index) => scorer.game().goals[index].side
@@ -115,15 +115,15 @@ test "on 80 columns, no figure is cut short and the teams can be told apart" (se
 
 test "on 80 columns, a row that needs a server says so whole, beside its figures" (seed: u64) {
   var rng = random.new(seed)
-  var entered = wide_game(edit rng)
-  period = entered.latest_period()
-  entered.rules.minor_seconds = 1 + rng.below(5999)
-  entered.penalties.push(penalty("{period} 40:00", :home, 23, :major))
+  var game = wide_game(edit rng)
+  period = game.latest_period()
+  game.rules.minor_seconds = 1 + rng.below(5999)
+  game.penalties.push(penalty("{period} 40:00", :home, 23, :major))
   for _ in 0..2 {
-    entered.penalties.push(bench_penalty("{period} 10:00", :visitors, 20))
+    game.penalties.push(bench_penalty("{period} 10:00", :visitors, 20))
   }
 
-  var scorer = Scorer(entered)
+  var scorer = Scorer(game)
   marked = scorer.state.sheet.events().filter(event => wording.is_marked(scorer.state.sheet, event))
   expect marked.size == 2
 
@@ -143,16 +143,16 @@ test "on 80 columns, a row that needs a server says so whole, beside its figures
 
 test "on 80 columns, a goal's tags are whole and on its row" (seed: u64) {
   var rng = random.new(seed)
-  var entered = wide_game(edit rng)
-  period = entered.latest_period()
-  entered.rules.runners = 9
-  entered.penalties.push(penalty("{period} 51:00", :visitors, 23))
-  entered.goalie_changes = Side.all.map(side => pull("{period} 50:30", side))
+  var game = wide_game(edit rng)
+  period = game.latest_period()
+  game.rules.runners = 9
+  game.penalties.push(penalty("{period} 51:00", :visitors, 23))
+  game.goalie_changes = Side.all.map(side => pull("{period} 50:30", side))
   for second in 10..30 {
-    entered.goals.push(goal("{period} 60:{second}", Side.all[second % 2], 20))
+    game.goals.push(goal("{period} 60:{second}", Side.all[second % 2], 20))
   }
 
-  var scorer = Scorer(entered), rows = List<Text>()
+  var scorer = Scorer(game), rows = List<Text>()
   scorer.session.resize((80, 20))
   for keys in ["{each("2", "4")}{to_top}"] + List.filled(10, Text(page_down)) {
     rows.extend(scorer.press(keys).lines().map(line => words_of(line)))

@@ -21,14 +21,14 @@ test "a change to the rules works the game out again" {
 }
 
 test "rules that make no sense, or that leave no room for an event, are refused" {
-  entered = game_with([goal("1 17:00", :visitors)])
-  var scorer = Scorer(entered)
+  game = game_with([goal("1 17:00", :visitors)])
+  var scorer = Scorer(game)
   expect scorer.press("3\r\r{clear}15{done}")
     .contains("A period of 15:00 has no room for the goal at P1 17:00.")
   expect scorer.press("{escape}\r\r{clear}0{done}").contains("Period length: this can't be 0.")
   expect scorer.press("{escape}\r{down.repeat(5)}{clear}5{done}")
     .contains("Fewest runners: type a number from 1 to 4.")
-  expect scorer.game() == entered
+  expect scorer.game() == game
 }
 
 test "a change in the number of periods keeps each event's period number" {

@@ -70,11 +70,11 @@ test "a game that was saved before drafts kept the order of entry opens as it wa
 test "a sheet that was saved before it needed a server is left alone" with scenarios {
   on_machine(() => {
     given = [penalty("1 15:00", :home, 4, :major), penalty("1 15:00", :home, 4, :game_misconduct)]
-    entered = game_with([], given)
-    lines = report(Sheet(entered)).replace("  needs a server", "").lines().map(line => Text(line))
+    game = game_with([], given)
+    lines = report(Sheet(game)).replace("  needs a server", "").lines().map(line => Text(line))
     unmarked = lines.filter(line => not line.contains("Served by")).join("\n")
     saved = "{unmarked}\n\nREVIEWED AND SIGNED\nA. Hill, for Hawks\nB. Jacobs, for Wolves\n"
-    write_draft(entered)
+    write_draft(game)
     write_file("game/sheet.txt", saved)
 
     program = open("game")

@@ -138,8 +138,8 @@ test "half of a pair is never in the draft, however the program ends" with scena
 }
 
 // A minor or major for one team, and then one like it for the other.
-fn random_pair(edit rng: random.Rng, entered: Game) -> List<Penalty> {
-  times = scoreboard(entered.rules).flat_map(shown => shown)
+fn random_pair(edit rng: random.Rng, game: Game) -> List<Penalty> {
+  times = scoreboard(game.rules).flat_map(shown => shown)
   at = times[rng.below(times.size)]
   kind: Kind = if rng.below(2) == 0 { :minor } else { :major }
   first = random_side(edit rng)
@@ -151,16 +151,16 @@ test "a pair whose first half is refused is entered whole if the game is then va
   var inserted = 0, refused = 0
   for seed in 0..100 {
     var rng = random.new(u64(seed))
-    entered = random_game(edit rng)
-    before = Sheet(entered)
+    game = random_game(edit rng)
+    before = Sheet(game)
     for _ in 0..30 {
-      pair = random_pair(edit rng, entered)
-      if accepted(with_more(entered, pair[..1])) is not none { continue }
-      whole = accepted(with_more(entered, pair))
+      pair = random_pair(edit rng, game)
+      if accepted(with_more(game, pair[..1])) is not none { continue }
+      whole = accepted(with_more(game, pair))
       if whole is none and rng.below(20) > 0 { continue }
 
-      var scorer = Scorer(entered)
-      _ = scorer.press("2p{penalty_keys(entered, pair[0])}{go_on}")
+      var scorer = Scorer(game)
+      _ = scorer.press("2p{penalty_keys(game, pair[0])}{go_on}")
       expect scorer.state.sheet == before
       _ = scorer.press(match_keys(pair[1]))
       expect scorer.state.sheet == (whole else before)
@@ -182,17 +182,17 @@ test "a cancelled minor that can be deleted alone is" {
 
 test "a minor that can be deleted only with its match offers to delete both" {
   (row, other) = each((0, "Wolves #3 Jo"), (1, "Hawks #5 Jo"))
-  entered = freed_scorer_game(forgotten_pair())
-  var scorer = Scorer(entered)
+  game = freed_scorer_game(forgotten_pair())
+  var scorer = Scorer(game)
   offer = scorer.press("{to_top}{down.repeat(row)}d")
   expect offer.contains("Delete both") and offer.contains("Its match is the minor to {other}.")
   _ = scorer.press(each(escape, "\r", "n\r"))
-  expect scorer.state.dialog is none and scorer.game() == entered
+  expect scorer.state.dialog is none and scorer.game() == game
 
   _ = scorer.press("dy\r")
   expect scorer.game() == freed_scorer_game()
   _ = scorer.press("u")
-  expect scorer.game() == entered
+  expect scorer.game() == game
 }
 
 // The cancelled penalties of one team that are like this one, by their indexes.
@@ -211,13 +211,13 @@ test "a cancelled penalty is deleted alone if it can be, and otherwise with its 
   var alone = 0, together = 0
   for seed in 0..100 {
     var rng = random.new(u64(seed))
-    var entered = random_game(edit rng)
+    var game = random_game(edit rng)
     for _ in 0..30 {
-      entered = accepted(with_more(entered, random_pair(edit rng, entered)))?.game else entered
+      game = accepted(with_more(game, random_pair(edit rng, game)))?.game else game
     }
 
-    made = Sheet(entered)
-    keeper = timekeeper_of(entered)
+    made = Sheet(game)
+    keeper = timekeeper_of(game)
     for index, watch in keeper.watches {
       side = watch.penalty.side
       rank = cancelled_like(keeper, index, side).find(index) else continue
@@ -229,7 +229,7 @@ test "a cancelled penalty is deleted alone if it can be, and otherwise with its 
       is_together = not is_alone and accepted(without_both) is not none
       if is_alone and rng.below(20) > 0 { continue }
 
-      var scorer = Scorer(entered)
+      var scorer = Scorer(game)
       scorer.state.event_row = made.events().find(:penalty(index)) else panic("it's listed")
       expect scorer.press("d").contains("Delete both") == is_together
       expect scorer.game() == if is_alone { without_one } else { made.game }

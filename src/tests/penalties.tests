@@ -57,22 +57,22 @@ test "at every second, the runners and the time left are the timekeeper's" {
   var fewest = 0
   for seed in 0..300 {
     var rng = random.new(u64(seed))
-    entered = random_game(edit rng)
-    made = Sheet(entered)
-    for second, restart in timekeeper_of(entered).restarts {
+    game = random_game(edit rng)
+    made = Sheet(game)
+    for second, restart in timekeeper_of(game).restarts {
       for side in Side.all {
         runners = made.runners_at(side, second)
         expect runners == restart.runners[Int(side)]
-        expect entered.rules.fewest_runners <= runners <= entered.rules.runners
-        if runners == entered.rules.fewest_runners { fewest += 1 }
+        expect game.rules.fewest_runners <= runners <= game.rules.runners
+        if runners == game.rules.fewest_runners { fewest += 1 }
 
         unserved = made.unserved_at(side, second)
         watches = restart.watches.filter(watch => watch.is_owed_by(side))
-        expect unserved.map(term => (term.penalty, term.time_left(entered.rules, second)))
+        expect unserved.map(term => (term.penalty, term.time_left(game.rules, second)))
           == watches.map(watch => (watch.penalty, watch.left))
 
         // The harm that the queue mustn't do: a full floor for a team that owes a runner.
-        if unserved.any(term => term.shortens_team()) { expect runners < entered.rules.runners }
+        if unserved.any(term => term.shortens_team()) { expect runners < game.rules.runners }
       }
     }
   }
@@ -123,8 +123,8 @@ fn expected_box(keeper: Timekeeper, side: Side, second: Int) -> List<Text> {
 // Up to twenty Hawks are sent off within five seconds.
 fn crowded_game(edit rng: random.Rng) -> Game {
   kinds: List<Kind> = [:minor, :major, :misconduct, :misconduct, :misconduct]
-  var entered = full_game()
-  entered.rules = Rules {
+  var game = full_game()
+  game.rules = Rules {
     period_seconds: 9,
     overtime_seconds: 9,
     minor_seconds: 3,
@@ -133,28 +133,28 @@ fn crowded_game(edit rng: random.Rng) -> Game {
   }
 
   for number in 1..=8 + rng.below(13) {
-    entered.penalties.push(penalty("1 0:0{rng.below(5)}", :home, number, kinds[rng.below(5)]))
+    game.penalties.push(penalty("1 0:0{rng.below(5)}", :home, number, kinds[rng.below(5)]))
   }
 
   // This one may cancel a minor.
-  entered.penalties.push(penalty("1 0:02", :visitors, 1))
-  entered
+  game.penalties.push(penalty("1 0:02", :visitors, 1))
+  game
 }
 
 test "after each event of a random game, the boxes on the screen are the timekeeper's" {
   var crowded = 0
   for seed in 0..40 {
     var rng = random.new(u64(seed))
-    entered = if seed < 20 { random_game(edit rng) } else { crowded_game(edit rng) }
-    keeper = timekeeper_of(entered)
-    var scorer = Scorer(entered)
+    game = if seed < 20 { random_game(edit rng) } else { crowded_game(edit rng) }
+    keeper = timekeeper_of(game)
+    var scorer = Scorer(game)
     for event in reverse scorer.state.sheet.events() {
       second = scorer.state.sheet.second_of(event)
       restart = keeper.restarts[second]
       screen = scorer.press("")
       for side in Side.all {
         runners = restart.runners[Int(side)] + Int(restart.nets[Int(side)].is_empty)
-        expect screen.contains("Then {runners} runners: {entered.team(side).name}")
+        expect screen.contains("Then {runners} runners: {game.team(side).name}")
         expect box_of(screen, side) == expected_box(keeper, side, second)
       }
 
@@ -178,10 +178,10 @@ fn as_shown(time: ClockTime) -> Text {
 }
 
 // What the sheet should call a second of play, or none if it's in a second overtime.
-fn shown_at(entered: Game, second: Int) -> Text? {
-  seconds = scoreboard(entered.rules)
-  home = entered.goals.count(goal => goal.side is :home)
-  last = periods_of(entered) + Int(2 * home == entered.goals.size)
+fn shown_at(game: Game, second: Int) -> Text? {
+  seconds = scoreboard(game.rules)
+  home = game.goals.count(goal => goal.side is :home)
+  last = periods_of(game) + Int(2 * home == game.goals.size)
   end = seconds.find_last_where(shown => shown[0].period <= last) else panic("there's a period")
   if second <= end { return as_shown(seconds[second][0]) }
   if last > period_names.size { none } else { "end +{as_minutes(second - end)}" }
@@ -191,9 +191,9 @@ test "the starts and releases that the coaches sign are the timekeeper's" {
   var queued = 0, after_the_end = 0, wiped_out = 0
   for seed in 0..300 {
     var rng = random.new(u64(seed))
-    entered = random_game(edit rng)
-    watches = timekeeper_of(entered).watches
-    lines = section_of(report(Sheet(entered)), "PENALTIES, with the start and the release")
+    game = random_game(edit rng)
+    watches = timekeeper_of(game).watches
+    lines = section_of(report(Sheet(game)), "PENALTIES, with the start and the release")
     rows = lines.filter(line => not line.contains(`fill in "Served by"`))
     expect rows.size == max(2 * watches.size, 1)
     expect lines.size - rows.size == watches.count(watch => watch.needs_server)
@@ -201,7 +201,7 @@ test "the starts and releases that the coaches sign are the timekeeper's" {
       (penalty, some(start), some(end)) =
         (watch.penalty, watch.start, watch.end) else panic("every watch has stopped")
       who = penalty.offender.map(number => "#{number}") else "bench"
-      call = "{as_shown(penalty.at)} {entered.team(penalty.side).name} {penalty.kind.title} {who}"
+      call = "{as_shown(penalty.at)} {game.team(penalty.side).name} {penalty.kind.title} {who}"
       detail = rows[2 * index + 1]
       expect detail.contains("Delayed.") == (penalty.is_delayed and not watch.is_wiped_out)
       expect detail.contains("Wiped out by the goal") == watch.is_wiped_out
@@ -222,9 +222,9 @@ test "the starts and releases that the coaches sign are the timekeeper's" {
         continue
       }
 
-      has_waited = not (scoreboard(entered.rules).get(start)?.has(penalty.at) else false)
-      from = if has_waited { shown_at(entered, start) else continue } else { as_shown(penalty.at) }
-      to = shown_at(entered, end) else continue
+      has_waited = not (scoreboard(game.rules).get(start)?.has(penalty.at) else false)
+      from = if has_waited { shown_at(game, start) else continue } else { as_shown(penalty.at) }
+      to = shown_at(game, end) else continue
       mark = if watch.needs_server { " needs a server" } else { "" }
       expect rows[2 * index] == "{call} {from} → {to}{mark}"
       if has_waited { queued += 1 }
@@ -239,12 +239,12 @@ test "the time carried over that the coaches sign is what the stopwatches show" 
   var running = 0, waiting = 0
   for seed in 0..300 {
     var rng = random.new(u64(seed)), rows = List<Text>()
-    entered = random_game(edit rng)
-    keeper = timekeeper_of(entered)
-    for played in 1..periods_of(entered) {
-      restart = keeper.restarts[played * entered.rules.period_seconds]
+    game = random_game(edit rng)
+    keeper = timekeeper_of(game)
+    for played in 1..periods_of(game) {
+      restart = keeper.restarts[played * game.rules.period_seconds]
       for watch in Side.all.flat_map(side => restart.watches.filter(w => w.is_owed_by(side))) {
-        team = entered.team(watch.penalty.side).name
+        team = game.team(watch.penalty.side).name
         number = watch.penalty.served_by else panic("somebody owes it")
         what = "{watch.penalty.kind.title} {as_minutes(watch.left)}"
         rows.push("Into {period_names[played]} {team} #{number} Player{number} {what}")
@@ -253,7 +253,7 @@ test "the time carried over that the coaches sign is what the stopwatches show" 
     }
 
     if rows.is_empty() { rows.push("None") }
-    expect section_of(report(Sheet(entered)), "TIME CARRIED OVER") == rows
+    expect section_of(report(Sheet(game)), "TIME CARRIED OVER") == rows
   }
 
   expect running > 300 and waiting > 100

@@ -41,9 +41,9 @@ test "a game is accepted unless the timekeeper objects, and then has the timekee
   var sheets = 0, malformed = 0, sole_objections = List<Objection>()
   for seed in 0..200 {
     var rng = random.new(u64(seed))
-    var entered = empty_game(random_rules(edit rng))
+    var game = empty_game(random_rules(edit rng))
     for _ in 0..55 {
-      changed = with_random_event(edit rng, entered)
+      changed = with_random_event(edit rng, game)
       if not is_well_formed(changed) {
         expect accepted(changed) is none
         malformed += 1
@@ -66,7 +66,7 @@ test "a game is accepted unless the timekeeper objects, and then has the timekee
       ) == keeper.watches.map(w => (w.start, w.end, w.is_cancelled, w.ended_by))
 
       sheets += 1
-      entered = changed
+      game = changed
     }
   }
 

@@ -55,9 +55,9 @@ test "each roster is entered in one go, and kept in order of number" {
 }
 
 test "teammates can't share a number" {
-  var entered = game_with()
-  entered.visitors.players.push(Player { number: 3, name: "Jo" })
-  expect verdict(entered) == "Wolves can't have two players who wear #3."
+  var game = game_with()
+  game.visitors.players.push(Player { number: 3, name: "Jo" })
+  expect verdict(game) == "Wolves can't have two players who wear #3."
 }
 
 test "00 and 0 are one number" {
@@ -68,12 +68,12 @@ test "00 and 0 are one number" {
 }
 
 test "a player can be removed unless an event names them, and undo brings them back" {
-  entered = game_with([goal("1 9:00", :home, 1)])
-  var scorer = Scorer(entered)
+  game = game_with([goal("1 9:00", :home, 1)])
+  var scorer = Scorer(game)
   expect scorer.press("1d").contains("#1 has to be on the Hawks roster for the goal at P1 9:00.")
   expect scorer.press("{down}d").contains("Removed #2 Ben.")
     and scorer.game().home.players.size == 8
-  expect scorer.press("uu").contains("There's nothing to undo.") and scorer.game() == entered
+  expect scorer.press("uu").contains("There's nothing to undo.") and scorer.game() == game
 }
 
 test "a player who gets a new number keeps their events" {
@@ -101,12 +101,12 @@ test "a goalie who gets a new number keeps their changes" {
 
 test "a new number changes nothing on the sheet but that player's number" (seed: u64) {
   var rng = random.new(seed)
-  entered = random_game(edit rng)
+  game = random_game(edit rng)
   side = random_side(edit rng)
   number = rng.below(squad)
-  var changed = copy entered
+  var changed = copy game
   changed.replace_player(side, number, Player { number: 77, name: "Player{number}" })
-  before = report(Sheet(entered))
+  before = report(Sheet(game))
   after = report(Sheet(changed))
   for heading in [
     "GOALS, with the score and the runners on the floor",
@@ -117,6 +117,6 @@ test "a new number changes nothing on the sheet but that player's number" (seed:
       == section_of(before, heading)
   }
 
-  team = entered.team(side).name
+  team = game.team(side).name
   expect net_rows(after, team).map(row => row.replace("#77", "#{number}")) == net_rows(before, team)
 }

@@ -138,20 +138,20 @@ test "quitting doesn't say that a sheet which was moved is there" with scenarios
 test "whatever is done to sheet.txt, signing brings it back, and quitting names it only if it's there"
     with scenarios {
   on_machine(() => {
-    var rng = random.new(u64(each(0..20))), entered = full_game(), signers = Set<Side>()
-    write_draft(entered)
+    var rng = random.new(u64(each(0..20))), game = full_game(), signers = Set<Side>()
+    write_draft(game)
     var program = open("game")
     for _ in 0..30 {
-      signed = report(Sheet(entered))
-        + "\nREVIEWED AND SIGNED\nA. Hill, for Hawks\nB. Jacobs, for Wolves\n"
+      signed =
+        report(Sheet(game)) + "\nREVIEWED AND SIGNED\nA. Hill, for Hawks\nB. Jacobs, for Wolves\n"
       step = rng.below(12)
       match step {
         0 => remove_file("game/sheet.txt")
         1 => write_file("game/sheet.txt", "notes")
         2 => write_file("game/sheet.txt", signed[..signed.size - 2 - rng.below(60)])
         3 => {
-          program.type_text(if entered.goals.is_empty() { add_goal } else { "2d" })
-          entered.goals = if entered.goals.is_empty() { [goal("1 14:00", :visitors)] } else { [] }
+          program.type_text(if game.goals.is_empty() { add_goal } else { "2d" })
+          game.goals = if game.goals.is_empty() { [goal("1 14:00", :visitors)] } else { [] }
         }
         4 | 5 => {
           quit(program)

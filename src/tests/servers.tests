@@ -205,18 +205,18 @@ test "a bench penalty needs a server just when the timekeeper says so" {
   var marked = 0, unmarked = 0
   for seed in 0..150 {
     var rng = random.new(u64(seed))
-    var entered = empty_game(random_rules(edit rng))
+    var game = empty_game(random_rules(edit rng))
     for _ in 0..55 {
-      var changed = with_random_event(edit rng, entered)
+      var changed = with_random_event(edit rng, game)
       if edit changed.penalties.last() is some(penalty) and rng.below(4) > 0 {
         penalty.offender = none
       }
 
-      if accepted(changed) is not none { entered = changed }
+      if accepted(changed) is not none { game = changed }
     }
 
-    made = Sheet(entered)
-    for index, watch in timekeeper_of(entered).watches {
+    made = Sheet(game)
+    for index, watch in timekeeper_of(game).watches {
       expect made.blocks_signing(index) == watch.needs_server
       if watch.penalty.offender is not none { continue }
       if watch.needs_server { marked += 1 } else { unmarked += 1 }
@@ -231,9 +231,9 @@ test "the coaches can sign a random game unless the timekeeper misses a server" 
   var signed = 0, refused = 0
   for seed in 0..200 {
     var rng = random.new(u64(seed))
-    entered = random_game(edit rng)
-    var scorer = Scorer(entered)
-    marked = timekeeper_of(entered).watches.filter(watch => watch.needs_server)
+    game = random_game(edit rng)
+    var scorer = Scorer(game)
+    marked = timekeeper_of(game).watches.filter(watch => watch.needs_server)
     scorer.session.resize((80, 80))
     expect rows_that_need_a_server(scorer.press("")).size == marked.size
     scorer.session.resize((80, 24))
@@ -243,8 +243,8 @@ test "the coaches can sign a random game unless the timekeeper misses a server" 
       continue
     }
 
-    team = entered.team(first.side).name
-    name = "The {team} {first.kind.name} at {first.at.text(entered.rules)}"
+    team = game.team(first.side).name
+    name = "The {team} {first.kind.name} at {first.at.text(game.rules)}"
     for key in ["h", "v"] {
       expect scorer.press("4{key}").contains("{name} needs a server")
       expect scorer.state.dialog is none

@@ -22,8 +22,8 @@ test "a coach signs by name, and any change takes both signatures off" {
 }
 
 test "the signatures come back when the game is again the one that was signed" {
-  entered = game_with([goal("1 9:00", :home)])
-  var scorer = Scorer(entered)
+  game = game_with([goal("1 9:00", :home)])
+  var scorer = Scorer(game)
   _ = scorer.press(both_sign)
   signed = scorer.state.sheet_to_save()?.text() else panic("both have signed")
   expect scorer.press("2d4").count(": not signed") == 2
@@ -32,7 +32,7 @@ test "the signatures come back when the game is again the one that was signed" {
   screen = scorer.press(each("u", "2g\r900\rh\r9{done}4"))
   expect screen.contains("Hawks: signed by A. Hill")
     and screen.contains("Wolves: signed by B. Jacobs")
-  expect scorer.game() == entered and scorer.state.sheet_to_save()?.text() == signed
+  expect scorer.game() == game and scorer.state.sheet_to_save()?.text() == signed
 }
 
 test "the signatures come back when a penalty is deleted and typed again, though it's now last" {

@@ -130,22 +130,22 @@ test "the time in net and the goals against are the timekeeper's, and add up" {
   var empty_net_goals = 0, ejected = 0, idle = 0
   for seed in 0..400 {
     var rng = random.new(u64(seed))
-    entered = on_time(random_game(edit rng))
-    keeper = timekeeper_of(entered)
-    text = report(Sheet(entered))
-    expect text.contains("GOALIES") == not entered.goalie_changes.is_empty()
-    if entered.goalie_changes.is_empty() { continue }
+    game = on_time(random_game(edit rng))
+    keeper = timekeeper_of(game)
+    text = report(Sheet(game))
+    expect text.contains("GOALIES") == not game.goalie_changes.is_empty()
+    if game.goalie_changes.is_empty() { continue }
 
-    rules = entered.rules
-    played = 3 * rules.period_seconds + (periods_of(entered) - 3) * rules.overtime_seconds
+    rules = game.rules
+    played = 3 * rules.period_seconds + (periods_of(game) - 3) * rules.overtime_seconds
     for side in Side.all {
       seconds = keeper.restarts[..played].map(restart => net_name(restart.nets[Int(side)]))
       var beaten = List<Text>(), names = List<Text>(), rows = List<Text>()
-      for index, goal in entered.goals {
+      for index, goal in game.goals {
         if goal.side != side { beaten.push(net_name(keeper.goal_nets[index].1)) }
       }
 
-      for change in entered.goalie_changes {
+      for change in game.goalie_changes {
         if change.side == side and change.goalie is not none {
           names.push_unique(net_name(Net { goalie: change.goalie }))
         }
@@ -162,7 +162,7 @@ test "the time in net and the goals against are the timekeeper's, and add up" {
         if time == 0 { idle += 1 }
       }
 
-      expect net_rows(text, entered.team(side).name) == rows
+      expect net_rows(text, game.team(side).name) == rows
       empty_net_goals += beaten.count(name => name == "Empty net")
       first_in = seconds.find_where(name => name.starts_with("#")) else continue
       if seconds[first_in..].has("Not recorded") { ejected += 1 }

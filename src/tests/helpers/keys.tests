@@ -36,9 +36,9 @@ pub fn select(row: Size) -> Text { "2{to_top}{down.repeat(row)}" }
 pub fn served_by(number: Int) -> Text { "\r{down.repeat(6)}{clear}{number}{done}" }
 
 // The keys that fill in a penalty's form, over whatever it has, and finish it.
-pub fn penalty_keys(entered: Game, given: Penalty) -> Text {
+pub fn penalty_keys(game: Game, given: Penalty) -> Text {
   answers: List<Text> = [
-    clear + clock.period_name(entered.rules, given.at.period),
+    clear + clock.period_name(game.rules, given.at.period),
     clear + as_minutes(given.at.reading),
     if given.side is :home { "h" } else { "v" },
     offender_keys(given),

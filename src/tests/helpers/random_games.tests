@@ -57,25 +57,25 @@ pub fn empty_game(rules: Rules) -> Game {
 }
 
 // Often it's the time of an event that has been entered, and now and then there's no such time.
-fn random_time(edit rng: random.Rng, entered: Game) -> ClockTime {
-  if rng.below(3) == 0 and rng.choice(entered.penalties) is some(penalty) { return penalty.at }
-  if rng.below(8) == 0 and rng.choice(entered.goals) is some(goal) { return goal.at }
-  if rng.below(8) == 0 and rng.choice(entered.goalie_changes) is some(change) { return change.at }
+fn random_time(edit rng: random.Rng, game: Game) -> ClockTime {
+  if rng.below(3) == 0 and rng.choice(game.penalties) is some(penalty) { return penalty.at }
+  if rng.below(8) == 0 and rng.choice(game.goals) is some(goal) { return goal.at }
+  if rng.below(8) == 0 and rng.choice(game.goalie_changes) is some(change) { return change.at }
   if rng.below(30) == 0 {
-    return ClockTime { period: 1, reading: entered.rules.period_seconds + 1 }
+    return ClockTime { period: 1, reading: game.rules.period_seconds + 1 }
   }
 
-  times = scoreboard(entered.rules).flat_map(shown => shown)
+  times = scoreboard(game.rules).flat_map(shown => shown)
   times[rng.below(times.size)]
 }
 
-pub fn with_random_event(edit rng: random.Rng, take entered: Game) -> Game {
-  at = random_time(edit rng, entered)
+pub fn with_random_event(edit rng: random.Rng, take game: Game) -> Game {
+  at = random_time(edit rng, game)
   if rng.below(5) == 0 {
     goalie: Number? = if rng.below(5) < 2 { none } else { rng.below(squad + 1) }
-    entered.goalie_changes.push(GoalieChange { at, side: random_side(edit rng), goalie })
+    game.goalie_changes.push(GoalieChange { at, side: random_side(edit rng), goalie })
   } else if rng.below(5) < 2 {
-    entered.goals.push(Goal {
+    game.goals.push(Goal {
       at,
       side: random_side(edit rng),
       scorer: rng.below(squad + 1),
@@ -87,31 +87,30 @@ pub fn with_random_event(edit rng: random.Rng, take entered: Game) -> Game {
     if rng.below(40) == 0 { penalty.offender = squad }
     if rng.below(40) == 0 { penalty.served_by = squad }
     if penalty.offender is none and rng.below(3) == 0 { penalty.served_by = none }
-    entered.penalties.push(penalty)
+    game.penalties.push(penalty)
   }
 
-  entered
+  game
 }
 
 // Whether the entries could be true, leaving aside who is in the box.
-pub fn is_well_formed(entered: Game) -> Bool {
-  seconds = scoreboard(entered.rules)
-  for goal in entered.goals {
+pub fn is_well_formed(game: Game) -> Bool {
+  seconds = scoreboard(game.rules)
+  for goal in game.goals {
     // The first time shown for a second is the one that the clock ran to.
     has_clock_run = seconds[1..].any(shown => shown[0] == goal.at)
-    if not has_clock_run or entered.goals.count(other => other.at == goal.at) > 1 { return false }
+    if not has_clock_run or game.goals.count(other => other.at == goal.at) > 1 { return false }
     if Set.of([goal.scorer] + goal.assists).size <= goal.assists.size { return false }
     if goal.scorer == squad or goal.assists.has(squad) { return false }
   }
 
-  for change in entered.goalie_changes {
+  for change in game.goalie_changes {
     shown = seconds.first_where(times => times.has(change.at)) else return false
-    together =
-      entered.goalie_changes.count(other => other.side == change.side and shown.has(other.at))
+    together = game.goalie_changes.count(other => other.side == change.side and shown.has(other.at))
     if together > 1 or change.goalie == squad { return false }
   }
 
-  entered.penalties.all(
+  game.penalties.all(
     penalty => seconds.any(shown => shown.has(penalty.at))
       and penalty.offender != squad
       and penalty.served_by != squad
@@ -120,17 +119,17 @@ pub fn is_well_formed(entered: Game) -> Bool {
 }
 
 // The game as a scorer who missed nothing would have written it down.
-pub fn on_time(entered: Game) -> Game {
-  var ordered = Game { ..entered, goals: [], penalties: [], goalie_changes: [] }
-  for shown in scoreboard(entered.rules) {
-    ordered.goals.append(entered.goals.filter(goal => shown.has(goal.at)))
+pub fn on_time(game: Game) -> Game {
+  var ordered = Game { ..game, goals: [], penalties: [], goalie_changes: [] }
+  for shown in scoreboard(game.rules) {
+    ordered.goals.append(game.goals.filter(goal => shown.has(goal.at)))
     for side in [Side.home, :visitors] {
       ordered.goalie_changes.append(
-        entered.goalie_changes.filter(change => change.side == side and shown.has(change.at))
+        game.goalie_changes.filter(change => change.side == side and shown.has(change.at))
       )
     }
 
-    called = entered.penalties.filter(penalty => shown.has(penalty.at))
+    called = game.penalties.filter(penalty => shown.has(penalty.at))
     for kind in [Kind.major, :minor, :misconduct, :game_misconduct] {
       for side in [Side.home, :visitors] {
         ordered.penalties.append(called.filter(given => given.kind == kind and given.side == side))
@@ -141,37 +140,35 @@ pub fn on_time(entered: Game) -> Game {
   ordered
 }
 
-pub fn timekeeper_of(entered: Game) -> Timekeeper {
-  ordered = on_time(entered)
+pub fn timekeeper_of(game: Game) -> Timekeeper {
+  ordered = on_time(game)
   keep_time(ordered.rules, ordered.goals, ordered.penalties, ordered.goalie_changes)
 }
 
-pub fn accepted(entered: Game) -> Sheet? {
-  Sheet(entered) catch _ { none }
+pub fn accepted(game: Game) -> Sheet? {
+  Sheet(game) catch _ { none }
 }
 
 // A game that the timekeeper has no objection to, with its events in the order that they were
 // drawn.
 pub fn random_game(edit rng: random.Rng) -> Game {
-  var entered = empty_game(random_rules(edit rng))
+  var game = empty_game(random_rules(edit rng))
   for _ in 0..14 + rng.below(55) {
-    changed = with_random_event(edit rng, entered)
-    if is_well_formed(changed) and timekeeper_of(changed).objections.is_empty() {
-      entered = changed
-    }
+    changed = with_random_event(edit rng, game)
+    if is_well_formed(changed) and timekeeper_of(changed).objections.is_empty() { game = changed }
   }
 
-  entered
+  game
 }
 
-pub fn with_more(entered: Game, more: [Penalty]) -> Game {
-  Game { ..entered, penalties: entered.penalties + more }
+pub fn with_more(game: Game, more: [Penalty]) -> Game {
+  Game { ..game, penalties: game.penalties + more }
 }
 
-pub fn periods_of(entered: Game) -> Size {
-  has_overtime = entered.goals.any(goal => goal.at.period == 4)
-    or entered.penalties.any(penalty => penalty.at.period == 4)
-    or entered.goalie_changes.any(change => change.at.period == 4)
+pub fn periods_of(game: Game) -> Size {
+  has_overtime = game.goals.any(goal => goal.at.period == 4)
+    or game.penalties.any(penalty => penalty.at.period == 4)
+    or game.goalie_changes.any(change => change.at.period == 4)
   if has_overtime { 4 } else { 3 }
 }
 

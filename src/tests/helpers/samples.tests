@@ -49,10 +49,10 @@ pub fn game_with(goals: [Goal] = [], penalties: [Penalty] = []) -> Game {
 // Each team has the numbers 1 to 20, 30 and 31, and every player has this name.
 pub fn full_game(goals: [Goal] = [], penalties: [Penalty] = [], name: Str = "Jo") -> Game {
   numbers = List.filled_by(20, index => index + 1) + [30, 31]
-  var entered = game_with(goals, penalties)
-  entered.home.players = numbers.map(number => Player { number, name })
-  entered.visitors.players = entered.home.players
-  entered
+  var game = game_with(goals, penalties)
+  game.home.players = numbers.map(number => Player { number, name })
+  game.visitors.players = game.home.players
+  game
 }
 
 // Both teams' #30 goes in at the start, and then come these changes.
@@ -61,10 +61,10 @@ pub fn started_game(
   goals: [Goal] = [],
   penalties: [Penalty] = [],
 ) -> Game {
-  var entered = full_game(goals, penalties)
-  entered.goalie_changes = Side.all.map(side => goes_in("1 20:00", side, 30))
-  entered.goalie_changes.extend(changes)
-  entered
+  var game = full_game(goals, penalties)
+  game.goalie_changes = Side.all.map(side => goes_in("1 20:00", side, 30))
+  game.goalie_changes.extend(changes)
+  game
 }
 
 // Whether the two differ in nothing but the order of entry that they keep for later edits.
@@ -86,7 +86,7 @@ pub fn busy_game() -> Game {
 }
 
 // Why the game is refused, or else "ok".
-pub fn verdict(take entered: Game) -> Text {
-  _ = Sheet(entered) catch refusal { return refusal.message }
+pub fn verdict(take game: Game) -> Text {
+  _ = Sheet(game) catch refusal { return refusal.message }
   "ok"
 }

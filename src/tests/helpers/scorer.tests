@@ -12,8 +12,8 @@ import ./reading { net_rows }
 
 pub data Scorer { state: App, session: ui.Session }
 
-pub fn Scorer.new(take entered: Game) -> Scorer {
-  Scorer { state: App.new(Sheet(entered), Rules {}), session: ui.Session.new((80, 24)) }
+pub fn Scorer.new(take game: Game) -> Scorer {
+  Scorer { state: App.new(Sheet(game), Rules {}), session: ui.Session.new((80, 24)) }
 }
 
 pub fn Scorer.render(edit self) -> tui.Frame {
