@@ -84,11 +84,9 @@ fn App.sign(edit self, side: Side, take coach: Line) {
   if @review.signed(@sheet) is not none { @saved_sheet = none }
 }
 
-// Every change to the game comes through here. It fails with a Refusal, and changes nothing, if the
-// game can't have gone that way.
-fn App.change_to(edit self, take changed: Game) {
-  next = Sheet.new(changed)
-  if next.entered == @sheet.entered { return }
+// Every change to the game comes through here.
+fn App.change_to(edit self, take next: Sheet) {
+  if next.has_same_draft(@sheet) { return }
   @earlier.push(Frozen.of(replace(edit @sheet, next)))
   @irreversible = none
 }
@@ -183,20 +181,20 @@ pub fn App.half_of_pair(self) -> Penalty? {
 }
 
 fn App.enter(edit self, purpose: Purpose, form: Form) {
-  var changed = copy @sheet.entered
+  var changed = @sheet.draft()
   match purpose {
     :signature(side) => @sign(side, form.name(:coach))
     :rules => {
       changed.rules = rules_form.read_rules(form)
-      @change_to(changed)
+      @change_to(Sheet(changed))
     }
     :names => {
       roster_forms.enter_names(form, edit changed)
-      @change_to(changed)
+      @change_to(Sheet(changed))
     }
     :player(side, index) => {
       number = roster_forms.enter_player(form, edit changed, side, index)
-      @change_to(changed)
+      @change_to(Sheet(changed))
       players = @sheet.game.team(side).players
       @roster_rows[Int(side)] = players.find_where(player => player.number == number)
         else panic("the player was just entered")
@@ -207,7 +205,7 @@ fn App.enter(edit self, purpose: Purpose, form: Form) {
     :goal(index) => {
       goal = event_forms.read_goal(form, changed)
       if index is some(at) { changed.goals[at] = goal } else { changed.goals.push(goal) }
-      @change_to(changed)
+      @change_to(Sheet(changed))
       @show_entered(:goal(@sheet.game.goals.find(goal) else panic("the goal was just entered")))
     }
     :goalie_change(index) => {
@@ -216,41 +214,29 @@ fn App.enter(edit self, purpose: Purpose, form: Form) {
       // It goes last even if it was edited, so that a clash in a break names the other change.
       if index is some(at) { _ = changed.goalie_changes.remove(at) }
       changed.goalie_changes.push(change)
-      @change_to(changed)
+      @change_to(Sheet(changed))
       found = @sheet.game.goalie_changes.find(change)
       @show_entered(:goalie_change(found else panic("the change was just entered")))
     }
-    :penalty(index) => {
-      penalty = event_forms.read_penalty(form, changed)
-      entry = index.map(at => @sheet.entry_of(at)) else changed.penalties.size
-      if index is not none {
-        changed.penalties[entry] = penalty
-      } else {
-        changed.penalties.push(penalty)
-      }
-
-      @enter_penalty(changed, entry)
-    }
-    :match_for(first) => {
-      changed.penalties.append([first, event_forms.read_match(form, first)])
-      @enter_penalty(changed, changed.penalties.size - 1)
-    }
+    :penalty(index) => @enter_penalties([event_forms.read_penalty(form, changed)], index)
+    :match_for(first) => @enter_penalties([first, event_forms.read_match(form, first)], none)
     :pair_deletion(index, other) => if form.is_yes(:delete_both) {
       time = @sheet.time_of(:penalty(index)).text(changed.rules)
-      @change_to(@without_pair(index, other))
+      @change_to(@sheet.without_penalties([index, other]))
       @report("Deleted both penalties at {time}. Press u to undo.")
     }
   }
 }
 
-// `entry` is the place in `changed` of the penalty that's in the form.
-fn App.enter_penalty(edit self, changed: Game, entry: Size) {
-  @change_to(changed) catch refusal {
-    if refusal.cause != :unnamed_server(changed.penalties[entry]) { fail refusal }
+// The last of these is the one that's in the form.
+fn App.enter_penalties(edit self, given: [Penalty], replacing: Size?) {
+  (next, event) = @sheet.with_penalties(given, replacing) catch refusal {
+    if refusal.cause != :unnamed_server(given[given.size - 1]) { fail refusal }
     fail mistake(:served_by, "type a number, since a player serves a bench penalty")
   }
 
-  @show_entered(@sheet.penalty_entered(entry))
+  @change_to(next)
+  @show_entered(event)
 }
 
 // Selects the event. If it isn't the latest, says so, since that may mean a wrong period.
@@ -266,15 +252,8 @@ fn App.show_entered(edit self, event: Event) {
 }
 
 pub fn App.remove_event(edit self, event: Event) {
-  var changed = copy @sheet.entered
-  time = @sheet.time_of(event).text(changed.rules)
-  match event {
-    :goal(index) => _ = changed.goals.remove(index)
-    :goalie_change(index) => _ = changed.goalie_changes.remove(index)
-    :penalty(index) => _ = changed.penalties.remove(@sheet.entry_of(index))
-  }
-
-  @change_to(changed) catch refusal {
+  time = @sheet.time_of(event).text(@sheet.game.rules)
+  next = @sheet.without(event) catch refusal {
     if event is :penalty(index) and @deletable_match(index) is some(other) {
       @open(:pair_deletion(index, other), "Not deleted alone, because then: {refusal.message}")
       return
@@ -283,26 +262,20 @@ pub fn App.remove_event(edit self, event: Event) {
     return @refuse("Not deleted, because then: {refusal.message}")
   }
 
+  @change_to(next)
   @report("Deleted the event at {time}. Press u to undo.")
 }
 
 // The penalty that cancels this one, if the two can be deleted together.
 fn App.deletable_match(self, index: Size) -> Size? {
   other = try @sheet.match_of(index)
-  _ = Sheet.new(@without_pair(index, other)) catch _ { return none }
+  _ = @sheet.without_penalties([index, other]) catch _ { return none }
   other
 }
 
-fn App.without_pair(self, index: Size, other: Size) -> Game {
-  var changed = copy @sheet.entered
-  (a, b) = (@sheet.entry_of(index), @sheet.entry_of(other))
-  for entry in [max(a, b), min(a, b)] { _ = changed.penalties.remove(entry) }
-  changed
-}
-
 pub fn App.remove_player(edit self, side: Side, index: Size) {
-  var changed = copy @sheet.entered
+  var changed = @sheet.draft()
   player = changed.team(side).players.remove(index)
-  @change_to(changed) catch refusal { return @refuse(refusal.message) }
+  @change_to(Sheet(changed)) catch refusal { return @refuse(refusal.message) }
   @report("Removed #{player.number} {player.name}. Press u to undo.")
 }

@@ -38,7 +38,7 @@ const save_interval = 200ms
 type State { app: App, files: Storage }
 
 fn State.has_changes(self) -> Bool {
-  not @files.holds(@app.sheet.entered) or @app.has_rules_to_save or @app.sheet_to_save() is not none
+  not @files.holds(@app.sheet) or @app.has_rules_to_save or @app.sheet_to_save() is not none
 }
 
 fn State.write_changes(edit self) {
@@ -63,7 +63,7 @@ fn State.write_changes(edit self) {
 fn autosave(edit state: State) {
   // A save can fail or panic after it has replaced its file. A panic also undoes what its event did
   // to the state, so this is done at the change itself, and not with the save.
-  state.files.doubt_draft_unless(state.app.sheet.entered)
+  state.files.doubt_draft_unless(state.app.sheet)
   is_pending = state.has_changes() or state.app.disk_problem is not none
   if is_pending and ui.every("save", save_interval) {
     state.app.disk_problem = none
@@ -116,9 +116,9 @@ fn run(options: Options) -> ui.Ending {
   state.app.saved_sheet = state.files.read_saved_sheet()
   ending = run_on_screen(edit state)
   state.write_changes() catch e {
-    if state.files.holds(state.app.sheet.entered) { fail Failure { message: "can't write {e}" } }
+    if state.files.holds(state.app.sheet) { fail Failure { message: "can't write {e}" } }
 
-    Console.print(storage.draft_text(state.app.sheet.entered))
+    Console.print(storage.draft_text(state.app.sheet.draft()))
     fail Failure { message: "can't write the draft, so it's printed above: {e}" }
   }
 

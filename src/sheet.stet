@@ -1,8 +1,8 @@
 // A game whose entries agree with each other, and all that's worked out from them.
 //
-// A Sheet never changes. To correct one, edit a copy of `entered` and make another, which replays
+// A Sheet never changes. To correct one, edit its `draft()` and make another, which replays
 // the game from the opening face-off.
-part events, marks, refusals, valid_game, proofs/ordering, proofs/short_handed
+part entry_order, events, marks, refusals, valid_game, proofs/ordering, proofs/short_handed
 
 import ./clock { ClockTime }
 import ./game { Game, Goal, GoalieChange, Number, Penalty, Refusal, Side, Team }
@@ -16,9 +16,7 @@ import ./rules { Rules }
 
 pub type Sheet {
   pub readonly game: Game,
-  // The same game with its penalties in the order of entry, which decides between those that an
-  // edit brings to one stoppage. It's what the draft holds.
-  pub readonly entered: Game,
+  entry_order: List<Size>,  // The indexes of the game's penalties, from the first that was entered.
   pub readonly timeline: Timeline,
   marks: List<Bool>,
 }
@@ -26,12 +24,16 @@ pub type Sheet {
   claim @timeline == replay(@game.rules, @game.goals, @game.penalties)
 
   // Penalties that tie are listed as they were entered.
-  claim @entered == Game { ..@game, penalties: @entered.penalties }
+  claim is_entry_order(@entry_order, @game.penalties)
   claim keeps_ties(
     @game.penalties,
-    @entered.penalties,
+    @entry_order.map(index => @game.penalties[index]),
     (a, b) => is_listed_before(@game.rules, a, b),
   )
+
+  // No other order of entry goes with the same draft, so reopening one finds this order again.
+  claim (@game.penalties, @entry_order)
+    == sort_penalties(@game.rules, @entry_order.map(index => @game.penalties[index]))
 
   // **No credit in the box.**
   claim every goal in @game.goals {
@@ -78,63 +80,64 @@ pub type Sheet {
   claim @timeline.terms.sorted((a, b) => a.called < b.called)
 
 // Puts the entries in order, and fails with a Refusal if they can't all be true.
-pub fn Sheet.new(take entered: Game) -> Sheet {
+pub fn Sheet.new(take draft: Game) -> Sheet {
   // **The score.** Each team has a point for each goal that was entered for it, and no others.
   claim if succeeds {
     every side: Side {
-      result.game.score(side) == entered.goals.count(goal => goal.side == side)
+      result.game.score(side) == draft.goals.count(goal => goal.side == side)
     }
   }
 
   // **A valid game is accepted,** as it was entered, and no other is.
-  spec ordered = in_order(old entered)
+  spec ordered = in_order(old draft).0
   claim succeeds
     == (has_possible_entries(ordered)
       and respects_the_box(ordered, replay(ordered.rules, ordered.goals, ordered.penalties).terms))
   claim if succeeds {
-    result.game == ordered and has_same_entries(result.game, old entered)
+    result.game == ordered and has_same_entries(result.game, old draft)
   }
 
   // **The order of entry** is kept, for the next edit.
-  claim if succeeds { result.entered.penalties == (old entered).penalties }
+  claim if succeeds { result.draft().penalties == (old draft).penalties }
 
-  game = in_order(entered)
+  (game, entry_order) = in_order(draft)
   check_entries(game)
   timeline = replay(game.rules, game.goals, game.penalties)
   check_the_box(game, timeline.terms)
   marks = List.filled_by(timeline.terms.size, index => blocks_signing(game, timeline.terms, index))
-  Sheet { game, entered: Game { ..game, penalties: entered.penalties }, timeline, marks }
+  Sheet { game, entry_order, timeline, marks }
 }
 
 // **Forgotten events.** A sheet's events give that same sheet again, in whatever order they're
 // entered, so long as a team's penalties of one kind at one stoppage keep theirs.
-pub proof fn order_of_entry_is_ignored(sheet: Sheet, entered: Game) {
-  require entered == Game {
+pub proof fn forgotten_events_give_same_sheet(sheet: Sheet, draft: Game) {
+  require draft == Game {
     ..sheet.game,
-    goals: entered.goals,
-    penalties: entered.penalties,
-    goalie_changes: entered.goalie_changes,
+    goals: draft.goals,
+    penalties: draft.penalties,
+    goalie_changes: draft.goalie_changes,
   }
 
-  require is_permutation(entered.goals, sheet.game.goals)
-  require is_permutation(entered.goalie_changes, sheet.game.goalie_changes)
+  require is_permutation(draft.goals, sheet.game.goals)
+  require is_permutation(draft.goalie_changes, sheet.game.goalie_changes)
   require keeps_ties(
     sheet.game.penalties,
-    entered.penalties,
-    (a, b) => is_listed_before(entered.rules, a, b),
+    draft.penalties,
+    (a, b) => is_listed_before(draft.rules, a, b),
   )
 
-  claim in_order(entered) == sheet.game
-  claim Sheet.new(entered) == Sheet { ..sheet, entered: Sheet.new(entered).entered }
+  claim in_order(draft).0 == sheet.game
+  claim Sheet.new(draft) == Sheet { ..sheet, entry_order: Sheet.new(draft).entry_order }
 
-  has_one_order(sheet.game, in_order(entered), entered)
+  has_one_order(sheet.game, in_order(draft).0, draft)
 }
 
 // **A draft opens as it was left,** with its order of entry too.
 pub proof fn draft_gives_same_sheet(sheet: Sheet) {
-  claim Sheet.new(sheet.entered) == sheet
+  claim Sheet.new(sheet.draft()) == sheet
 
-  order_of_entry_is_ignored(sheet, sheet.entered)
+  forgotten_events_give_same_sheet(sheet, sheet.draft())
+  prove in_order(sheet.draft()).1 == sheet.entry_order
 }
 
 // **No goalie change alters any penalty's start or release.**
@@ -160,34 +163,6 @@ pub proof fn wiped_out_minor_costs_nothing(sheet: Sheet, index: Size, second: In
 
 pub fn Sheet.blank(rules: Rules) -> Sheet {
   Sheet.new(Game { rules }) catch _ { panic("a game with no entries has nothing to refuse") }
-}
-
-// The place in the order of entry of the penalty that's listed at this index.
-pub fn Sheet.entry_of(self, index: Size) -> Size {
-  same_penalty(@game.penalties, index, @entered.penalties)
-}
-
-// The penalty that has this place in the order of entry.
-pub fn Sheet.penalty_entered(self, entry: Size) -> Event {
-  :penalty(same_penalty(@entered.penalties, entry, @game.penalties))
-}
-
-// Finds one list's penalty in another order of that list. Those that are just alike keep theirs.
-fn same_penalty(from: [Penalty], index: Size, to: [Penalty]) -> Size {
-  require index < from.size
-
-  claim result < to.size and to[result] == from[index]
-  claim to[..result].count(other => other == from[index])
-    == from[..index].count(other => other == from[index])
-
-  var to_skip = from[..index].count(other => other == from[index])
-  for at, penalty in to {
-    if penalty != from[index] { continue }
-    if to_skip == 0 { return at }
-    to_skip -= 1
-  }
-
-  panic("both lists have the same penalties")
 }
 
 // The team's penalties that have time left as the clock starts again at this second.
@@ -219,24 +194,4 @@ pub fn Sheet.runners_at(self, side: Side, second: Int) -> Int {
 
   @game.rules.runners
     - @unserved_at(side, second).count(term => term.shortens_team() and term.start <= second)
-}
-
-// Only a team's penalties of one kind at one stoppage stay in the order that they were entered.
-fn in_order(take game: Game) -> Game {
-  claim has_same_entries(result, old game) and is_in_order(result)
-  claim keeps_ties(
-    result.penalties,
-    (old game).penalties,
-    (a, b) => is_listed_before(result.rules, a, b),
-  )
-
-  rules = game.rules
-  game.home.players.sort_by(player => player.number)
-  game.visitors.players.sort_by(player => player.number)
-  game.goals.sort_by(goal => goal.at.second(rules))
-  game.goalie_changes.sort_by(change => (change.at.second(rules), Int(change.side)))
-  game.penalties.sort_by(
-    penalty => (penalty.at.second(rules), Int(penalty.kind), Int(penalty.side))
-  )
-  game
 }

@@ -81,8 +81,8 @@ fn read_draft(bytes: [u8]) -> Sheet {
 pub fn draft_text(game: Game) -> Text { json.pretty(json.encode(game)) + "\n" }
 
 // Whether this is the game that the folder would open with.
-pub fn Storage.holds(self, game: Game) -> Bool {
-  @draft_state is not :in_doubt and game == @draft.entered
+pub fn Storage.holds(self, sheet: Sheet) -> Bool {
+  @draft_state is not :in_doubt and sheet.has_same_draft(@draft)
 }
 
 pub fn Storage.had_draft(self) -> Bool { @draft_state is :written }
@@ -90,13 +90,13 @@ pub fn Storage.had_draft(self) -> Bool { @draft_state is :written }
 pub fn Storage.has_draft(self) -> Bool { read_if_there(draft_file(@folder)) is not none }
 
 // Once the draft is due to be replaced, it's in doubt until a save succeeds.
-pub fn Storage.doubt_draft_unless(edit self, game: Game) {
-  if not @holds(game) { @draft_state = :in_doubt }
+pub fn Storage.doubt_draft_unless(edit self, sheet: Sheet) {
+  if not @holds(sheet) { @draft_state = :in_doubt }
 }
 
 pub fn Storage.keep_draft(edit self, sheet: Sheet) {
-  if @holds(sheet.entered) { return }
-  io.save(draft_file(@folder), draft_text(sheet.entered))
+  if @holds(sheet) { return }
+  io.save(draft_file(@folder), draft_text(sheet.draft()))
   @draft = sheet
   @draft_state = :written
 }

@@ -190,17 +190,17 @@ pub spec fn is_ready_to_sign(sheet: Sheet) -> Bool {
   }
 }
 
-// Whether `ordered` has just the entries of `entered`.
-spec fn has_same_entries(ordered: Game, entered: Game) -> Bool {
-  ordered.occasion == entered.occasion
-    and ordered.rules == entered.rules
-    and ordered.home.name == entered.home.name
-    and ordered.visitors.name == entered.visitors.name
-    and is_permutation(ordered.home.players, entered.home.players)
-    and is_permutation(ordered.visitors.players, entered.visitors.players)
-    and is_permutation(ordered.goals, entered.goals)
-    and is_permutation(ordered.penalties, entered.penalties)
-    and is_permutation(ordered.goalie_changes, entered.goalie_changes)
+// Whether `ordered` has just the entries of `draft`.
+spec fn has_same_entries(ordered: Game, draft: Game) -> Bool {
+  ordered.occasion == draft.occasion
+    and ordered.rules == draft.rules
+    and ordered.home.name == draft.home.name
+    and ordered.visitors.name == draft.visitors.name
+    and is_permutation(ordered.home.players, draft.home.players)
+    and is_permutation(ordered.visitors.players, draft.visitors.players)
+    and is_permutation(ordered.goals, draft.goals)
+    and is_permutation(ordered.penalties, draft.penalties)
+    and is_permutation(ordered.goalie_changes, draft.goalie_changes)
 }
 
 // Whether the team has a minor or major to serve that wasn't cancelled, even one that's waiting.
@@ -215,6 +215,23 @@ spec fn is_listed_before(rules: Rules, a: Penalty, b: Penalty) -> Bool {
   if a.at.second(rules) != b.at.second(rules) { return a.at.second(rules) < b.at.second(rules) }
   if a.kind != b.kind { return Int(a.kind) < Int(b.kind) }
   a.side is :home and b.side is :visitors
+}
+
+// Whether these are the numbers below `count`, in some order.
+spec fn has_each_once(numbers: [Size], count: Int) -> Bool {
+  numbers.size == count
+    and (every number in numbers { number < count })
+    and every number in 0..count { numbers.count_of(number) == 1 }
+}
+
+// Whether `order` has the index of each penalty once. Penalties that are just alike can't be told
+// apart in a draft, so those have to keep the order that they're listed in.
+spec fn is_entry_order(order: [Size], penalties: [Penalty]) -> Bool {
+  order.size == penalties.size
+    and (every index in order { index < penalties.size })
+    and every j, later in order {
+      every i in 0..j { order[i] < later or penalties[order[i]] != penalties[later] }
+    }
 }
 
 // Goalie changes go by their time, and then with the home team's first.

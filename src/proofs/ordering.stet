@@ -1,22 +1,22 @@
 // Why a game's entries have only one order.
 part of sheet
 
-proof fn has_one_order(game: Game, ordered: Game, entered: Game) {
+proof fn has_one_order(game: Game, ordered: Game, draft: Game) {
   spec rules = game.rules
 
   require has_possible_entries(game), is_in_order(game), is_in_order(ordered)
-  require has_same_entries(ordered, entered)
-  require entered == Game {
+  require has_same_entries(ordered, draft)
+  require draft == Game {
     ..game,
-    goals: entered.goals,
-    penalties: entered.penalties,
-    goalie_changes: entered.goalie_changes,
+    goals: draft.goals,
+    penalties: draft.penalties,
+    goalie_changes: draft.goalie_changes,
   }
 
-  require is_permutation(entered.goals, game.goals)
-  require is_permutation(entered.goalie_changes, game.goalie_changes)
-  require keeps_ties(game.penalties, entered.penalties, (a, b) => is_listed_before(rules, a, b))
-  require keeps_ties(ordered.penalties, entered.penalties, (a, b) => is_listed_before(rules, a, b))
+  require is_permutation(draft.goals, game.goals)
+  require is_permutation(draft.goalie_changes, game.goalie_changes)
+  require keeps_ties(game.penalties, draft.penalties, (a, b) => is_listed_before(rules, a, b))
+  require keeps_ties(ordered.penalties, draft.penalties, (a, b) => is_listed_before(rules, a, b))
 
   claim ordered == game
 
@@ -35,7 +35,7 @@ proof fn has_one_order(game: Game, ordered: Game, entered: Game) {
   stable_sorts_agree(
     ordered.penalties,
     game.penalties,
-    entered.penalties,
+    draft.penalties,
     (a, b) => is_listed_before(rules, a, b),
   )
 }
