@@ -1,4 +1,6 @@
 // The state of the interface, and what the scorer can do to it. It knows nothing about the screen.
+part entering
+
 import ./clock { ClockTime }
 import ./event_forms
 import ./form { Field, Form, Mistake, Question, mistake }
@@ -8,7 +10,7 @@ import ./roster_forms
 import ./rules { Rules }
 import ./rules_form
 import ./wording
-import ./sheet { Event, Sheet }
+import ./sheet { Edited, Event, Sheet }
 
 pub table Page | key: Char | title: Str {
   rosters      | '1'       | "Rosters"
@@ -146,136 +148,4 @@ pub fn App.open_signature(edit self, side: Side) {
 pub fn App.open_penalty_with(edit self, event: Event) {
   form = event_forms.penalty_form(@sheet.game, none, @sheet.time_of(event))
   @dialog = Dialog { purpose: :penalty(none), form }
-}
-
-// Enters the open form. If a form is open afterward, returns the field to go to.
-pub fn App.submit(edit self) -> Question? {
-  var dialog = try @dialog.take()
-  @enter(dialog.purpose, dialog.form) catch e {
-    (question, problem) = match e {
-      Mistake(mistake) => (mistake.question, mistake.message)
-      Refusal(refusal)
-        if refusal.cause is :goalie_off and dialog.purpose is :penalty(_) | :match_for(_) =>
-          (Question.served_by, refusal.message)
-      Refusal(refusal) => (dialog.form.fields[0].question, refusal.message)
-    }
-
-    is_clash = e is Refusal(refusal) and refusal.cause is not :entry
-    @dialog = Dialog { ..dialog, problem, clashing: if is_clash { dialog.form } else { none } }
-    return question
-  }
-
-  @dialog.map(next => next.form.fields[0].question)
-}
-
-// The new minor or major in the open form, if it was refused as it stands because of another event.
-// It may yet be accepted together with its match.
-pub fn App.half_of_pair(self) -> Penalty? {
-  dialog = try @dialog
-  if dialog.purpose is not :penalty(none) or dialog.clashing != some(dialog.form) { return none }
-  penalty = event_forms.read_penalty(dialog.form, @sheet.game) catch _ {
-    panic("it was read before it was refused")
-  }
-
-  if penalty.kind.shortens_team { penalty } else { none }
-}
-
-fn App.enter(edit self, purpose: Purpose, form: Form) {
-  var changed = @sheet.draft()
-  match purpose {
-    :signature(side) => @sign(side, form.name(:coach))
-    :rules => {
-      changed.rules = rules_form.read_rules(form)
-      @change_to(Sheet(changed))
-    }
-    :names => {
-      roster_forms.enter_names(form, edit changed)
-      @change_to(Sheet(changed))
-    }
-    :player(side, index) => {
-      number = roster_forms.enter_player(form, edit changed, side, index)
-      @change_to(Sheet(changed))
-      players = @sheet.game.team(side).players
-      @roster_rows[Int(side)] = players.find_where(player => player.number == number)
-        else panic("the player was just entered")
-
-      // A roster is entered in one go.
-      if index is none { @open(purpose) }
-    }
-    :goal(index) => {
-      goal = event_forms.read_goal(form, changed)
-      if index is some(at) { changed.goals[at] = goal } else { changed.goals.push(goal) }
-      @change_to(Sheet(changed))
-      @show_entered(:goal(@sheet.game.goals.find(goal) else panic("the goal was just entered")))
-    }
-    :goalie_change(index) => {
-      change = event_forms.read_goalie_change(form, changed)
-
-      // It goes last even if it was edited, so that a clash in a break names the other change.
-      if index is some(at) { _ = changed.goalie_changes.remove(at) }
-      changed.goalie_changes.push(change)
-      @change_to(Sheet(changed))
-      found = @sheet.game.goalie_changes.find(change)
-      @show_entered(:goalie_change(found else panic("the change was just entered")))
-    }
-    :penalty(index) => @enter_penalties([event_forms.read_penalty(form, changed)], index)
-    :match_for(first) => @enter_penalties([first, event_forms.read_match(form, first)], none)
-    :pair_deletion(index, other) => if form.is_yes(:delete_both) {
-      time = @sheet.time_of(:penalty(index)).text(changed.rules)
-      @change_to(@sheet.without_penalties([index, other]))
-      @report("Deleted both penalties at {time}. Press u to undo.")
-    }
-  }
-}
-
-// The last of these is the one that's in the form.
-fn App.enter_penalties(edit self, given: [Penalty], replacing: Size?) {
-  (next, event) = @sheet.with_penalties(given, replacing) catch refusal {
-    if refusal.cause != :unnamed_server(given[given.size - 1]) { fail refusal }
-    fail mistake(:served_by, "type a number, since a player serves a bench penalty")
-  }
-
-  @change_to(next)
-  @show_entered(event)
-}
-
-// Selects the event. If it isn't the latest, says so, since that may mean a wrong period.
-fn App.show_entered(edit self, event: Event) {
-  events = @sheet.events()
-  @event_row = events.find(event) else panic("the event is on the sheet")
-  later = events.count(other => @sheet.second_of(other) > @sheet.second_of(event))
-  if later > 0 {
-    @report(
-      "That comes before {later.with_noun("other event", "other events")}, so the sheet was worked out again."
-    )
-  }
-}
-
-pub fn App.remove_event(edit self, event: Event) {
-  time = @sheet.time_of(event).text(@sheet.game.rules)
-  next = @sheet.without(event) catch refusal {
-    if event is :penalty(index) and @deletable_match(index) is some(other) {
-      @open(:pair_deletion(index, other), "Not deleted alone, because then: {refusal.message}")
-      return
-    }
-
-    return @refuse("Not deleted, because then: {refusal.message}")
-  }
-
-  @change_to(next)
-  @report("Deleted the event at {time}. Press u to undo.")
-}
-
-// The penalty that cancels this one, if the two can be deleted together.
-fn App.deletable_match(self, index: Size) -> Size? {
-  other = try @sheet.match_of(index)
-  _ = @sheet.without_penalties([index, other]) catch _ { return none }
-  other
-}
-
-pub fn App.remove_player(edit self, side: Side, index: Size) {
-  var changed = @sheet.draft()
-  player = changed.team(side).players.remove(index)
-  @change_to(Sheet(changed)) catch refusal { return @refuse(refusal.message) }
-  @report("Removed #{player.number} {player.name}. Press u to undo.")
 }

@@ -16,13 +16,13 @@ pub fn Sheet.has_same_draft(self, other: Sheet) -> Bool {
   @game == other.game and @entry_order == other.entry_order
 }
 
-// The sheet with these penalties entered last, or else in the place of the one at `replacing`.
-// Returns the last of them too, as an event of that sheet.
-pub fn Sheet.with_penalties(self, given: [Penalty], replacing: Size?) -> (Sheet, Event) {
+// The sheet with these penalties entered last, or else in the place of the one at `replacing`. The
+// result's event is the last of them.
+pub fn Sheet.with_penalties(self, given: [Penalty], replacing: Size?) -> Edited {
   require not given.is_empty()
 
   claim if succeeds {
-    result.1 is :penalty(index) and result.0.game.penalties.get(index) == given.last()
+    result.event is :penalty(index) and result.sheet.game.penalties.get(index) == given.last()
   }
 
   var draft = @draft(), place = draft.penalties.size
@@ -32,9 +32,9 @@ pub fn Sheet.with_penalties(self, given: [Penalty], replacing: Size?) -> (Sheet,
   }
 
   for offset, penalty in given { draft.penalties.insert(place + offset, penalty) }
-  next = Sheet.new(draft)
-  last = next.entry_order[place + given.size - 1]
-  (next, :penalty(last))
+  sheet = Sheet.new(draft)
+  listed = sheet.entry_order[place + given.size - 1]
+  Edited { sheet, event: :penalty(listed) }
 }
 
 fn Sheet.place_of(self, index: Size) -> Size {

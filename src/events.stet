@@ -43,14 +43,6 @@ pub fn Sheet.events(self) -> List<Event> {
   (goals + changes + penalties).sorted_by(event => @second_of(event))
 }
 
-pub fn Sheet.without(self, event: Event) -> Sheet {
-  if event is :penalty(index) { return @without_penalties([index]) }
-  var draft = @draft()
-  if event is :goal(index) { _ = draft.goals.remove(index) }
-  if event is :goalie_change(index) { _ = draft.goalie_changes.remove(index) }
-  Sheet.new(draft)
-}
-
 // The other team's penalty that cancels this one, if any does.
 pub fn Sheet.match_of(self, index: Size) -> Size? {
   term = @timeline.terms[index]

@@ -2,7 +2,7 @@
 //
 // A Sheet never changes. To correct one, edit its `draft()` and make another, which replays
 // the game from the opening face-off.
-part entry_order, events, marks, refusals, valid_game, proofs/ordering, proofs/short_handed
+part edits, entry_order, events, marks, refusals, valid_game, proofs/ordering, proofs/short_handed
 
 import ./clock { ClockTime }
 import ./game { Game, Goal, GoalieChange, Number, Penalty, Refusal, Side, Team }
