@@ -1,9 +1,9 @@
 // The state of the interface, and what the scorer can do to it. It knows nothing about the screen.
-part entering
+part entering, pairs
 
 import ./clock { ClockTime }
 import ./event_forms
-import ./form { Field, Form, Mistake, Question, mistake }
+import ./form { Field, Form, Mistake, Question }
 import ./game { Game, Line, Penalty, Refusal, Side }
 import ./review { Review, SignedSheet, signed_copy }
 import ./roster_forms
@@ -31,12 +31,7 @@ pub type Purpose =
   | pair_deletion(index: Size, other: Size)
   | signature(side: Side)
 
-pub data Dialog {
-  purpose: Purpose,
-  form: Form,
-  problem: Text = "",
-  clashing: Form? = none,  // The form as it was, if it was refused because of another event.
-}
+pub data Dialog { purpose: Purpose, form: Form, problem: Text = "", offer: MatchOffer? = none }
 
 // The answer to the scorer's last action.
 pub type Notice = done(Text) | refused(Text)

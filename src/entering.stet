@@ -1,36 +1,27 @@
 // What entering each form does, and deleting what was entered.
 part of app
 
+// A refusal, with the penalty that was in the form.
+data RefusedPenalty { penalty: Penalty, refusal: Refusal }
+
 // Enters the open form. If a form is open afterward, returns the field to go to.
 pub fn App.submit(edit self) -> Question? {
-  var dialog = try @dialog.take()
+  dialog = try @dialog.take()
   @enter(dialog.purpose, dialog.form) catch e {
-    (question, problem) = match e {
-      Mistake(mistake) => (mistake.question, mistake.message)
-      Refusal(refusal)
-        if refusal.cause is :goalie_off and dialog.purpose is :penalty(_) | :match_for(_) =>
-          (Question.served_by, refusal.message)
-      Refusal(refusal) => (dialog.form.fields[0].question, refusal.message)
+    (mistake, offer): (Mistake, MatchOffer?) = match e {
+      Mistake(mistake) => (mistake, none)
+      Refusal(refusal) => (dialog.form.refused(refusal), none)
+      RefusedPenalty(refused) => (
+        event_forms.refused_penalty(dialog.form, refused.penalty, refused.refusal),
+        dialog.match_offer(refused),
+      )
     }
 
-    is_clash = e is Refusal(refusal) and refusal.cause is not :entry
-    @dialog = Dialog { ..dialog, problem, clashing: if is_clash { dialog.form } else { none } }
-    return question
+    @dialog = Dialog { ..dialog, problem: mistake.message, offer }
+    return mistake.question
   }
 
   @dialog.map(next => next.form.fields[0].question)
-}
-
-// The new minor or major in the open form, if it was refused as it stands because of another event.
-// It may yet be accepted together with its match.
-pub fn App.half_of_pair(self) -> Penalty? {
-  dialog = try @dialog
-  if dialog.purpose is not :penalty(none) or dialog.clashing != some(dialog.form) { return none }
-  penalty = event_forms.read_penalty(dialog.form, @sheet.game) catch _ {
-    panic("it was read before it was refused")
-  }
-
-  if penalty.kind.shortens_team { penalty } else { none }
 }
 
 // Fails, and changes nothing, if the form can't be read or the game can't have gone that way.
@@ -78,11 +69,10 @@ fn App.enter_goalie_change(edit self, form: Form, index: Size?) {
   @accept(@sheet.with_goalie_change(event_forms.read_goalie_change(form, @sheet.game), index))
 }
 
-// The last of these is the one that's in the form.
+// This takes one penalty or a pair. The last is the one that's in the form.
 fn App.enter_penalties(edit self, given: [Penalty], replacing: Size?) {
   edited = @sheet.with_penalties(given, replacing) catch refusal {
-    if refusal.cause != :unnamed_server(given[given.size - 1]) { fail refusal }
-    fail mistake(:served_by, "type a number, since a player serves a bench penalty")
+    fail RefusedPenalty { penalty: given[given.size - 1], refusal }
   }
 
   @accept(edited)
@@ -106,29 +96,12 @@ fn App.accept(edit self, take edited: Edited) {
 pub fn App.remove_event(edit self, event: Event) {
   time = @sheet.time_of(event).text(@sheet.game.rules)
   next = @sheet.without(event) catch refusal {
-    if event is :penalty(index) and @deletable_match(index) is some(other) {
-      @open(:pair_deletion(index, other), "Not deleted alone, because then: {refusal.message}")
-      return
-    }
-
+    if @offer_pair_deletion(event, refusal) { return }
     return @refuse("Not deleted, because then: {refusal.message}")
   }
 
   @change_to(next)
   @report("Deleted the event at {time}. Press u to undo.")
-}
-
-// The penalty that cancels this one, if the two can be deleted together.
-fn App.deletable_match(self, index: Size) -> Size? {
-  other = try @sheet.match_of(index)
-  _ = @sheet.without_penalties([index, other]) catch _ { return none }
-  other
-}
-
-fn App.remove_pair(edit self, index: Size, other: Size) {
-  time = @sheet.time_of(:penalty(index)).text(@sheet.game.rules)
-  @change_to(@sheet.without_penalties([index, other]))
-  @report("Deleted both penalties at {time}. Press u to undo.")
 }
 
 pub fn App.remove_player(edit self, side: Side, index: Size) {

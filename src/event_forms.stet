@@ -1,7 +1,7 @@
 // The forms for a goal, a penalty and a goalie change.
 import ./clock { ClockTime }
-import ./form { Choice, Field, Form, Question, mistake, yes_or_no }
-import ./game { Game, Goal, GoalieChange, Number, Penalty, Side }
+import ./form { Choice, Field, Form, Mistake, Question, mistake, yes_or_no }
+import ./game { Game, Goal, GoalieChange, Number, Penalty, Refusal, Side }
 import ./names { penalty_name }
 import ./rules { Kind }
 
@@ -78,6 +78,16 @@ pub fn read_penalty(form: Form, game: Game) -> Penalty {
   side = read_side(form)
   (kind, _) = kind_keys[form.choice(:kind)]
   read_penalty_of(form, at, side, kind)
+}
+
+// Sends the scorer to "Served by" for a penalty that names no server, or that puts a goalie off.
+pub fn refused_penalty(form: Form, penalty: Penalty, refusal: Refusal) -> Mistake {
+  match refusal.cause {
+    :unnamed_server(unserved) if unserved == penalty =>
+      mistake(:served_by, "type a number, since a player serves a bench penalty")
+    :goalie_off => Mistake { question: :served_by, message: refusal.message }
+    :entry | :player_off | :unnamed_server(_) => form.refused(refusal)
+  }
 }
 
 // The form for the other team's penalty that matches this one, which hasn't been entered yet.

@@ -1,6 +1,6 @@
 // A form that's being filled in, and the ways to read its fields.
 import unicode
-import ./game { Line, Number }
+import ./game { Line, Number, Refusal }
 
 pub table Question  | label: Str {
   home_name         | "Home team"
@@ -58,11 +58,16 @@ pub fn yes_or_no(question: Question, is_yes: Bool) -> Field {
 // `note` is shown above the fields.
 pub data Form { title: Text, note: Text = "", fields: List<Field> }
 
-// A field that can't be read.
+// Why a form can't be entered, and the field to correct.
 pub data Mistake { question: Question, message: Text }
 
 pub fn mistake(question: Question, advice: Str) -> Mistake {
   Mistake { question, message: "{question.label}: {advice}." }
+}
+
+// A refusal is about no one field, so the scorer starts again from the first.
+pub fn Form.refused(self, refusal: Refusal) -> Mistake {
+  Mistake { question: @fields[0].question, message: refusal.message }
 }
 
 fn Form.field(self, question: Question) -> read Field {

@@ -8,7 +8,7 @@ import ./game { Penalty }
 
 pub fn show(edit state: App) {
   title = copy state.dialog?.form.title else return
-  half = state.half_of_pair()
+  offered = state.dialog?.first_of_pair()
   ui.dialog("form", title, width: :fixed(78), () => {
     edit dialog = state.dialog else return
     count = dialog.form.fields.size
@@ -28,7 +28,7 @@ pub fn show(edit state: App) {
     }
 
     ui.text(dialog.problem, style: Style { color: :red, bold: true })
-    if half is some(first) { offer_match(edit state, first) }
+    if offered is some(first) { offer_match(edit state, first) }
     ui.label("Enter next field   ↑ ↓ move   Ctrl-S done   Esc close", style: Style { dim: true })
     if ui.is_pressed(:char('s'), mods: :ctrl) { is_done = true }
     if is_done and state.submit() is some(question) { ui.focus(question.name) }
