@@ -36,13 +36,19 @@ pub data Dialog { purpose: Purpose, form: Form, problem: Text = "", offer: Match
 // The answer to the scorer's last action.
 pub type Notice = done(Text) | refused(Text)
 
+// What this window knows of sheet.txt.
+pub type SheetFile =
+  | missing
+  | due            // Both coaches have signed since it was last read or written.
+  | holding(Text)  // This is what was last read or written.
+
 pub type App {
   pub readonly sheet: Sheet,
   earlier: List<Frozen<Sheet>> = [],  // For undo.
   // The last thing done, if undo can't take it back and hasn't said so.
   irreversible: Text? = none,
   pub readonly review: Review = Review.new(),
-  pub saved_sheet: Text? = none,     // What sheet.txt was last known to hold.
+  pub readonly sheet_file: SheetFile = :missing,
   pub readonly league_rules: Rules,  // What a new game starts with.
   pub has_rules_to_save: Bool = false,
   pub disk_problem: Text? = none,
@@ -60,12 +66,17 @@ pub fn App.new(take sheet: Sheet, league_rules: Rules) -> App {
   App { sheet, league_rules, page: :game, event_row: last_row }
 }
 
+// Records that sheet.txt was just read or written with this text.
+pub fn App.note_sheet_file(edit self, take text: Text) { @sheet_file = :holding(text) }
+
 // The signed sheet that's on disk, unless the game has changed since.
-pub fn App.saved_copy(self) -> Text? { signed_copy(try @saved_sheet, @sheet) }
+pub fn App.saved_copy(self) -> Text? {
+  if @sheet_file is :holding(text) { signed_copy(text, @sheet) } else { none }
+}
 
 // The sheet, if both coaches have signed it and it hasn't been written since.
 pub fn App.sheet_to_save(self) -> SignedSheet? {
-  if @saved_sheet is none { @review.signed(@sheet) } else { none }
+  if @sheet_file is :due { @review.signed(@sheet) } else { none }
 }
 
 fn App.sign(edit self, side: Side, take coach: Line) {
@@ -78,7 +89,7 @@ fn App.sign(edit self, side: Side, take coach: Line) {
   @irreversible = "A signature"
 
   // The old file may have been moved, and a write that fails may still replace it.
-  if @review.signed(@sheet) is not none { @saved_sheet = none }
+  if @review.signed(@sheet) is not none { @sheet_file = :due }
 }
 
 // Every change to the game comes through here.

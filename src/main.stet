@@ -51,7 +51,7 @@ fn State.write_changes(edit self) {
   }
 
   @files.keep_draft(@app.sheet)
-  if @app.sheet_to_save() is some(signed) { @app.saved_sheet = @files.save_sheet(signed) }
+  if @app.sheet_to_save() is some(signed) { @app.note_sheet_file(@files.save_sheet(signed)) }
   if @app.has_rules_to_save {
     @files.keep_league_rules(@app.league_rules)
     @app.has_rules_to_save = false
@@ -92,18 +92,22 @@ fn run_on_screen(edit state: State) -> ui.Ending {
 // Where the game has been left. This looks at the files, which others may have moved or changed.
 fn State.whereabouts(self, folder: Path) -> Text {
   was_saved = @app.saved_copy() is not none
-  if was_saved and @files.read_saved_sheet() == @app.saved_sheet {
+  if was_saved and @files.read_saved_sheet() is some(text) and @app.sheet_file == :holding(text) {
     return "The signed sheet is in {@files.sheet_file().display()}."
   }
 
-  if not was_saved and not @files.had_draft() { return "Nothing was entered, so there's no draft." }
+  if not was_saved and not @files.remembers_a_draft() {
+    return "Nothing was entered, so there's no draft."
+  }
+
   sheet = if was_saved {
     "This sheet was signed, but sheet.txt has been moved or changed since."
   } else {
     "This sheet isn't saved until both coaches sign it."
   }
 
-  "{sheet} Its draft {if @files.has_draft() { "is" } else { "isn't" }} in {folder.display()}."
+  verb = if @files.finds_draft_on_disk() { "is" } else { "isn't" }
+  "{sheet} Its draft {verb} in {folder.display()}."
 }
 
 fn run(options: Options) -> ui.Ending {
@@ -112,8 +116,8 @@ fn run(options: Options) -> ui.Ending {
   rules_file: Path = options.rules?.path() else "league-rules.json"
   league_rules = storage.read_league_rules(rules_file, needs_rules_file: options.rules is not none)
   files = Storage.open(folder, rules_file, league_rules)
-  var state = State { app: App.new(files.draft, league_rules), files }
-  state.app.saved_sheet = state.files.read_saved_sheet()
+  var state = State { app: App.new(files.kept, league_rules), files }
+  if state.files.read_saved_sheet() is some(text) { state.app.note_sheet_file(text) }
   ending = run_on_screen(edit state)
   state.write_changes() catch e {
     if state.files.holds(state.app.sheet) { fail Failure { message: "can't write {e}" } }

@@ -37,11 +37,13 @@ pub fn Review.sign(edit self, side: Side, take coach: Line, sheet: Sheet) {
   if side is :home { @home = signature } else { @visitors = signature }
 }
 
-// The coach who has signed this sheet, as it stands, for that team.
-pub fn Review.signer(self, side: Side, sheet: Sheet) -> Line? {
+// The team's signature, if it's for this sheet as it stands.
+fn Review.signature_on(self, side: Side, sheet: Sheet) -> read Signature? {
   signature = try if side is :home { @home } else { @visitors }
-  if signature.sheet.game == sheet.game { signature.coach } else { none }
+  if signature.sheet.game == sheet.game { signature } else { none }
 }
+
+pub fn Review.signer(self, side: Side, sheet: Sheet) -> Line? { @signature_on(side, sheet)?.coach }
 
 pub type SignedSheet { pub readonly sheet: Sheet, home: Signature, visitors: Signature }
   // Both coaches signed exactly this game.
@@ -86,9 +88,8 @@ pub fn Review.signed(self, sheet: Sheet) -> SignedSheet? {
     == (@signer(:home, sheet) is not none and @signer(:visitors, sheet) is not none)
   claim if result is some(signed) { signed.sheet == sheet }
 
-  home = try @home
-  visitors = try @visitors
-  if home.sheet.game != sheet.game or visitors.sheet.game != sheet.game { return none }
+  home = try @signature_on(:home, sheet)
+  visitors = try @signature_on(:visitors, sheet)
   SignedSheet { sheet, home, visitors }
 }
 

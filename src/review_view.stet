@@ -21,7 +21,7 @@ pub fn show(edit state: App) {
     })
   } else {
     for side in Side.all { signature(state, side) }
-    if state.saved_sheet is none {
+    if state.sheet_file is :missing | :due {
       ui.text("↑ ↓ to read it all. It's saved once both have signed.")
     } else {
       ui.text(

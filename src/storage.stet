@@ -10,11 +10,11 @@ pub data Failure { message: Text }
 
 type FileState = missing | written | in_doubt
 
-// `draft` is what draft.json holds, or would if it weren't missing.
+// `kept` is the sheet that draft.json opens as, or would if it weren't missing.
 pub type Storage {
   folder: Path,
   rules_file: Path,
-  pub readonly draft: Sheet,
+  pub readonly kept: Sheet,
   draft_state: FileState,
 }
 
@@ -44,12 +44,12 @@ pub fn read_league_rules(rules_file: Path, needs_rules_file: Bool) -> Rules {
 
 // A new game starts with the league's rules. After that it keeps its own copy of them.
 pub fn Storage.open(folder: Path, rules_file: Path, league_rules: Rules) -> Storage {
-  (draft, draft_state) = match read_if_there(draft_file(folder)) {
+  (kept, draft_state) = match read_if_there(draft_file(folder)) {
     some(bytes) => (read_draft(bytes), FileState.written)
     none => (Sheet.blank(league_rules), FileState.missing)
   }
 
-  Storage { folder, rules_file, draft, draft_state }
+  Storage { folder, rules_file, kept, draft_state }
 }
 
 fn draft_file(folder: Path) -> Path { "{folder}/draft.json" }
@@ -82,12 +82,13 @@ pub fn draft_text(game: Game) -> Text { json.pretty(json.encode(game)) + "\n" }
 
 // Whether this is the game that the folder would open with.
 pub fn Storage.holds(self, sheet: Sheet) -> Bool {
-  @draft_state is not :in_doubt and sheet.has_same_draft(@draft)
+  @draft_state is not :in_doubt and sheet.has_same_draft(@kept)
 }
 
-pub fn Storage.had_draft(self) -> Bool { @draft_state is :written }
+// Whether this window has read or written draft.json, which may have been moved since.
+pub fn Storage.remembers_a_draft(self) -> Bool { @draft_state is :written }
 
-pub fn Storage.has_draft(self) -> Bool { read_if_there(draft_file(@folder)) is not none }
+pub fn Storage.finds_draft_on_disk(self) -> Bool { read_if_there(draft_file(@folder)) is not none }
 
 // Once the draft is due to be replaced, it's in doubt until a save succeeds.
 pub fn Storage.doubt_draft_unless(edit self, sheet: Sheet) {
@@ -97,7 +98,7 @@ pub fn Storage.doubt_draft_unless(edit self, sheet: Sheet) {
 pub fn Storage.keep_draft(edit self, sheet: Sheet) {
   if @holds(sheet) { return }
   io.save(draft_file(@folder), draft_text(sheet.draft()))
-  @draft = sheet
+  @kept = sheet
   @draft_state = :written
 }
 
