@@ -86,16 +86,19 @@ fn event_keys(edit state: App, event: Event) {
 // The event and its outcome share the last cell, of this width, so that "needs a server" can have
 // the room that a penalty's short title leaves.
 fn row_cells(sheet: Sheet, event: Event, teams: [Text], width: Int) -> List<Text> {
-  cells = wording.event_cells(sheet, event)
-  var outcome = copy cells[3], title_width = event_width
-  if wording.is_marked(sheet, event) {
-    outcome.add(wording.server_mark)
+  row = wording.event_row(sheet, event)
+  var outcome = copy row.outcome, title_width = event_width
+  if row.is_marked {
     title_width = min(event_width, width - 1 - unicode.display_width(outcome))
   } else if event is :penalty(index) {
     outcome.add("  {remark(sheet.timeline.terms[index])}")
   }
 
-  [cells[0], teams[Int(sheet.side_of(event))], "{unicode.pad_end(cells[2], title_width)} {outcome}"]
+  [
+    row.time,
+    teams[Int(sheet.side_of(event))],
+    "{unicode.pad_end(row.title, title_width)} {outcome}",
+  ]
 }
 
 // Why a penalty didn't simply run from its call for its full time.

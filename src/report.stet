@@ -6,7 +6,7 @@ import ./game { Game, Side }
 import ./names { player_name }
 import ./sheet { Event, Sheet }
 import ./totals
-import ./wording
+import ./wording { EventRow }
 
 // Earlier versions saved each detail on one line, however long.
 pub fn report(sheet: Sheet, wraps_details: Bool = true) -> Text {
@@ -63,11 +63,13 @@ fn score_by_period(game: Game) -> Text {
 
 // Each event has a row, and its details below it.
 fn event_table(sheet: Sheet, events: [Event], wraps_details: Bool) -> Text {
-  aligned = unicode.format_table(events.map(event => wording.event_cells(sheet, event)), [])
+  rows = events.map(event => wording.event_row(sheet, event))
+  aligned =
+    unicode.format_table(rows.map(own => row([own.time, own.team, own.title, own.outcome])), [])
   var text = Text()
   for index, line in aligned.lines() {
     event = events[index]
-    text.add("{event_row(sheet, event, line)}\n")
+    text.add("{fitted_row(sheet, event, rows[index], line)}\n")
     for detail in wording.event_details(sheet, event).lines() {
       if wraps_details and unicode.display_width(detail) > detail_width {
         for piece in wrapped(detail) { text.add("{indent}{piece}\n") }
@@ -109,14 +111,10 @@ fn cut_to_fit(line: Str) -> List<Text> {
 
 // Where a mark or a tag would wrap, the row gives up its alignment, and then the end of the team's
 // name.
-fn event_row(sheet: Sheet, event: Event, aligned: Str) -> Text {
-  is_marked = wording.is_marked(sheet, event)
-  mark = if is_marked { wording.server_mark } else { "" }
-  whole = "{aligned}{mark}"
-  if unicode.display_width(whole) <= review_width { return whole }
-  if not is_marked and not wording.is_tagged(sheet, event) { return whole }
-  cells = wording.event_cells(sheet, event)
-  (before, after) = ("{cells[0]}  ", "  {cells[2]}  {cells[3]}{mark}")
+fn fitted_row(sheet: Sheet, event: Event, own: EventRow, aligned: Str) -> Text {
+  if unicode.display_width(aligned) <= review_width { return aligned }
+  if not own.is_marked and not wording.is_tagged(sheet, event) { return aligned }
+  (before, after) = ("{own.time}  ", "  {own.title}  {own.outcome}")
   teams = wording.team_labels(sheet.game, review_width - unicode.display_width(before + after))
   "{before}{teams[Int(sheet.side_of(event))]}{after}"
 }

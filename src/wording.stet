@@ -1,7 +1,7 @@
 // The words that the screen and the saved sheet share.
 import unicode
 import ./clock { minutes_text }
-import ./game { Game, GoalieChange, Penalty, Side }
+import ./game { Game, Goal, GoalieChange, Penalty, Side }
 import ./names { player_name }
 import ./nets
 import ./penalty_box { Term }
@@ -96,64 +96,63 @@ fn goal_effect(sheet: Sheet, index: Size) -> Text? {
   "{verb} the {term.penalty.kind.noun()} served by {server}"
 }
 
-// An event's time, its team, what it was, and what was worked out for it.
-pub fn event_cells(sheet: Sheet, event: Event) -> List<Text> {
-  match event {
-    :goal(index) => goal_cells(sheet, index)
-    :goalie_change(index) => change_cells(sheet.game, sheet.game.goalie_changes[index])
-    :penalty(index) => penalty_cells(sheet.game, sheet.timeline.terms[index])
+// An event's line, on the Game page or in sheet.txt.
+pub data EventRow {
+  time: Text,
+  team: Text,
+  title: Text,    // What it was, such as "Minor #4".
+  outcome: Text,  // What was worked out for it. This ends with the mark, if there is one.
+  is_marked: Bool,
+}
+
+pub fn event_row(sheet: Sheet, event: Event) -> EventRow {
+  game = sheet.game
+  (title, outcome) = match event {
+    :goal(index) => (goal_title(game.goals[index]), goal_outcome(sheet, index))
+    :goalie_change(index) => (change_title(game.goalie_changes[index]), Text())
+    :penalty(index) =>
+      (penalty_title(game.penalties[index]), time_served(game, sheet.timeline.terms[index]))
+  }
+
+  is_marked = event is :penalty(index) and sheet.blocks_signing(index)
+  EventRow {
+    time: sheet.time_of(event).text(game.rules),
+    team: game.team(sheet.side_of(event)).name,
+    title,
+    outcome: if is_marked { outcome + "  needs a server" } else { outcome },
+    is_marked,
   }
 }
 
-fn goal_cells(sheet: Sheet, index: Size) -> List<Text> {
-  game = sheet.game
-  goal = game.goals[index]
+fn goal_title(goal: Goal) -> Text {
   assists = goal.assists.map(number => "#{number}").join(", ")
-  [
-    goal.at.text(game.rules),
-    game.team(goal.side).name,
-    if assists.is_empty() { "GOAL #{goal.scorer}" } else { "GOAL #{goal.scorer} ({assists})" },
-    "{score_after(game, index)}  {strength_text(sheet, index)}",
-  ]
+  if assists.is_empty() { "GOAL #{goal.scorer}" } else { "GOAL #{goal.scorer} ({assists})" }
 }
 
-fn change_cells(game: Game, change: GoalieChange) -> List<Text> {
-  [
-    change.at.text(game.rules),
-    game.team(change.side).name,
-    if change.goalie is some(number) { "Goalie #{number} in" } else { "Goalie pulled" },
-    "",
-  ]
+fn goal_outcome(sheet: Sheet, index: Size) -> Text {
+  "{score_after(sheet.game, index)}  {strength_text(sheet, index)}"
 }
 
-fn penalty_cells(game: Game, term: Term) -> List<Text> {
-  penalty = term.penalty
+fn change_title(change: GoalieChange) -> Text {
+  if change.goalie is some(number) { "Goalie #{number} in" } else { "Goalie pulled" }
+}
+
+fn penalty_title(penalty: Penalty) -> Text {
   offender: Text = if penalty.offender is some(number) { "#{number}" } else { "bench" }
+  "{penalty.kind.title} {offender}"
+}
+
+fn time_served(game: Game, term: Term) -> Text {
+  if term.is_wiped_out { return "wiped out" }
   release = release_text(game, term)
-  served: Text = if term.is_wiped_out {
-    "wiped out"
-  } else if penalty.kind is :game_misconduct {
+  if term.penalty.kind is :game_misconduct {
     release
   } else {
     "{start_text(game, term)} → {release}"
   }
-
-  [
-    penalty.at.text(game.rules),
-    game.team(penalty.side).name,
-    "{penalty.kind.title} {offender}",
-    served,
-  ]
 }
 
-// What follows the cells of a penalty that needs a server.
-pub const server_mark = "  needs a server"
-
-pub fn is_marked(sheet: Sheet, event: Event) -> Bool {
-  event is :penalty(index) and sheet.blocks_signing(index)
-}
-
-// The names, and whatever else the event's cells have no room for. It may have several lines.
+// The names, and whatever else the event's row has no room for. It may have several lines.
 pub fn event_details(sheet: Sheet, event: Event) -> Text {
   match event {
     :goal(index) => goal_details(sheet, index)

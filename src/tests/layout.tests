@@ -99,11 +99,11 @@ test "on 80 columns, no figure is cut short and the teams can be told apart" (se
     }
 
     // What's left of the selected row, without its time and its figures, is the team.
-    cells = wording.event_cells(scorer.state.sheet, event)
+    whole = wording.event_row(scorer.state.sheet, event)
     row = words_of(ui.highlighted_text(scorer.render()))
-    (_, some(rest)) = row.cut_text("{cells[0]} ") else panic("the time is cut")
+    (_, some(rest)) = row.cut_text("{whole.time} ") else panic("the time is cut")
     (team, some(remark)) =
-      rest.cut_text(words_of("{cells[2]} {cells[3]}")) else panic("a figure is cut")
+      rest.cut_text(words_of("{whole.title} {whole.outcome}")) else panic("a figure is cut")
     expect not remark.contains("…") and team_cells.get_or_insert(team, side) == side
     _ = scorer.press(up)
   }
@@ -124,7 +124,8 @@ test "on 80 columns, a row that needs a server says so whole, beside its figures
   }
 
   var scorer = Scorer(game)
-  marked = scorer.state.sheet.events().filter(event => wording.is_marked(scorer.state.sheet, event))
+  marked = scorer.state.sheet.events()
+    .filter(event => wording.event_row(scorer.state.sheet, event).is_marked)
   expect marked.size == 2
 
   // A short window has a scroll bar, so the rows are looked for a page at a time.
@@ -136,8 +137,9 @@ test "on 80 columns, a row that needs a server says so whole, beside its figures
 
   expect rows.size == 2
   for index, row in rows.keys() {
-    cells = wording.event_cells(scorer.state.sheet, marked[index])
-    expect row.starts_with("{cells[0]} ") and row.ends_with(" {cells[2]} {cells[3]}")
+    whole = wording.event_row(scorer.state.sheet, marked[index])
+    expect row.starts_with("{whole.time} ")
+    expect "{row}  needs a server".ends_with(" {whole.title} {whole.outcome}")
   }
 }
 
