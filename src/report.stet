@@ -8,42 +8,76 @@ import ./sheet { Event, Sheet }
 import ./totals
 import ./wording { EventRow }
 
-// Earlier versions saved each detail on one line, however long.
-pub fn report(sheet: Sheet, wraps_details: Bool = true) -> Text {
+// A piece of the sheet. A detail is one line, which hasn't been indented or wrapped yet.
+type Piece = finished(Text) | detail(Text)
+
+pub type Report { pieces: List<Piece> = [] }
+
+pub fn report(sheet: Sheet) -> Text { Report(sheet).text() }
+
+pub fn Report.new(sheet: Sheet) -> Report {
   game = sheet.game
   events = sheet.events()
-  var text = "BOX LACROSSE GAME SHEET\n"
-  if not game.occasion.is_empty() { text.add("{game.occasion}\n") }
-  text.add(section(wording.score_line(game), score_by_period(game)))
-  text.add(
-    section(
-      "GOALS, with the score and the runners on the floor",
-      event_table(sheet, events.filter(event => event is :goal(_)), wraps_details),
-    )
+  var made = Report {}
+  made.add("BOX LACROSSE GAME SHEET\n")
+  if not game.occasion.is_empty() { made.add("{game.occasion}\n") }
+  made.add(section(wording.score_line(game), score_by_period(game)))
+  made.add_events(
+    "GOALS, with the score and the runners on the floor",
+    sheet,
+    events.filter(event => event is :goal(_)),
   )
-  text.add(
-    section(
-      "PENALTIES, with the start and the release",
-      event_table(sheet, events.filter(event => event is :penalty(_)), wraps_details),
-    )
+  made.add_events(
+    "PENALTIES, with the start and the release",
+    sheet,
+    events.filter(event => event is :penalty(_)),
   )
-  text.add(section("TIME CARRIED OVER", carried_over(sheet)))
+  made.add(section("TIME CARRIED OVER", carried_over(sheet)))
   if not game.goalie_changes.is_empty() {
-    changes = event_table(sheet, events.filter(event => event is :goalie_change(_)), wraps_details)
-    text.add(section("GOALIES", changes))
-    for side in Side.all { text.add("\n{time_in_net(sheet, side)}") }
+    made.add_events("GOALIES", sheet, events.filter(event => event is :goalie_change(_)))
+    for side in Side.all { made.add("\n{time_in_net(sheet, side)}") }
   }
 
   for side in Side.all {
-    text.add(section(wording.team_title(game, side), roster(sheet, side)))
+    made.add(section(wording.team_title(game, side), roster(sheet, side)))
   }
 
   rules = wording.rule_lines(game.rules).map(((name, setting)) => row([name, setting]))
-  text + section("RULES", unicode.format_table(rules, []))
+  made.add(section("RULES", unicode.format_table(rules, [])))
+  made
 }
 
+pub fn Report.text(self) -> Text {
+  var text = Text()
+  for piece in @pieces {
+    match piece {
+      :finished(lines) => text.add(lines)
+      :detail(detail) => for line in wrapped(detail) { text.add("{indent}{line}\n") }
+    }
+  }
+
+  text
+}
+
+// The text as earlier versions saved it, with each detail on one line however long.
+pub fn Report.unwrapped_text(self) -> Text {
+  var text = Text()
+  for piece in @pieces {
+    match piece {
+      :finished(lines) => text.add(lines)
+      :detail(detail) => text.add("{indent}{detail}\n")
+    }
+  }
+
+  text
+}
+
+fn Report.add(edit self, take lines: Text) { @pieces.push(:finished(lines)) }
+
+fn heading(title: Str) -> Text { "\n{title}\n" }
+
 fn section(title: Str, body: Str) -> Text {
-  "\n{title}\n{if body.is_empty() { "None\n" } else { body }}"
+  heading(title) + if body.is_empty() { "None\n" } else { body }
 }
 
 fn row(cells: [Text]) -> List<Text> { copy cells }
@@ -62,24 +96,16 @@ fn score_by_period(game: Game) -> Text {
 }
 
 // Each event has a row, and its details below it.
-fn event_table(sheet: Sheet, events: [Event], wraps_details: Bool) -> Text {
+fn Report.add_events(edit self, title: Str, sheet: Sheet, events: [Event]) {
+  if events.is_empty() { return @add(section(title, "")) }
+  @add(heading(title))
   rows = events.map(event => wording.event_row(sheet, event))
-  aligned =
-    unicode.format_table(rows.map(own => row([own.time, own.team, own.title, own.outcome])), [])
-  var text = Text()
-  for index, line in aligned.lines() {
+  cells = rows.map(own => row([own.time, own.team, own.title, own.outcome]))
+  for index, line in unicode.format_table(cells, []).lines() {
     event = events[index]
-    text.add("{fitted_row(sheet, event, rows[index], line)}\n")
-    for detail in wording.event_details(sheet, event).lines() {
-      if wraps_details and unicode.display_width(detail) > detail_width {
-        for piece in wrapped(detail) { text.add("{indent}{piece}\n") }
-      } else {
-        text.add("{indent}{detail}\n")
-      }
-    }
+    @add("{fitted_row(sheet, event, rows[index], line)}\n")
+    for detail in wording.event_details(sheet, event).lines() { @pieces.push(:detail(detail)) }
   }
-
-  text
 }
 
 // What the Review page shows of a line on 80 columns, before it wraps.
@@ -90,6 +116,7 @@ const detail_width = review_width - indent.size
 
 // Breaks a detail at its spaces, and inside a word only if that's too wide for a line of its own.
 fn wrapped(detail: Str) -> List<Text> {
+  if unicode.display_width(detail) <= detail_width { return [detail] }
   wrapping
     .at_spaces(detail, F64(detail_width), word => F64(unicode.display_width(word)))
     .flat_map(line => cut_to_fit(line))

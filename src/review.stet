@@ -1,7 +1,7 @@
 // The coaches' signatures, and the signed sheet that's all that can be saved.
 import ./game { Line, Side }
 import ./penalty_box { Term, costs_runner, during, have_same_server, is_owed_at }
-import ./report { report }
+import ./report { Report, report }
 import ./sheet { Sheet, final_second, is_ready_to_sign }
 
 // A signature holds the sheet that its coach saw, so it's no good for any other.
@@ -106,9 +106,10 @@ pub fn SignedSheet.text(self) -> Text {
 // This text from a file, if it's a signed copy of the sheet as it stands. If it was saved before
 // details were wrapped, they're wrapped in the result.
 pub fn signed_copy(text: Str, sheet: Sheet) -> Text? {
-  unsigned = report(sheet) + signatures_heading
+  current = Report(sheet)
+  unsigned = current.text() + signatures_heading
   coaches = try (text.strip_prefix(unsigned)
-    else text.strip_prefix(report(sheet, wraps_details: false) + signatures_heading))
+    else text.strip_prefix(current.unwrapped_text() + signatures_heading))
   for side in Side.all {
     line = try coaches.lines().get(Int(side))
     if not line.ends_with(", for {sheet.game.team(side).name}") { return none }

@@ -4,7 +4,7 @@ import random
 import server/scenarios { read_file }
 import /src/game { Game, Penalty, Player, Side }
 import /src/main { on_machine }
-import /src/report { report }
+import /src/report { Report, report }
 import /src/sheet { Sheet }
 import ./helpers/keys { both_sign, clear, done, down, penalty_keys, select, to_top, up }
 import ./helpers/machine { open, press, quit, reopen, screen, write_draft }
@@ -33,8 +33,8 @@ test "a delay that no goal wipes out changes only the penalty's detail" (seed: u
   made = Sheet(random_game(edit rng))
   var prompt = copy made.game
   for index, term in made.timeline.terms { prompt.penalties[index].is_delayed = term.is_wiped_out }
-  expect report(made, wraps_details: false).replace(" Delayed.", "")
-    == report(Sheet(prompt), wraps_details: false)
+  expect Report(made).unwrapped_text().replace(" Delayed.", "")
+    == Report(Sheet(prompt)).unwrapped_text()
 }
 
 // Hawks #4 has a delayed minor at P1 15:00, and Wolves #9 scores then. The minor is selected.
