@@ -101,7 +101,7 @@ A rule is proved when the compiler has shown that it holds in every game, under 
 **Goals and runners**
 - The number of runners, for a goal or above a team's box, agrees with the starts and releases on the sheet, and stays within the league's limits. An empty net's extra runner is added to that.
 - While the clock runs, a team is short exactly when it owes a minor or major that wasn't cancelled, even one that's waiting.
-- A goal wipes out a delayed minor in just the cases under "Delayed penalties". If the team has several at that second, it wipes out the first that's listed.
+- A goal wipes out a delayed minor in just the cases under "Delayed penalties". If the team has several at that second, it wipes out the one that was entered first.
 - Any other power-play goal counts against one of the short team's running penalties, if it has any that goals can end. A minor goes before a major, and then the one that began first. No other goal counts against a penalty.
 - A penalty ends early exactly when as many goals have counted against it as the rules ask, and at the last of them. One goal ends at most one penalty.
 - A minor that's wiped out is in no box, costs no runner and is never marked. It keeps nobody from being credited or from going in as goalie. Every other penalty names a player to serve it.
@@ -119,7 +119,7 @@ A rule is proved when the compiler has shown that it holds in every game, under 
 The program checks these on every change, and on every draft that it opens. What's proved is that the checks are right, that they're never skipped, and that no game is refused for another reason.
 - Nobody is credited with a goal or an assist between the call and the release of a penalty that they serve, or after their ejection. Nobody is a team's goalie at those times either.
 - A penalty isn't given to a player who is already off and can't serve it, and one that has to be served isn't left with nobody named.
-- Each entry has to be possible by itself. For instance, its time has to be on the clock, and its players have to be on the roster.
+- The entries have to be possible. For instance, each time has to be on the clock, each player has to be on the roster, and two goals can't share a second.
 
 **Forgotten events**
 - No entry is lost or altered, and the list of events has each of them once.
@@ -141,7 +141,7 @@ Many of the tests play random games, and compare the program with a separate tim
 - They check that an edit changes just the chosen penalty, which keeps its place in the order of entry, even after the game is reopened.
 - They check that a delay which no goal wipes out changes only the penalty's detail.
 - They check undo and its warning, and that undoing a change brings the signatures back.
-- They check that a signed sheet does get saved, and is recognized on quitting and on reopening. That includes a full disk, a power cut, a write that fails, and a sheet.txt that's moved, overwritten or cut short.
+- They check that each thing is written to the right file, and that a signed sheet does get saved and is recognized on quitting and on reopening. That includes a full disk, a power cut, a write that fails, and a sheet.txt that's moved, overwritten or cut short.
 - They check that drafts and sheets from earlier versions still open as they did.
 
 ## For programmers
