@@ -1,7 +1,6 @@
 // The state of the interface, and what the scorer can do to it. It knows nothing about the screen.
 part entering, pairs
 
-import ./clock { ClockTime }
 import ./event_forms
 import ./form { Field, Form, Mistake, Question }
 import ./game { Game, Line, Penalty, Refusal, Side }
@@ -9,7 +8,6 @@ import ./review { Review, SignedSheet, signed_copy }
 import ./roster_forms
 import ./rules { Rules }
 import ./rules_form
-import ./wording
 import ./sheet { Edited, Event, Sheet }
 
 pub table Page | key: Char | title: Str {

@@ -48,35 +48,39 @@ pub fn Sheet.without_penalties(self, indexes: [Size]) -> Sheet {
   Sheet.new(Game { ..@game, penalties: kept.map(index => @game.penalties[index]) })
 }
 
-// Sorts a draft, and returns its penalties' order of entry too.
-fn in_order(take game: Game) -> (Game, List<Size>) {
-  claim has_same_entries(result.0, old game) and is_in_order(result.0)
-  claim (result.0.penalties, result.1) == sort_penalties((old game).rules, (old game).penalties)
+data SortedGame { game: Game, entry_order: List<Size> }
+
+fn in_order(take game: Game) -> SortedGame {
+  claim has_same_entries(result.game, old game) and is_in_order(result.game)
+  claim sort_penalties((old game).rules, (old game).penalties)
+    == SortedPenalties { listed: result.game.penalties, entry_order: result.entry_order }
 
   rules = game.rules
   game.home.players.sort_by(player => player.number)
   game.visitors.players.sort_by(player => player.number)
   game.goals.sort_by(goal => goal.at.second(rules))
   game.goalie_changes.sort_by(change => (change.at.second(rules), Int(change.side)))
-  (penalties, entry_order) = sort_penalties(rules, game.penalties)
-  game.penalties = penalties
-  (game, entry_order)
+  SortedPenalties { listed, entry_order } = sort_penalties(rules, game.penalties)
+  game.penalties = listed
+  SortedGame { game, entry_order }
 }
 
-// Returns a draft's penalties as a sheet lists them, and the index there of each in turn. Only a
-// team's penalties of one kind at one stoppage stay in the order that they were entered.
-fn sort_penalties(rules: Rules, drafted: [Penalty]) -> (List<Penalty>, List<Size>) {
-  claim result.0.sorted((a, b) => is_listed_before(rules, a, b))
-  claim keeps_ties(result.0, drafted, (a, b) => is_listed_before(rules, a, b))
-  claim is_entry_order(result.1, result.0)
-  claim result.1.map(index => result.0[index]) == drafted
+data SortedPenalties { listed: List<Penalty>, entry_order: List<Size> }
+
+// Only a team's penalties of one kind at one stoppage stay in the order that they were entered.
+fn sort_penalties(rules: Rules, drafted: [Penalty]) -> SortedPenalties {
+  claim result.listed.sorted((a, b) => is_listed_before(rules, a, b))
+  claim keeps_ties(result.listed, drafted, (a, b) => is_listed_before(rules, a, b))
+  claim is_entry_order(result.entry_order, result.listed)
+  claim result.entry_order.map(index => result.listed[index]) == drafted
 
   places = sorted_places(rules, drafted)
   listed = places.map(place => drafted[place])
   proof keeps_ties_by_indexes(listed, drafted, places, (a, b) => is_listed_before(rules, a, b))
-  (listed, inverted(places))
+  SortedPenalties { listed, entry_order: inverted(places) }
 }
 
+// The place of each penalty that a sheet lists, from the first.
 fn sorted_places(rules: Rules, drafted: [Penalty]) -> List<Size> {
   claim has_each_once(result, drafted.size)
   claim every j, later in result {

@@ -32,8 +32,8 @@ pub type Sheet {
   )
 
   // No other order of entry goes with the same draft, so reopening one finds this order again.
-  claim (@game.penalties, @entry_order)
-    == sort_penalties(@game.rules, @entry_order.map(index => @game.penalties[index]))
+  claim sort_penalties(@game.rules, @entry_order.map(index => @game.penalties[index]))
+    == SortedPenalties { listed: @game.penalties, entry_order: @entry_order }
 
   // **No credit in the box.**
   claim every goal in @game.goals {
@@ -89,7 +89,7 @@ pub fn Sheet.new(take draft: Game) -> Sheet {
   }
 
   // **A valid game is accepted,** as it was entered, and no other is.
-  spec ordered = in_order(old draft).0
+  spec ordered = in_order(old draft).game
   claim succeeds
     == (has_possible_entries(ordered)
       and respects_the_box(ordered, replay(ordered.rules, ordered.goals, ordered.penalties).terms))
@@ -100,7 +100,7 @@ pub fn Sheet.new(take draft: Game) -> Sheet {
   // **The order of entry** is kept, for the next edit.
   claim if succeeds { result.draft().penalties == (old draft).penalties }
 
-  (game, entry_order) = in_order(draft)
+  SortedGame { game, entry_order } = in_order(draft)
   check_entries(game)
   timeline = replay(game.rules, game.goals, game.penalties)
   check_the_box(game, timeline.terms)
@@ -126,10 +126,10 @@ pub proof fn forgotten_events_give_same_sheet(sheet: Sheet, draft: Game) {
     (a, b) => is_listed_before(draft.rules, a, b),
   )
 
-  claim in_order(draft).0 == sheet.game
+  claim in_order(draft).game == sheet.game
   claim Sheet.new(draft) == Sheet { ..sheet, entry_order: Sheet.new(draft).entry_order }
 
-  has_one_order(sheet.game, in_order(draft).0, draft)
+  has_one_order(sheet.game, in_order(draft).game, draft)
 }
 
 // **A draft opens as it was left,** with its order of entry too.
@@ -137,7 +137,7 @@ pub proof fn draft_gives_same_sheet(sheet: Sheet) {
   claim Sheet.new(sheet.draft()) == sheet
 
   forgotten_events_give_same_sheet(sheet, sheet.draft())
-  prove in_order(sheet.draft()).1 == sheet.entry_order
+  prove in_order(sheet.draft()).entry_order == sheet.entry_order
 }
 
 // **No goalie change alters any penalty's start or release.**
