@@ -104,11 +104,7 @@ fn inverted(places: [Size]) -> List<Size> {
   claim every place, index in result { index < places.size and places[index] == place }
 
   var indexes = List.filled(places.size, Size(0))
-  for index, place in places {
-    invariant indexes.size == places.size and every i in 0..index { indexes[places[i]] == i }
-
-    indexes[place] = index
-  }
+  for index, place in places { indexes[place] = index }
 
   indexes
 }
